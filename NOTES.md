@@ -1,0 +1,38 @@
+# Notes
+
+## Open questions
+The brief is silent on these. Each line says what the app does today.
+
+- **How far must a listener move to make a different placement?** Any distance counts, even a centimeter. Swapping the two listeners doesn't.
+- **What if a reading puts the leak right at a listener?** A leak anywhere beyond that listener gives the same delay, so the range runs on to that end of the pipe. Otherwise two such readings would agree on a hole at the listener.
+- **What if the readings change after a dig is approved?** The change is saved. The dig is on hold for as long as the readings don't allow a dig inside the approved stretch.
+- **Who sets the length limit?** The supervisor, for each leak, with the sound speed and the margin.
+- **May a supervisor approve a dig on readings that they took themselves?** Yes.
+
+## Rules that must always hold
+There are two kinds of people. **Crew** see every leak, record readings, and record what a dig found. **Supervisors** do that too, and they alone open, edit, close and reopen leaks, set readings aside, approve and withdraw digs, and manage accounts. Nobody gets an account unless a supervisor invites them.
+
+1. No dig is approved without current readings from two different listener placements.
+2. No dig is approved unless all the current readings share a stretch that's within the length limit. That stretch is the one that's approved.
+3. Only a supervisor approves a dig or withdraws one.
+4. An approval is refused if the readings, or anything else about the leak, have changed since the supervisor looked.
+5. Only a supervisor sets a reading aside or brings it back.
+6. Only a supervisor sets the sound speed, the margin and the length limit.
+7. Nobody edits or deletes a reading, or records one in someone else's name.
+8. A leak has at most one approved dig at a time, and what a dig found is recorded at most once.
+9. Every change to a leak goes in its history, under the name of whoever made it. History is never rewritten.
+10. Someone who isn't signed in sees nothing of any leak. Only supervisors see email addresses.
+
+## Other rules
+- Positions are in meters from the pipe's zero point, to the centimeter. Delays are in milliseconds, to the hundredth.
+- A reading's center is halfway between the listeners, moved toward the one that heard the hiss first by speed × delay ÷ 2, and rounded to the nearest centimeter. Its range is the center plus and minus the margin.
+- A reading is refused if a listener is off the pipe, if both are in the same place, or if its center is beyond a listener by more than the margin.
+- New settings apply to the readings that are already there. One that they make impossible blocks the dig until it's set aside or the settings are put right.
+- Ranges that only touch at a point share no stretch. A stretch that's exactly as long as the limit is within it.
+- Setting a reading aside, withdrawing a dig and closing a leak by hand each need a reason.
+- What a dig found can be recorded while it's on hold, since the hole may already be open, but not once it's withdrawn.
+- A leak can be found outside the approved stretch, but not off the pipe. Finding it closes the leak.
+- A dry hole sends the leak back to listening. The same stretch can be approved again, after a warning.
+- A closed leak takes no changes until it's reopened. One with an approved dig can't be closed by hand.
+- A pipe can't be shortened past a listener of any of its readings.
+- A pipe is at most 10,000 m long, and a sound speed is from 50 to 6,000 m/s.
