@@ -1,0 +1,20 @@
+// A buried pipe, and the settings that a supervisor chooses for listening to it. A form shows the
+// message that follows each `where`.
+
+// Lengths are exact, so that no rounding error can decide a dig.
+pub type Meters = Decimal(2)
+
+pub type Length = Meters where 0 < it <= 10_000, "Enter a length from 0.01 to 10,000 m."
+
+// In meters per second.
+pub type Speed = Int where 50 <= it <= 6_000, "Enter a speed from 50 to 6,000 m/s."
+
+pub type Label = Text
+  where not it.is_blank() and it.char_count() <= 100, "Fill this in, with up to 100 characters."
+
+// Every position along the pipe is measured from its `zero_point`, such as a valve.
+pub data Pipe { street: Label, description: Label, zero_point: Label, length: Length }
+
+// A reading's range reaches `margin` to each side of its center. `limit` is the longest stretch
+// that may be dug.
+pub data Settings { speed: Speed, margin: Length, limit: Length }
