@@ -6,8 +6,8 @@ pub type Action = open_leak
 
 // Returns why someone in this role may not do `action`, or none if they may.
 table refusal(role: Role, action: Action) -> Str? {
-  :member | :open_leak => "Only a supervisor can open a leak."
-  _       | _          => none
+  :crew | :open_leak => "Only a supervisor can open a leak."
+  _     | _          => none
 }
 
 fn permit(tx: saved_state.Tx, action: Action) {

@@ -13,7 +13,7 @@ pub fn open_mill_lane(supervisor: TestClient) -> Text {
 
 test "a supervisor opens a leak, and the crew sees it" with test_tabs {
   play(() => {
-    _ = open_mill_lane(signed_in("admin"))
+    _ = open_mill_lane(signed_in("sue"))
     expect joined("ann").open_tab("/").texts(css("main li")) == ["Mill Lane"]
   })
 }
