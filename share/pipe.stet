@@ -4,6 +4,7 @@
 // Lengths are exact, so that no rounding error can decide a dig.
 pub type Meters = Decimal(2)
 
+pub type Position = Meters where 0 <= it <= 10_000, "Enter a position from 0 to 10,000 m."
 pub type Length = Meters where 0 < it <= 10_000, "Enter a length from 0.01 to 10,000 m."
 
 // In meters per second.
@@ -18,3 +19,14 @@ pub data Pipe { street: Label, description: Label, zero_point: Label, length: Le
 // A reading's range reaches `margin` to each side of its center. `limit` is the longest stretch
 // that may be dug.
 pub data Settings { speed: Speed, margin: Length, limit: Length }
+
+// A part of a pipe, with both of its ends.
+pub data Stretch { from: Position, to: Position } where from <= to
+
+pub fn Stretch.length(self) -> Meters { @to - @from }
+
+pub fn Stretch.has(self, position: Meters) -> Bool { @from <= position <= @to }
+
+pub Stretch is Shown {
+  fn text(self) -> LogLine { "{@from}–{@to} m" }
+}

@@ -1,0 +1,72 @@
+// Turns what two listeners heard into a range along the pipe. The page uses this too, to show a
+// reading while it's being typed.
+import ./pipe { Length, Meters, Position, Settings, Speed, Stretch }
+
+pub type Milliseconds = Decimal(2)
+
+// The limit is how long the slowest sound takes to cross the longest pipe.
+pub type Delay = Milliseconds where 0 <= it <= 200_000, "Enter a delay from 0 to 200,000 ms."
+
+pub type Listener = a | b
+
+// Where the two listeners were, and how much later the hiss reached one of them than the other.
+pub data Measurement { a: Position, b: Position, later: Listener, delay: Delay }
+
+// The part of the pipe between the listeners. It's the same whichever of them is called A.
+pub fn Measurement.placement(self) -> Stretch { Stretch { from: min(@a, @b), to: max(@a, @b) } }
+
+// Whether the listeners are in two places on a pipe of this length.
+pub fn Measurement.fits(self, length: Length) -> Bool { @a != @b and max(@a, @b) <= length }
+
+// A speed times a delay's units is a distance in hundredths of a millimeter.
+const per_centimeter = 1_000
+
+// Where the leak is if the delay is exact, to the nearest centimeter.
+pub fn Measurement.center(self, speed: Speed) -> Meters {
+  extra_path = speed * @delay.units
+  later_position = if @later is :a { @a } else { @b }
+  shift = if later_position == max(@a, @b) { -extra_path } else { extra_path }
+  doubled = (@a + @b).units * per_centimeter + shift
+  Meters.units((doubled + per_centimeter).floor_div(2 * per_centimeter))
+}
+
+// Returns every place where the leak could be, or none if no leak could have given this delay.
+pub fn Measurement.range(self, length: Length, settings: Settings) -> Stretch? {
+  spec tolerance = 2_000 * settings.margin.units
+
+  // If the measurement is good to within the margin, then its range has the leak, wherever that is.
+  claim every leak: Position {
+    if @fits(length) and leak <= length and mismatch(self, settings.speed, leak) <= tolerance {
+      result is some(found) and found.from <= leak <= found.to
+    }
+  }
+
+  // Nor is the range any wider than that, but for the half centimeter that it's rounded by.
+  claim every leak: Position {
+    if result is some(found) and found.from <= leak <= found.to {
+      leak <= length and mismatch(self, settings.speed, leak) <= tolerance + 1_000
+    }
+  }
+
+  if not @fits(length) { return none }
+  (between, center) = (@placement(), @center(settings.speed))
+  (from, to) = (center - settings.margin, center + settings.margin)
+  if to < between.from or from > between.to { return none }
+
+  // A leak anywhere beyond a listener sounds just like one at that listener.
+  Stretch {
+    from: if from <= between.from { 0 } else { from },
+    to: if to >= between.to { length } else { to },
+  }
+}
+
+// How far the measured difference between the sound's two paths is from the one that a leak at this
+// position would give, in hundredths of a millimeter. Moving a leak changes both of its paths, so
+// a centimeter of margin allows for 2,000 of these.
+spec fn mismatch(heard: Measurement, speed: Speed, leak: Position) -> Int {
+  (to_a, to_b) = (apart(leak.units, heard.a.units), apart(leak.units, heard.b.units))
+  farther_by = if heard.later is :a { to_a - to_b } else { to_b - to_a }
+  apart(speed * heard.delay.units, farther_by * 1_000)
+}
+
+spec fn apart(x: Int, y: Int) -> Int { max(x - y, y - x) }
