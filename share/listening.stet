@@ -32,19 +32,16 @@ pub fn Measurement.center(self, speed: Speed) -> Meters {
 
 // Returns every place where the leak could be, or none if no leak could have given this delay.
 pub fn Measurement.range(self, length: Length, settings: Settings) -> Stretch? {
-  spec tolerance = 2_000 * settings.margin.units
-
   // If the measurement is good to within the margin, then its range has the leak, wherever that is.
   claim every leak: Position {
-    if @fits(length) and leak <= length and mismatch(self, settings.speed, leak) <= tolerance {
-      result is some(found) and found.from <= leak <= found.to
-    }
+    if @is_good_for(leak, length, settings) { result is some(found) and found.from <= leak <= found.to }
   }
 
   // Nor is the range any wider than that, but for the half centimeter that it's rounded by.
   claim every leak: Position {
     if result is some(found) and found.from <= leak <= found.to {
-      leak <= length and mismatch(self, settings.speed, leak) <= tolerance + 1_000
+      mismatch(self, settings.speed, leak) <= 2_000 * settings.margin.units + 1_000
+        and leak <= length
     }
   }
 
@@ -58,6 +55,14 @@ pub fn Measurement.range(self, length: Length, settings: Settings) -> Stretch? {
     from: if from <= between.from { 0 } else { from },
     to: if to >= between.to { length } else { to },
   }
+}
+
+// Whether a leak at this position gives this measurement, to within the margin.
+pub spec fn Measurement.is_good_for(self, leak: Position, length: Length, settings: Settings) -> Bool {
+  @a != @b
+    and max(@a, @b) <= length
+    and leak <= length
+    and mismatch(self, settings.speed, leak) <= 2_000 * settings.margin.units
 }
 
 // How far the measured difference between the sound's two paths is from the one that a leak at this

@@ -1,0 +1,92 @@
+// Combines a leak's current readings, and decides whether they allow a dig.
+import ./listening { Measurement }
+import ./pipe { Length, Position, Settings, Stretch }
+
+// All that the decision depends on. `measurements` leaves out those that have been set aside.
+pub data Survey { length: Length, settings: Settings, measurements: List<Measurement> }
+
+pub type Verdict =
+  | no_readings
+  | no_shared_stretch
+  | one_placement(Stretch)
+  | too_long(Stretch)
+  | ready(Stretch)
+
+pub fn Survey.verdict(self) -> Verdict {
+  // A dig is allowed just when the brief says that it is, and on just the shared stretch.
+  claim every stretch: Stretch {
+    (result == :ready(stretch))
+      == (@has_two_placements()
+        and is_shared(stretch, @measurements, @length, @settings)
+        and stretch.to - stretch.from <= @settings.limit)
+  }
+
+  // Nobody is sent to dig in the wrong place, so long as each reading is good to within the margin.
+  claim every leak: Position {
+    if result is :ready(stretch) and @all_good_for(leak) { stretch.from <= leak <= stretch.to }
+  }
+
+  if @measurements.is_empty() { return :no_readings }
+  stretch = @shared_stretch() else return :no_shared_stretch
+  first_placement = @measurements[0].placement()
+  if @measurements.all(it => it.placement() == first_placement) { return :one_placement(stretch) }
+  if stretch.length() > @settings.limit { return :too_long(stretch) }
+  :ready(stretch)
+}
+
+// Returns none if there are no readings, if one is impossible, or if their ranges only touch.
+pub fn Survey.shared_stretch(self) -> Stretch? {
+  claim every stretch: Stretch {
+    (result == stretch) == is_shared(stretch, @measurements, @length, @settings)
+  }
+
+  first = try @measurements.first()
+  var shared = try first.range(@length, @settings)
+  for done, measurement in @measurements {
+    invariant if done == 0 {
+      first.range(@length, @settings) == shared
+    } else {
+      is_shared(shared, @measurements[..done], @length, @settings)
+    }
+
+    range = try measurement.range(@length, @settings)
+    (from, to) = (max(shared.from, range.from), min(shared.to, range.to))
+    if from >= to { return none }
+    shared = Stretch { from, to }
+  }
+
+  shared
+}
+
+pub fn Survey.placement_count(self) -> Int { Set.of(@measurements.map(it => it.placement())).size }
+
+// ## The brief's words, for the claims
+
+spec fn Survey.has_two_placements(self) -> Bool {
+  any one in @measurements {
+    any other in @measurements {
+      (one.a, one.b) != (other.a, other.b) and (one.a, one.b) != (other.b, other.a)
+    }
+  }
+}
+
+// The stretch is more than a point, it's inside every range, and it can't be made any longer.
+spec fn is_shared(
+  stretch: Stretch,
+  all: [Measurement],
+  length: Length,
+  settings: Settings,
+) -> Bool {
+  stretch.from < stretch.to
+    and (every it in all {
+      it.range(length, settings) is some(range)
+        and range.from <= stretch.from
+        and stretch.to <= range.to
+    })
+    and (any it in all { it.range(length, settings)?.from == stretch.from })
+    and (any it in all { it.range(length, settings)?.to == stretch.to })
+}
+
+spec fn Survey.all_good_for(self, leak: Position) -> Bool {
+  every it in @measurements { it.is_good_for(leak, @length, @settings) }
+}

@@ -1,0 +1,41 @@
+import ./listening { heard, usual }
+
+fn verdict_on(measurements: [Measurement]) -> Verdict {
+  Survey { length: 120, settings: usual, measurements }.verdict()
+}
+
+const from_40_to_44 = heard(10, 90, :b, 16)
+const from_41_to_45 = heard(20, 60, :a, 6)
+
+test "two placements allow a dig on the stretch that they share, in either order" {
+  expect verdict_on([from_40_to_44, from_41_to_45]) == :ready(Stretch { from: 41, to: 44 })
+  expect verdict_on([from_41_to_45, from_40_to_44]) == :ready(Stretch { from: 41, to: 44 })
+}
+
+test "a stretch that's a centimeter over the limit is too long" {
+  expect verdict_on([from_40_to_44, heard(20, 60, :a, 5.98)])
+    == :too_long(Stretch { from: 40.99, to: 44 })
+}
+
+test "listening again from the same places isn't a second placement, even if they're swapped" {
+  again = each(heard(10, 90, :b, 12), heard(90, 10, :a, 12))
+  expect verdict_on([from_40_to_44, again]) == :one_placement(Stretch { from: 42, to: 44 })
+  survey = Survey { length: 120, settings: usual, measurements: [from_40_to_44, again] }
+  expect survey.placement_count() == 1
+}
+
+test "moving just one listener makes a second placement" {
+  expect verdict_on([from_40_to_44, heard(10, 70, :a, 6)]) is :ready(_)
+}
+
+test "one reading that disagrees, only touches, or is impossible stops the dig" {
+  odd = each(heard(60, 100, :a, 0), heard(26, 66, :a, 0), heard(40, 45, :a, 500))
+  expect verdict_on([from_40_to_44, from_41_to_45, odd]) == :no_shared_stretch
+}
+
+test "two readings of a leak beyond a listener don't send anyone to dig at that listener" {
+  expect verdict_on([heard(30, 90, :b, 61), heard(30, 70, :b, 39)])
+    == :too_long(Stretch { from: 0, to: 31.5 })
+}
+
+expect verdict_on([]) == :no_readings
