@@ -34,7 +34,9 @@ pub fn Measurement.center(self, speed: Speed) -> Meters {
 pub fn Measurement.range(self, length: Length, settings: Settings) -> Stretch? {
   // If the measurement is good to within the margin, then its range has the leak, wherever that is.
   claim every leak: Position {
-    if @is_good_for(leak, length, settings) { result is some(found) and found.from <= leak <= found.to }
+    if @is_good_for(leak, length, settings) {
+      result is some(found) and found.from <= leak <= found.to
+    }
   }
 
   // Nor is the range any wider than that, but for the half centimeter that it's rounded by.
@@ -57,8 +59,28 @@ pub fn Measurement.range(self, length: Length, settings: Settings) -> Stretch? {
   }
 }
 
+// Returns why this measurement has no range, for whoever typed it, or none if it has one.
+pub fn Measurement.problem(self, length: Length, settings: Settings) -> Text? {
+  claim (result is none) == (@range(length, settings) is not none)
+
+  if @range(length, settings) is not none { return none }
+  if @a == @b { return "The listeners have to be in two different places." }
+  if not @fits(length) {
+    return "Both listeners have to be on the pipe, which ends at {length} m."
+  }
+
+  crossing = Milliseconds.units(@placement().length().units * per_centimeter / settings.speed)
+  "That delay is too long. At {settings.speed.with_commas()} m/s, sound takes only {crossing} ms "
+    + "to get from one listener to the other. Check the figures, or ask about the sound speed."
+}
+
 // Whether a leak at this position gives this measurement, to within the margin.
-pub spec fn Measurement.is_good_for(self, leak: Position, length: Length, settings: Settings) -> Bool {
+pub spec fn Measurement.is_good_for(
+  self,
+  leak: Position,
+  length: Length,
+  settings: Settings,
+) -> Bool {
   @a != @b
     and max(@a, @b) <= length
     and leak <= length

@@ -27,6 +27,4 @@ pub fn Stretch.length(self) -> Meters { @to - @from }
 
 pub fn Stretch.has(self, position: Meters) -> Bool { @from <= position <= @to }
 
-pub Stretch is Shown {
-  fn text(self) -> LogLine { "{@from}–{@to} m" }
-}
+pub fn Stretch.label(self) -> Text { "{@from}–{@to} m" }

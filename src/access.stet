@@ -2,7 +2,7 @@
 // from these functions, and don't test the caller themselves.
 part of state
 
-pub type Action = open_leak
+pub type Action = open_leak | record_reading
 
 // Returns why someone in this role may not do `action`, or none if they may.
 table refusal(role: Role, action: Action) -> Str? {
@@ -10,12 +10,29 @@ table refusal(role: Role, action: Action) -> Str? {
   _     | _          => none
 }
 
+// The page offers only these, so it doesn't test roles itself.
+pub fn allowed(user: User) -> List<Action> {
+  Action.all.filter(action => refusal(roles.with_rank(user.role), action) is none)
+}
+
 fn permit(tx: saved_state.Tx, action: Action) {
   if refusal(roles.with_rank(tx.role), action) is some(reason) { fail calls.forbidden(reason) }
 }
 
-// Everyone who is signed in may see every leak, so a User is all that it takes to read them.
+// ## Reading
+// Everyone who is signed in may see every leak, so a User is all that it takes.
+
+pub fn State.leak(self, _user: User, id: Str) -> Leak { @find_leak(id) }
+
 pub fn State.open_leaks(self, _user: User) -> List<(Text, Leak)> { @leaks.all().to_list() }
+
+fn State.find_leak(self, id: Str) -> Leak {
+  @leaks.get(id) else fail calls.not_found("There's no such leak.")
+}
+
+// ## Changing
+
+pub fn stamp(tx: saved_state.Tx) -> Stamp { Stamp { by: tx.user_id, at: tx.now } }
 
 pub fn State.add_leak(edit self, edit tx: saved_state.Tx, take opened: Leak) -> Text {
   permit(tx, :open_leak)
@@ -23,3 +40,11 @@ pub fn State.add_leak(edit self, edit tx: saved_state.Tx, take opened: Leak) -> 
   @leaks.insert(id, opened)
   id
 }
+
+// Returns the leak if the caller may do `action` to it. Save it afterward with `put_leak`.
+pub fn State.leak_to_change(self, tx: saved_state.Tx, id: Str, action: Action) -> Leak {
+  permit(tx, action)
+  @find_leak(id)
+}
+
+pub fn State.put_leak(edit self, id: Str, take changed: Leak) { @leaks.put(id, changed) }

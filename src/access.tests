@@ -30,10 +30,13 @@ test "only a supervisor can tell what someone's email address is" with scenarios
 // What the crew may use comes after `except`, so that a route that's added later is refused too.
 const only_for_supervisors = """
   /_calls/* except /_calls/account/* /_calls/reset/* /_calls/session /_calls/sign_out
-  /_calls/board/*
+  /_calls/board/* /_calls/details/* /_calls/readings/record
   """
 
-const only_for_members = "/_calls/board/* /_calls/leaks/* /_calls/people/*"
+const only_for_members = """
+  /_calls/* except /_calls/account/join /_calls/account/sign_in /_calls/reset/* /_calls/session
+  /_calls/sign_out
+  """
 
 // This is called for each of two users, on one server.
 fn set_up_users(name: Str) -> Customer {

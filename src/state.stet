@@ -7,7 +7,8 @@ import server/backend { User }
 import server/members
 import server/saved_state
 import server/store
-import ./leak { Leak }
+import ./leak { Leak, Stamp }
+import ./leak_rules
 import ./roles { Role }
 
 // A form shows the message that follows each `where`.
@@ -50,9 +51,32 @@ pub State is saved_state.Stored {
     only_own_name = names.all_changes(before.names, (member_id, _, _) => member_id == tx.user_id)
     tx.guard_rule("only a supervisor can set someone else's name", only_own_name or is_supervisor)
 
+    caller = stamp(tx)
+
     tx.guard_rule(
       "only a supervisor opens a leak",
-      leaks.all_changes(before.leaks, (_, was, _) => was is not none or is_supervisor),
+      is_supervisor or leaks.all_changes(before.leaks, (_, was, _) => was is not none),
+    )
+    tx.guard_rule(
+      "every change to a leak is added to its history",
+      each_change(before, after, (was, now) => leak_rules.is_logged(was, now, caller)),
+    )
+    tx.guard_rule(
+      "nobody edits or deletes a reading",
+      each_change(before, after, leak_rules.keeps_readings),
+    )
+    tx.guard_rule(
+      "nobody records a reading in someone else's name",
+      each_change(before, after, (was, now) => leak_rules.adds_only_own_readings(was, now, caller)),
     )
   }
+}
+
+// Whether `rule` holds for each leak that has changed. A new one is compared with a leak that has
+// nothing recorded, and deleting one breaks every rule.
+fn each_change(before: State, after: State, rule: fn(Leak, Leak) -> Bool) -> Bool {
+  after.leaks.all_changes(before.leaks, (_, was, saved) => {
+    now = saved else return false
+    rule(was else Leak { pipe: now.pipe, settings: now.settings }, now)
+  })
 }

@@ -1,23 +1,76 @@
 // These tests break each rule in `State.rules` on purpose. The mutations never do, so nothing else
 // would notice if a rule were weakened or removed.
-import ./leak { mill_lane }
+import ./leak { Entry, Reading, mill_lane }
+import ./readings { from_40_to_44, from_41_to_45 }
 
-// Returns whether the rules let `user_id` make this edit.
-fn is_allowed(user_id: Str, role: Int = 0, make_edit: fn(edit State)) -> Bool {
-  before = State {}
-  var after = copy before, tx = saved_state.fake_tx(user_id, Moment.epoch(), role)
+// Sue is a supervisor, and anyone else is in the crew.
+fn tx_for(user_id: Str) -> saved_state.Tx {
+  role: Role = if user_id == "sue" { :supervisor } else { :crew }
+  saved_state.fake_tx(user_id, Moment.epoch(), role.rank())
+}
+
+fn by(user_id: Str) -> Stamp { Stamp { by: user_id, at: Moment.epoch() } }
+
+fn reading_by(user_id: Str) -> Reading {
+  Reading { measurement: from_40_to_44, note: "", recorded: by(user_id) }
+}
+
+// Its two readings share 41 to 44 m.
+fn ready_leak() -> Leak {
+  second = Reading { ..reading_by("bo"), measurement: from_41_to_45 }
+  Leak { ..mill_lane(), readings: [reading_by("ann"), second] }
+}
+
+// Returns the name of the rule that this edit breaks, or "" if it's allowed.
+fn rule_broken(user_id: Str, start: Leak = ready_leak(), make_edit: fn(edit State)) -> Text {
+  var before = State {}
+  before.leaks.insert("1", start)
+  var after = copy before, tx = tx_for(user_id)
   make_edit(edit after)
   saved_state.run_rules(before, after, edit tx)
-  tx.broken_rule is none  // It's an Error, whose text() is the rule's message, or else its name.
+  tx.broken_rule.map(broken => Text(broken.text())) else ""
+}
+
+// The same for an edit of one leak, which is given the entry in the history that it needs.
+fn leak_rule_broken(user_id: Str, start: Leak = ready_leak(), make_edit: fn(edit Leak)) -> Text {
+  var edited = copy start
+  edited.history.push(Entry { event: :opened, stamp: by(user_id) })
+  make_edit(edit edited)
+  rule_broken(user_id, start, current => current.leaks.put("1", edited))
 }
 
 test "only a supervisor can set someone else's name" {
-  expect is_allowed("ann", current => current.names.put("ann", "Ann"))
-  expect not is_allowed("bo", current => current.names.put("ann", "Ann"))
-  expect is_allowed("bo", Role.supervisor.rank(), current => current.names.put("ann", "Ann"))
+  expect rule_broken(each("ann", "sue"), current => current.names.put("ann", "Ann")) == ""
+  expect rule_broken("bo", current => current.names.put("ann", "Ann")).contains("else's name")
 }
 
 test "only a supervisor opens a leak" {
-  expect is_allowed("sue", Role.supervisor.rank(), current => current.leaks.put("1", mill_lane()))
-  expect not is_allowed("ann", current => current.leaks.put("1", mill_lane()))
+  Leak { pipe, settings, .. } = mill_lane()
+  expect rule_broken("sue", it => it.leaks.put("2", Leak(pipe, settings, by("sue")))) == ""
+  expect rule_broken("ann", it => it.leaks.put("2", Leak(pipe, settings, by("ann"))))
+    .contains("opens a leak")
+}
+
+test "every change to a leak is added to its history" {
+  var logged = ready_leak()
+  logged.history.push(Entry { event: :opened, stamp: by("bo") })
+  expect leak_rule_broken("sue", logged, _ => {}) == ""
+  expect rule_broken("sue", logged, it => it.leaks.remove("1")).contains("history")
+  expect leak_rule_broken("sue", logged, it => { it.history[each(0, 1)].stamp.by = "ann" })
+    .contains("history")
+  expect leak_rule_broken("sue", logged, it => {
+    it.history.truncate(1)
+    it.readings.push(reading_by("sue"))
+  }).contains("history")
+}
+
+test "nobody edits or deletes a reading" {
+  expect leak_rule_broken("sue", it => it.readings.truncate(1)).contains("deletes a reading")
+  expect leak_rule_broken(each("ann", "sue"), it => { it.readings[0].measurement.delay = 1 })
+    .contains("edits")
+}
+
+test "nobody records a reading in someone else's name" {
+  expect leak_rule_broken("ann", it => it.readings.push(reading_by("ann"))) == ""
+  expect leak_rule_broken("sue", it => it.readings.push(reading_by("ann"))).contains("else's name")
 }

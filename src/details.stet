@@ -1,0 +1,65 @@
+// All that the page shows of one leak. The saved types have accounts' ids, and these have names.
+import server/backend { User }
+import ../share/listening { Measurement }
+import ../share/pipe { Pipe, Settings, Stretch }
+import ../share/survey { Verdict }
+import ./account
+import ./leak { Leak, Stamp }
+import ./state { Action, State }
+
+// Says exactly which state of a leak someone was looking at.
+pub data Version { leak_id: Text, revision: Int }
+
+pub data Byline { name: Text, at: Moment }
+
+// `range` is none if today's settings make the reading impossible.
+pub data ShownReading {
+  key number: Int,
+  measurement: Measurement,
+  range: Stretch?,
+  note: Text,
+  recorded: Byline,
+}
+
+pub data Details {
+  version: Version,
+  pipe: Pipe,
+  settings: Settings,
+  readings: List<ShownReading>,
+  placement_count: Int,
+  verdict: Verdict,
+  allowed: List<Action>,
+}
+
+export query of_leak(user: User, db: State, id: Text) -> Details {
+  saved = db.leak(user, id)
+  survey = saved.survey()
+  Details {
+    version: Version { leak_id: id, revision: saved.revision() },
+    pipe: saved.pipe,
+    settings: saved.settings,
+    readings: shown_readings(db, saved),
+    placement_count: survey.placement_count(),
+    verdict: survey.verdict(),
+    allowed: state.allowed(user),
+  }
+}
+
+fn shown_readings(db: State, saved: Leak) -> List<ShownReading> {
+  var shown = List<ShownReading>()
+  for index, reading in saved.readings {
+    shown.push(ShownReading {
+      number: index + 1,
+      measurement: reading.measurement,
+      range: reading.measurement.range(saved.pipe.length, saved.settings),
+      note: reading.note,
+      recorded: byline(db, reading.recorded),
+    })
+  }
+
+  shown
+}
+
+fn byline(db: State, stamp: Stamp) -> Byline {
+  Byline { name: account.name_of(db, stamp.by), at: stamp.at }
+}
