@@ -15,6 +15,11 @@
 @media (max-width: 60rem) { .with-sidebar { grid-template-columns: minmax(0, 1fr) } }
 
 .card h2 { margin: 0; font-size: 1.05rem }
+.pair { display: grid; grid-template-columns: repeat(2, minmax(0, 1fr)); gap: 1rem; align-items: start }
+.facts { display: grid; gap: .5rem; margin: 0 }
+.facts > div { display: flex; justify-content: space-between; gap: 1rem }
+.facts dt { color: var(--muted-foreground); font-weight: 400 }
+.facts dd { margin: 0; font-weight: 600; font-variant-numeric: tabular-nums }
 .people li { flex-wrap: wrap }
 
 /* Signing in */

@@ -5,7 +5,12 @@ import ./state { State }
 
 pub data OpenLeak { key id: Text, pipe: Pipe }
 
-// The oldest comes first.
-export query open_leaks(user: User, db: State) -> List<OpenLeak> {
-  db.open_leaks(user).map(((id, saved)) => OpenLeak { id, pipe: saved.pipe })
+// The oldest leak comes first.
+pub data Board { leaks: List<OpenLeak>, may_open_leak: Bool }
+
+export query open_leaks(user: User, db: State) -> Board {
+  Board {
+    leaks: db.open_leaks(user).map(((id, saved)) => OpenLeak { id, pipe: saved.pipe }),
+    may_open_leak: state.allowed(user).has(:open_leak),
+  }
 }

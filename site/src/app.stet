@@ -5,6 +5,8 @@ import site
 import ./layout { Layout }
 import ./account_screen
 import ./board_screen
+import ./leak_screen
+import ./new_leak_screen
 import ./people_screen
 import ./reset_screens
 import ./sign_in { SignInForm }

@@ -1,0 +1,36 @@
+// One leak: where it is, what's been heard, and whether the crew may dig.
+import ../../src/details { Details }
+import ./layout { Shell }
+
+view LeakScreen(id: Text) at "/leaks/{id}" in Shell {
+  live leak = await Server.details.of_leak(id)
+
+  <title>{@leak.pipe.street}</title>
+  <main class="flow leak">
+    <header>
+      <hgroup>
+        <h1>{@leak.pipe.street}</h1>
+        <p>
+          "{@leak.pipe.description} · {@leak.pipe.length} m long, measured from {@leak.pipe.zero_point}"
+        </p>
+      </hgroup>
+    </header>
+    <div class="with-sidebar">
+      <div class="stack"></div>
+      <div class="stack">
+        <SettingsCard leak={@leak}/>
+      </div>
+    </div>
+  </main>
+}
+
+view SettingsCard(leak: Details) {
+  <div class="card stack">
+    <h2>"Supervisor's settings"</h2>
+    <dl class="facts">
+      <div><dt>"Sound speed"</dt><dd>"{leak.settings.speed.with_commas()} m/s"</dd></div>
+      <div><dt>"Margin"</dt><dd>"± {leak.settings.margin} m"</dd></div>
+      <div><dt>"Length limit"</dt><dd>"{leak.settings.limit} m"</dd></div>
+    </dl>
+  </div>
+}

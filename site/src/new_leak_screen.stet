@@ -1,0 +1,40 @@
+// Where a supervisor opens a leak.
+import editing { Draft }
+import router
+import ../../src/leaks { NewLeak }
+import ./fields { PipeFields, SettingsFields }
+import ./layout { Shell }
+
+view NewLeakScreen() at "/new-leak" in Shell {
+  var draft = Draft<NewLeak>.blank()
+
+  <title>"Open a leak"</title>
+  <main class="flow narrow">
+    <hgroup>
+      <h1>"Open a leak"</h1>
+      <p>"The crew can start listening as soon as it's on the board."</p>
+    </hgroup>
+    <form
+      edits={edit @draft}
+      key={1}
+      on.submit={
+        id = await Server.leaks.open(form)
+        form.reset()
+        router.replace("/leaks/{id}")
+      }
+    >
+      <div class="card stack">
+        <h2>"Where it is"</h2>
+        <PipeFields pipe={edit @draft.pipe}/>
+      </div>
+      <div class="card stack">
+        <h2>"How to read it"</h2>
+        <SettingsFields settings={edit @draft.settings}/>
+      </div>
+      <footer>
+        <button type="button" on.click={router.push("/")}>"Cancel"</button>
+        <button class="primary">"Open leak"</button>
+      </footer>
+    </form>
+  </main>
+}
