@@ -59,6 +59,9 @@ pub fn Measurement.range(self, length: Length, settings: Settings) -> Stretch? {
   }
 }
 
+// Whether this measurement's range reaches a listener, and so runs on to an end of the pipe.
+pub fn Measurement.is_open_ended(self, range: Stretch) -> Bool { range.has(@a) or range.has(@b) }
+
 // Returns why this measurement has no range, for whoever typed it, or none if it has one.
 pub fn Measurement.problem(self, length: Length, settings: Settings) -> Text? {
   claim (result is none) == (@range(length, settings) is not none)

@@ -27,4 +27,9 @@ pub fn Stretch.length(self) -> Meters { @to - @from }
 
 pub fn Stretch.has(self, position: Meters) -> Bool { @from <= position <= @to }
 
+// Stretches that only touch don't overlap.
+pub fn Stretch.overlaps(self, other: Stretch) -> Bool {
+  max(@from, other.from) < min(@to, other.to)
+}
+
 pub fn Stretch.label(self) -> Text { "{@from}–{@to} m" }

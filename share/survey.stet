@@ -12,6 +12,14 @@ pub type Verdict =
   | too_long(Stretch)
   | ready(Stretch)
 
+// The stretch that the readings share, whether or not it may be dug.
+pub fn Verdict.stretch(self) -> Stretch? {
+  match self {
+    :no_readings | :no_shared_stretch => none
+    :one_placement(shared) | :too_long(shared) | :ready(shared) => shared
+  }
+}
+
 pub fn Survey.verdict(self) -> Verdict {
   // A dig is allowed just when the brief says that it is, and on just the shared stretch.
   claim every stretch: Stretch {

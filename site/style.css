@@ -22,6 +22,20 @@
 .facts dd { margin: 0; font-weight: 600; font-variant-numeric: tabular-nums }
 .people li { flex-wrap: wrap }
 
+/* Whether the crew may dig */
+.verdict h2 { font-size: 1.35rem }
+.checks { display: grid; grid-template-columns: 1fr 1.5fr 1fr; gap: .75rem; margin: 0; padding: 0; list-style: none }
+.checks li { display: grid; grid-template-columns: auto 1fr; gap: .1rem .4rem; align-items: center; align-content: start; padding: .75rem; border-radius: var(--radius); background: var(--secondary); color: var(--muted-foreground) }
+.checks .met { background: var(--success-soft); color: var(--success) }
+.checks strong { grid-column: 1 / -1; color: var(--foreground); font-size: 1.4rem; font-variant-numeric: tabular-nums }
+.checks small { grid-column: 1 / -1; color: var(--muted-foreground) }
+
+/* Readings */
+.readings small { display: block; font-weight: 400 }
+.readings small:not(.warning) { color: var(--muted-foreground) }
+.readings td { font-variant-numeric: tabular-nums }
+.preview:empty { display: none }
+
 /* Signing in */
 .sign-in { width: 100%; max-width: 24rem; margin-inline: auto }
 .signed-out { visibility: hidden }

@@ -1,4 +1,5 @@
 // All that the page shows of one leak. The saved types have accounts' ids, and these have names.
+import fields
 import server/backend { User }
 import ../share/listening { Measurement }
 import ../share/pipe { Pipe, Settings, Stretch }
@@ -20,6 +21,8 @@ pub data ShownReading {
   note: Text,
   recorded: Byline,
 }
+
+pub ShownReading is fields.Fields
 
 pub data Details {
   version: Version,

@@ -1,4 +1,5 @@
 import calls { ExportCall }
+import test_tabs { BrowserTab, css }
 import server/scenarios { TestClient, anonymous }
 import ../share/listening { heard }
 import ../share/pipe { Stretch }
@@ -56,5 +57,74 @@ test "a reading needs an account, and a leak that exists" {
     expect anonymous().send(recording(id, from_40_to_44)) fails e and e.kind is :signed_out
     expect look_at(anonymous(), id) fails e and e.kind is :signed_out
     expect joined("ann").send(recording("nowhere", from_40_to_44)) fails e and e.kind is :not_found
+  })
+}
+
+// ## Through the page
+
+// This is "10", "90", "B" and "16" for the first of the readings above.
+pub fn type_reading(tab: BrowserTab, a: Str, b: Str, later: Str, delay: Str) {
+  tab.type("Listener A at", a)
+  tab.type("Listener B at", b)
+  tab.click("Later at {later}")
+  tab.type("Later by", delay)
+}
+
+pub fn headline(tab: BrowserTab) -> Text { tab.texts(css(".verdict h2")).join("") }
+
+fn figures(tab: BrowserTab) -> List<Text> { tab.texts(css(".checks strong")) }
+
+fn met(tab: BrowserTab) -> List<Text> { tab.texts(css(".checks .met strong")) }
+
+test "each reading narrows the stretch, until it's ready for approval" with test_tabs {
+  play(() => {
+    tab = joined("ann").open_tab("/leaks/{open_mill_lane(signed_in("sue"))}")
+    expect headline(tab) == "No readings yet" and figures(tab) == ["0", "None", "–"]
+
+    type_reading(tab, "10", "90", "B", "16")
+    tab.type("Note", "Quiet road")
+    expect tab.texts(css(".preview")) == ["This puts the leak at 40.00–44.00 m."]
+    tab.click("Record reading")
+    expect tab.value("Later by") == "" and tab.is_visible("Quiet road")
+    expect headline(tab) == "Needs a second placement" and met(tab) == ["40.00–44.00 m"]
+
+    type_reading(tab, "20", "60", "A", "5")
+    tab.click("Record reading")
+    expect headline(tab) == "The stretch is too long"
+    expect figures(tab) == ["2", "40.50–44.00 m", "3.50 m"] and met(tab) == ["2", "40.50–44.00 m"]
+
+    type_reading(tab, "90", "10", "A", "18")
+    tab.click("Record reading")
+    expect headline(tab) == "Ready for approval" and met(tab) == ["2", "40.50–43.00 m", "2.50 m"]
+    expect tab.texts(css(".range")) == ["40.00–44.00 m", "40.50–44.50 m", "39.00–43.00 m"]
+    expect tab.is_visible("A 90.00 m, B 10.00 m") and tab.is_visible("18.00 ms later at A")
+  })
+}
+
+test "the form warns of a likely slip before it's saved" with test_tabs {
+  play(() => {
+    (ann, id) = (joined("ann"), open_mill_lane(signed_in("sue")))
+    record_all(ann, id, [from_40_to_44])
+    tab = ann.open_tab("/leaks/{id}")
+    type_reading(tab, "20", "60", "B", "6")
+    expect tab.has_text(css(".preview"), "35.00–39.00 m. That misses the stretch")
+    type_reading(tab, "50", "90", "B", "40")
+    expect tab.has_text(css(".preview"), "0.00–52.00 m. It may be beyond a listener")
+    tab.type("Later by", "400")
+    expect tab.has_text(css(".preview"), "That delay is too long.")
+    tab.click("Record reading")
+    expect tab.value("Later by") == "400" and look_at(ann, id).readings.size == 1
+  })
+}
+
+test "a reading isn't saved until the crew says which listener heard it later" with test_tabs {
+  play(() => {
+    (ann, id) = (joined("ann"), open_mill_lane(signed_in("sue")))
+    tab = ann.open_tab("/leaks/{id}")
+    tab.type("Listener A at", "10")
+    tab.type("Listener B at", "90")
+    tab.type("Later by", "16")
+    tab.click("Record reading")
+    expect tab.count(css(".field-error")) == 1 and look_at(ann, id).readings.is_empty()
   })
 }

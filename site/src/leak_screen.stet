@@ -1,6 +1,9 @@
 // One leak: where it is, what's been heard, and whether the crew may dig.
 import ../../src/details { Details }
 import ./layout { Shell }
+import ./reading_form { ReadingForm }
+import ./readings_table { ReadingsTable }
+import ./verdict_panel { VerdictPanel }
 
 view LeakScreen(id: Text) at "/leaks/{id}" in Shell {
   live leak = await Server.details.of_leak(id)
@@ -16,8 +19,12 @@ view LeakScreen(id: Text) at "/leaks/{id}" in Shell {
       </hgroup>
     </header>
     <div class="with-sidebar">
-      <div class="stack"></div>
       <div class="stack">
+        <VerdictPanel leak={@leak}/>
+        if not @leak.readings.is_empty() { <ReadingsTable leak={@leak}/> }
+      </div>
+      <div class="stack">
+        <ReadingForm leak={@leak}/>
         <SettingsCard leak={@leak}/>
       </div>
     </div>

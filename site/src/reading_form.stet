@@ -1,0 +1,78 @@
+// The form for a new reading. It shows the range as it's typed, since only a supervisor can take
+// back a slip once it's saved.
+import editing { Draft }
+import widgets/toasts
+import ../../share/listening { Listener, Measurement }
+import ../../src/details { Details }
+import ../../src/readings { NewReading }
+import ./fields { Field, NumberField }
+
+pub view ReadingForm(leak: Details) {
+  var draft = Draft<NewReading>.blank()
+  live id = leak.version.leak_id
+
+  <form
+    class="card reading-form"
+    edits={edit @draft}
+    key={@id}
+    on.submit={
+      number = await Server.readings.record(@id, form)
+      form.reset()
+      toasts.show("Reading {number} is recorded.", kind: :success)
+    }
+  >
+    <h2>"New reading"</h2>
+    <div class="pair">
+      <NumberField label="Listener A at" unit="m" value={edit @draft.measurement.a}/>
+      <NumberField label="Listener B at" unit="m" value={edit @draft.measurement.b}/>
+    </div>
+    <div class="pair">
+      <fieldset class="choices">
+        <legend>"Heard later at"</legend>
+        for listener in Listener.all key listener {
+          <label>
+            <input
+              type="radio"
+              name="later"
+              aria-label="Later at {letter(listener)}"
+              value={listener.name}
+              checked={edit @draft.measurement.later}
+              required
+            />
+            {letter(listener)}
+          </label>
+        }
+      </fieldset>
+      <NumberField label="Later by" unit="ms" value={edit @draft.measurement.delay}/>
+    </div>
+    <Field label="Note" placeholder="Optional" autocomplete="off" value={edit @draft.note}/>
+    <div role="status" class="preview">
+      if @draft.measurement.value() is some(typed) { <Preview leak={leak} typed={typed}/> }
+    </div>
+    <button class="primary">"Record reading"</button>
+  </form>
+}
+
+pub table letter(listener: Listener) -> Str {
+  :a => "A"
+  :b => "B"
+}
+
+view Preview(leak: Details, typed: Measurement) {
+  if typed.problem(leak.pipe.length, leak.settings) is some(problem) {
+    <p class="alert danger">{problem}</p>
+  }
+  if typed.range(leak.pipe.length, leak.settings) is some(range) {
+    <p class="alert primary">
+      <span>
+        "This puts the leak at "
+        <strong>{range.label()}</strong>
+        "."
+        if typed.is_open_ended(range) { " It may be beyond a listener, so try them farther apart." }
+        if leak.verdict.stretch() is some(shared) and not shared.overlaps(range) {
+          " That misses the stretch that the other readings share."
+        }
+      </span>
+    </p>
+  }
+}
