@@ -68,6 +68,20 @@ pub fn Survey.shared_stretch(self) -> Stretch? {
 
 pub fn Survey.placement_count(self) -> Int { Set.of(@measurements.map(it => it.placement())).size }
 
+// If the readings don't agree, returns the only one without which the rest would. That's a hint
+// for the supervisor, and decides nothing.
+pub fn Survey.odd_one_out(self) -> Measurement? {
+  if @shared_stretch() is not none { return none }
+  var suspects = List<Measurement>()
+  for index, measurement in @measurements {
+    var rest = copy self
+    _ = rest.measurements.remove(index)
+    if rest.shared_stretch() is not none { suspects.push(measurement) }
+  }
+
+  if suspects.size == 1 { suspects[0] } else { none }
+}
+
 // ## The brief's words, for the claims
 
 spec fn Survey.has_two_placements(self) -> Bool {

@@ -1,8 +1,10 @@
 import ./listening { heard, usual }
 
-fn verdict_on(measurements: [Measurement]) -> Verdict {
-  Survey { length: 120, settings: usual, measurements }.verdict()
+fn survey_of(measurements: [Measurement]) -> Survey {
+  Survey { length: 120, settings: usual, measurements }
 }
+
+fn verdict_on(measurements: [Measurement]) -> Verdict { survey_of(measurements).verdict() }
 
 const from_40_to_44 = heard(10, 90, :b, 16)
 const from_41_to_45 = heard(20, 60, :a, 6)
@@ -20,8 +22,7 @@ test "a stretch that's a centimeter over the limit is too long" {
 test "listening again from the same places isn't a second placement, even if they're swapped" {
   again = each(heard(10, 90, :b, 12), heard(90, 10, :a, 12))
   expect verdict_on([from_40_to_44, again]) == :one_placement(Stretch { from: 42, to: 44 })
-  survey = Survey { length: 120, settings: usual, measurements: [from_40_to_44, again] }
-  expect survey.placement_count() == 1
+  expect survey_of([from_40_to_44, again]).placement_count() == 1
 }
 
 test "moving just one listener makes a second placement" {
@@ -39,3 +40,11 @@ test "two readings of a leak beyond a listener don't send anyone to dig at that 
 }
 
 expect verdict_on([]) == :no_readings
+
+test "a reading is only called the odd one out if no other could be" {
+  (far_off, narrow_miss) = (heard(60, 100, :a, 0), heard(26, 66, :a, 0))
+  expect survey_of([from_40_to_44, far_off, from_41_to_45]).odd_one_out() == far_off
+  expect survey_of([from_40_to_44, far_off]).odd_one_out() is none
+  expect survey_of([from_40_to_44, from_41_to_45, narrow_miss]).odd_one_out() is none
+  expect survey_of([from_40_to_44, from_41_to_45]).odd_one_out() is none
+}

@@ -34,6 +34,8 @@
 .readings small { display: block; font-weight: 400 }
 .readings small:not(.warning) { color: var(--muted-foreground) }
 .readings td { font-variant-numeric: tabular-nums }
+.readings .badge { margin-inline-start: .5rem }
+.range.aside strong { color: var(--muted-foreground); font-weight: 400; text-decoration: line-through }
 .preview:empty { display: none }
 
 /* Signing in */

@@ -2,11 +2,12 @@
 // from these functions, and don't test the caller themselves.
 part of state
 
-pub type Action = open_leak | record_reading
+pub type Action = open_leak | record_reading | set_aside
 
 // Returns why someone in this role may not do `action`, or none if they may.
 table refusal(role: Role, action: Action) -> Str? {
   :crew | :open_leak => "Only a supervisor can open a leak."
+  :crew | :set_aside => "Only a supervisor can set a reading aside or bring it back."
   _     | _          => none
 }
 
@@ -45,6 +46,22 @@ pub fn State.add_leak(edit self, edit tx: saved_state.Tx, take opened: Leak) -> 
 pub fn State.leak_to_change(self, tx: saved_state.Tx, id: Str, action: Action) -> Leak {
   permit(tx, action)
   @find_leak(id)
+}
+
+// The same for a decision, which is refused if the leak has changed since the caller looked at it.
+pub fn State.leak_as_seen(self, tx: saved_state.Tx, seen: Seen<Version>, action: Action) -> Leak {
+  claim if succeeds {
+    @leaks.row(seen.value.leak_id) == result and result.history.size == seen.value.revision
+  }
+
+  id = seen.value.leak_id
+  saved = @leak_to_change(tx, id, action)
+  seen.check_unchanged(
+    Version { leak_id: id, revision: saved.revision() },
+    "This leak has changed since you looked. Check its readings, and then decide again.",
+  )
+
+  saved
 }
 
 pub fn State.put_leak(edit self, id: Str, take changed: Leak) { @leaks.put(id, changed) }

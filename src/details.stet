@@ -5,11 +5,8 @@ import ../share/listening { Measurement }
 import ../share/pipe { Pipe, Settings, Stretch }
 import ../share/survey { Verdict }
 import ./account
-import ./leak { Leak, Stamp }
+import ./leak { Leak, Stamp, Version }
 import ./state { Action, State }
-
-// Says exactly which state of a leak someone was looking at.
-pub data Version { leak_id: Text, revision: Int }
 
 pub data Byline { name: Text, at: Moment }
 
@@ -20,6 +17,8 @@ pub data ShownReading {
   range: Stretch?,
   note: Text,
   recorded: Byline,
+  set_aside: Text?,
+  is_odd_one_out: Bool,
 }
 
 pub ShownReading is fields.Fields
@@ -49,6 +48,7 @@ export query of_leak(user: User, db: State, id: Text) -> Details {
 }
 
 fn shown_readings(db: State, saved: Leak) -> List<ShownReading> {
+  odd_one_out = saved.survey().odd_one_out()
   var shown = List<ShownReading>()
   for index, reading in saved.readings {
     shown.push(ShownReading {
@@ -57,6 +57,8 @@ fn shown_readings(db: State, saved: Leak) -> List<ShownReading> {
       range: reading.measurement.range(saved.pipe.length, saved.settings),
       note: reading.note,
       recorded: byline(db, reading.recorded),
+      set_aside: reading.set_aside,
+      is_odd_one_out: reading.set_aside is none and odd_one_out == reading.measurement,
     })
   }
 

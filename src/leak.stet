@@ -7,13 +7,26 @@ import ../share/survey { Survey }
 
 pub type Note = Text where it.char_count() <= 500, "Keep the note to 500 characters."
 
+pub type Reason = Text
+  where not it.is_blank() and it.char_count() <= 500, "Say why, in up to 500 characters."
+
 // Who did something, by their account's id, and when.
 pub data Stamp { by: Text, at: Moment }
 
-pub data Reading { measurement: Measurement, note: Note, recorded: Stamp }
+// A reading is *current* unless it's been set aside.
+pub data Reading {
+  measurement: Measurement,
+  note: Note,
+  recorded: Stamp,
+  set_aside: Reason? = none,
+}
 
 // People know a reading by its number, which counts from 1.
-pub type Event = opened | recorded(number: Int)
+pub type Event =
+  | opened
+  | recorded(number: Int)
+  | set_aside(number: Int, reason: Reason)
+  | restored(number: Int)
 
 pub data Entry { event: Event, stamp: Stamp }
 
@@ -24,6 +37,9 @@ pub data Leak {
   history: List<Entry> = [],
 }
 
+// Says exactly which state of a leak someone was looking at.
+pub data Version { leak_id: Text, revision: Int }
+
 pub fn Leak.new(pipe: Pipe, settings: Settings, stamp: Stamp) -> Leak {
   Leak { pipe, settings, history: [Entry { event: :opened, stamp }] }
 }
@@ -32,7 +48,8 @@ pub fn Leak.new(pipe: Pipe, settings: Settings, stamp: Stamp) -> Leak {
 pub fn Leak.revision(self) -> Int { @history.size }
 
 pub fn Leak.survey(self) -> Survey {
-  measurements = @readings.map(reading => reading.measurement)
+  measurements =
+    @readings.filter(reading => reading.set_aside is none).map(reading => reading.measurement)
   Survey { length: @pipe.length, settings: @settings, measurements }
 }
 
@@ -47,4 +64,26 @@ pub fn Leak.record(edit self, measurement: Measurement, note: Note, stamp: Stamp
   number = @readings.size
   @log(:recorded(number), stamp)
   number
+}
+
+pub fn Leak.set_aside(edit self, number: Int, reason: Reason, stamp: Stamp) {
+  index = @index_of(number)
+  if @readings[index].set_aside is not none {
+    fail calls.invalid("Reading {number} has already been set aside.")
+  }
+
+  @readings[index].set_aside = reason
+  @log(:set_aside(number, reason), stamp)
+}
+
+pub fn Leak.restore(edit self, number: Int, stamp: Stamp) {
+  index = @index_of(number)
+  if @readings[index].set_aside is none { fail calls.invalid("Reading {number} already counts.") }
+  @readings[index].set_aside = none
+  @log(:restored(number), stamp)
+}
+
+fn Leak.index_of(self, number: Int) -> Int {
+  if not (1 <= number <= @readings.size) { fail calls.not_found("There's no such reading.") }
+  number - 1
 }

@@ -1,6 +1,6 @@
 // What has to be true of any change to a leak, whichever mutation makes it. Each rule compares the
 // leak as it `was` with how it is `now`. `State.rules` names them and enforces them.
-import ./leak { Leak, Stamp }
+import ./leak { Leak, Reading, Stamp }
 
 // The history gains one entry, under the caller's name, and loses nothing.
 pub fn is_logged(was: Leak, now: Leak, caller: Stamp) -> Bool {
@@ -11,9 +11,17 @@ pub fn is_logged(was: Leak, now: Leak, caller: Stamp) -> Bool {
       and now.history[size].stamp == caller)
 }
 
+// All that can happen to a reading is that it's set aside or brought back.
 pub fn keeps_readings(was: Leak, now: Leak) -> Bool {
-  size = was.readings.size
-  now.readings.size >= size and now.readings[..size] == was.readings
+  now.readings.size >= was.readings.size
+    and (every i in 0..was.readings.size {
+      now.readings[i] == Reading { ..was.readings[i], set_aside: now.readings[i].set_aside }
+    })
+}
+
+// No reading is set aside or brought back, and none is added that's already set aside.
+pub fn sets_nothing_aside(was: Leak, now: Leak) -> Bool {
+  every i in 0..now.readings.size { now.readings[i].set_aside == was.readings.get(i)?.set_aside }
 }
 
 pub fn adds_only_own_readings(was: Leak, now: Leak, caller: Stamp) -> Bool {

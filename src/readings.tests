@@ -1,4 +1,4 @@
-import calls { ExportCall }
+import calls { ExportCall, Seen }
 import test_tabs { BrowserTab, css }
 import server/scenarios { TestClient, anonymous }
 import ../share/listening { heard }
@@ -25,6 +25,11 @@ pub fn record_all(crew: TestClient, leak_id: Str, measurements: [Measurement]) {
 
 pub fn look_at(viewer: TestClient, leak_id: Str) -> Details {
   viewer.send(Server.details.of_leak(leak_id))
+}
+
+// The leak as it is just now, to decide on.
+pub fn seen_by(viewer: TestClient, leak_id: Str) -> Seen<Version> {
+  Seen.of(look_at(viewer, leak_id).version)
 }
 
 test "readings from two people are numbered, named and combined" {
@@ -57,6 +62,37 @@ test "a reading needs an account, and a leak that exists" {
     expect anonymous().send(recording(id, from_40_to_44)) fails e and e.kind is :signed_out
     expect look_at(anonymous(), id) fails e and e.kind is :signed_out
     expect joined("ann").send(recording("nowhere", from_40_to_44)) fails e and e.kind is :not_found
+  })
+}
+
+test "a reading that's set aside doesn't count as a placement" {
+  play(() => {
+    sue = signed_in("sue")
+    id = open_mill_lane(sue)
+    record_all(sue, id, [from_40_to_44, from_41_to_45, from_40_to_44])
+    sue.send(Server.readings.set_aside(seen_by(sue, id), 2, "Loose clamp"))
+    expect look_at(sue, id).verdict == :one_placement(Stretch { from: 40, to: 44 })
+    expect look_at(sue, id).placement_count == 1
+  })
+}
+
+test "a decision on a reading is refused if it's out of date, or changes nothing" {
+  play(() => {
+    sue = signed_in("sue")
+    id = open_mill_lane(sue)
+    record_all(sue, id, [from_40_to_44])
+    earlier = seen_by(sue, id)
+    expect sue.send(Server.readings.restore(earlier, 1)) fails e
+      and e.message == "Reading 1 already counts."
+    for number in [0, 2] {
+      expect sue.send(Server.readings.set_aside(earlier, number, "No")) fails e
+        and e.kind is :not_found
+    }
+
+    sue.send(Server.readings.set_aside(earlier, 1, "Traffic"))
+    expect sue.send(Server.readings.restore(earlier, 1)) fails e and e.code == "changed_elsewhere"
+    expect sue.send(Server.readings.set_aside(seen_by(sue, id), 1, "Again")) fails e
+      and e.message == "Reading 1 has already been set aside."
   })
 }
 
@@ -126,5 +162,43 @@ test "a reading isn't saved until the crew says which listener heard it later" w
     tab.type("Later by", "16")
     tab.click("Record reading")
     expect tab.count(css(".field-error")) == 1 and look_at(ann, id).readings.is_empty()
+  })
+}
+
+test "a supervisor sets the odd one out aside, with a reason, and brings it back" with test_tabs {
+  play(() => {
+    sue = signed_in("sue")
+    id = open_mill_lane(sue)
+    record_all(joined("ann"), id, [from_40_to_44, from_78_to_82, from_41_to_45])
+    tab = sue.open_tab("/leaks/{id}")
+    expect headline(tab) == "The readings don't agree"
+    expect tab.has_text(css("tr", showing: "Reading 2"), "Odd one out")
+
+    tab.click("Set aside reading 2")
+    tab.type("Reason", " ")
+    tab.click(css("dialog .primary"))
+    expect tab.is_visible("Say why, in up to 500 characters.")
+    tab.type("Reason", "A pump was running")
+    tab.click(css("dialog .primary"))
+    expect tab.is_visible("Set aside: A pump was running") and not tab.is_visible("Odd one out")
+    expect met(tab) == ["2", "41.00–44.00 m", "3.00 m"]
+
+    tab.click("Bring back reading 2")
+    expect figures(tab) == ["3", "None", "–"]
+  })
+}
+
+test "the crew can't set a reading aside or bring one back, even their own" with test_tabs {
+  play(() => {
+    (ann, sue) = (joined("ann"), signed_in("sue"))
+    id = open_mill_lane(sue)
+    record_all(ann, id, [from_40_to_44, from_78_to_82])
+    sue.send(Server.readings.set_aside(seen_by(sue, id), 2, "Traffic"))
+    expect ann.open_tab("/leaks/{id}").count(css(".readings td button")) == 0
+    seen = seen_by(ann, id)
+    for call in [Server.readings.set_aside(seen, 1, "Mine"), Server.readings.restore(seen, 2)] {
+      expect ann.send(call) fails e
+        and e.message == "Only a supervisor can set a reading aside or bring it back."
+    }
   })
 }

@@ -2,12 +2,12 @@
 // synced to a log on disk before the reply is sent.
 part access
 
-import calls
+import calls { Seen }
 import server/backend { User }
 import server/members
 import server/saved_state
 import server/store
-import ./leak { Leak, Stamp }
+import ./leak { Leak, Stamp, Version }
 import ./leak_rules
 import ./roles { Role }
 
@@ -68,6 +68,10 @@ pub State is saved_state.Stored {
     tx.guard_rule(
       "nobody records a reading in someone else's name",
       each_change(before, after, (was, now) => leak_rules.adds_only_own_readings(was, now, caller)),
+    )
+    tx.guard_rule(
+      "only a supervisor sets a reading aside or brings it back",
+      is_supervisor or each_change(before, after, leak_rules.sets_nothing_aside),
     )
   }
 }

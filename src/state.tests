@@ -74,3 +74,19 @@ test "nobody records a reading in someone else's name" {
   expect leak_rule_broken("ann", it => it.readings.push(reading_by("ann"))) == ""
   expect leak_rule_broken("sue", it => it.readings.push(reading_by("ann"))).contains("else's name")
 }
+
+test "only a supervisor sets a reading aside or brings it back" {
+  var doubted = ready_leak()
+  doubted.readings[0].set_aside = "Traffic"
+  for user_id in ["sue", "ann"] {
+    broken = [
+      leak_rule_broken(user_id, it => { it.readings[0].set_aside = "Traffic" }),
+      leak_rule_broken(user_id, doubted, it => { it.readings[0].set_aside = none }),
+      leak_rule_broken(user_id, it => it.readings.push(Reading {
+        ..reading_by(user_id),
+        set_aside: "No",
+      })),
+    ]
+    expect broken.all(rule => if user_id == "sue" { rule == "" } else { rule.contains("aside") })
+  }
+}

@@ -1,44 +1,94 @@
 // A leak's readings, in the order that they were taken.
+import calls
 import extra/data_table
 import widgets/relative_time { RelativeTime }
+import ../../share/listening { Measurement }
 import ../../src/details { Details, ShownReading }
 import ./reading_form { letter }
+import ./reason_dialog { ReasonDialog }
+import ../../src/readings
+
+const reading_columns: List<data_table.Column> = [
+  data_table.column("number", "Reading", sortable: false, cell_class: "wrap"),
+  data_table.column("heard", "Heard", has_data: false),
+  data_table.column("range", "Range", has_data: false),
+]
 
 pub view ReadingsTable(leak: Details) {
-  live columns = [
-    data_table.column("number", "Reading", sortable: false, numeric: false, cell_class: "wrap"),
-    data_table.column("listeners", "Listeners", has_data: false),
-    data_table.column("delay", "Delay", has_data: false),
-    data_table.column("range", "Range", has_data: false),
-  ]
+  live columns = if leak.allowed.has(:set_aside) {
+    reading_columns + [data_table.actions_column("Decision", width: 120)]
+  } else {
+    reading_columns
+  }
+
   live table = data_table.table(leak.readings, it => "{it.number}", @columns, is_paged: false)
+  live decision = calls.deciding_on(leak.version)
+  var setting_aside: Int? = none
 
   <data_table.Table table={@table} label="Readings" class="readings">
     view cell(reading, field) {
-      heard = reading.measurement
       match field {
         "number" => <ReadingTitle reading={reading}/>
-        "listeners" => "A {heard.a} m, B {heard.b} m"
-        "delay" => "{heard.delay} ms later at {letter(heard.later)}"
-        else => <RangeCell reading={reading}/>
+        "heard" => <HeardCell heard={reading.measurement}/>
+        "range" => <RangeCell reading={reading}/>
+        else => <DecisionButton
+          reading={reading}
+          on.set_aside={@setting_aside = reading.number}
+          on.restore={await Server.readings.restore(@decision.seen, reading.number)}
+        />
       }
     }
   </data_table.Table>
+  if @setting_aside is some(number) {
+    <ReasonDialog
+      title="Set reading {number} aside?"
+      detail="It stays on record, but no longer counts toward the stretch."
+      accept="Set aside"
+      on.decide={await Server.readings.set_aside(@decision.seen, number, value)}
+      on.close={@setting_aside = none}
+    />
+  }
+}
+
+view DecisionButton(reading: ShownReading, on.set_aside, on.restore) {
+  if reading.set_aside is none {
+    <button class="small" aria-label="Set aside reading {reading.number}" on.click={on.set_aside()}>
+      "Set aside"
+    </button>
+  } else {
+    <button
+      class="small"
+      aria-label="Bring back reading {reading.number}"
+      on.click={await on.restore()}
+    >
+      "Bring back"
+    </button>
+  }
+}
+
+view HeardCell(heard: Measurement) {
+  <div>
+    "{heard.delay} ms later at {letter(heard.later)}"
+    <small>"A {heard.a} m, B {heard.b} m"</small>
+  </div>
 }
 
 view ReadingTitle(reading: ShownReading) {
   <div>
     <strong>"Reading {reading.number}"</strong>
+    if reading.is_odd_one_out { <span class="badge warning">"Odd one out"</span> }
+    if reading.set_aside is not none { <span class="badge">"Set aside"</span> }
     <small>
       "{reading.recorded.name}, "
       <RelativeTime at={reading.recorded.at} is_past={true}/>
     </small>
     if not reading.note.is_blank() { <small class="note">{reading.note}</small> }
+    if reading.set_aside is some(reason) { <small class="note">"Set aside: {reason}"</small> }
   </div>
 }
 
 view RangeCell(reading: ShownReading) {
-  <div class="range">
+  <div class="range" class.aside={reading.set_aside is not none}>
     if reading.range is some(range) {
       <strong>{range.label()}</strong>
       if reading.measurement.is_open_ended(range) {
