@@ -2,12 +2,13 @@
 // from these functions, and don't test the caller themselves.
 part of state
 
-pub type Action = open_leak | record_reading | set_aside
+pub type Action = open_leak | record_reading | set_aside | approve
 
 // Returns why someone in this role may not do `action`, or none if they may.
 table refusal(role: Role, action: Action) -> Str? {
   :crew | :open_leak => "Only a supervisor can open a leak."
   :crew | :set_aside => "Only a supervisor can set a reading aside or bring it back."
+  :crew | :approve   => "Only a supervisor can approve a dig or withdraw one."
   _     | _          => none
 }
 
@@ -30,6 +31,8 @@ pub fn State.open_leaks(self, _user: User) -> List<(Text, Leak)> { @leaks.all().
 fn State.find_leak(self, id: Str) -> Leak {
   @leaks.get(id) else fail calls.not_found("There's no such leak.")
 }
+
+pub spec fn State.revision_of(self, id: Str) -> Int? { @leaks.row(id)?.history.size }
 
 // ## Changing
 

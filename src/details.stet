@@ -23,6 +23,8 @@ pub data ShownReading {
 
 pub ShownReading is fields.Fields
 
+pub data ShownPermit { revision: Int, stretch: Stretch, approved: Byline }
+
 pub data Details {
   version: Version,
   pipe: Pipe,
@@ -30,6 +32,7 @@ pub data Details {
   readings: List<ShownReading>,
   placement_count: Int,
   verdict: Verdict,
+  permit: ShownPermit?,
   allowed: List<Action>,
 }
 
@@ -43,6 +46,11 @@ export query of_leak(user: User, db: State, id: Text) -> Details {
     readings: shown_readings(db, saved),
     placement_count: survey.placement_count(),
     verdict: survey.verdict(),
+    permit: saved.permit.map(permit => ShownPermit {
+      revision: permit.revision,
+      stretch: permit.stretch,
+      approved: byline(db, permit.approved),
+    }),
     allowed: state.allowed(user),
   }
 }

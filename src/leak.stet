@@ -2,7 +2,7 @@
 // about one row, before and after a change. Who may make each change is in access.stet.
 import calls
 import ../share/listening { Measurement }
-import ../share/pipe { Pipe, Settings }
+import ../share/pipe { Pipe, Settings, Stretch }
 import ../share/survey { Survey }
 
 pub type Note = Text where it.char_count() <= 500, "Keep the note to 500 characters."
@@ -21,12 +21,16 @@ pub data Reading {
   set_aside: Reason? = none,
 }
 
+// Permission to dig. `revision` is the one that it was approved on, which no other permit has.
+pub data Permit { revision: Int, stretch: Stretch, approved: Stamp }
+
 // People know a reading by its number, which counts from 1.
 pub type Event =
   | opened
   | recorded(number: Int)
   | set_aside(number: Int, reason: Reason)
   | restored(number: Int)
+  | approved(Stretch)
 
 pub data Entry { event: Event, stamp: Stamp }
 
@@ -34,6 +38,7 @@ pub data Leak {
   pipe: Pipe,
   settings: Settings,
   readings: List<Reading> = [],
+  permit: Permit? = none,
   history: List<Entry> = [],
 }
 
@@ -48,6 +53,18 @@ pub fn Leak.new(pipe: Pipe, settings: Settings, stamp: Stamp) -> Leak {
 pub fn Leak.revision(self) -> Int { @history.size }
 
 pub fn Leak.survey(self) -> Survey {
+  // The rules and the code both call this, so only these claims would notice a mistake in it.
+  claim result.length == @pipe.length and result.settings == @settings
+  claim every reading in @readings {
+    reading.set_aside is not none or result.measurements.has(reading.measurement)
+  }
+
+  claim every measurement in result.measurements {
+    any reading in @readings {
+      reading.set_aside is none and reading.measurement == measurement
+    }
+  }
+
   measurements =
     @readings.filter(reading => reading.set_aside is none).map(reading => reading.measurement)
   Survey { length: @pipe.length, settings: @settings, measurements }
@@ -86,4 +103,26 @@ pub fn Leak.restore(edit self, number: Int, stamp: Stamp) {
 fn Leak.index_of(self, number: Int) -> Int {
   if not (1 <= number <= @readings.size) { fail calls.not_found("There's no such reading.") }
   number - 1
+}
+
+// ## Digs
+
+pub fn Leak.approve(edit self, stamp: Stamp) {
+  // The rules would all hold if every approval were refused, so this says when one is given.
+  claim succeeds == (old @permit is none and (old self).survey().verdict() is :ready(_))
+
+  if @permit is not none { fail calls.invalid("A dig has already been approved here.") }
+  stretch = match @survey().verdict() {
+    :ready(shared) => shared
+    :no_readings | :one_placement(_) =>
+      fail calls.invalid("A dig needs readings from two different listener placements.")
+    :no_shared_stretch =>
+      fail calls.invalid("The current readings don't share any stretch of pipe.")
+    :too_long(shared) => fail calls.invalid(
+      "The shared stretch is {shared.length()} m long, and the limit is {@settings.limit} m."
+    )
+  }
+
+  @permit = Permit { revision: @revision(), stretch, approved: stamp }
+  @log(:approved(stretch), stamp)
 }

@@ -28,3 +28,18 @@ pub fn adds_only_own_readings(was: Leak, now: Leak, caller: Stamp) -> Bool {
   size = was.readings.size
   now.readings.size <= size or now.readings[size..].all(reading => reading.recorded == caller)
 }
+
+// A new permit is for just the stretch that the readings allow, and the same change can't alter
+// them. It never takes the place of another.
+pub fn permit_is_earned(was: Leak, now: Leak) -> Bool {
+  permit = now.permit else return true
+  was.permit == permit
+    or (was.permit is none
+      and permit.revision == was.revision()
+      and now.readings == was.readings
+      and now.settings == was.settings
+      and now.pipe == was.pipe
+      and was.survey().verdict() == :ready(permit.stretch))
+}
+
+pub fn keeps_permit(was: Leak, now: Leak) -> Bool { now.permit == was.permit }

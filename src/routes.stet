@@ -5,6 +5,7 @@ import ./account
 import ./account_mail
 import ./board
 import ./details
+import ./digs
 import ./leaks
 import ./people
 import ./readings
@@ -23,6 +24,7 @@ pub fn add(edit router: backend.Router) {
   account.add_routes(edit router)
   board.add_routes(edit router)
   details.add_routes(edit router)
+  digs.add_routes(edit router)
   leaks.add_routes(edit router)
   people.add_routes(edit router)
   readings.add_routes(edit router)

@@ -73,6 +73,14 @@ pub State is saved_state.Stored {
       "only a supervisor sets a reading aside or brings it back",
       is_supervisor or each_change(before, after, leak_rules.sets_nothing_aside),
     )
+    tx.guard_rule(
+      "a dig needs two placements, and a shared stretch that's within the limit",
+      each_change(before, after, leak_rules.permit_is_earned),
+    )
+    tx.guard_rule(
+      "only a supervisor approves a dig or withdraws one",
+      is_supervisor or each_change(before, after, leak_rules.keeps_permit),
+    )
   }
 }
 

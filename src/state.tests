@@ -1,6 +1,7 @@
 // These tests break each rule in `State.rules` on purpose. The mutations never do, so nothing else
 // would notice if a rule were weakened or removed.
-import ./leak { Entry, Reading, mill_lane }
+import ../share/pipe { Stretch }
+import ./leak { Entry, Permit, Reading, mill_lane }
 import ./readings { from_40_to_44, from_41_to_45 }
 
 // Sue is a supervisor, and anyone else is in the crew.
@@ -89,4 +90,43 @@ test "only a supervisor sets a reading aside or brings it back" {
     ]
     expect broken.all(rule => if user_id == "sue" { rule == "" } else { rule.contains("aside") })
   }
+}
+
+fn permit_by(user_id: Str, stretch: Stretch = Stretch { from: 41, to: 44 }) -> Permit {
+  Permit { revision: 0, stretch, approved: by(user_id) }
+}
+
+fn approved_leak() -> Leak { Leak { ..ready_leak(), permit: permit_by("sue") } }
+
+test "a dig needs two placements, and a shared stretch that's within the limit" {
+  expect leak_rule_broken("sue", it => { it.permit = permit_by("sue") }) == ""
+  elsewhere = permit_by("sue", Stretch { from: 42, to: 45 })
+  expect leak_rule_broken("sue", it => { it.permit = elsewhere }).contains("a dig needs")
+
+  var strict = ready_leak(), doubted = ready_leak()
+  strict.settings.limit = 2.99
+  doubted.readings[1].set_aside = "Traffic"
+  for start in [strict, doubted] {
+    expect leak_rule_broken("sue", start, it => { it.permit = permit_by("sue") })
+      .contains("a dig needs")
+  }
+}
+
+test "a dig isn't approved on another revision, or along with a change to the readings" {
+  expect leak_rule_broken("sue", it => { it.permit = Permit { ..permit_by("sue"), revision: -1 } })
+    .contains("a dig needs")
+  expect leak_rule_broken("sue", it => {
+    it.permit = permit_by("sue")
+    it.readings[0].set_aside = "Traffic"
+  }).contains("a dig needs")
+}
+
+test "a permit isn't replaced by another" {
+  expect leak_rule_broken("sue", approved_leak(), it => { it.permit = permit_by("sam") })
+    .contains("a dig needs")
+}
+
+test "only a supervisor approves a dig or withdraws one" {
+  expect leak_rule_broken("ann", it => { it.permit = permit_by("ann") }).contains("approves a dig")
+  expect leak_rule_broken("ann", approved_leak(), it => { it.permit = none }).contains("withdraws")
 }
