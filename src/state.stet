@@ -53,34 +53,47 @@ pub State is saved_state.Stored {
 
     caller = stamp(tx)
 
-    tx.guard_rule(
+    kept_opening = tx.keeps_rule(
       "only a supervisor opens a leak",
       is_supervisor or leaks.all_changes(before.leaks, (_, was, _) => was is not none),
     )
-    tx.guard_rule(
+    proved require kept_opening
+
+    kept_history = tx.keeps_rule(
       "every change to a leak is added to its history",
       each_change(before, after, (was, now) => leak_rules.is_logged(was, now, caller)),
     )
-    tx.guard_rule(
+    proved require kept_history
+
+    kept_readings = tx.keeps_rule(
       "nobody edits or deletes a reading",
       each_change(before, after, leak_rules.keeps_readings),
     )
-    tx.guard_rule(
+    proved require kept_readings
+
+    kept_authors = tx.keeps_rule(
       "nobody records a reading in someone else's name",
       each_change(before, after, (was, now) => leak_rules.adds_only_own_readings(was, now, caller)),
     )
-    tx.guard_rule(
+    proved require kept_authors
+
+    kept_setting_aside = tx.keeps_rule(
       "only a supervisor sets a reading aside or brings it back",
       is_supervisor or each_change(before, after, leak_rules.sets_nothing_aside),
     )
-    tx.guard_rule(
+    proved require kept_setting_aside
+
+    kept_evidence = tx.keeps_rule(
       "a dig needs two placements, and a shared stretch that's within the limit",
       each_change(before, after, leak_rules.permit_is_earned),
     )
-    tx.guard_rule(
+    proved require kept_evidence
+
+    kept_approvers = tx.keeps_rule(
       "only a supervisor approves a dig or withdraws one",
       is_supervisor or each_change(before, after, leak_rules.keeps_permit),
     )
+    proved require kept_approvers
   }
 }
 
