@@ -2,7 +2,7 @@
 // from these functions, and don't test the caller themselves.
 part of state
 
-pub type Action = open_leak | record_reading | set_aside | approve
+pub type Action = open_leak | record_reading | set_aside | approve | report_dig
 
 // Returns why someone in this role may not do `action`, or none if they may.
 table refusal(role: Role, action: Action) -> Str? {

@@ -2,6 +2,7 @@ import server/access_test { Customer }
 import server/scenarios { anonymous }
 import server/two_worlds
 import ./account { joined, signed_in }
+import ./digs { approve_now, ready_to_approve, reporting }
 import ./main { play }
 import ./people { invited }
 
@@ -24,13 +25,17 @@ test "only a supervisor can tell what someone's email address is" with scenarios
       () => sue.post_call(Server.people.invite("Ann", "ann@example.com", :crew)),
       () => sue.post_call(Server.people.invite("Ann", "amy@example.com", :crew)),
     )
+
+    id = ready_to_approve(sue)
+    approve_now(sue, id)
+    bo.send(reporting(bo, id, :dry))
   })
 }
 
 // What the crew may use comes after `except`, so that a route that's added later is refused too.
 const only_for_supervisors = """
   /_calls/* except /_calls/account/* /_calls/reset/* /_calls/session /_calls/sign_out
-  /_calls/board/* /_calls/details/* /_calls/readings/record
+  /_calls/board/* /_calls/details/* /_calls/readings/record /_calls/digs/report
   """
 
 const only_for_members = """

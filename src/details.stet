@@ -5,7 +5,7 @@ import ../share/listening { Measurement }
 import ../share/pipe { Pipe, Settings, Stretch }
 import ../share/survey { Verdict }
 import ./account
-import ./leak { Leak, Stamp, Version }
+import ./leak { Hole, Leak, Stage, Stamp, Version }
 import ./state { Action, State }
 
 pub data Byline { name: Text, at: Moment }
@@ -32,7 +32,9 @@ pub data Details {
   readings: List<ShownReading>,
   placement_count: Int,
   verdict: Verdict,
+  stage: Stage,
   permit: ShownPermit?,
+  holes: List<Hole>,
   allowed: List<Action>,
 }
 
@@ -46,11 +48,13 @@ export query of_leak(user: User, db: State, id: Text) -> Details {
     readings: shown_readings(db, saved),
     placement_count: survey.placement_count(),
     verdict: survey.verdict(),
+    stage: saved.stage(),
     permit: saved.permit.map(permit => ShownPermit {
       revision: permit.revision,
       stretch: permit.stretch,
       approved: byline(db, permit.approved),
     }),
+    holes: saved.holes(),
     allowed: state.allowed(user),
   }
 }

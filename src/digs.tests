@@ -1,11 +1,13 @@
-import calls { Seen }
+import calls { ExportCall, Seen }
 import server/scenarios { TestClient }
 import ../share/listening { Measurement, heard }
 import ../share/pipe { Stretch }
 import ./account { joined, signed_in }
 import ./leaks { open_mill_lane }
 import ./main { play }
-import ./readings { from_40_to_44, from_41_to_45, from_78_to_82, look_at, record_all, seen_by }
+import ./readings {
+  from_40_to_44, from_41_to_45, from_78_to_82, look_at, record_all, recording, seen_by,
+}
 
 with scenarios
 
@@ -19,6 +21,14 @@ pub fn ready_to_approve(supervisor: TestClient) -> Text {
 pub fn approve_now(supervisor: TestClient, leak_id: Str) {
   supervisor.send(Server.digs.approve(seen_by(supervisor, leak_id)))
 }
+
+// The call that reports on the dig that's approved just now.
+pub fn reporting(crew: TestClient, leak_id: Str, outcome: Outcome) -> ExportCall<()> {
+  permit = look_at(crew, leak_id).permit else panic("there's no permit")
+  Server.digs.report(leak_id, permit.revision, Finding { outcome })
+}
+
+// ## Approving
 
 test "a supervisor approves a dig on the shared stretch, once" {
   play(() => {
@@ -89,5 +99,84 @@ test "an approval can't be sent ahead, for a revision that hasn't come" {
     sue = signed_in("sue")
     ahead = Seen.of(Version { leak_id: ready_to_approve(sue), revision: 4 })
     expect sue.send(Server.digs.approve(ahead)) fails e and e.code == "changed_elsewhere"
+  })
+}
+
+// ## After approval
+
+test "a later reading that agrees leaves the dig as it was, and one that doesn't holds it" {
+  play(() => {
+    (ann, sue) = (joined("ann"), signed_in("sue"))
+    id = ready_to_approve(sue)
+    approve_now(sue, id)
+    record_all(ann, id, [heard(10, 90, :b, 18)])
+    expect look_at(ann, id).stage is :cleared
+    record_all(ann, id, [from_78_to_82])
+    expect look_at(ann, id).stage is :on_hold
+    sue.send(Server.readings.set_aside(seen_by(sue, id), 4, "A pump was running"))
+    expect look_at(ann, id).stage is :cleared
+    expect look_at(ann, id).permit?.stretch == Stretch { from: 41, to: 44 }
+  })
+}
+
+test "a dig is held if the readings would now allow one, but outside the approved stretch" {
+  play(() => {
+    sue = signed_in("sue")
+    id = ready_to_approve(sue)
+    approve_now(sue, id)
+    record_all(sue, id, [heard(20, 60, :a, 2)])
+    sue.send(Server.readings.set_aside(seen_by(sue, id), 2, "Loose clamp"))
+    expect look_at(sue, id).verdict == :ready(Stretch { from: 40, to: 43 })
+    expect look_at(sue, id).stage is :on_hold
+  })
+}
+
+test "finding the leak closes it, even while the dig is on hold" {
+  play(() => {
+    (ann, sue) = (joined("ann"), signed_in("sue"))
+    id = ready_to_approve(sue)
+    approve_now(sue, id)
+    record_all(ann, id, [from_78_to_82])
+    expect ann.send(reporting(ann, id, :found(120.01))) fails e
+      and e.message == "That's not on the pipe, which ends at 120.00 m."
+    ann.send(reporting(ann, id, :found(42.5)))
+    expect look_at(ann, id).stage is :closed
+
+    closed = "This leak is closed. A supervisor can reopen it."
+    expect ann.send(recording(id, from_40_to_44)) fails e and e.message == closed
+    expect approve_now(sue, id) fails e and e.message == closed
+    expect sue.send(Server.readings.set_aside(seen_by(sue, id), 1, "No")) fails e
+      and e.message == closed
+  })
+}
+
+test "a report on one dig is never taken for the next" {
+  play(() => {
+    (ann, sue) = (joined("ann"), signed_in("sue"))
+    id = ready_to_approve(sue)
+    approve_now(sue, id)
+    late = reporting(ann, id, :found(42))
+    if each(true, false) {
+      ann.send(reporting(ann, id, :dry))
+    } else {
+      sue.send(Server.digs.withdraw(seen_by(sue, id), "Gas main overhead"))
+    }
+
+    expect look_at(ann, id).stage is :ready
+    expect ann.send(late) fails e and e.message.starts_with("That dig has been withdrawn, or")
+    approve_now(sue, id)
+    expect ann.send(late) fails e and e.message.starts_with("That dig has been withdrawn, or")
+    expect look_at(ann, id).stage is :cleared
+  })
+}
+
+test "only a supervisor withdraws a dig, and only one that's approved" {
+  play(() => {
+    (ann, sue) = (joined("ann"), signed_in("sue"))
+    id = ready_to_approve(sue)
+    expect sue.send(Server.digs.withdraw(seen_by(sue, id), "No")) fails e
+      and e.message == "There's no approved dig to withdraw."
+    approve_now(sue, id)
+    expect ann.send(Server.digs.withdraw(seen_by(ann, id), "No")) fails e and e.kind is :forbidden
   })
 }

@@ -2,7 +2,7 @@
 // about one row, before and after a change. Who may make each change is in access.stet.
 import calls
 import ../share/listening { Measurement }
-import ../share/pipe { Pipe, Settings, Stretch }
+import ../share/pipe { Pipe, Position, Settings, Stretch }
 import ../share/survey { Survey }
 
 pub type Note = Text where it.char_count() <= 500, "Keep the note to 500 characters."
@@ -24,6 +24,11 @@ pub data Reading {
 // Permission to dig. `revision` is the one that it was approved on, which no other permit has.
 pub data Permit { revision: Int, stretch: Stretch, approved: Stamp }
 
+pub type Outcome = found(Position) | dry
+
+// A dig that's been done, on the stretch that was approved for it.
+pub data Hole { stretch: Stretch, outcome: Outcome, note: Note }
+
 // People know a reading by its number, which counts from 1.
 pub type Event =
   | opened
@@ -31,6 +36,8 @@ pub type Event =
   | set_aside(number: Int, reason: Reason)
   | restored(number: Int)
   | approved(Stretch)
+  | withdrawn(Reason)
+  | dug(Hole)
 
 pub data Entry { event: Event, stamp: Stamp }
 
@@ -39,6 +46,7 @@ pub data Leak {
   settings: Settings,
   readings: List<Reading> = [],
   permit: Permit? = none,
+  is_closed: Bool = false,
   history: List<Entry> = [],
 }
 
@@ -70,12 +78,47 @@ pub fn Leak.survey(self) -> Survey {
   Survey { length: @pipe.length, settings: @settings, measurements }
 }
 
+// A leak is `disputed` while its readings don't agree. It's `cleared` or `on_hold` while it has a
+// permit.
+pub type Stage = listening | disputed | ready | cleared | on_hold | closed
+
+pub fn Leak.stage(self) -> Stage {
+  // The crew is told to dig just when there's a permit, and today's readings allow a dig inside it.
+  claim (result is :cleared)
+    == (not @is_closed
+      and @permit is some(given)
+      and @survey().verdict() is :ready(allowed)
+      and given.stretch.from <= allowed.from
+      and allowed.to <= given.stretch.to)
+
+  if @is_closed { return :closed }
+  match (@permit, @survey().verdict()) {
+    (some(permit), :ready(shared)) if permit.stretch.covers(shared) => :cleared
+    (some(_), _) => :on_hold
+    (none, :ready(_)) => :ready
+    (none, :no_shared_stretch) => :disputed
+    (none, _) => :listening
+  }
+}
+
+// The oldest comes first.
+pub fn Leak.holes(self) -> List<Hole> {
+  @history.filter_map(entry => if entry.event is :dug(hole) { some(copy hole) } else { none })
+}
+
+fn Leak.check_open(self) {
+  if @is_closed {
+    fail calls.invalid("This leak is closed. A supervisor can reopen it.")
+  }
+}
+
 fn Leak.log(edit self, take event: Event, stamp: Stamp) { @history.push(Entry { event, stamp }) }
 
 // ## Readings
 
 // Returns the new reading's number.
 pub fn Leak.record(edit self, measurement: Measurement, note: Note, stamp: Stamp) -> Int {
+  @check_open()
   if measurement.problem(@pipe.length, @settings) is some(problem) { fail calls.invalid(problem) }
   @readings.push(Reading { measurement, note, recorded: stamp })
   number = @readings.size
@@ -84,6 +127,7 @@ pub fn Leak.record(edit self, measurement: Measurement, note: Note, stamp: Stamp
 }
 
 pub fn Leak.set_aside(edit self, number: Int, reason: Reason, stamp: Stamp) {
+  @check_open()
   index = @index_of(number)
   if @readings[index].set_aside is not none {
     fail calls.invalid("Reading {number} has already been set aside.")
@@ -94,6 +138,7 @@ pub fn Leak.set_aside(edit self, number: Int, reason: Reason, stamp: Stamp) {
 }
 
 pub fn Leak.restore(edit self, number: Int, stamp: Stamp) {
+  @check_open()
   index = @index_of(number)
   if @readings[index].set_aside is none { fail calls.invalid("Reading {number} already counts.") }
   @readings[index].set_aside = none
@@ -109,8 +154,10 @@ fn Leak.index_of(self, number: Int) -> Int {
 
 pub fn Leak.approve(edit self, stamp: Stamp) {
   // The rules would all hold if every approval were refused, so this says when one is given.
-  claim succeeds == (old @permit is none and (old self).survey().verdict() is :ready(_))
+  claim succeeds
+    == (not old @is_closed and old @permit is none and (old self).survey().verdict() is :ready(_))
 
+  @check_open()
   if @permit is not none { fail calls.invalid("A dig has already been approved here.") }
   stretch = match @survey().verdict() {
     :ready(shared) => shared
@@ -125,4 +172,31 @@ pub fn Leak.approve(edit self, stamp: Stamp) {
 
   @permit = Permit { revision: @revision(), stretch, approved: stamp }
   @log(:approved(stretch), stamp)
+}
+
+pub fn Leak.withdraw(edit self, reason: Reason, stamp: Stamp) {
+  if @permit is none { fail calls.invalid("There's no approved dig to withdraw.") }
+  @permit = none
+  @log(:withdrawn(reason), stamp)
+}
+
+// Ends the permit that was approved on `revision`. That may be on hold, since the hole can have
+// been dug before anyone knew.
+pub fn Leak.report(edit self, revision: Int, outcome: Outcome, note: Note, stamp: Stamp) {
+  claim if succeeds { (old @permit)?.revision == revision and @permit is none }
+
+  stretch = match @permit {
+    some(permit) if permit.revision == revision => permit.stretch
+    else => fail calls.invalid(
+      "That dig has been withdrawn, or someone has recorded it already. See the leak's history."
+    )
+  }
+
+  if outcome is :found(position) and position > @pipe.length {
+    fail calls.invalid("That's not on the pipe, which ends at {@pipe.length} m.")
+  }
+
+  @permit = none
+  if outcome is :found(_) { @is_closed = true }
+  @log(:dug(Hole { stretch, outcome, note }), stamp)
 }

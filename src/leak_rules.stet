@@ -1,6 +1,6 @@
 // What has to be true of any change to a leak, whichever mutation makes it. Each rule compares the
 // leak as it `was` with how it is `now`. `State.rules` names them and enforces them.
-import ./leak { Leak, Reading, Stamp }
+import ./leak { Hole, Leak, Reading, Stamp }
 
 // The history gains one entry, under the caller's name, and loses nothing.
 pub fn is_logged(was: Leak, now: Leak, caller: Stamp) -> Bool {
@@ -42,4 +42,24 @@ pub fn permit_is_earned(was: Leak, now: Leak) -> Bool {
       and was.survey().verdict() == :ready(permit.stretch))
 }
 
-pub fn keeps_permit(was: Leak, now: Leak) -> Bool { now.permit == was.permit }
+// All that the crew can do to a permit is end it, by recording what the dig found.
+pub fn leaves_permit_or_digs(was: Leak, now: Leak) -> Bool {
+  now.permit == was.permit or (now.permit is none and new_hole(was, now) is not none)
+}
+
+// Each hole uses up the permit for its stretch, so none is recorded twice.
+pub fn hole_uses_permit(was: Leak, now: Leak) -> Bool {
+  hole = new_hole(was, now) else return true
+  was.permit?.stretch == hole.stretch and now.permit is none
+}
+
+// All that the crew can do is close a leak, by finding it.
+pub fn closes_only_if_found(was: Leak, now: Leak) -> Bool {
+  now.is_closed == was.is_closed
+    or (now.is_closed and new_hole(was, now)?.outcome is some(:found(_)))
+}
+
+fn new_hole(was: Leak, now: Leak) -> Hole? {
+  entry = try now.history.get(was.history.size)
+  if entry.event is :dug(hole) { hole } else { none }
+}

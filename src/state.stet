@@ -91,9 +91,21 @@ pub State is saved_state.Stored {
 
     kept_approvers = tx.keeps_rule(
       "only a supervisor approves a dig or withdraws one",
-      is_supervisor or each_change(before, after, leak_rules.keeps_permit),
+      is_supervisor or each_change(before, after, leak_rules.leaves_permit_or_digs),
     )
     proved require kept_approvers
+
+    kept_holes = tx.keeps_rule(
+      "only an approved dig is recorded, and only once",
+      each_change(before, after, leak_rules.hole_uses_permit),
+    )
+    proved require kept_holes
+
+    kept_closing = tx.keeps_rule(
+      "only a supervisor reopens a leak, or closes one that hasn't been found",
+      is_supervisor or each_change(before, after, leak_rules.closes_only_if_found),
+    )
+    proved require kept_closing
   }
 }
 

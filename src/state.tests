@@ -1,7 +1,7 @@
 // These tests break each rule in `State.rules` on purpose. The mutations never do, so nothing else
 // would notice if a rule were weakened or removed.
 import ../share/pipe { Stretch }
-import ./leak { Entry, Permit, Reading, mill_lane }
+import ./leak { Entry, Hole, Outcome, Permit, Reading, mill_lane }
 import ./readings { from_40_to_44, from_41_to_45 }
 
 // Sue is a supervisor, and anyone else is in the crew.
@@ -129,4 +129,34 @@ test "a permit isn't replaced by another" {
 test "only a supervisor approves a dig or withdraws one" {
   expect leak_rule_broken("ann", it => { it.permit = permit_by("ann") }).contains("approves a dig")
   expect leak_rule_broken("ann", approved_leak(), it => { it.permit = none }).contains("withdraws")
+}
+
+// Turns the new entry in the history into a hole at 41 to 44 m.
+fn dig(edit it: Leak, outcome: Outcome) {
+  it.history[0].event = :dug(Hole { stretch: Stretch { from: 41, to: 44 }, outcome, note: "" })
+  it.permit = none
+}
+
+test "only an approved dig is recorded, and only once" {
+  expect leak_rule_broken("ann", approved_leak(), it => dig(edit it, :dry)) == ""
+  expect leak_rule_broken(each("ann", "sue"), it => dig(edit it, :dry)).contains("only once")
+  expect leak_rule_broken("ann", approved_leak(), it => {
+    dig(edit it, :dry)
+    it.permit = permit_by("sue")
+  }).contains("only once")
+}
+
+test "only a supervisor reopens a leak, or closes one that hasn't been found" {
+  for outcome in [Outcome.found(42), :dry] {
+    broken = leak_rule_broken("ann", approved_leak(), it => {
+      dig(edit it, outcome)
+      it.is_closed = true
+    })
+
+    expect (broken == "") == (outcome is :found(_))
+  }
+
+  closed = Leak { ..ready_leak(), is_closed: true }
+  expect leak_rule_broken("sue", closed, it => { it.is_closed = false }) == ""
+  expect leak_rule_broken("ann", closed, it => { it.is_closed = false }).contains("reopens")
 }
