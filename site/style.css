@@ -23,7 +23,9 @@
 .people li { flex-wrap: wrap }
 
 /* Whether the crew may dig */
-.verdict h2 { font-size: 1.35rem }
+.verdict > hgroup h2 { font-size: 1.35rem }
+.verdict .figure { margin-block: .25rem; color: var(--foreground); font-size: 2.25rem; font-weight: 700; line-height: 1.15; font-variant-numeric: tabular-nums }
+.dig-buttons:empty { display: none }
 .checks { display: grid; grid-template-columns: 1fr 1.5fr 1fr; gap: .75rem; margin: 0; padding: 0; list-style: none }
 .checks li { display: grid; grid-template-columns: auto 1fr; gap: .1rem .4rem; align-items: center; align-content: start; padding: .75rem; border-radius: var(--radius); background: var(--secondary); color: var(--muted-foreground) }
 .checks .met { background: var(--success-soft); color: var(--success) }

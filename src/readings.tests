@@ -106,7 +106,7 @@ pub fn type_reading(tab: BrowserTab, a: Str, b: Str, later: Str, delay: Str) {
   tab.type("Later by", delay)
 }
 
-pub fn headline(tab: BrowserTab) -> Text { tab.texts(css(".verdict h2")).join("") }
+pub fn headline(tab: BrowserTab) -> Text { tab.texts(css(".verdict > hgroup h2")).join("") }
 
 fn figures(tab: BrowserTab) -> List<Text> { tab.texts(css(".checks strong")) }
 

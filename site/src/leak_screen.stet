@@ -24,7 +24,7 @@ view LeakScreen(id: Text) at "/leaks/{id}" in Shell {
         if not @leak.readings.is_empty() { <ReadingsTable leak={@leak}/> }
       </div>
       <div class="stack">
-        <ReadingForm leak={@leak}/>
+        if @leak.stage is not :closed { <ReadingForm leak={@leak}/> }
         <SettingsCard leak={@leak}/>
       </div>
     </div>

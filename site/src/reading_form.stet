@@ -6,6 +6,7 @@ import ../../share/listening { Listener, Measurement }
 import ../../src/details { Details }
 import ../../src/readings { NewReading }
 import ./fields { Field, NumberField }
+import ./wording { letter }
 
 pub view ReadingForm(leak: Details) {
   var draft = Draft<NewReading>.blank()
@@ -51,11 +52,6 @@ pub view ReadingForm(leak: Details) {
     </div>
     <button class="primary">"Record reading"</button>
   </form>
-}
-
-pub table letter(listener: Listener) -> Str {
-  :a => "A"
-  :b => "B"
 }
 
 view Preview(leak: Details, typed: Measurement) {

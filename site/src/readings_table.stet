@@ -4,8 +4,8 @@ import extra/data_table
 import widgets/relative_time { RelativeTime }
 import ../../share/listening { Measurement }
 import ../../src/details { Details, ShownReading }
-import ./reading_form { letter }
 import ./reason_dialog { ReasonDialog }
+import ./wording { letter }
 import ../../src/readings
 
 const reading_columns: List<data_table.Column> = [
@@ -15,7 +15,7 @@ const reading_columns: List<data_table.Column> = [
 ]
 
 pub view ReadingsTable(leak: Details) {
-  live columns = if leak.allowed.has(:set_aside) {
+  live columns = if leak.allowed.has(:set_aside) and leak.stage is not :closed {
     reading_columns + [data_table.actions_column("Decision", width: 120)]
   } else {
     reading_columns

@@ -1,24 +1,48 @@
-// Says whether the readings allow a dig, and if not, what's missing.
+// Says whether the crew may dig, and if not, what's missing.
 import icons { Icon }
+import locale
 import ../../share/survey { Verdict }
-import ../../src/details { Details }
+import ../../src/details { Details, ShownPermit }
+import ../../src/leak { Hole }
+import ./dig_buttons { DigButtons }
+import ./wording { headline }
 
 pub view VerdictPanel(leak: Details) {
-  <div class="card stack verdict">
-    <hgroup>
-      <h2>{headline(leak.verdict)}</h2>
-      <p>{advice(leak.verdict)}</p>
+  <div class="card stack verdict stage-{leak.stage.name}">
+    <hgroup aria-live="polite">
+      <h2>{headline(leak.stage, leak.verdict)}</h2>
+      if leak.permit is some(permit) {
+        <PermitSummary leak={leak} permit={permit}/>
+      } else if leak.stage is :closed {
+        if leak.holes.last() is some(hole) { <HoleSummary hole={hole}/> }
+      } else {
+        <p>{advice(leak.verdict)}</p>
+      }
     </hgroup>
-    <Checks leak={leak}/>
+    if leak.stage is not :closed { <Checks leak={leak}/> }
+    <DigButtons leak={leak}/>
   </div>
 }
 
-pub table headline(verdict: Verdict) -> Str {
-  :no_readings       => "No readings yet"
-  :no_shared_stretch => "The readings don't agree"
-  :one_placement(_)  => "Needs a second placement"
-  :too_long(_)       => "The stretch is too long"
-  :ready(_)          => "Ready for approval"
+view PermitSummary(leak: Details, permit: ShownPermit) {
+  <p class="figure">{permit.stretch.label()}</p>
+  <p>
+    "From {leak.pipe.zero_point}. "
+    "Approved by {permit.approved.name}, {locale.date_time(permit.approved.at)}."
+  </p>
+  if leak.stage is :on_hold {
+    <p class="danger">
+      "Since then, the readings have stopped allowing a dig there. Wait for a supervisor."
+    </p>
+  }
+}
+
+view HoleSummary(hole: Hole) {
+  if hole.outcome is :found(position) {
+    side = if hole.stretch.has(position) { "inside" } else { "outside" }
+    <p class="figure">"Found at {position} m"</p>
+    <p>"That's {side} the approved stretch, {hole.stretch.label()}."</p>
+  }
 }
 
 table advice(verdict: Verdict) -> Str {

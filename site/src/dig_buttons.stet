@@ -1,0 +1,67 @@
+// What someone can do next about a dig: approve it, withdraw it or say what it found.
+import calls
+import icons { Icon }
+import widgets/dialog
+import ../../share/pipe { Stretch }
+import ../../src/details { Details, ShownPermit }
+import ../../src/digs
+import ./finding_dialog { FindingDialog }
+import ./reason_dialog { ReasonDialog }
+
+pub view DigButtons(leak: Details) {
+  live decision = calls.deciding_on(leak.version)
+  live may_approve = leak.allowed.has(:approve)
+  var is_withdrawing = false
+
+  // The dialog keeps the permit that it opened with, so that it never reports on a later one.
+  var reporting_on: ShownPermit? = none
+
+  <div class="row dig-buttons">
+    if @may_approve and leak.stage is :ready and leak.verdict is :ready(stretch) {
+      <button
+        class="primary"
+        on.click={
+          question = "Approve a dig at {stretch.label()}?"
+          if await dialog.confirm(question, approval_detail(leak, stretch), accept: "Approve") {
+            await Server.digs.approve(@decision.seen)
+          }
+        }
+      >
+        <Icon name={icons.stamp}/>
+        "Approve dig"
+      </button>
+    }
+    if leak.permit is some(permit) {
+      <button class.primary={leak.stage is :cleared} on.click={@reporting_on = permit}>
+        <Icon name={icons.shovel}/>
+        "Record what you found"
+      </button>
+      if @may_approve {
+        <button on.click={@is_withdrawing = true}>"Withdraw approval"</button>
+      }
+    }
+  </div>
+  if @reporting_on is some(permit) {
+    <FindingDialog leak_id={leak.version.leak_id} permit={permit} on.close={@reporting_on = none}/>
+  }
+  if @is_withdrawing {
+    <ReasonDialog
+      title="Withdraw this approval?"
+      detail="Call the crew too. They may be digging, and not looking at the board."
+      accept="Withdraw"
+      on.decide={await Server.digs.withdraw(@decision.seen, value)}
+      on.close={@is_withdrawing = false}
+    />
+  }
+}
+
+fn approval_detail(leak: Details, stretch: Stretch) -> Text {
+  current = leak.readings.count(reading => reading.set_aside is none)
+  var detail = "That's {stretch.length()} m of {leak.pipe.street}, shared by {current} readings "
+    + "from {leak.placement_count} placements."
+  for hole in leak.holes.filter(it => it.outcome is :dry and it.stretch.overlaps(stretch)) {
+    detail.add(" Careful: the hole at {hole.stretch.label()} was dry.")
+  }
+
+  detail
+}

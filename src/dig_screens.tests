@@ -1,0 +1,99 @@
+// Approving and digging, through the page.
+import test_tabs { css }
+import server/scenarios { becomes_true, wait }
+import ../share/listening { heard }
+import ./account { joined, signed_in }
+import ./digs { approve_now, ready_to_approve }
+import ./main { play }
+import ./readings { from_78_to_82, headline, look_at, record_all }
+
+with scenarios, test_tabs
+
+test "a supervisor approves a dig, and the crew finds the leak" {
+  play(() => {
+    (ann, sue) = (joined("ann"), signed_in("sue"))
+    address = "/leaks/{ready_to_approve(sue)}"
+    (van, office) = (ann.open_tab(address), sue.open_tab(address))
+    expect headline(van) == "Ready for approval" and not van.is_visible("Approve dig")
+
+    office.click("Approve dig")
+    expect office.is_visible("Approve a dig at 41.00–44.00 m?")
+    expect office.is_visible("That's 3.00 m of Mill Lane, shared by 2 readings from 2 placements.")
+    office.click("Approve")
+    expect becomes_true(5s, () => headline(van) == "Cleared to dig")
+    expect van.texts(css(".figure")) == ["41.00–44.00 m"]
+    expect van.has_text(css(".verdict"), "From Valve V-12. Approved by sue, Mar 1, 2027")
+    expect not van.is_visible("Withdraw approval")
+
+    (position, side) = each(("44.00", "inside"), ("44.01", "outside"))
+    van.click("Record what you found")
+    van.click("The leak")
+    van.type("Found at", position)
+    van.click("Save")
+    expect van.texts(css(".figure")) == ["Found at {position} m"]
+    expect van.is_visible("That's {side} the approved stretch, 41.00–44.00 m.")
+    expect not van.is_visible("Record reading")
+  })
+}
+
+test "a reading that comes while the supervisor is deciding stops the approval" {
+  play(() => {
+    (ann, sue) = (joined("ann"), signed_in("sue"))
+    id = ready_to_approve(sue)
+    office = sue.open_tab("/leaks/{id}")
+    office.click("Approve dig")
+
+    // Either the page hears of the reading in time, or the reading overtakes the approval.
+    if each(true, false) {
+      record_all(ann, id, [heard(10, 90, :b, 18)])
+      wait(5s)
+      office.click("Approve")
+    } else {
+      office.set_network(:late_request(2s))
+      office.click("Approve")
+      record_all(ann, id, [heard(10, 90, :b, 18)])
+      office.set_network(:ok)
+      wait(5s)
+    }
+
+    expect office.has_text(css("body"), "has changed since") and look_at(sue, id).permit is none
+    office.click("Approve dig")
+    office.click("Approve")
+    expect office.texts(css(".figure")) == ["41.00–43.00 m"]
+  })
+}
+
+test "after a dry hole, the supervisor is warned before approving the same stretch" {
+  play(() => {
+    sue = signed_in("sue")
+    id = ready_to_approve(sue)
+    approve_now(sue, id)
+    tab = sue.open_tab("/leaks/{id}")
+    tab.click("Record what you found")
+    tab.click("A dry hole")
+    tab.click("Save")
+    tab.click("Approve dig")
+    expect tab.has_text(css("dialog"), "Careful: the hole at 41.00–44.00 m was dry.")
+  })
+}
+
+test "the crew is told to stop when a dig goes on hold, and when it's withdrawn" {
+  play(() => {
+    (ann, sue) = (joined("ann"), signed_in("sue"))
+    id = ready_to_approve(sue)
+    approve_now(sue, id)
+    van = ann.open_tab("/leaks/{id}")
+    record_all(joined("bo"), id, [from_78_to_82])
+    expect becomes_true(5s, () => headline(van) == "On hold: don't dig")
+
+    van.click("Record what you found")
+    van.click("A dry hole")
+    office = sue.open_tab("/leaks/{id}")
+    office.click("Withdraw approval")
+    office.type("Reason", "Listen again first")
+    office.click("Withdraw")
+    expect becomes_true(5s, () => headline(van) == "The readings don't agree")
+    van.click("Save")
+    expect van.has_text(css("dialog"), "That dig has been withdrawn")
+  })
+}
