@@ -23,6 +23,8 @@ pub data Settings { speed: Speed, margin: Length, limit: Length }
 // A part of a pipe, with both of its ends.
 pub data Stretch { from: Position, to: Position } where from <= to
 
+pub fn Pipe.whole(self) -> Stretch { Stretch { from: 0, to: @length } }
+
 pub fn Stretch.length(self) -> Meters { @to - @from }
 
 pub fn Stretch.has(self, position: Meters) -> Bool { @from <= position <= @to }

@@ -1,4 +1,5 @@
 @import "stet/look";
+@import "./plot.css";
 
 /* The build works out the page's colors, for day and night, from this water-main blue. */
 @palette { color: #0b63b6; gray: cool }

@@ -119,7 +119,7 @@ test "each reading narrows the stretch, until it's ready for approval" with test
 
     type_reading(tab, "10", "90", "B", "16")
     tab.type("Note", "Quiet road")
-    expect tab.texts(css(".preview")) == ["This puts the leak at 40.00–44.00 m."]
+    expect tab.texts(css(".preview p")) == ["This puts the leak at 40.00–44.00 m."]
     tab.click("Record reading")
     expect tab.value("Later by") == "" and tab.is_visible("Quiet road")
     expect headline(tab) == "Needs a second placement" and met(tab) == ["40.00–44.00 m"]

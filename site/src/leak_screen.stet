@@ -1,5 +1,6 @@
 // One leak: where it is, what's been heard, and whether the crew may dig.
 import ../../src/details { Details }
+import ./diagram { Diagram }
 import ./layout { Shell }
 import ./reading_form { ReadingForm }
 import ./readings_table { ReadingsTable }
@@ -21,7 +22,10 @@ view LeakScreen(id: Text) at "/leaks/{id}" in Shell {
     <div class="with-sidebar">
       <div class="stack">
         <VerdictPanel leak={@leak}/>
-        if not @leak.readings.is_empty() { <ReadingsTable leak={@leak}/> }
+        if not @leak.readings.is_empty() {
+          <Diagram leak={@leak}/>
+          <ReadingsTable leak={@leak}/>
+        }
       </div>
       <div class="stack">
         if @leak.stage is not :closed { <ReadingForm leak={@leak}/> }

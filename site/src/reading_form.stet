@@ -6,6 +6,7 @@ import ../../share/listening { Listener, Measurement }
 import ../../src/details { Details }
 import ../../src/readings { NewReading }
 import ./fields { Field, NumberField }
+import ./plot { Heard, Lane, Plot }
 import ./wording { letter }
 
 pub view ReadingForm(leak: Details) {
@@ -59,6 +60,10 @@ view Preview(leak: Details, typed: Measurement) {
     <p class="alert danger">{problem}</p>
   }
   if typed.range(leak.pipe.length, leak.settings) is some(range) {
+    window = leak.pipe.whole()
+    <Plot label="The new reading on the pipe" window={window} shared={leak.verdict.stretch()}>
+      <Lane label="New"><Heard window={window} measurement={typed} range={range}/></Lane>
+    </Plot>
     <p class="alert primary">
       <span>
         "This puts the leak at "
