@@ -1,4 +1,4 @@
-/* Drawings of a pipe. Blue is what was heard, yellow is where it overlaps, and green is approved. */
+/* Drawings of a pipe. Blue is what was heard, and yellow is where it overlaps. */
 :root {
   --heard: light-dark(#1c6fc4, #5aa9f5);
   --on-heard: light-dark(#fff, #06192b);
@@ -28,7 +28,7 @@
 .bar { background: var(--heard); color: var(--on-heard) }
 .shared { background: var(--overlap); color: var(--on-overlap) }
 .whole .bar span { display: none }
-@container (width < 6.5rem) { .bar span { display: none } }
+@container (width < 5.5rem) { .bar span { display: none } }
 @container (width < 3rem) { .shared span { display: none } }
 
 .odd { --heard: var(--destructive) }
@@ -38,7 +38,7 @@
 
 .lane.pipe { height: 2.5rem }
 .pipe .track::before { content: ""; position: absolute; inset: calc(50% - .4rem) 0; border-radius: 3px; background: var(--pipe) }
-.permit { min-width: 6px; height: 1.9rem; border: 2.5px solid var(--success-mark); border-radius: 5px }
+.permit { min-width: 6px; height: 1.9rem; border: 2.5px solid var(--stage); border-radius: 5px }
 .dry { min-width: 4px; height: 1.9rem; border: 1px solid var(--destructive); border-radius: 4px; background: repeating-linear-gradient(135deg, color-mix(in srgb, var(--destructive) 45%, transparent) 0 2px, transparent 2px 6px) }
 .found { display: grid; place-items: center; width: 1.5rem; height: 1.5rem; border-radius: 50%; background: var(--heard); color: var(--on-heard); outline: 2px solid var(--card) }
 .found svg { width: .9rem; height: .9rem; fill: currentColor }

@@ -53,6 +53,9 @@ view LeakPlot(leak: Details, window: Stretch, ...Plot) {
 // The pipe itself, with what's been approved and dug.
 view PipeLane(leak: Details, window: Stretch) {
   <Lane label="Pipe" class="pipe">
+    for i, hole in leak.holes if hole.outcome is :dry key i {
+      <Bar window={window} stretch={hole.stretch} class="dry"/>
+    }
     if leak.verdict.stretch() is some(shared) {
       <Bar window={window} stretch={shared} class="shared"><span>"{shared.length()} m"</span></Bar>
     }
@@ -60,11 +63,8 @@ view PipeLane(leak: Details, window: Stretch) {
       <Bar window={window} stretch={permit.stretch} class="permit"/>
     }
     for i, hole in leak.holes key i {
-      match hole.outcome {
-        :dry => <Bar window={window} stretch={hole.stretch} class="dry"/>
-        :found(position) => <Mark window={window} position={position} class="found">
-          <Icon name={icons.droplet}/>
-        </Mark>
+      if hole.outcome is :found(position) {
+        <Mark window={window} position={position} class="found"><Icon name={icons.droplet}/></Mark>
       }
     }
   </Lane>
@@ -83,5 +83,8 @@ view Legend(leak: Details) {
     }
     if leak.permit is not none { <li><i class="permit"></i>"Approved"</li> }
     if leak.holes.any(it => it.outcome is :dry) { <li><i class="dry"></i>"Dry hole"</li> }
+    if leak.holes.any(it => it.outcome is :found(_)) {
+      <li><span class="found"><Icon name={icons.droplet}/></span>"Leak found"</li>
+    }
   </ul>
 }

@@ -10,7 +10,7 @@ view LeakScreen(id: Text) at "/leaks/{id}" in Shell {
   live leak = await Server.details.of_leak(id)
 
   <title>{@leak.pipe.street}</title>
-  <main class="flow leak">
+  <main class="flow leak stage-{@leak.stage.name}">
     <header>
       <hgroup>
         <h1>{@leak.pipe.street}</h1>
@@ -24,7 +24,7 @@ view LeakScreen(id: Text) at "/leaks/{id}" in Shell {
         <VerdictPanel leak={@leak}/>
         if not @leak.readings.is_empty() {
           <Diagram leak={@leak}/>
-          <ReadingsTable leak={@leak}/>
+          <div class="card"><ReadingsTable leak={@leak}/></div>
         }
       </div>
       <div class="stack">

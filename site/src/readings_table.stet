@@ -9,7 +9,7 @@ import ./wording { letter }
 import ../../src/readings
 
 const reading_columns: List<data_table.Column> = [
-  data_table.column("number", "Reading", sortable: false, cell_class: "wrap"),
+  data_table.column("title", "Reading", cell_class: "wrap", has_data: false),
   data_table.column("heard", "Heard", has_data: false),
   data_table.column("range", "Range", has_data: false),
 ]
@@ -28,7 +28,7 @@ pub view ReadingsTable(leak: Details) {
   <data_table.Table table={@table} label="Readings" class="readings">
     view cell(reading, field) {
       match field {
-        "number" => <ReadingTitle reading={reading}/>
+        "title" => <ReadingTitle reading={reading}/>
         "heard" => <HeardCell heard={reading.measurement}/>
         "range" => <RangeCell reading={reading}/>
         else => <DecisionButton
@@ -77,7 +77,6 @@ view ReadingTitle(reading: ShownReading) {
   <div>
     <strong>"Reading {reading.number}"</strong>
     if reading.is_odd_one_out { <span class="badge warning">"Odd one out"</span> }
-    if reading.set_aside is not none { <span class="badge">"Set aside"</span> }
     <small>
       "{reading.recorded.name}, "
       <RelativeTime at={reading.recorded.at} is_past={true}/>

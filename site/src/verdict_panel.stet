@@ -8,7 +8,7 @@ import ./dig_buttons { DigButtons }
 import ./wording { headline }
 
 pub view VerdictPanel(leak: Details) {
-  <div class="card stack verdict stage-{leak.stage.name}">
+  <div class="card stack verdict">
     <hgroup aria-live="polite">
       <h2>{headline(leak.stage, leak.verdict)}</h2>
       if leak.permit is some(permit) {
@@ -47,7 +47,7 @@ view HoleSummary(hole: Hole) {
 
 table advice(verdict: Verdict) -> Str {
   :no_readings       => "Clamp a listener on each side of the leak, and record what they hear."
-  :no_shared_stretch => "More readings can't mend this. A supervisor has to set one aside or change the settings."
+  :no_shared_stretch => "A supervisor has to set one aside or change the settings. Another reading may show which is wrong."
   :one_placement(_)  => "Move at least one listener, and listen again."
   :too_long(_)       => "Another reading may narrow it down."
   :ready(_)          => "Nobody may dig until a supervisor has approved it."

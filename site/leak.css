@@ -1,0 +1,50 @@
+/* One leak's screen */
+
+.verdict { border-inline-start: 6px solid var(--stage); background: var(--stage-soft, var(--card)) }
+.verdict > hgroup h2 { font-size: 1.4rem }
+.leak:not(.stage-listening) .verdict > hgroup h2 { color: var(--stage-text) }
+.verdict .figure { margin-block: .25rem; color: var(--foreground); font-size: clamp(1.75rem, 8vw, 2.5rem); font-weight: 700; line-height: 1.15; font-variant-numeric: tabular-nums }
+.stage-on_hold .figure { text-decoration: line-through; text-decoration-color: var(--stage) }
+.dig-buttons:empty { display: none }
+.dig-buttons button, .reading-form > button, .reading-form .input { min-height: 2.5rem }
+
+.checks { display: grid; grid-template-columns: 1fr 1.5fr 1fr; gap: .5rem; margin: 0; padding: 0; list-style: none }
+.checks li { display: grid; grid-template-columns: auto 1fr; gap: 0 .4rem; align-items: center; margin: 0; padding: .7rem .8rem; border: 1px dashed var(--input); border-radius: var(--radius); background: var(--card) }
+.checks svg { color: var(--muted-foreground) }
+.checks .met { border: 1px solid var(--border) }
+.checks .met svg { color: var(--primary-text) }
+.checks strong { grid-column: 1 / -1; font-size: 1.35rem; font-variant-numeric: tabular-nums; white-space: nowrap }
+.checks small { grid-column: 1 / -1; color: var(--muted-foreground) }
+
+.readings { --row-background: var(--card) }
+.readings small { display: block; font-weight: 400 }
+.readings small:not(.warning) { color: var(--muted-foreground) }
+.readings .note { font-style: italic; overflow-wrap: anywhere }
+.readings td { font-variant-numeric: tabular-nums }
+.readings .badge { margin-inline-start: .5rem }
+.range.aside strong { color: var(--muted-foreground); font-weight: 400; text-decoration: line-through }
+
+.reading-form > button { width: 100% }
+.preview { display: grid; gap: .5rem }
+.preview:empty { display: none }
+
+.facts { display: grid; gap: .5rem; margin: 0 }
+.facts > div { display: flex; align-items: baseline; justify-content: space-between; gap: 1rem }
+.facts dt { color: var(--muted-foreground); font-weight: 400 }
+.facts dd { margin: 0; font-weight: 600; font-variant-numeric: tabular-nums }
+
+/* In one column, the form comes straight after the verdict, since that's what the crew came for. */
+@media (max-width: 60rem) {
+  .leak .with-sidebar > .stack { display: contents }
+  .verdict { order: -2 }
+  .reading-form { order: -1 }
+}
+
+@media (max-width: 40rem) {
+  .checks { grid-template-columns: 1fr; gap: .35rem }
+  .checks li { grid-template-columns: auto 1fr auto; padding-block: .4rem }
+  .checks svg { grid-row: 1 / 3 }
+  .checks strong { grid-area: 1 / 3 / 3; font-size: 1.05rem }
+  .checks small { grid-area: 2 / 2 }
+  .dig-buttons > button { flex: 1 1 100% }
+}
