@@ -29,8 +29,6 @@ pub fn Stretch.length(self) -> Meters { @to - @from }
 
 pub fn Stretch.has(self, position: Meters) -> Bool { @from <= position <= @to }
 
-pub fn Stretch.covers(self, other: Stretch) -> Bool { @from <= other.from and other.to <= @to }
-
 // Stretches that only touch don't overlap.
 pub fn Stretch.overlaps(self, other: Stretch) -> Bool {
   max(@from, other.from) < min(@to, other.to)

@@ -20,6 +20,10 @@ pub fn Verdict.stretch(self) -> Stretch? {
   }
 }
 
+pub fn Verdict.allows_dig_in(self, approved: Stretch) -> Bool {
+  self is :ready(shared) and approved.from <= shared.from and shared.to <= approved.to
+}
+
 pub fn Survey.verdict(self) -> Verdict {
   // A dig is allowed just when the brief says that it is, and on just the shared stretch.
   claim every stretch: Stretch {

@@ -32,6 +32,8 @@ pub data Hole { stretch: Stretch, outcome: Outcome, note: Note }
 // People know a reading by its number, which counts from 1.
 pub type Event =
   | opened
+  | pipe_changed(was: Pipe, now: Pipe)
+  | settings_changed(was: Settings, now: Settings)
   | recorded(number: Int)
   | set_aside(number: Int, reason: Reason)
   | restored(number: Int)
@@ -92,9 +94,9 @@ pub fn Leak.stage(self) -> Stage {
       and allowed.to <= given.stretch.to)
 
   if @is_closed { return :closed }
-  match (@permit, @survey().verdict()) {
-    (some(permit), :ready(shared)) if permit.stretch.covers(shared) => :cleared
-    (some(_), _) => :on_hold
+  verdict = @survey().verdict()
+  match (@permit, verdict) {
+    (some(permit), _) => if verdict.allows_dig_in(permit.stretch) { :cleared } else { :on_hold }
     (none, :ready(_)) => :ready
     (none, :no_shared_stretch) => :disputed
     (none, _) => :listening
@@ -113,6 +115,32 @@ fn Leak.check_open(self) {
 }
 
 fn Leak.log(edit self, take event: Event, stamp: Stamp) { @history.push(Entry { event, stamp }) }
+
+// ## The leak as a whole
+
+pub fn Leak.change_settings(edit self, settings: Settings, stamp: Stamp) {
+  @check_open()
+  if settings == @settings { return }
+  @log(:settings_changed(@settings, settings), stamp)
+  @settings = settings
+}
+
+pub fn Leak.change_pipe(edit self, changed: Pipe, stamp: Stamp) {
+  @check_open()
+  if changed == @pipe { return }
+
+  // A new street or zero point would move the hole that was approved.
+  if @permit is not none {
+    fail calls.invalid("Withdraw the approved dig before editing the pipe.")
+  }
+
+  if @readings.find_where(it => not it.measurement.fits(changed.length)) is some(index) {
+    fail calls.invalid("That would leave a listener of reading {index + 1} off the pipe.")
+  }
+
+  @log(:pipe_changed(@pipe, changed), stamp)
+  @pipe = changed
+}
 
 // ## Readings
 

@@ -11,6 +11,10 @@ pub fn is_logged(was: Leak, now: Leak, caller: Stamp) -> Bool {
       and now.history[size].stamp == caller)
 }
 
+pub fn keeps_setup(was: Leak, now: Leak) -> Bool {
+  now.pipe == was.pipe and now.settings == was.settings
+}
+
 // All that can happen to a reading is that it's set aside or brought back.
 pub fn keeps_readings(was: Leak, now: Leak) -> Bool {
   now.readings.size >= was.readings.size

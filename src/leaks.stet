@@ -1,4 +1,5 @@
 // What a supervisor does to a leak as a whole.
+import calls { Edit }
 import server/backend { Tx }
 import ../share/pipe { Pipe, Settings }
 import ./leak { Leak }
@@ -9,4 +10,25 @@ pub data NewLeak { pipe: Pipe, settings: Settings }
 // Returns the new leak's id.
 export mutation open(edit db: State, edit tx: Tx, new: NewLeak) -> Text {
   db.add_leak(edit tx, Leak(new.pipe, new.settings, stamp(tx)))
+}
+
+export mutation change_settings(
+  edit db: State,
+  edit tx: Tx,
+  id: Text,
+  change: Edit<Settings>,
+) -> Settings {
+  var changed = db.leak_to_change(tx, id, :edit_leak)
+  settings = change.over(changed.settings)
+  changed.change_settings(settings, stamp(tx))
+  db.put_leak(id, changed)
+  settings
+}
+
+export mutation change_pipe(edit db: State, edit tx: Tx, id: Text, change: Edit<Pipe>) -> Pipe {
+  var changed = db.leak_to_change(tx, id, :edit_leak)
+  pipe = change.over(changed.pipe)
+  changed.change_pipe(pipe, stamp(tx))
+  db.put_leak(id, changed)
+  pipe
 }

@@ -1,8 +1,11 @@
 import test_tabs { css }
 import server/scenarios { TestClient, becomes_true }
 import ./account { joined, signed_in }
+import ./digs { approve_now, ready_to_approve }
 import ./leak { mill_lane }
 import ./main { play }
+import ./people { invited }
+import ./readings { headline, look_at, seen_by }
 
 with scenarios
 
@@ -38,5 +41,92 @@ test "the crew can't open a leak" with test_tabs {
     ann = joined("ann")
     expect not ann.open_tab("/").is_visible("Open a leak")
     expect open_mill_lane(ann) fails e and e.message == "Only a supervisor can open a leak."
+  })
+}
+
+// ## Settings
+
+fn changing_to(leak_id: Str, settings: Settings) -> calls.ExportCall<Settings> {
+  Server.leaks.change_settings(leak_id, Edit.of(mill_lane().settings, settings))
+}
+
+test "new settings move the ranges that are already there" with test_tabs {
+  play(() => {
+    sue = signed_in("sue")
+    tab = sue.open_tab("/leaks/{ready_to_approve(sue)}")
+    tab.click("Change settings")
+    tab.type("Sound speed", "1200")
+    expect tab.has_text(css(".effect"), "share 41.60–42.40 m, which is 0.80 m long.")
+    tab.click("Save")
+    expect tab.texts(css(".range")) == ["38.40–42.40 m", "41.60–45.60 m"]
+
+    tab.click("Change settings")
+    tab.type("Sound speed", "6000")
+    tab.click("Save")
+    expect tab.texts(css(".range strong"))[0] == "Impossible"
+    expect headline(tab) == "The readings don't agree"
+  })
+}
+
+test "a tighter limit holds an approved dig, and the supervisor is warned first" with test_tabs {
+  play(() => {
+    sue = signed_in("sue")
+    id = ready_to_approve(sue)
+    approve_now(sue, id)
+    tab = sue.open_tab("/leaks/{id}")
+    tab.click("Change settings")
+    tab.type("Length limit", "2.99")
+    expect tab.is_visible("With these settings, the approved dig is on hold.")
+    tab.click("Save")
+    expect headline(tab) == "On hold: don't dig"
+  })
+}
+
+test "another supervisor's new settings stop an approval or an edit that didn't see them" {
+  play(() => {
+    (sue, (sam, _)) = (signed_in("sue"), invited("sam", :supervisor))
+    id = ready_to_approve(sue)
+    (seen, usual) = (seen_by(sue, id), mill_lane().settings)
+    _ = sam.send(changing_to(id, usual))
+    expect seen_by(sue, id).value == seen.value  // Saving the same settings changes nothing.
+
+    _ = sam.send(changing_to(id, Settings { ..usual, speed: 1_100 }))
+    expect sue.send(Server.digs.approve(seen)) fails e and e.code == "changed_elsewhere"
+    expect sue.send(changing_to(id, Settings { ..usual, limit: 5 })) fails e
+      and e.code == "changed_elsewhere"
+  })
+}
+
+test "a pipe can be corrected, but not cut short of a listener or under an approved dig"
+    with test_tabs {
+  play(() => {
+    sue = signed_in("sue")
+    id = ready_to_approve(sue)
+    tab = sue.open_tab("/leaks/{id}")
+    tab.click("Edit pipe")
+    tab.type("Pipe length", "89.99")
+    tab.click("Save")
+    expect tab.is_visible("That would leave a listener of reading 1 off the pipe.")
+    tab.type("Pipe length", "90")
+    tab.click("Save")
+    expect tab.is_visible("150 mm cast iron · 90.00 m long, measured from Valve V-12")
+
+    approve_now(sue, id)
+    undoing = Edit.of(look_at(sue, id).pipe, mill_lane().pipe)
+    expect sue.send(Server.leaks.change_pipe(id, undoing)) fails e
+      and e.message == "Withdraw the approved dig before editing the pipe."
+  })
+}
+
+test "the crew can't change the pipe or the settings" with test_tabs {
+  play(() => {
+    (ann, id) = (joined("ann"), open_mill_lane(signed_in("sue")))
+    tab = ann.open_tab("/leaks/{id}")
+    expect not tab.is_visible("Change settings") and not tab.is_visible("Edit pipe")
+    Leak { pipe, settings, .. } = mill_lane()
+    expect ann.send(changing_to(id, Settings { ..settings, limit: 50 })) fails e
+      and e.kind is :forbidden
+    expect ann.send(Server.leaks.change_pipe(id, Edit.of(pipe, Pipe { ..pipe, length: 9 }))) fails e
+      and e.kind is :forbidden
   })
 }

@@ -59,6 +59,12 @@ pub State is saved_state.Stored {
     )
     proved require kept_opening
 
+    kept_setup = tx.keeps_rule(
+      "only a supervisor changes a leak's pipe or settings",
+      is_supervisor or each_change(before, after, leak_rules.keeps_setup),
+    )
+    proved require kept_setup
+
     kept_history = tx.keeps_rule(
       "every change to a leak is added to its history",
       each_change(before, after, (was, now) => leak_rules.is_logged(was, now, caller)),

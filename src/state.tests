@@ -52,6 +52,12 @@ test "only a supervisor opens a leak" {
     .contains("opens a leak")
 }
 
+test "only a supervisor changes a leak's pipe or settings" {
+  expect leak_rule_broken("sue", it => { it.settings.limit = 9 }) == ""
+  expect leak_rule_broken("ann", it => { it.settings.limit = 9 }).contains("pipe or settings")
+  expect leak_rule_broken("ann", it => { it.pipe.length = 99 }).contains("pipe or settings")
+}
+
 test "every change to a leak is added to its history" {
   var logged = ready_leak()
   logged.history.push(Entry { event: :opened, stamp: by("bo") })

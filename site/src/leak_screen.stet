@@ -1,9 +1,10 @@
 // One leak: where it is, what's been heard, and whether the crew may dig.
-import ../../src/details { Details }
+import ../../src/details
 import ./diagram { Diagram }
 import ./layout { Shell }
 import ./reading_form { ReadingForm }
 import ./readings_table { ReadingsTable }
+import ./setup_card { SetupCard }
 import ./verdict_panel { VerdictPanel }
 
 view LeakScreen(id: Text) at "/leaks/{id}" in Shell {
@@ -29,19 +30,8 @@ view LeakScreen(id: Text) at "/leaks/{id}" in Shell {
       </div>
       <div class="stack">
         if @leak.stage is not :closed { <ReadingForm leak={@leak}/> }
-        <SettingsCard leak={@leak}/>
+        <SetupCard leak={@leak}/>
       </div>
     </div>
   </main>
-}
-
-view SettingsCard(leak: Details) {
-  <div class="card stack">
-    <h2>"Supervisor's settings"</h2>
-    <dl class="facts">
-      <div><dt>"Sound speed"</dt><dd>"{leak.settings.speed.with_commas()} m/s"</dd></div>
-      <div><dt>"Margin"</dt><dd>"± {leak.settings.margin} m"</dd></div>
-      <div><dt>"Length limit"</dt><dd>"{leak.settings.limit} m"</dd></div>
-    </dl>
-  </div>
 }

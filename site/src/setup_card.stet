@@ -1,0 +1,101 @@
+// A leak's settings, and the dialogs in which a supervisor changes them and the pipe.
+import editing { Draft }
+import widgets/dialog
+import ../../share/pipe { Settings }
+import ../../share/survey { Survey }
+import ../../src/details { Details }
+import ../../src/leaks
+import ./fields { PipeFields, SettingsFields }
+
+pub view SetupCard(leak: Details) {
+  var is_editing_settings = false
+  var is_editing_pipe = false
+
+  <div class="card stack">
+    <h2>"Supervisor's settings"</h2>
+    <dl class="facts">
+      <div><dt>"Sound speed"</dt><dd>"{leak.settings.speed.with_commas()} m/s"</dd></div>
+      <div><dt>"Margin"</dt><dd>"± {leak.settings.margin} m"</dd></div>
+      <div><dt>"Length limit"</dt><dd>"{leak.settings.limit} m"</dd></div>
+    </dl>
+    if leak.allowed.has(:edit_leak) and leak.stage is not :closed {
+      <div class="row">
+        <button on.click={@is_editing_settings = true}>"Change settings"</button>
+        if leak.permit is none {
+          <button on.click={@is_editing_pipe = true}>"Edit pipe"</button>
+        }
+      </div>
+    }
+  </div>
+  if @is_editing_settings {
+    <SettingsDialog leak={leak} on.close={@is_editing_settings = false}/>
+  }
+  if @is_editing_pipe {
+    <PipeDialog leak={leak} on.close={@is_editing_pipe = false}/>
+  }
+}
+
+view SettingsDialog(leak: Details, on.close) {
+  var draft = Draft.of(leak.settings)
+
+  <dialog.Dialog aria-label="Change settings" on.close={on.close()}>
+    <form
+      edits={edit @draft}
+      key={leak.version.leak_id}
+      on.submit={
+        await Server.leaks.change_settings(leak.version.leak_id, form)
+        await on.close()
+      }
+    >
+      <hgroup>
+        <h2>"Change settings"</h2>
+        <p>"They apply to the readings that are already here, too."</p>
+      </hgroup>
+      <SettingsFields settings={edit @draft}/>
+      if @draft.value() is some(typed) { <p class="alert effect">{effect_of(typed, leak)}</p> }
+      <footer>
+        <button type="button" on.click={on.close()}>"Cancel"</button>
+        <button class="primary">"Save"</button>
+      </footer>
+    </form>
+  </dialog.Dialog>
+}
+
+fn effect_of(settings: Settings, leak: Details) -> Text {
+  measurements = leak.readings.filter(it => it.set_aside is none).map(it => it.measurement)
+  verdict = Survey { length: leak.pipe.length, settings, measurements }.verdict()
+  if leak.permit is some(permit) and not verdict.allows_dig_in(permit.stretch) {
+    return "With these settings, the approved dig is on hold."
+  }
+
+  if verdict.stretch() is some(shared) {
+    "With these settings, the readings share {shared.label()}, which is {shared.length()} m long."
+  } else {
+    "With these settings, the readings share no stretch."
+  }
+}
+
+view PipeDialog(leak: Details, on.close) {
+  var draft = Draft.of(leak.pipe)
+
+  <dialog.Dialog aria-label="Edit pipe" on.close={on.close()}>
+    <form
+      edits={edit @draft}
+      key={leak.version.leak_id}
+      on.submit={
+        await Server.leaks.change_pipe(leak.version.leak_id, form)
+        await on.close()
+      }
+    >
+      <hgroup>
+        <h2>"Edit pipe"</h2>
+        <p>"This is for putting a mistake right. The readings keep their positions."</p>
+      </hgroup>
+      <PipeFields pipe={edit @draft}/>
+      <footer>
+        <button type="button" on.click={on.close()}>"Cancel"</button>
+        <button class="primary">"Save"</button>
+      </footer>
+    </form>
+  </dialog.Dialog>
+}
