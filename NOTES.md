@@ -34,5 +34,5 @@ There are two kinds of people. **Crew** see every leak, record readings, and rec
 - A leak can be found outside the approved stretch, but not off the pipe. Finding it closes the leak.
 - A dry hole sends the leak back to listening. The same stretch can be approved again, after a warning.
 - A closed leak takes no changes until it's reopened. One with an approved dig can't be closed by hand.
-- A pipe can't be shortened past a listener of any of its readings.
+- A pipe can't be shortened past a listener of any of its readings, or edited at all while a dig is approved.
 - A pipe is at most 10,000 m long, and a sound speed is from 50 to 6,000 m/s.

@@ -33,6 +33,14 @@
 .facts dt { color: var(--muted-foreground); font-weight: 400 }
 .facts dd { margin: 0; font-weight: 600; font-variant-numeric: tabular-nums }
 
+.history { margin: 0; padding: 0; list-style: none; overflow-wrap: anywhere }
+.history li { position: relative; display: grid; margin: 0 0 0 .25rem; padding: 0 0 .85rem 1rem; border-left: 2px solid var(--border) }
+.history li:last-child { padding-bottom: 0; border-color: transparent }
+.history li::before { content: ""; position: absolute; top: 0; left: -6px; width: 10px; height: 10px; border-radius: 50%; background: var(--input) }
+.history li:first-child::before { background: var(--stage) }
+.history p { margin: -.3rem 0 0; line-height: 1.35 }
+.history small { color: var(--muted-foreground) }
+
 /* In one column, the form comes straight after the verdict, since that's what the crew came for. */
 @media (max-width: 60rem) {
   .leak .with-sidebar > .stack { display: contents }

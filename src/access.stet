@@ -2,15 +2,23 @@
 // from these functions, and don't test the caller themselves.
 part of state
 
-pub type Action = open_leak | edit_leak | record_reading | set_aside | approve | report_dig
+pub type Action =
+  | open_leak
+  | edit_leak
+  | close_leak
+  | record_reading
+  | set_aside
+  | approve
+  | report_dig
 
 // Returns why someone in this role may not do `action`, or none if they may.
 table refusal(role: Role, action: Action) -> Str? {
-  :crew | :open_leak => "Only a supervisor can open a leak."
-  :crew | :edit_leak => "Only a supervisor can change a leak's pipe or settings."
-  :crew | :set_aside => "Only a supervisor can set a reading aside or bring it back."
-  :crew | :approve   => "Only a supervisor can approve a dig or withdraw one."
-  _     | _          => none
+  :crew | :open_leak  => "Only a supervisor can open a leak."
+  :crew | :edit_leak  => "Only a supervisor can change a leak's pipe or settings."
+  :crew | :close_leak => "Only a supervisor can close a leak or reopen one."
+  :crew | :set_aside  => "Only a supervisor can set a reading aside or bring it back."
+  :crew | :approve    => "Only a supervisor can approve a dig or withdraw one."
+  _     | _           => none
 }
 
 // The page offers only these, so it doesn't test roles itself.

@@ -5,7 +5,8 @@ import ../share/listening { Measurement }
 import ../share/pipe { Pipe, Settings, Stretch }
 import ../share/survey { Verdict }
 import ./account
-import ./leak { Hole, Leak, Stage, Stamp, Version }
+import ./history
+import ./leak { Event, Hole, Leak, Stage, Stamp, Version }
 import ./state { Action, State }
 
 pub data Byline { name: Text, at: Moment }
@@ -25,6 +26,9 @@ pub ShownReading is fields.Fields
 
 pub data ShownPermit { revision: Int, stretch: Stretch, approved: Byline }
 
+pub data HistoryLine { key number: Int, text: Text, byline: Byline }
+
+// `closed_by` is none while the leak is open.
 pub data Details {
   version: Version,
   pipe: Pipe,
@@ -35,6 +39,8 @@ pub data Details {
   stage: Stage,
   permit: ShownPermit?,
   holes: List<Hole>,
+  closed_by: Event?,
+  history: List<HistoryLine>,
   allowed: List<Action>,
 }
 
@@ -55,6 +61,8 @@ export query of_leak(user: User, db: State, id: Text) -> Details {
       approved: byline(db, permit.approved),
     }),
     holes: saved.holes(),
+    closed_by: saved.closing()?.event,
+    history: history_lines(db, saved),
     allowed: state.allowed(user),
   }
 }
@@ -75,6 +83,17 @@ fn shown_readings(db: State, saved: Leak) -> List<ShownReading> {
   }
 
   shown
+}
+
+fn history_lines(db: State, saved: Leak) -> List<HistoryLine> {
+  List.filled_by(saved.history.size, index => {
+    entry = saved.history[index]
+    HistoryLine {
+      number: index + 1,
+      text: history.describe(entry.event),
+      byline: byline(db, entry.stamp),
+    }
+  })
 }
 
 fn byline(db: State, stamp: Stamp) -> Byline {

@@ -40,6 +40,8 @@ pub type Event =
   | approved(Stretch)
   | withdrawn(Reason)
   | dug(Hole)
+  | closed(Reason)
+  | reopened
 
 pub data Entry { event: Event, stamp: Stamp }
 
@@ -108,6 +110,12 @@ pub fn Leak.holes(self) -> List<Hole> {
   @history.filter_map(entry => if entry.event is :dug(hole) { some(copy hole) } else { none })
 }
 
+// How the leak came to be closed, if it is. A closed leak takes no other change, so that's the last
+// thing in its history.
+pub fn Leak.closing(self) -> Entry? {
+  if @is_closed { @history.last() } else { none }
+}
+
 fn Leak.check_open(self) {
   if @is_closed {
     fail calls.invalid("This leak is closed. A supervisor can reopen it.")
@@ -140,6 +148,23 @@ pub fn Leak.change_pipe(edit self, changed: Pipe, stamp: Stamp) {
 
   @log(:pipe_changed(@pipe, changed), stamp)
   @pipe = changed
+}
+
+// For a leak that won't be dug for, such as a false alarm.
+pub fn Leak.close(edit self, reason: Reason, stamp: Stamp) {
+  @check_open()
+  if @permit is not none {
+    fail calls.invalid("Withdraw the approved dig before closing the leak.")
+  }
+
+  @is_closed = true
+  @log(:closed(reason), stamp)
+}
+
+pub fn Leak.reopen(edit self, stamp: Stamp) {
+  if not @is_closed { fail calls.invalid("This leak is already open.") }
+  @is_closed = false
+  @log(:reopened, stamp)
 }
 
 // ## Readings

@@ -1,8 +1,8 @@
 // What a supervisor does to a leak as a whole.
-import calls { Edit }
+import calls { Edit, Seen }
 import server/backend { Tx }
 import ../share/pipe { Pipe, Settings }
-import ./leak { Leak }
+import ./leak { Leak, Reason, Version }
 import ./state { State, stamp }
 
 pub data NewLeak { pipe: Pipe, settings: Settings }
@@ -31,4 +31,16 @@ export mutation change_pipe(edit db: State, edit tx: Tx, id: Text, change: Edit<
   changed.change_pipe(pipe, stamp(tx))
   db.put_leak(id, changed)
   pipe
+}
+
+export mutation close(edit db: State, edit tx: Tx, seen: Seen<Version>, reason: Reason) {
+  var changed = db.leak_as_seen(tx, seen, :close_leak)
+  changed.close(reason, stamp(tx))
+  db.put_leak(seen.value.leak_id, changed)
+}
+
+export mutation reopen(edit db: State, edit tx: Tx, seen: Seen<Version>) {
+  var changed = db.leak_as_seen(tx, seen, :close_leak)
+  changed.reopen(stamp(tx))
+  db.put_leak(seen.value.leak_id, changed)
 }

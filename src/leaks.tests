@@ -130,3 +130,53 @@ test "the crew can't change the pipe or the settings" with test_tabs {
       and e.kind is :forbidden
   })
 }
+
+// ## Closing
+
+test "a supervisor closes a false alarm, and reopens it" with test_tabs {
+  play(() => {
+    sue = signed_in("sue")
+    tab = sue.open_tab("/leaks/{ready_to_approve(sue)}")
+    tab.click("Close without digging")
+    tab.type("Reason", "It was a sprinkler")
+    tab.click("Close leak")
+    expect headline(tab) == "Closed"
+      and tab.is_visible("A supervisor closed it: It was a sprinkler")
+    expect not tab.is_visible("Approve dig") and not tab.is_visible("Change settings")
+    tab.click("Reopen")
+    expect headline(tab) == "Ready for approval"
+  })
+}
+
+test "a closed leak takes no changes, and one with an approved dig isn't closed" {
+  play(() => {
+    sue = signed_in("sue")
+    (digging, closed) = (ready_to_approve(sue), open_mill_lane(sue))
+    approve_now(sue, digging)
+    expect sue.send(Server.leaks.close(seen_by(sue, digging), "No")) fails e
+      and e.message == "Withdraw the approved dig before closing the leak."
+    expect sue.send(Server.leaks.reopen(seen_by(sue, digging))) fails e
+      and e.message == "This leak is already open."
+
+    sue.send(Server.leaks.close(seen_by(sue, closed), "False alarm"))
+    Leak { pipe, settings, .. } = mill_lane()
+    expect sue.send(changing_to(closed, Settings { ..settings, limit: 9 })) fails e
+      and e.message.contains("is closed")
+    expect sue.send(Server.leaks.change_pipe(closed, Edit.of(pipe, Pipe {
+      ..pipe,
+      length: 9,
+    }))) fails e and e.message.contains("is closed")
+  })
+}
+
+test "the crew can't close a leak by hand, or reopen one" with test_tabs {
+  play(() => {
+    (ann, sue) = (joined("ann"), signed_in("sue"))
+    id = open_mill_lane(sue)
+    expect not ann.open_tab("/leaks/{id}").is_visible("Close without digging")
+    expect ann.send(Server.leaks.close(seen_by(ann, id), "No")) fails e and e.kind is :forbidden
+    sue.send(Server.leaks.close(seen_by(sue, id), "False alarm"))
+    expect not ann.open_tab("/leaks/{id}").is_visible("Reopen")
+    expect ann.send(Server.leaks.reopen(seen_by(ann, id))) fails e and e.kind is :forbidden
+  })
+}

@@ -1,9 +1,13 @@
 // One leak: where it is, what's been heard, and whether the crew may dig.
-import ../../src/details
+import calls
+import ../../src/details { Details }
+import ../../src/leaks
 import ./diagram { Diagram }
+import ./history_card { HistoryCard }
 import ./layout { Shell }
 import ./reading_form { ReadingForm }
 import ./readings_table { ReadingsTable }
+import ./reason_dialog { ReasonDialog }
 import ./setup_card { SetupCard }
 import ./verdict_panel { VerdictPanel }
 
@@ -19,6 +23,7 @@ view LeakScreen(id: Text) at "/leaks/{id}" in Shell {
           "{@leak.pipe.description} · {@leak.pipe.length} m long, measured from {@leak.pipe.zero_point}"
         </p>
       </hgroup>
+      if @leak.allowed.has(:close_leak) { <CloseButton leak={@leak}/> }
     </header>
     <div class="with-sidebar">
       <div class="stack">
@@ -31,7 +36,28 @@ view LeakScreen(id: Text) at "/leaks/{id}" in Shell {
       <div class="stack">
         if @leak.stage is not :closed { <ReadingForm leak={@leak}/> }
         <SetupCard leak={@leak}/>
+        <HistoryCard history={@leak.history}/>
       </div>
     </div>
   </main>
+}
+
+view CloseButton(leak: Details) {
+  live decision = calls.deciding_on(leak.version)
+  var is_closing = false
+
+  if leak.stage is :closed {
+    <button on.click={await Server.leaks.reopen(@decision.seen)}>"Reopen"</button>
+  } else if leak.permit is none {
+    <button class="ghost" on.click={@is_closing = true}>"Close without digging"</button>
+  }
+  if @is_closing {
+    <ReasonDialog
+      title="Close this leak?"
+      detail="It leaves the board, and can be reopened later."
+      accept="Close leak"
+      on.decide={await Server.leaks.close(@decision.seen, value)}
+      on.close={@is_closing = false}
+    />
+  }
 }

@@ -13,8 +13,10 @@ pub view VerdictPanel(leak: Details) {
       <h2>{headline(leak.stage, leak.verdict)}</h2>
       if leak.permit is some(permit) {
         <PermitSummary leak={leak} permit={permit}/>
-      } else if leak.stage is :closed {
-        if leak.holes.last() is some(hole) { <HoleSummary hole={hole}/> }
+      } else if leak.closed_by is some(:dug(hole)) {
+        <HoleSummary hole={hole}/>
+      } else if leak.closed_by is some(:closed(reason)) {
+        <p>"A supervisor closed it: {reason}"</p>
       } else {
         <p>{advice(leak.verdict)}</p>
       }
@@ -42,6 +44,7 @@ view HoleSummary(hole: Hole) {
     side = if hole.stretch.has(position) { "inside" } else { "outside" }
     <p class="figure">"Found at {position} m"</p>
     <p>"That's {side} the approved stretch, {hole.stretch.label()}."</p>
+    if not hole.note.is_blank() { <p>"“{hole.note}”"</p> }
   }
 }
 

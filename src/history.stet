@@ -1,0 +1,49 @@
+// Puts a leak's history into words.
+import ../share/pipe { Pipe, Settings }
+import ./leak { Event, Hole }
+
+pub fn describe(event: Event) -> Text {
+  match event {
+    :opened => "Opened the leak"
+    :pipe_changed(was, now) => "Changed {pipe_changes(was, now).join(", and ")}"
+    :settings_changed(was, now) => "Changed {settings_changes(was, now).join(", and ")}"
+    :recorded(number) => "Recorded reading {number}"
+    :set_aside(number, reason) => "Set reading {number} aside: {reason}"
+    :restored(number) => "Brought reading {number} back"
+    :approved(stretch) => "Approved a dig at {stretch.label()}"
+    :withdrawn(reason) => "Withdrew the approval: {reason}"
+    :dug(hole) => describe_hole(hole)
+    :closed(reason) => "Closed the leak: {reason}"
+    :reopened => "Reopened the leak"
+  }
+}
+
+fn describe_hole(hole: Hole) -> Text {
+  outcome = match hole.outcome {
+    :found(position) => "Found the leak at {position} m"
+    :dry => "Dug a dry hole at {hole.stretch.label()}"
+  }
+
+  if hole.note.is_blank() { outcome } else { "{outcome}: {hole.note}" }
+}
+
+fn pipe_changes(was: Pipe, now: Pipe) -> List<Text> {
+  [
+    change("street", was.street, now.street),
+    change("pipe", was.description, now.description),
+    change("zero point", was.zero_point, now.zero_point),
+    change("length", "{was.length} m", "{now.length} m"),
+  ].filter_map(it => it)
+}
+
+fn settings_changes(was: Settings, now: Settings) -> List<Text> {
+  [
+    change("sound speed", "{was.speed.with_commas()} m/s", "{now.speed.with_commas()} m/s"),
+    change("margin", "{was.margin} m", "{now.margin} m"),
+    change("length limit", "{was.limit} m", "{now.limit} m"),
+  ].filter_map(it => it)
+}
+
+fn change(name: Str, was: Str, now: Str) -> Text? {
+  if was == now { none } else { "the {name} from {was} to {now}" }
+}

@@ -1,0 +1,54 @@
+import calls { Edit }
+import test_tabs { css }
+import server/scenarios { wait }
+import ./account { joined, signed_in }
+import ./digs { Finding, approve_now, ready_to_approve, reporting }
+import ./leak { Leak, mill_lane }
+import ./leaks
+import ./main { play }
+import ./readings { look_at, seen_by }
+
+test "the history says who did what, with the newest first" with scenarios, test_tabs {
+  play(() => {
+    (ann, sue) = (joined("ann"), signed_in("sue"))
+    id = ready_to_approve(sue)
+    Leak { pipe, settings, .. } = mill_lane()
+    sue.send(Server.readings.set_aside(seen_by(sue, id), 2, "Traffic"))
+    sue.send(Server.readings.restore(seen_by(sue, id), 2))
+    _ = sue.send(Server.leaks.change_pipe(id, Edit.of(pipe, Pipe { ..pipe, length: 95 })))
+    tighter = Settings { ..settings, margin: 1.5, limit: 2 }
+    _ = sue.send(Server.leaks.change_settings(id, Edit.of(settings, tighter)))
+    approve_now(sue, id)
+    sue.send(Server.digs.withdraw(seen_by(sue, id), "Market day"))
+    approve_now(sue, id)
+    ann.send(reporting(ann, id, :dry))
+    sue.send(Server.leaks.close(seen_by(sue, id), "Gone quiet"))
+    sue.send(Server.leaks.reopen(seen_by(sue, id)))
+    approve_now(sue, id)
+    wait(2h)
+    revision = look_at(ann, id).permit?.revision else panic("it was approved")
+    ann.send(Server.digs.report(id, revision, Finding { outcome: :found(43), note: "Ring crack" }))
+
+    tab = ann.open_tab("/leaks/{id}")
+    expect tab.texts(css(".history small"))[..2].map(it => it.replace("\u{202f}", " "))
+      == ["ann, Mar 1, 2027, 11:00 AM", "sue, Mar 1, 2027, 9:00 AM"]
+    tab.click("Show 9 earlier")
+    expect tab.texts(css(".history p")) == [
+      "Found the leak at 43.00 m: Ring crack",
+      "Approved a dig at 41.50–43.50 m",
+      "Reopened the leak",
+      "Closed the leak: Gone quiet",
+      "Dug a dry hole at 41.50–43.50 m",
+      "Approved a dig at 41.50–43.50 m",
+      "Withdrew the approval: Market day",
+      "Approved a dig at 41.50–43.50 m",
+      "Changed the margin from 2.00 m to 1.50 m, and the length limit from 3.00 m to 2.00 m",
+      "Changed the length from 120.00 m to 95.00 m",
+      "Brought reading 2 back",
+      "Set reading 2 aside: Traffic",
+      "Recorded reading 2",
+      "Recorded reading 1",
+      "Opened the leak",
+    ]
+  })
+}
