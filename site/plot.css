@@ -11,7 +11,7 @@
 .plot .backdrop { position: absolute; inset: 0 0 1.35rem var(--gutter) }
 .plot .backdrop > *, .track > * { position: absolute; box-sizing: border-box }
 .tick { inset-block: 0; border-left: 1px solid var(--border) }
-.tick span { position: absolute; top: 100%; translate: -50% .2rem; color: var(--muted-foreground) }
+.tick span { position: absolute; top: 100%; translate: -50% .2rem; white-space: nowrap; color: var(--muted-foreground) }
 .band { inset-block: 0; min-width: 2px; background: color-mix(in srgb, var(--overlap) 24%, transparent); border-inline: 1px solid var(--overlap) }
 
 .lane { display: grid; grid-template-columns: var(--gutter) 1fr; align-items: center; height: 1.75rem }

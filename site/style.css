@@ -1,5 +1,6 @@
 @import "stet/look";
 @import "./plot.css";
+@import "./board.css";
 @import "./leak.css";
 
 /* The build works out the page's colors, for day and night, from this water-main blue. */

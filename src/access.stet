@@ -35,7 +35,9 @@ fn permit(tx: saved_state.Tx, action: Action) {
 
 pub fn State.leak(self, _user: User, id: Str) -> Leak { @find_leak(id) }
 
-pub fn State.open_leaks(self, _user: User) -> List<(Text, Leak)> { @leaks.all().to_list() }
+pub fn State.open_leaks(self, _user: User) -> List<(Text, Leak)> {
+  @leaks.all_by(it => it.open).to_list()
+}
 
 fn State.find_leak(self, id: Str) -> Leak {
   @leaks.get(id) else fail calls.not_found("There's no such leak.")

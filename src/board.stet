@@ -1,16 +1,56 @@
 // The lists of leaks.
 import server/backend { User }
-import ../share/pipe { Pipe }
+import ../share/pipe { Pipe, Stretch }
+import ../share/survey { Verdict }
+import ./leak { Leak, Stage }
 import ./state { State }
 
-pub data OpenLeak { key id: Text, pipe: Pipe }
+// `stretch` is the one that's approved, or else the one that the readings share. `ranges` are those
+// of the current readings.
+pub data OpenLeak {
+  key id: Text,
+  pipe: Pipe,
+  stage: Stage,
+  verdict: Verdict,
+  stretch: Stretch?,
+  ranges: List<Stretch>,
+  reading_count: Int,
+  dry_hole_count: Int,
+  changed_at: Moment,
+}
 
-// The oldest leak comes first.
 pub data Board { leaks: List<OpenLeak>, may_open_leak: Bool }
 
+// The most pressing leaks come first, and within a stage, the oldest.
 export query open_leaks(user: User, db: State) -> Board {
+  leaks = db.open_leaks(user).map(((id, saved)) => OpenLeak(id, saved))
   Board {
-    leaks: db.open_leaks(user).map(((id, saved)) => OpenLeak { id, pipe: saved.pipe }),
+    leaks: leaks.sorted_by(it => place_on_board(it.stage)),
     may_open_leak: state.allowed(user).has(:open_leak),
+  }
+}
+
+table place_on_board(stage: Stage) -> Int {
+  :on_hold   => 1
+  :cleared   => 2
+  :ready     => 3
+  :disputed  => 4
+  :listening => 5
+  :closed    => 6
+}
+
+fn OpenLeak.new(id: Str, saved: Leak) -> OpenLeak {
+  current = saved.survey()
+  verdict = current.verdict()
+  OpenLeak {
+    id,
+    pipe: saved.pipe,
+    stage: saved.stage(),
+    verdict,
+    stretch: if saved.permit is some(permit) { permit.stretch } else { verdict.stretch() },
+    ranges: current.measurements.filter_map(it => it.range(current.length, current.settings)),
+    reading_count: current.measurements.size,
+    dry_hole_count: saved.dry_hole_count(),
+    changed_at: saved.changed_at(),
   }
 }

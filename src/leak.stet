@@ -110,6 +110,12 @@ pub fn Leak.holes(self) -> List<Hole> {
   @history.filter_map(entry => if entry.event is :dug(hole) { some(copy hole) } else { none })
 }
 
+pub fn Leak.dry_hole_count(self) -> Int { @holes().count(hole => hole.outcome is :dry) }
+
+pub fn Leak.changed_at(self) -> Moment {
+  @history.last()?.stamp.at else panic("opening a leak begins its history")
+}
+
 // How the leak came to be closed, if it is. A closed leak takes no other change, so that's the last
 // thing in its history.
 pub fn Leak.closing(self) -> Entry? {

@@ -15,12 +15,21 @@ import ./roles { Role }
 pub type UserName = Text
   where not it.is_blank() and it.char_count() <= 100, "Enter a name of up to 100 characters."
 
+// The board reads only the open leaks, however many years of closed ones there are.
+data LeakIndexes { open: store.Index<Text> }
+
+LeakIndexes is store.Indexes<Text, Leak> {
+  fn add_keys(edit self, id: Text, saved: Leak) {
+    if not saved.is_closed { @open.add(id) }
+  }
+}
+
 pub type State {
   // By user id. Show these to others, and not email addresses.
   pub names: store.Table<Text, UserName> = store.Table(),
 
   // By id. This is private, so that exports have to go through access.stet.
-  leaks: store.Table<Text, Leak> = store.Table(),
+  leaks: store.Table<Text, Leak, store.InMemory, LeakIndexes> = store.Table(),
 }
 
 pub State is store.Tables
