@@ -39,6 +39,10 @@ pub fn State.open_leaks(self, _user: User) -> List<(Text, Leak)> {
   @leaks.all_by(it => it.open).to_list()
 }
 
+pub fn State.closed_leaks(self, _user: User) -> List<(Text, Leak)> {
+  @leaks.all().to_list().filter(((_, saved)) => saved.is_closed)
+}
+
 fn State.find_leak(self, id: Str) -> Leak {
   @leaks.get(id) else fail calls.not_found("There's no such leak.")
 }

@@ -1,9 +1,12 @@
 // The lists of leaks.
+import fields
 import server/backend { User }
-import ../share/pipe { Pipe, Stretch }
+import ../share/pipe { Meters, Pipe, Stretch }
 import ../share/survey { Verdict }
 import ./leak { Leak, Stage }
 import ./state { State }
+
+// ## Open leaks
 
 // `stretch` is the one that's approved, or else the one that the readings share. `ranges` are those
 // of the current readings.
@@ -53,4 +56,36 @@ fn OpenLeak.new(id: Str, saved: Leak) -> OpenLeak {
     dry_hole_count: saved.dry_hole_count(),
     changed_at: saved.changed_at(),
   }
+}
+
+// ## Closed leaks
+
+// `found_at` is none if a supervisor closed the leak by hand.
+pub data ClosedLeak {
+  id: Text,
+  street: Text,
+  description: Text,
+  found_at: Meters?,
+  reading_count: Int,
+  dry_hole_count: Int,
+  closed_at: Moment,
+}
+
+pub ClosedLeak is fields.Fields
+
+export query closed_leaks(user: User, db: State) -> List<ClosedLeak> {
+  db.closed_leaks(user).map(((id, saved)) => ClosedLeak {
+    id,
+    street: saved.pipe.street,
+    description: saved.pipe.description,
+    found_at: found_at(saved),
+    reading_count: saved.readings.size,
+    dry_hole_count: saved.dry_hole_count(),
+    closed_at: saved.changed_at(),
+  })
+}
+
+fn found_at(saved: Leak) -> Meters? {
+  :dug(hole) = try saved.closed_by() else return none
+  if hole.outcome is :found(position) { position } else { none }
 }

@@ -3,7 +3,7 @@ import server/scenarios { TestClient, becomes_true, wait }
 import ../share/listening { Measurement, heard }
 import ./account { joined, signed_in }
 import ./digs { approve_now, reporting }
-import ./leak { mill_lane }
+import ./leak { Outcome, mill_lane }
 import ./leaks { NewLeak }
 import ./main { play }
 import ./readings { from_40_to_44, from_41_to_45, from_78_to_82, record_all, seen_by }
@@ -69,8 +69,45 @@ test "the board has the open leaks, with the most pressing first" {
   })
 }
 
-test "an empty board says so" {
+test "closed leaks are listed with what was found, the latest first, and can be searched" {
   play(() => {
-    expect joined("ann").open_tab("/").is_visible("No open leaks")
+    sue = signed_in("sue")
+    (first, second) = (leak_on(sue, "Ash Road", agreeing), leak_on(sue, "Birch Way", agreeing))
+    (mistaken, _) = (leak_on(sue, "Cedar Close", agreeing), leak_on(sue, "Still open", []))
+    record_all(sue, second, [from_40_to_44])
+    digs: [(Text, Outcome)] = [
+      (first, :found(42)),
+      (second, :dry),
+      (second, :found(43.5)),
+      (mistaken, :found(41)),
+    ]
+    for (id, outcome) in digs {
+      approve_now(sue, id)
+      sue.send(reporting(sue, id, outcome))
+      wait(24h)
+    }
+
+    sue.send(Server.leaks.reopen(seen_by(sue, mistaken)))
+    sue.send(Server.leaks.close(seen_by(sue, mistaken), "That was a drain"))
+
+    tab = joined("ann").open_tab("/")
+    tab.click("Closed")
+    expect tab.is_visible("2 found, 1 of them with no dry hole.")
+    expect tab.texts(css("tbody td")).chunks(6).map(row => row.join(" | ")) == [
+      "Cedar Close | 150 mm cast iron | Not found | 2 | 0 | Mar 5, 2027",
+      "Birch Way | 150 mm cast iron | 43.50 m | 3 | 1 | Mar 3, 2027",
+      "Ash Road | 150 mm cast iron | 42.00 m | 2 | 0 | Mar 1, 2027",
+    ]
+    tab.type(css("input[type=search]"), "birch")
+    expect becomes_true(2s, () => tab.texts(css(".row-link")) == ["Birch Way"])
+  })
+}
+
+test "an empty list says so" {
+  play(() => {
+    tab = joined("ann").open_tab("/")
+    expect tab.is_visible("No open leaks")
+    tab.click("Closed")
+    expect tab.is_visible("No leak has been closed yet.")
   })
 }

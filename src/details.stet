@@ -61,7 +61,7 @@ export query of_leak(user: User, db: State, id: Text) -> Details {
       approved: byline(db, permit.approved),
     }),
     holes: saved.holes(),
-    closed_by: saved.closing()?.event,
+    closed_by: saved.closed_by(),
     history: history_lines(db, saved),
     allowed: state.allowed(user),
   }

@@ -118,8 +118,8 @@ pub fn Leak.changed_at(self) -> Moment {
 
 // How the leak came to be closed, if it is. A closed leak takes no other change, so that's the last
 // thing in its history.
-pub fn Leak.closing(self) -> Entry? {
-  if @is_closed { @history.last() } else { none }
+pub fn Leak.closed_by(self) -> Event? {
+  if @is_closed { @history.last()?.event } else { none }
 }
 
 fn Leak.check_open(self) {

@@ -5,6 +5,7 @@ import site
 import ./layout { Layout }
 import ./account_screen
 import ./board_screen
+import ./closed_screen
 import ./leak_screen
 import ./new_leak_screen
 import ./people_screen

@@ -30,9 +30,13 @@ pub view Shell(children: view()) in Layout {
     <header>
       <a class="brand" href="/"><Icon name={icons.shovel}/>"Permission to Dig"</a>
       <nav>
-        <a href="/" aria-current={if @section is "" | "leaks" { "page" }}>
+        <a href="/" aria-current={if @section is "" | "leaks" | "new-leak" { "page" }}>
           <Icon name={icons.droplets}/>
           "Board"
+        </a>
+        <a href="/closed" aria-current={if @section == "closed" { "page" }}>
+          <Icon name={icons.archive}/>
+          "Closed"
         </a>
         if @me.may_manage_people {
           <a href="/people" aria-current={if @section == "people" { "page" }}>
