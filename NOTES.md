@@ -36,3 +36,4 @@ There are two kinds of people. **Crew** see every leak, record readings, and rec
 - A closed leak takes no changes until it's reopened. One with an approved dig can't be closed by hand.
 - A pipe can't be shortened past a listener of any of its readings, or edited at all while a dig is approved.
 - A pipe is at most 10,000 m long, and a sound speed is from 50 to 6,000 m/s.
+- A screen that has lost touch with the server says not to start digging. That can take about 40 seconds to show.

@@ -28,6 +28,11 @@ main { overflow-wrap: break-word }
 .stage-cleared { --stage: var(--success-mark); --stage-text: var(--success); --stage-soft: var(--success-soft) }
 .stage-on_hold { --stage: var(--destructive); --stage-text: var(--destructive); --stage-soft: var(--destructive-soft) }
 
+/* A screen that has lost touch with the server loses its colors too. */
+.stale { position: sticky; top: 0; z-index: 20; padding: .6rem 1rem; background: var(--overlap); color: var(--on-overlap); font-weight: 600; text-align: center }
+.stale svg { margin-inline-end: .5rem }
+.stale ~ main .stage-cleared, .stale ~ main.stage-cleared .verdict { filter: grayscale(1) }
+
 /* Forms. The choices are large enough for a gloved thumb. */
 .pair { display: grid; grid-template-columns: repeat(2, minmax(0, 1fr)); gap: .75rem; align-items: start }
 .choices { display: grid; grid-template-columns: 1fr 1fr; gap: 0 .4rem }

@@ -1,10 +1,13 @@
 import server/access_test { Customer }
+import server/request_search
 import server/scenarios { anonymous }
 import server/two_worlds
 import ./account { joined, signed_in }
 import ./digs { approve_now, ready_to_approve, reporting }
+import ./leaks
 import ./main { play }
 import ./people { invited }
+import ./readings { seen_by }
 
 // This fails if a visitor can see anything, or the crew can use what's for supervisors. It finds
 // each export by itself. Everyone works on the same leaks, so the routes are all shared.
@@ -32,6 +35,12 @@ test "only a supervisor can tell what someone's email address is" with scenarios
   })
 }
 
+// This sends generated requests, and fails if one gets past a mutation's own checks to a rule.
+test "no request breaks a rule or panics" (seed: request_search.Seed) with scenarios {
+  set_time_limit(10m)
+  request_search.run(play, seed, set_up_users)
+}
+
 // What the crew may use comes after `except`, so that a route that's added later is refused too.
 const only_for_supervisors = """
   /_calls/* except /_calls/account/* /_calls/reset/* /_calls/session /_calls/sign_out
@@ -49,6 +58,18 @@ fn set_up_users(name: Str) -> Customer {
   expect signed_out.post("/_calls/sign_out", "").status() == 204
   (leaver, leaver_id) = invited("left-{name}", :supervisor)
   sue.send(Server.people.set_disabled(leaver_id, true))
+
+  // This takes a leak through each of its stages, so that every route has something to work on.
+  id = ready_to_approve(sue)
+  sue.send(Server.readings.set_aside(seen_by(sue, id), 1, "{name} heard traffic"))
+  sue.send(Server.readings.restore(seen_by(sue, id), 1))
+  approve_now(sue, id)
+  sue.send(Server.digs.withdraw(seen_by(sue, id), "{name} is away"))
+  approve_now(sue, id)
+  crew.send(reporting(crew, id, :found(42)))
+  sue.send(Server.leaks.reopen(seen_by(sue, id)))
+  approve_now(sue, id)
+
   Customer {
     people: [sue, copy crew],
     refused: [

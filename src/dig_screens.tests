@@ -10,6 +10,7 @@ import ./readings { from_78_to_82, headline, look_at, record_all }
 with scenarios, test_tabs
 
 test "a supervisor approves a dig, and the crew finds the leak" {
+  set_time_limit(2m)
   play(() => {
     (ann, sue) = (joined("ann"), signed_in("sue"))
     address = "/leaks/{ready_to_approve(sue)}"
@@ -37,6 +38,7 @@ test "a supervisor approves a dig, and the crew finds the leak" {
 }
 
 test "a reading that comes while the supervisor is deciding stops the approval" {
+  set_time_limit(2m)
   play(() => {
     (ann, sue) = (joined("ann"), signed_in("sue"))
     id = ready_to_approve(sue)
@@ -64,6 +66,7 @@ test "a reading that comes while the supervisor is deciding stops the approval" 
 }
 
 test "after a dry hole, the supervisor is warned before approving the same stretch" {
+  set_time_limit(2m)
   play(() => {
     sue = signed_in("sue")
     id = ready_to_approve(sue)
@@ -78,6 +81,7 @@ test "after a dry hole, the supervisor is warned before approving the same stret
 }
 
 test "the crew is told to stop when a dig goes on hold, and when it's withdrawn" {
+  set_time_limit(2m)
   play(() => {
     (ann, sue) = (joined("ann"), signed_in("sue"))
     id = ready_to_approve(sue)

@@ -1,0 +1,158 @@
+// What happens between people, and when the network or the server lets them down.
+import tasks
+import test_tabs { css }
+import server/scenarios { TestClient, becomes_true, kill, start, wait }
+import ./account { joined, signed_in }
+import ./digs { approve_now, ready_to_approve, reporting }
+import ./leaks { open_mill_lane }
+import ./main { play }
+import ./people { invited }
+import ./readings {
+  from_40_to_44, from_78_to_82, headline, look_at, record_all, recording, seen_by, type_reading,
+}
+import ./board
+
+with scenarios
+
+fn story(viewer: TestClient, leak_id: Str) -> List<Text> {
+  look_at(viewer, leak_id).history.map(line => line.text)
+}
+
+// ## At the same time
+
+test "when an approval races a reading that disagrees, the crew is never left cleared to dig" {
+  play(() => {
+    (ann, sue) = (joined("ann"), signed_in("sue"))
+    id = ready_to_approve(sue)
+    approving = Server.digs.approve(seen_by(sue, id))
+    statuses = simulate(only: [], () => {
+      tasks.map_index(2, i => {
+        reply = if i == 0 {
+          sue.post_call(approving)
+        } else {
+          ann.post_call(recording(id, from_78_to_82))
+        }
+
+        reply.status()
+      })
+    })
+
+    expect statuses[1] == 200
+    if statuses[0] == 200 {
+      expect story(ann, id)[3..] == ["Approved a dig at 41.00–44.00 m", "Recorded reading 3"]
+      expect look_at(ann, id).stage is :on_hold
+    } else {
+      expect story(ann, id)[3..] == ["Recorded reading 3"] and look_at(ann, id).stage is :disputed
+    }
+  })
+}
+
+test "of two supervisors who approve at once, and two crews who report, one of each succeeds" {
+  play(() => {
+    (sue, (sam, _)) = (signed_in("sue"), invited("sam", :supervisor))
+    id = ready_to_approve(sue)
+    (supervisors, crews) = ([copy sue, sam], [joined("ann"), joined("bo")])
+    simulate(only: [], () => {
+      approving = Server.digs.approve(seen_by(sue, id))
+      approvals = tasks.map_index(2, i => supervisors[i].post_call(approving))
+      expect approvals.count(reply => reply.status() == 200) == 1
+
+      dry = reporting(sue, id, :dry)
+      reports = tasks.map_index(2, i => crews[i].post_call(dry))
+      expect reports.count(reply => reply.status() == 200) == 1
+    })
+
+    expect look_at(sue, id).holes.size == 1
+  })
+}
+
+test "readings that arrive at once are all kept, each with its own number" {
+  play(() => {
+    id = open_mill_lane(signed_in("sue"))
+    crews = ["ann", "bo", "cy"].map(name => joined(name))
+    numbers =
+      simulate(only: [], () => tasks.map_index(3, i => crews[i].send(recording(id, from_40_to_44))))
+    names = look_at(crews[0], id).readings.map(it => it.recorded.name)
+    expect numbers.map(number => names[number - 1]) == ["ann", "bo", "cy"]
+  })
+}
+
+test "a supervisor who is demoted can't approve from a screen that's still open" with test_tabs {
+  play(() => {
+    (sue, (sam, sam_id)) = (signed_in("sue"), invited("sam", :supervisor))
+    id = ready_to_approve(sue)
+    tab = sam.open_tab("/leaks/{id}")
+    tab.click("Approve dig")
+    tab.set_network(:late_request(2s))
+    tab.click("Approve")
+    sue.send(Server.people.set_role(sam_id, :crew))
+    expect becomes_true(
+      10s,
+      () => tab.is_visible("Only a supervisor can approve a dig or withdraw one."),
+    )
+    expect look_at(sue, id).permit is none
+  })
+}
+
+// ## When things fail
+
+test "a reading is saved once, whatever the network does" with test_tabs {
+  set_time_limit(2m)
+  play(() => {
+    (ann, id) = (joined("ann"), open_mill_lane(signed_in("sue")))
+    tab = ann.open_tab("/leaks/{id}")
+    type_reading(tab, "10", "90", "B", "16")
+    tab.set_network(each(:lost_request(1), :lost_reply(1), :repeat(5s)))
+    tab.click("Record reading")
+    wait(45s)
+    expect look_at(ann, id).readings.size == 1 and tab.value("Later by") == ""
+  })
+}
+
+test "with no signal, a crew is warned, and keeps the reading that they typed" with test_tabs {
+  set_time_limit(2m)
+  play(() => {
+    (ann, sue) = (joined("ann"), signed_in("sue"))
+    id = ready_to_approve(sue)
+    approve_now(sue, id)
+    van = ann.open_tab("/leaks/{id}")
+    van.set_network(:offline)
+    record_all(sue, id, [from_78_to_82])
+    type_reading(van, "10", "90", "B", "16")
+    van.click("Record reading")
+    wait(1m)
+    expect van.has_text(css("body"), "out of date. Don't start digging")
+    expect van.value("Later by") == "16"
+
+    van.set_network(:ok)
+    van.click("Record reading")
+    expect becomes_true(30s, () => headline(van) == "On hold: don't dig")
+    expect look_at(ann, id).readings.size == 4 and van.count(css(".stale")) == 0
+  })
+}
+
+test "an approval is given once, even if the server crashes or its disk fails" {
+  play(() => {
+    sue = signed_in("sue")
+    id = ready_to_approve(sue)
+    (same_call, approving) =
+      (sue.with_header("idempotency-key", "approval"), Server.digs.approve(seen_by(sue, id)))
+    _ = simulate(() => same_call.post_call(approving))
+    same_call.send(approving)
+    expect story(sue, id)[3..] == ["Approved a dig at 41.00–44.00 m"]
+  })
+}
+
+test "a leak is just as it was after a restart, and an old approval is still refused" {
+  play(() => {
+    sue = signed_in("sue")
+    id = ready_to_approve(sue)
+    seen = seen_by(sue, id)
+    record_all(sue, id, [from_40_to_44])
+    before = look_at(sue, id)
+    kill()
+    start([])
+    expect look_at(sue, id) == before and sue.send(Server.board.open_leaks()).leaks.size == 1
+    expect sue.send(Server.digs.approve(seen)) fails e and e.code == "changed_elsewhere"
+  })
+}
