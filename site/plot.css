@@ -31,6 +31,8 @@
 @container (width < 5.5rem) { .bar span { display: none } }
 @container (width < 3rem) { .shared span { display: none } }
 
+.track:has(.found) .shared span { display: none }
+
 .odd { --heard: var(--destructive) }
 .aside { --heard: var(--input) }
 .aside .bar { border: 1.5px dashed var(--heard); background: var(--card); color: var(--muted-foreground) }

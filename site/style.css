@@ -19,7 +19,10 @@ html, body { background: light-dark(var(--secondary), var(--background)) }
 
 main { overflow-wrap: break-word }
 .card h2 { margin: 0; font-size: 1.05rem }
-.people li { flex-wrap: wrap }
+.single-form { width: 100%; max-width: 36rem; margin-inline: auto }
+.outlined { width: auto; border: 1px solid var(--input); background: var(--card) }
+.people li { flex-wrap: wrap; align-items: center; gap: .5rem .75rem }
+.people li > div { flex: 1 1 15rem }
 
 /* Each stage has one color everywhere. Green only ever means that the crew may dig. */
 .stage-listening, .stage-closed { --stage: var(--input); --stage-text: var(--muted-foreground) }
@@ -42,6 +45,10 @@ main { overflow-wrap: break-word }
 .choices > .field-error { grid-column: 1 / -1; order: 1 }
 
 /* Signing in */
+.welcome { display: grid; grid-template-columns: repeat(auto-fit, minmax(min(20rem, 100%), 1fr)); gap: 2rem 4rem; place-content: center; align-items: center; max-width: 60rem; min-height: 100dvh; margin-inline: auto; padding: 1.5rem }
+.welcome h1 { display: flex; align-items: center; gap: .6rem; font-size: clamp(1.75rem, 7vw, 2.5rem) }
+.welcome h1 svg { color: var(--primary-text) }
+.welcome hgroup p { font-size: 1.1rem }
 .sign-in { width: 100%; max-width: 24rem; margin-inline: auto }
 .signed-out { visibility: hidden }
 .sign-in-again { width: 26rem; border: 0; background: none; box-shadow: none }

@@ -47,7 +47,7 @@ test "the board has the open leaks, with the most pressing first" {
       "Cleared to dig",
       "Ready for approval",
       "The readings don't agree",
-      "No readings yet",
+      "Waiting for readings",
       "Needs a second placement",
       "The stretch is too long",
     ]

@@ -75,6 +75,7 @@ test "after a dry hole, the supervisor is warned before approving the same stret
     tab.click("Record what you found")
     tab.click("A dry hole")
     tab.click("Save")
+    expect tab.has_text(css(".verdict"), "Careful: the hole at 41.00–44.00 m was dry.")
     tab.click("Approve dig")
     expect tab.has_text(css("dialog"), "Careful: the hole at 41.00–44.00 m was dry.")
   })

@@ -115,7 +115,7 @@ fn met(tab: BrowserTab) -> List<Text> { tab.texts(css(".checks .met strong")) }
 test "each reading narrows the stretch, until it's ready for approval" with test_tabs {
   play(() => {
     tab = joined("ann").open_tab("/leaks/{open_mill_lane(signed_in("sue"))}")
-    expect headline(tab) == "No readings yet" and figures(tab) == ["0", "None", "–"]
+    expect headline(tab) == "Waiting for readings" and figures(tab) == ["0", "None", "–"]
 
     type_reading(tab, "10", "90", "B", "16")
     tab.type("Note", "Quiet road")

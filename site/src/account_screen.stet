@@ -7,7 +7,7 @@ view AccountScreen() at "/account" in Shell {
   var is_changed = false
 
   <title>"Your account"</title>
-  <main class="flow narrow">
+  <main class="flow single-form">
     <h1>"Your account"</h1>
     <form
       class="card"

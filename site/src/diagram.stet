@@ -14,7 +14,11 @@ pub view Diagram(leak: Details) {
       <h3>"Close up"</h3>
       <LeakPlot leak={leak} window={window} class="close-up"/>
     }
-    <Legend leak={leak}/>
+    if leak.readings.is_empty() {
+      <p class="muted">"Each reading will be drawn here, as a range along the pipe."</p>
+    } else {
+      <Legend leak={leak}/>
+    }
   </div>
 }
 

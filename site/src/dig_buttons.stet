@@ -7,6 +7,7 @@ import ../../src/details { Details, ShownPermit }
 import ../../src/digs
 import ./finding_dialog { FindingDialog }
 import ./reason_dialog { ReasonDialog }
+import ./wording { dry_hole_warning }
 
 pub view DigButtons(leak: Details) {
   live decision = calls.deciding_on(leak.version)
@@ -57,11 +58,7 @@ pub view DigButtons(leak: Details) {
 
 fn approval_detail(leak: Details, stretch: Stretch) -> Text {
   current = leak.readings.count(reading => reading.set_aside is none)
-  var detail = "That's {stretch.length()} m of {leak.pipe.street}, shared by {current} readings "
+  detail = "That's {stretch.length()} m of {leak.pipe.street}, shared by {current} readings "
     + "from {leak.placement_count} placements."
-  for hole in leak.holes.filter(it => it.outcome is :dry and it.stretch.overlaps(stretch)) {
-    detail.add(" Careful: the hole at {hole.stretch.label()} was dry.")
-  }
-
-  detail
+  if dry_hole_warning(leak.holes, stretch) is some(warning) { "{detail} {warning}" } else { detail }
 }

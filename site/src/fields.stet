@@ -51,7 +51,7 @@ pub view SettingsFields(edit settings: Draft<Settings>) {
   <NumberField
     label="Sound speed"
     unit="m/s"
-    hint="Roughly 1,200 in iron or steel, and 300 to 500 in plastic."
+    hint="Roughly 1200 in iron or steel, and 300 to 500 in plastic."
     value={edit @settings.speed}
   />
   <div class="pair">

@@ -64,8 +64,8 @@ pub view Shell(children: view()) in Layout {
   <toasts.ToastList/>
 }
 
-// A van with no signal could go on showing "Cleared to dig" after a hold. So this takes the place of
-// Stet's usual notice, and can't be dismissed.
+// A van with no signal could go on showing "Cleared to dig" after a hold. So this takes the place
+// of Stet's usual notice, and can't be dismissed.
 view StaleWarning() {
   <Notices status class="stale">
     view show(notice) {

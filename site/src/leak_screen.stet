@@ -23,13 +23,12 @@ view LeakScreen(id: Text) at "/leaks/{id}" in Shell {
           "{@leak.pipe.description} · {@leak.pipe.length} m long, measured from {@leak.pipe.zero_point}"
         </p>
       </hgroup>
-      if @leak.allowed.has(:close_leak) { <CloseButton leak={@leak}/> }
     </header>
     <div class="with-sidebar">
       <div class="stack">
         <VerdictPanel leak={@leak}/>
+        <Diagram leak={@leak}/>
         if not @leak.readings.is_empty() {
-          <Diagram leak={@leak}/>
           <div class="card"><ReadingsTable leak={@leak}/></div>
         }
       </div>
@@ -37,6 +36,7 @@ view LeakScreen(id: Text) at "/leaks/{id}" in Shell {
         if @leak.stage is not :closed { <ReadingForm leak={@leak}/> }
         <SetupCard leak={@leak}/>
         <HistoryCard history={@leak.history}/>
+        if @leak.allowed.has(:close_leak) { <CloseButton leak={@leak}/> }
       </div>
     </div>
   </main>
@@ -47,9 +47,9 @@ view CloseButton(leak: Details) {
   var is_closing = false
 
   if leak.stage is :closed {
-    <button on.click={await Server.leaks.reopen(@decision.seen)}>"Reopen"</button>
+    <button class="outlined" on.click={await Server.leaks.reopen(@decision.seen)}>"Reopen"</button>
   } else if leak.permit is none {
-    <button class="ghost" on.click={@is_closing = true}>"Close without digging"</button>
+    <button class="outlined" on.click={@is_closing = true}>"Close without digging"</button>
   }
   if @is_closing {
     <ReasonDialog

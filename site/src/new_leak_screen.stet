@@ -9,7 +9,7 @@ view NewLeakScreen() at "/new-leak" in Shell {
   var draft = Draft<NewLeak>.blank()
 
   <title>"Open a leak"</title>
-  <main class="flow narrow">
+  <main class="flow single-form">
     <hgroup>
       <h1>"Open a leak"</h1>
       <p>"The crew can start listening as soon as it's on the board."</p>
@@ -28,11 +28,11 @@ view NewLeakScreen() at "/new-leak" in Shell {
         <PipeFields pipe={edit @draft.pipe}/>
       </div>
       <div class="card stack">
-        <h2>"How to read it"</h2>
+        <h2>"Supervisor's settings"</h2>
         <SettingsFields settings={edit @draft.settings}/>
       </div>
       <footer>
-        <button type="button" on.click={router.push("/")}>"Cancel"</button>
+        <button type="button" class="outlined" on.click={router.push("/")}>"Cancel"</button>
         <button class="primary">"Open leak"</button>
       </footer>
     </form>

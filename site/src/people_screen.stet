@@ -18,7 +18,7 @@ view PeopleScreen() at "/people" in Shell {
       </hgroup>
     </header>
     <div class="with-sidebar">
-      <ul class="list people">
+      <ul class="card list people">
         for person in @everyone { <PersonRow person={person}/> }
       </ul>
       <InviteForm/>

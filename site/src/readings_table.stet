@@ -76,7 +76,7 @@ view HeardCell(heard: Measurement) {
 view ReadingTitle(reading: ShownReading) {
   <div>
     <strong>"Reading {reading.number}"</strong>
-    if reading.is_odd_one_out { <span class="badge warning">"Odd one out"</span> }
+    if reading.is_odd_one_out { <span class="badge danger">"Odd one out"</span> }
     <small>
       "{reading.recorded.name}, "
       <RelativeTime at={reading.recorded.at} is_past={true}/>

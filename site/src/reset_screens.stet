@@ -8,7 +8,7 @@ view ForgotPassword() at "/forgot-password" in Layout {
   var is_sent = false
 
   <title>"Forgot your password?"</title>
-  <main class="flow narrow">
+  <main class="flow single-form">
     <h1>"Forgot your password?"</h1>
     <form
       class="card"
@@ -35,7 +35,7 @@ view ChoosePassword() at "/reset" in Layout {
   var is_set = false
 
   <title>"Choose a password"</title>
-  <main class="flow narrow">
+  <main class="flow single-form">
     <h1>"Choose a password"</h1>
     if @is_set and router.fragment().is_empty() {
       <p role="status">"Your password has been set."</p>

@@ -5,7 +5,7 @@ import ../../share/survey { Verdict }
 import ../../src/details { Details, ShownPermit }
 import ../../src/leak { Hole }
 import ./dig_buttons { DigButtons }
-import ./wording { headline }
+import ./wording { dry_hole_warning, headline }
 
 pub view VerdictPanel(leak: Details) {
   <div class="card stack verdict">
@@ -19,6 +19,10 @@ pub view VerdictPanel(leak: Details) {
         <p>"A supervisor closed it: {reason}"</p>
       } else {
         <p>{advice(leak.verdict)}</p>
+        if leak.verdict is :ready(stretch)
+            and dry_hole_warning(leak.holes, stretch) is some(warning) {
+          <p class="warning">{warning}</p>
+        }
       }
     </hgroup>
     if leak.stage is not :closed { <Checks leak={leak}/> }

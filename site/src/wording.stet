@@ -1,13 +1,14 @@
-// The words for a leak's state, which the board and the leak's own screen share.
+// Words that several views share.
 import ../../share/listening { Listener }
+import ../../share/pipe { Stretch }
 import ../../share/survey { Verdict }
-import ../../src/leak { Stage }
+import ../../src/leak { Hole, Stage }
 
 pub table headline(stage: Stage, verdict: Verdict) -> Str {
   :closed  | _                  => "Closed"
   :cleared | _                  => "Cleared to dig"
   :on_hold | _                  => "On hold: don't dig"
-  _        | :no_readings       => "No readings yet"
+  _        | :no_readings       => "Waiting for readings"
   _        | :no_shared_stretch => "The readings don't agree"
   _        | :one_placement(_)  => "Needs a second placement"
   _        | :too_long(_)       => "The stretch is too long"
@@ -17,4 +18,10 @@ pub table headline(stage: Stage, verdict: Verdict) -> Str {
 pub table letter(listener: Listener) -> Str {
   :a => "A"
   :b => "B"
+}
+
+// A dry hole doesn't change the readings, so they can go on pointing at it.
+pub fn dry_hole_warning(holes: [Hole], stretch: Stretch) -> Text? {
+  hole = try holes.last_where(it => it.outcome is :dry and it.stretch.overlaps(stretch))
+  "Careful: the hole at {hole.stretch.label()} was dry."
 }
