@@ -14,7 +14,7 @@ There are two kinds of people. **Crew** see every leak, record readings, and rec
 
 1. No dig is approved without current readings from two different listener placements.
 2. No dig is approved unless all the current readings share a stretch that's within the length limit. That stretch is the one that's approved.
-3. Only a supervisor approves a dig or withdraws one.
+3. Only a supervisor approves a dig, in their own name, or withdraws one.
 4. An approval is refused if the readings, or anything else about the leak, have changed since the supervisor looked.
 5. Only a supervisor sets a reading aside or brings it back.
 6. Only a supervisor sets the sound speed, the margin and the length limit.
@@ -26,6 +26,7 @@ There are two kinds of people. **Crew** see every leak, record readings, and rec
 ## Other rules
 - Positions are in meters from the pipe's zero point, to the centimeter. Delays are in milliseconds, to the hundredth.
 - A reading's center is halfway between the listeners, moved toward the one that heard the hiss first by speed × delay ÷ 2, and rounded to the nearest centimeter. Its range is the center plus and minus the margin.
+- The leak is taken to be somewhere on the pipe, so no range runs past either end.
 - A reading is refused if a listener is off the pipe, if both are in the same place, or if its center is beyond a listener by more than the margin.
 - New settings apply to the readings that are already there. One that they make impossible blocks the dig until it's set aside or the settings are put right.
 - Ranges that only touch at a point share no stretch. A stretch that's exactly as long as the limit is within it.

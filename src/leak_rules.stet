@@ -28,9 +28,9 @@ pub fn sets_nothing_aside(was: Leak, now: Leak) -> Bool {
   every i in 0..now.readings.size { now.readings[i].set_aside == was.readings.get(i)?.set_aside }
 }
 
-pub fn adds_only_own_readings(was: Leak, now: Leak, caller: Stamp) -> Bool {
-  size = was.readings.size
-  now.readings.size <= size or now.readings[size..].all(reading => reading.recorded == caller)
+pub fn signs_as_caller(was: Leak, now: Leak, caller: Stamp) -> Bool {
+  (every i in was.readings.size..now.readings.size { now.readings[i].recorded == caller })
+    and (now.permit is none or now.permit == was.permit or now.permit?.approved == caller)
 }
 
 // A new permit is for just the stretch that the readings allow, and the same change can't alter

@@ -60,7 +60,7 @@ pub State is saved_state.Stored {
     only_own_name = names.all_changes(before.names, (member_id, _, _) => member_id == tx.user_id)
     tx.guard_rule("only a supervisor can set someone else's name", only_own_name or is_supervisor)
 
-    caller = stamp(tx)
+    caller = Stamp { by: tx.user_id, at: tx.now }
 
     kept_opening = tx.keeps_rule(
       "only a supervisor opens a leak",
@@ -87,8 +87,8 @@ pub State is saved_state.Stored {
     proved require kept_readings
 
     kept_authors = tx.keeps_rule(
-      "nobody records a reading in someone else's name",
-      each_change(before, after, (was, now) => leak_rules.adds_only_own_readings(was, now, caller)),
+      "nobody records a reading or approves a dig in someone else's name",
+      each_change(before, after, (was, now) => leak_rules.signs_as_caller(was, now, caller)),
     )
     proved require kept_authors
 

@@ -127,8 +127,13 @@ test "a dig isn't approved on another revision, or along with a change to the re
   }).contains("a dig needs")
 }
 
+test "nobody approves a dig in someone else's name" {
+  expect leak_rule_broken("sue", it => { it.permit = permit_by("sam") }).contains("else's name")
+}
+
 test "a permit isn't replaced by another" {
-  expect leak_rule_broken("sue", approved_leak(), it => { it.permit = permit_by("sam") })
+  another = permit_by("sue", Stretch { from: 41, to: 43 })
+  expect leak_rule_broken("sue", approved_leak(), it => { it.permit = another })
     .contains("a dig needs")
 }
 

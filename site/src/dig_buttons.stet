@@ -22,9 +22,11 @@ pub view DigButtons(leak: Details) {
       <button
         class="primary"
         on.click={
+          // Taking this first ties the approval to the stretch that the question names.
+          seen = @decision.seen
           question = "Approve a dig at {stretch.label()}?"
           if await dialog.confirm(question, approval_detail(leak, stretch), accept: "Approve") {
-            await Server.digs.approve(@decision.seen)
+            await Server.digs.approve(seen)
           }
         }
       >
