@@ -6,7 +6,7 @@ import ./account { joined, signed_in }
 import ./digs { approve_now, ready_to_approve, reporting }
 import ./leaks
 import ./main { play }
-import ./people { invited }
+import ./people { id_of, invited }
 import ./readings { seen_by }
 
 // This fails if a visitor can see anything, or the crew can use what's for supervisors. It finds
@@ -58,6 +58,8 @@ fn set_up_users(name: Str) -> Customer {
   expect signed_out.post("/_calls/sign_out", "").status() == 204
   (leaver, leaver_id) = invited("left-{name}", :supervisor)
   sue.send(Server.people.set_disabled(leaver_id, true))
+  sue.send(Server.people.invite("typo", "typo-{name}@example.com", :crew))
+  sue.send(Server.people.withdraw(id_of(sue, "typo-{name}")))
 
   // This takes a leak through each of its stages, so that every route has something to work on.
   id = ready_to_approve(sue)
