@@ -15,7 +15,7 @@ fn drawn(tab: BrowserTab, plot: Str, part: Str, from: F64, to: F64) -> List<Text
   tab.bounding_boxes(css("{plot} {part}")).map(box => {
     start = from + (box.x - frame.x) * meters_per_pixel
     end = start + box.width * meters_per_pixel
-    if part == ".listener" {
+    if part is ".listener" | ".found" {
       ((start + end) / 2.0).to_fixed(1)
     } else {
       "{start.to_fixed(1)} to {end.to_fixed(1)}"
@@ -36,12 +36,17 @@ test "listeners, ranges and the shared stretch are drawn where they are" {
     expect drawn(tab, ".close-up", ".bar", 37.0, 48.0) == ["40.0 to 44.0", "41.0 to 45.0"]
     expect drawn(tab, ".close-up", ".shared", 37.0, 48.0) == ["41.0 to 44.0"]
 
-    type_reading(tab, "10", "90", "A", "16")
+    type_reading(tab, "90", "10", "B", "16")
+    expect drawn(tab, ".reading-form", ".listener", 0.0, 120.0) == ["90.0", "10.0"]
     expect drawn(tab, ".reading-form", ".bar", 0.0, 120.0) == ["56.0 to 60.0"]
+
+    tab.click("Board")
+    expect drawn(tab, ".strip", ".bar", 0.0, 120.0) == ["40.0 to 44.0", "41.0 to 45.0"]
+    expect drawn(tab, ".strip", ".shared", 0.0, 120.0) == ["41.0 to 44.0"]
   })
 }
 
-test "the diagram follows a dispute, a permit and a dry hole" {
+test "the diagram follows a dispute, a permit, a dry hole and a find" {
   play(() => {
     sue = signed_in("sue")
     id = ready_to_approve(sue)
@@ -58,5 +63,10 @@ test "the diagram follows a dispute, a permit and a dry hole" {
     expect drawn(tab, ".whole", ".aside .bar", 0.0, 120.0) == ["78.0 to 82.0"]
     expect drawn(tab, ".whole", ".dry", 0.0, 120.0) == ["41.0 to 44.0"]
     expect tab.count(css(".diagram .permit")) == 0
+
+    approve_now(sue, id)
+    sue.send(reporting(sue, id, :found(45.5)))
+    tab.reload()
+    expect drawn(tab, ".close-up", ".found", 37.0, 48.0) == ["45.5"]
   })
 }

@@ -3,9 +3,9 @@ import test_tabs { css }
 import server/scenarios { becomes_true, wait }
 import ../share/listening { heard }
 import ./account { joined, signed_in }
-import ./digs { approve_now, ready_to_approve }
+import ./digs { approve_now, ready_to_approve, reporting }
 import ./main { play }
-import ./readings { from_78_to_82, headline, look_at, record_all }
+import ./readings { from_78_to_82, headline, look_at, record_all, seen_by }
 
 with scenarios, test_tabs
 
@@ -78,6 +78,34 @@ test "after a dry hole, the supervisor is warned before approving the same stret
     expect tab.has_text(css(".verdict"), "Careful: the hole at 41.00–44.00 m was dry.")
     tab.click("Approve dig")
     expect tab.has_text(css("dialog"), "Careful: the hole at 41.00–44.00 m was dry.")
+  })
+}
+
+test "an approval leaves out what's set aside, and a dry hole that's somewhere else" {
+  set_time_limit(2m)
+  play(() => {
+    sue = signed_in("sue")
+    id = ready_to_approve(sue)
+    approve_now(sue, id)
+    sue.send(reporting(sue, id, :dry))
+    for number in 1..=2 {
+      sue.send(Server.readings.set_aside(seen_by(sue, id), number, "Dry"))
+    }
+
+    record_all(sue, id, [from_78_to_82, heard(70, 94, :a, 0), heard(94, 70, :a, 2)])
+
+    tab = sue.open_tab("/leaks/{id}")
+    tab.click("Change settings")
+    expect tab.has_text(css(".effect"), "share 80.00–82.00 m")
+    tab.click("Cancel")
+    tab.click("Approve dig")
+    expect tab.is_visible("That's 2.00 m of Mill Lane, shared by 3 readings from 2 placements.")
+    tab.click("Approve")
+
+    // A later reading narrows the shared stretch, but not what's approved.
+    record_all(sue, id, [heard(60, 100, :b, 2)])
+    expect becomes_true(5s, () => tab.is_visible("80.00–81.00 m"))
+    expect tab.texts(css(".figure")) == ["80.00–82.00 m"]
   })
 }
 
