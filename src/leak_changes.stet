@@ -115,6 +115,7 @@ pub fn Leak.approve(edit self, stamp: Stamp) {
 
 pub fn Leak.withdraw(edit self, reason: Reason, stamp: Stamp) {
   if @permit is none { fail calls.invalid("There's no approved dig to withdraw.") }
+  @check_open()
   @permit = none
   @log(:withdrawn(reason), stamp)
 }
@@ -131,6 +132,8 @@ pub fn Leak.report(edit self, revision: Int, outcome: Outcome, note: Note, stamp
     )
   }
 
+  // This comes second, so that a crew is told if another has just recorded the same find.
+  @check_open()
   if outcome is :found(position) and position > @pipe.length {
     fail calls.invalid("That's not on the pipe, which ends at {@pipe.length} m.")
   }

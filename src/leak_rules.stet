@@ -59,9 +59,36 @@ pub fn hole_uses_permit(was: Leak, now: Leak) -> Bool {
 
 // All that the crew can do is close a leak, by finding it.
 pub fn closes_only_if_found(was: Leak, now: Leak) -> Bool {
-  now.is_closed == was.is_closed
-    or (now.is_closed and new_hole(was, now)?.outcome is some(:found(_)))
+  now.is_closed == was.is_closed or (now.is_closed and finds_leak(was, now))
 }
+
+// Nothing else can change along with the reopening, either.
+pub fn only_reopens_if_closed(was: Leak, now: Leak) -> Bool {
+  not was.is_closed or now == was or now == Leak { ..was, is_closed: false, history: now.history }
+}
+
+// A closed leak leaves the board, so closing it would hide a dig that a crew may have begun.
+pub fn closes_over_no_permit(was: Leak, now: Leak) -> Bool {
+  was.is_closed
+    or not now.is_closed
+    or (now.permit is none and (was.permit is none or finds_leak(was, now)))
+}
+
+pub fn keeps_pipe_under_permit(was: Leak, now: Leak) -> Bool {
+  now.pipe == was.pipe or (was.permit is none and now.permit is none)
+}
+
+// A shorter pipe has to have room for every reading, even one that's set aside. Any other pipe only
+// has to for the new ones.
+pub fn keeps_listeners_on_pipe(was: Leak, now: Leak) -> Bool {
+  length = now.pipe.length
+  first = if length < was.pipe.length { 0 } else { was.readings.size }
+  every i in first..now.readings.size {
+    now.readings[i].measurement.a <= length and now.readings[i].measurement.b <= length
+  }
+}
+
+fn finds_leak(was: Leak, now: Leak) -> Bool { new_hole(was, now)?.outcome is some(:found(_)) }
 
 fn new_hole(was: Leak, now: Leak) -> Hole? {
   entry = try now.history.get(was.history.size)

@@ -121,6 +121,30 @@ pub State is saved_state.Stored {
       is_supervisor or each_change(before, after, leak_rules.closes_only_if_found),
     )
     proved require kept_closing
+
+    kept_closed = tx.keeps_rule(
+      "a closed leak takes no changes until it's reopened",
+      each_change(before, after, leak_rules.only_reopens_if_closed),
+    )
+    proved require kept_closed
+
+    kept_digs_open = tx.keeps_rule(
+      "a leak with an approved dig is only closed by finding it",
+      each_change(before, after, leak_rules.closes_over_no_permit),
+    )
+    proved require kept_digs_open
+
+    kept_pipe = tx.keeps_rule(
+      "a pipe isn't edited while a dig is approved",
+      each_change(before, after, leak_rules.keeps_pipe_under_permit),
+    )
+    proved require kept_pipe
+
+    kept_listeners = tx.keeps_rule(
+      "no listener is left off the pipe",
+      each_change(before, after, leak_rules.keeps_listeners_on_pipe),
+    )
+    proved require kept_listeners
   }
 }
 

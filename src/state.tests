@@ -1,5 +1,6 @@
 // These tests break each rule in `State.rules` on purpose. The mutations never do, so nothing else
 // would notice if a rule were weakened or removed.
+import ../share/listening { heard }
 import ../share/pipe { Stretch }
 import ./leak { Entry, Hole, Outcome, Permit, Reading, mill_lane }
 import ./readings { from_40_to_44, from_41_to_45 }
@@ -167,7 +168,69 @@ test "only a supervisor reopens a leak, or closes one that hasn't been found" {
     expect (broken == "") == (outcome is :found(_))
   }
 
-  closed = Leak { ..ready_leak(), is_closed: true }
-  expect leak_rule_broken("sue", closed, it => { it.is_closed = false }) == ""
-  expect leak_rule_broken("ann", closed, it => { it.is_closed = false }).contains("reopens")
+  expect leak_rule_broken("sue", closed_leak(), it => { it.is_closed = false }) == ""
+  expect leak_rule_broken("ann", closed_leak(), it => { it.is_closed = false }).contains("reopens")
+}
+
+fn closed_leak() -> Leak { Leak { ..ready_leak(), is_closed: true } }
+
+test "a closed leak takes no changes until it's reopened, nor along with that" {
+  for stays_closed in [true, false] {
+    for change in 0..4 {
+      broken = leak_rule_broken("sue", closed_leak(), it => {
+        it.is_closed = stays_closed
+        match change {
+          0 => it.settings.limit = 9
+          1 => it.readings.push(reading_by("sue"))
+          2 => it.readings[0].set_aside = "Traffic"
+          else => it.permit = permit_by("sue")
+        }
+      })
+
+      expect broken.contains("takes no changes")
+    }
+  }
+
+  // Even a bare entry would hide how the leak was closed.
+  expect leak_rule_broken("sue", closed_leak(), _ => {}).contains("takes no changes")
+}
+
+test "a leak with an approved dig is only closed by finding it" {
+  expect leak_rule_broken("sue", it => { it.is_closed = true }) == ""
+  broken = [
+    leak_rule_broken("sue", approved_leak(), it => { it.is_closed = true }),
+    leak_rule_broken("sue", approved_leak(), it => {
+      it.permit = none
+      it.is_closed = true
+    }),
+    leak_rule_broken("sue", approved_leak(), it => {
+      dig(edit it, :dry)
+      it.is_closed = true
+    }),
+    leak_rule_broken("sue", it => {
+      it.permit = permit_by("sue")
+      it.is_closed = true
+    }),
+  ]
+  expect broken.all(rule => rule.contains("only closed by finding it"))
+}
+
+test "a pipe isn't edited while a dig is approved" {
+  expect leak_rule_broken("sue", it => { it.pipe.zero_point = "Valve V-13" }) == ""
+  expect leak_rule_broken("sue", approved_leak(), it => {
+    it.pipe.zero_point = "Valve V-13"
+    if each(true, false) { it.permit = none }
+  }).contains("isn't edited while")
+}
+
+test "no listener is left off the pipe" {
+  // The farthest listener is the first reading's, at 90 m.
+  var start = ready_leak()
+  if each(true, false) { start.readings[0].set_aside = "Traffic" }
+  if each(true, false) { start.readings[0].measurement = heard(90, 10, :a, 16) }
+  expect leak_rule_broken("sue", start, it => { it.pipe.length = 90 }) == ""
+  expect leak_rule_broken("sue", start, it => { it.pipe.length = 89.99 }).contains("off the pipe")
+
+  beyond = Reading { ..reading_by("ann"), measurement: heard(10, 120.01, :a, 0) }
+  expect leak_rule_broken("ann", it => it.readings.push(beyond)).contains("off the pipe")
 }
