@@ -1,6 +1,6 @@
 // What has to be true of any change to a leak, whichever mutation makes it. Each rule compares the
 // leak as it `was` with how it is `now`. `State.rules` names them and enforces them.
-import ./leak { Hole, Leak, Reading, Stamp }
+import ./leak { Event, Hole, Leak, Permit, Reading, Stamp }
 
 // The history gains one entry, under the caller's name, and loses nothing.
 pub fn is_logged(was: Leak, now: Leak, caller: Stamp) -> Bool {
@@ -9,6 +9,53 @@ pub fn is_logged(was: Leak, now: Leak, caller: Stamp) -> Bool {
     or (now.history.size == size + 1
       and now.history[..size] == was.history
       and now.history[size].stamp == caller)
+}
+
+// The entry tells of the whole change and of nothing else. Dry holes, and how a leak was closed,
+// are saved nowhere but in these entries.
+pub fn entry_matches_change(was: Leak, now: Leak) -> Bool {
+  entry = now.history.get(was.history.size) else return now == was
+  replay(was, entry.event, now) == now
+}
+
+// Returns the leak that `event` says `was` became, or none if it can't have happened to `was`. What
+// an event doesn't tell, such as a new reading's figures, is taken from `now`.
+fn replay(was: Leak, event: Event, now: Leak) -> Leak? {
+  var told = Leak { ..was, history: now.history }
+  match event {
+    :opened if was.history.is_empty() => {}
+    :pipe_changed(from, to) if from == was.pipe and to != from => told.pipe = to
+    :settings_changed(from, to) if from == was.settings and to != from => told.settings = to
+    :recorded(number) if number == was.readings.size + 1 =>
+      told.readings.push(Reading { ..try now.readings.last(), set_aside: none })
+    :set_aside(number, reason) if is_set_aside(was, number) == false =>
+      told.readings[number - 1].set_aside = reason
+    :restored(number) if is_set_aside(was, number) == true =>
+      told.readings[number - 1].set_aside = none
+    :approved(stretch) if was.permit is none => told.permit = Permit { ..try now.permit, stretch }
+    :withdrawn(_) if was.permit is not none => told.permit = none
+    :dug(hole) if was.permit?.stretch == hole.stretch => {
+      told.permit = none
+      if hole.outcome is :found(position) {
+        if position > was.pipe.length { return none }
+        told.is_closed = true
+      }
+    }
+    :closed(_) if not was.is_closed => told.is_closed = true
+    :reopened if was.is_closed => told.is_closed = false
+    else => return none
+  }
+
+  told
+}
+
+// Returns none if there's no reading with this number.
+fn is_set_aside(leak: Leak, number: Int) -> Bool? {
+  if 1 <= number <= leak.readings.size {
+    leak.readings[number - 1].set_aside is not none
+  } else {
+    none
+  }
 }
 
 pub fn keeps_setup(was: Leak, now: Leak) -> Bool {

@@ -68,6 +68,14 @@ pub State is saved_state.Stored {
     )
     proved require kept_opening
 
+    kept_beginning = tx.keeps_rule(
+      "a leak's history begins with its opening",
+      leaks.all_changes(before.leaks, (_, was, now) => {
+        was is not none or now?.history.first()?.event is some(:opened)
+      }),
+    )
+    proved require kept_beginning
+
     kept_setup = tx.keeps_rule(
       "only a supervisor changes a leak's pipe or settings",
       is_supervisor or each_change(before, after, leak_rules.keeps_setup),
@@ -145,6 +153,13 @@ pub State is saved_state.Stored {
       each_change(before, after, leak_rules.keeps_listeners_on_pipe),
     )
     proved require kept_listeners
+
+    // A broken rule is named by the first that fails, so this one, which is the widest, comes last.
+    kept_entries = tx.keeps_rule(
+      "the new entry in a leak's history says just what changed",
+      each_change(before, after, leak_rules.entry_matches_change),
+    )
+    proved require kept_entries
   }
 }
 

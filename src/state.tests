@@ -1,8 +1,8 @@
 // These tests break each rule in `State.rules` on purpose. The mutations never do, so nothing else
 // would notice if a rule were weakened or removed.
 import ../share/listening { heard }
-import ../share/pipe { Stretch }
-import ./leak { Entry, Hole, Outcome, Permit, Reading, mill_lane }
+import ../share/pipe { Pipe, Settings, Stretch }
+import ./leak { Entry, Event, Hole, Outcome, Permit, Reading, mill_lane }
 import ./readings { from_40_to_44, from_41_to_45 }
 
 // Sue is a supervisor, and anyone else is in the crew.
@@ -33,10 +33,16 @@ fn rule_broken(user_id: Str, start: Leak = ready_leak(), make_edit: fn(edit Stat
   tx.broken_rule.map(broken => Text(broken.text())) else ""
 }
 
-// The same for an edit of one leak, which is given the entry in the history that it needs.
-fn leak_rule_broken(user_id: Str, start: Leak = ready_leak(), make_edit: fn(edit Leak)) -> Text {
+// The same for an edit of one leak, whose history gains an entry that `says` what happened. That's
+// the last thing that the rules test, so an edit that breaks another rule can leave it out.
+fn leak_rule_broken(
+  user_id: Str,
+  start: Leak = ready_leak(),
+  says: Event = :opened,
+  make_edit: fn(edit Leak),
+) -> Text {
   var edited = copy start
-  edited.history.push(Entry { event: :opened, stamp: by(user_id) })
+  edited.history.push(Entry { event: says, stamp: by(user_id) })
   make_edit(edit edited)
   rule_broken(user_id, start, current => current.leaks.put("1", edited))
 }
@@ -53,8 +59,23 @@ test "only a supervisor opens a leak" {
     .contains("opens a leak")
 }
 
+test "a leak's history begins with its opening" {
+  Leak { pipe, settings, .. } = mill_lane()
+  var opened = Leak { pipe, settings }
+  if each(true, false) {
+    opened.history.push(Entry { event: :reopened, stamp: by("sue") })
+  }
+
+  expect rule_broken("sue", it => it.leaks.put("2", opened)).contains("begins with")
+}
+
+const usual_pipe = mill_lane().pipe
+const usual_settings = mill_lane().settings
+const length_of_90: Event = :pipe_changed(usual_pipe, Pipe { ..usual_pipe, length: 90 })
+const limit_of_9: Event = :settings_changed(usual_settings, Settings { ..usual_settings, limit: 9 })
+
 test "only a supervisor changes a leak's pipe or settings" {
-  expect leak_rule_broken("sue", it => { it.settings.limit = 9 }) == ""
+  expect leak_rule_broken("sue", says: limit_of_9, it => { it.settings.limit = 9 }) == ""
   expect leak_rule_broken("ann", it => { it.settings.limit = 9 }).contains("pipe or settings")
   expect leak_rule_broken("ann", it => { it.pipe.length = 99 }).contains("pipe or settings")
 }
@@ -62,14 +83,14 @@ test "only a supervisor changes a leak's pipe or settings" {
 test "every change to a leak is added to its history" {
   var logged = ready_leak()
   logged.history.push(Entry { event: :opened, stamp: by("bo") })
-  expect leak_rule_broken("sue", logged, _ => {}) == ""
-  expect rule_broken("sue", logged, it => it.leaks.remove("1")).contains("history")
+  expect leak_rule_broken("sue", logged, says: limit_of_9, it => { it.settings.limit = 9 }) == ""
+  expect rule_broken("sue", logged, it => it.leaks.remove("1")).contains("added to its history")
   expect leak_rule_broken("sue", logged, it => { it.history[each(0, 1)].stamp.by = "ann" })
-    .contains("history")
+    .contains("added to its history")
   expect leak_rule_broken("sue", logged, it => {
     it.history.truncate(1)
     it.readings.push(reading_by("sue"))
-  }).contains("history")
+  }).contains("added to its history")
 }
 
 test "nobody edits or deletes a reading" {
@@ -79,7 +100,8 @@ test "nobody edits or deletes a reading" {
 }
 
 test "nobody records a reading in someone else's name" {
-  expect leak_rule_broken("ann", it => it.readings.push(reading_by("ann"))) == ""
+  expect leak_rule_broken("ann", says: :recorded(3), it => it.readings.push(reading_by("ann")))
+    == ""
   expect leak_rule_broken("sue", it => it.readings.push(reading_by("ann"))).contains("else's name")
 }
 
@@ -88,25 +110,38 @@ test "only a supervisor sets a reading aside or brings it back" {
   doubted.readings[0].set_aside = "Traffic"
   for user_id in ["sue", "ann"] {
     broken = [
-      leak_rule_broken(user_id, it => { it.readings[0].set_aside = "Traffic" }),
-      leak_rule_broken(user_id, doubted, it => { it.readings[0].set_aside = none }),
-      leak_rule_broken(user_id, it => it.readings.push(Reading {
-        ..reading_by(user_id),
-        set_aside: "No",
-      })),
+      leak_rule_broken(user_id, says: :set_aside(1, "Traffic"), it => {
+        it.readings[0].set_aside = "Traffic"
+      }),
+      leak_rule_broken(user_id, doubted, says: :restored(1), it => {
+        it.readings[0].set_aside = none
+      }),
     ]
     expect broken.all(rule => if user_id == "sue" { rule == "" } else { rule.contains("aside") })
   }
 }
 
-fn permit_by(user_id: Str, stretch: Stretch = Stretch { from: 41, to: 44 }) -> Permit {
+// The history wouldn't say that it had been set aside, so not even a supervisor may do this.
+test "nobody records a reading that's already set aside" {
+  (user_id, rule) = each(("ann", "aside"), ("sue", "just what changed"))
+  hidden = Reading { ..reading_by(user_id), set_aside: "No" }
+  expect leak_rule_broken(user_id, says: :recorded(3), it => it.readings.push(hidden))
+    .contains(rule)
+}
+
+const from_41_to_44 = Stretch { from: 41, to: 44 }
+
+fn permit_by(user_id: Str, stretch: Stretch = from_41_to_44) -> Permit {
   Permit { revision: 0, stretch, approved: by(user_id) }
 }
 
 fn approved_leak() -> Leak { Leak { ..ready_leak(), permit: permit_by("sue") } }
 
 test "a dig needs two placements, and a shared stretch that's within the limit" {
-  expect leak_rule_broken("sue", it => { it.permit = permit_by("sue") }) == ""
+  expect leak_rule_broken("sue", says: :approved(from_41_to_44), it => {
+    it.permit = permit_by("sue")
+  }) == ""
+
   elsewhere = permit_by("sue", Stretch { from: 42, to: 45 })
   expect leak_rule_broken("sue", it => { it.permit = elsewhere }).contains("a dig needs")
 
@@ -145,7 +180,7 @@ test "only a supervisor approves a dig or withdraws one" {
 
 // Turns the new entry in the history into a hole at 41 to 44 m.
 fn dig(edit it: Leak, outcome: Outcome) {
-  it.history[0].event = :dug(Hole { stretch: Stretch { from: 41, to: 44 }, outcome, note: "" })
+  it.history[0].event = :dug(Hole { stretch: from_41_to_44, outcome, note: "" })
   it.permit = none
 }
 
@@ -168,7 +203,8 @@ test "only a supervisor reopens a leak, or closes one that hasn't been found" {
     expect (broken == "") == (outcome is :found(_))
   }
 
-  expect leak_rule_broken("sue", closed_leak(), it => { it.is_closed = false }) == ""
+  expect leak_rule_broken("sue", closed_leak(), says: :reopened, it => { it.is_closed = false })
+    == ""
   expect leak_rule_broken("ann", closed_leak(), it => { it.is_closed = false }).contains("reopens")
 }
 
@@ -196,7 +232,7 @@ test "a closed leak takes no changes until it's reopened, nor along with that" {
 }
 
 test "a leak with an approved dig is only closed by finding it" {
-  expect leak_rule_broken("sue", it => { it.is_closed = true }) == ""
+  expect leak_rule_broken("sue", says: :closed("Quiet"), it => { it.is_closed = true }) == ""
   broken = [
     leak_rule_broken("sue", approved_leak(), it => { it.is_closed = true }),
     leak_rule_broken("sue", approved_leak(), it => {
@@ -216,9 +252,11 @@ test "a leak with an approved dig is only closed by finding it" {
 }
 
 test "a pipe isn't edited while a dig is approved" {
-  expect leak_rule_broken("sue", it => { it.pipe.zero_point = "Valve V-13" }) == ""
+  moved = Pipe { ..usual_pipe, zero_point: "Valve V-13" }
+  expect leak_rule_broken("sue", says: :pipe_changed(usual_pipe, moved), it => { it.pipe = moved })
+    == ""
   expect leak_rule_broken("sue", approved_leak(), it => {
-    it.pipe.zero_point = "Valve V-13"
+    it.pipe = moved
     if each(true, false) { it.permit = none }
   }).contains("isn't edited while")
 }
@@ -228,9 +266,96 @@ test "no listener is left off the pipe" {
   var start = ready_leak()
   if each(true, false) { start.readings[0].set_aside = "Traffic" }
   if each(true, false) { start.readings[0].measurement = heard(90, 10, :a, 16) }
-  expect leak_rule_broken("sue", start, it => { it.pipe.length = 90 }) == ""
+  expect leak_rule_broken("sue", start, says: length_of_90, it => { it.pipe.length = 90 }) == ""
   expect leak_rule_broken("sue", start, it => { it.pipe.length = 89.99 }).contains("off the pipe")
 
   beyond = Reading { ..reading_by("ann"), measurement: heard(10, 120.01, :a, 0) }
   expect leak_rule_broken("ann", it => it.readings.push(beyond)).contains("off the pipe")
+}
+
+// ## The history's entries
+
+// A fair change to a leak, and the entry that tells of it.
+data Change { was: Leak, now: Leak, says: Event }
+
+fn change(was: Leak, says: Event, make_edit: fn(edit Leak)) -> Change {
+  var now = copy was
+  make_edit(edit now)
+  Change { was, now, says }
+}
+
+fn dug(outcome: Outcome) -> Event { :dug(Hole { stretch: from_41_to_44, outcome, note: "" }) }
+
+fn fair_changes() -> List<Change> {
+  var doubted = ready_leak()
+  for edit reading in doubted.readings { reading.set_aside = "Traffic" }
+  [
+    change(ready_leak(), length_of_90, it => { it.pipe.length = 90 }),
+    change(ready_leak(), limit_of_9, it => { it.settings.limit = 9 }),
+    change(ready_leak(), :recorded(3), it => it.readings.push(reading_by("sue"))),
+    change(ready_leak(), :set_aside(1, "Wind"), it => { it.readings[0].set_aside = "Wind" }),
+    change(ready_leak(), :set_aside(2, "Wind"), it => { it.readings[1].set_aside = "Wind" }),
+    change(doubted, :restored(1), it => { it.readings[0].set_aside = none }),
+    change(doubted, :restored(2), it => { it.readings[1].set_aside = none }),
+    change(ready_leak(), :approved(from_41_to_44), it => { it.permit = permit_by("sue") }),
+    change(approved_leak(), :withdrawn("Market day"), it => { it.permit = none }),
+    change(approved_leak(), dug(:found(120)), it => {
+      it.permit = none
+      it.is_closed = true
+    }),
+    change(ready_leak(), :closed("Quiet"), it => { it.is_closed = true }),
+    change(closed_leak(), :reopened, it => { it.is_closed = false }),
+  ]
+}
+
+fn Change.rule_broken(self, says: Event) -> Text {
+  leak_rule_broken("sue", @was, says: says, it => { it = Leak { ..@now, history: it.history } })
+}
+
+test "a change goes through with its own entry, and with no other change's" {
+  for made in fair_changes() {
+    expect made.rule_broken(:opened) != ""
+    for other in fair_changes() {
+      expect (made.rule_broken(other.says) == "") == (other.says == made.says)
+    }
+  }
+}
+
+test "an entry can't get a detail of its change wrong" {
+  (longer, looser) = (Pipe { ..usual_pipe, length: 130 }, Settings { ..usual_settings, limit: 8 })
+  wrong: [Event] = [
+    :pipe_changed(usual_pipe, longer),
+    :pipe_changed(longer, Pipe { ..usual_pipe, length: 90 }),
+    :settings_changed(usual_settings, looser),
+    :settings_changed(looser, Settings { ..usual_settings, limit: 9 }),
+    :recorded(2),
+    :recorded(4),
+    :set_aside(1, "Another reason"),
+    :set_aside(0, "Wind"),
+    :restored(3),
+    :approved(Stretch { from: 41, to: 43 }),
+    dug(:found(120.01)),
+  ]
+  for made in fair_changes() {
+    for says in wrong { expect made.rule_broken(says) != "" }
+  }
+}
+
+test "an entry can't tell of a change that wasn't made, or leave out part of one" {
+  for made in fair_changes() {
+    expect leak_rule_broken("sue", made.was, says: made.says, _ => {}) != ""
+    var more = copy made
+    more.now.settings.margin = 1
+    expect more.rule_broken(made.says) != ""
+  }
+
+  unchanged: Event =
+    each(:pipe_changed(usual_pipe, usual_pipe), :settings_changed(usual_settings, usual_settings))
+  expect leak_rule_broken("sue", says: unchanged, _ => {}).contains("just what changed")
+  expect leak_rule_broken(
+    "sue",
+    Leak(usual_pipe, usual_settings, by("sue")),
+    says: :opened,
+    _ => {},
+  ).contains("just what changed")
 }
