@@ -47,8 +47,6 @@ fn State.find_leak(self, id: Str) -> Leak {
   @leaks.get(id) else fail calls.not_found("There's no such leak.")
 }
 
-pub spec fn State.revision_of(self, id: Str) -> Int? { @leaks.row(id)?.history.size }
-
 // ## Changing
 
 pub fn stamp(tx: saved_state.Tx) -> Stamp { Stamp { by: tx.user_id, at: tx.now } }
@@ -83,3 +81,19 @@ pub fn State.leak_as_seen(self, tx: saved_state.Tx, seen: Seen<Version>, action:
 }
 
 pub fn State.put_leak(edit self, id: Str, take changed: Leak) { @leaks.put(id, changed) }
+
+// ## For claims, which can't see the private table
+
+pub spec fn State.saved(self, id: Str) -> Leak? { @leaks.row(id) }
+
+// Returns none unless the leak is at the revision that the request names.
+pub spec fn State.saved_as(self, seen: Seen<Version>) -> Leak? {
+  found = try @leaks.row(seen.value.leak_id)
+  if found.history.size == seen.value.revision { found } else { none }
+}
+
+pub spec fn by_supervisor(tx: saved_state.Tx) -> Bool { tx.role >= Role.supervisor.rank() }
+
+pub spec fn State.keeps_other_leaks(self, before: State, id: Str) -> Bool {
+  @leaks.differs_only_at(before.leaks, id)
+}

@@ -6,9 +6,7 @@ import ./state { State, stamp }
 
 export mutation approve(edit db: State, edit tx: Tx, seen: Seen<Version>) {
   // An approval only goes through on the very revision that the supervisor was looking at.
-  claim if succeeds {
-    (old db).revision_of(seen.value.leak_id) == seen.value.revision
-  }
+  claim if succeeds { (old db).saved_as(seen) is not none }
 
   var changed = db.leak_as_seen(tx, seen, :approve)
   changed.approve(stamp(tx))
