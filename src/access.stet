@@ -97,3 +97,12 @@ pub spec fn by_supervisor(tx: saved_state.Tx) -> Bool { tx.role >= Role.supervis
 pub spec fn State.keeps_other_leaks(self, before: State, id: Str) -> Bool {
   @leaks.differs_only_at(before.leaks, id)
 }
+
+// This leak's history has gained this event, and no other leak has changed. `State.rules` ties an
+// entry to its change, so that says all that happened.
+pub spec fn State.only_adds(self, before: State, id: Str, event: Event) -> Bool {
+  before.saved(id) is some(was)
+    and @saved(id) is some(now)
+    and now.history.get(was.history.size)?.event == event
+    and @keeps_other_leaks(before, id)
+}

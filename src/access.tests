@@ -70,6 +70,8 @@ fn set_up_users(name: Str) -> Customer {
   approve_now(sue, id)
   crew.send(reporting(crew, id, :found(42)))
   sue.send(Server.leaks.reopen(seen_by(sue, id)))
+  sue.send(Server.leaks.close(seen_by(sue, id), "{name} hears nothing"))
+  sue.send(Server.leaks.reopen(seen_by(sue, id)))
   approve_now(sue, id)
 
   Customer {

@@ -1,12 +1,24 @@
 // Approving a dig, and recording what it found.
 import calls { Seen }
 import server/backend { Tx }
-import ./leak { Note, Outcome, Reason, Version }
-import ./state { State, stamp }
+import ./leak { Hole, Note, Outcome, Reason, Version }
+import ./state { State, by_supervisor, stamp }
 
 export mutation approve(edit db: State, edit tx: Tx, seen: Seen<Version>) {
   // An approval only goes through on the very revision that the supervisor was looking at.
   claim if succeeds { (old db).saved_as(seen) is not none }
+
+  // It does go through if that's open, has no permit, and has readings that allow a dig.
+  claim succeeds
+    == (by_supervisor(tx)
+      and (old db).saved_as(seen) is some(was)
+      and not was.is_closed
+      and was.permit is none
+      and was.survey().verdict() is :ready(_))
+
+  // That leak is then cleared to dig, and no other changes.
+  claim if succeeds { db.saved(seen.value.leak_id)?.stage() is some(:cleared) }
+  claim db.keeps_other_leaks(old db, seen.value.leak_id)
 
   var changed = db.leak_as_seen(tx, seen, :approve)
   changed.approve(stamp(tx))
@@ -14,6 +26,14 @@ export mutation approve(edit db: State, edit tx: Tx, seen: Seen<Version>) {
 }
 
 export mutation withdraw(edit db: State, edit tx: Tx, seen: Seen<Version>, reason: Reason) {
+  claim succeeds
+    == (by_supervisor(tx)
+      and (old db).saved_as(seen) is some(was)
+      and not was.is_closed
+      and was.permit is not none)
+
+  claim if succeeds { db.only_adds(old db, seen.value.leak_id, :withdrawn(reason)) }
+
   var changed = db.leak_as_seen(tx, seen, :approve)
   changed.withdraw(reason, stamp(tx))
   db.put_leak(seen.value.leak_id, changed)
@@ -30,6 +50,21 @@ export mutation report(
   permit_revision: Int,
   finding: Finding,
 ) {
+  // Anyone may report on the permit that stands, whether or not it's on hold, and on no other.
+  claim succeeds
+    == ((old db).saved(leak_id) is some(was)
+      and not was.is_closed
+      and was.permit?.revision == permit_revision
+      and (if finding.outcome is :found(position) { position <= was.pipe.length }))
+
+  claim if succeeds {
+    (old db).saved(leak_id)?.permit is some(permit) and db.only_adds(old db, leak_id, :dug(Hole {
+      stretch: permit.stretch,
+      outcome: finding.outcome,
+      note: finding.note,
+    }))
+  }
+
   var changed = db.leak_to_change(tx, leak_id, :report_dig)
   changed.report(permit_revision, finding.outcome, finding.note, stamp(tx))
   db.put_leak(leak_id, changed)

@@ -180,3 +180,31 @@ test "only a supervisor withdraws a dig, and only one that's approved" {
     expect ann.send(Server.digs.withdraw(seen_by(ann, id), "No")) fails e and e.kind is :forbidden
   })
 }
+
+test "a withdrawal that was meant for one approval is refused after the next" {
+  play(() => {
+    (ann, sue) = (joined("ann"), signed_in("sue"))
+    id = ready_to_approve(sue)
+    approve_now(sue, id)
+    late = Server.digs.withdraw(seen_by(sue, id), "Market day")
+    ann.send(reporting(ann, id, :dry))
+    approve_now(sue, id)
+    before = look_at(sue, id)
+    expect sue.send(late) fails e and e.code == "changed_elsewhere"
+    expect look_at(sue, id) == before
+
+    sue.send(Server.digs.withdraw(seen_by(sue, id), "Market day"))
+    expect look_at(sue, id).permit is none
+  })
+}
+
+test "a crew is told if another has just recorded the find" {
+  play(() => {
+    (ann, sue) = (joined("ann"), signed_in("sue"))
+    id = ready_to_approve(sue)
+    approve_now(sue, id)
+    found = reporting(ann, id, :found(42))
+    sue.send(found)
+    expect ann.send(found) fails e and e.message.contains("someone has recorded it already")
+  })
+}

@@ -5,7 +5,7 @@ import ./digs { approve_now, ready_to_approve }
 import ./leak { mill_lane }
 import ./main { play }
 import ./people { invited }
-import ./readings { headline, look_at, seen_by }
+import ./readings { from_40_to_44, headline, look_at, record_all, seen_by }
 
 with scenarios
 
@@ -166,6 +166,36 @@ test "a closed leak takes no changes, and one with an approved dig isn't closed"
       ..pipe,
       length: 9,
     }))) fails e and e.message.contains("is closed")
+  })
+}
+
+test "a close is refused if a reading has come since the supervisor looked" {
+  play(() => {
+    sue = signed_in("sue")
+    id = open_mill_lane(sue)
+    late = Server.leaks.close(seen_by(sue, id), "Nothing to hear")
+    record_all(joined("ann"), id, [from_40_to_44])
+    before = look_at(sue, id)
+    expect sue.send(late) fails e and e.code == "changed_elsewhere"
+    expect look_at(sue, id) == before
+  })
+}
+
+test "a late close doesn't undo a reopening, nor a late reopening a close" {
+  play(() => {
+    (sue, (sam, _)) = (signed_in("sue"), invited("sam", :supervisor))
+    id = open_mill_lane(sue)
+    late_close = Server.leaks.close(seen_by(sam, id), "Nothing to hear")
+    sue.send(Server.leaks.close(seen_by(sue, id), "False alarm"))
+    late_reopen = Server.leaks.reopen(seen_by(sam, id))
+
+    sue.send(Server.leaks.reopen(seen_by(sue, id)))
+    expect sam.send(late_close) fails e and e.code == "changed_elsewhere"
+    expect look_at(sue, id).stage is :listening
+
+    sue.send(Server.leaks.close(seen_by(sue, id), "It was a sprinkler"))
+    expect sam.send(late_reopen) fails e and e.code == "changed_elsewhere"
+    expect look_at(sue, id).closed_by == :closed("It was a sprinkler")
   })
 }
 

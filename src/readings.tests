@@ -93,6 +93,10 @@ test "a decision on a reading is refused if it's out of date, or changes nothing
     expect sue.send(Server.readings.restore(earlier, 1)) fails e and e.code == "changed_elsewhere"
     expect sue.send(Server.readings.set_aside(seen_by(sue, id), 1, "Again")) fails e
       and e.message == "Reading 1 has already been set aside."
+
+    sue.send(Server.readings.restore(seen_by(sue, id), 1))
+    expect sue.send(Server.readings.set_aside(earlier, 1, "Late")) fails e
+      and e.code == "changed_elsewhere"
   })
 }
 

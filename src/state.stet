@@ -7,7 +7,7 @@ import server/backend { User }
 import server/members
 import server/saved_state
 import server/store
-import ./leak { Leak, Stamp, Version }
+import ./leak { Event, Leak, Stamp, Version }
 import ./leak_rules
 import ./roles { Role }
 
