@@ -26,6 +26,22 @@ pub data Board { leaks: List<OpenLeak>, may_open_leak: Bool }
 
 // The most pressing leaks come first, and within a stage, the oldest.
 export query open_leaks(user: User, db: State) -> Board {
+  // Each card has an open leak's own stage and pipe, and the approved stretch if there is one.
+  claim succeeds and every card in result.leaks {
+    db.saved(card.id) is some(stored)
+      and not stored.is_closed
+      and card.stage == stored.stage()
+      and card.pipe == stored.pipe
+      and (if stored.permit is some(permit) { card.stretch == permit.stretch })
+  }
+
+  // No open leak is left off, so a hold can't go unseen.
+  claim succeeds and every id: Text {
+    if db.saved(id)?.is_closed == false {
+      any card in result.leaks { card.id == id }
+    }
+  }
+
   leaks = db.open_leaks(user).map(((id, saved)) => OpenLeak(id, saved))
   Board {
     leaks: leaks.sorted_by(it => place_on_board(it.stage)),

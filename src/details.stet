@@ -45,6 +45,27 @@ pub data Details {
 }
 
 export query of_leak(user: User, db: State, id: Text) -> Details {
+  claim succeeds == (db.saved(id) is not none)
+
+  // The screen is sent the saved leak's stage, with the stretch that was approved and its pipe.
+  claim if succeeds {
+    db.saved(id) is some(stored)
+      and result.stage == stored.stage()
+      and result.pipe == stored.pipe
+      and result.permit?.stretch == stored.permit?.stretch
+      and result.permit?.revision == stored.permit?.revision
+  }
+
+  // The revision that a decision names comes with all of that revision's readings, and their
+  // verdict.
+  claim if succeeds {
+    db.saved(id) is some(stored)
+      and result.version == Version { leak_id: id, revision: stored.history.size }
+      and result.settings == stored.settings
+      and result.verdict == stored.survey().verdict()
+      and are_shown(result.readings, stored)
+  }
+
   saved = db.leak(user, id)
   survey = saved.survey()
   Details {
@@ -68,6 +89,8 @@ export query of_leak(user: User, db: State, id: Text) -> Details {
 }
 
 fn shown_readings(db: State, saved: Leak) -> List<ShownReading> {
+  claim are_shown(result, saved)
+
   odd_one_out = saved.survey().odd_one_out()
   var shown = List<ShownReading>()
   for index, reading in saved.readings {
@@ -83,6 +106,16 @@ fn shown_readings(db: State, saved: Leak) -> List<ShownReading> {
   }
 
   shown
+}
+
+spec fn are_shown(shown: [ShownReading], saved: Leak) -> Bool {
+  shown.size == saved.readings.size
+    and (every i, reading in saved.readings {
+      shown[i].number == i + 1
+        and shown[i].measurement == reading.measurement
+        and shown[i].range == reading.measurement.range(saved.pipe.length, saved.settings)
+        and (shown[i].set_aside is none) == (reading.set_aside is none)
+    })
 }
 
 fn history_lines(db: State, saved: Leak) -> List<HistoryLine> {

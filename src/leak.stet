@@ -97,6 +97,14 @@ pub fn Leak.stage(self) -> Stage {
       and given.stretch.from <= allowed.from
       and allowed.to <= given.stretch.to)
 
+  // A crew that's cleared won't miss the leak, so long as each current reading is good to within
+  // the margin.
+  claim every position: Position {
+    if result is :cleared and @is_heard_well_at(position) {
+      @permit is some(given) and given.stretch.from <= position <= given.stretch.to
+    }
+  }
+
   if @is_closed { return :closed }
   verdict = @survey().verdict()
   match (@permit, verdict) {
@@ -104,6 +112,13 @@ pub fn Leak.stage(self) -> Stage {
     (none, :ready(_)) => :ready
     (none, :no_shared_stretch) => :disputed
     (none, _) => :listening
+  }
+}
+
+spec fn Leak.is_heard_well_at(self, position: Position) -> Bool {
+  every reading in @readings {
+    reading.set_aside is not none
+      or reading.measurement.is_good_for(position, @pipe.length, @settings)
   }
 }
 

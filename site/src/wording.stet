@@ -15,6 +15,13 @@ pub table headline(stage: Stage, verdict: Verdict) -> Str {
   _        | :ready(_)          => "Ready for approval"
 }
 
+// The board and a leak's screen both take their headline from that table.
+claim every stage: Stage {
+  every verdict: Verdict {
+    (headline(stage, verdict) == "Cleared to dig") == (stage is :cleared)
+  }
+}
+
 pub table letter(listener: Listener) -> Str {
   :a => "A"
   :b => "B"
