@@ -26,12 +26,13 @@ pub data Board { leaks: List<OpenLeak>, may_open_leak: Bool }
 
 // The most pressing leaks come first, and within a stage, the oldest.
 export query open_leaks(user: User, db: State) -> Board {
-  // Each card has an open leak's own stage and pipe, and the approved stretch if there is one.
+  // Each card has an open leak's own stage, pipe and dry holes, and its approved stretch if any.
   claim succeeds and every card in result.leaks {
     db.saved(card.id) is some(stored)
       and not stored.is_closed
       and card.stage == stored.stage()
       and card.pipe == stored.pipe
+      and card.dry_hole_count == stored.dry_hole_count()
       and (if stored.permit is some(permit) { card.stretch == permit.stretch })
   }
 

@@ -56,6 +56,13 @@ export query of_leak(user: User, db: State, id: Text) -> Details {
       and result.permit?.revision == stored.permit?.revision
   }
 
+  // Its holes, and how it was closed, are those in its history.
+  claim if succeeds {
+    db.saved(id) is some(stored)
+      and result.holes == stored.holes()
+      and result.closed_by == if stored.is_closed { stored.history.last()?.event } else { none }
+  }
+
   // The revision that a decision names comes with all of that revision's readings, and their
   // verdict.
   claim if succeeds {

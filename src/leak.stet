@@ -124,10 +124,23 @@ spec fn Leak.is_heard_well_at(self, position: Position) -> Bool {
 
 // The oldest comes first.
 pub fn Leak.holes(self) -> List<Hole> {
-  @history.filter_map(entry => if entry.event is :dug(hole) { some(copy hole) } else { none })
+  claim every hole: Hole {
+    result.has(hole) == (any entry in @history { entry.event == :dug(hole) })
+  }
+
+  var holes = List<Hole>()
+  for entry in @history {
+    if entry.event is :dug(hole) { holes.push(hole) }
+  }
+
+  holes
 }
 
-pub fn Leak.dry_hole_count(self) -> Int { @holes().count(hole => hole.outcome is :dry) }
+pub fn Leak.dry_hole_count(self) -> Int {
+  claim result == @history.count(entry => entry.event is :dug(Hole { outcome: :dry, .. }))
+
+  @holes().count(hole => hole.outcome is :dry)
+}
 
 pub fn Leak.changed_at(self) -> Moment {
   @history.last()?.stamp.at else panic("opening a leak begins its history")

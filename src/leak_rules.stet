@@ -135,6 +135,12 @@ pub fn keeps_listeners_on_pipe(was: Leak, now: Leak) -> Bool {
   }
 }
 
+// This one is about a leak by itself. `Leak.closed_by` and `Leak.changed_at` rely on it.
+pub fn ends_as_it_stands(leak: Leak) -> Bool {
+  last = leak.history.last() else return false
+  leak.is_closed == (last.event is :closed(_) | :dug(Hole { outcome: :found(_), .. }))
+}
+
 fn finds_leak(was: Leak, now: Leak) -> Bool { new_hole(was, now)?.outcome is some(:found(_)) }
 
 fn new_hole(was: Leak, now: Leak) -> Hole? {

@@ -161,6 +161,20 @@ pub State is saved_state.Stored {
     )
     proved require kept_entries
   }
+
+  // A new release also tests these on the rows that are already there, before it starts.
+  fn invariants(before: State, after: State, edit checks: saved_state.Checks) {
+    // A proof starts from any row at all, so this excuses one that was already wrong. At a start,
+    // every row counts as new.
+    kept_ending = checks.keeps_rule(
+      "a leak is closed just when the last entry in its history closed it",
+      after.leaks.all_changes(before.leaks, (_, was, now) => {
+        now.map(leak_rules.ends_as_it_stands) != false
+          or was.map(leak_rules.ends_as_it_stands) == false
+      }),
+    )
+    proved require kept_ending
+  }
 }
 
 // Whether `rule` holds for each leak that has changed. A new one is compared with a leak that has

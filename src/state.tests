@@ -359,3 +359,20 @@ test "an entry can't tell of a change that wasn't made, or leave out part of one
     _ => {},
   ).contains("just what changed")
 }
+
+// `State.rules` stops any change that would break this invariant, so this tries it directly.
+test "a leak is closed just when the last entry in its history closed it" {
+  expect not leak_rules.ends_as_it_stands(mill_lane())
+  endings: [(Event, Bool)] = [
+    (:closed("Quiet"), true),
+    (dug(:found(42)), true),
+    (dug(:dry), false),
+    (:reopened, false),
+  ]
+  for (event, closes) in endings {
+    var ended = Leak(usual_pipe, usual_settings, by("sue"))
+    ended.history.push(Entry { event, stamp: by("sue") })
+    ended.is_closed = each(true, false)
+    expect leak_rules.ends_as_it_stands(ended) == (ended.is_closed == closes)
+  }
+}
