@@ -3,6 +3,7 @@
 ## Open questions
 The brief is silent on these. Each line says what the app does today.
 
+- **Has a supervisor "looked" at a change that their open screen already shows?** Not until they've been told of it, since the page can't tell what they've read. So someone else's change, such as a reading or a dry hole, stops their next decision once, even an hour later and even if the question that they confirmed was up to date. Nothing is saved, the page says that the leak has changed, and deciding again goes through. A change doesn't stop a button that it brought to that screen for the first time.
 - **How far must a listener move to make a different placement?** Any distance counts, even a centimeter. Swapping the two listeners doesn't.
 - **What if a reading puts the leak right at a listener?** A leak anywhere beyond that listener gives the same delay, so the range runs on to that end of the pipe. Otherwise two such readings would agree on a hole at the listener.
 - **What if the readings change after a dig is approved?** The change is saved. The dig is on hold for as long as the readings don't allow a dig inside the approved stretch.
@@ -15,7 +16,7 @@ There are two kinds of people. **Crew** see every leak, record readings, and rec
 1. No dig is approved without current readings from two different listener placements.
 2. No dig is approved unless all the current readings share a stretch that's within the length limit. That stretch is the one that's approved.
 3. Only a supervisor approves a dig, in their own name, or withdraws one.
-4. An approval is refused if the readings, or anything else about the leak, have changed since the supervisor looked.
+4. An approval is refused if the readings, or anything else about the leak, have changed since the supervisor looked. So is every other decision: withdrawing a dig, setting a reading aside or bringing it back, and closing or reopening a leak.
 5. Only a supervisor sets a reading aside or brings it back.
 6. Only a supervisor sets the sound speed, the margin and the length limit.
 7. Nobody edits or deletes a reading, or records one in someone else's name.

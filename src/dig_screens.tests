@@ -1,5 +1,5 @@
 // Approving and digging, through the page.
-import test_tabs { css }
+import test_tabs { BrowserTab, css }
 import server/scenarios { becomes_true, wait }
 import ../share/listening { heard }
 import ./account { joined, signed_in }
@@ -128,5 +128,90 @@ test "the crew is told to stop when a dig goes on hold, and when it's withdrawn"
     expect becomes_true(5s, () => headline(van) == "The readings don't agree")
     van.click("Save")
     expect van.has_text(css("dialog"), "That dig has been withdrawn")
+  })
+}
+
+// ## A screen that stays open
+// The page can't tell what has been read, so someone else's change stops the next decision once,
+// even if it's on the screen by then.
+
+fn approve_on(office: BrowserTab) {
+  office.click("Approve dig")
+  office.click("Approve")
+}
+
+test "a dry hole that's recorded while the supervisor watches stops their next approval once" {
+  set_time_limit(2m)
+  play(() => {
+    (ann, sue) = (joined("ann"), signed_in("sue"))
+    id = ready_to_approve(sue)
+    office = sue.open_tab("/leaks/{id}")
+    approve_on(office)
+    ann.send(reporting(ann, id, :dry))
+    wait(each(5s, 1h))
+    expect headline(office) == "Ready for approval"
+
+    office.click("Approve dig")
+    expect office.has_text(css("dialog"), "Careful: the hole at 41.00–44.00 m was dry.")
+    office.click("Approve")
+    expect office.has_text(css("body"), "has changed since") and look_at(sue, id).permit is none
+
+    approve_on(office)
+    expect headline(office) == "Cleared to dig"
+    expect look_at(sue, id).history.map(line => line.text)[3..] == [
+      "Approved a dig at 41.00–44.00 m",
+      "Dug a dry hole at 41.00–44.00 m",
+      "Approved a dig at 41.00–44.00 m",
+    ]
+  })
+}
+
+test "a dry hole doesn't stop an approval on a screen that hadn't offered one before" {
+  set_time_limit(2m)
+  play(() => {
+    (ann, sue) = (joined("ann"), signed_in("sue"))
+    id = ready_to_approve(sue)
+    approve_now(sue, id)
+    office = sue.open_tab("/leaks/{id}")
+    ann.send(reporting(ann, id, :dry))
+    expect becomes_true(5s, () => headline(office) == "Ready for approval")
+    approve_on(office)
+    expect headline(office) == "Cleared to dig"
+  })
+}
+
+test "a reading that moves the stretch just before the press stops the approval once" {
+  set_time_limit(2m)
+  play(() => {
+    sue = signed_in("sue")
+    id = ready_to_approve(sue)
+    office = sue.open_tab("/leaks/{id}")
+    record_all(joined("ann"), id, [heard(10, 90, :b, 18)])
+    expect becomes_true(5s, () => office.is_visible("41.00–43.00 m"))
+    approve_on(office)
+    expect office.has_text(css("body"), "has changed since") and look_at(sue, id).permit is none
+    approve_on(office)
+    expect office.texts(css(".figure")) == ["41.00–43.00 m"]
+  })
+}
+
+test "a change that comes while a reason is being typed stops that decision once" {
+  set_time_limit(2m)
+  play(() => {
+    sue = signed_in("sue")
+    id = ready_to_approve(sue)
+    button = each("Withdraw approval", "Set aside reading 1", "Close without digging")
+    if button == "Withdraw approval" { approve_now(sue, id) }
+    office = sue.open_tab("/leaks/{id}")
+    office.click(button)
+    office.type("Reason", "Nothing to hear")
+    record_all(joined("ann"), id, [heard(10, 90, :b, 18)])
+    wait(5s)
+    before = look_at(sue, id)
+    office.click(css("dialog .primary"))
+    expect office.has_text(css("dialog"), "has changed since") and look_at(sue, id) == before
+
+    office.click(css("dialog .primary"))
+    expect look_at(sue, id).history.last()?.text.ends_with(": Nothing to hear") == true
   })
 }
