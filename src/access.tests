@@ -1,13 +1,15 @@
 import server/access_test { Customer }
 import server/request_search
-import server/scenarios { anonymous }
+import server/scenarios { Reply, TestClient, anonymous, as_user, checkpoint }
 import server/two_worlds
-import ./account { joined, signed_in }
+import ./account { joined, mailed_code, signed_in }
 import ./digs { approve_now, ready_to_approve, reporting }
-import ./leaks
+import ./leak { mill_lane }
+import ./leaks { NewLeak }
 import ./main { play }
 import ./people { id_of, invited }
-import ./readings { seen_by }
+import ./readings { from_40_to_44, record_all, seen_by }
+import ./reset
 
 // This fails if a visitor can see anything, or the crew can use what's for supervisors. It finds
 // each export by itself. Everyone works on the same leaks, so the routes are all shared.
@@ -32,6 +34,53 @@ test "only a supervisor can tell what someone's email address is" with scenarios
     id = ready_to_approve(sue)
     approve_now(sue, id)
     bo.send(reporting(bo, id, :dry))
+  })
+}
+
+// The test above can't see an address that's only given away beside what its owner did. This one
+// leaves signing in to that test, since outsiders try every word of a scene, even Ann's password.
+test "nothing that someone does to a leak gives away their address" with scenarios {
+  set_time_limit(5m)
+  two_worlds.run(
+    play,
+    worlds => {
+      (sue, (bo, _)) = (signed_in("sue"), invited("bo"))
+      id = ready_to_approve(sue)
+      _ = worlds.secretly_either(
+        owner: sue,
+        outsiders: [bo, anonymous()],
+        () => ann_works_on(id, sue, mailbox: "ann"),
+        () => ann_works_on(id, sue, mailbox: "amy"),
+      )
+    },
+    except: ["POST /_calls/account/sign_in"],
+  )
+}
+
+// Ann is invited as a supervisor, and leaves her name on a reading, a hole and a permit.
+fn ann_works_on(leak_id: Str, sue: TestClient, mailbox: Str) -> Reply {
+  since = checkpoint()
+  sue.send(Server.people.invite("Ann", "{mailbox}@example.com", :supervisor))
+  anonymous().send(Server.reset.set_password(mailed_code(mailbox, since), "only-ann-knows"))
+  signing_in = Server.account.sign_in("{mailbox}@example.com", "only-ann-knows")
+  ann = as_user("ann").with_login(anonymous().post_call(signing_in))
+  record_all(ann, leak_id, [from_40_to_44])
+  approve_now(ann, leak_id)
+  ann.send(reporting(ann, leak_id, :dry))
+  ann.post_call(Server.digs.approve(seen_by(ann, leak_id)))
+}
+
+test "a visitor, or someone who has left, can't tell that a leak has been opened" with scenarios {
+  set_time_limit(5m)
+  two_worlds.run(play, worlds => {
+    (sue, (leaver, leaver_id)) = (signed_in("sue"), invited("sam", :supervisor))
+    sue.send(Server.people.set_disabled(leaver_id, true))
+    Leak { pipe, settings, .. } = mill_lane()
+    _ = worlds.secretly(
+      owner: sue,
+      outsiders: [leaver, anonymous()],
+      () => sue.post_call(Server.leaks.open(NewLeak { pipe, settings })),
+    )
   })
 }
 
