@@ -3,7 +3,7 @@ import server/request_search
 import server/scenarios { Reply, TestClient, anonymous, as_user, checkpoint }
 import server/two_worlds
 import ./account { joined, mailed_code, signed_in }
-import ./digs { approve_now, ready_to_approve, reporting }
+import ./digs { Finding, approve_now, ready_to_approve, reporting }
 import ./leak { mill_lane }
 import ./leaks { NewLeak }
 import ./main { play }
@@ -52,6 +52,12 @@ test "nothing that someone does to a leak gives away their address" with scenari
         () => ann_works_on(id, sue, mailbox: "ann"),
         () => ann_works_on(id, sue, mailbox: "amy"),
       )
+
+      // A refusal could name her too. The first of these is for the dig that she has recorded
+      // already.
+      expect bo.post_call(Server.digs.report(id, 4, Finding { outcome: :dry })).status() == 400
+      expect bo.post_call(Server.digs.withdraw(seen_by(bo, id), "No")).status() == 403
+      expect bo.post_call(Server.readings.set_aside(seen_by(bo, id), 3, "No")).status() == 403
     },
     except: ["POST /_calls/account/sign_in"],
   )
