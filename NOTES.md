@@ -7,6 +7,7 @@ The brief is silent on these. Each line says what the app does today.
 - **How far must a listener move to make a different placement?** Any distance counts, even a centimeter. Swapping the two listeners doesn't.
 - **What if a reading puts the leak right at a listener?** A leak anywhere beyond that listener gives the same delay, so the range runs on to that end of the pipe. Otherwise two such readings would agree on a hole at the listener.
 - **What if the readings change after a dig is approved?** The change is saved. The dig is on hold for as long as the readings don't allow a dig inside the approved stretch.
+- **What if the limit is lowered below a stretch that's already approved?** The limit is tested on the stretch that the readings share now. If later readings have narrowed that enough, the crew stays cleared, and is still shown the whole approved stretch, though it's longer than the new limit.
 - **Who sets the length limit?** The supervisor, for each leak, with the sound speed and the margin.
 - **May a supervisor approve a dig on readings that they took themselves?** Yes.
 

@@ -1,5 +1,6 @@
 import test_tabs { css }
 import server/scenarios { TestClient, becomes_true }
+import ../share/listening { heard }
 import ./account { joined, signed_in }
 import ./digs { approve_now, ready_to_approve }
 import ./leak { mill_lane }
@@ -79,6 +80,18 @@ test "a tighter limit holds an approved dig, and the supervisor is warned first"
     expect tab.is_visible("With these settings, the approved dig is on hold.")
     tab.click("Save")
     expect headline(tab) == "On hold: don't dig"
+  })
+}
+
+test "a tighter limit is tested on the shared stretch, and not on the one that was approved" {
+  play(() => {
+    sue = signed_in("sue")
+    id = ready_to_approve(sue)
+    approve_now(sue, id)
+    record_all(sue, id, [heard(10, 90, :b, 18)])  // The readings now share 41 to 43 m.
+    _ = sue.send(changing_to(id, Settings { ..mill_lane().settings, limit: 2 }))
+    shown = look_at(sue, id)
+    expect shown.stage is :cleared and shown.permit?.stretch.label() == "41.00–44.00 m"
   })
 }
 
