@@ -22,8 +22,10 @@ There are two kinds of people. **Crew** see every leak, record readings, and rec
 6. Only a supervisor sets the sound speed, the margin and the length limit.
 7. Nobody edits or deletes a reading, or records one in someone else's name.
 8. A leak has at most one approved dig at a time, and what a dig found is recorded at most once.
-9. Every change to a leak goes in its history, under the name of whoever made it. History is never rewritten.
+9. Every change to a leak goes in its history, under the name of whoever made it, in an entry that says just what changed. History is never rewritten.
 10. Someone who isn't signed in sees nothing of any leak. Only supervisors see email addresses.
+11. A closed leak takes no changes until it's reopened. One with an approved dig can't be closed by hand.
+12. A pipe can't be shortened past a listener of any of its readings, or edited at all while a dig is approved.
 
 ## Other rules
 - Positions are in meters from the pipe's zero point, to the centimeter. Delays are in milliseconds, to the hundredth.
@@ -36,7 +38,5 @@ There are two kinds of people. **Crew** see every leak, record readings, and rec
 - What a dig found can be recorded while it's on hold, since the hole may already be open, but not once it's withdrawn.
 - A leak can be found outside the approved stretch, but not off the pipe. Finding it closes the leak.
 - A dry hole sends the leak back to listening. The same stretch can be approved again, after a warning.
-- A closed leak takes no changes until it's reopened. One with an approved dig can't be closed by hand.
-- A pipe can't be shortened past a listener of any of its readings, or edited at all while a dig is approved.
 - A pipe is at most 10,000 m long, and a sound speed is from 50 to 6,000 m/s.
 - A screen that has lost touch with the server says not to start digging. That can take about 40 seconds to show.

@@ -7,26 +7,49 @@ A leak board for water crews. A crew clamps two listeners on a pipe, and types i
 Open http://127.0.0.1:8081, sign in as that first supervisor, and open a leak. Invite the crew from People; `stet run` prints the mail. The server starts with no settings too, but then nobody can sign in. Supervisors can demote or disable each other. Running it this way, or its tests, needs Node 22.15 or later, and the tests need Chromium.
 
 ## What's proved
-`stet prove` proves these for every input. The proofs take Stet's store and sign-in on trust.
+`stet prove` proves these for every input, unless the call panics. The proofs take Stet's store and sign-in on trust.
 
 **From readings to a stretch** (share/listening.stet, share/survey.stet and src/leak.stet)
 - A reading's range has every place on the pipe where a leak would give that delay, to within the margin, and no others but for half a centimeter of rounding.
 - The readings allow a dig just when the current ones come from two placements and share a stretch that's within the limit. If each is good to within the margin, the leak is in that stretch.
-- A leak counts as cleared to dig just when it's open, has an approval, and its current readings still allow a dig inside the approved stretch.
+- A leak counts as cleared to dig just when it's open, has an approval, and its current readings still allow a dig inside the approved stretch. If each of those is good to within the margin, the leak is in the approved stretch.
 
-**For every mutation** (src/state.stet and src/leak_rules.stet), and checked on every write as well
+**For every mutation** (src/state.stet and src/leak_rules.stet), even one that's added later, and checked on every write as well
 - A dig is approved only on the stretch that the readings allow, and never on top of another.
 - Only a supervisor opens a leak, changes its pipe or settings, sets a reading aside or brings it back, approves or withdraws a dig, reopens a leak, or closes one that hasn't been found.
 - A reading is never deleted or edited, apart from being set aside or brought back. Readings and approvals are in the name of whoever made them.
-- Each change to a leak adds one entry to its history, in the caller's name, and no entry is ever changed. That the entry describes the change is only tested.
 - Only an approved dig is recorded, and only once.
+- A closed leak takes no change but reopening. While a dig is approved, its pipe isn't edited, and its leak is only closed by finding it.
+- No reading is added with a listener off the pipe, and no pipe is cut short of one.
+- A leak's history begins with its opening. Each change adds one entry, in the caller's name, which tells of that change and no other. No entry is ever changed.
+- A leak is closed just when the last entry in its history closed it. A new release also tests this on the leaks that are already saved. The other rules only cover changes.
 
-**For the approval itself** (src/digs.stet): it goes through only if the leak is at the revision that the request names. That the page names the one that the supervisor saw is only tested.
+**For each of today's mutations** (src/readings.stet, src/digs.stet and src/leaks.stet)
+- A reading is accepted just when its leak is open and it has a range. It's saved as it was sent.
+- Setting a reading aside, or bringing it back, changes the one that was named and no other.
+- An approval goes through just when it's a supervisor's, names the revision that the leak is at, and the leak is open, has no approval, and has readings that allow a dig. The leak is then cleared to dig.
+- Withdrawing, setting aside, bringing back, closing and reopening each go through just when they're a supervisor's, name the revision that the leak is at, and can be done to it. Reasons are saved as they were sent.
+- A finding is accepted just when it names the approval that stands on an open leak, and isn't off the pipe. It's saved as it was sent.
+- A supervisor can always open a leak, and it has the pipe and settings that were sent. That a later edit of those is accepted, and saved as it was typed, is only tested.
+- None of these changes any other leak.
+- Every request to join is refused (src/account.stet). Invitations are only tested.
+
+**For what the page is sent** (src/details.stet and src/board.stet)
+- A leak's screen is sent its saved stage, pipe, settings, approved stretch and holes, and how it was closed. It's sent the revision that it's at, with all of that revision's readings, their ranges and their verdict.
+- The board is sent every open leak and no other, each with its stage, its pipe, its count of dry holes and any approved stretch.
+- Of the page's headlines, only a cleared leak's is "Cleared to dig" (site/src/wording.stet). The proofs stop there, so that the page draws what it's sent is only tested.
+
+## What's only checked
+- On every write: only a supervisor sets someone else's name.
+- By the compiler: no file of ours but src/people.stet looks in the list of members, which has the email addresses (package.stet).
 
 ## What's only tested
 - Everything that the page shows. Tests read back its figures and lists, and measure the diagram in Chromium.
-- Who may see what: visitors and people who have left see no leak, and the crew sees no email addresses.
-- The other refusals and their wording, the hint about the odd reading out, and accounts.
+- That a decision names the revision that the supervisor saw, and what happens on a screen that stays open (src/dig_screens.tests).
+- The list of closed leaks, the board's order, the history's wording, the names beside readings and approvals, and the count of placements that's shown.
+- Who may see what: visitors and people who have left see no leak, and the crew sees no email addresses. src/access.tests looks for any reply to them that depends on those.
+- The wording of refusals, which reason is given when there's no dig, the hint about the odd reading out, and accounts.
+- That no request panics.
 - People acting at once, screens that are out of date, lost replies, crashes and restarts (src/together.tests).
 
 Nothing here can tell whether the sound speed is right for the pipe, or whether a listener was where the crew says.
