@@ -41,7 +41,7 @@ Open http://127.0.0.1:8081, sign in as that first supervisor, and open a leak. I
 
 ## What's only checked
 - On every write: only a supervisor sets someone else's name.
-- By the compiler: no file of ours but src/people.stet looks in the list of members, which has the email addresses (package.stet).
+- By the compiler: of our files, only src/people.stet may call Stet's library of members, which has the email addresses (package.stet).
 
 ## What's only tested
 - Everything that the page shows. Tests read back its figures and lists, and measure the diagram in Chromium.
