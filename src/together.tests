@@ -131,6 +131,23 @@ test "with no signal, a crew is warned, and keeps the reading that they typed" w
   })
 }
 
+test "a crew whose signal dies in the middle of a save is warned too" with test_tabs {
+  set_time_limit(2m)
+  play(() => {
+    (ann, sue) = (joined("ann"), signed_in("sue"))
+    id = ready_to_approve(sue)
+    approve_now(sue, id)
+    van = ann.open_tab("/leaks/{id}")
+    type_reading(van, "60", "100", "B", "0")
+    van.set_network(:lost_reply(1))
+    van.click("Record reading")
+    van.set_network(:offline)
+    wait(10m)
+    expect look_at(sue, id).stage is :on_hold and headline(van) == "Cleared to dig"
+    expect van.has_text(css("body"), "out of date. Don't start digging")
+  })
+}
+
 test "an approval is given once, even if the server crashes or its disk fails" {
   play(() => {
     sue = signed_in("sue")
