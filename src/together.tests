@@ -1,6 +1,7 @@
 // What happens between people, and when the network or the server lets them down.
 import tasks
-import test_tabs { css }
+import test_server { every_time }
+import test_tabs { BrowserTab, css }
 import server/scenarios { TestClient, becomes_true, kill, start, wait }
 import ./account { joined, signed_in }
 import ./digs { approve_now, ready_to_approve, reporting }
@@ -172,4 +173,68 @@ test "a leak is just as it was after a restart, and an old approval is still ref
     expect look_at(sue, id) == before and sue.send(Server.board.open_leaks()).leaks.size == 1
     expect sue.send(Server.digs.approve(seen)) fails e and e.code == "changed_elsewhere"
   })
+}
+
+// ## A screen that has lost touch
+
+// Whatever they're doing, and however the line fails, a withdrawal can't go unseen without
+// warning.
+test "nobody is left cleared to dig by a screen that can't hear the server" with test_tabs {
+  set_time_limit(5m)
+  play(() => {
+    sue = signed_in("sue")
+    id = ready_to_approve(sue)
+    approve_now(sue, id)
+    van = sue.open_tab("/leaks/{id}")
+    save = begin(van, each(Doing.all))
+    if each(true, false) {
+      van.set_network(:offline)
+    } else {
+      van.set_network(each(:lost_request(every_time), :lost_reply(every_time)), only: "/_calls/")
+    }
+
+    if save is some(button) { van.click(button) }
+    sue.send(Server.digs.withdraw(seen_by(sue, id), "Gas main"))
+
+    // Someone in a hurry gets rid of every message and dialog that they can.
+    for pause in [5s, 40s] {
+      wait(pause)
+      dismiss_all(van)
+    }
+
+    van.press("escape")
+    for pause in [0s, 2m] {
+      wait(pause)
+      expect headline(van) == "Cleared to dig" and is_warned(van)
+    }
+
+    van.set_network(:ok)
+    expect becomes_true(1m, () => headline(van) == "Ready for approval" and not is_warned(van))
+  })
+}
+
+type Doing = nothing | saving_a_reading | filling_in_a_dialog | saving_a_dialog
+
+// Returns the button that they're about to press, if any.
+fn begin(tab: BrowserTab, doing: Doing) -> Text? {
+  match doing {
+    :nothing => none
+    :saving_a_reading => {
+      type_reading(tab, "10", "90", "B", "16")
+      "Record reading"
+    }
+    :filling_in_a_dialog | :saving_a_dialog => {
+      tab.click("Change settings")
+      tab.type("Length limit", "4")
+      if doing is :saving_a_dialog { "Save" } else { none }
+    }
+  }
+}
+
+fn dismiss_all(tab: BrowserTab) {
+  while tab.count("Dismiss") > 0 { tab.click(css("#notices > :first-child button")) }
+}
+
+fn is_warned(tab: BrowserTab) -> Bool {
+  tab.count(css(".stale"), showing: "Don't start digging") == 1
 }
