@@ -39,4 +39,4 @@ There are two kinds of people. **Crew** see every leak, record readings, and rec
 - A leak can be found outside the approved stretch, but not off the pipe. Finding it closes the leak.
 - A dry hole sends the leak back to listening. The same stretch can be approved again, after a warning.
 - A pipe is at most 10,000 m long, and a sound speed is from 50 to 6,000 m/s.
-- A screen that has lost touch with the server says not to start digging. That can take about 40 seconds to show.
+- A screen that has lost touch with the server says not to start digging, and so does one whose save has had no answer for 4 seconds. Losing touch can take about 40 seconds to show. The warning can't be dismissed, and stays until the server answers.

@@ -33,6 +33,8 @@ main { overflow-wrap: break-word }
 
 /* A screen that has lost touch with the server loses its colors too. */
 .stale { position: sticky; top: 0; z-index: 20; padding: .6rem 1rem; background: var(--overlap); color: var(--on-overlap); font-weight: 600; text-align: center }
+.stale p { margin: 0 }
+.stale small { font-weight: 400 }
 .stale svg { margin-inline-end: .5rem }
 .stale ~ main .stage-cleared, .stale ~ main.stage-cleared .verdict { filter: grayscale(1) }
 

@@ -1,12 +1,12 @@
 // The frame around the screens.
 import avatar { Avatar }
 import icons { Icon }
-import notices { Notices }
 import router
 import widgets/dialog
 import widgets/toasts
 import ../../src/account
 import ./sign_in { SignInAgain }
+import ./stale_warning { StaleWarning }
 
 // Goes around every screen, including the sign-in form.
 pub view Layout(children: view()) {
@@ -62,17 +62,4 @@ pub view Shell(children: view()) in Layout {
   </div>
   <dialog.ConfirmDialog/>
   <toasts.ToastList/>
-}
-
-// A van with no signal could go on showing "Cleared to dig" after a hold. So this takes the place
-// of Stet's usual notice, and can't be dismissed.
-view StaleWarning() {
-  <Notices status class="stale">
-    view show(notice) {
-      if notice.kind is :out_of_date {
-        <Icon name={icons.wifi_off}/>
-        "This screen may be out of date. Don't start digging until it's back, or you've asked a supervisor."
-      }
-    }
-  </Notices>
 }
