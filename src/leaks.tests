@@ -83,7 +83,7 @@ test "a tighter limit holds an approved dig, and the supervisor is warned first"
   })
 }
 
-test "a tighter limit is tested on the shared stretch, and not on the one that was approved" {
+test "a tighter limit holds a longer dig, even if later readings share a shorter stretch" {
   play(() => {
     sue = signed_in("sue")
     id = ready_to_approve(sue)
@@ -91,7 +91,30 @@ test "a tighter limit is tested on the shared stretch, and not on the one that w
     record_all(sue, id, [heard(10, 90, :b, 18)])  // The readings now share 41 to 43 m.
     _ = sue.send(changing_to(id, Settings { ..mill_lane().settings, limit: 2 }))
     shown = look_at(sue, id)
-    expect shown.stage is :cleared and shown.permit?.stretch.label() == "41.00–44.00 m"
+    expect shown.stage is :on_hold and shown.permit?.stretch.label() == "41.00–44.00 m"
+  })
+}
+
+test "correcting loose settings holds the long dig that they allowed" with test_tabs {
+  play(() => {
+    sue = signed_in("sue")
+    id = ready_to_approve(sue)
+    _ = sue.send(changing_to(id, Settings { speed: 1_000, margin: 10, limit: 30 }))
+    approve_now(sue, id)
+    tab = sue.open_tab("/leaks/{id}")
+    tab.click("Change settings")
+    tab.type("Margin", "2")
+    tab.type("Length limit", "3")
+    warning = tab.texts(css(".effect"))
+    tab.click("Save")
+    expect tab.texts(css(".figure")) == ["33.00–52.00 m"] and headline(tab) == "On hold: don't dig"
+    expect tab.has_text(css(".verdict"), "That's 19.00 m long, and the limit is now 3.00 m.")
+    expect warning == ["With these settings, the approved dig is on hold."]
+
+    sue.send(Server.digs.withdraw(seen_by(sue, id), "Too long"))
+    approve_now(sue, id)
+    expect becomes_true(5s, () => headline(tab) == "Cleared to dig")
+    expect tab.texts(css(".figure")) == ["41.00–44.00 m"]
   })
 }
 
