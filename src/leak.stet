@@ -105,6 +105,11 @@ pub fn Leak.stage(self) -> Stage {
     }
   }
 
+  // Nor is a crew ever cleared to dig more of the road than the limit.
+  claim if result is :cleared {
+    @permit is some(given) and given.stretch.to - given.stretch.from <= @settings.limit
+  }
+
   if @is_closed { return :closed }
   verdict = @survey().verdict()
   match (@permit, verdict) {
