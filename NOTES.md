@@ -7,7 +7,7 @@ The brief is silent on these. Each line says what the app does today.
 - **How far must a listener move to make a different placement?** Any distance counts, even a centimeter. Swapping the two listeners doesn't.
 - **What if a reading puts the leak right at a listener?** A leak anywhere beyond that listener gives the same delay, so the range runs on to that end of the pipe. Otherwise two such readings would agree on a hole at the listener.
 - **What if the readings change after a dig is approved?** The change is saved. The dig is on hold for as long as the readings don't allow a dig inside the approved stretch.
-- **What if the limit is lowered below a stretch that's already approved?** The limit is tested on the stretch that the readings share now. If later readings have narrowed that enough, the crew stays cleared, and is still shown the whole approved stretch, though it's longer than the new limit.
+- **What if the limit is lowered below a stretch that's already approved?** The dig is on hold, even if the readings now share a stretch that's short enough. A supervisor can withdraw it, and approve that shorter one.
 - **Who sets the length limit?** The supervisor, for each leak, with the sound speed and the margin.
 - **May a supervisor approve a dig on readings that they took themselves?** Yes.
 
@@ -15,7 +15,7 @@ The brief is silent on these. Each line says what the app does today.
 There are two kinds of people. **Crew** see every leak, record readings, and record what a dig found. **Supervisors** do that too, and they alone open, edit, close and reopen leaks, set readings aside, approve and withdraw digs, and manage accounts. Nobody gets an account unless a supervisor invites them.
 
 1. No dig is approved without current readings from two different listener placements.
-2. No dig is approved unless all the current readings share a stretch that's within the length limit. That stretch is the one that's approved.
+2. No dig is approved unless all the current readings share a stretch that's within the length limit. That stretch is the one that's approved. Nobody is cleared to dig a stretch that's longer than the limit is now.
 3. Only a supervisor approves a dig, in their own name, or withdraws one.
 4. An approval is refused if the readings, or anything else about the leak, have changed since the supervisor looked. So is every other decision: withdrawing a dig, setting a reading aside or bringing it back, and closing or reopening a leak.
 5. Only a supervisor sets a reading aside or brings it back.

@@ -12,7 +12,7 @@ Open http://127.0.0.1:8081, sign in as that first supervisor, and open a leak. I
 **From readings to a stretch** (share/listening.stet, share/survey.stet and src/leak.stet)
 - A reading's range has every place on the pipe where a leak would give that delay, to within the margin, and no others but for half a centimeter of rounding.
 - The readings allow a dig just when the current ones come from two placements and share a stretch that's within the limit. If each is good to within the margin, the leak is in that stretch.
-- A leak counts as cleared to dig just when it's open, has an approval, and its current readings still allow a dig inside the approved stretch. If each of those is good to within the margin, the leak is in the approved stretch.
+- A leak counts as cleared to dig just when it's open, has an approved stretch that's within today's limit, and its current readings still allow a dig inside that stretch. If each of those is good to within the margin, the leak is in the approved stretch.
 
 **For every mutation** (src/state.stet and src/leak_rules.stet), even one that's added later, and checked on every write as well
 - A dig is approved only on the stretch that the readings allow, and never on top of another.

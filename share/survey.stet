@@ -20,8 +20,12 @@ pub fn Verdict.stretch(self) -> Stretch? {
   }
 }
 
-pub fn Verdict.allows_dig_in(self, approved: Stretch) -> Bool {
-  self is :ready(shared) and approved.from <= shared.from and shared.to <= approved.to
+// The crew may dig anywhere in the approved stretch, so all of that has to be within the limit.
+pub fn Survey.allows_dig_in(self, approved: Stretch) -> Bool {
+  @verdict() is :ready(shared)
+    and approved.from <= shared.from
+    and shared.to <= approved.to
+    and approved.length() <= @settings.limit
 }
 
 pub fn Survey.verdict(self) -> Verdict {

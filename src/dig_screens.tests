@@ -118,6 +118,7 @@ test "the crew is told to stop when a dig goes on hold, and when it's withdrawn"
     van = ann.open_tab("/leaks/{id}")
     record_all(joined("bo"), id, [from_78_to_82])
     expect becomes_true(5s, () => headline(van) == "On hold: don't dig")
+    expect van.has_text(css(".verdict"), "the readings have stopped allowing a dig there.")
 
     van.click("Record what you found")
     van.click("A dry hole")

@@ -89,10 +89,12 @@ pub fn Leak.survey(self) -> Survey {
 pub type Stage = listening | disputed | ready | cleared | on_hold | closed
 
 pub fn Leak.stage(self) -> Stage {
-  // The crew is told to dig just when there's a permit, and today's readings allow a dig inside it.
+  // The crew is told to dig just when there's a permit that's within today's limit, and today's
+  // readings allow a dig inside it.
   claim (result is :cleared)
     == (not @is_closed
       and @permit is some(given)
+      and given.stretch.length() <= @settings.limit
       and @survey().verdict() is :ready(allowed)
       and given.stretch.from <= allowed.from
       and allowed.to <= given.stretch.to)
@@ -111,12 +113,15 @@ pub fn Leak.stage(self) -> Stage {
   }
 
   if @is_closed { return :closed }
-  verdict = @survey().verdict()
-  match (@permit, verdict) {
-    (some(permit), _) => if verdict.allows_dig_in(permit.stretch) { :cleared } else { :on_hold }
-    (none, :ready(_)) => :ready
-    (none, :no_shared_stretch) => :disputed
-    (none, _) => :listening
+  current = @survey()
+  if @permit is some(permit) {
+    return if current.allows_dig_in(permit.stretch) { :cleared } else { :on_hold }
+  }
+
+  match current.verdict() {
+    :ready(_) => :ready
+    :no_shared_stretch => :disputed
+    else => :listening
   }
 }
 

@@ -63,12 +63,12 @@ view SettingsDialog(leak: Details, on.close) {
 
 fn effect_of(settings: Settings, leak: Details) -> Text {
   measurements = leak.readings.filter(it => it.set_aside is none).map(it => it.measurement)
-  verdict = Survey { length: leak.pipe.length, settings, measurements }.verdict()
-  if leak.permit is some(permit) and not verdict.allows_dig_in(permit.stretch) {
+  proposed = Survey { length: leak.pipe.length, settings, measurements }
+  if leak.permit is some(permit) and not proposed.allows_dig_in(permit.stretch) {
     return "With these settings, the approved dig is on hold."
   }
 
-  if verdict.stretch() is some(shared) {
+  if proposed.verdict().stretch() is some(shared) {
     "With these settings, the readings share {shared.label()}, which is {shared.length()} m long."
   } else {
     "With these settings, the readings share no stretch."

@@ -1,4 +1,5 @@
-// A van with no signal could go on showing "Cleared to dig" after a hold, so it's told not to start.
+// A van with no signal could go on showing "Cleared to dig" after a hold, so it's told not to
+// start.
 import icons { Icon }
 import notices { Notice, Notices }
 import ../../src/account

@@ -1,6 +1,7 @@
 // Says whether the crew may dig, and if not, what's missing.
 import icons { Icon }
 import locale
+import ../../share/pipe { Length, Stretch }
 import ../../share/survey { Verdict }
 import ../../src/details { Details, ShownPermit }
 import ../../src/leak { Hole }
@@ -37,9 +38,15 @@ view PermitSummary(leak: Details, permit: ShownPermit) {
     "Approved by {permit.approved.name}, {locale.date_time(permit.approved.at)}."
   </p>
   if leak.stage is :on_hold {
-    <p class="danger">
-      "Since then, the readings have stopped allowing a dig there. Wait for a supervisor."
-    </p>
+    <p class="danger">"{why_held(permit.stretch, leak.settings.limit)} Wait for a supervisor."</p>
+  }
+}
+
+fn why_held(approved: Stretch, limit: Length) -> Text {
+  if approved.length() > limit {
+    "That's {approved.length()} m long, and the limit is now {limit} m."
+  } else {
+    "Since then, the readings have stopped allowing a dig there."
   }
 }
 
