@@ -3,11 +3,14 @@
 ## Open questions
 The brief is silent on these. Each line says what the app does today.
 
-- **Has a supervisor "looked" at a change that their open screen already shows?** Not until they've been told of it, since the page can't tell what they've read. So someone else's change, such as a reading or a dry hole, stops their next decision once, even an hour later and even if the question that they confirmed was up to date. Nothing is saved, the page says that the leak has changed, and deciding again goes through. A change doesn't stop a button that it brought to that screen for the first time.
-- **How far must a listener move to make a different placement?** Any distance counts, even a centimeter. Swapping the two listeners doesn't.
+- **Has a supervisor "looked" at a change that their open screen already shows?** Not until they've been told of it, since the page can't tell what they've read. So someone else's change, such as a reading or a dry hole, stops their next decision once, even an hour later and even if the question that they confirmed was up to date. Nothing is saved, the page says that the leak has changed, and deciding again goes through. Decisions about the dig, about readings and about closing are each stopped once, so one bad reading can stop both setting it aside and the approval after that. A change doesn't stop a button that it brought to that screen for the first time.
+- **How far must a listener move to make a different placement?** Any distance counts, even a centimeter. Swapping the two listeners doesn't. A reading counts even if its listeners are so close together that its range is the whole pipe.
 - **What if a reading puts the leak right at a listener?** A leak anywhere beyond that listener gives the same delay, so the range runs on to that end of the pipe. Otherwise two such readings would agree on a hole at the listener.
-- **What if the readings change after a dig is approved?** The change is saved. The dig is on hold for as long as the readings don't allow a dig inside the approved stretch.
+- **What if that listener is at the end of the pipe, such as on the valve at the zero point?** The leak is taken to be on the pipe, so two such readings do allow a dig there, though the leak may be on the next main. Each is marked "May be beyond a listener", but the approval gives no warning. Refusing would also refuse a leak at the valve itself.
+- **What if the readings change after a dig is approved?** The change is saved. The dig is on hold for as long as the readings don't allow a dig inside the approved stretch. The hold lifts by itself once they do, even by the crew's own reading, though their screen says to wait for a supervisor. Only withdrawing the approval stops that.
 - **What if the limit is lowered below a stretch that's already approved?** The dig is on hold, even if the readings now share a stretch that's short enough. A supervisor can withdraw it, and approve that shorter one.
+- **What if the approval is withdrawn when the hole is already open?** The crew can't record what it found, unless a dig is approved again. A supervisor can close the leak by hand, and it's then listed as not found.
+- **Do the old readings count when a leak that was found is reopened?** Yes, so the stretch that was just dug is ready for approval again, with no warning.
 - **Who sets the length limit?** The supervisor, for each leak, with the sound speed and the margin.
 - **May a supervisor approve a dig on readings that they took themselves?** Yes.
 
@@ -37,6 +40,6 @@ There are two kinds of people. **Crew** see every leak, record readings, and rec
 - Setting a reading aside, withdrawing a dig and closing a leak by hand each need a reason.
 - What a dig found can be recorded while it's on hold, since the hole may already be open, but not once it's withdrawn.
 - A leak can be found outside the approved stretch, but not off the pipe. Finding it closes the leak.
-- A dry hole sends the leak back to listening. The same stretch can be approved again, after a warning.
+- A dry hole ends the approval, and leaves the readings as they were. The same stretch can be approved again, after a warning.
 - A pipe is at most 10,000 m long, and a sound speed is from 50 to 6,000 m/s.
-- A screen that has lost touch with the server says not to start digging, and so does one whose save has had no answer for 4 seconds. Losing touch can take about 40 seconds to show. The warning can't be dismissed, and stays until the server answers.
+- A screen that has lost touch with the server says not to start digging, and so does one whose save has had no answer for 4 seconds. Losing touch can take about 40 seconds to show. The warning can't be dismissed, and stays until the server answers. Back can show a screen as it was up to five minutes ago, until the server answers or the warning shows.

@@ -39,6 +39,17 @@ test "two readings of a leak beyond a listener don't send anyone to dig at that 
     == :too_long(Stretch { from: 0, to: 31.5 })
 }
 
+// These two are open questions in NOTES.md.
+test "they do if that listener is at the end of the pipe" {
+  expect verdict_on([heard(0, 90, :b, 90), heard(0, 60, :b, 60)])
+    == :ready(Stretch { from: 0, to: 2 })
+}
+
+test "a reading whose range is the whole pipe still counts as a placement" {
+  expect verdict_on([from_40_to_44, heard(10, 90, :b, 18), heard(50, 51, :a, 0)])
+    == :ready(Stretch { from: 40, to: 43 })
+}
+
 expect verdict_on([]) == :no_readings
 
 test "a reading is only called the odd one out if no other could be" {

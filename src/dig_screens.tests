@@ -216,3 +216,24 @@ test "a change that comes while a reason is being typed stops that decision once
     expect look_at(sue, id).history.last()?.text.ends_with(": Nothing to hear") == true
   })
 }
+
+test "one reading stops setting it aside once, and then the approval once more" {
+  set_time_limit(2m)
+  play(() => {
+    sue = signed_in("sue")
+    id = ready_to_approve(sue)
+    office = sue.open_tab("/leaks/{id}")
+    record_all(joined("ann"), id, [from_78_to_82])
+    wait(5s)
+    office.click("Set aside reading 3")
+    office.type("Reason", "A pump was running")
+    office.click(css("dialog .primary"))
+    expect office.has_text(css("dialog"), "has changed since")
+    office.click(css("dialog .primary"))
+
+    approve_on(office)
+    expect office.has_text(css("body"), "has changed since") and look_at(sue, id).stage is :ready
+    approve_on(office)
+    expect headline(office) == "Cleared to dig"
+  })
+}

@@ -131,6 +131,29 @@ test "a dig is held if the readings would now allow one, but outside the approve
   })
 }
 
+test "the crew's own reading can lift a hold, with no new approval" {
+  play(() => {
+    (ann, sue) = (joined("ann"), signed_in("sue"))
+    id = ready_to_approve(sue)
+    approve_now(sue, id)
+    sue.send(Server.readings.set_aside(seen_by(sue, id), 2, "Loose clamp"))
+    expect look_at(ann, id).stage is :on_hold
+    record_all(ann, id, [from_41_to_45])
+    expect look_at(ann, id).stage is :cleared
+  })
+}
+
+test "a leak that's reopened after it was found is ready to approve on its old readings" {
+  play(() => {
+    sue = signed_in("sue")
+    id = ready_to_approve(sue)
+    approve_now(sue, id)
+    sue.send(reporting(sue, id, :found(42)))
+    sue.send(Server.leaks.reopen(seen_by(sue, id)))
+    expect look_at(sue, id).stage is :ready
+  })
+}
+
 test "finding the leak closes it, even while the dig is on hold" {
   play(() => {
     (ann, sue) = (joined("ann"), signed_in("sue"))
