@@ -7,12 +7,12 @@ A leak board for water crews. A crew clamps two listeners on a pipe, and types i
 Open http://127.0.0.1:8081, sign in as that first supervisor, and open a leak. Invite the crew from People; `stet run` prints the mail. The server starts with no settings too, but then nobody can sign in. Supervisors can demote or disable each other. Running it this way, or its tests, needs Node 22.15 or later, and the tests need Chromium.
 
 ## What's proved
-`stet prove` proves these for every input, unless the call panics. The proofs take Stet's store and sign-in on trust.
+`stet prove` proves these for every input, unless the call panics. The proofs take Stet's store and sign-in on trust. Where they say "a supervisor", they mean an account that has that role, and who is given it is only tested.
 
 **From readings to a stretch** (share/listening.stet, share/survey.stet and src/leak.stet)
 - A reading's range has every place on the pipe where a leak would give that delay, to within the margin, and no others but for half a centimeter of rounding.
-- The readings allow a dig just when the current ones come from two placements and share a stretch that's within the limit. If each is good to within the margin, the leak is in that stretch.
-- A leak counts as cleared to dig just when it's open, has an approved stretch that's within today's limit, and its current readings still allow a dig inside that stretch. If each of those is good to within the margin, the leak is in the approved stretch.
+- The readings allow a dig just when the current ones come from two placements and share a stretch that's within the limit. If there's one leak, it's on this pipe and each reading is good to within the margin, then it's in that stretch.
+- A leak counts as cleared to dig just when it's open, has an approved stretch that's within today's limit, and its current readings still allow a dig inside that stretch. On the same conditions, the leak is then in the approved stretch.
 
 **For every mutation** (src/state.stet and src/leak_rules.stet), even one that's added later, and checked on every write as well
 - A dig is approved only on the stretch that the readings allow, and never on top of another.
@@ -50,9 +50,9 @@ Open http://127.0.0.1:8081, sign in as that first supervisor, and open a leak. I
 - Who may see what: visitors and people who have left see no leak, and the crew sees no email addresses. src/access.tests looks for any reply to them that depends on those.
 - The wording of refusals, which reason is given when there's no dig, the hint about the odd reading out, and accounts.
 - That no request panics.
-- People acting at once, screens that are out of date, lost replies, crashes and restarts (src/together.tests).
+- People acting at once, the warning on a screen that has lost touch, lost replies, crashes and restarts (src/together.tests).
 
-Nothing here can tell whether the sound speed is right for the pipe, or whether a listener was where the crew says.
+Nothing here can tell whether the sound speed is right for the pipe, whether a listener was where the crew says, or whether the hiss came from beyond the pipe's end.
 
 ## The code
 - share/ has the sums, which both sides use. Start at listening.stet and survey.stet.
