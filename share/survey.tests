@@ -29,6 +29,24 @@ test "moving just one listener makes a second placement" {
   expect verdict_on([from_40_to_44, heard(10, 70, :a, 6)]) is :ready(_)
 }
 
+test "the lower listeners, or the higher ones, have to be at least 5 m apart" {
+  shared = Stretch { from: 40, to: 43 }
+  for near in [heard(10.01, 90, :b, 18.01), heard(14.99, 90, :b, 22.99), heard(14, 94, :b, 26)] {
+    expect verdict_on([from_40_to_44, near]) == :one_placement(shared)
+  }
+
+  expect verdict_on([from_40_to_44, heard(10, 85.01, :b, 13.01)]) == :one_placement(shared)
+  for far in [heard(90, 15, :a, 23), heard(5, 90, :b, 13), heard(10, 85, :b, 13)] {
+    expect verdict_on([from_40_to_44, far]) == :ready(shared)
+  }
+}
+
+test "any two readings can be the two placements, even if both are near the first" {
+  (at_13, at_7) = (heard(13, 90, :b, 21), heard(7, 90, :b, 13))
+  expect verdict_on([from_40_to_44, at_13]) is :one_placement(_)
+  expect verdict_on([from_40_to_44, at_13, at_7]) == :ready(Stretch { from: 40, to: 43 })
+}
+
 test "one reading that disagrees, only touches, or is impossible stops the dig" {
   odd = each(heard(60, 100, :a, 0), heard(26, 66, :a, 0), heard(40, 45, :a, 500))
   expect verdict_on([from_40_to_44, from_41_to_45, odd]) == :no_shared_stretch
@@ -39,15 +57,19 @@ test "two readings of a leak beyond a listener don't send anyone to dig at that 
     == :too_long(Stretch { from: 0, to: 31.5 })
 }
 
-// These two are open questions in NOTES.md.
 test "they do if that listener is at the end of the pipe" {
   expect verdict_on([heard(0, 90, :b, 90), heard(0, 60, :b, 60)])
     == :ready(Stretch { from: 0, to: 2 })
 }
 
-test "a reading whose range is the whole pipe still counts as a placement" {
+test "a reading whose range is the whole pipe doesn't count as a placement" {
   expect verdict_on([from_40_to_44, heard(10, 90, :b, 18), heard(50, 51, :a, 0)])
-    == :ready(Stretch { from: 40, to: 43 })
+    == :one_placement(Stretch { from: 40, to: 43 })
+}
+
+test "nor does it stop a dig that two other readings allow" {
+  expect verdict_on([heard(50, 51, :a, 0), from_40_to_44, from_41_to_45])
+    == :ready(Stretch { from: 41, to: 44 })
 }
 
 expect verdict_on([]) == :no_readings

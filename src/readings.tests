@@ -112,9 +112,9 @@ pub fn type_reading(tab: BrowserTab, a: Str, b: Str, later: Str, delay: Str) {
 
 pub fn headline(tab: BrowserTab) -> Text { tab.texts(css(".verdict > hgroup h2")).join("") }
 
-fn figures(tab: BrowserTab) -> List<Text> { tab.texts(css(".checks strong")) }
+pub fn figures(tab: BrowserTab) -> List<Text> { tab.texts(css(".checks strong")) }
 
-fn met(tab: BrowserTab) -> List<Text> { tab.texts(css(".checks .met strong")) }
+pub fn met(tab: BrowserTab) -> List<Text> { tab.texts(css(".checks .met strong")) }
 
 test "each reading narrows the stretch, until it's ready for approval" with test_tabs {
   play(() => {

@@ -1,0 +1,53 @@
+// What counts as a second placement, from the crew's readings to the supervisor's approval.
+import calls { Edit }
+import test_tabs { css }
+import server/scenarios { becomes_true }
+import ../share/listening { heard, usual }
+import ../share/pipe { Settings }
+import ./account { joined, signed_in }
+import ./digs { approve_now }
+import ./leaks { open_mill_lane }
+import ./main { play }
+import ./readings { figures, from_40_to_44, headline, met, record_all }
+
+with scenarios, test_tabs
+
+test "moving a listener by less than 5 m allows no dig, and the crew is told how far to move" {
+  set_time_limit(2m)
+  play(() => {
+    (ann, sue) = (joined("ann"), signed_in("sue"))
+    id = open_mill_lane(sue)
+    record_all(ann, id, [
+      from_40_to_44,
+      each(heard(10.01, 90, :b, 18.01), heard(14.99, 90, :b, 22.99)),
+    ])
+    van = ann.open_tab("/leaks/{id}")
+    expect headline(van) == "Needs a second placement"
+    expect figures(van) == ["1", "40.00–43.00 m", "3.00 m"] and met(van) == figures(van)[1..]
+    expect van.is_visible("Move at least one listener by 5.00 m or more, and listen again.")
+    expect approve_now(sue, id) fails e and e.message.contains("two different listener placements")
+
+    record_all(ann, id, [heard(90, 15, :a, 23)])
+    expect becomes_true(5s, () => headline(van) == "Ready for approval")
+    expect met(van) == ["2 or more", "40.00–43.00 m", "3.00 m"]
+  })
+}
+
+test "a reading whose range is the whole pipe is accepted, but isn't a placement" {
+  set_time_limit(2m)
+  play(() => {
+    (ann, sue) = (joined("ann"), signed_in("sue"))
+    id = open_mill_lane(sue)
+    _ = sue.send(Server.leaks.change_settings(id, Edit.of(usual, Settings { ..usual, limit: 4 })))
+    record_all(ann, id, [heard(100, 102, :a, 0)])
+    van = ann.open_tab("/leaks/{id}")
+    expect headline(van) == "Needs two placements"
+    expect figures(van) == ["0", "0.00–120.00 m", "120.00 m"]
+
+    record_all(ann, id, [from_40_to_44])
+    expect becomes_true(5s, () => headline(van) == "Needs a second placement")
+    expect figures(van) == ["1", "40.00–44.00 m", "4.00 m"]
+    expect van.texts(css(".range .warning")) == ["Whole pipe, so not a placement"]
+    expect approve_now(sue, id) fails e and e.message.contains("two different listener placements")
+  })
+}
