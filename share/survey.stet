@@ -90,14 +90,30 @@ pub fn Survey.odd_one_out(self) -> Measurement? {
   if suspects.size == 1 { suspects[0] } else { none }
 }
 
-// ## The brief's words, for the claims
+// ## The owner's words, for the claims
 
 spec fn Survey.has_two_placements(self) -> Bool {
   any one in @measurements {
-    any other in @measurements {
-      (one.a, one.b) != (other.a, other.b) and (one.a, one.b) != (other.b, other.a)
-    }
+    any other in @measurements { are_two_placements(one, other, @length, @settings) }
   }
+}
+
+// Their lower listeners, or their higher ones, are at least 5 m apart.
+pub spec fn are_two_placements(
+  one: Measurement,
+  other: Measurement,
+  length: Length,
+  settings: Settings,
+) -> Bool {
+  is_placement(one, length, settings)
+    and is_placement(other, length, settings)
+    and (min(one.a, one.b) + 5 <= min(other.a, other.b)
+      or max(one.a, one.b) + 5 <= max(other.a, other.b))
+}
+
+// Its range isn't the whole pipe.
+spec fn is_placement(heard: Measurement, length: Length, settings: Settings) -> Bool {
+  not (heard.range(length, settings) is some(range) and range.from == 0 and range.to == length)
 }
 
 // The stretch is more than a point, it's inside every range, and it can't be made any longer.

@@ -5,7 +5,7 @@ part leak_changes
 import calls
 import ../share/listening { Measurement }
 import ../share/pipe { Pipe, Position, Settings, Stretch }
-import ../share/survey { Survey }
+import ../share/survey { Survey, are_two_placements }
 
 pub type Note = Text where it.char_count() <= 500, "Keep the note to 500 characters."
 
@@ -110,6 +110,17 @@ pub fn Leak.stage(self) -> Stage {
   // Nor is a crew ever cleared to dig more of the road than the limit.
   claim if result is :cleared {
     @permit is some(given) and given.stretch.to - given.stretch.from <= @settings.limit
+  }
+
+  // No dig is offered or cleared on one reading that no other current reading has checked.
+  claim if result is :ready | :cleared {
+    any one in @readings {
+      any other in @readings {
+        one.set_aside is none
+          and other.set_aside is none
+          and are_two_placements(one.measurement, other.measurement, @pipe.length, @settings)
+      }
+    }
   }
 
   if @is_closed { return :closed }
