@@ -4,7 +4,6 @@
 The brief is silent on these. Each line says what the app does today.
 
 - **Has a supervisor "looked" at a change that their open screen already shows?** Not until they've been told of it, since the page can't tell what they've read. So someone else's change, such as a reading or a dry hole, stops their next decision once, even an hour later and even if the question that they confirmed was up to date. Nothing is saved, the page says that the leak has changed, and deciding again goes through. Decisions about the dig, about readings and about closing are each stopped once, so one bad reading can stop both setting it aside and the approval after that. A change doesn't stop a button that it brought to that screen for the first time.
-- **How far must a listener move to make a different placement?** Any distance counts, even a centimeter. Swapping the two listeners doesn't. A reading counts even if its listeners are so close together that its range is the whole pipe.
 - **What if a reading puts the leak right at a listener?** A leak anywhere beyond that listener gives the same delay, so the range runs on to that end of the pipe. Otherwise two such readings would agree on a hole at the listener.
 - **What if that listener is at the end of the pipe, such as on the valve at the zero point?** The leak is taken to be on the pipe, so two such readings do allow a dig there, though the leak may be on the next main. Each is marked "May be beyond a listener", but the approval gives no warning. Refusing would also refuse a leak at the valve itself.
 - **What if the readings change after a dig is approved?** The change is saved. The dig is on hold for as long as the readings don't allow a dig inside the approved stretch. The hold lifts by itself once they do, even by the crew's own reading, though their screen says to wait for a supervisor. Only withdrawing the approval stops that.
@@ -17,7 +16,7 @@ The brief is silent on these. Each line says what the app does today.
 ## Rules that must always hold
 There are two kinds of people. **Crew** see every leak, record readings, and record what a dig found. **Supervisors** do that too, and they alone open, edit, close and reopen leaks, set readings aside, approve and withdraw digs, and manage accounts. Nobody gets an account unless a supervisor invites them.
 
-1. No dig is approved without current readings from two different listener placements.
+1. No dig is approved or cleared without two current readings from different placements. That means that their lower listeners, or their higher ones, are at least 5.00 m apart, and that neither's range is the whole pipe.
 2. No dig is approved unless all the current readings share a stretch that's within the length limit. That stretch is the one that's approved. Nobody is cleared to dig a stretch that's longer than the limit is now.
 3. Only a supervisor approves a dig, in their own name, or withdraws one.
 4. An approval is refused if the readings, or anything else about the leak, have changed since the supervisor looked. So is every other decision: withdrawing a dig, setting a reading aside or bringing it back, and closing or reopening a leak.
@@ -35,6 +34,8 @@ There are two kinds of people. **Crew** see every leak, record readings, and rec
 - A reading's center is halfway between the listeners, moved toward the one that heard the hiss first by speed × delay ÷ 2, and rounded to the nearest centimeter. Its range is the center plus and minus the margin.
 - The leak is taken to be somewhere on the pipe, so no range runs past either end.
 - A reading is refused if a listener is off the pipe, if both are in the same place, or if its center is beyond a listener by more than the margin.
+- Any two current readings can be the two placements. Every current reading counts toward the shared stretch, even one whose range is the whole pipe, which is marked as not a placement.
+- The Placements check shows 0, 1 or "2 or more". It's 0 if every current range is the whole pipe, and the headline is then "Needs two placements".
 - New settings apply to the readings that are already there. One that they make impossible blocks the dig until it's set aside or the settings are put right.
 - Ranges that only touch at a point share no stretch. A stretch that's exactly as long as the limit is within it.
 - Setting a reading aside, withdrawing a dig and closing a leak by hand each need a reason.

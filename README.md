@@ -11,7 +11,7 @@ Open http://127.0.0.1:8081, sign in as that first supervisor, and open a leak. I
 
 **From readings to a stretch** (share/listening.stet, share/survey.stet and src/leak.stet)
 - A reading's range has every place on the pipe where a leak would give that delay, to within the margin, and no others but for half a centimeter of rounding.
-- The readings allow a dig just when the current ones come from two placements and share a stretch that's within the limit. If there's one leak, it's on this pipe and each reading is good to within the margin, then it's in that stretch.
+- The readings allow a dig just when the current ones share a stretch that's within the limit, and some two of them are from placements at least 5 m apart, with neither's range the whole pipe. The count of placements agrees with that verdict. If there's one leak, it's on this pipe and each reading is good to within the margin, then it's in that stretch.
 - A leak counts as cleared to dig just when it's open, has an approved stretch that's within today's limit, and its current readings still allow a dig inside that stretch. On the same conditions, the leak is then in the approved stretch.
 
 **For every mutation** (src/state.stet and src/leak_rules.stet), even one that's added later, and checked on every write as well
@@ -35,7 +35,7 @@ Open http://127.0.0.1:8081, sign in as that first supervisor, and open a leak. I
 - Every request to join is refused (src/account.stet). Invitations are only tested.
 
 **For what the page is sent** (src/details.stet and src/board.stet)
-- A leak's screen is sent its saved stage, pipe, settings, approved stretch and holes, and how it was closed. It's sent the revision that it's at, with all of that revision's readings, their ranges and their verdict.
+- A leak's screen is sent its saved stage, pipe, settings, approved stretch and holes, and how it was closed. It's sent the revision that it's at, with all of that revision's readings, their ranges, their count of placements and their verdict.
 - The board is sent every open leak and no other, each with its stage, its pipe, its count of dry holes and any approved stretch.
 - Of the page's headlines, only a cleared leak's is "Cleared to dig" (site/src/wording.stet). The proofs stop there, so that the page draws what it's sent is only tested.
 
@@ -46,7 +46,7 @@ Open http://127.0.0.1:8081, sign in as that first supervisor, and open a leak. I
 ## What's only tested
 - Everything that the page shows. Tests read back its figures and lists, and measure the diagram in Chromium.
 - That a decision names the revision that the supervisor saw, and what happens on a screen that stays open (src/dig_screens.tests).
-- The list of closed leaks, the board's order, the history's wording, the names beside readings and approvals, and the count of placements that's shown.
+- The list of closed leaks, the board's order, the history's wording, and the names beside readings and approvals.
 - Who may see what: visitors and people who have left see no leak, and the crew sees no email addresses. src/access.tests looks for any reply to them that depends on those.
 - The wording of refusals, which reason is given when there's no dig, the hint about the odd reading out, and accounts.
 - That no request panics.

@@ -1,13 +1,24 @@
 // Combines a leak's current readings, and decides whether they allow a dig.
 import ./listening { Measurement }
-import ./pipe { Length, Position, Settings, Stretch }
+import ./pipe { Length, Meters, Position, Settings, Stretch }
 
 // All that the decision depends on. `measurements` leaves out those that have been set aside.
 pub data Survey { length: Length, settings: Settings, measurements: List<Measurement> }
 
+// How far a listener has to move to make a different placement.
+pub const least_move: Meters = 5
+
+// There's no exact count, since two readings can differ from each other and not from a third.
+pub table Placements | label: Str {
+  zero               | "0"
+  one                | "1"
+  several            | "2 or more"
+}
+
 pub type Verdict =
   | no_readings
   | no_shared_stretch
+  | no_placement(Stretch)
   | one_placement(Stretch)
   | too_long(Stretch)
   | ready(Stretch)
@@ -16,7 +27,7 @@ pub type Verdict =
 pub fn Verdict.stretch(self) -> Stretch? {
   match self {
     :no_readings | :no_shared_stretch => none
-    :one_placement(shared) | :too_long(shared) | :ready(shared) => shared
+    :no_placement(shared) | :one_placement(shared) | :too_long(shared) | :ready(shared) => shared
   }
 }
 
@@ -42,12 +53,22 @@ pub fn Survey.verdict(self) -> Verdict {
     if result is :ready(stretch) and @all_good_for(leak) { stretch.from <= leak <= stretch.to }
   }
 
+  // The Placements check never disagrees with the verdict.
+  claim match result {
+    :no_readings | :no_placement(_) => @placements() is :zero
+    :one_placement(_) => @placements() is :one
+    :too_long(_) | :ready(_) => @placements() is :several
+    :no_shared_stretch => true
+  }
+
   if @measurements.is_empty() { return :no_readings }
   stretch = @shared_stretch() else return :no_shared_stretch
-  first_placement = @measurements[0].placement()
-  if @measurements.all(it => it.placement() == first_placement) { return :one_placement(stretch) }
-  if stretch.length() > @settings.limit { return :too_long(stretch) }
-  :ready(stretch)
+  match @placements() {
+    :zero => :no_placement(stretch)
+    :one => :one_placement(stretch)
+    :several if stretch.length() > @settings.limit => :too_long(stretch)
+    :several => :ready(stretch)
+  }
 }
 
 // Returns none if there are no readings, if one is impossible, or if their ranges only touch.
@@ -74,7 +95,23 @@ pub fn Survey.shared_stretch(self) -> Stretch? {
   shared
 }
 
-pub fn Survey.placement_count(self) -> Int { Set.of(@measurements.map(it => it.placement())).size }
+pub fn Survey.placements(self) -> Placements {
+  claim (result is :several) == @has_two_placements()
+  claim (result is :zero)
+    == (every it in @measurements { not is_placement(it, @length, @settings) })
+
+  // A range that's the whole pipe would agree with any other, so it checks nothing.
+  whole = Stretch { from: 0, to: @length }
+  counted = @measurements.filter(it => it.range(@length, @settings) != whole)
+  if counted.is_empty() { return :zero }
+  has_moved = spans_a_move(counted.map(it => it.placement().from))
+    or spans_a_move(counted.map(it => it.placement().to))
+  if has_moved { :several } else { :one }
+}
+
+fn spans_a_move(positions: [Position]) -> Bool {
+  positions.min() is some(low) and positions.max() is some(high) and high - low >= least_move
+}
 
 // If the readings don't agree, returns the only one without which the rest would. That's a hint
 // for the supervisor, and decides nothing.

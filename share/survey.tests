@@ -22,7 +22,7 @@ test "a stretch that's a centimeter over the limit is too long" {
 test "listening again from the same places isn't a second placement, even if they're swapped" {
   again = each(heard(10, 90, :b, 12), heard(90, 10, :a, 12))
   expect verdict_on([from_40_to_44, again]) == :one_placement(Stretch { from: 42, to: 44 })
-  expect survey_of([from_40_to_44, again]).placement_count() == 1
+  expect survey_of([from_40_to_44, again]).placements() is :one
 }
 
 test "moving just one listener makes a second placement" {

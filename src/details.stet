@@ -3,7 +3,7 @@ import fields
 import server/backend { User }
 import ../share/listening { Measurement }
 import ../share/pipe { Pipe, Settings, Stretch }
-import ../share/survey { Verdict }
+import ../share/survey { Placements, Verdict }
 import ./account
 import ./history
 import ./leak { Event, Hole, Leak, Stage, Stamp, Version }
@@ -34,7 +34,7 @@ pub data Details {
   pipe: Pipe,
   settings: Settings,
   readings: List<ShownReading>,
-  placement_count: Int,
+  placements: Placements,
   verdict: Verdict,
   stage: Stage,
   permit: ShownPermit?,
@@ -70,6 +70,7 @@ export query of_leak(user: User, db: State, id: Text) -> Details {
       and result.version == Version { leak_id: id, revision: stored.history.size }
       and result.settings == stored.settings
       and result.verdict == stored.survey().verdict()
+      and result.placements == stored.survey().placements()
       and are_shown(result.readings, stored)
   }
 
@@ -80,7 +81,7 @@ export query of_leak(user: User, db: State, id: Text) -> Details {
     pipe: saved.pipe,
     settings: saved.settings,
     readings: shown_readings(db, saved),
-    placement_count: survey.placement_count(),
+    placements: survey.placements(),
     verdict: survey.verdict(),
     stage: saved.stage(),
     permit: saved.permit.map(permit => ShownPermit {

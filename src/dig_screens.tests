@@ -19,7 +19,9 @@ test "a supervisor approves a dig, and the crew finds the leak" {
 
     office.click("Approve dig")
     expect office.is_visible("Approve a dig at 41.00–44.00 m?")
-    expect office.is_visible("That's 3.00 m of Mill Lane, shared by 2 readings from 2 placements.")
+    expect office.is_visible(
+      "That's 3.00 m of Mill Lane, shared by 2 readings from 2 or more placements."
+    )
     office.click("Approve")
     expect becomes_true(5s, () => headline(van) == "Cleared to dig")
     expect van.texts(css(".figure")) == ["41.00–44.00 m"]
@@ -99,7 +101,9 @@ test "an approval leaves out what's set aside, and a dry hole that's somewhere e
     expect tab.has_text(css(".effect"), "share 80.00–82.00 m")
     tab.click("Cancel")
     tab.click("Approve dig")
-    expect tab.is_visible("That's 2.00 m of Mill Lane, shared by 3 readings from 2 placements.")
+    expect tab.is_visible(
+      "That's 2.00 m of Mill Lane, shared by 3 readings from 2 or more placements."
+    )
     tab.click("Approve")
 
     // A later reading narrows the shared stretch, but not what's approved.

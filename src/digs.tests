@@ -51,12 +51,11 @@ test "the crew can't approve a dig" {
 test "an approval that the readings don't allow is refused, with the reason" {
   play(() => {
     sue = signed_in("sue")
+    too_close =
+      "A dig needs readings from two different listener placements, at least 5.00 m apart."
     cases: [(List<Measurement>, Str)] = [
-      ([], "A dig needs readings from two different listener placements."),
-      (
-        [from_40_to_44, heard(90, 10, :a, 12)],
-        "A dig needs readings from two different listener placements.",
-      ),
+      ([], too_close),
+      ([from_40_to_44, heard(90, 10, :a, 12)], too_close),
       ([from_40_to_44, from_78_to_82], "The current readings don't share any stretch of pipe."),
       (
         [from_40_to_44, heard(20, 60, :a, 5.98)],

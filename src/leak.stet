@@ -5,7 +5,7 @@ part leak_changes
 import calls
 import ../share/listening { Measurement }
 import ../share/pipe { Pipe, Position, Settings, Stretch }
-import ../share/survey { Survey, are_two_placements }
+import ../share/survey { Survey, are_two_placements, least_move }
 
 pub type Note = Text where it.char_count() <= 500, "Keep the note to 500 characters."
 

@@ -100,8 +100,9 @@ pub fn Leak.approve(edit self, stamp: Stamp) {
   if @permit is not none { fail calls.invalid("A dig has already been approved here.") }
   stretch = match @survey().verdict() {
     :ready(shared) => shared
-    :no_readings | :one_placement(_) =>
-      fail calls.invalid("A dig needs readings from two different listener placements.")
+    :no_readings | :no_placement(_) | :one_placement(_) => fail calls.invalid(
+      "A dig needs readings from two different listener placements, at least {least_move} m apart."
+    )
     :no_shared_stretch =>
       fail calls.invalid("The current readings don't share any stretch of pipe.")
     :too_long(shared) => fail calls.invalid(

@@ -72,7 +72,7 @@ test "a reading that's set aside doesn't count as a placement" {
     record_all(sue, id, [from_40_to_44, from_41_to_45, from_40_to_44])
     sue.send(Server.readings.set_aside(seen_by(sue, id), 2, "Loose clamp"))
     expect look_at(sue, id).verdict == :one_placement(Stretch { from: 40, to: 44 })
-    expect look_at(sue, id).placement_count == 1
+    expect look_at(sue, id).placements is :one
   })
 }
 
@@ -131,11 +131,13 @@ test "each reading narrows the stretch, until it's ready for approval" with test
     type_reading(tab, "20", "60", "A", "5")
     tab.click("Record reading")
     expect headline(tab) == "The stretch is too long"
-    expect figures(tab) == ["2", "40.50–44.00 m", "3.50 m"] and met(tab) == ["2", "40.50–44.00 m"]
+    expect figures(tab) == ["2 or more", "40.50–44.00 m", "3.50 m"]
+      and met(tab) == ["2 or more", "40.50–44.00 m"]
 
     type_reading(tab, "90", "10", "A", "18")
     tab.click("Record reading")
-    expect headline(tab) == "Ready for approval" and met(tab) == ["2", "40.50–43.00 m", "2.50 m"]
+    expect headline(tab) == "Ready for approval"
+      and met(tab) == ["2 or more", "40.50–43.00 m", "2.50 m"]
     expect tab.texts(css(".range")) == ["40.00–44.00 m", "40.50–44.50 m", "39.00–43.00 m"]
     expect tab.is_visible("A 90.00 m, B 10.00 m") and tab.is_visible("18.00 ms later at A")
   })
@@ -185,10 +187,10 @@ test "a supervisor sets the odd one out aside, with a reason, and brings it back
     tab.type("Reason", "A pump was running")
     tab.click(css("dialog .primary"))
     expect tab.is_visible("Set aside: A pump was running") and not tab.is_visible("Odd one out")
-    expect met(tab) == ["2", "41.00–44.00 m", "3.00 m"]
+    expect met(tab) == ["2 or more", "41.00–44.00 m", "3.00 m"]
 
     tab.click("Bring back reading 2")
-    expect figures(tab) == ["3", "None", "–"]
+    expect figures(tab) == ["2 or more", "None", "–"]
   })
 }
 

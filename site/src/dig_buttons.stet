@@ -61,6 +61,6 @@ pub view DigButtons(leak: Details) {
 fn approval_detail(leak: Details, stretch: Stretch) -> Text {
   current = leak.readings.count(reading => reading.set_aside is none)
   detail = "That's {stretch.length()} m of {leak.pipe.street}, shared by {current} readings "
-    + "from {leak.placement_count} placements."
+    + "from {leak.placements.label} placements."
   if dry_hole_warning(leak.holes, stretch) is some(warning) { "{detail} {warning}" } else { detail }
 }

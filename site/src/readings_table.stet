@@ -3,6 +3,7 @@ import calls
 import extra/data_table
 import widgets/relative_time { RelativeTime }
 import ../../share/listening { Measurement }
+import ../../share/pipe { Stretch }
 import ../../src/details { Details, ShownReading }
 import ./reason_dialog { ReasonDialog }
 import ./wording { letter }
@@ -30,7 +31,7 @@ pub view ReadingsTable(leak: Details) {
       match field {
         "title" => <ReadingTitle reading={reading}/>
         "heard" => <HeardCell heard={reading.measurement}/>
-        "range" => <RangeCell reading={reading}/>
+        "range" => <RangeCell reading={reading} whole={leak.pipe.whole()}/>
         else => <DecisionButton
           reading={reading}
           on.set_aside={@setting_aside = reading.number}
@@ -86,11 +87,13 @@ view ReadingTitle(reading: ShownReading) {
   </div>
 }
 
-view RangeCell(reading: ShownReading) {
+view RangeCell(reading: ShownReading, whole: Stretch) {
   <div class="range" class.aside={reading.set_aside is not none}>
     if reading.range is some(range) {
       <strong>{range.label()}</strong>
-      if reading.measurement.is_open_ended(range) {
+      if range == whole {
+        <small class="warning">"Whole pipe, so not a placement"</small>
+      } else if reading.measurement.is_open_ended(range) {
         <small class="warning">"May be beyond a listener"</small>
       }
     } else {

@@ -2,7 +2,7 @@
 import icons { Icon }
 import locale
 import ../../share/pipe { Length, Stretch }
-import ../../share/survey { Verdict }
+import ../../share/survey { Verdict, least_move }
 import ../../src/details { Details, ShownPermit }
 import ../../src/leak { Hole }
 import ./dig_buttons { DigButtons }
@@ -59,10 +59,11 @@ view HoleSummary(hole: Hole) {
   }
 }
 
-table advice(verdict: Verdict) -> Str {
+table advice(verdict: Verdict) -> Text {
   :no_readings       => "Clamp a listener on each side of the leak, and record what they hear."
   :no_shared_stretch => "A supervisor has to set one aside or change the settings. Another reading may show which is wrong."
-  :one_placement(_)  => "Move at least one listener, and listen again."
+  :no_placement(_)   => "A range that's the whole pipe doesn't count. Put the listeners farther apart, and listen again."
+  :one_placement(_)  => "Move at least one listener by {least_move} m or more, and listen again."
   :too_long(_)       => "Another reading may narrow it down."
   :ready(_)          => "Nobody may dig until a supervisor has approved it."
 }
@@ -75,9 +76,9 @@ view Checks(leak: Details) {
   <ul class="checks">
     <Check
       label="Placements"
-      is_met={leak.placement_count >= 2}
-      figure="{leak.placement_count}"
-      need="at least 2"
+      is_met={leak.placements is :several}
+      figure={leak.placements.label}
+      need="at least 2, {least_move} m apart"
     />
     <Check
       label="Shared stretch"

@@ -10,6 +10,7 @@ pub table headline(stage: Stage, verdict: Verdict) -> Str {
   :on_hold | _                  => "On hold: don't dig"
   _        | :no_readings       => "Waiting for readings"
   _        | :no_shared_stretch => "The readings don't agree"
+  _        | :no_placement(_)   => "Needs two placements"
   _        | :one_placement(_)  => "Needs a second placement"
   _        | :too_long(_)       => "The stretch is too long"
   _        | :ready(_)          => "Ready for approval"
