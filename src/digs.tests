@@ -113,7 +113,7 @@ test "a later reading that agrees leaves the dig as it was, and one that doesn't
     record_all(ann, id, [from_78_to_82])
     expect look_at(ann, id).stage is :on_hold
     sue.send(Server.readings.set_aside(seen_by(sue, id), 4, "A pump was running"))
-    expect look_at(ann, id).stage is :cleared
+    expect look_at(ann, id).stage is :on_hold
     expect look_at(ann, id).permit?.stretch == Stretch { from: 41, to: 44 }
   })
 }
@@ -130,7 +130,7 @@ test "a dig is held if the readings would now allow one, but outside the approve
   })
 }
 
-test "the crew's own reading can lift a hold, with no new approval" {
+test "the crew's own reading doesn't lift a hold" {
   play(() => {
     (ann, sue) = (joined("ann"), signed_in("sue"))
     id = ready_to_approve(sue)
@@ -138,7 +138,7 @@ test "the crew's own reading can lift a hold, with no new approval" {
     sue.send(Server.readings.set_aside(seen_by(sue, id), 2, "Loose clamp"))
     expect look_at(ann, id).stage is :on_hold
     record_all(ann, id, [from_41_to_45])
-    expect look_at(ann, id).stage is :cleared
+    expect look_at(ann, id).stage is :on_hold
   })
 }
 
