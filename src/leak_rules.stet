@@ -98,6 +98,16 @@ pub fn leaves_permit_or_digs(was: Leak, now: Leak) -> Bool {
   now.permit == was.permit or (now.permit is none and new_hole(was, now) is not none)
 }
 
+// Whether this change tells a crew that they may dig, when before they couldn't.
+pub fn clears_dig(was: Leak, now: Leak) -> Bool {
+  now.stage() is :cleared and was.stage() is not :cleared
+}
+
+// A dig is cleared on the leak as the supervisor saw it, and never by a change to the evidence.
+pub fn clears_only_by_decision(was: Leak, now: Leak) -> Bool {
+  not clears_dig(was, now) or (now.readings == was.readings and keeps_setup(was, now))
+}
+
 // Each hole uses up the permit for its stretch, so none is recorded twice.
 pub fn hole_uses_permit(was: Leak, now: Leak) -> Bool {
   hole = new_hole(was, now) else return true

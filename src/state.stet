@@ -154,6 +154,19 @@ pub State is saved_state.Stored {
     )
     proved require kept_listeners
 
+    kept_clearers = tx.keeps_rule(
+      "only a supervisor clears a crew to dig",
+      is_supervisor
+        or each_change(before, after, (was, now) => not leak_rules.clears_dig(was, now)),
+    )
+    proved require kept_clearers
+
+    kept_holds = tx.keeps_rule(
+      "no change to the readings or the settings clears a dig",
+      each_change(before, after, leak_rules.clears_only_by_decision),
+    )
+    proved require kept_holds
+
     // A broken rule is named by the first that fails, so this one, which is the widest, comes last.
     kept_entries = tx.keeps_rule(
       "the new entry in a leak's history says just what changed",

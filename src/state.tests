@@ -178,6 +178,20 @@ test "only a supervisor approves a dig or withdraws one" {
   expect leak_rule_broken("ann", approved_leak(), it => { it.permit = none }).contains("withdraws")
 }
 
+test "only a supervisor clears a crew to dig, and not by changing the readings or the settings" {
+  var doubted = approved_leak(), strict = approved_leak()
+  doubted.readings[1].set_aside = "Traffic"
+  strict.settings.limit = 2.99
+  for (user_id, rule) in [("ann", "clears a crew"), ("sue", "clears a dig")] {
+    again = Reading { ..reading_by(user_id), measurement: from_41_to_45 }
+    expect leak_rule_broken(user_id, doubted, it => it.readings.push(again)).contains(rule)
+  }
+
+  expect leak_rule_broken("sue", doubted, it => { it.readings[1].set_aside = none })
+    .contains("clears a dig")
+  expect leak_rule_broken("sue", strict, it => { it.settings.limit = 3 }).contains("clears a dig")
+}
+
 // Turns the new entry in the history into a hole at 41 to 44 m.
 fn dig(edit it: Leak, outcome: Outcome) {
   it.history[0].event = :dug(Hole { stretch: from_41_to_44, outcome, note: "" })
