@@ -6,7 +6,6 @@ The brief is silent on these. Each line says what the app does today.
 - **Has a supervisor "looked" at a change that their open screen already shows?** Not until they've been told of it, since the page can't tell what they've read. So someone else's change, such as a reading or a dry hole, stops their next decision once, even an hour later and even if the question that they confirmed was up to date. Nothing is saved, the page says that the leak has changed, and deciding again goes through. Decisions about the dig, about readings and about closing are each stopped once, so one bad reading can stop both setting it aside and the approval after that. A change doesn't stop a button that it brought to that screen for the first time.
 - **What if a reading puts the leak right at a listener?** A leak anywhere beyond that listener gives the same delay, so the range runs on to that end of the pipe. Otherwise two such readings would agree on a hole at the listener.
 - **What if that listener is at the end of the pipe, such as on the valve at the zero point?** The leak is taken to be on the pipe, so two such readings do allow a dig there, though the leak may be on the next main. Each is marked "May be beyond a listener", but the approval gives no warning. Refusing would also refuse a leak at the valve itself.
-- **What if the readings change after a dig is approved?** The change is saved. The dig is on hold for as long as the readings don't allow a dig inside the approved stretch. The hold lifts by itself once they do, even by the crew's own reading, though their screen says to wait for a supervisor. Only withdrawing the approval stops that.
 - **What if the limit is lowered below a stretch that's already approved?** The dig is on hold, even if the readings now share a stretch that's short enough. A supervisor can withdraw it, and approve that shorter one.
 - **What if the approval is withdrawn when the hole is already open?** The crew can't record what it found, unless a dig is approved again. A supervisor can close the leak by hand, and it's then listed as not found.
 - **Do the old readings count when a leak that was found is reopened?** Yes, so the stretch that was just dug is ready for approval again, with no warning.
@@ -14,12 +13,12 @@ The brief is silent on these. Each line says what the app does today.
 - **May a supervisor approve a dig on readings that they took themselves?** Yes.
 
 ## Rules that must always hold
-There are two kinds of people. **Crew** see every leak, record readings, and record what a dig found. **Supervisors** do that too, and they alone open, edit, close and reopen leaks, set readings aside, approve and withdraw digs, and manage accounts. Nobody gets an account unless a supervisor invites them.
+There are two kinds of people. **Crew** see every leak, record readings, and record what a dig found. **Supervisors** do that too, and they alone open, edit, close and reopen leaks, set readings aside, approve and withdraw digs, lift holds, and manage accounts. Nobody gets an account unless a supervisor invites them.
 
 1. No dig is approved or cleared without two current readings from different placements. That means that their lower listeners, or their higher ones, are at least 5.00 m apart, and that neither's range is the whole pipe.
 2. No dig is approved unless all the current readings share a stretch that's within the length limit. That stretch is the one that's approved. Nobody is cleared to dig a stretch that's longer than the limit is now.
 3. Only a supervisor approves a dig, in their own name, or withdraws one.
-4. An approval is refused if the readings, or anything else about the leak, have changed since the supervisor looked. So is every other decision: withdrawing a dig, setting a reading aside or bringing it back, and closing or reopening a leak.
+4. An approval is refused if the readings, or anything else about the leak, have changed since the supervisor looked. So is every other decision: lifting a hold, withdrawing a dig, setting a reading aside or bringing it back, and closing or reopening a leak.
 5. Only a supervisor sets a reading aside or brings it back.
 6. Only a supervisor sets the sound speed, the margin and the length limit.
 7. Nobody edits or deletes a reading, or records one in someone else's name.
@@ -28,6 +27,7 @@ There are two kinds of people. **Crew** see every leak, record readings, and rec
 10. Someone who isn't signed in sees nothing of any leak. Only supervisors see email addresses.
 11. A closed leak takes no changes until it's reopened. One with an approved dig can't be closed by hand.
 12. A pipe can't be shortened past a listener of any of its readings, or edited at all while a dig is approved.
+13. Once a dig is on hold, nobody is cleared until a supervisor who has seen the leak as it now is lifts the hold or approves a new dig.
 
 ## Other rules
 - Positions are in meters from the pipe's zero point, to the centimeter. Delays are in milliseconds, to the hundredth.
@@ -39,6 +39,8 @@ There are two kinds of people. **Crew** see every leak, record readings, and rec
 - New settings apply to the readings that are already there. One that they make impossible blocks the dig until it's set aside or the settings are put right.
 - Ranges that only touch at a point share no stretch. A stretch that's exactly as long as the limit is within it.
 - Setting a reading aside, withdrawing a dig and closing a leak by hand each need a reason.
+- Readings and settings can change after an approval. The dig goes on hold if they stop allowing a dig inside the approved stretch. So does a dig that an earlier release saved, if today's rules don't allow it.
+- A hold can be lifted only while the readings and the limit allow the approved dig again. The leak's screen and its card on the board then say that it's only waiting for that. Lifting keeps the approved stretch, and a later change can hold the dig again.
 - What a dig found can be recorded while it's on hold, since the hole may already be open, but not once it's withdrawn.
 - A leak can be found outside the approved stretch, but not off the pipe. Finding it closes the leak.
 - A dry hole ends the approval, and leaves the readings as they were. The same stretch can be approved again, after a warning.

@@ -12,10 +12,11 @@ Open http://127.0.0.1:8081, sign in as that first supervisor, and open a leak. I
 **From readings to a stretch** (share/listening.stet, share/survey.stet and src/leak.stet)
 - A reading's range has every place on the pipe where a leak would give that delay, to within the margin, and no others but for half a centimeter of rounding.
 - The readings allow a dig just when the current ones share a stretch that's within the limit, and some two of them are from placements at least 5 m apart, with neither's range the whole pipe. The count of placements agrees with that verdict. If there's one leak, it's on this pipe and each reading is good to within the margin, then it's in that stretch.
-- A leak counts as cleared to dig just when it's open, has an approved stretch that's within today's limit, and its current readings still allow a dig inside that stretch. On the same conditions, the leak is then in the approved stretch.
+- A leak counts as cleared to dig just when it's open, has an approved stretch that's within today's limit, has no hold waiting to be lifted, and its current readings still allow a dig inside that stretch. On the same conditions, the leak is then in the approved stretch.
 
 **For every mutation** (src/state.stet and src/leak_rules.stet), even one that's added later, and checked on every write as well
 - A dig is approved only on the stretch that the readings allow, and never on top of another.
+- Only a supervisor clears a crew to dig, and never by a change to the readings or the settings. A dig that's on hold is only cleared by lifting the hold.
 - Only a supervisor opens a leak, changes its pipe or settings, sets a reading aside or brings it back, approves or withdraws a dig, reopens a leak, or closes one that hasn't been found.
 - A reading is never deleted or edited, apart from being set aside or brought back. Readings and approvals are in the name of whoever made them.
 - Only an approved dig is recorded, and only once.
@@ -28,6 +29,7 @@ Open http://127.0.0.1:8081, sign in as that first supervisor, and open a leak. I
 - A reading is accepted just when its leak is open and it has a range. It's saved as it was sent.
 - Setting a reading aside, or bringing it back, changes the one that was named and no other.
 - An approval goes through just when it's a supervisor's, names the revision that the leak is at, and the leak is open, has no approval, and has readings that allow a dig. The leak is then cleared to dig.
+- Lifting a hold goes through just when it's a supervisor's, names the revision that the leak is at, and nothing but the hold stops the dig. The leak is then cleared to dig the stretch that was approved.
 - Withdrawing, setting aside, bringing back, closing and reopening each go through just when they're a supervisor's, name the revision that the leak is at, and can be done to it. Reasons are saved as they were sent.
 - A finding is accepted just when it names the approval that stands on an open leak, and isn't off the pipe. It's saved as it was sent.
 - A supervisor can always open a leak, and it has the pipe and settings that were sent. That a later edit of those is accepted, and saved as it was typed, is only tested.
@@ -35,8 +37,8 @@ Open http://127.0.0.1:8081, sign in as that first supervisor, and open a leak. I
 - Every request to join is refused (src/account.stet). Invitations are only tested.
 
 **For what the page is sent** (src/details.stet and src/board.stet)
-- A leak's screen is sent its saved stage, pipe, settings, approved stretch and holes, and how it was closed. It's sent the revision that it's at, with all of that revision's readings, their ranges, their count of placements and their verdict.
-- The board is sent every open leak and no other, each with its stage, its pipe, its count of dry holes and any approved stretch.
+- A leak's screen is sent its saved stage, pipe, settings, approved stretch and holes, whether a hold is only waiting to be lifted, and how it was closed. It's sent the revision that it's at, with all of that revision's readings, their ranges, their count of placements and their verdict.
+- The board is sent every open leak and no other, each with its stage, its pipe, its count of dry holes, any approved stretch and whether a hold is only waiting to be lifted.
 - Of the page's headlines, only a cleared leak's is "Cleared to dig" (site/src/wording.stet). The proofs stop there, so that the page draws what it's sent is only tested.
 
 ## What's only checked

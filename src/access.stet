@@ -9,6 +9,7 @@ pub type Action =
   | record_reading
   | set_aside
   | approve
+  | lift_hold
   | report_dig
 
 // Returns why someone in this role may not do `action`, or none if they may.
@@ -18,6 +19,7 @@ table refusal(role: Role, action: Action) -> Str? {
   :crew | :close_leak => "Only a supervisor can close a leak or reopen one."
   :crew | :set_aside  => "Only a supervisor can set a reading aside or bring it back."
   :crew | :approve    => "Only a supervisor can approve a dig or withdraw one."
+  :crew | :lift_hold  => "Only a supervisor can lift a hold."
   _     | _           => none
 }
 

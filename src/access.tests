@@ -3,7 +3,8 @@ import server/request_search
 import server/scenarios { Reply, TestClient, anonymous, as_user, checkpoint }
 import server/two_worlds
 import ./account { joined, mailed_code, signed_in }
-import ./digs { Finding, approve_now, ready_to_approve, reporting }
+import ./digs { Finding, approve_now, lift_now, ready_to_approve, reporting }
+import ./holds { hold_briefly }
 import ./leak { mill_lane }
 import ./leaks { NewLeak }
 import ./main { play }
@@ -121,6 +122,8 @@ fn set_up_users(name: Str) -> Customer {
   sue.send(Server.readings.set_aside(seen_by(sue, id), 1, "{name} heard traffic"))
   sue.send(Server.readings.restore(seen_by(sue, id), 1))
   approve_now(sue, id)
+  hold_briefly(sue, id)
+  lift_now(sue, id)
   sue.send(Server.digs.withdraw(seen_by(sue, id), "{name} is away"))
   approve_now(sue, id)
   crew.send(reporting(crew, id, :found(42)))

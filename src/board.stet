@@ -14,6 +14,7 @@ pub data OpenLeak {
   key id: Text,
   pipe: Pipe,
   stage: Stage,
+  awaits_lifting: Bool,
   verdict: Verdict,
   stretch: Stretch?,
   ranges: List<Stretch>,
@@ -31,6 +32,7 @@ export query open_leaks(user: User, db: State) -> Board {
     db.saved(card.id) is some(stored)
       and not stored.is_closed
       and card.stage == stored.stage()
+      and card.awaits_lifting == stored.awaits_lifting()
       and card.pipe == stored.pipe
       and card.dry_hole_count == stored.dry_hole_count()
       and (if stored.permit is some(permit) { card.stretch == permit.stretch })
@@ -66,6 +68,7 @@ fn OpenLeak.new(id: Str, saved: Leak) -> OpenLeak {
     id,
     pipe: saved.pipe,
     stage: saved.stage(),
+    awaits_lifting: saved.awaits_lifting(),
     verdict,
     stretch: if saved.permit is some(permit) { permit.stretch } else { verdict.stretch() },
     ranges: current.measurements.filter_map(it => it.range(current.length, current.settings)),

@@ -37,6 +37,7 @@ pub data Details {
   placements: Placements,
   verdict: Verdict,
   stage: Stage,
+  awaits_lifting: Bool,
   permit: ShownPermit?,
   holes: List<Hole>,
   closed_by: Event?,
@@ -51,6 +52,7 @@ export query of_leak(user: User, db: State, id: Text) -> Details {
   claim if succeeds {
     db.saved(id) is some(stored)
       and result.stage == stored.stage()
+      and result.awaits_lifting == stored.awaits_lifting()
       and result.pipe == stored.pipe
       and result.permit?.stretch == stored.permit?.stretch
       and result.permit?.revision == stored.permit?.revision
@@ -84,6 +86,7 @@ export query of_leak(user: User, db: State, id: Text) -> Details {
     placements: survey.placements(),
     verdict: survey.verdict(),
     stage: saved.stage(),
+    awaits_lifting: saved.awaits_lifting(),
     permit: saved.permit.map(permit => ShownPermit {
       revision: permit.revision,
       stretch: permit.stretch,

@@ -25,6 +25,22 @@ export mutation approve(edit db: State, edit tx: Tx, seen: Seen<Version>) {
   db.put_leak(seen.value.leak_id, changed)
 }
 
+export mutation lift_hold(edit db: State, edit tx: Tx, seen: Seen<Version>) {
+  claim succeeds == (by_supervisor(tx) and (old db).saved_as(seen)?.awaits_lifting() == true)
+  claim if succeeds { db.only_adds(old db, seen.value.leak_id, :hold_lifted) }
+
+  // The crew is then cleared to dig the stretch that was approved, whatever the readings now share.
+  claim if succeeds {
+    db.saved(seen.value.leak_id) is some(now)
+      and now.stage() is :cleared
+      and now.permit?.stretch == (old db).saved_as(seen)?.permit?.stretch
+  }
+
+  var changed = db.leak_as_seen(tx, seen, :lift_hold)
+  changed.lift_hold(stamp(tx))
+  db.put_leak(seen.value.leak_id, changed)
+}
+
 export mutation withdraw(edit db: State, edit tx: Tx, seen: Seen<Version>, reason: Reason) {
   claim succeeds
     == (by_supervisor(tx)

@@ -22,6 +22,10 @@ pub fn approve_now(supervisor: TestClient, leak_id: Str) {
   supervisor.send(Server.digs.approve(seen_by(supervisor, leak_id)))
 }
 
+pub fn lift_now(supervisor: TestClient, leak_id: Str) {
+  supervisor.send(Server.digs.lift_hold(seen_by(supervisor, leak_id)))
+}
+
 // The call that reports on the dig that's approved just now.
 pub fn reporting(crew: TestClient, leak_id: Str, outcome: Outcome) -> ExportCall<()> {
   permit = look_at(crew, leak_id).permit else panic("there's no permit")
@@ -114,6 +118,8 @@ test "a later reading that agrees leaves the dig as it was, and one that doesn't
     expect look_at(ann, id).stage is :on_hold
     sue.send(Server.readings.set_aside(seen_by(sue, id), 4, "A pump was running"))
     expect look_at(ann, id).stage is :on_hold
+    lift_now(sue, id)
+    expect look_at(ann, id).stage is :cleared
     expect look_at(ann, id).permit?.stretch == Stretch { from: 41, to: 44 }
   })
 }
@@ -127,6 +133,7 @@ test "a dig is held if the readings would now allow one, but outside the approve
     sue.send(Server.readings.set_aside(seen_by(sue, id), 2, "Loose clamp"))
     expect look_at(sue, id).verdict == :ready(Stretch { from: 40, to: 43 })
     expect look_at(sue, id).stage is :on_hold
+    expect lift_now(sue, id) fails e and e.message.contains("have to allow the approved dig")
   })
 }
 

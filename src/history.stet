@@ -11,6 +11,7 @@ pub fn describe(event: Event) -> Text {
     :set_aside(number, reason) => "Set reading {number} aside: {reason}"
     :restored(number) => "Brought reading {number} back"
     :approved(stretch) => "Approved a dig at {stretch.label()}"
+    :hold_lifted => "Lifted the hold"
     :withdrawn(reason) => "Withdrew the approval: {reason}"
     :dug(hole) => describe_hole(hole)
     :closed(reason) => "Closed the leak: {reason}"

@@ -1,11 +1,15 @@
 // A dig that has gone on hold stays there until a supervisor lifts it.
 import test_tabs { css }
-import server/scenarios { becomes_true, kill, start, wait }
+import server/scenarios { TestClient, becomes_true, kill, start, wait }
 import ../share/listening { heard }
+import ../share/pipe { Stretch }
 import ./account { joined, signed_in }
-import ./digs { approve_now, ready_to_approve }
+import ./digs { approve_now, lift_now, ready_to_approve }
+import ./leak { Leak, Permit, Stamp, mill_lane }
 import ./main { play }
-import ./readings { from_40_to_44, headline, look_at, record_all, seen_by }
+import ./readings {
+  from_40_to_44, from_41_to_45, from_78_to_82, headline, look_at, record_all, recording, seen_by,
+}
 
 with scenarios, test_tabs
 
@@ -61,4 +65,84 @@ test "a reading that comes while a hold waits to be lifted stops the lifting onc
     office.click("Lift the hold")
     expect headline(office) == "Cleared to dig"
   })
+}
+
+test "only a supervisor lifts a hold, on the leak as it is, and once the readings allow it" {
+  play(() => {
+    (ann, sue) = (joined("ann"), signed_in("sue"))
+    id = ready_to_approve(sue)
+    expect lift_now(sue, id) fails e and e.message == "There's no dig on hold here."
+    approve_now(sue, id)
+    expect lift_now(sue, id) fails e and e.message == "There's no dig on hold here."
+    sue.send(Server.readings.set_aside(seen_by(sue, id), 2, "Loose clamp"))
+    expect lift_now(sue, id) fails e
+      and e.message == "The readings and the limit have to allow the approved dig again first."
+
+    sue.send(Server.readings.restore(seen_by(sue, id), 2))
+    expect lift_now(ann, id) fails e and e.message == "Only a supervisor can lift a hold."
+    late = Server.digs.lift_hold(seen_by(sue, id))
+    record_all(ann, id, [from_40_to_44])
+    expect sue.send(late) fails e and e.code == "changed_elsewhere"
+    lift_now(sue, id)
+    expect look_at(ann, id).stage is :cleared
+  })
+}
+
+test "a hold that's been lifted can come again, and isn't passed on to the next approval" {
+  play(() => {
+    sue = signed_in("sue")
+    id = ready_to_approve(sue)
+    approve_now(sue, id)
+    hold_briefly(sue, id)
+    lift_now(sue, id)
+    record_all(sue, id, [from_40_to_44])
+    expect look_at(sue, id).stage is :cleared
+
+    hold_briefly(sue, id)
+    expect look_at(sue, id).stage is :on_hold
+    sue.send(Server.digs.withdraw(seen_by(sue, id), "Start again"))
+    approve_now(sue, id)
+    expect look_at(sue, id).stage is :cleared
+  })
+}
+
+// Leaves an approved dig waiting for its hold to be lifted.
+pub fn hold_briefly(supervisor: TestClient, leak_id: Str) {
+  number = supervisor.send(recording(leak_id, from_78_to_82))
+  supervisor.send(Server.readings.set_aside(seen_by(supervisor, leak_id), number, "A pump"))
+}
+
+test "putting the settings back doesn't lift a hold, and the supervisor is told so first" {
+  set_time_limit(2m)
+  play(() => {
+    sue = signed_in("sue")
+    id = ready_to_approve(sue)
+    approve_now(sue, id)
+    tab = sue.open_tab("/leaks/{id}")
+    tab.click("Change settings")
+    tab.type("Length limit", "2.99")
+    tab.click("Save")
+    tab.click("Change settings")
+    tab.type("Length limit", "3")
+    expect tab.has_text(css(".effect"), "it stays on hold until that's lifted.")
+    tab.click("Save")
+    expect headline(tab) == "On hold: don't dig"
+    tab.click("Lift the hold")
+    expect headline(tab) == "Cleared to dig"
+  })
+}
+
+test "a dig that was saved under the old rule about placements is on hold, and needs lifting" {
+  stamp = Stamp { by: "sue", at: Moment.epoch() }
+  var saved = mill_lane()
+  for measurement in [from_40_to_44, heard(10.01, 90, :b, 18.01)] {
+    _ = saved.record(measurement, "", stamp)
+  }
+
+  saved.permit = Permit { revision: 2, stretch: Stretch { from: 40, to: 43 }, approved: stamp }
+  expect saved.stage() is :on_hold and not saved.awaits_lifting()
+  _ = saved.record(from_41_to_45, "", stamp)
+  expect saved.stage() is :on_hold and saved.awaits_lifting()
+  saved.lift_hold(stamp)
+  expect saved.stage() is :cleared
 }

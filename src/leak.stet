@@ -24,7 +24,8 @@ pub data Reading {
 }
 
 // Permission to dig. `revision` is the one that it was approved on, which no other permit has.
-pub data Permit { revision: Int, stretch: Stretch, approved: Stamp }
+// `keeps_hold` is set when the leak changes during a hold, so that the hold outlasts its cause.
+pub data Permit { revision: Int, stretch: Stretch, approved: Stamp, keeps_hold: Bool = false }
 
 pub type Outcome = found(Position) | dry
 
@@ -44,6 +45,7 @@ pub type Event =
   | dug(Hole)
   | closed(Reason)
   | reopened
+  | hold_lifted
 
 pub data Entry { event: Event, stamp: Stamp }
 
@@ -89,11 +91,12 @@ pub fn Leak.survey(self) -> Survey {
 pub type Stage = listening | disputed | ready | cleared | on_hold | closed
 
 pub fn Leak.stage(self) -> Stage {
-  // The crew is told to dig just when there's a permit that's within today's limit, and today's
-  // readings allow a dig inside it.
+  // The crew is told to dig just when there's a permit that's within today's limit, today's
+  // readings allow a dig inside it, and no hold is waiting to be lifted.
   claim (result is :cleared)
     == (not @is_closed
       and @permit is some(given)
+      and not given.keeps_hold
       and given.stretch.length() <= @settings.limit
       and @survey().verdict() is :ready(allowed)
       and given.stretch.from <= allowed.from
@@ -123,9 +126,13 @@ pub fn Leak.stage(self) -> Stage {
     }
   }
 
+  // An approved dig that isn't cleared is on hold.
+  claim (result is :cleared | :on_hold) == (not @is_closed and @permit is not none)
+
   if @is_closed { return :closed }
   current = @survey()
   if @permit is some(permit) {
+    if permit.keeps_hold { return :on_hold }
     return if current.allows_dig_in(permit.stretch) { :cleared } else { :on_hold }
   }
 
@@ -134,6 +141,19 @@ pub fn Leak.stage(self) -> Stage {
     :no_shared_stretch => :disputed
     else => :listening
   }
+}
+
+// Whether the dig is on hold only because no supervisor has lifted it yet.
+pub fn Leak.awaits_lifting(self) -> Bool {
+  claim result
+    == (@stage() is :on_hold
+      and @permit is some(held)
+      and Leak { ..self, permit: Permit { ..held, keeps_hold: false } }.stage() is :cleared)
+
+  not @is_closed
+    and @permit is some(permit)
+    and permit.keeps_hold
+    and @survey().allows_dig_in(permit.stretch)
 }
 
 spec fn Leak.is_heard_well_at(self, position: Position) -> Bool {

@@ -10,11 +10,18 @@ fn Leak.check_open(self) {
 
 fn Leak.log(edit self, take event: Event, stamp: Stamp) { @history.push(Entry { event, stamp }) }
 
+// Call this before a change to the readings or the settings. Afterward would miss a saved dig that
+// was put on hold by a new release's stricter rules, and not by a change.
+fn Leak.keep_any_hold(edit self) {
+  if @stage() is :on_hold and edit @permit is some(permit) { permit.keeps_hold = true }
+}
+
 // ## The leak as a whole
 
 pub fn Leak.change_settings(edit self, settings: Settings, stamp: Stamp) {
   @check_open()
   if settings == @settings { return }
+  @keep_any_hold()
   @log(:settings_changed(@settings, settings), stamp)
   @settings = settings
 }
@@ -59,6 +66,7 @@ pub fn Leak.reopen(edit self, stamp: Stamp) {
 pub fn Leak.record(edit self, measurement: Measurement, note: Note, stamp: Stamp) -> Int {
   @check_open()
   if measurement.problem(@pipe.length, @settings) is some(problem) { fail calls.invalid(problem) }
+  @keep_any_hold()
   @readings.push(Reading { measurement, note, recorded: stamp })
   number = @readings.size
   @log(:recorded(number), stamp)
@@ -72,6 +80,7 @@ pub fn Leak.set_aside(edit self, number: Int, reason: Reason, stamp: Stamp) {
     fail calls.invalid("Reading {number} has already been set aside.")
   }
 
+  @keep_any_hold()
   @readings[index].set_aside = reason
   @log(:set_aside(number, reason), stamp)
 }
@@ -80,6 +89,7 @@ pub fn Leak.restore(edit self, number: Int, stamp: Stamp) {
   @check_open()
   index = @index_of(number)
   if @readings[index].set_aside is none { fail calls.invalid("Reading {number} already counts.") }
+  @keep_any_hold()
   @readings[index].set_aside = none
   @log(:restored(number), stamp)
 }
@@ -112,6 +122,17 @@ pub fn Leak.approve(edit self, stamp: Stamp) {
 
   @permit = Permit { revision: @revision(), stretch, approved: stamp }
   @log(:approved(stretch), stamp)
+}
+
+pub fn Leak.lift_hold(edit self, stamp: Stamp) {
+  @check_open()
+  if @stage() is not :on_hold { fail calls.invalid("There's no dig on hold here.") }
+  if not @awaits_lifting() {
+    fail calls.invalid("The readings and the limit have to allow the approved dig again first.")
+  }
+
+  if edit @permit is some(permit) { permit.keeps_hold = false }
+  @log(:hold_lifted, stamp)
 }
 
 pub fn Leak.withdraw(edit self, reason: Reason, stamp: Stamp) {

@@ -22,6 +22,10 @@ pub fn entry_matches_change(was: Leak, now: Leak) -> Bool {
 // an event doesn't tell, such as a new reading's figures, is taken from `now`.
 fn replay(was: Leak, event: Event, now: Leak) -> Leak? {
   var told = Leak { ..was, history: now.history }
+  if was.stage() is :on_hold and edit told.permit is some(held) {
+    held.keeps_hold = event is not :hold_lifted
+  }
+
   match event {
     :opened if was.history.is_empty() => {}
     :pipe_changed(from, to) if from == was.pipe and to != from => told.pipe = to
@@ -32,7 +36,12 @@ fn replay(was: Leak, event: Event, now: Leak) -> Leak? {
       told.readings[number - 1].set_aside = reason
     :restored(number) if is_set_aside(was, number) == true =>
       told.readings[number - 1].set_aside = none
-    :approved(stretch) if was.permit is none => told.permit = Permit { ..try now.permit, stretch }
+    :approved(stretch) if was.permit is none => told.permit = Permit {
+      ..try now.permit,
+      stretch,
+      keeps_hold: false,
+    }
+    :hold_lifted if was.awaits_lifting() => {}
     :withdrawn(_) if was.permit is not none => told.permit = none
     :dug(hole) if was.permit?.stretch == hole.stretch => {
       told.permit = none
@@ -77,14 +86,14 @@ pub fn sets_nothing_aside(was: Leak, now: Leak) -> Bool {
 
 pub fn signs_as_caller(was: Leak, now: Leak, caller: Stamp) -> Bool {
   (every i in was.readings.size..now.readings.size { now.readings[i].recorded == caller })
-    and (now.permit is none or now.permit == was.permit or now.permit?.approved == caller)
+    and (now.permit is none or keeps_approval(was, now) or now.permit?.approved == caller)
 }
 
 // A new permit is for just the stretch that the readings allow, and the same change can't alter
 // them. It never takes the place of another.
 pub fn permit_is_earned(was: Leak, now: Leak) -> Bool {
   permit = now.permit else return true
-  was.permit == permit
+  keeps_approval(was, now)
     or (was.permit is none
       and permit.revision == was.revision()
       and now.readings == was.readings
@@ -93,9 +102,9 @@ pub fn permit_is_earned(was: Leak, now: Leak) -> Bool {
       and was.survey().verdict() == :ready(permit.stretch))
 }
 
-// All that the crew can do to a permit is end it, by recording what the dig found.
+// All that the crew can do to an approval is end it, by recording what the dig found.
 pub fn leaves_permit_or_digs(was: Leak, now: Leak) -> Bool {
-  now.permit == was.permit or (now.permit is none and new_hole(was, now) is not none)
+  keeps_approval(was, now) or (now.permit is none and new_hole(was, now) is not none)
 }
 
 // Whether this change tells a crew that they may dig, when before they couldn't.
@@ -103,9 +112,13 @@ pub fn clears_dig(was: Leak, now: Leak) -> Bool {
   now.stage() is :cleared and was.stage() is not :cleared
 }
 
-// A dig is cleared on the leak as the supervisor saw it, and never by a change to the evidence.
+// A dig is cleared on the leak as the supervisor saw it, and never by a change to the evidence. One
+// that's on hold is only cleared by lifting that.
 pub fn clears_only_by_decision(was: Leak, now: Leak) -> Bool {
-  not clears_dig(was, now) or (now.readings == was.readings and keeps_setup(was, now))
+  not clears_dig(was, now)
+    or (now.readings == was.readings
+      and keeps_setup(was, now)
+      and (was.stage() is not :on_hold or now.history.last()?.event is some(:hold_lifted)))
 }
 
 // Each hole uses up the permit for its stretch, so none is recorded twice.
@@ -149,6 +162,12 @@ pub fn keeps_listeners_on_pipe(was: Leak, now: Leak) -> Bool {
 pub fn ends_as_it_stands(leak: Leak) -> Bool {
   last = leak.history.last() else return false
   leak.is_closed == (last.event is :closed(_) | :dug(Hole { outcome: :found(_), .. }))
+}
+
+// The permit is as it was, but for its hold.
+fn keeps_approval(was: Leak, now: Leak) -> Bool {
+  now.permit.map(it => Permit { ..it, keeps_hold: false })
+    == was.permit.map(it => Permit { ..it, keeps_hold: false })
 }
 
 fn finds_leak(was: Leak, now: Leak) -> Bool { new_hole(was, now)?.outcome is some(:found(_)) }

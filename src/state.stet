@@ -162,7 +162,7 @@ pub State is saved_state.Stored {
     proved require kept_clearers
 
     kept_holds = tx.keeps_rule(
-      "no change to the readings or the settings clears a dig",
+      "only approving it or lifting its hold clears a dig",
       each_change(before, after, leak_rules.clears_only_by_decision),
     )
     proved require kept_holds

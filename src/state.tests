@@ -192,6 +192,25 @@ test "only a supervisor clears a crew to dig, and not by changing the readings o
   expect leak_rule_broken("sue", strict, it => { it.settings.limit = 3 }).contains("clears a dig")
 }
 
+fn held_leak() -> Leak {
+  Leak { ..ready_leak(), permit: Permit { ..permit_by("sue"), keeps_hold: true } }
+}
+
+test "a hold is only lifted by a supervisor, in an entry that says so, once the readings allow it" {
+  expect leak_rule_broken("ann", held_leak(), says: :hold_lifted, it => {
+    it.permit = permit_by("sue")
+  }).contains("clears a crew")
+
+  expect leak_rule_broken("sue", held_leak(), it => { it.permit = permit_by("sue") })
+    .contains("clears a dig")
+
+  var doubted = held_leak()
+  doubted.readings[1].set_aside = "Traffic"
+  expect leak_rule_broken("sue", doubted, says: :hold_lifted, it => {
+    it.permit = permit_by("sue")
+  }).contains("just what changed")
+}
+
 // Turns the new entry in the history into a hole at 41 to 44 m.
 fn dig(edit it: Leak, outcome: Outcome) {
   it.history[0].event = :dug(Hole { stretch: from_41_to_44, outcome, note: "" })
@@ -312,6 +331,7 @@ fn fair_changes() -> List<Change> {
     change(doubted, :restored(1), it => { it.readings[0].set_aside = none }),
     change(doubted, :restored(2), it => { it.readings[1].set_aside = none }),
     change(ready_leak(), :approved(from_41_to_44), it => { it.permit = permit_by("sue") }),
+    change(held_leak(), :hold_lifted, it => { it.permit = permit_by("sue") }),
     change(approved_leak(), :withdrawn("Market day"), it => { it.permit = none }),
     change(approved_leak(), dug(:found(120)), it => {
       it.permit = none

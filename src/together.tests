@@ -5,6 +5,7 @@ import test_tabs { BrowserTab, css }
 import server/scenarios { TestClient, becomes_true, kill, start, wait }
 import ./account { joined, signed_in }
 import ./digs { approve_now, ready_to_approve, reporting }
+import ./holds { hold_briefly }
 import ./leaks { open_mill_lane }
 import ./main { play }
 import ./people { invited }
@@ -45,6 +46,29 @@ test "when an approval races a reading that disagrees, the crew is never left cl
     } else {
       expect story(ann, id)[3..] == ["Recorded reading 3"] and look_at(ann, id).stage is :disputed
     }
+  })
+}
+
+test "when lifting a hold races a reading that disagrees, the dig ends up on hold" {
+  play(() => {
+    (ann, sue) = (joined("ann"), signed_in("sue"))
+    id = ready_to_approve(sue)
+    approve_now(sue, id)
+    hold_briefly(sue, id)
+    lifting = Server.digs.lift_hold(seen_by(sue, id))
+    replies = simulate(only: [], () => {
+      tasks.map_index(2, i => {
+        if i == 0 { sue.post_call(lifting) } else { ann.post_call(recording(id, from_78_to_82)) }
+      })
+    })
+
+    if replies[0].status() == 200 {
+      expect story(ann, id)[6..] == ["Lifted the hold", "Recorded reading 4"]
+    } else {
+      expect story(ann, id)[6..] == ["Recorded reading 4"]
+    }
+
+    expect look_at(ann, id).stage is :on_hold
   })
 }
 

@@ -4,7 +4,7 @@ import widgets/relative_time { RelativeTime }
 import ../../src/board { OpenLeak }
 import ./layout { Shell }
 import ./plot { Bar, Lane, Plot }
-import ./wording { headline }
+import ./wording { headline, only_waiting }
 
 view BoardScreen() at "/" in Shell {
   live today = await Server.board.open_leaks()
@@ -63,6 +63,7 @@ view LeakCard(leak: OpenLeak) {
       <strong>{headline(leak.stage, leak.verdict)}</strong>
       if leak.stretch is some(stretch) { <span>{stretch.label()}</span> }
     </p>
+    if leak.awaits_lifting { <p class="danger">{only_waiting}</p> }
     <Strip leak={leak}/>
     <p class="counts">
       <span>

@@ -1,4 +1,5 @@
-// What someone can do next about a dig: approve it, withdraw it or say what it found.
+// What someone can do next about a dig: approve it, lift its hold, withdraw it or say what it
+// found.
 import calls
 import icons { Icon }
 import widgets/dialog
@@ -32,6 +33,11 @@ pub view DigButtons(leak: Details) {
       >
         <Icon name={icons.stamp}/>
         "Approve dig"
+      </button>
+    }
+    if leak.awaits_lifting and leak.allowed.has(:lift_hold) {
+      <button class="primary" on.click={await Server.digs.lift_hold(@decision.seen)}>
+        "Lift the hold"
       </button>
     }
     if leak.permit is some(permit) {

@@ -68,6 +68,10 @@ fn effect_of(settings: Settings, leak: Details) -> Text {
     return "With these settings, the approved dig is on hold."
   }
 
+  if leak.stage is :on_hold {
+    return "These settings allow the approved dig, but it stays on hold until that's lifted."
+  }
+
   if proposed.verdict().stretch() is some(shared) {
     "With these settings, the readings share {shared.label()}, which is {shared.length()} m long."
   } else {

@@ -6,7 +6,7 @@ import ../../share/survey { Verdict, least_move }
 import ../../src/details { Details, ShownPermit }
 import ../../src/leak { Hole }
 import ./dig_buttons { DigButtons }
-import ./wording { dry_hole_warning, headline }
+import ./wording { dry_hole_warning, headline, only_waiting }
 
 pub view VerdictPanel(leak: Details) {
   <div class="card stack verdict">
@@ -37,7 +37,9 @@ view PermitSummary(leak: Details, permit: ShownPermit) {
     "From {leak.pipe.zero_point}. "
     "Approved by {permit.approved.name}, {locale.date_time(permit.approved.at)}."
   </p>
-  if leak.stage is :on_hold {
+  if leak.awaits_lifting {
+    <p class="danger">"The readings and the limit allow this dig again. {only_waiting}"</p>
+  } else if leak.stage is :on_hold {
     <p class="danger">"{why_held(permit.stretch, leak.settings.limit)} Wait for a supervisor."</p>
   }
 }

@@ -23,6 +23,8 @@ claim every stage: Stage {
   }
 }
 
+pub const only_waiting = "It's only waiting for a supervisor to lift the hold."
+
 pub table letter(listener: Listener) -> Str {
   :a => "A"
   :b => "B"
