@@ -8,6 +8,7 @@ import ./account
 import ./history
 import ./leak { Event, Hole, Leak, Stage, Stamp, Version }
 import ./state { Action, State }
+import ./warnings { Warning }
 
 pub data Byline { name: Text, at: Moment }
 
@@ -38,6 +39,7 @@ pub data Details {
   verdict: Verdict,
   stage: Stage,
   awaits_lifting: Bool,
+  warnings: List<Warning>,
   permit: ShownPermit?,
   holes: List<Hole>,
   closed_by: Event?,
@@ -65,6 +67,8 @@ export query of_leak(user: User, db: State, id: Text) -> Details {
       and result.closed_by == if stored.is_closed { stored.history.last()?.event } else { none }
   }
 
+  claim if succeeds { db.saved(id) is some(stored) and result.warnings == warnings.about(stored) }
+
   // The revision that a decision names comes with all of that revision's readings, and their
   // verdict.
   claim if succeeds {
@@ -87,6 +91,7 @@ export query of_leak(user: User, db: State, id: Text) -> Details {
     verdict: survey.verdict(),
     stage: saved.stage(),
     awaits_lifting: saved.awaits_lifting(),
+    warnings: warnings.about(saved),
     permit: saved.permit.map(permit => ShownPermit {
       revision: permit.revision,
       stretch: permit.stretch,

@@ -8,7 +8,7 @@ import ../../src/details { Details, ShownPermit }
 import ../../src/digs
 import ./finding_dialog { FindingDialog }
 import ./reason_dialog { ReasonDialog }
-import ./wording { dry_hole_warning }
+import ./wording { caution }
 
 pub view DigButtons(leak: Details) {
   live decision = calls.deciding_on(leak.version)
@@ -68,5 +68,5 @@ fn approval_detail(leak: Details, stretch: Stretch) -> Text {
   current = leak.readings.count(reading => reading.set_aside is none)
   detail = "That's {stretch.length()} m of {leak.pipe.street}, shared by {current} readings "
     + "from {leak.placements.label} placements."
-  if dry_hole_warning(leak.holes, stretch) is some(warning) { "{detail} {warning}" } else { detail }
+  ([detail] + leak.warnings.map(caution)).join(" ")
 }

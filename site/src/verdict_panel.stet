@@ -6,7 +6,7 @@ import ../../share/survey { Verdict, least_move }
 import ../../src/details { Details, ShownPermit }
 import ../../src/leak { Hole }
 import ./dig_buttons { DigButtons }
-import ./wording { dry_hole_warning, headline, only_waiting }
+import ./wording { caution, headline, only_waiting }
 
 pub view VerdictPanel(leak: Details) {
   <div class="card stack verdict">
@@ -20,11 +20,8 @@ pub view VerdictPanel(leak: Details) {
         <p>"A supervisor closed it: {reason}"</p>
       } else {
         <p>{advice(leak.verdict)}</p>
-        if leak.verdict is :ready(stretch)
-            and dry_hole_warning(leak.holes, stretch) is some(warning) {
-          <p class="warning">{warning}</p>
-        }
       }
+      for i, warning in leak.warnings key i { <p class="warning">{caution(warning)}</p> }
     </hgroup>
     if leak.stage is not :closed { <Checks leak={leak}/> }
     <DigButtons leak={leak}/>

@@ -1,8 +1,8 @@
 // Words that several views share.
 import ../../share/listening { Listener }
-import ../../share/pipe { Stretch }
 import ../../share/survey { Verdict }
-import ../../src/leak { Hole, Stage }
+import ../../src/leak { Stage }
+import ../../src/warnings { Warning }
 
 pub table headline(stage: Stage, verdict: Verdict) -> Str {
   :closed  | _                  => "Closed"
@@ -30,8 +30,8 @@ pub table letter(listener: Listener) -> Str {
   :b => "B"
 }
 
-// A dry hole doesn't change the readings, so they can go on pointing at it.
-pub fn dry_hole_warning(holes: [Hole], stretch: Stretch) -> Text? {
-  hole = try holes.last_where(it => it.outcome is :dry and it.stretch.overlaps(stretch))
-  "Careful: the hole at {hole.stretch.label()} was dry."
+pub fn caution(warning: Warning) -> Text {
+  match warning {
+    :dry_hole(stretch) => "Careful: the hole at {stretch.label()} was dry."
+  }
 }
