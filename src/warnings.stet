@@ -12,7 +12,8 @@ pub fn about(leak: Leak) -> List<Warning> {
 
   // A dry hole doesn't change the readings, so they can go on pointing at it.
   if stage is :ready
-      and leak.holes().last_where(it => it.outcome is :dry and it.stretch.overlaps(shared)) is some(hole) {
+      and leak.holes().last_where(it => it.outcome is :dry and it.stretch.overlaps(shared))
+        is some(hole) {
     found.push(:dry_hole(hole.stretch))
   }
 
