@@ -67,7 +67,9 @@ export query of_leak(user: User, db: State, id: Text) -> Details {
       and result.closed_by == if stored.is_closed { stored.history.last()?.event } else { none }
   }
 
-  claim if succeeds { db.saved(id) is some(stored) and result.warnings == warnings.about(stored) }
+  claim if succeeds {
+    db.saved(id) is some(stored) and result.warnings == warnings.about(stored)
+  }
 
   // The revision that a decision names comes with all of that revision's readings, and their
   // verdict.

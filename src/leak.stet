@@ -156,7 +156,7 @@ pub fn Leak.awaits_lifting(self) -> Bool {
     and @survey().allows_dig_in(permit.stretch)
 }
 
-spec fn Leak.is_heard_well_at(self, position: Position) -> Bool {
+pub spec fn Leak.is_heard_well_at(self, position: Position) -> Bool {
   every reading in @readings {
     reading.set_aside is not none
       or reading.measurement.is_good_for(position, @pipe.length, @settings)

@@ -2,10 +2,23 @@
 import ../share/pipe { Stretch }
 import ./leak { Leak }
 
-pub type Warning = dry_hole(Stretch)
+pub type Warning = beyond_end | dry_hole(Stretch)
 
 // Returns every warning that applies to the leak as it stands.
 pub fn about(leak: Leak) -> List<Warning> {
+  // A leak that's ready or approved is warned of just when its shared stretch reaches an end.
+  claim result.has(:beyond_end)
+    == (leak.stage() is :ready | :cleared | :on_hold
+      and leak.survey().verdict().stretch() is some(stretch)
+      and (stretch.from == 0 or stretch.to == leak.pipe.length))
+
+  // A leak on the next main sounds like one at this pipe's end. Nobody approves or digs a hole
+  // unwarned while that could explain every current reading.
+  claim if leak.stage() is :ready | :cleared
+      and (leak.is_heard_well_at(0) or leak.is_heard_well_at(leak.pipe.length)) {
+    result.has(:beyond_end)
+  }
+
   var found = List<Warning>()
   shared = leak.survey().verdict().stretch() else return found
   stage = leak.stage()

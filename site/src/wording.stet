@@ -32,6 +32,7 @@ pub table letter(listener: Listener) -> Str {
 
 pub fn caution(warning: Warning) -> Text {
   match warning {
+    :beyond_end => "Careful: the leak may be beyond this end of the pipe."
     :dry_hole(stretch) => "Careful: the hole at {stretch.label()} was dry."
   }
 }
