@@ -5,7 +5,6 @@ The brief is silent on these. Each line says what the app does today.
 
 - **Has a supervisor "looked" at a change that their open screen already shows?** Not until they've been told of it, since the page can't tell what they've read. So someone else's change, such as a reading or a dry hole, stops their next decision once, even an hour later and even if the question that they confirmed was up to date. Nothing is saved, the page says that the leak has changed, and deciding again goes through. Decisions about the dig, about readings and about closing are each stopped once, so one bad reading can stop both setting it aside and the approval after that. A change doesn't stop a button that it brought to that screen for the first time.
 - **What if a reading puts the leak right at a listener?** A leak anywhere beyond that listener gives the same delay, so the range runs on to that end of the pipe. Otherwise two such readings would agree on a hole at the listener.
-- **What if that listener is at the end of the pipe, such as on the valve at the zero point?** The leak is taken to be on the pipe, so two such readings do allow a dig there, though the leak may be on the next main. Each is marked "May be beyond a listener", but the approval gives no warning. Refusing would also refuse a leak at the valve itself.
 - **What if the limit is lowered below a stretch that's already approved?** The dig is on hold, even if the readings now share a stretch that's short enough. A supervisor can withdraw it, and approve that shorter one.
 - **What if the approval is withdrawn when the hole is already open?** The crew can't record what it found, unless a dig is approved again. A supervisor can close the leak by hand, and it's then listed as not found.
 - **Do the old readings count when a leak that was found is reopened?** Yes, so the stretch that was just dug is ready for approval again, with no warning.
@@ -33,6 +32,7 @@ There are two kinds of people. **Crew** see every leak, record readings, and rec
 - Positions are in meters from the pipe's zero point, to the centimeter. Delays are in milliseconds, to the hundredth.
 - A reading's center is halfway between the listeners, moved toward the one that heard the hiss first by speed × delay ÷ 2, and rounded to the nearest centimeter. Its range is the center plus and minus the margin.
 - The leak is taken to be somewhere on the pipe, so no range runs past either end.
+- A dig is allowed at either end of the pipe, since valves leak too. While the stretch that the readings share reaches an end, there's a warning that the leak may be beyond it. That shows when the leak is ready, in the approval question, and while the dig is approved, even on hold. An approved dig's card on the board has it too.
 - A reading is refused if a listener is off the pipe, if both are in the same place, or if its center is beyond a listener by more than the margin.
 - Any two current readings can be the two placements. Every current reading counts toward the shared stretch, even one whose range is the whole pipe, which is marked as not a placement.
 - The Placements check shows 0, 1 or "2 or more". It's 0 if every current range is the whole pipe, and the headline is then "Needs two placements".

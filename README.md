@@ -9,10 +9,11 @@ Open http://127.0.0.1:8081, sign in as that first supervisor, and open a leak. I
 ## What's proved
 `stet prove` proves these for every input, unless the call panics. The proofs take Stet's store and sign-in on trust. Where they say "a supervisor", they mean an account that has that role, and who is given it is only tested.
 
-**From readings to a stretch** (share/listening.stet, share/survey.stet and src/leak.stet)
+**From readings to a stretch** (share/listening.stet, share/survey.stet, src/leak.stet and src/warnings.stet)
 - A reading's range has every place on the pipe where a leak would give that delay, to within the margin, and no others but for half a centimeter of rounding.
 - The readings allow a dig just when the current ones share a stretch that's within the limit, and some two of them are from placements at least 5 m apart, with neither's range the whole pipe. The count of placements agrees with that verdict. If there's one leak, it's on this pipe and each reading is good to within the margin, then it's in that stretch.
 - A leak counts as cleared to dig just when it's open, has an approved stretch that's within today's limit, has no hold waiting to be lifted, and its current readings still allow a dig inside that stretch. On the same conditions, the leak is then in the approved stretch.
+- A leak that's ready or approved has the warning about the pipe's end just when the shared stretch reaches one. So one that's ready or cleared has it whenever a leak at an end, which is how one on the next main sounds, fits every current reading.
 
 **For every mutation** (src/state.stet and src/leak_rules.stet), even one that's added later, and checked on every write as well
 - A dig is approved only on the stretch that the readings allow, and never on top of another.
@@ -37,8 +38,8 @@ Open http://127.0.0.1:8081, sign in as that first supervisor, and open a leak. I
 - Every request to join is refused (src/account.stet). Invitations are only tested.
 
 **For what the page is sent** (src/details.stet and src/board.stet)
-- A leak's screen is sent its saved stage, pipe, settings, approved stretch and holes, whether a hold is only waiting to be lifted, and how it was closed. It's sent the revision that it's at, with all of that revision's readings, their ranges, their count of placements and their verdict.
-- The board is sent every open leak and no other, each with its stage, its pipe, its count of dry holes, any approved stretch and whether a hold is only waiting to be lifted.
+- A leak's screen is sent its saved stage, pipe, settings, approved stretch, warnings and holes, whether a hold is only waiting to be lifted, and how it was closed. It's sent the revision that it's at, with all of that revision's readings, their ranges, their count of placements and their verdict.
+- The board is sent every open leak and no other, each with its stage, its pipe, its count of dry holes, any approved stretch with its warnings, and whether a hold is only waiting to be lifted.
 - Of the page's headlines, only a cleared leak's is "Cleared to dig" (site/src/wording.stet). The proofs stop there, so that the page draws what it's sent is only tested.
 
 ## What's only checked

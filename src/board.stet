@@ -5,16 +5,19 @@ import ../share/pipe { Meters, Pipe, Stretch }
 import ../share/survey { Verdict }
 import ./leak { Leak, Stage }
 import ./state { State }
+import ./warnings { Warning }
 
 // ## Open leaks
 
 // `stretch` is the one that's approved, or else the one that the readings share. `ranges` are those
-// of the current readings.
+// of the current readings. Only an approved dig has `warnings`, since a crew may go by its card
+// alone.
 pub data OpenLeak {
   key id: Text,
   pipe: Pipe,
   stage: Stage,
   awaits_lifting: Bool,
+  warnings: List<Warning>,
   verdict: Verdict,
   stretch: Stretch?,
   ranges: List<Stretch>,
@@ -27,7 +30,8 @@ pub data Board { leaks: List<OpenLeak>, may_open_leak: Bool }
 
 // The most pressing leaks come first, and within a stage, the oldest.
 export query open_leaks(user: User, db: State) -> Board {
-  // Each card has an open leak's own stage, pipe and dry holes, and its approved stretch if any.
+  // Each card has an open leak's own stage, pipe and dry holes, and any approved stretch with
+  // its warnings.
   claim succeeds and every card in result.leaks {
     db.saved(card.id) is some(stored)
       and not stored.is_closed
@@ -35,7 +39,9 @@ export query open_leaks(user: User, db: State) -> Board {
       and card.awaits_lifting == stored.awaits_lifting()
       and card.pipe == stored.pipe
       and card.dry_hole_count == stored.dry_hole_count()
-      and (if stored.permit is some(permit) { card.stretch == permit.stretch })
+      and (if stored.permit is some(permit) {
+        card.stretch == permit.stretch and card.warnings == warnings.about(stored)
+      })
   }
 
   // No open leak is left off, so a hold can't go unseen.
@@ -69,6 +75,7 @@ fn OpenLeak.new(id: Str, saved: Leak) -> OpenLeak {
     pipe: saved.pipe,
     stage: saved.stage(),
     awaits_lifting: saved.awaits_lifting(),
+    warnings: if saved.permit is none { [] } else { warnings.about(saved) },
     verdict,
     stretch: if saved.permit is some(permit) { permit.stretch } else { verdict.stretch() },
     ranges: current.measurements.filter_map(it => it.range(current.length, current.settings)),

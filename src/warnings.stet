@@ -22,6 +22,8 @@ pub fn about(leak: Leak) -> List<Warning> {
   var found = List<Warning>()
   shared = leak.survey().verdict().stretch() else return found
   stage = leak.stage()
+  reaches_end = shared.has(0) or shared.has(leak.pipe.length)
+  if reaches_end and stage is :ready | :cleared | :on_hold { found.push(:beyond_end) }
 
   // A dry hole doesn't change the readings, so they can go on pointing at it.
   if stage is :ready

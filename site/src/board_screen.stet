@@ -4,7 +4,7 @@ import widgets/relative_time { RelativeTime }
 import ../../src/board { OpenLeak }
 import ./layout { Shell }
 import ./plot { Bar, Lane, Plot }
-import ./wording { headline, only_waiting }
+import ./wording { caution, headline, only_waiting }
 
 view BoardScreen() at "/" in Shell {
   live today = await Server.board.open_leaks()
@@ -64,6 +64,7 @@ view LeakCard(leak: OpenLeak) {
       if leak.stretch is some(stretch) { <span>{stretch.label()}</span> }
     </p>
     if leak.awaits_lifting { <p class="danger">{only_waiting}</p> }
+    for i, warning in leak.warnings key i { <p class="warning">{caution(warning)}</p> }
     <Strip leak={leak}/>
     <p class="counts">
       <span>
