@@ -187,14 +187,14 @@ test "a report on one dig is never taken for the next" {
     late = reporting(ann, id, :found(42))
     if each(true, false) {
       ann.send(reporting(ann, id, :dry))
+      expect ann.send(late) fails e and e.message.starts_with("It's too late to record that dig")
     } else {
       sue.send(Server.digs.withdraw(seen_by(sue, id), "Gas main overhead"))
     }
 
     expect look_at(ann, id).stage is :ready
-    expect ann.send(late) fails e and e.message.starts_with("That dig has been withdrawn, or")
     approve_now(sue, id)
-    expect ann.send(late) fails e and e.message.starts_with("That dig has been withdrawn, or")
+    expect ann.send(late) fails e and e.message.starts_with("It's too late to record that dig")
     expect look_at(ann, id).stage is :cleared
   })
 }

@@ -1,0 +1,117 @@
+// Recording a hole that was already open when its approval was withdrawn.
+import calls { Edit }
+import test_tabs { css }
+import server/scenarios { TestClient, becomes_true }
+import ../share/pipe { Pipe, Settings }
+import ./account { joined, signed_in }
+import ./digs { Finding, approve_now, ready_to_approve }
+import ./leak { mill_lane }
+import ./main { play }
+import ./readings { from_78_to_82, headline, look_at, record_all, seen_by }
+import ./board
+import ./leaks
+
+with scenarios, test_tabs
+
+const record_open_hole = "Record a hole that was already open"
+
+// Opens Mill Lane, approves 41 to 44 m on revision 3 and withdraws that. Returns the leak's id.
+pub fn withdrawn_dig(supervisor: TestClient) -> Text {
+  id = ready_to_approve(supervisor)
+  approve_now(supervisor, id)
+  supervisor.send(Server.digs.withdraw(seen_by(supervisor, id), "Gas main"))
+  id
+}
+
+test "a leak that's found in a hole that was already open is closed, and listed as found" {
+  set_time_limit(2m)
+  play(() => {
+    (ann, id) = (joined("ann"), withdrawn_dig(signed_in("sue")))
+    van = ann.open_tab("/leaks/{id}")
+    expect headline(van) == "Ready for approval" and van.count(css(".figure")) == 0
+    van.click(record_open_hole)
+    expect van.has_text(
+      css("dialog"),
+      "The approval for 41.00–44.00 m was withdrawn, so don't dig.",
+    )
+    van.click("The leak")
+    van.type("Found at", "42")
+    van.click("Save")
+    expect headline(van) == "Closed" and van.texts(css(".figure")) == ["Found at 42.00 m"]
+    expect van.is_visible("That's inside 41.00–44.00 m, whose approval had been withdrawn.")
+    expect van.texts(css(".history p"))[..2] == [
+      "Found the leak at 42.00 m (recorded after the withdrawal)",
+      "Withdrew the approval: Gas main",
+    ]
+    expect not van.is_visible(record_open_hole)
+
+    van.visit("/closed")
+    expect van.texts(css("tbody td"))[2] == "42.00 m"
+  })
+}
+
+test "a dry hole that was already open is recorded once, and the leak stays open" {
+  play(() => {
+    (ann, id) = (joined("ann"), withdrawn_dig(signed_in("sue")))
+    expect ann.send(Server.digs.report(id, 3, Finding { outcome: :found(120.01) })) fails e
+      and e.message == "That's not on the pipe, which ends at 120.00 m."
+    ann.send(Server.digs.report(id, 3, Finding { outcome: :dry, note: "Dry clay" }))
+    expect ann.send(Server.digs.report(id, 3, Finding { outcome: each(:dry, :found(42)) })) fails e
+      and e.message.contains("someone has recorded it already")
+    expect ann.send(Server.board.open_leaks()).leaks.map(it => (it.stage, it.dry_hole_count))
+      == [(:ready, 1)]
+    expect look_at(ann, id).history.last()?.text
+      == "Dug a dry hole at 41.00–44.00 m (recorded after the withdrawal): Dry clay"
+  })
+}
+
+type Ending = approval | approval_and_withdrawal | edit_and_undo | close_and_reopen
+
+test "the chance ends for good with another approval, an edit of the pipe or a close" {
+  set_time_limit(2m)
+  play(() => {
+    (ann, sue) = (joined("ann"), signed_in("sue"))
+    id = withdrawn_dig(sue)
+    van = ann.open_tab("/leaks/{id}")
+    expect van.is_visible(record_open_hole)
+    ending = each(Ending.all)
+    match ending {
+      :approval => approve_now(sue, id)
+      :approval_and_withdrawal => {
+        approve_now(sue, id)
+        sue.send(Server.digs.withdraw(seen_by(sue, id), "Market day"))
+      }
+      :edit_and_undo => {
+        (usual, moved) = (mill_lane().pipe, Pipe { ..mill_lane().pipe, zero_point: "Valve V-13" })
+        _ = sue.send(Server.leaks.change_pipe(id, Edit.of(usual, moved)))
+        _ = sue.send(Server.leaks.change_pipe(id, Edit.of(moved, usual)))
+      }
+      :close_and_reopen => {
+        sue.send(Server.leaks.close(seen_by(sue, id), "Gone quiet"))
+        sue.send(Server.leaks.reopen(seen_by(sue, id)))
+      }
+    }
+
+    expect ann.send(Server.digs.report(id, 3, Finding { outcome: :found(42) })) fails e
+      and e.message.starts_with("It's too late to record that dig")
+
+    // The second withdrawal brings a chance of its own.
+    expect becomes_true(
+      5s,
+      () => van.is_visible(record_open_hole) == (ending is :approval_and_withdrawal),
+    )
+  })
+}
+
+test "new readings and settings don't end the chance" {
+  play(() => {
+    (ann, sue) = (joined("ann"), signed_in("sue"))
+    id = withdrawn_dig(sue)
+    record_all(ann, id, [from_78_to_82])
+    sue.send(Server.readings.set_aside(seen_by(sue, id), 1, "Traffic"))
+    usual = mill_lane().settings
+    _ = sue.send(Server.leaks.change_settings(id, Edit.of(usual, Settings { ..usual, limit: 1 })))
+    ann.send(Server.digs.report(id, 3, Finding { outcome: :dry }))
+    expect look_at(ann, id).holes.map(it => it.stretch.label()) == ["41.00–44.00 m"]
+  })
+}
