@@ -131,7 +131,10 @@ test "the crew is told to stop when a dig goes on hold, and when it's withdrawn"
     office.type("Reason", "Listen again first")
     office.click("Withdraw")
     expect becomes_true(5s, () => headline(van) == "The readings don't agree")
-    expect van.has_text(css("dialog"), "The approval for 41.00–44.00 m was withdrawn, so don't dig.")
+    expect van.has_text(
+      css("dialog"),
+      "The approval for 41.00–44.00 m was withdrawn, so don't dig.",
+    )
     van.click("Save")
     expect van.texts(css(".history p"))[0]
       == "Dug a dry hole at 41.00–44.00 m (recorded after the withdrawal)"

@@ -66,19 +66,20 @@ export mutation report(
   permit_revision: Int,
   finding: Finding,
 ) {
-  // Anyone may report on the permit that stands, whether or not it's on hold, and on no other.
+  // Anyone may report on an approval that still takes a finding, and on no other.
   claim succeeds
     == ((old db).saved(leak_id) is some(was)
-      and not was.is_closed
-      and was.permit?.revision == permit_revision
+      and was.stretch_to_report(permit_revision) is not none
       and (if finding.outcome is :found(position) { position <= was.pipe.length }))
 
   claim if succeeds {
-    (old db).saved(leak_id)?.permit is some(permit) and db.only_adds(old db, leak_id, :dug(Hole {
-      stretch: permit.stretch,
-      outcome: finding.outcome,
-      note: finding.note,
-    }))
+    (old db).saved(leak_id) is some(was)
+      and was.stretch_to_report(permit_revision) is some(stretch)
+      and db.only_adds(old db, leak_id, :dug(Hole {
+        stretch,
+        outcome: finding.outcome,
+        note: finding.note,
+      }))
   }
 
   var changed = db.leak_to_change(tx, leak_id, :report_dig)

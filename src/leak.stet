@@ -163,6 +163,23 @@ pub spec fn Leak.is_heard_well_at(self, position: Position) -> Bool {
   }
 }
 
+// The stretch that was approved on `revision`, if that still takes a finding. It does while it
+// stands, even on hold. Once it's withdrawn, it does until it has one, another dig is approved, the
+// pipe is edited or the leak is closed.
+pub spec fn Leak.stretch_to_report(self, revision: Int) -> Stretch? {
+  if @is_closed { return none }
+  if @permit is some(permit) {
+    return if permit.revision == revision { permit.stretch } else { none }
+  }
+
+  :approved(stretch) = try @history.get(revision)?.event else return none
+  has_ended = any later in revision + 1..@history.size {
+    @history[later].event is :dug(_) | :approved(_) | :pipe_changed(_, _) | :closed(_)
+  }
+
+  if has_ended { none } else { stretch }
+}
+
 // The oldest comes first.
 pub fn Leak.holes(self) -> List<Hole> {
   claim every hole: Hole {
