@@ -6,7 +6,6 @@ The brief is silent on these. Each line says what the app does today.
 - **Has a supervisor "looked" at a change that their open screen already shows?** Not until they've been told of it, since the page can't tell what they've read. So someone else's change, such as a reading or a dry hole, stops their next decision once, even an hour later and even if the question that they confirmed was up to date. Nothing is saved, the page says that the leak has changed, and deciding again goes through. Decisions about the dig, about readings and about closing are each stopped once, so one bad reading can stop both setting it aside and the approval after that. A change doesn't stop a button that it brought to that screen for the first time.
 - **What if a reading puts the leak right at a listener?** A leak anywhere beyond that listener gives the same delay, so the range runs on to that end of the pipe. Otherwise two such readings would agree on a hole at the listener.
 - **What if the limit is lowered below a stretch that's already approved?** The dig is on hold, even if the readings now share a stretch that's short enough. A supervisor can withdraw it, and approve that shorter one.
-- **What if the approval is withdrawn when the hole is already open?** The crew can't record what it found, unless a dig is approved again. A supervisor can close the leak by hand, and it's then listed as not found.
 - **Do the old readings count when a leak that was found is reopened?** Yes, so the stretch that was just dug is ready for approval again, with no warning.
 - **Who sets the length limit?** The supervisor, for each leak, with the sound speed and the margin.
 - **May a supervisor approve a dig on readings that they took themselves?** Yes.
@@ -21,7 +20,7 @@ There are two kinds of people. **Crew** see every leak, record readings, and rec
 5. Only a supervisor sets a reading aside or brings it back.
 6. Only a supervisor sets the sound speed, the margin and the length limit.
 7. Nobody edits or deletes a reading, or records one in someone else's name.
-8. A leak has at most one approved dig at a time, and what a dig found is recorded at most once.
+8. A leak has at most one approved dig at a time, and each approval has at most one finding, withdrawn or not.
 9. Every change to a leak goes in its history, under the name of whoever made it, in an entry that says just what changed. History is never rewritten.
 10. Someone who isn't signed in sees nothing of any leak. Only supervisors see email addresses.
 11. A closed leak takes no changes until it's reopened. One with an approved dig can't be closed by hand.
@@ -41,7 +40,8 @@ There are two kinds of people. **Crew** see every leak, record readings, and rec
 - Setting a reading aside, withdrawing a dig and closing a leak by hand each need a reason.
 - Readings and settings can change after an approval. The dig goes on hold if they stop allowing a dig inside the approved stretch. So does a dig that an earlier release saved, if today's rules don't allow it.
 - A hold can be lifted only while the readings and the limit allow the approved dig again. The leak's screen and its card on the board then say that it's only waiting for that. Lifting keeps the approved stretch, and a later change can hold the dig again.
-- What a dig found can be recorded while it's on hold, since the hole may already be open, but not once it's withdrawn.
+- What a dig found can be recorded while it's on hold, since the hole may already be open.
+- After a withdrawal, anyone can record a hole that was already open, against the stretch that was withdrawn. That chance ends for good when another dig is approved, the pipe is edited or the leak is closed. The finding has its usual effects, and the history says that it came after the withdrawal. So does one whose form was opened before the withdrawal and saved after it. None of this is permission to dig.
 - A leak can be found outside the approved stretch, but not off the pipe. Finding it closes the leak.
 - A dry hole ends the approval, and leaves the readings as they were. The same stretch can be approved again, after a warning.
 - A pipe is at most 10,000 m long, and a sound speed is from 50 to 6,000 m/s.

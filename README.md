@@ -20,7 +20,7 @@ Open http://127.0.0.1:8081, sign in as that first supervisor, and open a leak. I
 - Only a supervisor clears a crew to dig, and never by a change to the readings or the settings. A dig that's on hold is only cleared by lifting the hold.
 - Only a supervisor opens a leak, changes its pipe or settings, sets a reading aside or brings it back, approves or withdraws a dig, reopens a leak, or closes one that hasn't been found.
 - A reading is never deleted or edited, apart from being set aside or brought back. Readings and approvals are in the name of whoever made them.
-- Only an approved dig is recorded, and only once.
+- Only a dig that was approved is recorded, and only once, whether or not it was withdrawn.
 - A closed leak takes no change but reopening. While a dig is approved, its pipe isn't edited, and its leak is only closed by finding it.
 - No reading is added with a listener off the pipe, and no pipe is cut short of one.
 - A leak's history begins with its opening. Each change adds one entry, in the caller's name, which tells of that change and no other. No entry is ever changed.
@@ -32,13 +32,13 @@ Open http://127.0.0.1:8081, sign in as that first supervisor, and open a leak. I
 - An approval goes through just when it's a supervisor's, names the revision that the leak is at, and the leak is open, has no approval, and has readings that allow a dig. The leak is then cleared to dig.
 - Lifting a hold goes through just when it's a supervisor's, names the revision that the leak is at, and nothing but the hold stops the dig. The leak is then cleared to dig the stretch that was approved.
 - Withdrawing, setting aside, bringing back, closing and reopening each go through just when they're a supervisor's, name the revision that the leak is at, and can be done to it. Reasons are saved as they were sent.
-- A finding is accepted just when it names the approval that stands on an open leak, and isn't off the pipe. It's saved as it was sent.
+- A finding is accepted just when its leak is open, it isn't off the pipe, and it names the approval that stands, or a withdrawn one with no finding, approval, edit of the pipe or close since. It's saved as it was sent, against that approval's stretch, and says whether it came after a withdrawal.
 - A supervisor can always open a leak, and it has the pipe and settings that were sent. That a later edit of those is accepted, and saved as it was typed, is only tested.
 - None of these changes any other leak.
 - Every request to join is refused (src/account.stet). Invitations are only tested.
 
 **For what the page is sent** (src/details.stet and src/board.stet)
-- A leak's screen is sent its saved stage, pipe, settings, approved stretch, warnings and holes, whether a hold is only waiting to be lifted, and how it was closed. It's sent the revision that it's at, with all of that revision's readings, their ranges, their count of placements and their verdict.
+- A leak's screen is sent its saved stage, pipe, settings, approved stretch, warnings and holes, whether a hold is only waiting to be lifted, any withdrawn dig that can still be recorded, and how it was closed. It's sent the revision that it's at, with all of that revision's readings, their ranges, their count of placements and their verdict.
 - The board is sent every open leak and no other, each with its stage, its pipe, its count of dry holes, any approved stretch with its warnings, and whether a hold is only waiting to be lifted.
 - Of the page's headlines, only a cleared leak's is "Cleared to dig" (site/src/wording.stet). The proofs stop there, so that the page draws what it's sent is only tested.
 

@@ -6,7 +6,7 @@ import ../share/pipe { Pipe, Settings, Stretch }
 import ../share/survey { Placements, Verdict }
 import ./account
 import ./history
-import ./leak { Event, Hole, Leak, Stage, Stamp, Version }
+import ./leak { Dig, Event, Hole, Leak, Stage, Stamp, Version }
 import ./state { Action, State }
 import ./warnings { Warning }
 
@@ -41,6 +41,7 @@ pub data Details {
   awaits_lifting: Bool,
   warnings: List<Warning>,
   permit: ShownPermit?,
+  withdrawn_dig: Dig?,
   holes: List<Hole>,
   closed_by: Event?,
   history: List<HistoryLine>,
@@ -60,9 +61,11 @@ export query of_leak(user: User, db: State, id: Text) -> Details {
       and result.permit?.revision == stored.permit?.revision
   }
 
-  // Its holes, and how it was closed, are those in its history.
+  // Its holes, any withdrawn dig that takes a finding, and how it was closed, are those in its
+  // history.
   claim if succeeds {
     db.saved(id) is some(stored)
+      and result.withdrawn_dig == stored.withdrawn_dig()
       and result.holes == stored.holes()
       and result.closed_by == if stored.is_closed { stored.history.last()?.event } else { none }
   }
@@ -99,6 +102,7 @@ export query of_leak(user: User, db: State, id: Text) -> Details {
       stretch: permit.stretch,
       approved: byline(db, permit.approved),
     }),
+    withdrawn_dig: saved.withdrawn_dig(),
     holes: saved.holes(),
     closed_by: saved.closed_by(),
     history: history_lines(db, saved),

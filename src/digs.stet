@@ -79,6 +79,7 @@ export mutation report(
         stretch,
         outcome: finding.outcome,
         note: finding.note,
+        after_withdrawal: was.permit is none,
       }))
   }
 

@@ -25,7 +25,8 @@ fn describe_hole(hole: Hole) -> Text {
     :dry => "Dug a dry hole at {hole.stretch.label()}"
   }
 
-  if hole.note.is_blank() { outcome } else { "{outcome}: {hole.note}" }
+  told = if hole.after_withdrawal { "{outcome} (recorded after the withdrawal)" } else { outcome }
+  if hole.note.is_blank() { told } else { "{told}: {hole.note}" }
 }
 
 fn pipe_changes(was: Pipe, now: Pipe) -> List<Text> {

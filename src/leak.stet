@@ -30,7 +30,10 @@ pub data Permit { revision: Int, stretch: Stretch, approved: Stamp, keeps_hold: 
 pub type Outcome = found(Position) | dry
 
 // A dig that's been done, on the stretch that was approved for it.
-pub data Hole { stretch: Stretch, outcome: Outcome, note: Note }
+pub data Hole { stretch: Stretch, outcome: Outcome, note: Note, after_withdrawal: Bool = false }
+
+// An approval that a finding can name. It isn't permission to dig.
+pub data Dig { revision: Int, stretch: Stretch }
 
 // People know a reading by its number, which counts from 1.
 pub type Event =
@@ -161,6 +164,23 @@ pub spec fn Leak.is_heard_well_at(self, position: Position) -> Bool {
     reading.set_aside is not none
       or reading.measurement.is_good_for(position, @pipe.length, @settings)
   }
+}
+
+// The dig that was withdrawn, for as long as a hole that was already open can be recorded for it.
+pub fn Leak.withdrawn_dig(self) -> Dig? {
+  claim every dig: Dig {
+    (result == dig) == (@permit is none and @stretch_to_report(dig.revision) == dig.stretch)
+  }
+
+  if @is_closed or @permit is not none { return none }
+
+  // An approval that has ended without a hole was withdrawn. Its revision is its place in the
+  // history.
+  revision = try @history.find_last_where(entry => {
+    entry.event is :approved(_) | :dug(_) | :pipe_changed(_, _) | :closed(_)
+  })
+
+  if @history[revision].event is :approved(stretch) { Dig { revision, stretch } } else { none }
 }
 
 // The stretch that was approved on `revision`, if that still takes a finding. It does while it

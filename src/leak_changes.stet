@@ -142,15 +142,21 @@ pub fn Leak.withdraw(edit self, reason: Reason, stamp: Stamp) {
   @log(:withdrawn(reason), stamp)
 }
 
-// Ends the permit that was approved on `revision`. That may be on hold, since the hole can have
-// been dug before anyone knew.
+// Records what was found by the dig that was approved on `revision`, and ends any permit. That dig
+// may be on hold or withdrawn, since the hole can have been dug before anyone knew.
 pub fn Leak.report(edit self, revision: Int, outcome: Outcome, note: Note, stamp: Stamp) {
-  claim if succeeds { (old @permit)?.revision == revision and @permit is none }
+  claim if succeeds {
+    (old self).stretch_to_report(revision) is not none and @permit is none
+  }
 
-  stretch = match @permit {
-    some(permit) if permit.revision == revision => permit.stretch
+  // An approval has at most one finding, so it takes no more.
+  claim if succeeds { @stretch_to_report(revision) is none }
+
+  (stretch, after_withdrawal) = match (@permit, @withdrawn_dig()) {
+    (some(permit), _) if permit.revision == revision => (permit.stretch, false)
+    (_, some(dig)) if dig.revision == revision => (dig.stretch, true)
     else => fail calls.invalid(
-      "That dig has been withdrawn, or someone has recorded it already. See the leak's history."
+      "It's too late to record that dig, or someone has recorded it already. See the leak's history."
     )
   }
 
@@ -162,5 +168,5 @@ pub fn Leak.report(edit self, revision: Int, outcome: Outcome, note: Note, stamp
 
   @permit = none
   if outcome is :found(_) { @is_closed = true }
-  @log(:dug(Hole { stretch, outcome, note }), stamp)
+  @log(:dug(Hole { stretch, outcome, note, after_withdrawal }), stamp)
 }

@@ -43,7 +43,7 @@ fn replay(was: Leak, event: Event, now: Leak) -> Leak? {
     }
     :hold_lifted if was.awaits_lifting() => {}
     :withdrawn(_) if was.permit is not none => told.permit = none
-    :dug(hole) if was.permit?.stretch == hole.stretch => {
+    :dug(hole) if may_record(was, hole) => {
       told.permit = none
       if hole.outcome is :found(position) {
         if position > was.pipe.length { return none }
@@ -56,6 +56,11 @@ fn replay(was: Leak, event: Event, now: Leak) -> Leak? {
   }
 
   told
+}
+
+fn may_record(was: Leak, hole: Hole) -> Bool {
+  hole.stretch
+    == if hole.after_withdrawal { was.withdrawn_dig()?.stretch } else { was.permit?.stretch }
 }
 
 // Returns none if there's no reading with this number.
@@ -121,10 +126,14 @@ pub fn clears_only_by_decision(was: Leak, now: Leak) -> Bool {
       and (was.stage() is not :on_hold or now.history.last()?.event is some(:hold_lifted)))
 }
 
-// Each hole uses up the permit for its stretch, so none is recorded twice.
-pub fn hole_uses_permit(was: Leak, now: Leak) -> Bool {
+// Each hole uses up the approval for its stretch, so none is recorded twice. With no permit, that's
+// the latest approval in the history, which mustn't have a hole after it.
+pub fn hole_uses_approval(was: Leak, now: Leak) -> Bool {
   hole = new_hole(was, now) else return true
-  was.permit?.stretch == hole.stretch and now.permit is none
+  if now.permit is not none { return false }
+  if was.permit is some(permit) { return permit.stretch == hole.stretch }
+  was.history.last_where(entry => entry.event is :approved(_) | :dug(_))?.event
+    == :approved(hole.stretch)
 }
 
 // All that the crew can do is close a leak, by finding it.

@@ -120,7 +120,7 @@ pub State is saved_state.Stored {
 
     kept_holes = tx.keeps_rule(
       "only an approved dig is recorded, and only once",
-      each_change(before, after, leak_rules.hole_uses_permit),
+      each_change(before, after, leak_rules.hole_uses_approval),
     )
     proved require kept_holes
 

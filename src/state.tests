@@ -226,6 +226,25 @@ test "only an approved dig is recorded, and only once" {
   }).contains("only once")
 }
 
+test "a withdrawn dig is recorded once, on its own stretch, as coming after the withdrawal" {
+  late = Hole { stretch: from_41_to_44, outcome: :dry, note: "", after_withdrawal: true }
+  var withdrawn = ready_leak()
+  for event in [Event.approved(from_41_to_44), :withdrawn("Gas main")] {
+    withdrawn.history.push(Entry { event, stamp: by("sue") })
+  }
+
+  expect leak_rule_broken("ann", withdrawn, says: :dug(late), _ => {}) == ""
+  elsewhere = Hole { ..late, stretch: Stretch { from: 41, to: 43 } }
+  expect leak_rule_broken("ann", withdrawn, says: :dug(elsewhere), _ => {}).contains("only once")
+  expect leak_rule_broken("ann", withdrawn, says: dug(:dry), _ => {}).contains("just what changed")
+  expect leak_rule_broken("ann", approved_leak(), says: :dug(late), it => { it.permit = none })
+    .contains("just what changed")
+
+  (event, rule) = each((Event.dug(late), "only once"), (length_of_90, "just what changed"))
+  withdrawn.history.push(Entry { event, stamp: by("sue") })
+  expect leak_rule_broken("ann", withdrawn, says: :dug(late), _ => {}).contains(rule)
+}
+
 test "only a supervisor reopens a leak, or closes one that hasn't been found" {
   for outcome in [Outcome.found(42), :dry] {
     broken = leak_rule_broken("ann", approved_leak(), it => {

@@ -4,7 +4,7 @@ import test_server { every_time }
 import test_tabs { BrowserTab, css }
 import server/scenarios { TestClient, becomes_true, kill, start, wait }
 import ./account { joined, signed_in }
-import ./digs { approve_now, ready_to_approve, reporting }
+import ./digs { Finding, approve_now, ready_to_approve, reporting }
 import ./holds { hold_briefly }
 import ./leaks { open_mill_lane }
 import ./main { play }
@@ -13,6 +13,7 @@ import ./readings {
   from_40_to_44, from_78_to_82, headline, look_at, record_all, recording, seen_by, type_reading,
 }
 import ./board
+import ./withdrawn { withdrawn_dig }
 
 with scenarios
 
@@ -88,6 +89,24 @@ test "of two supervisors who approve at once, and two crews who report, one of e
     })
 
     expect look_at(sue, id).holes.size == 1
+  })
+}
+
+test "of two crews who record a withdrawn dig while it's approved again, just one of the three succeeds" {
+  play(() => {
+    sue = signed_in("sue")
+    (id, crews) = (withdrawn_dig(sue), [joined("ann"), joined("bo")])
+    approving = Server.digs.approve(seen_by(sue, id))
+    dry = Server.digs.report(id, 3, Finding { outcome: :dry })
+    replies = simulate(only: [], () => {
+      tasks.map_index(3, i => if i == 2 {
+        sue.post_call(approving)
+      } else {
+        crews[i].post_call(dry)
+      })
+    })
+
+    expect replies.count(reply => reply.status() == 200) == 1 and story(sue, id).size == 6
   })
 }
 

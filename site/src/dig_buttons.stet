@@ -4,8 +4,9 @@ import calls
 import icons { Icon }
 import widgets/dialog
 import ../../share/pipe { Stretch }
-import ../../src/details { Details, ShownPermit }
+import ../../src/details { Details }
 import ../../src/digs
+import ../../src/leak { Dig }
 import ./finding_dialog { FindingDialog }
 import ./reason_dialog { ReasonDialog }
 import ./wording { caution }
@@ -15,8 +16,8 @@ pub view DigButtons(leak: Details) {
   live may_approve = leak.allowed.has(:approve)
   var is_withdrawing = false
 
-  // The dialog keeps the permit that it opened with, so that it never reports on a later one.
-  var reporting_on: ShownPermit? = none
+  // The dialog keeps the dig that it opened with, so that it never reports on a later one.
+  var reporting_on: Dig? = none
 
   <div class="row dig-buttons">
     if @may_approve and leak.stage is :ready and leak.verdict is :ready(stretch) {
@@ -41,7 +42,10 @@ pub view DigButtons(leak: Details) {
       </button>
     }
     if leak.permit is some(permit) {
-      <button class.primary={leak.stage is :cleared} on.click={@reporting_on = permit}>
+      <button
+        class.primary={leak.stage is :cleared}
+        on.click={@reporting_on = Dig { revision: permit.revision, stretch: permit.stretch }}
+      >
         <Icon name={icons.shovel}/>
         "Record what you found"
       </button>
@@ -49,9 +53,12 @@ pub view DigButtons(leak: Details) {
         <button on.click={@is_withdrawing = true}>"Withdraw approval"</button>
       }
     }
+    if leak.withdrawn_dig is some(dig) {
+      <button on.click={@reporting_on = dig}>"Record a hole that was already open"</button>
+    }
   </div>
-  if @reporting_on is some(permit) {
-    <FindingDialog leak_id={leak.version.leak_id} permit={permit} on.close={@reporting_on = none}/>
+  if @reporting_on is some(dig) {
+    <FindingDialog leak={leak} dig={dig} on.close={@reporting_on = none}/>
   }
   if @is_withdrawing {
     <ReasonDialog

@@ -1,25 +1,26 @@
 // Where the crew says what was in the hole.
 import editing { Draft }
 import widgets/dialog
-import ../../src/details { ShownPermit }
+import ../../src/details { Details }
 import ../../src/digs { Finding }
+import ../../src/leak { Dig }
 import ./fields { Field, NumberField }
 
-pub view FindingDialog(leak_id: Text, permit: ShownPermit, on.close) {
+pub view FindingDialog(leak: Details, dig: Dig, on.close) {
   var draft = Draft<Finding>.blank()
 
   <dialog.Dialog aria-label="What did you find?" on.close={on.close()}>
     <form
       edits={edit @draft}
-      key={permit.revision}
+      key={dig.revision}
       on.submit={
-        await Server.digs.report(leak_id, permit.revision, form)
+        await Server.digs.report(leak.version.leak_id, dig.revision, form)
         await on.close()
       }
     >
       <hgroup>
         <h2>"What did you find?"</h2>
-        <p>"The dig was approved at {permit.stretch.label()}."</p>
+        <p>{standing(leak, dig)}</p>
       </hgroup>
       <fieldset class="choices" aria-label="Outcome">
         <label>
@@ -51,4 +52,16 @@ pub view FindingDialog(leak_id: Text, permit: ShownPermit, on.close) {
       </footer>
     </form>
   </dialog.Dialog>
+}
+
+// This follows the leak, since an approval can be withdrawn while the dialog is open.
+fn standing(leak: Details, dig: Dig) -> Text {
+  place = dig.stretch.label()
+  if leak.permit?.revision == dig.revision {
+    "The dig was approved at {place}."
+  } else if leak.withdrawn_dig == dig {
+    "The approval for {place} was withdrawn, so don't dig. Only record a hole that was already open."
+  } else {
+    "The approval for {place} has ended."
+  }
 }

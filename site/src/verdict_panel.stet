@@ -53,7 +53,11 @@ view HoleSummary(hole: Hole) {
   if hole.outcome is :found(position) {
     side = if hole.stretch.has(position) { "inside" } else { "outside" }
     <p class="figure">"Found at {position} m"</p>
-    <p>"That's {side} the approved stretch, {hole.stretch.label()}."</p>
+    if hole.after_withdrawal {
+      <p>"That's {side} {hole.stretch.label()}, whose approval had been withdrawn."</p>
+    } else {
+      <p>"That's {side} the approved stretch, {hole.stretch.label()}."</p>
+    }
     if not hole.note.is_blank() { <p>"“{hole.note}”"</p> }
   }
 }
