@@ -1,10 +1,12 @@
 import test_tabs { BrowserTab, css }
-import server/scenarios { becomes_true }
+import server/scenarios { TestClient, becomes_true }
 import ../share/listening { Measurement, heard }
+import ../share/pipe { Position }
 import ./account { joined, signed_in }
+import ./digs { approve_now, ready_to_approve, reporting }
 import ./leaks { open_mill_lane }
 import ./main { play }
-import ./readings { figures, headline, record_all }
+import ./readings { figures, from_40_to_44, from_41_to_45, headline, record_all, seen_by }
 
 with scenarios, test_tabs
 
@@ -41,5 +43,63 @@ test "a dig at either end of the pipe is allowed, with a warning until the readi
     record_all(ann, id, [inside])
     expect becomes_true(5s, () => figures(van)[1] == narrowed)
     expect headline(van) == "Cleared to dig" and cautions(van).is_empty()
+  })
+}
+
+// ## An earlier find
+
+fn found_at(position: Str) -> Text {
+  "Careful: a leak was already found at {position} m, and some readings are from before that."
+}
+
+fn find_and_reopen(supervisor: TestClient, leak_id: Str, position: Position) {
+  approve_now(supervisor, leak_id)
+  supervisor.send(reporting(supervisor, leak_id, :found(position)))
+  supervisor.send(Server.leaks.reopen(seen_by(supervisor, leak_id)))
+}
+
+test "a reopened leak is warned of for as long as any current reading is from before the find" {
+  set_time_limit(2m)
+  play(() => {
+    (ann, sue) = (joined("ann"), signed_in("sue"))
+    id = ready_to_approve(sue)
+    find_and_reopen(sue, id, 42)
+    office = sue.open_tab("/leaks/{id}")
+    expect headline(office) == "Ready for approval" and figures(office)[1] == "41.00–44.00 m"
+    expect cautions(office) == [found_at("42.00")]
+    office.click("Approve dig")
+    expect office.has_text(css("dialog"), found_at("42.00"))
+
+    sue.send(Server.readings.set_aside(seen_by(sue, id), 1, "Before the repair"))
+    record_all(ann, id, [from_40_to_44, from_41_to_45])
+    van = ann.open_tab("/leaks/{id}")
+    expect cautions(van) == [found_at("42.00")]
+    sue.send(Server.readings.set_aside(seen_by(sue, id), 2, "Before the repair"))
+    expect becomes_true(5s, () => cautions(van).is_empty())
+    expect headline(van) == "Ready for approval"
+
+    sue.send(Server.readings.restore(seen_by(sue, id), 1))
+    expect becomes_true(5s, () => cautions(van) == [found_at("42.00")])
+  })
+}
+
+test "every warning that applies is shown, and the find is the latest one" {
+  set_time_limit(2m)
+  play(() => {
+    sue = signed_in("sue")
+    id = open_mill_lane(sue)
+    record_all(sue, id, at_the_start)
+    find_and_reopen(sue, id, 1.5)
+    find_and_reopen(sue, id, 0.25)
+    approve_now(sue, id)
+    sue.send(reporting(sue, id, :dry))
+
+    all = [Text(beyond_end), found_at("0.25"), "Careful: the hole at 0.00–2.00 m was dry."]
+    office = sue.open_tab("/leaks/{id}")
+    expect cautions(office) == all
+    office.click("Approve dig")
+    expect office.has_text(css("dialog"), all.join(" "))
+    office.click("Approve")
+    expect headline(office) == "Cleared to dig" and cautions(office) == [beyond_end]
   })
 }
