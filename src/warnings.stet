@@ -1,8 +1,8 @@
 // Reasons for care that don't stop a dig.
-import ../share/pipe { Stretch }
-import ./leak { Leak }
+import ../share/pipe { Position, Stretch }
+import ./leak { Hole, Leak }
 
-pub type Warning = beyond_end | dry_hole(Stretch)
+pub type Warning = beyond_end | earlier_find(Position) | dry_hole(Stretch)
 
 // Returns every warning that applies to the leak as it stands.
 pub fn about(leak: Leak) -> List<Warning> {
@@ -19,6 +19,14 @@ pub fn about(leak: Leak) -> List<Warning> {
     result.has(:beyond_end)
   }
 
+  // A leak that's ready names its latest find just while a current reading is from before that.
+  claim every position: Position {
+    result.has(:earlier_find(position))
+      == (leak.stage() is :ready and any at in 0..leak.history.size {
+        is_latest_find(leak, at, position) and has_current_reading_before(leak, at)
+      })
+  }
+
   var found = List<Warning>()
   shared = leak.survey().verdict().stretch() else return found
   stage = leak.stage()
@@ -33,4 +41,22 @@ pub fn about(leak: Leak) -> List<Warning> {
   }
 
   found
+}
+
+// ## The owner's words, for the claims
+
+spec fn is_latest_find(leak: Leak, at: Int, position: Position) -> Bool {
+  leak.history.get(at)?.event is some(:dug(hole))
+    and hole.outcome == :found(position)
+    and (every later in at + 1..leak.history.size {
+      leak.history[later].event is not :dug(Hole { outcome: :found(_), .. })
+    })
+}
+
+spec fn has_current_reading_before(leak: Leak, at: Int) -> Bool {
+  any earlier in 0..at {
+    leak.history.get(earlier)?.event is some(:recorded(number))
+      and leak.readings.get(number - 1) is some(reading)
+      and reading.set_aside is none
+  }
 }

@@ -33,6 +33,8 @@ pub table letter(listener: Listener) -> Str {
 pub fn caution(warning: Warning) -> Text {
   match warning {
     :beyond_end => "Careful: the leak may be beyond this end of the pipe."
+    :earlier_find(position) =>
+      "Careful: a leak was already found at {position} m, and some readings are from before that."
     :dry_hole(stretch) => "Careful: the hole at {stretch.label()} was dry."
   }
 }
