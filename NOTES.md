@@ -6,7 +6,6 @@ The brief is silent on these. Each line says what the app does today.
 - **Has a supervisor "looked" at a change that their open screen already shows?** Not until they've been told of it, since the page can't tell what they've read. So someone else's change, such as a reading or a dry hole, stops their next decision once, even an hour later and even if the question that they confirmed was up to date. Nothing is saved, the page says that the leak has changed, and deciding again goes through. Decisions about the dig, about readings and about closing are each stopped once, so one bad reading can stop both setting it aside and the approval after that. A change doesn't stop a button that it brought to that screen for the first time.
 - **What if a reading puts the leak right at a listener?** A leak anywhere beyond that listener gives the same delay, so the range runs on to that end of the pipe. Otherwise two such readings would agree on a hole at the listener.
 - **What if the limit is lowered below a stretch that's already approved?** The dig is on hold, even if the readings now share a stretch that's short enough. A supervisor can withdraw it, and approve that shorter one.
-- **Do the old readings count when a leak that was found is reopened?** Yes, so the stretch that was just dug is ready for approval again, with no warning.
 - **Who sets the length limit?** The supervisor, for each leak, with the sound speed and the margin.
 - **May a supervisor approve a dig on readings that they took themselves?** Yes.
 
@@ -44,5 +43,7 @@ There are two kinds of people. **Crew** see every leak, record readings, and rec
 - After a withdrawal, anyone can record a hole that was already open, against the stretch that was withdrawn. That chance ends for good when another dig is approved, the pipe is edited or the leak is closed. The finding has its usual effects, and the history says that it came after the withdrawal. So does one whose form was opened before the withdrawal and saved after it. None of this is permission to dig.
 - A leak can be found outside the approved stretch, but not off the pipe. Finding it closes the leak.
 - A dry hole ends the approval, and leaves the readings as they were. The same stretch can be approved again, after a warning.
+- A found leak that's reopened keeps its readings. While any current one was recorded before the latest find, there's a warning with that find's position, when the leak is ready and in the approval question.
+- Where several warnings apply, they're all shown.
 - A pipe is at most 10,000 m long, and a sound speed is from 50 to 6,000 m/s.
 - A screen that has lost touch with the server says not to start digging, and so does one whose save has had no answer for 4 seconds. Losing touch can take about 40 seconds to show. The warning can't be dismissed, and stays until the server answers. Back can show a screen as it was up to five minutes ago, until the server answers or the warning shows.

@@ -14,6 +14,7 @@ Open http://127.0.0.1:8081, sign in as that first supervisor, and open a leak. I
 - The readings allow a dig just when the current ones share a stretch that's within the limit, and some two of them are from placements at least 5 m apart, with neither's range the whole pipe. The count of placements agrees with that verdict. If there's one leak, it's on this pipe and each reading is good to within the margin, then it's in that stretch.
 - A leak counts as cleared to dig just when it's open, has an approved stretch that's within today's limit, has no hold waiting to be lifted, and its current readings still allow a dig inside that stretch. On the same conditions, the leak is then in the approved stretch.
 - A leak that's ready or approved has the warning about the pipe's end just when the shared stretch reaches one. So one that's ready or cleared has it whenever a leak at an end, which is how one on the next main sounds, fits every current reading.
+- A leak has the warning about an earlier find just when it's ready and a current reading was recorded before its latest find, and the warning has that find's position.
 
 **For every mutation** (src/state.stet and src/leak_rules.stet), even one that's added later, and checked on every write as well
 - A dig is approved only on the stretch that the readings allow, and never on top of another.
@@ -51,7 +52,7 @@ Open http://127.0.0.1:8081, sign in as that first supervisor, and open a leak. I
 - That a decision names the revision that the supervisor saw, and what happens on a screen that stays open (src/dig_screens.tests).
 - The list of closed leaks, the board's order, the history's wording, and the names beside readings and approvals.
 - Who may see what: visitors and people who have left see no leak, and the crew sees no email addresses. src/access.tests looks for any reply to them that depends on those.
-- The wording of refusals, which reason is given when there's no dig, the hint about the odd reading out, and accounts.
+- The wording of refusals, which reason is given when there's no dig, the hint about the odd reading out, the warning about a dry hole, and accounts.
 - That no request panics.
 - People acting at once, the warning on a screen that has lost touch, lost replies, crashes and restarts (src/together.tests).
 

@@ -27,20 +27,36 @@ pub fn about(leak: Leak) -> List<Warning> {
       })
   }
 
-  var found = List<Warning>()
-  shared = leak.survey().verdict().stretch() else return found
+  var all = List<Warning>()
+  shared = leak.survey().verdict().stretch() else return all
   stage = leak.stage()
   reaches_end = shared.has(0) or shared.has(leak.pipe.length)
-  if reaches_end and stage is :ready | :cleared | :on_hold { found.push(:beyond_end) }
+  if reaches_end and stage is :ready | :cleared | :on_hold { all.push(:beyond_end) }
+
+  if stage is :ready and find_after_readings(leak) is some(position) {
+    all.push(:earlier_find(position))
+  }
 
   // A dry hole doesn't change the readings, so they can go on pointing at it.
   if stage is :ready
       and leak.holes().last_where(it => it.outcome is :dry and it.stretch.overlaps(shared))
         is some(hole) {
-    found.push(:dry_hole(hole.stretch))
+    all.push(:dry_hole(hole.stretch))
   }
 
-  found
+  all
+}
+
+// Where the leak was last found, if a current reading was recorded before that. This goes by the
+// history's order, since two changes can have the same time.
+fn find_after_readings(leak: Leak) -> Position? {
+  at = try leak.history.find_last_where(it => it.event is :dug(Hole { outcome: :found(_), .. }))
+  :dug(Hole { outcome: :found(position), .. }) = leak.history[at].event else panic("it's a find")
+  has_old_reading = leak.history[..at].any(it => {
+    it.event is :recorded(number) and leak.readings[number - 1].set_aside is none
+  })
+
+  if has_old_reading { position } else { none }
 }
 
 // ## The owner's words, for the claims
