@@ -1,13 +1,7 @@
 # Notes
 
 ## Open questions
-The brief is silent on these. Each line says what the app does today.
-
-- **Has a supervisor "looked" at a change that their open screen already shows?** Not until they've been told of it, since the page can't tell what they've read. So someone else's change, such as a reading or a dry hole, stops their next decision once, even an hour later and even if the question that they confirmed was up to date. Nothing is saved, the page says that the leak has changed, and deciding again goes through. Decisions about the dig, about readings and about closing are each stopped once, so one bad reading can stop both setting it aside and the approval after that. A change doesn't stop a button that it brought to that screen for the first time.
-- **What if a reading puts the leak right at a listener?** A leak anywhere beyond that listener gives the same delay, so the range runs on to that end of the pipe. Otherwise two such readings would agree on a hole at the listener.
-- **What if the limit is lowered below a stretch that's already approved?** The dig is on hold, even if the readings now share a stretch that's short enough. A supervisor can withdraw it, and approve that shorter one.
-- **Who sets the length limit?** The supervisor, for each leak, with the sound speed and the margin.
-- **May a supervisor approve a dig on readings that they took themselves?** Yes.
+- **Should a very short pipe ever be dug?** On a pipe of 5.00 m or less, no two placements can be 5 m apart, so no dig can be approved there. Today such a leak can still be opened, and it waits for a second placement until it's closed by hand.
 
 ## Rules that must always hold
 There are two kinds of people. **Crew** see every leak, record readings, and record what a dig found. **Supervisors** do that too, and they alone open, edit, close and reopen leaks, set readings aside, approve and withdraw digs, lift holds, and manage accounts. Nobody gets an account unless a supervisor invites them.
@@ -17,7 +11,7 @@ There are two kinds of people. **Crew** see every leak, record readings, and rec
 3. Only a supervisor approves a dig, in their own name, or withdraws one.
 4. An approval is refused if the readings, or anything else about the leak, have changed since the supervisor looked. So is every other decision: lifting a hold, withdrawing a dig, setting a reading aside or bringing it back, and closing or reopening a leak.
 5. Only a supervisor sets a reading aside or brings it back.
-6. Only a supervisor sets the sound speed, the margin and the length limit.
+6. Only a supervisor sets the sound speed, the margin and the length limit. Each leak has its own.
 7. Nobody edits or deletes a reading, or records one in someone else's name.
 8. A leak has at most one approved dig at a time, and each approval has at most one finding, withdrawn or not.
 9. Every change to a leak goes in its history, under the name of whoever made it, in an entry that says just what changed. History is never rewritten.
@@ -29,6 +23,7 @@ There are two kinds of people. **Crew** see every leak, record readings, and rec
 ## Other rules
 - Positions are in meters from the pipe's zero point, to the centimeter. Delays are in milliseconds, to the hundredth.
 - A reading's center is halfway between the listeners, moved toward the one that heard the hiss first by speed × delay ÷ 2, and rounded to the nearest centimeter. Its range is the center plus and minus the margin.
+- A range that reaches a listener runs on to that end of the pipe, and is marked "May be beyond a listener", since a leak anywhere beyond it gives the same delay.
 - The leak is taken to be somewhere on the pipe, so no range runs past either end.
 - A dig is allowed at either end of the pipe, since valves leak too. While the stretch that the readings share reaches an end, there's a warning that the leak may be beyond it. That shows when the leak is ready, in the approval question, and while the dig is approved, even on hold. An approved dig's card on the board has it too.
 - A reading is refused if a listener is off the pipe, if both are in the same place, or if its center is beyond a listener by more than the margin.
@@ -37,7 +32,10 @@ There are two kinds of people. **Crew** see every leak, record readings, and rec
 - New settings apply to the readings that are already there. One that they make impossible blocks the dig until it's set aside or the settings are put right.
 - Ranges that only touch at a point share no stretch. A stretch that's exactly as long as the limit is within it.
 - Setting a reading aside, withdrawing a dig and closing a leak by hand each need a reason.
-- Readings and settings can change after an approval. The dig goes on hold if they stop allowing a dig inside the approved stretch. So does a dig that an earlier release saved, if today's rules don't allow it.
+- A supervisor may approve a dig on readings that they took themselves.
+- A supervisor hasn't "looked" at a change until they've been told of it, even if their open screen shows it, since the page can't tell what they've read. So someone else's change stops their next decision once, even an hour later. Nothing is saved, the page says that the leak has changed, and deciding again goes through. Decisions about the dig, about readings and about closing are each stopped once, so one bad reading can stop both setting it aside and the approval or lifting after that. A change doesn't stop a button that it brought to that screen for the first time.
+- Readings and settings can change after an approval. The dig goes on hold if they stop allowing a dig inside the approved stretch. So does a dig that an earlier release saved, if today's rules don't allow it. One that they allow stays cleared, even if it was on hold for a while under that release.
+- If the limit is lowered below a stretch that's already approved, the dig is on hold, even if the readings now share a stretch that's short enough. A supervisor can withdraw it, and approve that shorter one.
 - A hold can be lifted only while the readings and the limit allow the approved dig again. The leak's screen and its card on the board then say that it's only waiting for that. Lifting keeps the approved stretch, and a later change can hold the dig again.
 - What a dig found can be recorded while it's on hold, since the hole may already be open.
 - After a withdrawal, anyone can record a hole that was already open, against the stretch that was withdrawn. That chance ends for good when another dig is approved, the pipe is edited or the leak is closed. The finding has its usual effects, and the history says that it came after the withdrawal. So does one whose form was opened before the withdrawal and saved after it. None of this is permission to dig.

@@ -1,6 +1,6 @@
 # Permission to Dig
 
-A leak board for water crews. A crew clamps two listeners on a pipe, and types in where they are and how much later the hiss reached one of them. The app turns each reading into a range, draws where the ranges overlap, and lets a supervisor approve a dig only when that stretch is short enough. The crew then records what it found. NOTES.md has the rules, and the questions that the brief leaves open.
+A leak board for water crews. A crew clamps two listeners on a pipe, and types in where they are and how much later the hiss reached one of them. The app turns each reading into a range, draws where the ranges overlap, and lets a supervisor approve a dig only when that stretch is short enough. A dig goes on hold if later changes stop allowing it, and stays there until a supervisor lifts the hold. The crew records what it found. NOTES.md has the rules, and any question that's still open.
 
     ADMIN_NAME=Sue ADMIN_EMAIL=sue@example.com ADMIN_PASSWORD=… stet run --watch
 
