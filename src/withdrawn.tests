@@ -115,3 +115,21 @@ test "new readings and settings don't end the chance" {
     expect look_at(ann, id).holes.map(it => it.stretch.label()) == ["41.00–44.00 m"]
   })
 }
+
+test "a form that's left open stops offering a withdrawn dig once it has been recorded" {
+  set_time_limit(2m)
+  play(() => {
+    sue = signed_in("sue")
+    id = withdrawn_dig(sue)
+    van = joined("ann").open_tab("/leaks/{id}")
+    van.click(record_open_hole)
+    van.click("A dry hole")
+    sue.send(Server.digs.report(id, 3, Finding { outcome: :dry }))
+    expect becomes_true(5s, () => van.is_visible("The approval for 41.00–44.00 m has ended."))
+    van.click("Save")
+    expect van.has_text(css("dialog"), "someone has recorded it already")
+    van.click("Cancel")
+    expect van.texts(css(".verdict .warning")) == ["Careful: the hole at 41.00–44.00 m was dry."]
+    expect not van.is_visible(record_open_hole)
+  })
+}
