@@ -53,6 +53,9 @@ pub fn Survey.verdict(self) -> Verdict {
     if result is :ready(stretch) and @all_good_for(leak) { stretch.from <= leak <= stretch.to }
   }
 
+  // Any stretch that it names is the shared one, even if that can't be dug.
+  claim result.stretch() == @shared_stretch()
+
   // The Placements check never disagrees with the verdict.
   claim match result {
     :no_readings | :no_placement(_) => @placements() is :zero
