@@ -129,8 +129,10 @@ pub fn Leak.stage(self) -> Stage {
     }
   }
 
-  // An approved dig that isn't cleared is on hold, and a leak is ready just when it can be approved.
-  claim (result is :ready) == (not @is_closed and @permit is none and @survey().verdict() is :ready(_))
+  // An approved dig that isn't cleared is on hold, and a leak is ready just when it can be
+  // approved.
+  claim (result is :ready)
+    == (not @is_closed and @permit is none and @survey().verdict() is :ready(_))
   claim (result is :cleared | :on_hold) == (not @is_closed and @permit is not none)
 
   if @is_closed { return :closed }
