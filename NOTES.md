@@ -1,47 +1,58 @@
 # Notes
 
 ## Open questions
-- **Should a very short pipe ever be dug?** On a pipe of 5.00 m or less, no two placements can be 5 m apart, so no dig can be approved there. Today such a leak can still be opened, and it waits for a second placement until it's closed by hand.
+- **Should a tap test over a very short span count as a fit?** The ticket judges a test only by how far off it is. If its listeners are at most two margins apart, it fits however short its delay is. Today it counts like any other, so Sound speed can say "Fits" on such a test alone, or on one that's nowhere near the readings.
 
 ## Rules that must always hold
-There are two kinds of people. **Crew** see every leak, record readings, and record what a dig found. **Supervisors** do that too, and they alone open, edit, close and reopen leaks, set readings aside, approve and withdraw digs, lift holds, and manage accounts. Nobody gets an account unless a supervisor invites them.
+There are two kinds of people. **Crew** see every leak, record readings and tap tests, and record what a dig found. **Supervisors** do that too, and they alone open, edit, close and reopen leaks, set readings and tap tests aside, approve and withdraw digs, lift holds, and manage accounts. Nobody gets an account unless a supervisor invites them.
 
 1. No dig is approved or cleared without two current readings from different placements. That means that their lower listeners, or their higher ones, are at least 5.00 m apart, and that neither's range is the whole pipe.
 2. No dig is approved unless all the current readings share a stretch that's within the length limit. That stretch is the one that's approved. Nobody is cleared to dig a stretch that's longer than the limit is now.
 3. Only a supervisor approves a dig, in their own name, or withdraws one.
-4. An approval is refused if the readings, or anything else about the leak, have changed since the supervisor looked. So is every other decision: lifting a hold, withdrawing a dig, setting a reading aside or bringing it back, and closing or reopening a leak.
-5. Only a supervisor sets a reading aside or brings it back.
-6. Only a supervisor sets the sound speed, the margin and the length limit. Each leak has its own.
-7. Nobody edits or deletes a reading, or records one in someone else's name.
+4. An approval is refused if the readings, or anything else about the leak, have changed since the supervisor looked. So is every other decision: lifting a hold, withdrawing a dig, setting a reading or a tap test aside or bringing it back, and closing or reopening a leak.
+5. Only a supervisor sets a reading or a tap test aside or brings it back.
+6. Only a supervisor sets the sound speed, the margin, the length limit and the sections. Each leak has its own. It has at most 10 sections, which lie on the pipe, and may touch but not overlap.
+7. Nobody edits or deletes a reading or a tap test, or records one in someone else's name.
 8. A leak has at most one approved dig at a time, and each approval has at most one finding, withdrawn or not.
 9. Every change to a leak goes in its history, under the name of whoever made it, in an entry that says just what changed. History is never rewritten.
 10. Someone who isn't signed in sees nothing of any leak. Only supervisors see email addresses.
 11. A closed leak takes no changes until it's reopened. One with an approved dig can't be closed by hand.
-12. A pipe can't be shortened past a listener of any of its readings, or edited at all while a dig is approved.
+12. A pipe can't be shortened past a section, or a listener of any of its readings or tap tests, or edited at all while a dig is approved.
 13. Once a dig is on hold, nobody is cleared until a supervisor who has seen the leak as it now is lifts the hold or approves a new dig.
+14. No dig is approved or cleared while a current tap test doesn't fit.
+15. If the speeds are right and a reading's center is within the margin of the leak, its range has the leak, whatever sections lie between.
+16. A leak with no sections or tap tests, saved or new, gets the ranges and verdicts that one speed gives: a reading's center is halfway between the listeners, moved toward the one that heard first by speed × delay ÷ 2.
 
 ## Other rules
 - Positions are in meters from the pipe's zero point, to the centimeter. Delays are in milliseconds, to the hundredth.
-- A reading's center is halfway between the listeners, moved toward the one that heard the hiss first by speed × delay ÷ 2, and rounded to the nearest centimeter. Its range is the center plus and minus the margin.
+- A section has a start, a later end, a material and its own speed. The leak's sound speed serves the unmarked pipe. Sections are settings in every way, so they can also be given when a leak is opened. They're listed in order along the pipe, and drawn in each plot that reaches them.
+- A reading's center is the place from which sound, at each part's speed, would give its delay. If the delay is longer than the crossing between the listeners, the center is beyond the first to hear, by half the extra time at the speed just inside that listener. It's rounded to the nearest centimeter, halves up. The range is the center plus and minus the margin.
 - A range that reaches a listener runs on to that end of the pipe, and is marked "May be beyond a listener", since a leak anywhere beyond it gives the same delay.
 - The leak is taken to be somewhere on the pipe, so no range runs past either end.
 - A dig is allowed at either end of the pipe, since valves leak too. While the stretch that the readings share reaches an end, there's a warning that the leak may be beyond it. That shows when the leak is ready, in the approval question, and while the dig is approved, even on hold. An approved dig's card on the board has it too.
 - A reading is refused if a listener is off the pipe, if both are in the same place, or if its center is beyond a listener by more than the margin.
 - Any two current readings can be the two placements. Every current reading counts toward the shared stretch, even one whose range is the whole pipe, which is marked as not a placement.
 - The Placements check shows 0, 1 or "2 or more". It's 0 if every current range is the whole pipe, and the headline is then "Needs two placements".
-- New settings apply to the readings that are already there. One that they make impossible blocks the dig until it's set aside or the settings are put right.
+- A pipe of 5.00 m or less can't be dug, since no two placements on it are 5 m apart. Its leak's screen says so from the start, and never advises moving a listener.
+- A tap test has a reading's fields and its own numbers, and no range or placement. It's refused if a listener is off the pipe, both are in one place or the delay is zero, but never for being far off.
+- A test is *off by* the distance from its center, worked out as a reading's is, to the listener that heard first. It *fits* if that's at most the margin.
+- A test gives a speed, to the nearest m/s, halves up. That's a section's if the test lies within one, ends included. Otherwise it's the unmarked pipe's, after taking off the length and time in sections. There's "No speed" if no length or time is left, or if the rounded speed isn't from 50 to 6,000 m/s.
+- Both figures show while a test is typed, and afterward under today's settings, even if it's set aside. On a current test that gives a speed, "Use this speed" opens the settings with just that speed filled in. Nothing changes until the supervisor saves.
+- The Sound speed check shows "Not tested", "Fits", or how far off the worst current test is. An untested leak can be dug.
+- While a current test doesn't fit, approval and lifting are refused, and an approved dig is on hold, with the reason on the leak's screen. With no approved dig, the headline is "The sound speed doesn't fit", whatever the readings say, and the board counts the leak as in doubt.
+- New settings apply to the readings and tap tests that are already there. A reading that they make impossible blocks the dig until it's set aside or the settings are put right.
 - Ranges that only touch at a point share no stretch. A stretch that's exactly as long as the limit is within it.
-- Setting a reading aside, withdrawing a dig and closing a leak by hand each need a reason.
+- Setting a reading or a tap test aside, withdrawing a dig and closing a leak by hand each need a reason.
 - A supervisor may approve a dig on readings that they took themselves.
-- A supervisor hasn't "looked" at a change until they've been told of it, even if their open screen shows it, since the page can't tell what they've read. So someone else's change stops their next decision once, even an hour later. Nothing is saved, the page says that the leak has changed, and deciding again goes through. Decisions about the dig, about readings and about closing are each stopped once, so one bad reading can stop both setting it aside and the approval or lifting after that. A change doesn't stop a button that it brought to that screen for the first time.
+- A supervisor hasn't "looked" at a change until they've been told of it, even if their open screen shows it, since the page can't tell what they've read. So someone else's change stops their next decision once, even an hour later. Nothing is saved, the page says that the leak has changed, and deciding again goes through. Decisions about the dig, about readings, about tap tests and about closing are each stopped once, so one bad reading can stop both setting it aside and the approval or lifting after that. A change doesn't stop a button that it brought to that screen for the first time.
 - Readings and settings can change after an approval. The dig goes on hold if they stop allowing a dig inside the approved stretch. So does a dig that an earlier release saved, if today's rules don't allow it. One that they allow stays cleared, even if it was on hold for a while under that release.
 - If the limit is lowered below a stretch that's already approved, the dig is on hold, even if the readings now share a stretch that's short enough. A supervisor can withdraw it, and approve that shorter one.
-- A hold can be lifted only while the readings and the limit allow the approved dig again. The leak's screen and its card on the board then say that it's only waiting for that. Lifting keeps the approved stretch, and a later change can hold the dig again.
+- A hold can be lifted only while the readings and the limit allow the approved dig again, and every current tap test fits. The leak's screen and its card on the board then say that it's only waiting for that. Lifting keeps the approved stretch, and a later change can hold the dig again.
 - What a dig found can be recorded while it's on hold, since the hole may already be open.
-- After a withdrawal, anyone can record a hole that was already open, against the stretch that was withdrawn. That chance ends for good when another dig is approved, the pipe is edited or the leak is closed. The finding has its usual effects, and the history says that it came after the withdrawal. So does one whose form was opened before the withdrawal and saved after it. None of this is permission to dig.
+- After a withdrawal, anyone can record a hole that was already open, against the stretch that was withdrawn. That chance ends for good when another dig is approved, the pipe is edited or the leak is closed, and the dialogs for editing and closing say so. The finding has its usual effects, and the history says that it came after the withdrawal. So does one whose form was opened before the withdrawal and saved after it. None of this is permission to dig.
 - A leak can be found outside the approved stretch, but not off the pipe. Finding it closes the leak.
 - A dry hole ends the approval, and leaves the readings as they were. The same stretch can be approved again, after a warning.
 - A found leak that's reopened keeps its readings. While any current one was recorded before the latest find, there's a warning with that find's position, when the leak is ready and in the approval question.
-- Where several warnings apply, they're all shown.
+- Where several warnings apply, they're all shown. In the approval question, each stands out by itself.
 - A pipe is at most 10,000 m long, and a sound speed is from 50 to 6,000 m/s.
 - A screen that has lost touch with the server says not to start digging, and so does one whose save has had no answer for 4 seconds. Losing touch can take about 40 seconds to show. The warning can't be dismissed, and stays until the server answers. Back can show a screen as it was up to five minutes ago, until the server answers or the warning shows.
