@@ -120,8 +120,20 @@ fn spans_a_move(positions: [Position]) -> Bool {
 // for the supervisor, and decides nothing.
 pub fn Survey.odd_one_out(self) -> Measurement? {
   if @shared_stretch() is not none { return none }
+
+  // Leaving out any reading but these three would leave the disagreement as it is.
+  ranges = @measurements.map(it => it.range(@length, @settings))
+  last_start = ranges.filter_map(it => it?.from).max()
+  first_end = ranges.filter_map(it => it?.to).min()
+  candidates = [
+    ranges.find_where(it => it is none),
+    ranges.find_where(it => it?.from == last_start),
+    ranges.find_where(it => it?.to == first_end),
+  ]
+
   var suspects = List<Measurement>()
   for index, measurement in @measurements {
+    if not candidates.has(index) { continue }
     var rest = copy self
     _ = rest.measurements.remove(index)
     if rest.shared_stretch() is not none { suspects.push(measurement) }

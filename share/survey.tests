@@ -81,3 +81,25 @@ test "a reading is only called the odd one out if no other could be" {
   expect survey_of([from_40_to_44, from_41_to_45, narrow_miss]).odd_one_out() is none
   expect survey_of([from_40_to_44, from_41_to_45]).odd_one_out() is none
 }
+
+test "the odd one out is the one that leaving out each reading in turn would find" (picks: [u8]) {
+  choices = [
+    from_40_to_44,
+    from_41_to_45,
+    heard(26, 66, :a, 0),
+    heard(10, 66, :a, 0),
+    heard(60, 100, :a, 0),
+    heard(50, 51, :a, 0),
+    heard(40, 45, :a, 500),
+  ]
+  for size in 0..=picks.size {
+    all = picks[..size].map(pick => choices[Int(pick) % choices.size])
+    var suspects = List<Measurement>()
+    for i in 0..size {
+      if verdict_on(all[..i] + all[i + 1..]).stretch() is not none { suspects.push(all[i]) }
+    }
+
+    has_one = verdict_on(all) is :no_shared_stretch and suspects.size == 1
+    expect survey_of(all).odd_one_out() == if has_one { suspects[0] } else { none }
+  }
+}
