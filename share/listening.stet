@@ -1,5 +1,6 @@
 // Turns what two listeners heard into a range along the pipe. The page uses this too, to show a
 // reading while it's being typed.
+import ./mixed_number { MixedNumber }
 import ./pipe { Length, Meters, Position, Settings, Speed, Stretch }
 
 pub type Milliseconds = Decimal(2)
@@ -15,19 +16,59 @@ pub data Measurement { a: Position, b: Position, later: Listener, delay: Delay }
 // The part of the pipe between the listeners. It's the same whichever of them is called A.
 pub fn Measurement.placement(self) -> Stretch { Stretch { from: min(@a, @b), to: max(@a, @b) } }
 
+// Where the listener is that the sound reached first.
+pub fn Measurement.first_to_hear(self) -> Position {
+  if @later is :a { @b } else { @a }
+}
+
 // Whether the listeners are in two places on a pipe of this length.
 pub fn Measurement.fits(self, length: Length) -> Bool { @a != @b and max(@a, @b) <= length }
 
 // A speed times a delay's units is a distance in hundredths of a millimeter.
 const per_centimeter = 1_000
 
-// Where the leak is if the delay is exact, to the nearest centimeter.
-pub fn Measurement.center(self, speed: Speed) -> Meters {
-  extra_path = speed * @delay.units
-  later_position = if @later is :a { @a } else { @b }
-  shift = if later_position == max(@a, @b) { -extra_path } else { extra_path }
-  doubled = (@a + @b).units * per_centimeter + shift
-  Meters.units((doubled + per_centimeter).floor_div(2 * per_centimeter))
+// Where the leak is if the delay is exact, to the nearest centimeter, with halves going up. Beyond
+// a listener, the speed is taken to be the one just inside it.
+pub fn Measurement.center(self, settings: Settings) -> Meters {
+  // This is the last change of speed before the center, so one speed serves for the rest of the
+  // way.
+  between = @placement()
+  var start = between.from
+  for section in settings.sections {
+    for edge in [section.from, section.to] {
+      if start < edge < between.to and @path_left(edge, settings) >= 0 { start = edge }
+    }
+  }
+
+  // Moving a leak changes both of its paths, so it only has to move by half of what's left.
+  left = @path_left(start, settings)
+  start + Meters.units((left + per_centimeter).floor_div(2 * per_centimeter))
+}
+
+// How much of the delay a leak at this position would leave unexplained, as a distance at the speed
+// just after it, rounded down. It's negative if the center is before the position.
+fn Measurement.path_left(self, position: Position, settings: Settings) -> Int {
+  (between, speed) = (@placement(), settings.speed_after(position))
+  path = speed * @delay.units
+  shift = if @first_to_hear() == between.from { -path } else { path }
+  shift + extra_path(between, position, settings)
+}
+
+// How much longer sound takes from this position to the end of `between` than to its start. That's
+// given as a distance at the speed just after the position, rounded down.
+fn extra_path(between: Stretch, position: Position, settings: Settings) -> Int {
+  scale = settings.speed_after(position) * per_centimeter
+  var unmarked = (between.to - position) - (position - between.from), path = MixedNumber {}
+  for section in settings.sections {
+    here = section.length_before(position)
+    extra =
+      (section.length_before(between.to) - here) - (here - section.length_before(between.from))
+    path = path.plus(extra.units * scale, section.speed)
+    unmarked -= extra
+  }
+
+  // An eleventh fraction fits, since the one for the position's own speed is whole.
+  path.plus(unmarked.units * scale, settings.speed).whole
 }
 
 // Returns every place where the leak could be, or none if no leak could have given this delay.
@@ -48,7 +89,7 @@ pub fn Measurement.range(self, length: Length, settings: Settings) -> Stretch? {
   }
 
   if not @fits(length) { return none }
-  (between, center) = (@placement(), @center(settings.speed))
+  (between, center) = (@placement(), @center(settings))
   (from, to) = (center - settings.margin, center + settings.margin)
   if to < between.from or from > between.to { return none }
 
@@ -72,8 +113,16 @@ pub fn Measurement.problem(self, length: Length, settings: Settings) -> Text? {
     return "Both listeners have to be on the pipe, which ends at {length} m."
   }
 
-  crossing = Milliseconds.units(@placement().length().units * per_centimeter / settings.speed)
-  "That delay is too long. At {settings.speed.with_commas()} m/s, sound takes only {crossing} ms "
+  between = @placement()
+  path = extra_path(between, between.from, settings)
+  crossing = Milliseconds.units(path / settings.speed_after(between.from))
+  speeds = if settings.sections.any(it => it.stretch().overlaps(between)) {
+    "this pipe's speeds"
+  } else {
+    "{settings.speed.with_commas()} m/s"
+  }
+
+  "That delay is too long. At {speeds}, sound takes only {crossing} ms "
     + "to get from one listener to the other. Check the figures, or ask about the sound speed."
 }
 

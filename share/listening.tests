@@ -1,3 +1,6 @@
+import big
+import ./pipe { Section, most_sections }
+
 // At 1,000 m/s, each millisecond of delay moves the center by half a meter.
 pub const usual = Settings { speed: 1_000, margin: 2, limit: 3 }
 
@@ -27,8 +30,9 @@ test "it makes no difference which listener is called A" (
 }
 
 test "the center is rounded to the nearest centimeter" {
-  expect heard(0, 100, :b, 12.34).center(1_250) == 42.29  // 50 - 7.7125
-  expect heard(0, 100, :a, 12.34).center(1_250) == 57.71
+  faster = Settings { ..usual, speed: 1_250 }
+  expect heard(0, 100, :b, 12.34).center(faster) == 42.29  // 50 - 7.7125
+  expect heard(0, 100, :a, 12.34).center(faster) == 57.71
 }
 
 test "a range that reaches a listener runs on to that end of the pipe" {
@@ -45,4 +49,122 @@ test "a delay that's too long for the gap between the listeners has no range" {
 
 test "listeners that are together, or off the pipe, give no range" {
   expect range_on_120_meters(heard(10, each(10, 120.01), :a, 0)) is none
+}
+
+// ## Sections
+
+pub fn plastic(from: Position, to: Position, speed: Speed = 400) -> Section {
+  Section { id: from.units, from, to, material: "plastic", speed }
+}
+
+pub const repair = plastic(60, 66)
+pub const repaired = Settings { ..usual, sections: [repair] }
+
+fn range_with_repair(measurement: Measurement) -> Text? {
+  measurement.range(120, repaired)?.label()
+}
+
+test "a slow section moves the center, whichever side of it that's on" {
+  expect range_with_repair(heard(10, 90, :b, 25)) == "40.00–44.00 m"
+  expect range_with_repair(each(heard(10, 90, :a, 16), heard(90, 10, :b, 16))) == "59.00–63.00 m"
+  expect range_with_repair(heard(10, 90, :a, 49)) == "68.00–72.00 m"
+  expect range_with_repair(heard(20, 60, :a, 6)) == "41.00–45.00 m"
+}
+
+test "half a centimeter is rounded up, even beyond the lower listener" {
+  expect range_with_repair(heard(10, 90, :b, 24.99)) == "40.01–44.01 m"
+  expect heard(0, 90, :b, 99.01).center(repaired) == 0
+  expect heard(0, 90, :b, 99.03).center(repaired) == -0.01
+
+  // These take 3⅓ ms and 6⅔ ms, which only make a tie if neither is rounded.
+  thirds = Settings { ..usual, sections: [plastic(20, 21, 300), plastic(30, 34, 600)] }
+  expect heard(10, 90, :a, 0.01).center(thirds) == 47.51
+}
+
+test "beyond a listener, the speed is the one just inside it" {
+  expect heard(10, 63, :a, 67.5).center(repaired) == 65
+  expect range_with_repair(heard(10, 63, :a, 67.5)) == "63.00–120.00 m"
+  expect heard(10, 63, :a, 67.6).problem(120, repaired)?.contains("only 57.50 ms") == true
+
+  expect heard(10, 60, :a, 52).center(repaired) == 61
+  expect heard(10, 66, :a, 70).center(repaired) == 67
+  expect heard(60, 90, :b, 44).center(repaired) == 59
+  expect heard(66, 90, :b, 26).center(repaired) == 65
+}
+
+// Walks out from the lower listener a centimeter at a time. Time is in ticks so short that each
+// centimeter takes a whole number of them.
+fn slow_center(measurement: Measurement, settings: Settings) -> Meters {
+  Measurement { a, b, later, delay } = measurement
+  (low, high) = (min(a, b).units, max(a, b).units)
+  var per_unit = big.Integer.from_int(settings.speed)
+  for section in settings.sections { per_unit = per_unit.mul_int(section.speed) }
+  times = List.filled_by(high - low, step => {
+    var speed = settings.speed
+    for section in settings.sections {
+      if section.from.units <= low + step < section.to.units { speed = section.speed }
+    }
+
+    divided(per_unit.mul_int(1_000), big.Integer.from_int(speed))
+  })
+
+  // This starts as twice the time from the center to the lower listener.
+  is_later_at_low = (later is :a) == (a < b)
+  var left = per_unit.mul_int(if is_later_at_low { delay.units } else { -delay.units })
+  for time in times { left = left.add(time) }
+  var step = 0
+  while step < times.size - 1 and left.compare(times[step].mul_int(2)) >= 0 {
+    left = left.sub(times[step].mul_int(2))
+    step += 1
+  }
+
+  rest = divided(left.add(times[step]), times[step].mul_int(2)).to_int() else panic("it's small")
+  Meters.units(low + step + rest)
+}
+
+pub fn divided(top: big.Integer, bottom: big.Integer) -> big.Integer {
+  top.div_rem_floor(bottom)?.quotient else panic("it isn't zero")
+}
+
+// Lays short sections along the pipe, often touching, and lists them out of order.
+pub fn laid_out(speed: Speed, pieces: [(u8, Speed)]) -> Settings {
+  var sections = List<Section>(), at = 0
+  for (shape, own_speed) in pieces[..min(pieces.size, most_sections)] {
+    from = at + Int(shape) % 3
+    at = from + 1 + Int(shape) % 23
+    section = plastic(Meters.units(from), Meters.units(at), own_speed)
+    sections.insert(Int(shape) % (sections.size + 1), section)
+  }
+
+  Settings { ..usual, speed, sections }
+}
+
+test "the center is where a walk along the pipe finds it" (
+  speed: Speed,
+  pieces: [(u8, Speed)],
+  low: u8,
+  gap: u8,
+  later: Listener,
+) {
+  settings = laid_out(speed, pieces)
+  a = Meters.units(Int(low) % 40)
+  for delay in [0, 1, 2, 5, 13, 34, 89, 233, 610, 1_597, 20_000_000] {
+    measurement = heard(a, a + Meters.units(Int(gap) + 1), later, Milliseconds.units(delay))
+    expect measurement.center(settings) == slow_center(measurement, settings)
+  }
+}
+
+// As many sections as are allowed, at the highest speeds that have no factor in common.
+pub fn most_awkward() -> Settings {
+  primes: [Speed] = [5_981, 5_953, 5_939, 5_927, 5_923, 5_903, 5_897, 5_881, 5_879, 5_869]
+  laid_out(5_987, List.filled_by(most_sections, i => (u8(10 + i), primes[i])))
+}
+
+test "the sums are exact, and don't overflow, with the most sections and the most awkward speeds" {
+  for delay in 0..35 {
+    measurement = heard(0, 1.9, if delay % 2 == 0 { :a } else { :b }, Milliseconds.units(delay))
+    expect measurement.center(most_awkward()) == slow_center(measurement, most_awkward())
+  }
+
+  expect heard(0, 10_000, each(:a, :b), 200_000).range(10_000, most_awkward()) is none
 }

@@ -16,14 +16,46 @@ pub type Label = Text
 // Every position along the pipe is measured from its `zero_point`, such as a valve.
 pub data Pipe { street: Label, description: Label, zero_point: Label, length: Length }
 
-// A reading's range reaches `margin` to each side of its center. `limit` is the longest stretch
-// that may be dug.
-pub data Settings { speed: Speed, margin: Length, limit: Length }
+// A part of the pipe with a speed of its own, such as a plastic repair. The page picks its `id`, by
+// which it's known through an edit.
+pub data Section { key id: Int, from: Position, to: Position, material: Label, speed: Speed }
+  where from < to, "A section has to end after it starts."
+
+pub const most_sections = 10
+
+pub type FewSections = List<Section>
+  where it.size <= most_sections, "A pipe can have up to 10 sections."
+
+pub type Sections = FewSections where are_separate(it), "Sections may touch, but not overlap."
+
+fn are_separate(sections: [Section]) -> Bool {
+  every i, one in sections {
+    every j, other in sections {
+      i == j or (one.id != other.id and (one.to <= other.from or other.to <= one.from))
+    }
+  }
+}
+
+// `speed` serves the *unmarked* pipe, which is all that's in no section. A reading's range reaches
+// `margin` to each side of its center. `limit` is the longest stretch that may be dug.
+pub data Settings { speed: Speed, margin: Length, limit: Length, sections: Sections = [] }
 
 // A part of a pipe, with both of its ends.
 pub data Stretch { from: Position, to: Position } where from <= to
 
 pub fn Pipe.whole(self) -> Stretch { Stretch { from: 0, to: @length } }
+
+pub fn Section.stretch(self) -> Stretch { Stretch { from: @from, to: @to } }
+
+// How much of this section is between the zero point and this position.
+pub fn Section.length_before(self, position: Position) -> Meters {
+  min(max(position, @from), @to) - @from
+}
+
+// The speed in the centimeter that begins at this position.
+pub fn Settings.speed_after(self, position: Position) -> Speed {
+  @sections.first_where(it => it.from <= position < it.to)?.speed else @speed
+}
 
 pub fn Stretch.length(self) -> Meters { @to - @from }
 

@@ -22,7 +22,7 @@ pub fn Leak.change_settings(edit self, settings: Settings, stamp: Stamp) {
   @check_open()
   if settings == @settings { return }
   @keep_any_hold()
-  @log(:settings_changed(@settings, settings), stamp)
+  @log(:settings_changed(copy @settings, settings), stamp)
   @settings = settings
 }
 
