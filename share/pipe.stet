@@ -57,6 +57,12 @@ pub fn Settings.speed_after(self, position: Position) -> Speed {
   @sections.first_where(it => it.from <= position < it.to)?.speed else @speed
 }
 
+// Returns why these settings don't suit a pipe of this length, or none if they do.
+pub fn Settings.problem(self, length: Length) -> Text? {
+  section = try @sections.first_where(it => it.to > length)
+  "The section at {section.stretch().label()} would run past the pipe's end, at {length} m."
+}
+
 pub fn Stretch.length(self) -> Meters { @to - @from }
 
 pub fn Stretch.has(self, position: Meters) -> Bool { @from <= position <= @to }

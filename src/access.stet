@@ -53,8 +53,9 @@ fn State.find_leak(self, id: Str) -> Leak {
 
 pub fn stamp(tx: saved_state.Tx) -> Stamp { Stamp { by: tx.user_id, at: tx.now } }
 
-pub fn State.add_leak(edit self, edit tx: saved_state.Tx, take opened: Leak) -> Text {
+pub fn State.add_leak(edit self, edit tx: saved_state.Tx, pipe: Pipe, settings: Settings) -> Text {
   permit(tx, :open_leak)
+  opened = Leak(pipe, settings, stamp(tx))
   id = tx.new_id()
   @leaks.insert(id, opened)
   id

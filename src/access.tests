@@ -2,15 +2,18 @@ import server/access_test { Customer }
 import server/request_search
 import server/scenarios { Reply, TestClient, anonymous, as_user, checkpoint }
 import server/two_worlds
+import ../share/listening { plastic }
 import ./account { joined, mailed_code, signed_in }
+import ./details { Details }
 import ./digs { Finding, approve_now, lift_now, ready_to_approve, reporting }
 import ./holds { hold_briefly }
 import ./leak { mill_lane }
 import ./leaks { NewLeak }
 import ./main { play }
 import ./people { id_of, invited }
-import ./readings { from_40_to_44, record_all, seen_by }
+import ./readings { from_40_to_44, look_at, record_all, seen_by }
 import ./reset
+import ./sections { set_sections }
 
 // This fails if a visitor can see anything, or the crew can use what's for supervisors. It finds
 // each export by itself. Everyone works on the same leaks, so the routes are all shared.
@@ -119,6 +122,9 @@ fn set_up_users(name: Str) -> Customer {
 
   // This takes a leak through each of its stages, so that every route has something to work on.
   id = ready_to_approve(sue)
+  set_sections(sue, id, [plastic(100, 110), plastic(110, 120)])
+  Details { pipe, settings, .. } = look_at(sue, id)
+  _ = sue.send(Server.leaks.open(NewLeak { pipe, settings }))
   sue.send(Server.readings.set_aside(seen_by(sue, id), 1, "{name} heard traffic"))
   sue.send(Server.readings.restore(seen_by(sue, id), 1))
   approve_now(sue, id)

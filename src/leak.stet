@@ -65,6 +65,7 @@ pub data Leak {
 pub data Version { leak_id: Text, revision: Int }
 
 pub fn Leak.new(pipe: Pipe, settings: Settings, stamp: Stamp) -> Leak {
+  check_sections(pipe, settings)
   Leak { pipe, settings, history: [Entry { event: :opened, stamp }] }
 }
 

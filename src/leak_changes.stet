@@ -8,6 +8,10 @@ fn Leak.check_open(self) {
   }
 }
 
+fn check_sections(on: Pipe, settings: Settings) {
+  if settings.problem(on.length) is some(problem) { fail calls.invalid(problem) }
+}
+
 fn Leak.log(edit self, take event: Event, stamp: Stamp) { @history.push(Entry { event, stamp }) }
 
 // Call this before a change to the readings or the settings. Afterward would miss a saved dig that
@@ -21,6 +25,7 @@ fn Leak.keep_any_hold(edit self) {
 pub fn Leak.change_settings(edit self, settings: Settings, stamp: Stamp) {
   @check_open()
   if settings == @settings { return }
+  check_sections(@pipe, settings)
   @keep_any_hold()
   @log(:settings_changed(copy @settings, settings), stamp)
   @settings = settings
@@ -39,6 +44,7 @@ pub fn Leak.change_pipe(edit self, changed: Pipe, stamp: Stamp) {
     fail calls.invalid("That would leave a listener of reading {index + 1} off the pipe.")
   }
 
+  check_sections(changed, @settings)
   @log(:pipe_changed(@pipe, changed), stamp)
   @pipe = changed
 }

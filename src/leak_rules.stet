@@ -167,7 +167,12 @@ pub fn keeps_listeners_on_pipe(was: Leak, now: Leak) -> Bool {
   }
 }
 
-// This one is about a leak by itself. `Leak.closed_by` and `Leak.changed_at` rely on it.
+// This one and the next are about a leak by itself.
+pub fn has_sections_on_pipe(leak: Leak) -> Bool {
+  leak.settings.sections.all(section => section.to <= leak.pipe.length)
+}
+
+// `Leak.closed_by` and `Leak.changed_at` rely on this.
 pub fn ends_as_it_stands(leak: Leak) -> Bool {
   last = leak.history.last() else return false
   leak.is_closed == (last.event is :closed(_) | :dug(Hole { outcome: :found(_), .. }))

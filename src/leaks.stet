@@ -2,14 +2,15 @@
 import calls { Edit, Seen }
 import server/backend { Tx }
 import ../share/pipe { Pipe, Settings }
-import ./leak { Leak, Reason, Version }
+import ./leak { Reason, Version }
 import ./state { State, by_supervisor, stamp }
 
 pub data NewLeak { pipe: Pipe, settings: Settings }
 
 // Returns the new leak's id.
 export mutation open(edit db: State, edit tx: Tx, new: NewLeak) -> Text {
-  claim succeeds == by_supervisor(tx)
+  claim succeeds
+    == (by_supervisor(tx) and every it in new.settings.sections { it.to <= new.pipe.length })
   claim if succeeds {
     db.saved(result) is some(now)
       and now.pipe == new.pipe
@@ -17,7 +18,7 @@ export mutation open(edit db: State, edit tx: Tx, new: NewLeak) -> Text {
       and db.keeps_other_leaks(old db, result)
   }
 
-  db.add_leak(edit tx, Leak(new.pipe, new.settings, stamp(tx)))
+  db.add_leak(edit tx, new.pipe, new.settings)
 }
 
 export mutation change_settings(

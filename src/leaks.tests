@@ -3,7 +3,7 @@ import server/scenarios { TestClient, becomes_true }
 import ../share/listening { heard }
 import ./account { joined, signed_in }
 import ./digs { approve_now, ready_to_approve }
-import ./leak { mill_lane }
+import ./leak { Leak, mill_lane }
 import ./main { play }
 import ./people { invited }
 import ./readings { from_40_to_44, headline, look_at, record_all, seen_by }

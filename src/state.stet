@@ -7,6 +7,7 @@ import server/backend { User }
 import server/members
 import server/saved_state
 import server/store
+import ../share/pipe { Pipe, Settings }
 import ./leak { Event, Leak, Stamp, Version }
 import ./leak_rules
 import ./roles { Role }
@@ -177,7 +178,7 @@ pub State is saved_state.Stored {
 
   // A new release also tests these on the rows that are already there, before it starts.
   fn invariants(before: State, after: State, edit checks: saved_state.Checks) {
-    // A proof starts from any row at all, so this excuses one that was already wrong. At a start,
+    // A proof starts from any row at all, so these excuse one that was already wrong. At a start,
     // every row counts as new.
     kept_ending = checks.keeps_rule(
       "a leak is closed just when the last entry in its history closed it",
@@ -187,6 +188,15 @@ pub State is saved_state.Stored {
       }),
     )
     proved require kept_ending
+
+    kept_sections = checks.keeps_rule(
+      "no section is left off the pipe",
+      after.leaks.all_changes(before.leaks, (_, was, now) => {
+        now.map(leak_rules.has_sections_on_pipe) != false
+          or was.map(leak_rules.has_sections_on_pipe) == false
+      }),
+    )
+    proved require kept_sections
   }
 }
 

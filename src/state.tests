@@ -1,7 +1,7 @@
 // These tests break each rule in `State.rules` on purpose. The mutations never do, so nothing else
 // would notice if a rule were weakened or removed.
-import ../share/listening { heard }
-import ../share/pipe { Pipe, Settings, Stretch }
+import ../share/listening { heard, plastic }
+import ../share/pipe { Pipe, Position, Settings, Stretch }
 import ./leak { Entry, Event, Hole, Outcome, Permit, Reading, mill_lane }
 import ./readings { from_40_to_44, from_41_to_45 }
 
@@ -323,6 +323,18 @@ test "no listener is left off the pipe" {
 
   beyond = Reading { ..reading_by("ann"), measurement: heard(10, 120.01, :a, 0) }
   expect leak_rule_broken("ann", it => it.readings.push(beyond)).contains("off the pipe")
+}
+
+test "no section is left off the pipe" {
+  (end, rule) = each((Position(90), ""), (90.01, "no section is left off the pipe"))
+  marked = Settings { ..usual_settings, sections: [plastic(80, end)] }
+  start = Leak { ..ready_leak(), settings: marked }
+  expect leak_rule_broken("sue", start, says: length_of_90, it => { it.pipe.length = 90 }) == rule
+
+  var short = ready_leak()
+  short.pipe.length = 90
+  marking: Event = :settings_changed(usual_settings, marked)
+  expect leak_rule_broken("sue", short, says: marking, it => { it.settings = marked }) == rule
 }
 
 // ## The history's entries
