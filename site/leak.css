@@ -32,6 +32,9 @@
 .facts > div { display: flex; align-items: baseline; justify-content: space-between; gap: 1rem }
 .facts dt { color: var(--muted-foreground); font-weight: 400 }
 .facts dd { margin: 0; font-weight: 600; font-variant-numeric: tabular-nums }
+h3:has(+ .sections) { margin: 0 0 -.5rem; font-size: .9rem }
+.sections dt { overflow-wrap: anywhere }
+.sections dd { white-space: nowrap }
 
 .history { margin: 0; padding: 0; list-style: none; overflow-wrap: anywhere }
 .history li { position: relative; display: grid; margin: 0 0 0 .25rem; padding: 0 0 .85rem 1rem; border-left: 2px solid var(--border) }

@@ -5,6 +5,7 @@
   --overlap: #f5b916;
   --on-overlap: #2b1f00;
   --pipe: light-dark(#aeb8c4, #4b5663);
+  --section: light-dark(#7449b8, #bb9cf0);
 }
 
 .plot { --gutter: 3rem; position: relative; margin-inline-end: .75rem; padding-block: .25rem 1.6rem; font-size: .75rem; font-variant-numeric: tabular-nums; direction: ltr; print-color-adjust: exact }
@@ -24,12 +25,14 @@
 .track > .listener, .track > .found { translate: -50% -50% }
 
 /* A bar only shows its figures if they fit. */
-.bar, .shared { display: grid; place-items: center; min-width: 3px; height: 1.15rem; border-radius: 4px; container-type: inline-size; font-weight: 600; line-height: 1; white-space: nowrap }
+.bar, .shared, .section { display: grid; place-items: center; min-width: 3px; height: 1.15rem; border-radius: 4px; container-type: inline-size; font-weight: 600; line-height: 1; white-space: nowrap }
 .bar { background: var(--heard); color: var(--on-heard) }
 .shared { background: var(--overlap); color: var(--on-overlap) }
+.section { border-inline: 1px solid var(--card); min-width: 5px; background: var(--section); color: var(--on-heard) }
+.section span { max-width: 100%; overflow: hidden; text-overflow: ellipsis; line-height: 1.3 }
 .whole .bar span { display: none }
 @container (width < 5.5rem) { .bar span { display: none } }
-@container (width < 3rem) { .shared span { display: none } }
+@container (width < 3rem) { .shared span, .section span { display: none } }
 
 .track:has(.found) .shared span { display: none }
 

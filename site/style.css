@@ -40,6 +40,9 @@ main { overflow-wrap: break-word }
 
 /* Forms. The choices are large enough for a gloved thumb. */
 .pair { display: grid; grid-template-columns: repeat(2, minmax(0, 1fr)); gap: .75rem; align-items: start }
+.section-fields { padding: .75rem; border: 1px solid var(--border); border-radius: var(--radius) }
+.section-fields > strong { align-self: center }
+.section-fields > button { justify-self: end }
 .choices { display: grid; grid-template-columns: 1fr 1fr; gap: 0 .4rem }
 .choices label { display: flex; align-items: center; justify-content: center; gap: .5rem; min-height: 2.5rem; margin: 0; border: 1px solid var(--input); border-radius: var(--radius); font-weight: 600; cursor: pointer }
 .choices label:has(:checked) { border-color: var(--ring); background: var(--selected) }

@@ -1,10 +1,13 @@
 // These measure the diagram in a real browser, and turn its pixels back into meters.
 import test_tabs { BrowserTab, css }
 import server/scenarios
-import ./account { signed_in }
+import ../share/listening { heard, plastic, repair }
+import ./account { joined, signed_in }
 import ./digs { approve_now, ready_to_approve, reporting }
+import ./leaks { open_mill_lane }
 import ./main { play }
 import ./readings { from_78_to_82, record_all, seen_by, type_reading }
+import ./sections { set_sections }
 
 with scenarios, test_tabs
 
@@ -68,5 +71,18 @@ test "the diagram follows a dispute, a permit, a dry hole and a find" {
     sue.send(reporting(sue, id, :found(45.5)))
     tab.reload()
     expect drawn(tab, ".close-up", ".found", 37.0, 48.0) == ["45.5"]
+  })
+}
+
+test "the crew sees sections in both plots, on a phone too" {
+  play(() => {
+    (ann, sue) = (joined("ann"), signed_in("sue"))
+    id = open_mill_lane(sue)
+    set_sections(sue, id, [repair, plastic(30, 38, 1_000)])
+    record_all(ann, id, [heard(10, 90, :b, 25), heard(20, 80, :b, 27)])
+    tab = ann.open_tab("/leaks/{id}")
+    tab.resize(each(1_280, 390), 800)
+    expect drawn(tab, ".whole", ".section", 0.0, 120.0) == ["60.0 to 66.0", "30.0 to 38.0"]
+    expect drawn(tab, ".close-up", ".section", 36.0, 47.0) == ["36.0 to 38.0"]
   })
 }

@@ -51,7 +51,23 @@ view LeakPlot(leak: Details, window: Stretch, ...Plot) {
       </Lane>
     }
     <PipeLane leak={leak} window={window}/>
+    <SectionLane leak={leak} window={window}/>
   </Plot>
+}
+
+// Sections have a lane of their own, so that a dig on the pipe can't hide one.
+view SectionLane(leak: Details, window: Stretch) {
+  live in_view = leak.settings.sections.filter(it => it.stretch().overlaps(window))
+
+  if not @in_view.is_empty() {
+    <Lane label="Sect.">
+      for section in @in_view {
+        <Bar window={window} stretch={section.stretch()} class="section">
+          <span>{section.material}</span>
+        </Bar>
+      }
+    </Lane>
+  }
 }
 
 // The pipe itself, with what's been approved and dug.
@@ -85,6 +101,7 @@ view Legend(leak: Details) {
     if leak.readings.any(it => it.set_aside is not none) {
       <li class="aside"><i class="bar"></i>"Set aside"</li>
     }
+    if not leak.settings.sections.is_empty() { <li><i class="section"></i>"Section"</li> }
     if leak.permit is not none { <li><i class="permit"></i>"Approved"</li> }
     if leak.holes.any(it => it.outcome is :dry) { <li><i class="dry"></i>"Dry hole"</li> }
     if leak.holes.any(it => it.outcome is :found(_)) {

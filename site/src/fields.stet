@@ -1,6 +1,7 @@
 // The fields that the forms share.
 import editing { Draft }
-import ../../share/pipe { Pipe, Settings }
+import icons { Icon }
+import ../../share/pipe { Pipe, Section, Settings, most_sections }
 
 // An input and its label. If what's typed is refused, Stet puts the reason after the label, inside
 // the div.
@@ -51,7 +52,7 @@ pub view SettingsFields(edit settings: Draft<Settings>) {
   <NumberField
     label="Sound speed"
     unit="m/s"
-    hint="Roughly 1200 in iron or steel, and 300 to 500 in plastic."
+    hint="For the unmarked pipe. Roughly 1200 in iron or steel, and 300 to 500 in plastic."
     value={edit @settings.speed}
   />
   <div class="pair">
@@ -67,5 +68,36 @@ pub view SettingsFields(edit settings: Draft<Settings>) {
       hint="The longest stretch that may be dug."
       value={edit @settings.limit}
     />
+  </div>
+  for i, _section in @settings.sections {
+    <SectionFields
+      number={i + 1}
+      section={edit @settings.sections[i]}
+      on.remove={_ = @settings.sections.remove(i)}
+    />
+  }
+  <div class="row">
+    <button
+      type="button"
+      disabled={@settings.sections.size >= most_sections}
+      on.click={@settings.sections.add().id.set(Random.below(1 << 50))}
+    >
+      <Icon name={icons.plus}/>
+      "Add a section"
+    </button>
+    <small class="muted">"Up to {most_sections}, each with its own speed."</small>
+  </div>
+}
+
+view SectionFields(number: Int, edit section: Draft<Section>, on.remove) {
+  <div class="section-fields pair" role="group" aria-label="Section {number}">
+    <strong>"Section {number}"</strong>
+    <button type="button" class="small" aria-label="Remove section {number}" on.click={on.remove()}>
+      "Remove"
+    </button>
+    <NumberField label="Start" unit="m" value={edit @section.from}/>
+    <NumberField label="End" unit="m" value={edit @section.to}/>
+    <Field label="Material" value={edit @section.material} required/>
+    <NumberField label="Speed" unit="m/s" value={edit @section.speed}/>
   </div>
 }

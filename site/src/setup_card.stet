@@ -1,7 +1,7 @@
 // A leak's settings, and the dialogs in which a supervisor changes them and the pipe.
 import editing { Draft }
 import widgets/dialog
-import ../../share/pipe { Settings }
+import ../../share/pipe { Section, Settings }
 import ../../share/survey { Survey }
 import ../../src/details { Details }
 import ../../src/leaks
@@ -18,6 +18,7 @@ pub view SetupCard(leak: Details) {
       <div><dt>"Margin"</dt><dd>"± {leak.settings.margin} m"</dd></div>
       <div><dt>"Length limit"</dt><dd>"{leak.settings.limit} m"</dd></div>
     </dl>
+    if not leak.settings.sections.is_empty() { <SectionList sections={leak.settings.sections}/> }
     if leak.allowed.has(:edit_leak) and leak.stage is not :closed {
       <div class="row">
         <button on.click={@is_editing_settings = true}>"Change settings"</button>
@@ -33,6 +34,18 @@ pub view SetupCard(leak: Details) {
   if @is_editing_pipe {
     <PipeDialog leak={leak} on.close={@is_editing_pipe = false}/>
   }
+}
+
+view SectionList(sections: List<Section>) {
+  <h3>"Sections with their own speed"</h3>
+  <dl class="facts sections">
+    for section in sections.sorted_by(it => it.from) {
+      <div>
+        <dt>"{section.stretch().label()}, {section.material}"</dt>
+        <dd>"{section.speed.with_commas()} m/s"</dd>
+      </div>
+    }
+  </dl>
 }
 
 view SettingsDialog(leak: Details, on.close) {
@@ -62,6 +75,7 @@ view SettingsDialog(leak: Details, on.close) {
 }
 
 fn effect_of(settings: Settings, leak: Details) -> Text {
+  if settings.problem(leak.pipe.length) is some(problem) { return problem }
   measurements = leak.readings.filter(it => it.set_aside is none).map(it => it.measurement)
   proposed = Survey { length: leak.pipe.length, settings, measurements }
   if leak.permit is some(permit) and not proposed.allows_dig_in(permit.stretch) {
