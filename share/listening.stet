@@ -25,7 +25,7 @@ pub fn Measurement.first_to_hear(self) -> Position {
 pub fn Measurement.fits(self, length: Length) -> Bool { @a != @b and max(@a, @b) <= length }
 
 // A speed times a delay's units is a distance in hundredths of a millimeter.
-const per_centimeter = 1_000
+pub const per_centimeter = 1_000
 
 // Where the leak is if the delay is exact, to the nearest centimeter, with halves going up. Beyond
 // a listener, the speed is taken to be the one just inside it.
@@ -108,11 +108,7 @@ pub fn Measurement.problem(self, length: Length, settings: Settings) -> Text? {
   claim (result is none) == (@range(length, settings) is not none)
 
   if @range(length, settings) is not none { return none }
-  if @a == @b { return "The listeners have to be in two different places." }
-  if not @fits(length) {
-    return "Both listeners have to be on the pipe, which ends at {length} m."
-  }
-
+  if @listener_problem(length) is some(problem) { return problem }
   between = @placement()
   path = extra_path(between, between.from, settings)
   crossing = Milliseconds.units(path / settings.speed_after(between.from))
@@ -124,6 +120,12 @@ pub fn Measurement.problem(self, length: Length, settings: Settings) -> Text? {
 
   "That delay is too long. At {speeds}, sound takes only {crossing} ms "
     + "to get from one listener to the other. Check the figures, or ask about the sound speed."
+}
+
+pub fn Measurement.listener_problem(self, length: Length) -> Text? {
+  if @a == @b { return "The listeners have to be in two different places." }
+  if @fits(length) { return none }
+  "Both listeners have to be on the pipe, which ends at {length} m."
 }
 
 // Whether a leak at this position gives this measurement, to within the margin.
