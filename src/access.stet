@@ -8,19 +8,22 @@ pub type Action =
   | close_leak
   | record_reading
   | set_aside
+  | record_test
+  | set_test_aside
   | approve
   | lift_hold
   | report_dig
 
 // Returns why someone in this role may not do `action`, or none if they may.
 table refusal(role: Role, action: Action) -> Str? {
-  :crew | :open_leak  => "Only a supervisor can open a leak."
-  :crew | :edit_leak  => "Only a supervisor can change a leak's pipe or settings."
-  :crew | :close_leak => "Only a supervisor can close a leak or reopen one."
-  :crew | :set_aside  => "Only a supervisor can set a reading aside or bring it back."
-  :crew | :approve    => "Only a supervisor can approve a dig or withdraw one."
-  :crew | :lift_hold  => "Only a supervisor can lift a hold."
-  _     | _           => none
+  :crew | :open_leak      => "Only a supervisor can open a leak."
+  :crew | :edit_leak      => "Only a supervisor can change a leak's pipe or settings."
+  :crew | :close_leak     => "Only a supervisor can close a leak or reopen one."
+  :crew | :set_aside      => "Only a supervisor can set a reading aside or bring it back."
+  :crew | :set_test_aside => "Only a supervisor can set a tap test aside or bring it back."
+  :crew | :approve        => "Only a supervisor can approve a dig or withdraw one."
+  :crew | :lift_hold      => "Only a supervisor can lift a hold."
+  _     | _               => none
 }
 
 // The page offers only these, so it doesn't test roles itself.

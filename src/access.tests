@@ -2,7 +2,7 @@ import server/access_test { Customer }
 import server/request_search
 import server/scenarios { Reply, TestClient, anonymous, as_user, checkpoint }
 import server/two_worlds
-import ../share/listening { plastic }
+import ../share/listening { heard, plastic }
 import ./account { joined, mailed_code, signed_in }
 import ./details { Details }
 import ./digs { Finding, approve_now, lift_now, ready_to_approve, reporting }
@@ -14,6 +14,7 @@ import ./people { id_of, invited }
 import ./readings { from_40_to_44, look_at, record_all, seen_by }
 import ./reset
 import ./sections { set_sections }
+import ./tap_tests { testing }
 
 // This fails if a visitor can see anything, or the crew can use what's for supervisors. It finds
 // each export by itself. Everyone works on the same leaks, so the routes are all shared.
@@ -67,7 +68,8 @@ test "nothing that someone does to a leak gives away their address" with scenari
   )
 }
 
-// Ann is invited as a supervisor, and leaves her name on a reading, a hole and a permit.
+// Ann is invited as a supervisor, and leaves her name on a reading, a tap test, a hole and a
+// permit.
 fn ann_works_on(leak_id: Str, sue: TestClient, mailbox: Str) -> Reply {
   since = checkpoint()
   sue.send(Server.people.invite("Ann", "{mailbox}@example.com", :supervisor))
@@ -77,6 +79,7 @@ fn ann_works_on(leak_id: Str, sue: TestClient, mailbox: Str) -> Reply {
   record_all(ann, leak_id, [from_40_to_44])
   approve_now(ann, leak_id)
   ann.send(reporting(ann, leak_id, :dry))
+  _ = ann.send(testing(leak_id, heard(10, 90, :b, 80)))
   ann.post_call(Server.digs.approve(seen_by(ann, leak_id)))
 }
 
@@ -104,6 +107,7 @@ test "no request breaks a rule or panics" (seed: request_search.Seed) with scena
 const only_for_supervisors = """
   /_calls/* except /_calls/account/* /_calls/reset/* /_calls/session /_calls/sign_out
   /_calls/board/* /_calls/details/* /_calls/readings/record /_calls/digs/report
+  /_calls/tap_tests/record
   """
 
 const only_for_members = """
@@ -127,6 +131,9 @@ fn set_up_users(name: Str) -> Customer {
   _ = sue.send(Server.leaks.open(NewLeak { pipe, settings }))
   sue.send(Server.readings.set_aside(seen_by(sue, id), 1, "{name} heard traffic"))
   sue.send(Server.readings.restore(seen_by(sue, id), 1))
+  _ = crew.send(testing(id, heard(10, 90, :b, 80)))
+  sue.send(Server.tap_tests.set_aside(seen_by(sue, id), 1, "{name} missed"))
+  sue.send(Server.tap_tests.restore(seen_by(sue, id), 1))
   approve_now(sue, id)
   hold_briefly(sue, id)
   lift_now(sue, id)

@@ -2,8 +2,9 @@
 import fields
 import server/backend { User }
 import ../share/listening { Measurement }
-import ../share/pipe { Pipe, Settings, Stretch }
+import ../share/pipe { Meters, Pipe, Settings, Stretch }
 import ../share/survey { Placements, Verdict }
+import ../share/tapping { TestedSpeed }
 import ./account
 import ./history
 import ./leak { Dig, Event, Hole, Leak, Stage, Stamp, Version }
@@ -25,6 +26,19 @@ pub data ShownReading {
 
 pub ShownReading is fields.Fields
 
+// `off_by` and `gives` go by today's settings.
+pub data ShownTest {
+  key number: Int,
+  measurement: Measurement,
+  off_by: Meters,
+  gives: TestedSpeed?,
+  note: Text,
+  recorded: Byline,
+  set_aside: Text?,
+}
+
+pub ShownTest is fields.Fields
+
 pub data ShownPermit { revision: Int, stretch: Stretch, approved: Byline }
 
 pub data HistoryLine { key number: Int, text: Text, byline: Byline }
@@ -35,6 +49,7 @@ pub data Details {
   pipe: Pipe,
   settings: Settings,
   readings: List<ShownReading>,
+  tap_tests: List<ShownTest>,
   placements: Placements,
   verdict: Verdict,
   stage: Stage,
@@ -74,8 +89,8 @@ export query of_leak(user: User, db: State, id: Text) -> Details {
     db.saved(id) is some(stored) and result.warnings == warnings.about(stored)
   }
 
-  // The revision that a decision names comes with all of that revision's readings, and their
-  // verdict.
+  // The revision that a decision names comes with all of that revision's readings and tests, and
+  // their verdict.
   claim if succeeds {
     db.saved(id) is some(stored)
       and result.version == Version { leak_id: id, revision: stored.history.size }
@@ -83,6 +98,7 @@ export query of_leak(user: User, db: State, id: Text) -> Details {
       and result.verdict == stored.survey().verdict()
       and result.placements == stored.survey().placements()
       and are_shown(result.readings, stored)
+      and are_tests_shown(result.tap_tests, stored)
   }
 
   saved = db.leak(user, id)
@@ -92,6 +108,7 @@ export query of_leak(user: User, db: State, id: Text) -> Details {
     pipe: saved.pipe,
     settings: saved.settings,
     readings: shown_readings(db, saved),
+    tap_tests: shown_tests(db, saved),
     placements: survey.placements(),
     verdict: survey.verdict(),
     stage: saved.stage(),
@@ -137,6 +154,35 @@ spec fn are_shown(shown: [ShownReading], saved: Leak) -> Bool {
         and shown[i].measurement == reading.measurement
         and shown[i].range == reading.measurement.range(saved.pipe.length, saved.settings)
         and (shown[i].set_aside is none) == (reading.set_aside is none)
+    })
+}
+
+fn shown_tests(db: State, saved: Leak) -> List<ShownTest> {
+  claim are_tests_shown(result, saved)
+
+  var shown = List<ShownTest>()
+  for index, tap in saved.tap_tests {
+    shown.push(ShownTest {
+      number: index + 1,
+      measurement: tap.measurement,
+      off_by: tapping.off_by(tap.measurement, saved.settings),
+      gives: tapping.speed_given(tap.measurement, saved.settings),
+      note: tap.note,
+      recorded: byline(db, tap.recorded),
+      set_aside: tap.set_aside,
+    })
+  }
+
+  shown
+}
+
+spec fn are_tests_shown(shown: [ShownTest], saved: Leak) -> Bool {
+  shown.size == saved.tap_tests.size
+    and (every i, tap in saved.tap_tests {
+      shown[i].number == i + 1
+        and shown[i].measurement == tap.measurement
+        and shown[i].off_by == tapping.off_by(tap.measurement, saved.settings)
+        and (shown[i].set_aside is none) == (tap.set_aside is none)
     })
 }
 

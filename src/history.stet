@@ -10,6 +10,9 @@ pub fn describe(event: Event) -> Text {
     :recorded(number) => "Recorded reading {number}"
     :set_aside(number, reason) => "Set reading {number} aside: {reason}"
     :restored(number) => "Brought reading {number} back"
+    :test_recorded(number) => "Recorded tap test {number}"
+    :test_set_aside(number, reason) => "Set tap test {number} aside: {reason}"
+    :test_restored(number) => "Brought tap test {number} back"
     :approved(stretch) => "Approved a dig at {stretch.label()}"
     :hold_lifted => "Lifted the hold"
     :withdrawn(reason) => "Withdrew the approval: {reason}"

@@ -6,6 +6,7 @@ import calls
 import ../share/listening { Measurement }
 import ../share/pipe { Pipe, Position, Settings, Stretch }
 import ../share/survey { Survey, are_two_placements, least_move }
+import ../share/tapping
 
 pub type Note = Text where it.char_count() <= 500, "Keep the note to 500 characters."
 
@@ -23,6 +24,9 @@ pub data Reading {
   set_aside: Reason? = none,
 }
 
+// A tap test is kept just as a reading is, but in a list of its own.
+pub type TapTest = Reading
+
 // Permission to dig. `revision` is the one that it was approved on, which no other permit has.
 // `keeps_hold` is set when the leak changes during a hold, so that the hold outlasts its cause.
 pub data Permit { revision: Int, stretch: Stretch, approved: Stamp, keeps_hold: Bool = false }
@@ -35,7 +39,7 @@ pub data Hole { stretch: Stretch, outcome: Outcome, note: Note, after_withdrawal
 // An approval that a finding can name. It isn't permission to dig.
 pub data Dig { revision: Int, stretch: Stretch }
 
-// People know a reading by its number, which counts from 1.
+// People know a reading or a tap test by its number, which counts from 1.
 pub type Event =
   | opened
   | pipe_changed(was: Pipe, now: Pipe)
@@ -49,6 +53,9 @@ pub type Event =
   | closed(Reason)
   | reopened
   | hold_lifted
+  | test_recorded(number: Int)
+  | test_set_aside(number: Int, reason: Reason)
+  | test_restored(number: Int)
 
 pub data Entry { event: Event, stamp: Stamp }
 
@@ -59,6 +66,7 @@ pub data Leak {
   permit: Permit? = none,
   is_closed: Bool = false,
   history: List<Entry> = [],
+  tap_tests: List<TapTest> = [],
 }
 
 // Says exactly which state of a leak someone was looking at.

@@ -14,8 +14,8 @@ fn check_sections(on: Pipe, settings: Settings) {
 
 fn Leak.log(edit self, take event: Event, stamp: Stamp) { @history.push(Entry { event, stamp }) }
 
-// Call this before a change to the readings or the settings. Afterward would miss a saved dig that
-// was put on hold by a new release's stricter rules, and not by a change.
+// Call this before a change to the readings, the tap tests or the settings. Afterward would miss a
+// saved dig that was put on hold by a new release's stricter rules, and not by a change.
 fn Leak.keep_any_hold(edit self) {
   if @stage() is :on_hold and edit @permit is some(permit) { permit.keeps_hold = true }
 }
@@ -42,6 +42,10 @@ pub fn Leak.change_pipe(edit self, changed: Pipe, stamp: Stamp) {
 
   if @readings.find_where(it => not it.measurement.fits(changed.length)) is some(index) {
     fail calls.invalid("That would leave a listener of reading {index + 1} off the pipe.")
+  }
+
+  if @tap_tests.find_where(it => not it.measurement.fits(changed.length)) is some(index) {
+    fail calls.invalid("That would leave a listener of tap test {index + 1} off the pipe.")
   }
 
   check_sections(changed, @settings)
@@ -102,6 +106,45 @@ pub fn Leak.restore(edit self, number: Int, stamp: Stamp) {
 
 fn Leak.index_of(self, number: Int) -> Int {
   if not (1 <= number <= @readings.size) { fail calls.not_found("There's no such reading.") }
+  number - 1
+}
+
+// ## Tap tests
+
+// Returns the new test's number.
+pub fn Leak.record_test(edit self, measurement: Measurement, note: Note, stamp: Stamp) -> Int {
+  @check_open()
+  if tapping.problem(measurement, @pipe.length) is some(problem) { fail calls.invalid(problem) }
+  @keep_any_hold()
+  @tap_tests.push(TapTest { measurement, note, recorded: stamp })
+  number = @tap_tests.size
+  @log(:test_recorded(number), stamp)
+  number
+}
+
+pub fn Leak.set_test_aside(edit self, number: Int, reason: Reason, stamp: Stamp) {
+  @check_open()
+  index = @index_of_test(number)
+  if @tap_tests[index].set_aside is not none {
+    fail calls.invalid("Tap test {number} has already been set aside.")
+  }
+
+  @keep_any_hold()
+  @tap_tests[index].set_aside = reason
+  @log(:test_set_aside(number, reason), stamp)
+}
+
+pub fn Leak.restore_test(edit self, number: Int, stamp: Stamp) {
+  @check_open()
+  index = @index_of_test(number)
+  if @tap_tests[index].set_aside is none { fail calls.invalid("Tap test {number} already counts.") }
+  @keep_any_hold()
+  @tap_tests[index].set_aside = none
+  @log(:test_restored(number), stamp)
+}
+
+fn Leak.index_of_test(self, number: Int) -> Int {
+  if not (1 <= number <= @tap_tests.size) { fail calls.not_found("There's no such tap test.") }
   number - 1
 }
 

@@ -1,6 +1,7 @@
 // What has to be true of any change to a leak, whichever mutation makes it. Each rule compares the
 // leak as it `was` with how it is `now`. `State.rules` names them and enforces them.
-import ./leak { Event, Hole, Leak, Permit, Reading, Stamp }
+import ../share/pipe { Length }
+import ./leak { Event, Hole, Leak, Permit, Reading, Stamp, TapTest }
 
 // The history gains one entry, under the caller's name, and loses nothing.
 pub fn is_logged(was: Leak, now: Leak, caller: Stamp) -> Bool {
@@ -32,10 +33,16 @@ fn replay(was: Leak, event: Event, now: Leak) -> Leak? {
     :settings_changed(from, to) if from == was.settings and to != from => told.settings = to
     :recorded(number) if number == was.readings.size + 1 =>
       told.readings.push(Reading { ..try now.readings.last(), set_aside: none })
-    :set_aside(number, reason) if is_set_aside(was, number) == false =>
+    :set_aside(number, reason) if is_set_aside(was.readings, number) == false =>
       told.readings[number - 1].set_aside = reason
-    :restored(number) if is_set_aside(was, number) == true =>
+    :restored(number) if is_set_aside(was.readings, number) == true =>
       told.readings[number - 1].set_aside = none
+    :test_recorded(number) if number == was.tap_tests.size + 1 =>
+      told.tap_tests.push(TapTest { ..try now.tap_tests.last(), set_aside: none })
+    :test_set_aside(number, reason) if is_set_aside(was.tap_tests, number) == false =>
+      told.tap_tests[number - 1].set_aside = reason
+    :test_restored(number) if is_set_aside(was.tap_tests, number) == true =>
+      told.tap_tests[number - 1].set_aside = none
     :approved(stretch) if was.permit is none => told.permit = Permit {
       ..try now.permit,
       stretch,
@@ -63,34 +70,37 @@ fn may_record(was: Leak, hole: Hole) -> Bool {
     == if hole.after_withdrawal { was.withdrawn_dig()?.stretch } else { was.permit?.stretch }
 }
 
-// Returns none if there's no reading with this number.
-fn is_set_aside(leak: Leak, number: Int) -> Bool? {
-  if 1 <= number <= leak.readings.size {
-    leak.readings[number - 1].set_aside is not none
-  } else {
-    none
-  }
+// Returns none if there's no reading or test with this number.
+fn is_set_aside(all: [Reading], number: Int) -> Bool? {
+  if 1 <= number <= all.size { all[number - 1].set_aside is not none } else { none }
 }
 
 pub fn keeps_setup(was: Leak, now: Leak) -> Bool {
   now.pipe == was.pipe and now.settings == was.settings
 }
 
-// All that can happen to a reading is that it's set aside or brought back.
-pub fn keeps_readings(was: Leak, now: Leak) -> Bool {
-  now.readings.size >= was.readings.size
-    and (every i in 0..was.readings.size {
-      now.readings[i] == Reading { ..was.readings[i], set_aside: now.readings[i].set_aside }
-    })
+pub fn keeps_readings_and_tests(was: Leak, now: Leak) -> Bool {
+  keeps_each(was.readings, now.readings) and keeps_each(was.tap_tests, now.tap_tests)
 }
 
-// No reading is set aside or brought back, and none is added that's already set aside.
+// All that can happen to one is that it's set aside or brought back.
+fn keeps_each(was: [Reading], now: [Reading]) -> Bool {
+  now.size >= was.size
+    and (every i in 0..was.size { now[i] == Reading { ..was[i], set_aside: now[i].set_aside } })
+}
+
 pub fn sets_nothing_aside(was: Leak, now: Leak) -> Bool {
-  every i in 0..now.readings.size { now.readings[i].set_aside == was.readings.get(i)?.set_aside }
+  sets_none_aside(was.readings, now.readings) and sets_none_aside(was.tap_tests, now.tap_tests)
+}
+
+// None is set aside or brought back, and none is added that's already set aside.
+fn sets_none_aside(was: [Reading], now: [Reading]) -> Bool {
+  every i in 0..now.size { now[i].set_aside == was.get(i)?.set_aside }
 }
 
 pub fn signs_as_caller(was: Leak, now: Leak, caller: Stamp) -> Bool {
   (every i in was.readings.size..now.readings.size { now.readings[i].recorded == caller })
+    and (every i in was.tap_tests.size..now.tap_tests.size { now.tap_tests[i].recorded == caller })
     and (now.permit is none or keeps_approval(was, now) or now.permit?.approved == caller)
 }
 
@@ -102,6 +112,7 @@ pub fn permit_is_earned(was: Leak, now: Leak) -> Bool {
     or (was.permit is none
       and permit.revision == was.revision()
       and now.readings == was.readings
+      and now.tap_tests == was.tap_tests
       and now.settings == was.settings
       and now.pipe == was.pipe
       and was.survey().verdict() == :ready(permit.stretch))
@@ -122,6 +133,7 @@ pub fn clears_dig(was: Leak, now: Leak) -> Bool {
 pub fn clears_only_by_decision(was: Leak, now: Leak) -> Bool {
   not clears_dig(was, now)
     or (now.readings == was.readings
+      and now.tap_tests == was.tap_tests
       and keeps_setup(was, now)
       and (was.stage() is not :on_hold or now.history.last()?.event is some(:hold_lifted)))
 }
@@ -157,13 +169,18 @@ pub fn keeps_pipe_under_permit(was: Leak, now: Leak) -> Bool {
   now.pipe == was.pipe or (was.permit is none and now.permit is none)
 }
 
-// A shorter pipe has to have room for every reading, even one that's set aside. Any other pipe only
-// has to for the new ones.
+// A shorter pipe has to have room for every reading and test, even one that's set aside. Any other
+// pipe only has to for the new ones.
 pub fn keeps_listeners_on_pipe(was: Leak, now: Leak) -> Bool {
   length = now.pipe.length
-  first = if length < was.pipe.length { 0 } else { was.readings.size }
-  every i in first..now.readings.size {
-    now.readings[i].measurement.a <= length and now.readings[i].measurement.b <= length
+  is_shorter = length < was.pipe.length
+  are_on_pipe(now.readings, if is_shorter { 0 } else { was.readings.size }, length)
+    and are_on_pipe(now.tap_tests, if is_shorter { 0 } else { was.tap_tests.size }, length)
+}
+
+fn are_on_pipe(all: [Reading], first: Size, length: Length) -> Bool {
+  every i in first..all.size {
+    all[i].measurement.a <= length and all[i].measurement.b <= length
   }
 }
 

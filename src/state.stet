@@ -90,19 +90,19 @@ pub State is saved_state.Stored {
     proved require kept_history
 
     kept_readings = tx.keeps_rule(
-      "nobody edits or deletes a reading",
-      each_change(before, after, leak_rules.keeps_readings),
+      "nobody edits or deletes a reading or a tap test",
+      each_change(before, after, leak_rules.keeps_readings_and_tests),
     )
     proved require kept_readings
 
     kept_authors = tx.keeps_rule(
-      "nobody records a reading or approves a dig in someone else's name",
+      "nobody records a reading or a tap test, or approves a dig, in someone else's name",
       each_change(before, after, (was, now) => leak_rules.signs_as_caller(was, now, caller)),
     )
     proved require kept_authors
 
     kept_setting_aside = tx.keeps_rule(
-      "only a supervisor sets a reading aside or brings it back",
+      "only a supervisor sets a reading or a tap test aside or brings it back",
       is_supervisor or each_change(before, after, leak_rules.sets_nothing_aside),
     )
     proved require kept_setting_aside

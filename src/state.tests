@@ -337,6 +337,28 @@ test "no section is left off the pipe" {
   expect leak_rule_broken("sue", short, says: marking, it => { it.settings = marked }) == rule
 }
 
+// ## Tap tests
+
+// This one fits.
+fn test_by(user_id: Str) -> Reading {
+  Reading { ..reading_by(user_id), measurement: heard(30, 110, :a, 80) }
+}
+
+fn tested_leak() -> Leak { Leak { ..ready_leak(), tap_tests: [test_by("ann")] } }
+
+test "a tap test is signed and kept as a reading is" {
+  expect leak_rule_broken("ann", says: :test_recorded(1), it => it.tap_tests.push(test_by("ann")))
+    == ""
+  expect leak_rule_broken("sue", it => it.tap_tests.push(test_by("ann"))).contains("else's name")
+  expect leak_rule_broken("sue", tested_leak(), it => it.tap_tests.clear()).contains("deletes")
+  expect leak_rule_broken("sue", tested_leak(), it => { it.tap_tests[0].measurement.delay = 1 })
+    .contains("edits")
+  expect leak_rule_broken("ann", tested_leak(), it => { it.tap_tests[0].set_aside = "Missed" })
+    .contains("aside")
+  expect leak_rule_broken("sue", tested_leak(), it => { it.pipe.length = 109.99 })
+    .contains("off the pipe")
+}
+
 // ## The history's entries
 
 // A fair change to a leak, and the entry that tells of it.
@@ -353,6 +375,7 @@ fn dug(outcome: Outcome) -> Event { :dug(Hole { stretch: from_41_to_44, outcome,
 fn fair_changes() -> List<Change> {
   var doubted = ready_leak()
   for edit reading in doubted.readings { reading.set_aside = "Traffic" }
+  doubted.tap_tests.push(Reading { ..test_by("ann"), set_aside: "Missed" })
   [
     change(ready_leak(), length_of_90, it => { it.pipe.length = 90 }),
     change(ready_leak(), limit_of_9, it => { it.settings.limit = 9 }),
@@ -361,6 +384,9 @@ fn fair_changes() -> List<Change> {
     change(ready_leak(), :set_aside(2, "Wind"), it => { it.readings[1].set_aside = "Wind" }),
     change(doubted, :restored(1), it => { it.readings[0].set_aside = none }),
     change(doubted, :restored(2), it => { it.readings[1].set_aside = none }),
+    change(tested_leak(), :test_recorded(2), it => it.tap_tests.push(test_by("sue"))),
+    change(tested_leak(), :test_set_aside(1, "Wind"), it => { it.tap_tests[0].set_aside = "Wind" }),
+    change(doubted, :test_restored(1), it => { it.tap_tests[0].set_aside = none }),
     change(ready_leak(), :approved(from_41_to_44), it => { it.permit = permit_by("sue") }),
     change(held_leak(), :hold_lifted, it => { it.permit = permit_by("sue") }),
     change(approved_leak(), :withdrawn("Market day"), it => { it.permit = none }),
@@ -398,6 +424,9 @@ test "an entry can't get a detail of its change wrong" {
     :set_aside(1, "Another reason"),
     :set_aside(0, "Wind"),
     :restored(3),
+    :test_recorded(3),
+    :test_set_aside(1, "Another reason"),
+    :test_restored(2),
     :approved(Stretch { from: 41, to: 43 }),
     dug(:found(120.01)),
   ]
