@@ -1,9 +1,16 @@
-// Combines a leak's current readings, and decides whether they allow a dig.
+// Combines a leak's current readings and tap tests, and decides whether they allow a dig.
 import ./listening { Measurement }
 import ./pipe { Length, Meters, Position, Settings, Stretch }
+import ./tapping
 
-// All that the decision depends on. `measurements` leaves out those that have been set aside.
-pub data Survey { length: Length, settings: Settings, measurements: List<Measurement> }
+// All that the decision depends on. `measurements` are the readings', and `taps` are the tap
+// tests'. Both leave out those that have been set aside.
+pub data Survey {
+  length: Length,
+  settings: Settings,
+  measurements: List<Measurement>,
+  taps: List<Measurement>,
+}
 
 // How far a listener has to move to make a different placement.
 pub const least_move: Meters = 5
@@ -31,14 +38,26 @@ pub fn Verdict.stretch(self) -> Stretch? {
   }
 }
 
-// The crew may dig anywhere in the approved stretch, so all of that has to be within the limit.
-pub fn Survey.allows_dig_in(self, approved: Stretch) -> Bool {
-  @verdict() is :ready(shared)
-    and approved.from <= shared.from
-    and shared.to <= approved.to
-    and approved.length() <= @settings.limit
+pub fn Verdict.is_ready_inside(self, approved: Stretch) -> Bool {
+  self is :ready(shared) and approved.from <= shared.from and shared.to <= approved.to
 }
 
+// The crew may dig anywhere in the approved stretch, so all of that has to be within the limit.
+pub fn Survey.allows_dig_in(self, approved: Stretch) -> Bool {
+  @verdict().is_ready_inside(approved)
+    and approved.length() <= @settings.limit
+    and @speed_check() is not :off_by(_)
+}
+
+// What the tap tests say. If any doesn't fit, this has the worst.
+pub type SpeedCheck = not_tested | fits | off_by(Meters)
+
+pub fn Survey.speed_check(self) -> SpeedCheck {
+  worst = @taps.map(tap => tapping.off_by(tap, @settings)).max() else return :not_tested
+  if worst <= @settings.margin { :fits } else { :off_by(worst) }
+}
+
+// What the readings say, whether or not the tap tests fit.
 pub fn Survey.verdict(self) -> Verdict {
   // A dig is allowed just when the brief says that it is, and on just the shared stretch.
   claim every stretch: Stretch {

@@ -1,7 +1,7 @@
 import ./listening { heard, usual }
 
 fn survey_of(measurements: [Measurement]) -> Survey {
-  Survey { length: 120, settings: usual, measurements }
+  Survey { length: 120, settings: usual, measurements, taps: [] }
 }
 
 fn verdict_on(measurements: [Measurement]) -> Verdict { survey_of(measurements).verdict() }

@@ -8,7 +8,7 @@
 .dig-buttons:empty { display: none }
 .dig-buttons button, .reading-form > button, .reading-form .input { min-height: 2.5rem }
 
-.checks { display: grid; grid-template-columns: 1fr 1.5fr 1fr; gap: .5rem; margin: 0; padding: 0; list-style: none }
+.checks { display: grid; grid-template-columns: 1fr 1fr; gap: .5rem; margin: 0; padding: 0; list-style: none }
 .checks li { display: grid; grid-template-columns: auto 1fr; gap: 0 .4rem; align-items: center; margin: 0; padding: .7rem .8rem; border: 1px dashed var(--input); border-radius: var(--radius); background: var(--card) }
 .checks svg { color: var(--muted-foreground) }
 .checks .met { border: 1px solid var(--border) }

@@ -27,7 +27,7 @@ main { overflow-wrap: break-word }
 /* Each stage has one color everywhere. Green only ever means that the crew may dig. */
 .stage-listening, .stage-closed { --stage: var(--input); --stage-text: var(--muted-foreground) }
 .stage-ready { --stage: var(--ring); --stage-text: var(--primary-text) }
-.stage-disputed { --stage: var(--warning-mark); --stage-text: var(--warning) }
+.stage-disputed, .stage-wrong_speed { --stage: var(--warning-mark); --stage-text: var(--warning) }
 .stage-cleared { --stage: var(--success-mark); --stage-text: var(--success); --stage-soft: var(--success-soft) }
 .stage-on_hold { --stage: var(--destructive); --stage-text: var(--destructive); --stage-soft: var(--destructive-soft) }
 

@@ -59,12 +59,12 @@ export query open_leaks(user: User, db: State) -> Board {
 }
 
 table place_on_board(stage: Stage) -> Int {
-  :on_hold   => 1
-  :cleared   => 2
-  :ready     => 3
-  :disputed  => 4
-  :listening => 5
-  :closed    => 6
+  :on_hold                  => 1
+  :cleared                  => 2
+  :ready                    => 3
+  :disputed or :wrong_speed => 4
+  :listening                => 5
+  :closed                   => 6
 }
 
 fn OpenLeak.new(id: Str, saved: Leak) -> OpenLeak {

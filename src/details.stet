@@ -3,7 +3,7 @@ import fields
 import server/backend { User }
 import ../share/listening { Measurement }
 import ../share/pipe { Meters, Pipe, Settings, Stretch }
-import ../share/survey { Placements, Verdict }
+import ../share/survey { Placements, SpeedCheck, Verdict }
 import ../share/tapping { TestedSpeed }
 import ./account
 import ./history
@@ -52,6 +52,7 @@ pub data Details {
   tap_tests: List<ShownTest>,
   placements: Placements,
   verdict: Verdict,
+  speed_check: SpeedCheck,
   stage: Stage,
   awaits_lifting: Bool,
   warnings: List<Warning>,
@@ -96,6 +97,7 @@ export query of_leak(user: User, db: State, id: Text) -> Details {
       and result.version == Version { leak_id: id, revision: stored.history.size }
       and result.settings == stored.settings
       and result.verdict == stored.survey().verdict()
+      and result.speed_check == stored.survey().speed_check()
       and result.placements == stored.survey().placements()
       and are_shown(result.readings, stored)
       and are_tests_shown(result.tap_tests, stored)
@@ -111,6 +113,7 @@ export query of_leak(user: User, db: State, id: Text) -> Details {
     tap_tests: shown_tests(db, saved),
     placements: survey.placements(),
     verdict: survey.verdict(),
+    speed_check: survey.speed_check(),
     stage: saved.stage(),
     awaits_lifting: saved.awaits_lifting(),
     warnings: warnings.about(saved),

@@ -8,12 +8,14 @@ export mutation approve(edit db: State, edit tx: Tx, seen: Seen<Version>) {
   // An approval only goes through on the very revision that the supervisor was looking at.
   claim if succeeds { (old db).saved_as(seen) is not none }
 
-  // It does go through if that's open, has no permit, and has readings that allow a dig.
+  // It does go through if that's open, has no permit, fits its tests, and has readings that allow a
+  // dig.
   claim succeeds
     == (by_supervisor(tx)
       and (old db).saved_as(seen) is some(was)
       and not was.is_closed
       and was.permit is none
+      and was.fits_its_tests()
       and was.survey().verdict() is :ready(_))
 
   // That leak is then cleared to dig, and no other changes.

@@ -95,20 +95,22 @@ pub fn Leak.survey(self) -> Survey {
 
   measurements =
     @readings.filter(reading => reading.set_aside is none).map(reading => reading.measurement)
-  Survey { length: @pipe.length, settings: @settings, measurements }
+  taps = @tap_tests.filter(tap => tap.set_aside is none).map(tap => tap.measurement)
+  Survey { length: @pipe.length, settings: @settings, measurements, taps }
 }
 
-// A leak is `disputed` while its readings don't agree. It's `cleared` or `on_hold` while it has a
-// permit.
-pub type Stage = listening | disputed | ready | cleared | on_hold | closed
+// A leak is `cleared` or `on_hold` while it has a permit. Otherwise it has the `wrong_speed` while
+// a tap test doesn't fit, or else is `disputed` while its readings don't agree.
+pub type Stage = listening | disputed | wrong_speed | ready | cleared | on_hold | closed
 
 pub fn Leak.stage(self) -> Stage {
   // The crew is told to dig just when there's a permit that's within today's limit, today's
-  // readings allow a dig inside it, and no hold is waiting to be lifted.
+  // readings allow a dig inside it, no tap test is against it, and no hold is waiting to be lifted.
   claim (result is :cleared)
     == (not @is_closed
       and @permit is some(given)
       and not given.keeps_hold
+      and @fits_its_tests()
       and given.stretch.length() <= @settings.limit
       and @survey().verdict() is :ready(allowed)
       and given.stretch.from <= allowed.from
@@ -141,7 +143,11 @@ pub fn Leak.stage(self) -> Stage {
   // An approved dig that isn't cleared is on hold, and a leak is ready just when it can be
   // approved.
   claim (result is :ready)
-    == (not @is_closed and @permit is none and @survey().verdict() is :ready(_))
+    == (not @is_closed
+      and @permit is none
+      and @fits_its_tests()
+      and @survey().verdict() is :ready(_))
+  claim (result is :wrong_speed) == (not @is_closed and @permit is none and not @fits_its_tests())
   claim (result is :cleared | :on_hold) == (not @is_closed and @permit is not none)
 
   if @is_closed { return :closed }
@@ -151,6 +157,7 @@ pub fn Leak.stage(self) -> Stage {
     return if current.allows_dig_in(permit.stretch) { :cleared } else { :on_hold }
   }
 
+  if current.speed_check() is :off_by(_) { return :wrong_speed }
   match current.verdict() {
     :ready(_) => :ready
     :no_shared_stretch => :disputed
@@ -169,6 +176,13 @@ pub fn Leak.awaits_lifting(self) -> Bool {
     and @permit is some(permit)
     and permit.keeps_hold
     and @survey().allows_dig_in(permit.stretch)
+}
+
+// Each current tap test's center is within the margin of the listener that heard it first.
+pub spec fn Leak.fits_its_tests(self) -> Bool {
+  every tap in @tap_tests {
+    tap.set_aside is not none or tapping.fits(tap.measurement, @settings)
+  }
 }
 
 pub spec fn Leak.is_heard_well_at(self, position: Position) -> Bool {

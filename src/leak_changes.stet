@@ -153,10 +153,14 @@ fn Leak.index_of_test(self, number: Int) -> Int {
 pub fn Leak.approve(edit self, stamp: Stamp) {
   // The rules would all hold if every approval were refused, so this says when one is given.
   claim succeeds
-    == (not old @is_closed and old @permit is none and (old self).survey().verdict() is :ready(_))
+    == (not old @is_closed
+      and old @permit is none
+      and (old self).fits_its_tests()
+      and (old self).survey().verdict() is :ready(_))
 
   @check_open()
   if @permit is not none { fail calls.invalid("A dig has already been approved here.") }
+  @check_speed_fits()
   stretch = match @survey().verdict() {
     :ready(shared) => shared
     :no_readings | :no_placement(_) | :one_placement(_) => fail calls.invalid(
@@ -176,12 +180,19 @@ pub fn Leak.approve(edit self, stamp: Stamp) {
 pub fn Leak.lift_hold(edit self, stamp: Stamp) {
   @check_open()
   if @stage() is not :on_hold { fail calls.invalid("There's no dig on hold here.") }
+  @check_speed_fits()
   if not @awaits_lifting() {
     fail calls.invalid("The readings and the limit have to allow the approved dig again first.")
   }
 
   if edit @permit is some(permit) { permit.keeps_hold = false }
   @log(:hold_lifted, stamp)
+}
+
+fn Leak.check_speed_fits(self) {
+  if @survey().speed_check() is :off_by(worst) {
+    fail calls.invalid("The sound speed doesn't fit. A tap test is off by {worst} m.")
+  }
 }
 
 pub fn Leak.withdraw(edit self, reason: Reason, stamp: Stamp) {

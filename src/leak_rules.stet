@@ -1,6 +1,7 @@
 // What has to be true of any change to a leak, whichever mutation makes it. Each rule compares the
 // leak as it `was` with how it is `now`. `State.rules` names them and enforces them.
 import ../share/pipe { Length }
+import ../share/tapping
 import ./leak { Event, Hole, Leak, Permit, Reading, Stamp, TapTest }
 
 // The history gains one entry, under the caller's name, and loses nothing.
@@ -116,6 +117,15 @@ pub fn permit_is_earned(was: Leak, now: Leak) -> Bool {
       and now.settings == was.settings
       and now.pipe == was.pipe
       and was.survey().verdict() == :ready(permit.stretch))
+}
+
+// This goes by the saved tests, and not by the survey that the approval and the stage go by.
+pub fn heeds_tap_tests(was: Leak, now: Leak) -> Bool {
+  is_approved = now.permit is not none and not keeps_approval(was, now)
+  not (is_approved or now.stage() is :cleared)
+    or now.tap_tests.all(
+      it => it.set_aside is not none or tapping.fits(it.measurement, now.settings)
+    )
 }
 
 // All that the crew can do to an approval is end it, by recording what the dig found.

@@ -23,7 +23,8 @@ test "moving a listener by less than 5 m allows no dig, and the crew is told how
     ])
     van = ann.open_tab("/leaks/{id}")
     expect headline(van) == "Needs a second placement"
-    expect figures(van) == ["1", "40.00–43.00 m", "3.00 m"] and met(van) == figures(van)[1..]
+    expect figures(van) == ["1", "40.00–43.00 m", "3.00 m", "Not tested"]
+      and met(van) == figures(van)[1..3]
     expect van.is_visible("Move at least one listener by 5.00 m or more, and listen again.")
     expect approve_now(sue, id) fails e and e.message.contains("two different listener placements")
 
@@ -42,11 +43,11 @@ test "a reading whose range is the whole pipe is accepted, but isn't a placement
     record_all(ann, id, [heard(100, 102, :a, 0)])
     van = ann.open_tab("/leaks/{id}")
     expect headline(van) == "Needs two placements"
-    expect figures(van) == ["0", "0.00–120.00 m", "120.00 m"]
+    expect figures(van) == ["0", "0.00–120.00 m", "120.00 m", "Not tested"]
 
     record_all(ann, id, [from_40_to_44])
     expect becomes_true(5s, () => headline(van) == "Needs a second placement")
-    expect figures(van) == ["1", "40.00–44.00 m", "4.00 m"]
+    expect figures(van) == ["1", "40.00–44.00 m", "4.00 m", "Not tested"]
     expect van.texts(css(".range .warning")) == ["Whole pipe, so not a placement"]
     expect approve_now(sue, id) fails e and e.message.contains("two different listener placements")
   })

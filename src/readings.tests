@@ -119,7 +119,8 @@ pub fn met(tab: BrowserTab) -> List<Text> { tab.texts(css(".checks .met strong")
 test "each reading narrows the stretch, until it's ready for approval" with test_tabs {
   play(() => {
     tab = joined("ann").open_tab("/leaks/{open_mill_lane(signed_in("sue"))}")
-    expect headline(tab) == "Waiting for readings" and figures(tab) == ["0", "None", "–"]
+    expect headline(tab) == "Waiting for readings"
+      and figures(tab) == ["0", "None", "–", "Not tested"]
 
     type_reading(tab, "10", "90", "B", "16")
     tab.type("Note", "Quiet road")
@@ -131,7 +132,7 @@ test "each reading narrows the stretch, until it's ready for approval" with test
     type_reading(tab, "20", "60", "A", "5")
     tab.click("Record reading")
     expect headline(tab) == "The stretch is too long"
-    expect figures(tab) == ["2 or more", "40.50–44.00 m", "3.50 m"]
+    expect figures(tab) == ["2 or more", "40.50–44.00 m", "3.50 m", "Not tested"]
       and met(tab) == ["2 or more", "40.50–44.00 m"]
 
     type_reading(tab, "90", "10", "A", "18")
@@ -190,7 +191,7 @@ test "a supervisor sets the odd one out aside, with a reason, and brings it back
     expect met(tab) == ["2 or more", "41.00–44.00 m", "3.00 m"]
 
     tab.click("Bring back reading 2")
-    expect figures(tab) == ["2 or more", "None", "–"]
+    expect figures(tab) == ["2 or more", "None", "–", "Not tested"]
   })
 }
 

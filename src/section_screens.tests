@@ -29,6 +29,7 @@ test "marking a repair moves the ranges to the leak, and that outlasts a restart
     record_all(ann, id, [heard(10, 90, :b, 25), heard(20, 80, :b, 27)])
     office = sue.open_tab("/leaks/{id}")
     expect headline(office) == "Ready for approval" and figures(office)[1] == "35.50–38.50 m"
+    expect figures(office)[3] == "Not tested"
     office.click("Change settings")
     office.click("Add a section")
     type_section(office, 1, "60", "66")

@@ -113,6 +113,12 @@ pub State is saved_state.Stored {
     )
     proved require kept_evidence
 
+    kept_tests = tx.keeps_rule(
+      "no dig is approved or cleared while a current tap test doesn't fit",
+      each_change(before, after, leak_rules.heeds_tap_tests),
+    )
+    proved require kept_tests
+
     kept_approvers = tx.keeps_rule(
       "only a supervisor approves a dig or withdraws one",
       is_supervisor or each_change(before, after, leak_rules.leaves_permit_or_digs),

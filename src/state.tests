@@ -359,6 +359,19 @@ test "a tap test is signed and kept as a reading is" {
     .contains("off the pipe")
 }
 
+test "no dig is approved or cleared while a current tap test doesn't fit" {
+  misfit = Reading { ..test_by("ann"), measurement: heard(10, 90, :b, 84.02) }
+  tap_tests: List<Reading> = [test_by("ann"), misfit]
+  expect leak_rule_broken("sue", Leak { ..ready_leak(), tap_tests }, it => {
+    it.permit = permit_by("sue")
+  }).contains("doesn't fit")
+
+  held = Leak { ..approved_leak(), tap_tests }
+  expect leak_rule_broken("sue", held, says: :hold_lifted, _ => {}).contains("just what changed")
+  expect leak_rule_broken("sue", held, it => { it.tap_tests[1].set_aside = "Missed" })
+    .contains("clears a dig")
+}
+
 // ## The history's entries
 
 // A fair change to a leak, and the entry that tells of it.

@@ -13,6 +13,7 @@ import ./readings {
   from_40_to_44, from_78_to_82, headline, look_at, record_all, recording, seen_by, type_reading,
 }
 import ./board
+import ./tap_tests { off_by_8, testing }
 import ./withdrawn { withdrawn_dig }
 
 with scenarios
@@ -70,6 +71,30 @@ test "when lifting a hold races a reading that disagrees, the dig ends up on hol
     }
 
     expect look_at(ann, id).stage is :on_hold
+  })
+}
+
+test "when an approval or a lifting races a tap test that doesn't fit, nobody is left cleared" {
+  play(() => {
+    (ann, sue) = (joined("ann"), signed_in("sue"))
+    id = ready_to_approve(sue)
+    is_lifting = each(true, false)
+    if is_lifting {
+      approve_now(sue, id)
+      hold_briefly(sue, id)
+    }
+
+    seen = seen_by(sue, id)
+    deciding = if is_lifting { Server.digs.lift_hold(seen) } else { Server.digs.approve(seen) }
+    replies = simulate(only: [], () => {
+      tasks.map_index(2, i => {
+        if i == 0 { sue.post_call(deciding) } else { ann.post_call(testing(id, off_by_8)) }
+      })
+    })
+
+    has_permit = is_lifting or replies[0].status() == 200
+    expect story(ann, id).last() == "Recorded tap test 1"
+    expect look_at(ann, id).stage == if has_permit { :on_hold } else { :wrong_speed }
   })
 }
 

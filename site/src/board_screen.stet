@@ -44,7 +44,7 @@ view Tallies(leaks: List<OpenLeak>) {
     </div>
     <div class="stage-disputed">
       <dt>"On hold or in doubt"</dt>
-      <dd>{leaks.count(it => it.stage is :on_hold | :disputed)}</dd>
+      <dd>{leaks.count(it => it.stage is :on_hold | :disputed | :wrong_speed)}</dd>
     </div>
     <div class="stage-listening">
       <dt>"Need more readings"</dt>

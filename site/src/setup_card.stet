@@ -6,6 +6,7 @@ import ../../share/survey { Survey }
 import ../../src/details { Details }
 import ../../src/leaks
 import ./fields { PipeFields, SettingsFields }
+import ./wording { misfit }
 
 pub view SetupCard(leak: Details) {
   var is_editing_settings = false
@@ -62,7 +63,7 @@ view SettingsDialog(leak: Details, on.close) {
     >
       <hgroup>
         <h2>"Change settings"</h2>
-        <p>"They apply to the readings that are already here, too."</p>
+        <p>"They apply to the readings and tap tests that are already here, too."</p>
       </hgroup>
       <SettingsFields settings={edit @draft}/>
       if @draft.value() is some(typed) { <p class="alert effect">{effect_of(typed, leak)}</p> }
@@ -77,7 +78,16 @@ view SettingsDialog(leak: Details, on.close) {
 fn effect_of(settings: Settings, leak: Details) -> Text {
   if settings.problem(leak.pipe.length) is some(problem) { return problem }
   measurements = leak.readings.filter(it => it.set_aside is none).map(it => it.measurement)
-  proposed = Survey { length: leak.pipe.length, settings, measurements }
+  taps = leak.tap_tests.filter(it => it.set_aside is none).map(it => it.measurement)
+  proposed = Survey { length: leak.pipe.length, settings, measurements, taps }
+  effect_on_dig(proposed, leak) + match proposed.speed_check() {
+    :not_tested => ""
+    :fits => " The sound speed fits."
+    :off_by(worst) => " {misfit(worst)}"
+  }
+}
+
+fn effect_on_dig(proposed: Survey, leak: Details) -> Text {
   if leak.permit is some(permit) and not proposed.allows_dig_in(permit.stretch) {
     return "With these settings, the approved dig is on hold."
   }

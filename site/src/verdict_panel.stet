@@ -1,12 +1,12 @@
 // Says whether the crew may dig, and if not, what's missing.
 import icons { Icon }
 import locale
-import ../../share/pipe { Length, Stretch }
-import ../../share/survey { Verdict, least_move }
+import ../../share/pipe { Stretch }
+import ../../share/survey { SpeedCheck, Verdict, least_move }
 import ../../src/details { Details, ShownPermit }
 import ../../src/leak { Hole }
 import ./dig_buttons { DigButtons }
-import ./wording { caution, headline, only_waiting }
+import ./wording { caution, headline, misfit, only_waiting }
 
 pub view VerdictPanel(leak: Details) {
   <div class="card stack verdict">
@@ -18,8 +18,11 @@ pub view VerdictPanel(leak: Details) {
         <HoleSummary hole={hole}/>
       } else if leak.closed_by is some(:closed(reason)) {
         <p>"A supervisor closed it: {reason}"</p>
-      } else {
+      } else if leak.stage is not :wrong_speed {
         <p>{advice(leak.verdict)}</p>
+      }
+      if leak.stage is not :closed and leak.speed_check is :off_by(_) {
+        <p>"There may be an unmarked section. Test a shorter span before changing the speed."</p>
       }
       for i, warning in leak.warnings key i { <p class="warning">{caution(warning)}</p> }
     </hgroup>
@@ -37,16 +40,22 @@ view PermitSummary(leak: Details, permit: ShownPermit) {
   if leak.awaits_lifting {
     <p class="danger">"The readings and the limit allow this dig again. {only_waiting}"</p>
   } else if leak.stage is :on_hold {
-    <p class="danger">"{why_held(permit.stretch, leak.settings.limit)} Wait for a supervisor."</p>
+    <p class="danger">"{why_held(permit.stretch, leak)} Wait for a supervisor."</p>
   }
 }
 
-fn why_held(approved: Stretch, limit: Length) -> Text {
+fn why_held(approved: Stretch, leak: Details) -> Text {
+  var reasons = List<Text>()
+  limit = leak.settings.limit
   if approved.length() > limit {
-    "That's {approved.length()} m long, and the limit is now {limit} m."
-  } else {
-    "Since then, the readings have stopped allowing a dig there."
+    reasons.push("That's {approved.length()} m long, and the limit is now {limit} m.")
+  } else if not leak.verdict.is_ready_inside(approved) {
+    reasons.push("Since then, the readings have stopped allowing a dig there.")
   }
+
+  if leak.speed_check is :off_by(worst) { reasons.push(misfit(worst)) }
+
+  reasons.join(" ")
 }
 
 view HoleSummary(hole: Hole) {
@@ -71,7 +80,7 @@ table advice(verdict: Verdict) -> Text {
   :ready(_)          => "Nobody may dig until a supervisor has approved it."
 }
 
-// The three things that a dig needs.
+// The three things that a dig needs, and the sound speed, which only has to fit if it's tested.
 view Checks(leak: Details) {
   live stretch = leak.verdict.stretch()
   live limit = leak.settings.limit
@@ -95,15 +104,28 @@ view Checks(leak: Details) {
       figure={if @stretch is some(shared) { "{shared.length()} m" } else { "–" }}
       need="at most {@limit} m"
     />
+    <Check
+      label="Sound speed"
+      is_met={leak.speed_check is :fits}
+      is_optional={leak.speed_check is :not_tested}
+      figure={speed_figure(leak.speed_check)}
+      need="any tap test within {leak.settings.margin} m"
+    />
   </ul>
 }
 
-view Check(label: Str, is_met: Bool, figure: Str, need: Str) {
+table speed_figure(tested: SpeedCheck) -> Text {
+  :not_tested    => "Not tested"
+  :fits          => "Fits"
+  :off_by(worst) => "Off by {worst} m"
+}
+
+view Check(label: Str, is_met: Bool, figure: Str, need: Str, is_optional: Bool = false) {
   <li class.met={is_met}>
     <Icon name={if is_met { icons.circle_check } else { icons.circle_dashed }}/>
     <span>
       {label} <span class="sr-only">
-        if is_met { ", met" } else { ", not met" }
+        if is_met { ", met" } else if is_optional { ", optional" } else { ", not met" }
       </span>
     </span>
     <strong>{figure}</strong>

@@ -29,6 +29,7 @@ const example = Survey {
     Measurement { a: 5, b: 55, later: :b, delay: 4 },
     Measurement { a: 15, b: 45, later: :a, delay: 4 },
   ],
+  taps: [],
 }
 
 view Illustration() {

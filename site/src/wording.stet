@@ -1,19 +1,21 @@
 // Words that several views share.
 import ../../share/listening { Listener }
+import ../../share/pipe { Meters }
 import ../../share/survey { Verdict }
 import ../../src/leak { Stage }
 import ../../src/warnings { Warning }
 
 pub table headline(stage: Stage, verdict: Verdict) -> Str {
-  :closed  | _                  => "Closed"
-  :cleared | _                  => "Cleared to dig"
-  :on_hold | _                  => "On hold: don't dig"
-  _        | :no_readings       => "Waiting for readings"
-  _        | :no_shared_stretch => "The readings don't agree"
-  _        | :no_placement(_)   => "Needs two placements"
-  _        | :one_placement(_)  => "Needs a second placement"
-  _        | :too_long(_)       => "The stretch is too long"
-  _        | :ready(_)          => "Ready for approval"
+  :closed      | _                  => "Closed"
+  :cleared     | _                  => "Cleared to dig"
+  :on_hold     | _                  => "On hold: don't dig"
+  :wrong_speed | _                  => "The sound speed doesn't fit"
+  _            | :no_readings       => "Waiting for readings"
+  _            | :no_shared_stretch => "The readings don't agree"
+  _            | :no_placement(_)   => "Needs two placements"
+  _            | :one_placement(_)  => "Needs a second placement"
+  _            | :too_long(_)       => "The stretch is too long"
+  _            | :ready(_)          => "Ready for approval"
 }
 
 // The board and a leak's screen both take their headline from that table.
@@ -24,6 +26,10 @@ claim every stage: Stage {
 }
 
 pub const only_waiting = "It's only waiting for a supervisor to lift the hold."
+
+pub fn misfit(worst: Meters) -> Text {
+  "The sound speed doesn't fit: a tap test is off by {worst} m."
+}
 
 pub table letter(listener: Listener) -> Str {
   :a => "A"
