@@ -22,7 +22,7 @@
 .readings .note { font-style: italic; overflow-wrap: anywhere }
 .readings td { font-variant-numeric: tabular-nums }
 .readings .badge { margin-inline-start: .5rem }
-.range.aside strong { color: var(--muted-foreground); font-weight: 400; text-decoration: line-through }
+.range.aside strong, .result.aside strong { color: var(--muted-foreground); font-weight: 400; text-decoration: line-through }
 
 .reading-form > button { width: 100% }
 .preview { display: grid; gap: .5rem }

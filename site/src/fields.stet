@@ -1,7 +1,10 @@
 // The fields that the forms share.
 import editing { Draft }
 import icons { Icon }
+import ../../share/listening { Listener }
 import ../../share/pipe { Pipe, Section, Settings, most_sections }
+import ../../src/readings { NewReading }
+import ./wording { letter }
 
 // An input and its label. If what's typed is refused, Stet puts the reason after the label, inside
 // the div.
@@ -27,6 +30,34 @@ pub view NumberField(label: Str, unit: Str, hint: Str = "", ...input) {
       if not hint.is_empty() { <small>{hint}</small> }
     </label>
   </div>
+}
+
+// A tap test has these too.
+pub view ReadingFields(edit reading: Draft<NewReading>) {
+  <div class="pair">
+    <NumberField label="Listener A at" unit="m" value={edit @reading.measurement.a}/>
+    <NumberField label="Listener B at" unit="m" value={edit @reading.measurement.b}/>
+  </div>
+  <div class="pair">
+    <fieldset class="choices">
+      <legend>"Heard later at"</legend>
+      for listener in Listener.all key listener {
+        <label>
+          <input
+            type="radio"
+            name="later"
+            aria-label="Later at {letter(listener)}"
+            value={listener.name}
+            checked={edit @reading.measurement.later}
+            required
+          />
+          {letter(listener)}
+        </label>
+      }
+    </fieldset>
+    <NumberField label="Later by" unit="ms" value={edit @reading.measurement.delay}/>
+  </div>
+  <Field label="Note" placeholder="Optional" autocomplete="off" value={edit @reading.note}/>
 }
 
 pub view PipeFields(edit pipe: Draft<Pipe>) {

@@ -9,6 +9,7 @@ import ./reading_form { ReadingForm }
 import ./readings_table { ReadingsTable }
 import ./reason_dialog { ReasonDialog }
 import ./setup_card { SetupCard }
+import ./tap_tests_card { TapTestsCard }
 import ./verdict_panel { VerdictPanel }
 
 view LeakScreen(id: Text) at "/leaks/{id}" in Shell {
@@ -31,6 +32,7 @@ view LeakScreen(id: Text) at "/leaks/{id}" in Shell {
         if not @leak.readings.is_empty() {
           <div class="card"><ReadingsTable leak={@leak}/></div>
         }
+        <TapTestsCard leak={@leak}/>
       </div>
       <div class="stack">
         if @leak.stage is not :closed { <ReadingForm leak={@leak}/> }

@@ -2,12 +2,11 @@
 // back a slip once it's saved.
 import editing { Draft }
 import widgets/toasts
-import ../../share/listening { Listener, Measurement }
+import ../../share/listening { Measurement }
 import ../../src/details { Details }
 import ../../src/readings { NewReading }
-import ./fields { Field, NumberField }
+import ./fields { ReadingFields }
 import ./plot { Heard, Lane, Plot }
-import ./wording { letter }
 
 pub view ReadingForm(leak: Details) {
   var draft = Draft<NewReading>.blank()
@@ -24,30 +23,7 @@ pub view ReadingForm(leak: Details) {
     }
   >
     <h2>"New reading"</h2>
-    <div class="pair">
-      <NumberField label="Listener A at" unit="m" value={edit @draft.measurement.a}/>
-      <NumberField label="Listener B at" unit="m" value={edit @draft.measurement.b}/>
-    </div>
-    <div class="pair">
-      <fieldset class="choices">
-        <legend>"Heard later at"</legend>
-        for listener in Listener.all key listener {
-          <label>
-            <input
-              type="radio"
-              name="later"
-              aria-label="Later at {letter(listener)}"
-              value={listener.name}
-              checked={edit @draft.measurement.later}
-              required
-            />
-            {letter(listener)}
-          </label>
-        }
-      </fieldset>
-      <NumberField label="Later by" unit="ms" value={edit @draft.measurement.delay}/>
-    </div>
-    <Field label="Note" placeholder="Optional" autocomplete="off" value={edit @draft.note}/>
+    <ReadingFields reading={edit @draft}/>
     <div role="status" class="preview">
       if @draft.measurement.value() is some(typed) { <Preview leak={leak} typed={typed}/> }
     </div>

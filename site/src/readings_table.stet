@@ -4,7 +4,7 @@ import extra/data_table
 import widgets/relative_time { RelativeTime }
 import ../../share/listening { Measurement }
 import ../../share/pipe { Stretch }
-import ../../src/details { Details, ShownReading }
+import ../../src/details { Byline, Details, ShownReading }
 import ./reason_dialog { ReasonDialog }
 import ./wording { letter }
 import ../../src/readings
@@ -33,7 +33,8 @@ pub view ReadingsTable(leak: Details) {
         "heard" => <HeardCell heard={reading.measurement}/>
         "range" => <RangeCell reading={reading} whole={leak.pipe.whole()}/>
         else => <DecisionButton
-          reading={reading}
+          name="reading {reading.number}"
+          is_current={reading.set_aside is none}
           on.set_aside={@setting_aside = reading.number}
           on.restore={await Server.readings.restore(@decision.seen, reading.number)}
         />
@@ -51,23 +52,19 @@ pub view ReadingsTable(leak: Details) {
   }
 }
 
-view DecisionButton(reading: ShownReading, on.set_aside, on.restore) {
-  if reading.set_aside is none {
-    <button class="small" aria-label="Set aside reading {reading.number}" on.click={on.set_aside()}>
+pub view DecisionButton(name: Str, is_current: Bool, on.set_aside, on.restore) {
+  if is_current {
+    <button class="small" aria-label="Set aside {name}" on.click={on.set_aside()}>
       "Set aside"
     </button>
   } else {
-    <button
-      class="small"
-      aria-label="Bring back reading {reading.number}"
-      on.click={await on.restore()}
-    >
+    <button class="small" aria-label="Bring back {name}" on.click={await on.restore()}>
       "Bring back"
     </button>
   }
 }
 
-view HeardCell(heard: Measurement) {
+pub view HeardCell(heard: Measurement) {
   <div>
     "{heard.delay} ms later at {letter(heard.later)}"
     <small>"A {heard.a} m, B {heard.b} m"</small>
@@ -78,13 +75,17 @@ view ReadingTitle(reading: ShownReading) {
   <div>
     <strong>"Reading {reading.number}"</strong>
     if reading.is_odd_one_out { <span class="badge danger">"Odd one out"</span> }
-    <small>
-      "{reading.recorded.name}, "
-      <RelativeTime at={reading.recorded.at} is_past={true}/>
-    </small>
-    if not reading.note.is_blank() { <small class="note">{reading.note}</small> }
-    if reading.set_aside is some(reason) { <small class="note">"Set aside: {reason}"</small> }
+    <Signature recorded={reading.recorded} note={reading.note} set_aside={reading.set_aside}/>
   </div>
+}
+
+pub view Signature(recorded: Byline, note: Str, set_aside: Text?) {
+  <small>
+    "{recorded.name}, "
+    <RelativeTime at={recorded.at} is_past={true}/>
+  </small>
+  if not note.is_blank() { <small class="note">{note}</small> }
+  if set_aside is some(reason) { <small class="note">"Set aside: {reason}"</small> }
 }
 
 view RangeCell(reading: ShownReading, whole: Stretch) {

@@ -2,6 +2,7 @@
 import ../../share/listening { Listener }
 import ../../share/pipe { Meters }
 import ../../share/survey { Verdict }
+import ../../share/tapping { TestedSpeed }
 import ../../src/leak { Stage }
 import ../../src/warnings { Warning }
 
@@ -29,6 +30,11 @@ pub const only_waiting = "It's only waiting for a supervisor to lift the hold."
 
 pub fn misfit(worst: Meters) -> Text {
   "The sound speed doesn't fit: a tap test is off by {worst} m."
+}
+
+pub fn part_tested(given: TestedSpeed) -> Text {
+  section = given.section else return "the unmarked pipe"
+  "the {section.material} at {section.stretch().label()}"
 }
 
 pub table letter(listener: Listener) -> Str {

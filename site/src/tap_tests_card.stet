@@ -1,0 +1,103 @@
+// A leak's tap tests, with what each says of today's settings.
+import calls
+import extra/data_table
+import ../../share/pipe { Length }
+import ../../src/details { Details, ShownTest }
+import ../../src/tap_tests
+import ./readings_table { DecisionButton, HeardCell, Signature }
+import ./reason_dialog { ReasonDialog }
+import ./tap_test_dialog { TapTestDialog }
+import ./wording { part_tested }
+
+pub view TapTestsCard(leak: Details) {
+  var is_recording = false
+
+  if leak.stage is not :closed or not leak.tap_tests.is_empty() {
+    <div class="card stack tap-tests">
+      <div class="row">
+        <h2>"Tap tests"</h2>
+        if leak.stage is not :closed {
+          <button class="end" on.click={@is_recording = true}>"Record a tap test"</button>
+        }
+      </div>
+      if leak.tap_tests.is_empty() {
+        <p class="muted">"A tap at or beyond one listener shows whether the sound speed fits."</p>
+      } else {
+        <TestsTable leak={leak}/>
+      }
+    </div>
+  }
+  if @is_recording {
+    <TapTestDialog leak={leak} on.close={@is_recording = false}/>
+  }
+}
+
+const test_columns: List<data_table.Column> = [
+  data_table.column("title", "Test", cell_class: "wrap", has_data: false),
+  data_table.column("heard", "Heard", has_data: false),
+  data_table.column("fit", "Fit", has_data: false),
+  data_table.column("speed", "Gives", cell_class: "wrap", has_data: false),
+]
+
+view TestsTable(leak: Details) {
+  live columns = if leak.allowed.has(:set_test_aside) and leak.stage is not :closed {
+    test_columns + [data_table.actions_column("Decision", width: 120)]
+  } else {
+    test_columns
+  }
+
+  live table = data_table.table(leak.tap_tests, it => "{it.number}", @columns, is_paged: false)
+  live decision = calls.deciding_on(leak.version)
+  var setting_aside: Int? = none
+
+  <data_table.Table table={@table} label="Tap tests" class="readings">
+    view cell(tap, field) {
+      match field {
+        "title" => <div>
+          <strong>"Tap test {tap.number}"</strong>
+          <Signature recorded={tap.recorded} note={tap.note} set_aside={tap.set_aside}/>
+        </div>
+        "heard" => <HeardCell heard={tap.measurement}/>
+        "fit" => <FitCell tap={tap} margin={leak.settings.margin}/>
+        "speed" => <SpeedCell tap={tap}/>
+        else => <DecisionButton
+          name="tap test {tap.number}"
+          is_current={tap.set_aside is none}
+          on.set_aside={@setting_aside = tap.number}
+          on.restore={await Server.tap_tests.restore(@decision.seen, tap.number)}
+        />
+      }
+    }
+  </data_table.Table>
+  if @setting_aside is some(number) {
+    <ReasonDialog
+      title="Set tap test {number} aside?"
+      detail="It stays on record, but no longer checks the sound speed."
+      accept="Set aside"
+      on.decide={await Server.tap_tests.set_aside(@decision.seen, number, value)}
+      on.close={@setting_aside = none}
+    />
+  }
+}
+
+view FitCell(tap: ShownTest, margin: Length) {
+  <div class="result" class.aside={tap.set_aside is not none}>
+    <strong>"Off by {tap.off_by} m"</strong>
+    if tap.off_by <= margin {
+      <small>"Fits"</small>
+    } else {
+      <small class.warning={tap.set_aside is none}>"Doesn't fit"</small>
+    }
+  </div>
+}
+
+view SpeedCell(tap: ShownTest) {
+  <div class="result" class.aside={tap.set_aside is not none}>
+    if tap.gives is some(given) {
+      <strong>"{given.speed.with_commas()} m/s"</strong>
+      <small>"for {part_tested(given)}"</small>
+    } else {
+      <strong>"No speed"</strong>
+    }
+  </div>
+}

@@ -1,0 +1,95 @@
+// Tap tests, through the page.
+import test_tabs { BrowserTab, css }
+import server/scenarios { becomes_true, wait }
+import ../share/listening { heard, repair }
+import ./account { joined, signed_in }
+import ./digs { ready_to_approve }
+import ./leaks { open_mill_lane }
+import ./main { play }
+import ./readings { figures, headline, look_at }
+import ./sections { set_sections }
+import ./tap_tests { fitting, off_by_8, testing }
+
+with scenarios, test_tabs
+
+fn type_test(tab: BrowserTab, a: Str, b: Str, later: Str, delay: Str) {
+  for (label, text) in [("Listener A at", a), ("Listener B at", b), ("Later by", delay)] {
+    tab.type(css("dialog [aria-label='{label}']"), text)
+  }
+
+  tab.click(css("dialog [aria-label='Later at {later}']"))
+}
+
+fn results(tab: BrowserTab) -> List<Text> { tab.texts(css(".result strong")) }
+
+test "a test's figures show while it's typed, and afterward under today's settings" {
+  set_time_limit(2m)
+  play(() => {
+    (ann, sue) = (joined("ann"), signed_in("sue"))
+    id = open_mill_lane(sue)
+    set_sections(sue, id, [repair])
+    van = ann.open_tab("/leaks/{id}")
+    van.click("Record a tap test")
+    type_test(van, "10", "90", "B", "0")
+    expect van.has_text(css("dialog .preview"), "A tap test's delay can't be zero.")
+    van.click("Record test")
+    expect look_at(ann, id).tap_tests.is_empty()
+
+    type_test(van, "10", "90", "B", "89")
+    expect van.is_visible("Off by 0.00 m, which fits. It gives 1,000 m/s for the unmarked pipe.")
+    van.click("Record test")
+    van.click("Record a tap test")
+    expect van.value(css("dialog [aria-label='Later by']")) == ""
+    type_test(van, "60", "66", "A", "20")
+    expect van.is_visible(
+      "Off by 1.00 m, which fits. It gives 300 m/s for the plastic at 60.00–66.00 m."
+    )
+    van.click("Record test")
+    van.click("Record a tap test")
+    type_test(van, "10", "90", "B", "15")
+    expect van.is_visible("Off by 37.00 m, which doesn't fit, and stops any dig. No speed.")
+    van.click("Record test")
+    expect results(van)
+      == ["Off by 0.00 m", "1,000 m/s", "Off by 1.00 m", "300 m/s", "Off by 37.00 m", "No speed"]
+    expect van.count(css(".tap-tests td button")) == 0 and van.count(css(".range")) == 0
+
+    set_sections(sue, id, [])
+    expect becomes_true(5s, () => results(van)[..2] == ["Off by 4.50 m", "899 m/s"])
+  })
+}
+
+test "a reload doesn't turn a half-typed test into a reading" {
+  set_time_limit(2m)
+  play(() => {
+    van = joined("ann").open_tab("/leaks/{open_mill_lane(signed_in("sue"))}")
+    van.click("Record a tap test")
+    type_test(van, "10", "90", "B", "80")
+    wait(5s)
+    van.reload()
+    expect van.value(css(".reading-form [aria-label='Later by']")) == ""
+  })
+}
+
+test "a supervisor sets a test aside, once they've been told of a newer one, and brings it back" {
+  set_time_limit(2m)
+  play(() => {
+    (ann, sue) = (joined("ann"), signed_in("sue"))
+    id = ready_to_approve(sue)
+    _ = ann.send(testing(id, off_by_8))
+    office = sue.open_tab("/leaks/{id}")
+    office.click("Set aside tap test 1")
+    office.type("Reason", "Tapped between them")
+    _ = ann.send(testing(id, heard(10, 90, :b, 76)))
+    wait(5s)
+    office.click(css("dialog .primary"))
+    expect office.has_text(css("dialog"), "has changed since")
+    office.click(css("dialog .primary"))
+    expect office.is_visible("Set aside: Tapped between them")
+    expect office.texts(css(".result small")).filter(it => not it.starts_with("for"))
+      == ["Doesn't fit", "Fits"]
+    expect headline(office) == "Ready for approval" and figures(office)[3] == "Fits"
+
+    office.click("Bring back tap test 1")
+    expect figures(office)[3] == "Off by 8.00 m"
+  })
+}
