@@ -24,6 +24,17 @@ pub fn fits(tap: Measurement, settings: Settings) -> Bool {
 // The speed that a test gives. It's the unmarked pipe's if `section` is none.
 pub data TestedSpeed { speed: Speed, section: Section? }
 
+pub fn TestedSpeed.applied_to(self, settings: Settings) -> Settings {
+  tested = @section else return Settings { ..settings, speed: @speed }
+  sections = settings.sections.map(it => if it.id == tested.id {
+    Section { ..it, speed: @speed }
+  } else {
+    it
+  })
+
+  Settings { ..settings, sections }
+}
+
 // Returns none if the sections leave no length or no time, or if no pipe could have that speed.
 pub fn speed_given(tap: Measurement, settings: Settings) -> TestedSpeed? {
   section = settings.sections.first_where(it => it.stretch().has(tap.a) and it.stretch().has(tap.b))

@@ -1,12 +1,14 @@
 // Tap tests, through the page.
 import test_tabs { BrowserTab, css }
 import server/scenarios { becomes_true, wait }
-import ../share/listening { heard, repair }
+import ../share/listening { heard, plastic, repair, usual }
+import ../share/pipe { Settings }
 import ./account { joined, signed_in }
 import ./digs { ready_to_approve }
 import ./leaks { open_mill_lane }
 import ./main { play }
-import ./readings { figures, headline, look_at }
+import ./people { invited }
+import ./readings { figures, headline, look_at, record_all, seen_by }
 import ./sections { set_sections }
 import ./tap_tests { fitting, off_by_8, testing }
 
@@ -91,5 +93,76 @@ test "a supervisor sets a test aside, once they've been told of a newer one, and
 
     office.click("Bring back tap test 1")
     expect figures(office)[3] == "Off by 8.00 m"
+  })
+}
+
+// ## Using a test's speed
+
+test "using a test's speed changes nothing until it's saved, and then moves the stretch to the leak" {
+  set_time_limit(2m)
+  play(() => {
+    (ann, sue) = (joined("ann"), signed_in("sue"))
+    id = open_mill_lane(sue)
+    record_all(ann, id, [heard(10, 90, :b, 32), heard(20, 80, :b, 34)])
+    office = sue.open_tab("/leaks/{id}")
+    expect headline(office) == "Ready for approval" and figures(office)[1] == "32.00–35.00 m"
+    _ = ann.send(testing(id, off_by_8))
+    expect becomes_true(5s, () => results(office) == ["Off by 8.00 m", "1,250 m/s"])
+
+    office.click("Use this speed, from tap test 1")
+    expect office.value("Sound speed") == "1250"
+    expect office.has_text(css(".effect"), "which is 2.75 m long. The sound speed fits.")
+    office.click("Cancel")
+    expect headline(office) == "The sound speed doesn't fit" and look_at(sue, id).settings == usual
+    office.click("Change settings")
+    expect office.value("Sound speed") == "1000"
+    office.click("Cancel")
+
+    office.click("Use this speed, from tap test 1")
+    office.click("Save")
+    expect results(office) == ["Off by 0.00 m", "1,250 m/s"]
+    expect headline(office) == "Ready for approval"
+    expect figures(office) == ["2 or more", "28.00–30.75 m", "2.75 m", "Fits"]
+  })
+}
+
+test "a test within a section fills in that speed and no other, and only a current one is offered" {
+  set_time_limit(2m)
+  play(() => {
+    sue = signed_in("sue")
+    id = open_mill_lane(sue)
+    set_sections(sue, id, [plastic(100, 110), repair])
+    for tap in [heard(60, 66, :a, 20), heard(10, 90, :b, 15), off_by_8] {
+      _ = sue.send(testing(id, tap))
+    }
+
+    sue.send(Server.tap_tests.set_aside(seen_by(sue, id), 3, "Missed"))
+    office = sue.open_tab("/leaks/{id}")
+    expect office.texts(css(".result button")) == ["Use this speed"]
+    office.click("Use this speed, from tap test 1")
+    office.click("Save")
+    expect look_at(sue, id).settings
+      == Settings { ..usual, sections: [plastic(100, 110), plastic(60, 66, 300)] }
+
+    sue.send(Server.leaks.close(seen_by(sue, id), "Quiet"))
+    expect becomes_true(5s, () => headline(office) == "Closed")
+    expect office.count(css(".tap-tests td button")) == 0
+      and not office.is_visible("Record a tap test")
+  })
+}
+
+test "a section that's added while a test's speed is filled in is kept, and the speed follows it" {
+  set_time_limit(2m)
+  play(() => {
+    (sue, (sam, _)) = (signed_in("sue"), invited("sam", :supervisor))
+    id = open_mill_lane(sue)
+    _ = sue.send(testing(id, heard(10, 90, :b, 65)))
+    office = sue.open_tab("/leaks/{id}")
+    office.click("Use this speed, from tap test 1")
+    expect office.value("Sound speed") == "1231"
+    set_sections(sam, id, [repair])
+    expect becomes_true(5s, () => office.value("Sound speed") == "1480")
+    office.click("Save")
+    expect look_at(sue, id).settings == Settings { ..usual, speed: 1_480, sections: [repair] }
   })
 }

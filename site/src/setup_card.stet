@@ -3,6 +3,7 @@ import editing { Draft }
 import widgets/dialog
 import ../../share/pipe { Section, Settings }
 import ../../share/survey { Survey }
+import ../../share/tapping { TestedSpeed }
 import ../../src/details { Details }
 import ../../src/leaks
 import ./fields { PipeFields, SettingsFields }
@@ -49,8 +50,11 @@ view SectionList(sections: List<Section>) {
   </dl>
 }
 
-view SettingsDialog(leak: Details, on.close) {
-  var draft = Draft.of(leak.settings)
+// It opens with `tested` filled in, if there is one.
+pub view SettingsDialog(leak: Details, tested: TestedSpeed? = none, on.close) {
+  var draft = Draft.of(leak.settings).preset((edit filled) => {
+    if tested is some(given) { filled.set(given.applied_to(leak.settings)) }
+  })
 
   <dialog.Dialog aria-label="Change settings" on.close={on.close()}>
     <form

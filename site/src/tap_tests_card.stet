@@ -6,6 +6,7 @@ import ../../src/details { Details, ShownTest }
 import ../../src/tap_tests
 import ./readings_table { DecisionButton, HeardCell, Signature }
 import ./reason_dialog { ReasonDialog }
+import ./setup_card { SettingsDialog }
 import ./tap_test_dialog { TapTestDialog }
 import ./wording { part_tested }
 
@@ -50,6 +51,9 @@ view TestsTable(leak: Details) {
   live decision = calls.deciding_on(leak.version)
   var setting_aside: Int? = none
 
+  // This is a test's number, since its speed can change while the dialog is open.
+  var using: Int? = none
+
   <data_table.Table table={@table} label="Tap tests" class="readings">
     view cell(tap, field) {
       match field {
@@ -59,7 +63,11 @@ view TestsTable(leak: Details) {
         </div>
         "heard" => <HeardCell heard={tap.measurement}/>
         "fit" => <FitCell tap={tap} margin={leak.settings.margin}/>
-        "speed" => <SpeedCell tap={tap}/>
+        "speed" => <SpeedCell
+          tap={tap}
+          may_use={leak.allowed.has(:edit_leak) and leak.stage is not :closed}
+          on.use={@using = tap.number}
+        />
         else => <DecisionButton
           name="tap test {tap.number}"
           is_current={tap.set_aside is none}
@@ -69,6 +77,9 @@ view TestsTable(leak: Details) {
       }
     }
   </data_table.Table>
+  if @using is some(number) {
+    <SettingsDialog leak={leak} tested={leak.tap_tests[number - 1].gives} on.close={@using = none}/>
+  }
   if @setting_aside is some(number) {
     <ReasonDialog
       title="Set tap test {number} aside?"
@@ -91,11 +102,20 @@ view FitCell(tap: ShownTest, margin: Length) {
   </div>
 }
 
-view SpeedCell(tap: ShownTest) {
+view SpeedCell(tap: ShownTest, may_use: Bool, on.use) {
   <div class="result" class.aside={tap.set_aside is not none}>
     if tap.gives is some(given) {
       <strong>"{given.speed.with_commas()} m/s"</strong>
       <small>"for {part_tested(given)}"</small>
+      if may_use and tap.set_aside is none {
+        <button
+          class="small"
+          aria-label="Use this speed, from tap test {tap.number}"
+          on.click={on.use()}
+        >
+          "Use this speed"
+        </button>
+      }
     } else {
       <strong>"No speed"</strong>
     }
