@@ -15,6 +15,9 @@ pub data Survey {
 // How far a listener has to move to make a different placement.
 pub const least_move: Meters = 5
 
+// Whether a pipe of this length has no room for two placements.
+pub fn is_too_short_to_dig(length: Length) -> Bool { length <= least_move }
+
 // There's no exact count, since two readings can differ from each other and not from a third.
 pub table Placements | label: Str {
   zero               | "0"

@@ -8,7 +8,8 @@ import ./account { joined, signed_in }
 import ./digs { approve_now }
 import ./leaks { open_mill_lane }
 import ./main { play }
-import ./readings { figures, from_40_to_44, headline, met, record_all }
+import ./readings { figures, from_40_to_44, headline, met, record_all, type_reading }
+import ./sections { set_length }
 
 with scenarios, test_tabs
 
@@ -50,5 +51,27 @@ test "a reading whose range is the whole pipe is accepted, but isn't a placement
     expect figures(van) == ["1", "40.00–44.00 m", "4.00 m", "Not tested"]
     expect van.texts(css(".range .warning")) == ["Whole pipe, so not a placement"]
     expect approve_now(sue, id) fails e and e.message.contains("two different listener placements")
+  })
+}
+
+test "a pipe of 5 m says that it can't be dug, in place of any advice to move a listener" {
+  set_time_limit(2m)
+  play(() => {
+    too_short = "A pipe of 5.00 m or less can't be dug, since it has no room for two placements."
+    sue = signed_in("sue")
+    id = open_mill_lane(sue)
+    set_length(sue, id, 5)
+    tab = sue.open_tab("/leaks/{id}")
+    expect tab.texts(css(".verdict hgroup p")) == [too_short]
+    for (b, delay, placements) in [("3", "0", "0"), ("5", "4", "1")] {
+      type_reading(tab, "0", b, "B", delay)
+      expect tab.has_text(css(".preview"), too_short)
+        and not tab.has_text(css("main"), "farther apart")
+      tab.click("Record reading")
+      expect figures(tab)[0] == placements and tab.texts(css(".verdict hgroup p")) == [too_short]
+    }
+
+    set_length(sue, id, 5.01)
+    expect becomes_true(5s, () => tab.has_text(css(".verdict"), "Move at least one listener"))
   })
 }

@@ -3,10 +3,12 @@
 import editing { Draft }
 import widgets/toasts
 import ../../share/listening { Measurement }
+import ../../share/survey { is_too_short_to_dig }
 import ../../src/details { Details }
 import ../../src/readings { NewReading }
 import ./fields { ReadingFields }
 import ./plot { Heard, Lane, Plot }
+import ./wording { too_short }
 
 pub view ReadingForm(leak: Details) {
   var draft = Draft<NewReading>.blank()
@@ -45,7 +47,13 @@ view Preview(leak: Details, typed: Measurement) {
         "This puts the leak at "
         <strong>{range.label()}</strong>
         "."
-        if typed.is_open_ended(range) { " It may be beyond a listener, so try them farther apart." }
+        if typed.is_open_ended(range) {
+          if is_too_short_to_dig(leak.pipe.length) {
+            " It may be beyond a listener. {too_short}"
+          } else {
+            " It may be beyond a listener, so try them farther apart."
+          }
+        }
         if leak.verdict.stretch() is some(shared) and not shared.overlaps(range) {
           " That misses the stretch that the other readings share."
         }

@@ -2,11 +2,11 @@
 import icons { Icon }
 import locale
 import ../../share/pipe { Stretch }
-import ../../share/survey { SpeedCheck, Verdict, least_move }
+import ../../share/survey { SpeedCheck, Verdict, is_too_short_to_dig, least_move }
 import ../../src/details { Details, ShownPermit }
 import ../../src/leak { Hole }
 import ./dig_buttons { DigButtons }
-import ./wording { caution, headline, misfit, only_waiting }
+import ./wording { caution, headline, misfit, only_waiting, too_short }
 
 pub view VerdictPanel(leak: Details) {
   <div class="card stack verdict">
@@ -18,6 +18,8 @@ pub view VerdictPanel(leak: Details) {
         <HoleSummary hole={hole}/>
       } else if leak.closed_by is some(:closed(reason)) {
         <p>"A supervisor closed it: {reason}"</p>
+      } else if is_too_short_to_dig(leak.pipe.length) {
+        <p>{too_short}</p>
       } else if leak.stage is not :wrong_speed {
         <p>{advice(leak.verdict)}</p>
       }

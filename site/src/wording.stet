@@ -1,7 +1,7 @@
 // Words that several views share.
 import ../../share/listening { Listener }
 import ../../share/pipe { Meters }
-import ../../share/survey { Verdict }
+import ../../share/survey { Verdict, least_move }
 import ../../share/tapping { TestedSpeed }
 import ../../src/leak { Stage }
 import ../../src/warnings { Warning }
@@ -27,6 +27,9 @@ claim every stage: Stage {
 }
 
 pub const only_waiting = "It's only waiting for a supervisor to lift the hold."
+
+pub const too_short =
+  "A pipe of {least_move} m or less can't be dug, since it has no room for two placements."
 
 pub fn misfit(worst: Meters) -> Text {
   "The sound speed doesn't fit: a tap test is off by {worst} m."
