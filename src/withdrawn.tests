@@ -133,3 +133,23 @@ test "a form that's left open stops offering a withdrawn dig once it has been re
     expect not van.is_visible(record_open_hole)
   })
 }
+
+test "the dialogs for editing the pipe and closing say so while they'd end that chance" {
+  set_time_limit(2m)
+  play(() => {
+    (button, change) =
+      each(("Edit pipe", "editing the pipe"), ("Close without digging", "closing the leak"))
+    sue = signed_in("sue")
+    id = withdrawn_dig(sue)
+    office = sue.open_tab("/leaks/{id}")
+    office.click(button)
+    expect office.texts(css("dialog .alert.warning")) == [
+      "Careful: {change} ends the chance to record a hole that's already open at 41.00–44.00 m. "
+        + "Ask the crew first.",
+    ]
+
+    sue.send(Server.digs.report(id, 3, Finding { outcome: :dry }))
+    expect becomes_true(5s, () => office.count(css("dialog .alert.warning")) == 0)
+    expect office.is_visible("Cancel")
+  })
+}

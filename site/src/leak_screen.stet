@@ -11,6 +11,7 @@ import ./reason_dialog { ReasonDialog }
 import ./setup_card { SetupCard }
 import ./tap_tests_card { TapTestsCard }
 import ./verdict_panel { VerdictPanel }
+import ./wording { ends_chance_to_record }
 
 view LeakScreen(id: Text) at "/leaks/{id}" in Shell {
   live leak = await Server.details.of_leak(id)
@@ -58,6 +59,7 @@ view CloseButton(leak: Details) {
       title="Close this leak?"
       detail="It leaves the board, and can be reopened later."
       accept="Close leak"
+      warning={leak.withdrawn_dig.map(dig => ends_chance_to_record("closing the leak", dig))}
       on.decide={await Server.leaks.close(@decision.seen, value)}
       on.close={@is_closing = false}
     />

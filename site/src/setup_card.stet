@@ -7,7 +7,7 @@ import ../../share/tapping { TestedSpeed }
 import ../../src/details { Details }
 import ../../src/leaks
 import ./fields { PipeFields, SettingsFields }
-import ./wording { misfit }
+import ./wording { ends_chance_to_record, misfit }
 
 pub view SetupCard(leak: Details) {
   var is_editing_settings = false
@@ -124,6 +124,9 @@ view PipeDialog(leak: Details, on.close) {
         <p>"This is for putting a mistake right. The readings keep their positions."</p>
       </hgroup>
       <PipeFields pipe={edit @draft}/>
+      if leak.withdrawn_dig is some(dig) {
+        <p class="alert warning">{ends_chance_to_record("editing the pipe", dig)}</p>
+      }
       <footer>
         <button type="button" on.click={on.close()}>"Cancel"</button>
         <button class="primary">"Save"</button>

@@ -3,7 +3,7 @@ import ../../share/listening { Listener }
 import ../../share/pipe { Meters }
 import ../../share/survey { Verdict, least_move }
 import ../../share/tapping { TestedSpeed }
-import ../../src/leak { Stage }
+import ../../src/leak { Dig, Stage }
 import ../../src/warnings { Warning }
 
 pub table headline(stage: Stage, verdict: Verdict) -> Str {
@@ -38,6 +38,12 @@ pub fn misfit(worst: Meters) -> Text {
 pub fn part_tested(given: TestedSpeed) -> Text {
   section = given.section else return "the unmarked pipe"
   "the {section.material} at {section.stretch().label()}"
+}
+
+// `change` is something that a supervisor is about to do, such as "closing the leak".
+pub fn ends_chance_to_record(change: Str, withdrawn: Dig) -> Text {
+  "Careful: {change} ends the chance to record a hole that's already open at "
+    + "{withdrawn.stretch.label()}. Ask the crew first."
 }
 
 pub table letter(listener: Listener) -> Str {
