@@ -88,3 +88,18 @@ test "settings that a test doesn't fit hold a dig, and the supervisor is told fi
     expect becomes_true(5s, () => tab.has_text(css(".verdict"), both))
   })
 }
+
+test "a test that doesn't fit stops an approval whose question is already open" {
+  set_time_limit(2m)
+  play(() => {
+    sue = signed_in("sue")
+    id = ready_to_approve(sue)
+    office = sue.open_tab("/leaks/{id}")
+    office.click("Approve dig")
+    _ = joined("ann").send(testing(id, off_by_8))
+    expect becomes_true(5s, () => headline(office) == "The sound speed doesn't fit")
+    office.click("Approve")
+    expect office.count(css("dialog")) == 0 and office.has_text(css("body"), "has changed since")
+    expect look_at(sue, id).permit is none
+  })
+}

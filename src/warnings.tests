@@ -98,7 +98,10 @@ test "every warning that applies is shown, and the find is the latest one" {
     office = sue.open_tab("/leaks/{id}")
     expect cautions(office) == all
     office.click("Approve dig")
-    expect office.has_text(css("dialog"), all.join(" "))
+    expect office.texts(css("dialog .alert.warning")) == all
+    office.click("Cancel")
+    expect office.count(css("dialog")) == 0 and headline(office) == "Ready for approval"
+    office.click("Approve dig")
     office.click("Approve")
     expect headline(office) == "Cleared to dig" and cautions(office) == [beyond_end]
   })

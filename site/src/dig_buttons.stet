@@ -7,17 +7,29 @@ import ../../share/pipe { Stretch }
 import ../../src/details { Details }
 import ../../src/digs
 import ../../src/leak { Dig }
+import ../../src/warnings { Warning }
 import ./finding_dialog { FindingDialog }
 import ./reason_dialog { ReasonDialog }
 import ./wording { caution }
+
+// What a supervisor is asked before an approval. It stays as it is, even if the leak changes.
+data Question { stretch: Stretch, detail: Text, warnings: List<Warning> }
 
 pub view DigButtons(leak: Details) {
   live decision = calls.deciding_on(leak.version)
   live may_approve = leak.allowed.has(:approve)
   var is_withdrawing = false
+  var asking: Question? = none
+  var said_yes = false
 
   // The dialog keeps the dig that it opened with, so that it never reports on a later one.
   var reporting_on: Dig? = none
+
+  fn confirm_approval(stretch: Stretch) -> Bool {
+    @asking = Question { stretch, detail: approval_detail(leak, stretch), warnings: leak.warnings }
+    await until @asking is none
+    @said_yes
+  }
 
   <div class="row dig-buttons">
     if @may_approve and leak.stage is :ready and leak.verdict is :ready(stretch) {
@@ -26,10 +38,7 @@ pub view DigButtons(leak: Details) {
         on.click={
           // Taking this first ties the approval to the stretch that the question names.
           seen = @decision.seen
-          question = "Approve a dig at {stretch.label()}?"
-          if await dialog.confirm(question, approval_detail(leak, stretch), accept: "Approve") {
-            await Server.digs.approve(seen)
-          }
+          if await confirm_approval(stretch) { await Server.digs.approve(seen) }
         }
       >
         <Icon name={icons.stamp}/>
@@ -57,6 +66,15 @@ pub view DigButtons(leak: Details) {
       <button on.click={@reporting_on = dig}>"Record a hole that was already open"</button>
     }
   </div>
+  if @asking is some(question) {
+    <ApprovalDialog
+      question={question}
+      on.answer={
+        @said_yes = value
+        @asking = none
+      }
+    />
+  }
   if @reporting_on is some(dig) {
     <FindingDialog leak={leak} dig={dig} on.close={@reporting_on = none}/>
   }
@@ -71,9 +89,34 @@ pub view DigButtons(leak: Details) {
   }
 }
 
+// This isn't `dialog.confirm`, which can only show a warning as more gray text.
+view ApprovalDialog(question: Question, on.answer: Bool) {
+  live title = "Approve a dig at {question.stretch.label()}?"
+
+  <dialog.AlertDialog
+    aria-label={@title}
+    aria-describedby="approval-detail"
+    on.close={on.answer(false)}
+  >
+    <form on.submit={on.answer(true)}>
+      <div id="approval-detail" class="stack">
+        <hgroup><h2>{@title}</h2><p>{question.detail}</p></hgroup>
+        for i, warning in question.warnings key i {
+          <p class="alert warning">
+            <Icon name={icons.triangle_alert}/><strong>{caution(warning)}</strong>
+          </p>
+        }
+      </div>
+      <footer>
+        <button type="button" on.click={on.answer(false)}>"Cancel"</button>
+        <button class="primary">"Approve"</button>
+      </footer>
+    </form>
+  </dialog.AlertDialog>
+}
+
 fn approval_detail(leak: Details, stretch: Stretch) -> Text {
   current = leak.readings.count(reading => reading.set_aside is none)
-  detail = "That's {stretch.length()} m of {leak.pipe.street}, shared by {current} readings "
+  "That's {stretch.length()} m of {leak.pipe.street}, shared by {current} readings "
     + "from {leak.placements.label} placements."
-  ([detail] + leak.warnings.map(caution)).join(" ")
 }

@@ -2,7 +2,6 @@
 import avatar { Avatar }
 import icons { Icon }
 import router
-import widgets/dialog
 import widgets/toasts
 import ../../src/account
 import ./sign_in { SignInAgain }
@@ -60,6 +59,5 @@ pub view Shell(children: view()) in Layout {
     <StaleWarning/>
     children()
   </div>
-  <dialog.ConfirmDialog/>
   <toasts.ToastList/>
 }
