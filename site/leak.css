@@ -22,6 +22,7 @@
 .readings .note { font-style: italic; overflow-wrap: anywhere }
 .readings td { font-variant-numeric: tabular-nums }
 .readings .badge { margin-inline-start: .5rem }
+.result button { margin-top: .25rem }
 .range.aside strong, .result.aside strong { color: var(--muted-foreground); font-weight: 400; text-decoration: line-through }
 
 .reading-form > button { width: 100% }

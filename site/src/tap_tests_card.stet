@@ -35,8 +35,8 @@ pub view TapTestsCard(leak: Details) {
 
 const test_columns: List<data_table.Column> = [
   data_table.column("title", "Test", cell_class: "wrap", has_data: false),
-  data_table.column("heard", "Heard", has_data: false),
-  data_table.column("fit", "Fit", has_data: false),
+  data_table.column("heard", "Heard", cell_class: "wrap", has_data: false),
+  data_table.column("fit", "Fit", cell_class: "wrap", has_data: false),
   data_table.column("speed", "Gives", cell_class: "wrap", has_data: false),
 ]
 

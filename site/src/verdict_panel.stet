@@ -111,7 +111,7 @@ view Checks(leak: Details) {
       is_met={leak.speed_check is :fits}
       is_optional={leak.speed_check is :not_tested}
       figure={speed_figure(leak.speed_check)}
-      need="any tap test within {leak.settings.margin} m"
+      need="tap tests within {leak.settings.margin} m"
     />
   </ul>
 }
