@@ -1,7 +1,10 @@
 // Turns what two listeners heard into a range along the pipe. The page uses this too, to show a
 // reading while it's being typed.
+part travel_times
+part travel_lemmas
+
 import ./mixed_number { MixedNumber }
-import ./pipe { Length, Meters, Position, Settings, Speed, Stretch }
+import ./pipe { Length, Meters, Position, Section, Settings, Speed, Stretch }
 
 pub type Milliseconds = Decimal(2)
 
@@ -30,24 +33,45 @@ pub const per_centimeter = 1_000
 // Where the leak is if the delay is exact, to the nearest centimeter, with halves going up. Beyond
 // a listener, the speed is taken to be the one just inside it.
 pub fn Measurement.center(self, settings: Settings) -> Meters {
+  claim if @a != @b { @is_centered_at(result.units, settings) }
+
+  // With no sections, that's halfway between the listeners, moved by speed × delay ÷ 2.
+  claim if settings.sections.is_empty() {
+    result.units == center_at_one_speed(self, settings.speed)
+  }
+
   // This is the last change of speed before the center, so one speed serves for the rest of the
   // way.
   between = @placement()
   var start = between.from
-  for section in settings.sections {
-    for edge in [section.from, section.to] {
-      if start < edge < between.to and @path_left(edge, settings) >= 0 { start = edge }
-    }
+  for done, section in settings.sections {
+    invariant is_last_edge(self, settings, settings.sections[..done], start.units)
+    invariant done > 0 or start == between.from
+
+    Section { from, to, .. } = section
+    if start < from < between.to and @path_left(from, settings) >= 0 { start = from }
+    if start < to < between.to and @path_left(to, settings) >= 0 { start = to }
   }
 
   // Moving a leak changes both of its paths, so it only has to move by half of what's left.
   left = @path_left(start, settings)
-  start + Meters.units((left + per_centimeter).floor_div(2 * per_centimeter))
+  steps = (left + per_centimeter).floor_div(2 * per_centimeter)
+  proof finds_center(self, settings, start.units, left, steps)
+  start + Meters.units(steps)
 }
 
 // How much of the delay a leak at this position would leave unexplained, as a distance at the speed
 // just after it, rounded down. It's negative if the center is before the position.
 fn Measurement.path_left(self, position: Position, settings: Settings) -> Int {
+  proved require min(@a, @b) <= position <= max(@a, @b)
+  claim is_rounded_down(
+    result,
+    @lag(settings) - @lag_from(position.units, settings),
+    pace_at(position.units, settings),
+  )
+  claim (result >= 0) == (@lag_from(position.units, settings) <= @lag(settings))
+
+  proof knows_speed(position, settings)
   (between, speed) = (@placement(), settings.speed_after(position))
   path = speed * @delay.units
   shift = if @first_to_hear() == between.from { -path } else { path }
@@ -57,18 +81,47 @@ fn Measurement.path_left(self, position: Position, settings: Settings) -> Int {
 // How much longer sound takes from this position to the end of `between` than to its start. That's
 // given as a distance at the speed just after the position, rounded down.
 fn extra_path(between: Stretch, position: Position, settings: Settings) -> Int {
-  scale = settings.speed_after(position) * per_centimeter
+  spec extra_time = travel(between.to.units, settings)
+    + travel(between.from.units, settings)
+    - 2 * travel(position.units, settings)
+  claim is_rounded_down(result, 1_000 * extra_time, pace_at(position.units, settings))
+  claim if settings.sections.is_empty() {
+    result == 1_000 * (between.to.units + between.from.units - 2 * position.units)
+  }
+
+  speed = settings.speed_after(position)
+  scale = speed * per_centimeter
   var unmarked = (between.to - position) - (position - between.from), path = MixedNumber {}
-  for section in settings.sections {
+  spec var ticks = 0
+  for done, section in settings.sections {
+    invariant path.is_fraction(scale * ticks, ticks_per_unit(settings))
+    invariant ticks + unmarked.units * pace(settings.speed, settings)
+      == by_parts(between.to.units, settings.sections[..done], settings)
+        + by_parts(between.from.units, settings.sections[..done], settings)
+        - 2 * by_parts(position.units, settings.sections[..done], settings)
+
     here = section.length_before(position)
     extra =
       (section.length_before(between.to) - here) - (here - section.length_before(between.from))
-    path = path.plus(extra.units * scale, section.speed)
-    unmarked -= extra
+    sum = path.plus(extra.units * scale, section.speed)
+    proof adds_time(path, sum, scale, ticks, extra.units, section.speed, settings)
+    spec ticks += extra.units * pace(section.speed, settings)
+    (path, unmarked) = (sum, unmarked - extra)
   }
 
   // An eleventh fraction fits, since the one for the position's own speed is whole.
-  path.plus(unmarked.units * scale, settings.speed).whole
+  total = path.plus(unmarked.units * scale, settings.speed)
+  proof {
+    adds_time(path, total, scale, ticks, unmarked.units, settings.speed, settings)
+    travels_by_parts(between.from.units, settings)
+    travels_by_parts(between.to.units, settings)
+    travels_by_parts(position.units, settings)
+    knows_speed(position, settings)
+    prove ticks + unmarked.units * pace(settings.speed, settings) == extra_time
+    mixed_number.rounds_down(total, 1_000 * extra_time, pace_at(position.units, settings), speed)
+  }
+
+  total.whole
 }
 
 // Returns every place where the leak could be, or none if no leak could have given this delay.
@@ -80,16 +133,44 @@ pub fn Measurement.range(self, length: Length, settings: Settings) -> Stretch? {
     }
   }
 
-  // Nor is the range any wider than that, but for the half centimeter that it's rounded by.
+  // The same goes for a leak that's within the margin of the center, once that's rounded.
+  claim every leak: Position {
+    if result is some(found)
+        and leak <= length
+        and apart(leak.units, @center(settings).units) <= settings.margin.units {
+      found.from <= leak <= found.to
+    }
+  }
+
+  // Nor is the range any wider than that, except where a leak would sound like one at a listener.
   claim every leak: Position {
     if result is some(found) and found.from <= leak <= found.to {
-      mismatch(self, settings.speed, leak) <= 2_000 * settings.margin.units + 1_000
+      apart(@heard_at(leak.units), @center(settings).units) <= settings.margin.units
         and leak <= length
+    }
+  }
+
+  // With no sections, both can be said by distances alone, but for half a centimeter of rounding.
+  claim every leak: Position {
+    if settings.sections.is_empty() and @fits(length) and leak <= length {
+      if result is some(found) and found.from <= leak <= found.to {
+        mismatch(self, settings.speed, leak) <= 2_000 * settings.margin.units + 1_000
+      } else {
+        mismatch(self, settings.speed, leak) > 2_000 * settings.margin.units
+      }
     }
   }
 
   if not @fits(length) { return none }
   (between, center) = (@placement(), @center(settings))
+  prove every leak: Position {
+    if @is_good_for(leak, length, settings) {
+      apart(@heard_at(leak.units), center.units) <= settings.margin.units
+    }
+  } by {
+    is_near_center(self, settings, center.units, @heard_at(leak.units))
+  }
+
   (from, to) = (center - settings.margin, center + settings.margin)
   if to < between.from or from > between.to { return none }
 
@@ -138,7 +219,7 @@ pub spec fn Measurement.is_good_for(
   @a != @b
     and max(@a, @b) <= length
     and leak <= length
-    and mismatch(self, settings.speed, leak) <= 2_000 * settings.margin.units
+    and @is_within_margin_of(@heard_at(leak.units), settings)
 }
 
 // How far the measured difference between the sound's two paths is from the one that a leak at this
