@@ -56,6 +56,14 @@ pub fn Survey.allows_dig_in(self, approved: Stretch) -> Bool {
 pub type SpeedCheck = not_tested | fits | off_by(Meters)
 
 pub fn Survey.speed_check(self) -> SpeedCheck {
+  claim match result {
+    :not_tested => @taps.is_empty()
+    :fits => not @taps.is_empty() and every tap in @taps { tapping.fits(tap, @settings) }
+    :off_by(worst) => worst > @settings.margin
+      and (any tap in @taps { tapping.off_by(tap, @settings) == worst })
+      and (every tap in @taps { tapping.off_by(tap, @settings) <= worst })
+  }
+
   worst = @taps.map(tap => tapping.off_by(tap, @settings)).max() else return :not_tested
   if worst <= @settings.margin { :fits } else { :off_by(worst) }
 }
@@ -74,6 +82,9 @@ pub fn Survey.verdict(self) -> Verdict {
   claim every leak: Position {
     if result is :ready(stretch) and @all_good_for(leak) { stretch.from <= leak <= stretch.to }
   }
+
+  // The page is right to say that a very short pipe can't be dug.
+  claim if is_too_short_to_dig(@length) { result is not :ready(_) }
 
   // Any stretch that it names is the shared one, even if that can't be dug.
   claim result.stretch() == @shared_stretch()

@@ -18,6 +18,16 @@ pub fn off_by(tap: Measurement, settings: Settings) -> Meters {
 }
 
 pub fn fits(tap: Measurement, settings: Settings) -> Bool {
+  spec first = if tap.later is :b { tap.a } else { tap.b }
+  claim result == (first - settings.margin <= tap.center(settings) <= first + settings.margin)
+
+  // If the speeds are right, a tap that's timed to within the margin never stops a dig.
+  claim if tap.is_good_for(first, 10_000, settings) { result }
+
+  prove if tap.is_good_for(first, 10_000, settings) {
+    tap.range(10_000, settings)?.has(first) == true
+  }
+
   off_by(tap, settings) <= settings.margin
 }
 

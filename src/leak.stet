@@ -93,6 +93,11 @@ pub fn Leak.survey(self) -> Survey {
     }
   }
 
+  claim every measurement: Measurement {
+    result.taps.has(measurement)
+      == (any tap in @tap_tests { tap.set_aside is none and tap.measurement == measurement })
+  }
+
   measurements =
     @readings.filter(reading => reading.set_aside is none).map(reading => reading.measurement)
   taps = @tap_tests.filter(tap => tap.set_aside is none).map(tap => tap.measurement)

@@ -50,6 +50,7 @@ export mutation set_aside(
 
   claim if succeeds {
     db.only_adds(old db, seen.value.leak_id, :test_set_aside(number, reason))
+      and marks_only(old db, db, seen.value.leak_id, number, reason)
   }
 
   var changed = db.leak_as_seen(tx, seen, :set_test_aside)
@@ -67,9 +68,20 @@ export mutation restore(edit db: State, edit tx: Tx, seen: Seen<Version>, number
 
   claim if succeeds {
     db.only_adds(old db, seen.value.leak_id, :test_restored(number))
+      and marks_only(old db, db, seen.value.leak_id, number, none)
   }
 
   var changed = db.leak_as_seen(tx, seen, :set_test_aside)
   changed.restore_test(number, stamp(tx))
   db.put_leak(seen.value.leak_id, changed)
+}
+
+// The test with this number now has this `set_aside`, and the leak's other tests are as they were.
+spec fn marks_only(before: State, after: State, id: Str, number: Int, set_aside: Reason?) -> Bool {
+  before.saved(id) is some(was)
+    and after.saved(id) is some(now)
+    and now.tap_tests.size == was.tap_tests.size
+    and (every i, tap in was.tap_tests {
+      now.tap_tests[i] == if i + 1 == number { TapTest { ..tap, set_aside } } else { tap }
+    })
 }
