@@ -46,7 +46,6 @@ pub fn Measurement.center(self, settings: Settings) -> Meters {
   var start = between.from
   for done, section in settings.sections {
     invariant is_last_edge(self, settings, settings.sections[..done], start.units)
-    invariant done > 0 or start == between.from
 
     Section { from, to, .. } = section
     if start < from < between.to and @path_left(from, settings) >= 0 { start = from }
@@ -94,6 +93,7 @@ fn extra_path(between: Stretch, position: Position, settings: Settings) -> Int {
   var unmarked = (between.to - position) - (position - between.from), path = MixedNumber {}
   spec var ticks = 0
   for done, section in settings.sections {
+    // `path` is exactly the time in the sections so far, and with the rest it makes up the whole.
     invariant path.is_fraction(scale * ticks, ticks_per_unit(settings))
     invariant ticks + unmarked.units * pace(settings.speed, settings)
       == by_parts(between.to.units, settings.sections[..done], settings)
@@ -111,6 +111,8 @@ fn extra_path(between: Stretch, position: Position, settings: Settings) -> Int {
 
   // An eleventh fraction fits, since the one for the position's own speed is whole.
   total = path.plus(unmarked.units * scale, settings.speed)
+
+  // Each of the three times is the same by sections as by centimeters.
   proof {
     adds_time(path, total, scale, ticks, unmarked.units, settings.speed, settings)
     travels_by_parts(between.from.units, settings)

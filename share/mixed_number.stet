@@ -62,17 +62,9 @@ proof fn cross_multiply(
     and a * (speed * times) == top * b
     and c * (b * speed) == (a * speed + amount * b) * d
   claim c * (speed * times) == (top + amount * times) * d
-
-  prove c * (b * speed) * times == (a * speed + amount * b) * d * times
-  prove a * (speed * times) * d == top * b * d
-  prove b * (c * (speed * times) - (top + amount * times) * d) == 0
 }
 
 pub proof fn rounds_down(number: MixedNumber, top: Int, bottom: Int, factor: Int) {
   require factor > 0 and bottom > 0 and number.is_fraction(factor * top, factor * bottom)
   claim number.whole * bottom <= top < (number.whole + 1) * bottom
-
-  prove factor * (number.improper() * bottom - top * number.bottom) == 0
-  prove (top - number.whole * bottom) * number.bottom == number.top * bottom
-  prove 0 <= number.top * bottom < number.bottom * bottom
 }

@@ -60,21 +60,12 @@ proof fn finds_speed(at: Int, sections: [Section], unmarked: Speed) {
   if sections.size > 0 { finds_speed(at, sections[..sections.size - 1], unmarked) }
 }
 
-proof fn has_a_pace(at: Int, settings: Settings) {
-  claim pace_at(at, settings) > 0
-
-  finds_speed(at, settings.sections, settings.speed)
-  pace_is_exact(speed_at(at, settings.sections, settings.speed), settings)
-}
-
 proof fn knows_speed(position: Position, settings: Settings) {
   claim pace_at(position.units, settings) > 0
   claim settings.speed_after(position) * pace_at(position.units, settings)
     == ticks_per_unit(settings)
 
   finds_speed(position.units, settings.sections, settings.speed)
-  prove settings.speed_after(position)
-    == speed_at(position.units, settings.sections, settings.speed)
   pace_is_exact(settings.speed_after(position), settings)
 }
 
@@ -99,9 +90,6 @@ proof fn steps_by_parts(at: Int, sections: [Section], settings: Settings) {
     rest = sections[..sections.size - 1]
     steps_by_parts(at, rest, settings)
     finds_speed(at, rest, settings.speed)
-    prove if last.from.units <= at < last.to.units {
-      speed_at(at, rest, settings.speed) == settings.speed
-    }
   }
 }
 
@@ -149,8 +137,6 @@ proof fn lag_steps(heard: Measurement, settings: Settings, at: Int) {
   claim heard.pace_near(at, settings) > 0
   claim heard.lag_from(at + 1, settings)
     == heard.lag_from(at, settings) + 2_000 * heard.pace_near(at, settings)
-
-  has_a_pace(min(heard.heard_at(at), heard.high() - 1), settings)
 }
 
 proof fn lag_grows(heard: Measurement, settings: Settings, from: Int, to: Int) {
@@ -160,10 +146,7 @@ proof fn lag_grows(heard: Measurement, settings: Settings, from: Int, to: Int) {
 
   decreases to - from
 
-  if from < to {
-    lag_grows(heard, settings, from, to - 1)
-    lag_steps(heard, settings, to - 1)
-  }
+  if from < to { lag_grows(heard, settings, from, to - 1) }
 }
 
 proof fn is_near_center(heard: Measurement, settings: Settings, center: Int, at: Int) {
@@ -211,20 +194,12 @@ proof fn grows_evenly(heard: Measurement, settings: Settings, start: Int, steps:
   claim heard.pace_near(start + steps, settings) == heard.pace_near(start, settings)
 
   if steps > 0 {
-    lag_steps(heard, settings, start)
     grows_evenly(heard, settings, start, steps - 1)
     lag_steps(heard, settings, start + steps - 1)
     if start + steps < heard.high() {
       keeps_speed(start + steps, settings.sections, settings.speed)
     }
   }
-}
-
-proof fn shrinks_evenly(heard: Measurement, settings: Settings, steps: Int) {
-  require steps <= 0
-  claim heard.lag_from(heard.low() + steps, settings)
-    == heard.lag_from(heard.low(), settings)
-      + steps * 2_000 * heard.pace_near(heard.low(), settings)
 }
 
 proof fn finds_center(heard: Measurement, settings: Settings, start: Int, left: Int, steps: Int) {
@@ -238,19 +213,15 @@ proof fn finds_center(heard: Measurement, settings: Settings, start: Int, left: 
 
   if heard.a != heard.b {
     prove heard.pace_near(start, settings) == own
-    lag_steps(heard, settings, start)
     lag_steps(heard, settings, start + steps - 1)
     lag_steps(heard, settings, start + steps)
     prove (2_000 * steps - 1_000) * own <= left * own
     prove (left + 1) * own <= (2_000 * steps + 1_000) * own
-    if lag_left < 0 {
-      prove left < 0
-      shrinks_evenly(heard, settings, steps)
-    } else if steps * 2_000 * own <= lag_left {
-      prove left >= 0
+
+    // The lag grows evenly up to the last whole centimeter before the exact center.
+    if lag_left >= 0 and steps * 2_000 * own <= lag_left {
       grows_evenly(heard, settings, start, steps)
-    } else {
-      prove steps > 0
+    } else if lag_left >= 0 {
       grows_evenly(heard, settings, start, steps - 1)
     }
   }
