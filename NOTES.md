@@ -33,7 +33,7 @@ There are two kinds of people. **Crew** see every leak, record readings and tap 
 - A reading is refused if a listener is off the pipe, if both are in the same place, or if its center is beyond a listener by more than the margin.
 - Any two current readings can be the two placements. Every current reading counts toward the shared stretch, even one whose range is the whole pipe, which is marked as not a placement.
 - The Placements check shows 0, 1 or "2 or more". It's 0 if every current range is the whole pipe, and the headline is then "Needs two placements".
-- A pipe of 5.00 m or less can't be dug, since no two placements on it are 5 m apart. Its leak's screen says so from the start, and never advises moving a listener.
+- A pipe of 5.00 m or less can't be dug, since no two placements on it are 5 m apart. Its leak's screen says so from the start, and gives no advice to move a listener for another reading.
 - A tap test has a reading's fields and its own numbers, and no range or placement. It's refused if a listener is off the pipe, both are in one place or the delay is zero, but never for being far off.
 - A test is *off by* the distance from its center, worked out as a reading's is, to the listener that heard first. It *fits* if that's at most the margin.
 - A test gives a speed, to the nearest m/s, halves up. That's a section's if the test lies within one, ends included. Otherwise it's the unmarked pipe's, after taking off the length and time in sections. There's "No speed" if no length or time is left, or if the rounded speed isn't from 50 to 6,000 m/s.

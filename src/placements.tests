@@ -62,7 +62,8 @@ test "a pipe of 5 m says that it can't be dug, in place of any advice to move a 
     id = open_mill_lane(sue)
     set_length(sue, id, 5)
     tab = sue.open_tab("/leaks/{id}")
-    expect tab.texts(css(".verdict hgroup p")) == [too_short]
+    expect tab.texts(css(".verdict hgroup p"))
+      == [too_short, "Clamp a listener on each side of the leak, and record what they hear."]
     for (b, delay, placements) in [("3", "0", "0"), ("5", "4", "1")] {
       type_reading(tab, "0", b, "B", delay)
       expect tab.has_text(css(".preview"), too_short)

@@ -18,10 +18,8 @@ pub view VerdictPanel(leak: Details) {
         <HoleSummary hole={hole}/>
       } else if leak.closed_by is some(:closed(reason)) {
         <p>"A supervisor closed it: {reason}"</p>
-      } else if is_too_short_to_dig(leak.pipe.length) {
-        <p>{too_short}</p>
-      } else if leak.stage is not :wrong_speed {
-        <p>{advice(leak.verdict)}</p>
+      } else {
+        <Advice leak={leak}/>
       }
       if leak.stage is not :closed and leak.speed_check is :off_by(_) {
         <p>"There may be an unmarked section. Test a shorter span before changing the speed."</p>
@@ -70,6 +68,16 @@ view HoleSummary(hole: Hole) {
       <p>"That's {side} the approved stretch, {hole.stretch.label()}."</p>
     }
     if not hole.note.is_blank() { <p>"“{hole.note}”"</p> }
+  }
+}
+
+view Advice(leak: Details) {
+  is_too_short = is_too_short_to_dig(leak.pipe.length)
+  asks_for_a_move = leak.verdict is :no_placement(_) | :one_placement(_)
+
+  if is_too_short { <p>{too_short}</p> }
+  if leak.stage is not :wrong_speed and not (is_too_short and asks_for_a_move) {
+    <p>{advice(leak.verdict)}</p>
   }
 }
 
