@@ -1,6 +1,6 @@
 # Permission to Dig
 
-A leak board for water crews. A crew clamps two listeners on a pipe, and types in where they are and how much later the hiss reached one of them. The app turns each reading into a range, draws where the ranges overlap, and lets a supervisor approve a dig only when that stretch is short enough. A dig goes on hold if later changes stop allowing it, and stays there until a supervisor lifts the hold. The crew records what it found. NOTES.md has the rules, and any question that's still open.
+A leak board for water crews. A crew clamps two listeners on a pipe, and types in where they are and how much later the hiss reached one of them. The app turns each reading into a range, draws where the ranges overlap, and lets a supervisor approve a dig only when that stretch is short enough. A supervisor can mark sections that have their own sound speed, such as a plastic repair. The crew can check the speeds with a tap test, and one that doesn't fit stops the dig. A dig goes on hold if later changes stop allowing it, and stays there until a supervisor lifts the hold. The crew records what it found. NOTES.md has the rules, and any question that's still open.
 
     ADMIN_NAME=Sue ADMIN_EMAIL=sue@example.com ADMIN_PASSWORD=… stet run --watch
 
@@ -9,62 +9,71 @@ Open http://127.0.0.1:8081, sign in as that first supervisor, and open a leak. I
 ## What's proved
 `stet prove` proves these for every input, unless the call panics. The proofs take Stet's store and sign-in on trust. Where they say "a supervisor", they mean an account that has that role, and who is given it is only tested.
 
-**From readings to a stretch** (share/listening.stet, share/survey.stet, src/leak.stet and src/warnings.stet)
-- A reading's range has every place on the pipe where a leak would give that delay, to within the margin, and no others but for half a centimeter of rounding.
+**From readings to a stretch** (share/listening.stet, share/tapping.stet, share/survey.stet, src/leak.stet and src/warnings.stet)
+- A reading's center is the place from which sound, at each part's speed, would give that delay, to the nearest centimeter with halves going up. Beyond a listener, it goes by the speed just inside. With no sections, it's just where the one-speed formula puts it.
+- A reading's range has every place on the pipe where a leak would give that delay, to within the margin, and no others but for half a centimeter of rounding, whatever sections lie between.
+- A tap test fits just when its center is within the margin of the listener that heard first, so one that's timed that well at the right speeds always fits. The Sound speed check says whether there's a current test and whether they all fit, or else has the worst.
+- No leak is ready or cleared while a current tap test doesn't fit, or on a pipe that the page calls too short to dig.
 - The readings allow a dig just when the current ones share a stretch that's within the limit, and some two of them are from placements at least 5 m apart, with neither's range the whole pipe. The count of placements agrees with that verdict. If there's one leak, it's on this pipe and each reading is good to within the margin, then it's in that stretch.
-- A leak counts as cleared to dig just when it's open, has an approved stretch that's within today's limit, has no hold waiting to be lifted, and its current readings still allow a dig inside that stretch. On the same conditions, the leak is then in the approved stretch.
+- A leak counts as cleared to dig just when it's open, has an approved stretch that's within today's limit, has no hold waiting to be lifted, fits its current tap tests, and its current readings still allow a dig inside that stretch. On the same conditions, the leak is then in the approved stretch.
 - A leak that's ready or approved has the warning about the pipe's end just when the shared stretch reaches one. So one that's ready or cleared has it whenever a leak at an end, which is how one on the next main sounds, fits every current reading.
 - A leak has the warning about an earlier find just when it's ready and a current reading was recorded before its latest find, and the warning has that find's position.
 
 **For every mutation** (src/state.stet and src/leak_rules.stet), even one that's added later, and checked on every write as well
 - A dig is approved only on the stretch that the readings allow, and never on top of another.
-- Only a supervisor clears a crew to dig, and never by a change to the readings or the settings. A dig that's on hold is only cleared by lifting the hold.
-- Only a supervisor opens a leak, changes its pipe or settings, sets a reading aside or brings it back, approves or withdraws a dig, reopens a leak, or closes one that hasn't been found.
-- A reading is never deleted or edited, apart from being set aside or brought back. Readings and approvals are in the name of whoever made them.
+- No dig is approved, or left cleared, while a current tap test doesn't fit.
+- Only a supervisor clears a crew to dig, and never by a change to the readings, the tap tests or the settings. A dig that's on hold is only cleared by lifting the hold.
+- Only a supervisor opens a leak, changes its pipe, settings or sections, sets a reading or a tap test aside or brings it back, approves or withdraws a dig, reopens a leak, or closes one that hasn't been found.
+- A reading or a tap test is never deleted or edited, apart from being set aside or brought back. Readings, tests and approvals are in the name of whoever made them.
 - Only a dig that was approved is recorded, and only once, whether or not it was withdrawn.
 - A closed leak takes no change but reopening. While a dig is approved, its pipe isn't edited, and its leak is only closed by finding it.
-- No reading is added with a listener off the pipe, and no pipe is cut short of one.
+- No reading or tap test is added with a listener off the pipe, and no pipe is cut short of one. No change leaves a section off the pipe.
 - A leak's history begins with its opening. Each change adds one entry, in the caller's name, which tells of that change and no other. No entry is ever changed.
 - A leak is closed just when the last entry in its history closed it. A new release also tests this on the leaks that are already saved. The other rules only cover changes.
 
-**For each of today's mutations** (src/readings.stet, src/digs.stet and src/leaks.stet)
+**For each of today's mutations** (src/readings.stet, src/tap_tests.stet, src/digs.stet and src/leaks.stet)
 - A reading is accepted just when its leak is open and it has a range. It's saved as it was sent.
-- Setting a reading aside, or bringing it back, changes the one that was named and no other.
-- An approval goes through just when it's a supervisor's, names the revision that the leak is at, and the leak is open, has no approval, and has readings that allow a dig. The leak is then cleared to dig.
+- A tap test is accepted just when its leak is open, its listeners are in two places on the pipe and its delay isn't zero. It's saved as it was sent.
+- Setting a reading or a test aside, or bringing it back, changes the one that was named and no other.
+- An approval goes through just when it's a supervisor's, names the revision that the leak is at, and the leak is open, has no approval, fits its current tap tests, and has readings that allow a dig. The leak is then cleared to dig.
 - Lifting a hold goes through just when it's a supervisor's, names the revision that the leak is at, and nothing but the hold stops the dig. The leak is then cleared to dig the stretch that was approved.
 - Withdrawing, setting aside, bringing back, closing and reopening each go through just when they're a supervisor's, name the revision that the leak is at, and can be done to it. Reasons are saved as they were sent.
 - A finding is accepted just when its leak is open, it isn't off the pipe, and it names the approval that stands, or a withdrawn one with no finding, approval, edit of the pipe or close since. It's saved as it was sent, against that approval's stretch, and says whether it came after a withdrawal.
-- A supervisor can always open a leak, and it has the pipe and settings that were sent. That a later edit of those is accepted, and saved as it was typed, is only tested.
+- A supervisor can open any leak whose sections are on its pipe, and it has the pipe and settings that were sent. That a later edit of those is accepted, and saved as it was typed, is only tested.
 - None of these changes any other leak.
 - Every request to join is refused (src/account.stet). Invitations are only tested.
 
 **For what the page is sent** (src/details.stet and src/board.stet)
-- A leak's screen is sent its saved stage, pipe, settings, approved stretch, warnings and holes, whether a hold is only waiting to be lifted, any withdrawn dig that can still be recorded, and how it was closed. It's sent the revision that it's at, with all of that revision's readings, their ranges, their count of placements and their verdict.
+- A leak's screen is sent its saved stage, pipe, settings, approved stretch, warnings and holes, whether a hold is only waiting to be lifted, any withdrawn dig that can still be recorded, and how it was closed. It's sent the revision that it's at, with all of that revision's readings, their ranges, their count of placements and their verdict, and all of its tap tests, with how far off each is and the Sound speed check.
 - The board is sent every open leak and no other, each with its stage, its pipe, its count of dry holes, any approved stretch with its warnings, and whether a hold is only waiting to be lifted.
 - Of the page's headlines, only a cleared leak's is "Cleared to dig" (site/src/wording.stet). The proofs stop there, so that the page draws what it's sent is only tested.
 
 ## What's only checked
 - On every write: only a supervisor sets someone else's name.
+- On every request and saved row: there are at most 10 sections, each ends after it starts, and none overlap (share/pipe.stet).
 - By the compiler: of our files, only src/people.stet may call Stet's library of members, which has the email addresses (package.stet).
 
 ## What's only tested
 - Everything that the page shows. Tests read back its figures and lists, and measure the diagram in Chromium.
+- The speed that a tap test gives, which is compared with a slow model (share/tapping.tests), and what "Use this speed" fills in.
 - That a decision names the revision that the supervisor saw, and what happens on a screen that stays open (src/dig_screens.tests).
 - The list of closed leaks, the board's order, the history's wording, and the names beside readings and approvals.
 - Who may see what: visitors and people who have left see no leak, and the crew sees no email addresses. src/access.tests looks for any reply to them that depends on those.
 - The wording of refusals, which reason is given when there's no dig, the hint about the odd reading out, the warning about a dry hole, and accounts.
-- That no request panics.
+- That no request panics, and that the exact sums don't overflow with 10 sections at the most awkward speeds.
 - People acting at once, the warning on a screen that has lost touch, lost replies, crashes and restarts (src/together.tests).
 
-Nothing here can tell whether the sound speed is right for the pipe, whether a listener was where the crew says, or whether the hiss came from beyond the pipe's end.
+A tap test that doesn't fit may mean that a speed is wrong, or that there's an unmarked section. One test can't tell those causes apart, so test a shorter span before changing the speed. "Use this speed" can make that test fit either way, and leave the ranges in the wrong place. A test that fits only checks the total time between its own listeners.
+
+Nothing here can tell whether an untested speed is right for the pipe, whether a listener was where the crew says, or whether the hiss came from beyond the pipe's end.
 
 ## The code
-- share/ has the sums, which both sides use. Start at listening.stet and survey.stet.
+- share/ has the sums, which both sides use. Start at listening.stet, tapping.stet and survey.stet. travel_times.stet says how sound travels, for the claims.
 - src/ is the server. A leak is one saved row (leak.stet and leak_changes.stet), and access.stet says who may do what.
 - site/ is the page, which starts in site/src/app.stet.
 - `stet test` runs the .tests files, and `--scripts` also opens the built server in Chromium. After changing a saved type, run `stet accept`.
 
-The page uses Stet's look, data tables, dialogs, toasts, icons, avatars and relative times. It leaves out extra/zoomable, which would enlarge the diagram's labels along with its ranges, and needs gestures that are hard in gloves. A second, close-up plot does that job. It leaves out tabs too, so that both plots show at once.
+The page uses Stet's look, data tables, dialogs, toasts, icons, avatars and relative times. It leaves out extra/zoomable, which would enlarge the diagram's labels along with its ranges, and needs gestures that are hard in gloves. A second, close-up plot does that job. It leaves out tabs too, so that both plots show at once. The approval question is its own markup in Stet's AlertDialog, since `dialog.confirm` can't make a warning stand out.
 
 ## Putting it online
 Stet's pages are experimental, and `stet doc KNOWN.pages` lists their known bugs.
