@@ -226,3 +226,22 @@ proof fn finds_center(heard: Measurement, settings: Settings, start: Int, left: 
     }
   }
 }
+
+// With no sections, lags compare as distances do.
+proof fn compares_at_one_speed(heard: Measurement, settings: Settings, at: Int) {
+  spec given = 1_000 * (2 * at - heard.low() - heard.high())
+  spec path = settings.speed * heard.delay.units
+  spec measured = if heard.first_to_hear().units == heard.low() { -path } else { path }
+
+  require settings.sections.is_empty()
+
+  claim (heard.lag_from(at, settings) <= heard.lag(settings)) == (given <= measured)
+  claim (heard.lag_from(at, settings) >= heard.lag(settings)) == (given >= measured)
+
+  pace_is_exact(settings.speed, settings)
+  travels_by_parts(heard.low(), settings)
+  travels_by_parts(heard.high(), settings)
+  travels_by_parts(heard.heard_at(at), settings)
+  prove heard.lag_from(at, settings) == given * pace(settings.speed, settings)
+  prove heard.lag(settings) == measured * pace(settings.speed, settings)
+}

@@ -82,3 +82,18 @@ spec fn center_at_one_speed(heard: Measurement, speed: Speed) -> Int {
   shift = if later == heard.high() { -path } else { path }
   ((heard.a.units + heard.b.units) * 1_000 + shift + 1_000).floor_div(2_000)
 }
+
+// So the claims that rest on `is_good_for` say just what they did before there were sections.
+pub proof fn is_good_at_one_speed(
+  heard: Measurement,
+  leak: Position,
+  length: Length,
+  settings: Settings,
+) {
+  require settings.sections.is_empty() and heard.fits(length) and leak <= length
+  claim heard.is_good_for(leak, length, settings)
+    == (mismatch(heard, settings.speed, leak) <= 2_000 * settings.margin.units)
+
+  compares_at_one_speed(heard, settings, heard.heard_at(leak.units) - settings.margin.units)
+  compares_at_one_speed(heard, settings, heard.heard_at(leak.units) + settings.margin.units)
+}
