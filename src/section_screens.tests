@@ -1,14 +1,14 @@
 // Adding, changing and removing sections, through the page.
 import test_tabs { BrowserTab, css }
 import server/scenarios { kill, start, wait }
-import ../share/listening { heard, plastic, repair }
-import ../share/pipe { Meters }
+import ../share/listening { heard, most_awkward, plastic, repair }
+import ../share/pipe { Meters, Section }
 import ./account { joined, signed_in }
 import ./digs { approve_now, ready_to_approve }
 import ./leaks { open_mill_lane }
 import ./main { play }
 import ./people { invited }
-import ./readings { figures, headline, look_at, record_all }
+import ./readings { figures, headline, look_at, record_all, type_reading }
 import ./sections { set_sections }
 
 with scenarios, test_tabs
@@ -132,5 +132,22 @@ test "a leak can be opened with a section" {
     type_section(tab, 1, "60", "66")
     tab.click("Open leak")
     expect listed_sections(tab) == ["60.00–66.00 m, plastic", "400 m/s"]
+  })
+}
+
+test "the page's sums agree with the server's, with the most sections and the most awkward speeds" {
+  set_time_limit(2m)
+  play(() => {
+    sue = signed_in("sue")
+    id = open_mill_lane(sue)
+    set_sections(sue, id, most_awkward().sections
+      .map(it => Section { ..it, id: Int.max_value() - it.id }))
+    tab = sue.open_tab("/leaks/{id}")
+    type_reading(tab, "0", "90", "B", "16")
+    previewed = tab.texts(css(".preview strong"))
+    tab.click("Record reading")
+
+    // The 1.55 m of sections save 1.29 ms, which moves the center 0.64 m on from 37 m.
+    expect previewed == ["35.64–39.64 m"] and tab.texts(css(".range")) == previewed
   })
 }
