@@ -82,7 +82,9 @@ test "a reading is only called the odd one out if no other could be" {
   expect survey_of([from_40_to_44, from_41_to_45]).odd_one_out() is none
 }
 
-test "the odd one out is the one that leaving out each reading in turn would find" (picks: [u8]) {
+test "the odd one out is the one that leaving out each reading in turn would find" (
+  picks: [u8; 8],
+) {
   choices = [
     from_40_to_44,
     from_41_to_45,
