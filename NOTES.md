@@ -1,7 +1,7 @@
 # Notes
 
 ## Open questions
-- **Should a tap test over a very short span count as a fit?** The ticket judges a test only by how far off it is. If its listeners are at most two margins apart, it fits however short its delay is. Today it counts like any other, so Sound speed can say "Fits" on such a test alone, or on one that's nowhere near the readings.
+- **May the marks be farther apart than the length limit?** Rounding outward adds up to 18 cm. With a limit of 3 m, the approved stretch 41.01–44.01 m would get the marks 41.00–44.10 m (3.10 m), and rule 2 says that nobody is cleared to dig that much. The ticket doesn't name the limit, so rule 2 is kept. In just that case the marks aren't rounded: they're the approved stretch's own ends, and the page says why. A wheel can't measure those. The owner could instead let marks pass the limit, or refuse such an approval.
 
 ## Rules that must always hold
 There are two kinds of people. **Crew** see every leak, record readings and tap tests, and record what a dig found. **Supervisors** do that too, and they alone open, edit, close and reopen leaks, set readings and tap tests aside, approve and withdraw digs, lift holds, and manage accounts. Nobody gets an account unless a supervisor invites them.
@@ -22,6 +22,8 @@ There are two kinds of people. **Crew** see every leak, record readings and tap 
 14. No dig is approved or cleared while a current tap test doesn't fit.
 15. If the speeds are right and a reading's center is within the margin of the leak, its range has the leak, whatever sections lie between.
 16. A leak with no sections or tap tests, saved or new, gets the ranges and verdicts that one speed gives: a reading's center is halfway between the listeners, moved toward the one that heard first by speed × delay ÷ 2.
+17. The marks take in the whole approved stretch, and neither is off the pipe.
+18. Nobody is told to cut while a dig is on hold, or after its approval has ended.
 
 ## Other rules
 - Positions are in meters from the pipe's zero point, to the centimeter. Delays are in milliseconds, to the hundredth.
@@ -37,8 +39,10 @@ There are two kinds of people. **Crew** see every leak, record readings and tap 
 - A tap test has a reading's fields and its own numbers, and no range or placement. It's refused if a listener is off the pipe, both are in one place or the delay is zero, but never for being far off.
 - A test is *off by* the distance from its center, worked out as a reading's is, to the listener that heard first. It *fits* if that's at most the margin.
 - A test gives a speed, to the nearest m/s, halves up. That's a section's if the test lies within one, ends included. Otherwise it's the unmarked pipe's, after taking off the length and time in sections. There's "No speed" if no length or time is left, or if the rounded speed isn't from 50 to 6,000 m/s.
-- Both figures show while a test is typed, and afterward under today's settings, even if it's set aside. On a current test that gives a speed, "Use this speed" opens the settings with just that speed filled in. Nothing changes until the supervisor saves.
+- Both figures show while a test is typed, and afterward under today's settings, even if it's set aside. On a current test that gives a speed, "Use this speed" opens the settings with just that speed filled in. Nothing changes until the supervisor saves. While that test doesn't fit the saved settings, the dialog opens with a warning to test a shorter span first, but can still be saved.
 - The Sound speed check shows "Not tested", "Fits", or how far off the worst current test is. An untested leak can be dug.
+- A short or distant tap test counts like any other. Beside "Fits" is the span of the longest current test, or in a tie, of the one recorded first.
+- In the list of tap tests and the settings dialog, a figure stays on one line with its unit. What people type in a note is left as it is.
 - While a current test doesn't fit, approval and lifting are refused, and an approved dig is on hold, with the reason on the leak's screen. With no approved dig, the headline is "The sound speed doesn't fit", whatever the readings say, and the board counts the leak as in doubt.
 - New settings apply to the readings and tap tests that are already there. A reading that they make impossible blocks the dig until it's set aside or the settings are put right.
 - Ranges that only touch at a point share no stretch. A stretch that's exactly as long as the limit is within it.
@@ -48,6 +52,8 @@ There are two kinds of people. **Crew** see every leak, record readings and tap 
 - Readings and settings can change after an approval. The dig goes on hold if they stop allowing a dig inside the approved stretch. So does a dig that an earlier release saved, if today's rules don't allow it. One that they allow stays cleared, even if it was on hold for a while under that release.
 - If the limit is lowered below a stretch that's already approved, the dig is on hold, even if the readings now share a stretch that's short enough. A supervisor can withdraw it, and approve that shorter one.
 - A hold can be lifted only while the readings and the limit allow the approved dig again, and every current tap test fits. The leak's screen and its card on the board then say that it's only waiting for that. Lifting keeps the approved stretch, and a later change can hold the dig again.
+- A cleared leak shows its *marks* under the approved stretch, on its screen and its card, whenever it was approved. They're that stretch's start moved down to a whole 10 cm, and its end moved up to one, or to the pipe's end if that comes first. If they would then be farther apart than today's limit, neither is moved (see the open question).
+- The approval question gives the marks that approving would give, without telling anyone to cut. Otherwise a leak that isn't cleared shows none. The diagram, the history and findings go by the approved stretch, and not by the marks.
 - What a dig found can be recorded while it's on hold, since the hole may already be open.
 - After a withdrawal, anyone can record a hole that was already open, against the stretch that was withdrawn. That chance ends for good when another dig is approved, the pipe is edited or the leak is closed, and the dialogs for editing and closing say so. The finding has its usual effects, and the history says that it came after the withdrawal. So does one whose form was opened before the withdrawal and saved after it. None of this is permission to dig.
 - A leak can be found outside the approved stretch, but not off the pipe. Finding it closes the leak.
@@ -55,4 +61,4 @@ There are two kinds of people. **Crew** see every leak, record readings and tap 
 - A found leak that's reopened keeps its readings. While any current one was recorded before the latest find, there's a warning with that find's position, when the leak is ready and in the approval question.
 - Where several warnings apply, they're all shown. In the approval question, each stands out by itself.
 - A pipe is at most 10,000 m long, and a sound speed is from 50 to 6,000 m/s.
-- A screen that has lost touch with the server says not to start digging, and so does one whose save has had no answer for 4 seconds. Losing touch can take about 40 seconds to show. The warning can't be dismissed, and stays until the server answers. Back can show a screen as it was up to five minutes ago, until the server answers or the warning shows.
+- A screen that has lost touch with the server says not to start digging, and so does one whose save has had no answer for 4 seconds. Losing touch can take about 40 seconds to show. The warning can't be dismissed, and stays until the server answers. No marks show while it's up, since the dig may have been stopped. Back can show a screen as it was up to five minutes ago, until the server answers or the warning shows.
