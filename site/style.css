@@ -31,6 +31,11 @@ main { overflow-wrap: break-word }
 .stage-cleared { --stage: var(--success-mark); --stage-text: var(--success); --stage-soft: var(--success-soft) }
 .stage-on_hold { --stage: var(--destructive); --stage-text: var(--destructive); --stage-soft: var(--destructive-soft) }
 
+/* The marks are what the crew paints by. */
+.verdict .marks strong, .leak-card .marks strong { color: var(--foreground); font-variant-numeric: tabular-nums }
+.marks small { display: block }
+.quantity { white-space: nowrap }
+
 /* A screen that has lost touch with the server loses its colors too. */
 .stale { position: sticky; top: 0; z-index: 20; padding: .6rem 1rem; background: var(--overlap); color: var(--on-overlap); font-weight: 600; text-align: center }
 .stale p { margin: 0 }

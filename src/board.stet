@@ -1,6 +1,7 @@
 // The lists of leaks.
 import fields
 import server/backend { User }
+import ../share/marks { Marks }
 import ../share/pipe { Meters, Pipe, Stretch }
 import ../share/survey { Verdict }
 import ./leak { Leak, Stage }
@@ -11,7 +12,7 @@ import ./warnings { Warning }
 
 // `stretch` is the one that's approved, or else the one that the readings share. `ranges` are those
 // of the current readings. Only an approved dig has `warnings`, since a crew may go by its card
-// alone.
+// alone, and only a cleared one has `marks`.
 pub data OpenLeak {
   key id: Text,
   pipe: Pipe,
@@ -20,6 +21,7 @@ pub data OpenLeak {
   warnings: List<Warning>,
   verdict: Verdict,
   stretch: Stretch?,
+  marks: Marks?,
   ranges: List<Stretch>,
   reading_count: Int,
   dry_hole_count: Int,
@@ -69,15 +71,16 @@ table place_on_board(stage: Stage) -> Int {
 
 fn OpenLeak.new(id: Str, saved: Leak) -> OpenLeak {
   current = saved.survey()
-  verdict = current.verdict()
+  (verdict, stage) = (current.verdict(), saved.stage())
   OpenLeak {
     id,
     pipe: saved.pipe,
-    stage: saved.stage(),
+    stage,
     awaits_lifting: saved.awaits_lifting(),
     warnings: if saved.permit is none { [] } else { warnings.about(saved) },
     verdict,
     stretch: if saved.permit is some(permit) { permit.stretch } else { verdict.stretch() },
+    marks: saved.marks(stage),
     ranges: current.measurements.filter_map(it => it.range(current.length, current.settings)),
     reading_count: current.measurements.size,
     dry_hole_count: saved.dry_hole_count(),

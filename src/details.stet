@@ -2,6 +2,7 @@
 import fields
 import server/backend { User }
 import ../share/listening { Measurement }
+import ../share/marks { Marks }
 import ../share/pipe { Meters, Pipe, Settings, Stretch }
 import ../share/survey { Placements, SpeedCheck, Verdict }
 import ../share/tapping { TestedSpeed }
@@ -43,7 +44,7 @@ pub data ShownPermit { revision: Int, stretch: Stretch, approved: Byline }
 
 pub data HistoryLine { key number: Int, text: Text, byline: Byline }
 
-// `closed_by` is none while the leak is open.
+// `marks` is none unless the leak is cleared, and `closed_by` is none while it's open.
 pub data Details {
   version: Version,
   pipe: Pipe,
@@ -57,6 +58,7 @@ pub data Details {
   awaits_lifting: Bool,
   warnings: List<Warning>,
   permit: ShownPermit?,
+  marks: Marks?,
   withdrawn_dig: Dig?,
   holes: List<Hole>,
   closed_by: Event?,
@@ -104,7 +106,7 @@ export query of_leak(user: User, db: State, id: Text) -> Details {
   }
 
   saved = db.leak(user, id)
-  survey = saved.survey()
+  (survey, stage) = (saved.survey(), saved.stage())
   Details {
     version: Version { leak_id: id, revision: saved.revision() },
     pipe: saved.pipe,
@@ -114,7 +116,7 @@ export query of_leak(user: User, db: State, id: Text) -> Details {
     placements: survey.placements(),
     verdict: survey.verdict(),
     speed_check: survey.speed_check(),
-    stage: saved.stage(),
+    stage,
     awaits_lifting: saved.awaits_lifting(),
     warnings: warnings.about(saved),
     permit: saved.permit.map(permit => ShownPermit {
@@ -122,6 +124,7 @@ export query of_leak(user: User, db: State, id: Text) -> Details {
       stretch: permit.stretch,
       approved: byline(db, permit.approved),
     }),
+    marks: saved.marks(stage),
     withdrawn_dig: saved.withdrawn_dig(),
     holes: saved.holes(),
     closed_by: saved.closed_by(),

@@ -4,6 +4,7 @@ part leak_changes
 
 import calls
 import ../share/listening { Measurement }
+import ../share/marks { Marks }
 import ../share/pipe { Pipe, Position, Settings, Stretch }
 import ../share/survey { Survey, are_two_placements, least_move }
 import ../share/tapping
@@ -168,6 +169,14 @@ pub fn Leak.stage(self) -> Stage {
     :no_shared_stretch => :disputed
     else => :listening
   }
+}
+
+// Where the crew is told to cut. This is given the leak's stage, since that's slow to work out again.
+pub fn Leak.marks(self, stage: Stage) -> Marks? {
+  proved require stage == @stage()
+
+  if stage is not :cleared { return none }
+  @permit.map(permit => marks.around(permit.stretch, @pipe.length, @settings.limit))
 }
 
 // Whether the dig is on hold only because no supervisor has lifted it yet.

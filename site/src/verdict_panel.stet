@@ -6,6 +6,7 @@ import ../../share/survey { SpeedCheck, Verdict, is_too_short_to_dig, least_move
 import ../../src/details { Details, ShownPermit }
 import ../../src/leak { Hole }
 import ./dig_buttons { DigButtons }
+import ./marks_line { MarksLine }
 import ./wording { caution, headline, misfit, only_waiting, too_short }
 
 pub view VerdictPanel(leak: Details) {
@@ -33,6 +34,7 @@ pub view VerdictPanel(leak: Details) {
 
 view PermitSummary(leak: Details, permit: ShownPermit) {
   <p class="figure">{permit.stretch.label()}</p>
+  if leak.marks is some(marks) { <MarksLine marks={marks}/> }
   <p>
     "From {leak.pipe.zero_point}. "
     "Approved by {permit.approved.name}, {locale.date_time(permit.approved.at)}."

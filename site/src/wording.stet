@@ -28,6 +28,9 @@ claim every stage: Stage {
 
 pub const only_waiting = "It's only waiting for a supervisor to lift the hold."
 
+pub const not_rounded =
+  "Rounding these out to 10 cm would pass the length limit, so measure them exactly."
+
 pub const too_short =
   "A pipe of {least_move} m or less can't be dug, since it has no room for two placements."
 

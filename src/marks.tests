@@ -1,0 +1,174 @@
+// Where the crew is told to paint the road.
+import calls { Edit }
+import test_tabs { BrowserTab, css }
+import server/scenarios { TestClient, becomes_true, kill, start }
+import ../share/listening { Measurement, heard, usual }
+import ../share/pipe { Length, Settings }
+import ./account { joined, signed_in }
+import ./digs { approve_now, lift_now, reporting }
+import ./leaks { open_mill_lane }
+import ./main { play }
+import ./readings { figures, headline, look_at, record_all, seen_by }
+import ./sections { set_length }
+
+with scenarios, test_tabs
+
+// These share 41.27 to 43.77 m.
+const uneven: List<Measurement> = [heard(10, 90, :b, 16.46), heard(20, 60, :a, 6.54)]
+const cut_here = "Cut between the marks: 41.20–43.80 m (2.60 m)"
+
+fn leak_with(supervisor: TestClient, measurements: [Measurement]) -> Text {
+  id = open_mill_lane(supervisor)
+  record_all(supervisor, id, measurements)
+  id
+}
+
+fn set_limit(supervisor: TestClient, leak_id: Str, limit: Length) {
+  change = Edit.of(look_at(supervisor, leak_id).settings, Settings { ..usual, limit })
+  _ = supervisor.send(Server.leaks.change_settings(leak_id, change))
+}
+
+// One person's tabs on a leak's screen and on the board, which stay open.
+data Van { screen: BrowserTab, board: BrowserTab }
+
+fn Van.new(crew: TestClient, leak_id: Str) -> Van {
+  Van { screen: crew.open_tab("/leaks/{leak_id}"), board: crew.open_tab("/") }
+}
+
+fn Van.expect_to_show(self, state: Str, marks: [Text]) {
+  expect becomes_true(5s, () => headline(@screen) == state and @board.is_visible(state))
+  for tab in [copy @screen, copy @board] {
+    expect becomes_true(5s, () => tab.texts(css(".marks > *")) == marks)
+  }
+}
+
+test "a cleared leak has marks on its screen and its card, on a phone too, and after a restart" {
+  set_time_limit(2m)
+  play(() => {
+    (ann, sue) = (joined("ann"), signed_in("sue"))
+    id = leak_with(sue, uneven)
+    van = Van(ann, id)
+    van.expect_to_show("Ready for approval", [])
+    expect figures(van.screen)[1] == "41.27–43.77 m"
+
+    approve_now(sue, id)
+    van.expect_to_show("Cleared to dig", [cut_here])
+    expect van.screen.texts(css(".verdict hgroup p"))[..2] == ["41.27–43.77 m", cut_here]
+    expect van.board.texts(css(".state span")) == ["41.27–43.77 m"]
+    expect van.screen.texts(css(".history p"))[0] == "Approved a dig at 41.27–43.77 m"
+
+    kill()
+    start([])
+    for tab in [copy van.screen, copy van.board] {
+      tab.resize(390, 800)
+      tab.reload()
+      expect tab.is_visible(cut_here) and not tab.overflows_horizontally(css("main"))
+    }
+  })
+}
+
+test "a finding goes by the approved stretch, and ends the marks" {
+  set_time_limit(2m)
+  play(() => {
+    (ann, sue) = (joined("ann"), signed_in("sue"))
+    id = leak_with(sue, uneven)
+    approve_now(sue, id)
+    van = Van(ann, id)
+    ann.send(reporting(ann, id, :dry))
+    van.expect_to_show("Ready for approval", [])
+
+    approve_now(sue, id)
+    ann.send(reporting(ann, id, :found(41.25)))
+    expect becomes_true(5s, () => headline(van.screen) == "Closed")
+    expect van.screen.is_visible("That's outside the approved stretch, 41.27–43.77 m.")
+    expect van.screen.count(css(".marks")) == 0
+  })
+}
+
+test "the marks stay through a new reading, but not a hold or a withdrawal" {
+  set_time_limit(2m)
+  play(() => {
+    (ann, sue) = (joined("ann"), signed_in("sue"))
+    id = leak_with(sue, uneven)
+    approve_now(sue, id)
+    record_all(ann, id, [heard(30, 70, :b, 18.3)])
+    van = Van(ann, id)
+    expect figures(van.screen)[1] == "41.27–42.85 m"
+    van.expect_to_show("Cleared to dig", [cut_here])
+
+    record_all(ann, id, [heard(10, 90, :b, 40)])
+    van.expect_to_show("On hold: don't dig", [])
+    sue.send(Server.readings.set_aside(seen_by(sue, id), 4, "A pump was running"))
+    expect becomes_true(5s, () => [copy van.screen, copy van.board].all(tab => {
+      tab.has_text(css("main"), "only waiting")
+    }))
+
+    van.expect_to_show("On hold: don't dig", [])
+
+    lift_now(sue, id)
+    van.expect_to_show("Cleared to dig", [cut_here])
+    sue.send(Server.digs.withdraw(seen_by(sue, id), "Gas main"))
+    van.expect_to_show("Ready for approval", [])
+  })
+}
+
+test "an end moves outward, unless it's already on a whole 10 cm" {
+  set_time_limit(2m)
+  play(() => {
+    sue = signed_in("sue")
+    (at_b, at_a, approved, marks) = each(
+      (heard(10, 90, :b, 16), heard(20, 60, :a, 6), "41.00–44.00 m", "41.00–44.00 m (3.00 m)"),
+      (
+        heard(10, 90, :b, 17.98),
+        heard(20, 60, :a, 5.98),
+        "40.99–43.01 m",
+        "40.90–43.10 m (2.20 m)",
+      ),
+    )
+    id = leak_with(sue, [at_b, at_a])
+    approve_now(sue, id)
+    van = Van(sue, id)
+    van.expect_to_show("Cleared to dig", ["Cut between the marks: {marks}"])
+    expect van.screen.texts(css(".figure")) == [approved]
+  })
+}
+
+test "a mark stops at the pipe's end, which is still warned of" {
+  set_time_limit(2m)
+  play(() => {
+    sue = signed_in("sue")
+    id = open_mill_lane(sue)
+    set_length(sue, id, 119.95)
+    record_all(sue, id, [heard(10, 119.95, :a, 109.95), heard(20, 119.95, :a, 99.95)])
+    approve_now(sue, id)
+    van = Van(sue, id)
+    van.expect_to_show("Cleared to dig", ["Cut between the marks: 117.90–119.95 m (2.05 m)"])
+    expect van.screen.texts(css(".figure")) == ["117.95–119.95 m"]
+    beyond = "Careful: the leak may be beyond this end of the pipe."
+    expect van.screen.is_visible(beyond) and van.board.is_visible(beyond)
+  })
+}
+
+// ## The length limit
+
+const not_rounded =
+  "Rounding these out to 10 cm would pass the length limit, so measure them exactly."
+
+test "nobody is told to cut more than the limit is now" {
+  set_time_limit(2m)
+  play(() => {
+    sue = signed_in("sue")
+    id = leak_with(sue, uneven)
+    approve_now(sue, id)
+    van = Van(joined("ann"), id)
+    set_limit(sue, id, 2.59)
+    van.expect_to_show("Cleared to dig", [
+      "Cut between the marks: 41.27–43.77 m (2.50 m)",
+      not_rounded,
+    ])
+    set_limit(sue, id, 2.6)
+    van.expect_to_show("Cleared to dig", [cut_here])
+    set_limit(sue, id, 2.49)
+    van.expect_to_show("On hold: don't dig", [])
+  })
+}
