@@ -8,6 +8,7 @@ import ./account { joined, signed_in }
 import ./digs { approve_now, lift_now, reporting }
 import ./leaks { open_mill_lane }
 import ./main { play }
+import ./people { invited }
 import ./readings { figures, headline, look_at, record_all, seen_by }
 import ./sections { set_length }
 
@@ -20,6 +21,14 @@ const cut_here = "Cut between the marks: 41.20–43.80 m (2.60 m)"
 fn leak_with(supervisor: TestClient, measurements: [Measurement]) -> Text {
   id = open_mill_lane(supervisor)
   record_all(supervisor, id, measurements)
+  id
+}
+
+// Its readings share 117.95 m to the pipe's end, at 119.95 m.
+fn leak_at_the_end(supervisor: TestClient) -> Text {
+  id = open_mill_lane(supervisor)
+  set_length(supervisor, id, 119.95)
+  record_all(supervisor, id, [heard(10, 119.95, :a, 109.95), heard(20, 119.95, :a, 99.95)])
   id
 }
 
@@ -137,15 +146,42 @@ test "a mark stops at the pipe's end, which is still warned of" {
   set_time_limit(2m)
   play(() => {
     sue = signed_in("sue")
-    id = open_mill_lane(sue)
-    set_length(sue, id, 119.95)
-    record_all(sue, id, [heard(10, 119.95, :a, 109.95), heard(20, 119.95, :a, 99.95)])
+    id = leak_at_the_end(sue)
     approve_now(sue, id)
     van = Van(sue, id)
     van.expect_to_show("Cleared to dig", ["Cut between the marks: 117.90–119.95 m (2.05 m)"])
     expect van.screen.texts(css(".figure")) == ["117.95–119.95 m"]
     beyond = "Careful: the leak may be beyond this end of the pipe."
     expect van.screen.is_visible(beyond) and van.board.is_visible(beyond)
+  })
+}
+
+// ## The approval question
+
+test "the approval question gives the marks, and never says to cut" {
+  set_time_limit(2m)
+  play(() => {
+    (sue, (sam, _)) = (signed_in("sue"), invited("sam", :supervisor))
+    id = leak_with(sue, uneven)
+    office = sue.open_tab("/leaks/{id}")
+    office.click("Approve dig")
+    expect office.is_visible("Approve a dig at 41.27–43.77 m?")
+    expect office.texts(css(".marks")) == ["Approving would give the marks: 41.20–43.80 m (2.60 m)"]
+
+    approve_now(sam, id)
+    record_all(sam, id, [heard(10, 90, :b, 40)])
+    expect becomes_true(5s, () => headline(office) == "On hold: don't dig")
+    expect not office.has_text(css("body"), "Cut between")
+  })
+}
+
+test "the approval question's marks stop at the pipe's end" {
+  set_time_limit(2m)
+  play(() => {
+    sue = signed_in("sue")
+    office = sue.open_tab("/leaks/{leak_at_the_end(sue)}")
+    office.click("Approve dig")
+    expect office.texts(css("dialog .quantity")) == ["117.90–119.95 m (2.05 m)"]
   })
 }
 
@@ -170,5 +206,20 @@ test "nobody is told to cut more than the limit is now" {
     van.expect_to_show("Cleared to dig", [cut_here])
     set_limit(sue, id, 2.49)
     van.expect_to_show("On hold: don't dig", [])
+  })
+}
+
+test "a stretch as long as the limit can still be approved, and the question says it isn't rounded" {
+  set_time_limit(2m)
+  play(() => {
+    sue = signed_in("sue")
+    id = leak_with(sue, [heard(10, 90, :b, 15.98), heard(20, 60, :a, 6.02)])
+    office = sue.open_tab("/leaks/{id}")
+    office.click("Approve dig")
+    exact = "41.01–44.01 m (3.00 m)"
+    expect office.texts(css(".marks > *"))
+      == ["Approving would give the marks: {exact}", not_rounded]
+    office.click("Approve")
+    expect office.texts(css(".marks > *")) == ["Cut between the marks: {exact}", not_rounded]
   })
 }

@@ -3,17 +3,19 @@
 import calls
 import icons { Icon }
 import widgets/dialog
+import ../../share/marks { Marks }
 import ../../share/pipe { Stretch }
 import ../../src/details { Details }
 import ../../src/digs
 import ../../src/leak { Dig }
 import ../../src/warnings { Warning }
 import ./finding_dialog { FindingDialog }
+import ./marks_line { MarksLine }
 import ./reason_dialog { ReasonDialog }
 import ./wording { caution }
 
 // What a supervisor is asked before an approval. It stays as it is, even if the leak changes.
-data Question { stretch: Stretch, detail: Text, warnings: List<Warning> }
+data Question { stretch: Stretch, detail: Text, marks: Marks, warnings: List<Warning> }
 
 pub view DigButtons(leak: Details) {
   live decision = calls.deciding_on(leak.version)
@@ -26,7 +28,13 @@ pub view DigButtons(leak: Details) {
   var reporting_on: Dig? = none
 
   fn confirm_approval(stretch: Stretch) -> Bool {
-    @asking = Question { stretch, detail: approval_detail(leak, stretch), warnings: leak.warnings }
+    @asking = Question {
+      stretch,
+      detail: approval_detail(leak, stretch),
+      marks: marks.around(stretch, leak.pipe.length, leak.settings.limit),
+      warnings: leak.warnings,
+    }
+
     await until @asking is none
     @said_yes
   }
@@ -101,6 +109,9 @@ view ApprovalDialog(question: Question, on.answer: Bool) {
     <form on.submit={on.answer(true)}>
       <div id="approval-detail" class="stack">
         <hgroup><h2>{@title}</h2><p>{question.detail}</p></hgroup>
+
+        // This can stay open through someone else's approval and a hold, so it doesn't say to cut.
+        <MarksLine marks={question.marks} lead="Approving would give the marks"/>
         for i, warning in question.warnings key i {
           <p class="alert warning">
             <Icon name={icons.triangle_alert}/><strong>{caution(warning)}</strong>

@@ -1,10 +1,10 @@
-// Tells a crew that's cleared where to cut, on a leak's screen and on its card.
+// The marks, as a cleared leak's screen and card show them, and the approval question too.
 import ../../share/marks { Marks }
 import ./wording { not_rounded }
 
-pub view MarksLine(marks: Marks) {
+pub view MarksLine(marks: Marks, lead: Str = "Cut between the marks") {
   <p class="marks">
-    <strong>"Cut between the marks: " <span class="quantity">{marks.label()}</span></strong>
+    <strong>"{lead}: " <span class="quantity">{marks.label()}</span></strong>
     if not marks.is_rounded { <small class="warning">{not_rounded}</small> }
   </p>
 }
