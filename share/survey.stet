@@ -52,20 +52,24 @@ pub fn Survey.allows_dig_in(self, approved: Stretch) -> Bool {
     and @speed_check() is not :off_by(_)
 }
 
-// What the tap tests say. If any doesn't fit, this has the worst.
-pub type SpeedCheck = not_tested | fits | off_by(Meters)
+// What the tap tests say. If they all fit, this has the longest one's span, since a short test
+// shows little. Otherwise it has the worst.
+pub type SpeedCheck = not_tested | fits(Stretch) | off_by(Meters)
 
 pub fn Survey.speed_check(self) -> SpeedCheck {
   claim match result {
     :not_tested => @taps.is_empty()
-    :fits => not @taps.is_empty() and every tap in @taps { tapping.fits(tap, @settings) }
+    :fits(span) => (every tap in @taps { tapping.fits(tap, @settings) })
+      and (any at in 0..@taps.size { is_first_longest(span, at, @taps) })
     :off_by(worst) => worst > @settings.margin
       and (any tap in @taps { tapping.off_by(tap, @settings) == worst })
       and (every tap in @taps { tapping.off_by(tap, @settings) <= worst })
   }
 
   worst = @taps.map(tap => tapping.off_by(tap, @settings)).max() else return :not_tested
-  if worst <= @settings.margin { :fits } else { :off_by(worst) }
+  if worst > @settings.margin { return :off_by(worst) }
+  longest = @taps.max_by(tap => tap.placement().length()) else panic("there's a test")
+  :fits(longest.placement())
 }
 
 // What the readings say, whether or not the tap tests fit.
@@ -216,6 +220,17 @@ spec fn is_shared(
     })
     and (any it in all { it.range(length, settings)?.from == stretch.from })
     and (any it in all { it.range(length, settings)?.to == stretch.to })
+}
+
+// The span is between the listeners of the test at this index. No test is longer, and no earlier
+// one is as long.
+spec fn is_first_longest(span: Stretch, at: Int, taps: [Measurement]) -> Bool {
+  span.from == min(taps[at].a, taps[at].b)
+    and span.to == max(taps[at].a, taps[at].b)
+    and (every i, tap in taps {
+      length = max(tap.a, tap.b) - min(tap.a, tap.b)
+      if i < at { length < span.to - span.from } else { length <= span.to - span.from }
+    })
 }
 
 spec fn Survey.all_good_for(self, leak: Position) -> Bool {

@@ -14,7 +14,9 @@
 .checks svg { color: var(--muted-foreground) }
 .checks .met { border: 1px solid var(--border) }
 .checks .met svg { color: var(--primary-text) }
-.checks strong { grid-column: 1 / -1; font-size: 1.35rem; font-variant-numeric: tabular-nums; white-space: nowrap }
+.checks div { grid-column: 1 / -1; display: flex; flex-wrap: wrap; align-items: baseline; gap: 0 .5rem }
+.checks .remark { font-variant-numeric: tabular-nums; white-space: nowrap }
+.checks strong { font-size: 1.35rem; font-variant-numeric: tabular-nums; white-space: nowrap }
 .checks small { grid-column: 1 / -1; color: var(--muted-foreground) }
 
 .readings { --row-background: var(--card) }
@@ -57,7 +59,9 @@ h3:has(+ .sections) { margin: 0 0 -.5rem; font-size: .9rem }
   .checks { grid-template-columns: 1fr; gap: .35rem }
   .checks li { grid-template-columns: auto 1fr auto; padding-block: .4rem }
   .checks svg { grid-row: 1 / 3 }
-  .checks strong { grid-area: 1 / 3 / 3; font-size: 1.05rem }
+  .checks div { grid-area: 1 / 3 / 3; flex-direction: column; align-items: end }
+  .checks strong { font-size: 1.05rem }
+  .checks .remark { font-size: .85rem }
   .checks small { grid-area: 2 / 2 }
   .dig-buttons > button { flex: 1 1 100% }
 }

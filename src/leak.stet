@@ -171,7 +171,8 @@ pub fn Leak.stage(self) -> Stage {
   }
 }
 
-// Where the crew is told to cut. This is given the leak's stage, since that's slow to work out again.
+// Where the crew is told to cut. This is given the leak's stage, since that's slow to work out
+// again.
 pub fn Leak.marks(self, stage: Stage) -> Marks? {
   proved require stage == @stage()
 

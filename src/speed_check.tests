@@ -1,5 +1,5 @@
 // A tap test that doesn't fit stops a dig.
-import test_tabs { css }
+import test_tabs { BrowserTab, css }
 import server/scenarios { becomes_true }
 import ../share/listening { heard, plastic }
 import ./account { joined, signed_in }
@@ -101,5 +101,34 @@ test "a test that doesn't fit stops an approval whose question is already open" 
     office.click("Approve")
     expect office.count(css("dialog")) == 0 and office.has_text(css("body"), "has changed since")
     expect look_at(sue, id).permit is none
+  })
+}
+
+fn speed_shown(tab: BrowserTab) -> List<Text> { tab.texts(css(".checks li:last-child div > *")) }
+
+test "a fit has the span of the longest current test, or in a tie, of the first" {
+  set_time_limit(2m)
+  play(() => {
+    (ann, sue) = (joined("ann"), signed_in("sue"))
+    id = open_mill_lane(sue)
+    van = ann.open_tab("/leaks/{id}")
+    expect speed_shown(van) == ["Not tested"]
+    _ = ann.send(testing(id, heard(40, 43, :a, 1)))
+    expect becomes_true(5s, () => speed_shown(van) == ["Fits", "tested 40.00–43.00 m"])
+
+    for tap in [heard(90, 10, :a, 80), heard(30, 110, :a, 80)] { _ = ann.send(testing(id, tap)) }
+    expect becomes_true(5s, () => van.is_visible("Tap test 3"))
+    expect speed_shown(van) == ["Fits", "tested 10.00–90.00 m"]
+
+    sue.send(Server.tap_tests.set_aside(seen_by(sue, id), 2, "A loose clamp"))
+    expect becomes_true(5s, () => speed_shown(van) == ["Fits", "tested 30.00–110.00 m"])
+    _ = ann.send(testing(id, off_by_8))
+    expect becomes_true(5s, () => speed_shown(van) == ["Off by 8.00 m"])
+
+    // A test that's brought back keeps its place in a tie.
+    sue.send(Server.tap_tests.set_aside(seen_by(sue, id), 4, "Missed"))
+    sue.send(Server.tap_tests.restore(seen_by(sue, id), 2))
+    expect becomes_true(5s, () => van.is_visible("Brought tap test 2 back"))
+    expect speed_shown(van) == ["Fits", "tested 10.00–90.00 m"]
   })
 }

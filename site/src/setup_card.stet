@@ -86,7 +86,7 @@ fn effect_of(settings: Settings, leak: Details) -> Text {
   proposed = Survey { length: leak.pipe.length, settings, measurements, taps }
   effect_on_dig(proposed, leak) + match proposed.speed_check() {
     :not_tested => ""
-    :fits => " The sound speed fits."
+    :fits(_) => " The sound speed fits."
     :off_by(worst) => " {misfit(worst)}"
   }
 }

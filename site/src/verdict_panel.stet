@@ -118,9 +118,10 @@ view Checks(leak: Details) {
     />
     <Check
       label="Sound speed"
-      is_met={leak.speed_check is :fits}
+      is_met={leak.speed_check is :fits(_)}
       is_optional={leak.speed_check is :not_tested}
       figure={speed_figure(leak.speed_check)}
+      remark={if leak.speed_check is :fits(span) { "tested {span.label()}" } else { none }}
       need="tap tests within {leak.settings.margin} m"
     />
   </ul>
@@ -128,11 +129,18 @@ view Checks(leak: Details) {
 
 table speed_figure(tested: SpeedCheck) -> Text {
   :not_tested    => "Not tested"
-  :fits          => "Fits"
+  :fits(_)       => "Fits"
   :off_by(worst) => "Off by {worst} m"
 }
 
-view Check(label: Str, is_met: Bool, figure: Str, need: Str, is_optional: Bool = false) {
+view Check(
+  label: Str,
+  is_met: Bool,
+  figure: Str,
+  need: Str,
+  is_optional: Bool = false,
+  remark: Text? = none,
+) {
   <li class.met={is_met}>
     <Icon name={if is_met { icons.circle_check } else { icons.circle_dashed }}/>
     <span>
@@ -140,7 +148,10 @@ view Check(label: Str, is_met: Bool, figure: Str, need: Str, is_optional: Bool =
         if is_met { ", met" } else if is_optional { ", optional" } else { ", not met" }
       </span>
     </span>
-    <strong>{figure}</strong>
+    <div>
+      <strong>{figure}</strong>
+      if remark is some(words) { <span class="remark">{words}</span> }
+    </div>
     <small>{need}</small>
   </li>
 }
