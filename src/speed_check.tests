@@ -14,7 +14,8 @@ import ./tap_tests { fitting, off_by_8, testing }
 
 with scenarios, test_tabs
 
-const advice = "There may be an unmarked section. Test a shorter span before changing the speed."
+pub const advice =
+  "There may be an unmarked section. Test a shorter span before changing the speed."
 
 test "the worst current test puts a leak in doubt, whatever its readings say" {
   set_time_limit(2m)

@@ -1,6 +1,6 @@
 // Tap tests, through the page.
 import test_tabs { BrowserTab, css }
-import server/scenarios { becomes_true, wait }
+import server/scenarios { TestClient, becomes_true, wait }
 import ../share/listening { heard, plastic, repair, usual }
 import ../share/pipe { Settings }
 import ./account { joined, signed_in }
@@ -10,6 +10,7 @@ import ./main { play }
 import ./people { invited }
 import ./readings { figures, headline, look_at, record_all, seen_by }
 import ./sections { set_sections }
+import ./speed_check { advice }
 import ./tap_tests { fitting, off_by_8, testing }
 
 with scenarios, test_tabs
@@ -123,6 +124,51 @@ test "using a test's speed changes nothing until it's saved, and then moves the 
     expect results(office) == ["Off by 0.00 m", "1,250 m/s"]
     expect headline(office) == "Ready for approval"
     expect figures(office) == ["2 or more", "28.00–30.75 m", "2.75 m", "Fits"]
+  })
+}
+
+// The readings and the test are what an unmarked repair would give. The test is off by 4.50 m.
+fn with_unmarked_repair(supervisor: TestClient) -> Text {
+  id = open_mill_lane(supervisor)
+  record_all(supervisor, id, [heard(10, 90, :b, 25), heard(20, 80, :b, 27)])
+  _ = supervisor.send(testing(id, heard(10, 90, :b, 89)))
+  id
+}
+
+fn dialog_warnings(tab: BrowserTab) -> List<Text> { tab.texts(css("dialog .alert.warning strong")) }
+
+test "the speed of a test that doesn't fit comes with a warning, but can still be saved" {
+  set_time_limit(2m)
+  play(() => {
+    sue = signed_in("sue")
+    id = with_unmarked_repair(sue)
+    office = sue.open_tab("/leaks/{id}")
+    expect results(office) == ["Off by 4.50 m", "899 m/s"]
+    office.click("Use this speed, from tap test 1")
+    expect office.value("Sound speed") == "899" and dialog_warnings(office) == [advice]
+    office.click("Save")
+    expect look_at(sue, id).settings.speed == 899 and figures(office)[3] == "Fits"
+
+    office.click("Use this speed, from tap test 1")
+    expect office.value("Sound speed") == "899" and dialog_warnings(office).is_empty()
+  })
+}
+
+test "that warning goes by the test that's used, and one that's just at the margin fits" {
+  set_time_limit(2m)
+  play(() => {
+    sue = signed_in("sue")
+    id = open_mill_lane(sue)
+    for tap in [heard(10, 90, :b, 84), heard(10, 90, :b, 84.02)] { _ = sue.send(testing(id, tap)) }
+    office = sue.open_tab("/leaks/{id}")
+    for button in ["Use this speed, from tap test 1", "Change settings"] {
+      office.click(button)
+      expect dialog_warnings(office).is_empty()
+      office.click("Cancel")
+    }
+
+    office.click("Use this speed, from tap test 2")
+    expect dialog_warnings(office) == [advice]
   })
 }
 

@@ -1,13 +1,13 @@
 // A leak's settings, and the dialogs in which a supervisor changes them and the pipe.
 import editing { Draft }
+import icons { Icon }
 import widgets/dialog
 import ../../share/pipe { Section, Settings }
 import ../../share/survey { Survey }
-import ../../share/tapping { TestedSpeed }
-import ../../src/details { Details }
+import ../../src/details { Details, ShownTest }
 import ../../src/leaks
 import ./fields { PipeFields, SettingsFields }
-import ./wording { ends_chance_to_record, misfit }
+import ./wording { ends_chance_to_record, misfit, test_shorter_first }
 
 pub view SetupCard(leak: Details) {
   var is_editing_settings = false
@@ -50,10 +50,10 @@ view SectionList(sections: List<Section>) {
   </dl>
 }
 
-// It opens with `tested` filled in, if there is one.
-pub view SettingsDialog(leak: Details, tested: TestedSpeed? = none, on.close) {
+// If it's opened from a tap test, it has that test's speed filled in.
+pub view SettingsDialog(leak: Details, tested: ShownTest? = none, on.close) {
   var draft = Draft.of(leak.settings).preset((edit filled) => {
-    if tested is some(given) { filled.set(given.applied_to(leak.settings)) }
+    if tested?.gives is some(given) { filled.set(given.applied_to(leak.settings)) }
   })
 
   <dialog.Dialog aria-label="Change settings" on.close={on.close()}>
@@ -69,6 +69,14 @@ pub view SettingsDialog(leak: Details, tested: TestedSpeed? = none, on.close) {
         <h2>"Change settings"</h2>
         <p>"They apply to the readings and tap tests that are already here, too."</p>
       </hgroup>
+
+      // This goes by the saved settings, since the test's own speed makes it fit whatever the
+      // cause.
+      if tested is some(tap) and tap.off_by > leak.settings.margin {
+        <p class="alert warning">
+          <Icon name={icons.triangle_alert}/><strong>{test_shorter_first}</strong>
+        </p>
+      }
       <SettingsFields settings={edit @draft}/>
       if @draft.value() is some(typed) { <p class="alert effect">{effect_of(typed, leak)}</p> }
       <footer>

@@ -78,7 +78,7 @@ view TestsTable(leak: Details) {
     }
   </data_table.Table>
   if @using is some(number) {
-    <SettingsDialog leak={leak} tested={leak.tap_tests[number - 1].gives} on.close={@using = none}/>
+    <SettingsDialog leak={leak} tested={leak.tap_tests[number - 1]} on.close={@using = none}/>
   }
   if @setting_aside is some(number) {
     <ReasonDialog

@@ -7,7 +7,7 @@ import ../../src/details { Details, ShownPermit }
 import ../../src/leak { Hole }
 import ./dig_buttons { DigButtons }
 import ./marks_line { MarksLine }
-import ./wording { caution, headline, misfit, only_waiting, too_short }
+import ./wording { caution, headline, misfit, only_waiting, test_shorter_first, too_short }
 
 pub view VerdictPanel(leak: Details) {
   <div class="card stack verdict">
@@ -23,7 +23,7 @@ pub view VerdictPanel(leak: Details) {
         <Advice leak={leak}/>
       }
       if leak.stage is not :closed and leak.speed_check is :off_by(_) {
-        <p>"There may be an unmarked section. Test a shorter span before changing the speed."</p>
+        <p>{test_shorter_first}</p>
       }
       for i, warning in leak.warnings key i { <p class="warning">{caution(warning)}</p> }
     </hgroup>

@@ -38,6 +38,9 @@ pub fn misfit(worst: Meters) -> Text {
   "The sound speed doesn't fit: a tap test is off by {worst} m."
 }
 
+pub const test_shorter_first =
+  "There may be an unmarked section. Test a shorter span before changing the speed."
+
 pub fn part_tested(given: TestedSpeed) -> Text {
   section = given.section else return "the unmarked pipe"
   "the {section.material} at {section.stretch().label()}"
