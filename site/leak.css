@@ -25,6 +25,7 @@
 .readings .note { font-style: italic; overflow-wrap: anywhere }
 .readings td { font-variant-numeric: tabular-nums }
 .readings .badge { margin-inline-start: .5rem }
+.tap-tests time { white-space: nowrap }
 .result button { margin-top: .25rem }
 .range.aside strong, .result.aside strong { color: var(--muted-foreground); font-weight: 400; text-decoration: line-through }
 

@@ -172,6 +172,28 @@ test "that warning goes by the test that's used, and one that's just at the marg
   })
 }
 
+test "a figure stays on one line with its unit, in the list of tests and the settings dialog" {
+  set_time_limit(2m)
+  play(() => {
+    sue = signed_in("sue")
+    office = sue.open_tab("/leaks/{with_unmarked_repair(sue)}")
+    expect office.texts(css(".tap-tests .quantity"))
+      == ["89.00 ms", "10.00 m,", "90.00 m", "4.50 m", "899 m/s"]
+    office.click("Use this speed, from tap test 1")
+    expect office.texts(css(".effect .quantity")) == ["36.76–39.86 m,", "3.10 m"]
+
+    // The widths between those two move each line's break past more of the figures.
+    for width in [1_280, 1_000, 700, 430, 410, 390] {
+      office.resize(width, 800)
+      for box in office.bounding_boxes(css(":is(.tap-tests, .effect) .quantity")) {
+        expect box.height < 25.0  // A line is about 20 pixels high.
+      }
+
+      expect not office.overflows_horizontally(css("dialog"))
+    }
+  })
+}
+
 test "a test within a section fills in that speed and no other, and only a current one is offered" {
   set_time_limit(2m)
   play(() => {

@@ -5,6 +5,7 @@ import widgets/relative_time { RelativeTime }
 import ../../share/listening { Measurement }
 import ../../share/pipe { Stretch }
 import ../../src/details { Byline, Details, ShownReading }
+import ./figures { WithFigures }
 import ./reason_dialog { ReasonDialog }
 import ./wording { letter }
 import ../../src/readings
@@ -66,8 +67,8 @@ pub view DecisionButton(name: Str, is_current: Bool, on.set_aside, on.restore) {
 
 pub view HeardCell(heard: Measurement) {
   <div>
-    "{heard.delay} ms later at {letter(heard.later)}"
-    <small>"A {heard.a} m, B {heard.b} m"</small>
+    <WithFigures text="{heard.delay} ms later at {letter(heard.later)}"/>
+    <small><WithFigures text="A {heard.a} m, B {heard.b} m"/></small>
   </div>
 }
 

@@ -7,6 +7,7 @@ import ../../share/survey { Survey }
 import ../../src/details { Details, ShownTest }
 import ../../src/leaks
 import ./fields { PipeFields, SettingsFields }
+import ./figures { WithFigures }
 import ./wording { ends_chance_to_record, misfit, test_shorter_first }
 
 pub view SetupCard(leak: Details) {
@@ -78,7 +79,9 @@ pub view SettingsDialog(leak: Details, tested: ShownTest? = none, on.close) {
         </p>
       }
       <SettingsFields settings={edit @draft}/>
-      if @draft.value() is some(typed) { <p class="alert effect">{effect_of(typed, leak)}</p> }
+      if @draft.value() is some(typed) {
+        <p class="alert effect"><WithFigures text={effect_of(typed, leak)}/></p>
+      }
       <footer>
         <button type="button" on.click={on.close()}>"Cancel"</button>
         <button class="primary">"Save"</button>

@@ -4,6 +4,7 @@ import extra/data_table
 import ../../share/pipe { Length }
 import ../../src/details { Details, ShownTest }
 import ../../src/tap_tests
+import ./figures { WithFigures }
 import ./readings_table { DecisionButton, HeardCell, Signature }
 import ./reason_dialog { ReasonDialog }
 import ./setup_card { SettingsDialog }
@@ -93,7 +94,7 @@ view TestsTable(leak: Details) {
 
 view FitCell(tap: ShownTest, margin: Length) {
   <div class="result" class.aside={tap.set_aside is not none}>
-    <strong>"Off by {tap.off_by} m"</strong>
+    <strong><WithFigures text="Off by {tap.off_by} m"/></strong>
     if tap.off_by <= margin {
       <small>"Fits"</small>
     } else {
@@ -105,8 +106,8 @@ view FitCell(tap: ShownTest, margin: Length) {
 view SpeedCell(tap: ShownTest, may_use: Bool, on.use) {
   <div class="result" class.aside={tap.set_aside is not none}>
     if tap.gives is some(given) {
-      <strong>"{given.speed.with_commas()} m/s"</strong>
-      <small>"for {part_tested(given)}"</small>
+      <strong class="quantity">"{given.speed.with_commas()} m/s"</strong>
+      <small><WithFigures text="for {part_tested(given)}"/></small>
       if may_use and tap.set_aside is none {
         <button
           class="small"
