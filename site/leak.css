@@ -4,7 +4,7 @@
 .verdict > hgroup h2 { font-size: 1.4rem }
 .leak:not(.stage-listening) .verdict > hgroup h2 { color: var(--stage-text) }
 .verdict .figure { margin-block: .25rem; color: var(--foreground); font-size: clamp(1.75rem, 8vw, 2.5rem); font-weight: 700; line-height: 1.15; font-variant-numeric: tabular-nums }
-.verdict .marks strong { font-size: 1.15rem }
+.verdict > hgroup .marks strong { font-size: 1.15rem }
 .stage-on_hold .figure { text-decoration: line-through; text-decoration-color: var(--stage) }
 .dig-buttons:empty { display: none }
 .dig-buttons button, .reading-form > button, .reading-form .input { min-height: 2.5rem }

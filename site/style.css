@@ -57,6 +57,9 @@ main { overflow-wrap: break-word }
 .choices input { margin: 0 }
 .choices > .field-error { grid-column: 1 / -1; order: 1 }
 
+/* Stet draws these messages, which can end with a unit. Even lines never leave that by itself. */
+dialog :is(.field-error, .form-error) { text-wrap: balance }
+
 /* Signing in */
 .welcome { display: grid; grid-template-columns: repeat(auto-fit, minmax(min(20rem, 100%), 1fr)); gap: 2rem 4rem; place-content: center; align-items: center; max-width: 60rem; min-height: 100dvh; margin-inline: auto; padding: 1.5rem }
 .welcome h1 { display: flex; align-items: center; gap: .6rem; font-size: clamp(1.75rem, 7vw, 2.5rem) }

@@ -178,7 +178,7 @@ test "a figure stays on one line with its unit, in the list of tests and the set
     sue = signed_in("sue")
     office = sue.open_tab("/leaks/{with_unmarked_repair(sue)}")
     expect office.texts(css(".tap-tests .quantity"))
-      == ["89.00 ms", "10.00 m,", "90.00 m", "4.50 m", "899 m/s"]
+      == ["89.00 ms", "A 10.00 m,", "B 90.00 m", "4.50 m", "899 m/s"]
     office.click("Use this speed, from tap test 1")
     expect office.texts(css(".effect .quantity")) == ["36.76–39.86 m,", "3.10 m"]
 

@@ -68,7 +68,10 @@ pub view DecisionButton(name: Str, is_current: Bool, on.set_aside, on.restore) {
 pub view HeardCell(heard: Measurement) {
   <div>
     <WithFigures text="{heard.delay} ms later at {letter(heard.later)}"/>
-    <small><WithFigures text="A {heard.a} m, B {heard.b} m"/></small>
+    <small>
+      <span class="quantity">"A {heard.a} m,"</span> " "
+      <span class="quantity">"B {heard.b} m"</span>
+    </small>
   </div>
 }
 

@@ -6,6 +6,7 @@ import ../../share/survey { SpeedCheck, Verdict, is_too_short_to_dig, least_move
 import ../../src/details { Details, ShownPermit }
 import ../../src/leak { Hole }
 import ./dig_buttons { DigButtons }
+import ./figures { WithFigures }
 import ./marks_line { MarksLine }
 import ./wording { caution, headline, misfit, only_waiting, test_shorter_first, too_short }
 
@@ -152,6 +153,6 @@ view Check(
       <strong>{figure}</strong>
       if remark is some(words) { <span class="remark">{words}</span> }
     </div>
-    <small>{need}</small>
+    <small><WithFigures text={need}/></small>
   </li>
 }
