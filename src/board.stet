@@ -32,13 +32,14 @@ pub data Board { leaks: List<OpenLeak>, may_open_leak: Bool }
 
 // The most pressing leaks come first, and within a stage, the oldest.
 export query open_leaks(user: User, db: State) -> Board {
-  // Each card has an open leak's own stage, pipe and dry holes, and any approved stretch with
-  // its warnings.
+  // Each card has an open leak's own stage, marks, pipe and dry holes, and any approved stretch
+  // with its warnings.
   claim succeeds and every card in result.leaks {
     db.saved(card.id) is some(stored)
       and not stored.is_closed
       and card.stage == stored.stage()
       and card.awaits_lifting == stored.awaits_lifting()
+      and card.marks == stored.marks(stored.stage())
       and card.pipe == stored.pipe
       and card.dry_hole_count == stored.dry_hole_count()
       and (if stored.permit is some(permit) {

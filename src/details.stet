@@ -69,7 +69,8 @@ pub data Details {
 export query of_leak(user: User, db: State, id: Text) -> Details {
   claim succeeds == (db.saved(id) is not none)
 
-  // The screen is sent the saved leak's stage, with the stretch that was approved and its pipe.
+  // The screen is sent the saved leak's stage, with its pipe, the stretch that was approved and any
+  // marks.
   claim if succeeds {
     db.saved(id) is some(stored)
       and result.stage == stored.stage()
@@ -77,6 +78,7 @@ export query of_leak(user: User, db: State, id: Text) -> Details {
       and result.pipe == stored.pipe
       and result.permit?.stretch == stored.permit?.stretch
       and result.permit?.revision == stored.permit?.revision
+      and result.marks == stored.marks(stored.stage())
   }
 
   // Its holes, any withdrawn dig that takes a finding, and how it was closed, are those in its

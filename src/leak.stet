@@ -176,6 +176,37 @@ pub fn Leak.stage(self) -> Stage {
 pub fn Leak.marks(self, stage: Stage) -> Marks? {
   proved require stage == @stage()
 
+  claim result
+    == if stage is :cleared and @permit is some(given) {
+      some(marks.around(given.stretch, @pipe.length, @settings.limit))
+    } else {
+      none
+    }
+
+  // A cleared crew always has marks, and nobody is told to cut during a hold or with no approval.
+  claim (result is not none) == (stage is :cleared)
+  claim if result is not none {
+    not @is_closed and @permit?.keeps_hold == false and @fits_its_tests()
+  }
+
+  // The marks take in the whole approved stretch, and neither is off the pipe. leak_rules.stet
+  // shows that no change leaves an approved stretch off it.
+  claim if result is some(shown) and @permit is some(given) and given.stretch.to <= @pipe.length {
+    0 <= shown.stretch.from <= given.stretch.from
+      and given.stretch.to <= shown.stretch.to <= @pipe.length
+  }
+
+  // Nobody is told to cut more of the road than the limit.
+  claim if result is some(shown) { shown.stretch.to - shown.stretch.from <= @settings.limit }
+
+  // A crew that cuts between them won't miss the leak, so long as each current reading is good to
+  // within the margin.
+  claim every position: Position {
+    if result is some(shown) and @is_heard_well_at(position) {
+      shown.stretch.from <= position <= shown.stretch.to
+    }
+  }
+
   if stage is not :cleared { return none }
   @permit.map(permit => marks.around(permit.stretch, @pipe.length, @settings.limit))
 }

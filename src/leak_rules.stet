@@ -217,3 +217,17 @@ fn new_hole(was: Leak, now: Leak) -> Hole? {
   entry = try now.history.get(was.history.size)
   if entry.event is :dug(hole) { hole } else { none }
 }
+
+// Two of those rules keep an approved stretch on its pipe, which the claims about its marks rely
+// on.
+pub proof fn keeps_permit_on_pipe(was: Leak, now: Leak) {
+  claim if has_permit_on_pipe(was)
+      and permit_is_earned(was, now)
+      and keeps_pipe_under_permit(was, now) {
+    has_permit_on_pipe(now)
+  }
+}
+
+spec fn has_permit_on_pipe(leak: Leak) -> Bool {
+  if leak.permit is some(permit) { permit.stretch.to <= leak.pipe.length } else { true }
+}
