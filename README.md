@@ -1,6 +1,6 @@
 # Permission to Dig
 
-A leak board for water crews. A crew clamps two listeners on a pipe, and types in where they are and how much later the hiss reached one of them. The app turns each reading into a range, draws where the ranges overlap, and lets a supervisor approve a dig only when that stretch is short enough. A supervisor can mark sections that have their own sound speed, such as a plastic repair. The crew can check the speeds with a tap test, and one that doesn't fit stops the dig. A dig goes on hold if later changes stop allowing it, and stays there until a supervisor lifts the hold. The crew records what it found. NOTES.md has the rules, and any question that's still open.
+A leak board for water crews. A crew clamps two listeners on a pipe, and types in where they are and how much later the hiss reached one of them. The app turns each reading into a range, draws where the ranges overlap, and lets a supervisor approve a dig only when that stretch is short enough. A supervisor can mark sections that have their own sound speed, such as a plastic repair. The crew can check the speeds with a tap test, and one that doesn't fit stops the dig. A crew that's cleared is given marks to paint on the road, moved outward to the 10 cm that a measuring wheel reads. A dig goes on hold if later changes stop allowing it, and stays there until a supervisor lifts the hold. The crew records what it found. NOTES.md has the rules, and any question that's still open.
 
     ADMIN_NAME=Sue ADMIN_EMAIL=sue@example.com ADMIN_PASSWORD=… stet run --watch
 
@@ -9,13 +9,15 @@ Open http://127.0.0.1:8081, sign in as that first supervisor, and open a leak. I
 ## What's proved
 `stet prove` proves these for every input, unless the call panics. The proofs take Stet's store and sign-in on trust. Where they say "a supervisor", they mean an account that has that role, and who is given it is only tested.
 
-**From readings to a stretch** (share/listening.stet, share/tapping.stet, share/survey.stet, src/leak.stet and src/warnings.stet)
+**From readings to a stretch** (share/listening.stet, share/tapping.stet, share/survey.stet, share/marks.stet, src/leak.stet and src/warnings.stet)
 - A reading's center is the place from which sound, at each part's speed, would give that delay, to the nearest centimeter with halves going up. Beyond a listener, it goes by the speed just inside. With no sections, it's just where the one-speed formula puts it.
 - A reading's range has every place on the pipe where a leak would give that delay, to within the margin, and no others but for half a centimeter of rounding, whatever sections lie between.
-- A tap test fits just when its center is within the margin of the listener that heard first, so one that's timed that well at the right speeds always fits. The Sound speed check says whether there's a current test and whether they all fit, or else has the worst.
+- A tap test fits just when its center is within the margin of the listener that heard first, so one that's timed that well at the right speeds always fits. The Sound speed check says whether there's a current test and whether they all fit, or else has the worst. If they fit, it has the span of a longest one. That a tie goes to the one recorded first is only tested.
 - No leak is ready or cleared while a current tap test doesn't fit, or on a pipe that the page calls too short to dig.
 - The readings allow a dig just when the current ones share a stretch that's within the limit, and some two of them are from placements at least 5 m apart, with neither's range the whole pipe. The count of placements agrees with that verdict. If there's one leak, it's on this pipe and each reading is good to within the margin, then it's in that stretch.
 - A leak counts as cleared to dig just when it's open, has an approved stretch that's within today's limit, has no hold waiting to be lifted, fits its current tap tests, and its current readings still allow a dig inside that stretch. On the same conditions, the leak is then in the approved stretch.
+- A leak has marks just when it's cleared, so never on hold or after its approval has ended. They're never farther apart than today's limit, and on the conditions above, the leak is between them.
+- If the approved stretch is on the pipe, the marks take in all of it, and neither is off the pipe. No change can leave an approved stretch off its pipe (src/leak_rules.stet). The marks are its ends moved outward to a whole 10 cm, or to the pipe's end. Just when that would pass the limit, they're its own ends.
 - A leak that's ready or approved has the warning about the pipe's end just when the shared stretch reaches one. So one that's ready or cleared has it whenever a leak at an end, which is how one on the next main sounds, fits every current reading.
 - A leak has the warning about an earlier find just when it's ready and a current reading was recorded before its latest find, and the warning has that find's position.
 
@@ -44,8 +46,8 @@ Open http://127.0.0.1:8081, sign in as that first supervisor, and open a leak. I
 - Every request to join is refused (src/account.stet). Invitations are only tested.
 
 **For what the page is sent** (src/details.stet and src/board.stet)
-- A leak's screen is sent its saved stage, pipe, settings, approved stretch, warnings and holes, whether a hold is only waiting to be lifted, any withdrawn dig that can still be recorded, and how it was closed. It's sent the revision that it's at, with all of that revision's readings, their ranges, their count of placements and their verdict, and all of its tap tests, with how far off each is and the Sound speed check.
-- The board is sent every open leak and no other, each with its stage, its pipe, its count of dry holes, any approved stretch with its warnings, and whether a hold is only waiting to be lifted.
+- A leak's screen is sent its saved stage, pipe, settings, approved stretch, marks, warnings and holes, whether a hold is only waiting to be lifted, any withdrawn dig that can still be recorded, and how it was closed. It's sent the revision that it's at, with all of that revision's readings, their ranges, their count of placements and their verdict, and all of its tap tests, with how far off each is and the Sound speed check.
+- The board is sent every open leak and no other, each with its stage, any marks, its pipe, its count of dry holes, any approved stretch with its warnings, and whether a hold is only waiting to be lifted.
 - Of the page's headlines, only a cleared leak's is "Cleared to dig" (site/src/wording.stet). The proofs stop there, so that the page draws what it's sent is only tested.
 
 ## What's only checked
@@ -55,7 +57,8 @@ Open http://127.0.0.1:8081, sign in as that first supervisor, and open a leak. I
 
 ## What's only tested
 - Everything that the page shows. Tests read back its figures and lists, and measure the diagram in Chromium.
-- The speed that a tap test gives, which is compared with a slow model (share/tapping.tests), and what "Use this speed" fills in.
+- The speed that a tap test gives, which is compared with a slow model (share/tapping.tests), and what "Use this speed" fills in and warns of.
+- That the approval question gives the marks that approving then gives, and that a screen hides its marks while it warns that it has lost touch (src/marks.tests). Until that warning shows, which can take about 40 seconds, a screen with no signal still has them.
 - That a decision names the revision that the supervisor saw, and what happens on a screen that stays open (src/dig_screens.tests).
 - The list of closed leaks, the board's order, the history's wording, and the names beside readings and approvals.
 - Who may see what: visitors and people who have left see no leak, and the crew sees no email addresses. src/access.tests looks for any reply to them that depends on those.
@@ -63,12 +66,12 @@ Open http://127.0.0.1:8081, sign in as that first supervisor, and open a leak. I
 - That no request panics, and that the exact sums don't overflow with 10 sections at the most awkward speeds.
 - People acting at once, the warning on a screen that has lost touch, lost replies, crashes and restarts (src/together.tests).
 
-A tap test that doesn't fit may mean that a speed is wrong, or that there's an unmarked section. One test can't tell those causes apart, so test a shorter span before changing the speed. "Use this speed" can make that test fit either way, and leave the ranges in the wrong place. A test that fits only checks the total time between its own listeners.
+A tap test that doesn't fit may mean that a speed is wrong, or that there's an unmarked section. One test can't tell those causes apart, so test a shorter span before changing the speed. "Use this speed" can make that test fit either way, and leave the ranges in the wrong place. A test that fits only checks the total time between its own listeners. A short test shows little: if its listeners are at most two margins apart, it fits however short its delay is. It counts like any other, so look at the span beside "Fits".
 
 Nothing here can tell whether an untested speed is right for the pipe, whether a listener was where the crew says, or whether the hiss came from beyond the pipe's end.
 
 ## The code
-- share/ has the sums, which both sides use. Start at listening.stet, tapping.stet and survey.stet. travel_times.stet says how sound travels, for the claims.
+- share/ has the sums, which both sides use. Start at listening.stet, tapping.stet, survey.stet and marks.stet. travel_times.stet says how sound travels, for the claims.
 - src/ is the server. A leak is one saved row (leak.stet and leak_changes.stet), and access.stet says who may do what.
 - site/ is the page, which starts in site/src/app.stet.
 - `stet test` runs the .tests files, and `--scripts` also opens the built server in Chromium. After changing a saved type, run `stet accept`.
