@@ -9,16 +9,19 @@ Open http://127.0.0.1:8081, sign in as that first supervisor, and open a leak. I
 ## What's proved
 `stet prove` proves these for every input, unless the call panics. The proofs take Stet's store and sign-in on trust. Where they say "a supervisor", they mean an account that has that role, and who is given it is only tested.
 
+Nearly all are about what the server saves and sends. A screen can be behind that, and that it draws what it's sent is only tested.
+
 **From readings to a stretch** (share/listening.stet, share/tapping.stet, share/survey.stet, share/marks.stet, src/leak.stet and src/warnings.stet)
 - A reading's center is the place from which sound, at each part's speed, would give that delay, to the nearest centimeter with halves going up. Beyond a listener, it goes by the speed just inside. With no sections, it's just where the one-speed formula puts it.
 - A reading's range has every place on the pipe where a leak would give that delay, to within the margin, and no others but for half a centimeter of rounding, whatever sections lie between.
 - A tap test fits just when its center is within the margin of the listener that heard first, so one that's timed that well at the right speeds always fits. The Sound speed check says whether there's a current test and whether they all fit, or else has the worst. If they fit, it has the span of a longest one. That a tie goes to the one recorded first is only tested.
 - No leak is ready or cleared while a current tap test doesn't fit, or on a pipe that the page calls too short to dig.
-- The readings allow a dig just when the current ones share a stretch that's within the limit, and some two of them are from placements at least 5 m apart, with neither's range the whole pipe. The count of placements agrees with that verdict. If there's one leak, it's on this pipe and each reading is good to within the margin, then it's in that stretch.
-- A leak counts as cleared to dig just when it's open, has an approved stretch that's within today's limit, has no hold waiting to be lifted, fits its current tap tests, and its current readings still allow a dig inside that stretch. On the same conditions, the leak is then in the approved stretch.
-- A leak has marks just when it's cleared, so never on hold or after its approval has ended. They're never farther apart than today's limit, and on the conditions above, the leak is between them.
-- If the approved stretch is on the pipe, the marks take in all of it, and neither is off the pipe. No change can leave an approved stretch off its pipe (src/leak_rules.stet). The marks are its ends moved outward to a whole 10 cm, or to the pipe's end. Just when that would pass the limit, they're its own ends.
-- A leak that's ready or approved has the warning about the pipe's end just when the shared stretch reaches one. So one that's ready or cleared has it whenever a leak at an end, which is how one on the next main sounds, fits every current reading.
+- The readings allow a dig just when the current ones share a stretch that's within the limit, and two of them are from placements at least 5 m apart. A reading whose range is the whole pipe isn't a placement. The count of placements agrees with that verdict.
+- A leak is cleared to dig just when it's open, has an approved stretch that's within today's limit, has no hold waiting to be lifted, fits its current tap tests, and its current readings still allow a dig inside that stretch.
+- A leak has marks just when it's cleared, so never on hold or after its approval has ended. They're never farther apart than today's limit.
+- The marks are the approved stretch's ends, moved outward to a whole 10 cm, or to the pipe's end. If that would pass the limit, neither is moved. Either way they take in the whole approved stretch, and neither is off the pipe. That needs the stretch to be on the pipe, and no change can leave it off (src/leak_rules.stet).
+- Suppose that there's one leak, it's on this pipe, and each current reading is good to within the margin at the speeds that are set. Then the leak is in any stretch that the readings allow. While the dig is cleared, it's in the approved stretch and between the marks. Being cleared doesn't show that those things are so.
+- A leak that's ready or approved has the warning about the pipe's end just when the shared stretch reaches an end. A leak on the next main sounds like one at this pipe's end. If that would explain every current reading, a leak that's ready or cleared always has the warning.
 - A leak has the warning about an earlier find just when it's ready and a current reading was recorded before its latest find, and the warning has that find's position.
 
 **For every mutation** (src/state.stet and src/leak_rules.stet), even one that's added later, and checked on every write as well
@@ -31,24 +34,29 @@ Open http://127.0.0.1:8081, sign in as that first supervisor, and open a leak. I
 - A closed leak takes no change but reopening. While a dig is approved, its pipe isn't edited, and its leak is only closed by finding it.
 - No reading or tap test is added with a listener off the pipe, and no pipe is cut short of one. No change leaves a section off the pipe.
 - A leak's history begins with its opening. Each change adds one entry, in the caller's name, which tells of that change and no other. No entry is ever changed.
-- A leak is closed just when the last entry in its history closed it. A new release also tests this on the leaks that are already saved. The other rules only cover changes.
+- A leak is closed just when the last entry in its history closed it.
+
+These cover changes. On the leaks that are already saved, a new release tests only the last one, and that no section is off the pipe.
 
 **For each of today's mutations** (src/readings.stet, src/tap_tests.stet, src/digs.stet and src/leaks.stet)
+
+Each change gives a leak a new *revision*, and a supervisor's decision has to name the latest. That the supervisor has really seen that revision isn't proved. An open screen follows other people's changes, and should then stop the next decision once, but REVIEWS.md has two cases where it doesn't.
 - A reading is accepted just when its leak is open and it has a range. It's saved as it was sent.
 - A tap test is accepted just when its leak is open, its listeners are in two places on the pipe and its delay isn't zero. It's saved as it was sent.
 - Setting a reading or a test aside, or bringing it back, changes the one that was named and no other.
 - An approval goes through just when it's a supervisor's, names the revision that the leak is at, and the leak is open, has no approval, fits its current tap tests, and has readings that allow a dig. The leak is then cleared to dig.
 - Lifting a hold goes through just when it's a supervisor's, names the revision that the leak is at, and nothing but the hold stops the dig. The leak is then cleared to dig the stretch that was approved.
 - Withdrawing, setting aside, bringing back, closing and reopening each go through just when they're a supervisor's, name the revision that the leak is at, and can be done to it. Reasons are saved as they were sent.
-- A finding is accepted just when its leak is open, it isn't off the pipe, and it names the approval that stands, or a withdrawn one with no finding, approval, edit of the pipe or close since. It's saved as it was sent, against that approval's stretch, and says whether it came after a withdrawal.
+- A finding is accepted just when its leak is open, it isn't off the pipe, and it names an approval that can still take one. That's the approval that stands, or else a withdrawn one, until there's a finding, another approval, an edit of the pipe or a close. It's saved as it was sent, against that approval's stretch, and says whether it came after a withdrawal.
 - A supervisor can open any leak whose sections are on its pipe, and it has the pipe and settings that were sent. That a later edit of those is accepted, and saved as it was typed, is only tested.
 - None of these changes any other leak.
 - Every request to join is refused (src/account.stet). Invitations are only tested.
 
 **For what the page is sent** (src/details.stet and src/board.stet)
-- A leak's screen is sent its saved stage, pipe, settings, approved stretch, marks, warnings and holes, whether a hold is only waiting to be lifted, any withdrawn dig that can still be recorded, and how it was closed. It's sent the revision that it's at, with all of that revision's readings, their ranges, their count of placements and their verdict, and all of its tap tests, with how far off each is and the Sound speed check.
+- A leak's screen is sent its saved stage, pipe, settings, approved stretch, marks, warnings and holes, whether a hold is only waiting to be lifted, any withdrawn dig that can still be recorded, and how it was closed.
+- It's also sent the leak's revision, with all of that revision's readings and tap tests. Those come with each reading's range, the count of placements, the verdict, how far off each test is, and the Sound speed check.
 - The board is sent every open leak and no other, each with its stage, any marks, its pipe, its count of dry holes, any approved stretch with its warnings, and whether a hold is only waiting to be lifted.
-- Of the page's headlines, only a cleared leak's is "Cleared to dig" (site/src/wording.stet). The proofs stop there, so that the page draws what it's sent is only tested.
+- Of the page's headlines, only a cleared leak's is "Cleared to dig" (site/src/wording.stet).
 
 ## What's only checked
 - On every write: only a supervisor sets someone else's name.
@@ -58,9 +66,9 @@ Open http://127.0.0.1:8081, sign in as that first supervisor, and open a leak. I
 ## What's only tested
 - Everything that the page shows. Tests read back its figures and lists, and measure the diagram in Chromium.
 - The speed that a tap test gives, which is compared with a slow model (share/tapping.tests), and what "Use this speed" fills in and warns of.
-- That the approval question gives the marks that approving then gives, and that a screen hides its marks while it warns that it has lost touch (src/marks.tests). Until that warning shows, which can take about 40 seconds, a screen with no signal still has them.
+- That the approval question gives the marks that approving then gives, and that a screen hides "Cut between the marks" while it warns that it has lost touch (src/marks.tests). Until that warning shows, which can take about 40 seconds, a screen with no signal still says to cut. So can one that's reached by Back, even after a hold has been seen.
 - That a decision names the revision that the supervisor saw, and what happens on a screen that stays open (src/dig_screens.tests).
-- The list of closed leaks, the board's order, the history's wording, and the names beside readings and approvals.
+- The list of closed leaks, the board's order, a card's ranges and its stretch before approval, the history's wording, and the names beside readings and approvals.
 - Who may see what: visitors and people who have left see no leak, and the crew sees no email addresses. src/access.tests looks for any reply to them that depends on those.
 - The wording of refusals, which reason is given when there's no dig, the hint about the odd reading out, the warning about a dry hole, and accounts.
 - That no request panics, and that the exact sums don't overflow with 10 sections at the most awkward speeds.
