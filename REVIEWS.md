@@ -41,3 +41,47 @@ Each of these could hurt a user, and all but the last are named in README.md or 
 - **Screens left open:** through an outage, a server's restart and an hour in a hidden tab, and while their user is disabled or demoted. Canceling or double-clicking the approval question. "Use this speed" while another supervisor changes the settings.
 - **The built server:** a stranger, a repeated request, 1,000 readings from 8 callers at once (1 second, and all kept), and a kill and restart.
 - **Accounts:** inviting an address that's in use, and deleting someone who has already joined. Both are refused.
+
+## 2027-01-09, second review, of e58eb9b
+
+I looked where the first review didn't, and found six more bugs. **The first two tell a crew to cut during a hold, for as long as the screen stays open.** I saw no lost data, and nothing wrong in the ranges or marks that the server sends. The cases start as in the first review, and a *cleared* leak is a ready one that Sue has approved.
+
+### Bugs, worst first
+1. **A moment of signal ends the lost-touch warning for good, and brings back "Cut between the marks" during a hold.**
+   - Input: Ann has a cleared leak's screen open, and presses "Record a tap test" or "Record what you found". Her signal goes. Sue records (60, 100, A, 0), which holds the dig. Ann presses Dismiss on "This page couldn't be brought up to date", and then Cancel. Later her signal comes back for two seconds, and goes again.
+   - Right: the screen either shows the hold, or warns and has no marks. The ticket and rule 18 say that nobody is told to cut during a hold, and NOTES.md says that losing touch shows in about 40 seconds.
+   - Seen, with the built server in Chromium, on all seven screens that I tried: the warning went, and a green "Cleared to dig" and "Cut between the marks: 41.00–44.00 m (3.00 m)" came back, with no notice of any kind. That was unchanged after five minutes, and after an hour in a scene. If the signal stays, the marks still come back for up to 3 seconds before the hold shows. Without the Dismiss, the screen stays warned.
+   - In a scene: lose the signal by `set_network(:lost_request(every_time), only: "/_calls/")`, and wait 45 seconds before the Dismiss and 5 after the Cancel. Then set `:ok`, and `:offline` as soon as the warning has gone.
+2. **After a deploy, an open screen can stop following the leak, and go on saying to cut.**
+   - Input: Ann has a cleared leak's screen open. The server is restarted as a release that this page can't read. I tried going back to 6658d45, which is the one before the marks, and going on to a scratch copy with one field of `Details` renamed. Ann then records (60, 100, A, 0) from another device, which holds the dig.
+   - Right: as in 1, since the screen can no longer hear of a hold.
+   - Seen, in Chromium: the warning showed during the restart, and then went. The screen had a green "Cleared to dig" and the marks, with only "This page is out of date. Please reload it." at its foot. That can be dismissed, and a minute later it hadn't come back. After going back a release, the board's card was stuck too. A page of ceda574 likewise stays "Cleared to dig" when the server is upgraded to this release. A page of 6658d45 follows that upgrade properly.
+3. **With two dry holes in the stretch, only the later is warned of.**
+   - Input: on a cleared leak, record a dry hole at 41.00–44.00 m. Set reading 1 aside, record (10, 90, B, 8.2), approve 43.90–45.00 m, and record that as dry too. Set reading 3 aside, bring reading 1 back, and press "Approve dig".
+   - Right: a warning that the hole at 41.00–44.00 m was dry, since that's the very stretch being approved. NOTES.md says that the same stretch is approved again "after a warning", and that where several warnings apply, they're all shown.
+   - Seen: the screen and the question say only "Careful: the hole at 43.90–45.00 m was dry." So Sue is told that 10 cm of the stretch has been dug, when all of it has. The diagram does draw both holes.
+4. **Signing in again lets an approval through on a reading that the supervisor was never told of.** This is a third case, beside the first review's 1 and 2.
+   - Input: a supervisor has a ready leak's screen open, and their session ends, as when they change their password on another device. While "Sign in again" covers the screen, Ann records (10, 90, B, 18). They sign in there, press "Approve dig" and confirm.
+   - Right: the approval is refused once, by SPEC.md and rule 4. It is if the reading comes just before the session ends.
+   - Seen, in a scene: 41.00–43.00 m was approved at the first try. The last stretch that the screen had shown before the sign-in was 41.00–44.00 m. The question had the new one.
+5. **One reading by itself can be called a disagreement.**
+   - Input: on a new leak, record (0, 60, B, 64), whose center is just one margin beyond the pipe's start.
+   - Right: it's accepted, so it shouldn't be said to disagree with readings that don't exist.
+   - Seen: the form says "This puts the leak at 0.00–0.00 m". Once it's saved, the headline is "The readings don't agree", and the advice is that a supervisor has to set one aside.
+6. **The close-up's labels can run together on a narrow phone.**
+   - Input: a 10,000 m pipe with a margin of 0.1 m, and the readings (9980, 10000, A, 10.1) and (9990, 10000, A, 0.1), at a width of 320 pixels.
+   - Right: the positions along the axis can be read.
+   - Seen: the six labels, from 9994.8 to 9995.3, overlap into one run of digits.
+
+### For the owner to decide
+- **A second placement can check almost nothing.** With a margin of 1.5 m, (10, 90, B, 16) gives 40.50–43.50 m, and (110, 115, B, 5) gives 0.00–111.50 m. That's ready, and the question says "shared by 2 readings from 2 or more placements", with no warning. NOTES.md only rules out a range that's the whole pipe, so the dig in effect rests on one reading.
+- **An invitation outlasts the supervisor who sent it.** Sam invites a second address as a supervisor, and Sue then disables Sam. The link still works, and gives a supervisor's account. People lists the invitation, but not who sent it.
+- **Back counts as having looked.** Sue goes from a ready leak to the board, Ann records (10, 90, B, 18), and Sue presses Back. Her approval of the new stretch, 41.00–43.00 m, goes through at the first try.
+- **The search of closed leaks misses some of what the list shows.** "Not found" gives no results, though rows say that. "42.25" finds a leak, and "42.25 m" didn't.
+
+### What else I tried
+- **Upgrading:** data saved by f3e82a7 and by ceda574, with leaks that were cleared, held, withdrawn, dry, found, reopened and closed. Ranges and history were unchanged, the cleared digs got their marks, and one with placements 1 m apart went on hold.
+- **The data folder:** with its log cut in half or missing, or a second server on it, the server refuses to start.
+- **Size:** 3,000 closed leaks and 200 open ones. Each list took under 0.1 seconds to fetch, and the closed one sorts by position properly. Eight tabs in one browser all followed their leaks.
+- **Accounts:** two supervisors demoting each other at once, 40 times, and one was always left. Restarting with ADMIN_EMAIL naming someone who is crew or disabled gives them nothing. Double clicks on People act once. Signing out blanks the other tabs, and Back shows no leak.
+- **Forms:** a reading whose reply is lost for ten minutes is saved once. One that's being typed as the leak closes is quoted. A canceled "Use this speed" leaves nothing in the next dialog. A withdrawal that fails or is refused says so, even after Escape.
