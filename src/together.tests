@@ -303,6 +303,6 @@ fn dismiss_all(tab: BrowserTab) {
   while tab.count("Dismiss") > 0 { tab.click(css("#notices > :first-child button")) }
 }
 
-fn is_warned(tab: BrowserTab) -> Bool {
+pub fn is_warned(tab: BrowserTab) -> Bool {
   tab.count(css(".stale"), showing: "Don't start digging") == 1
 }

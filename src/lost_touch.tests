@@ -1,0 +1,82 @@
+// What an open screen tells a crew when it can't follow the leak.
+import test_server { every_time }
+import test_tabs { BrowserTab, css }
+import server/scenarios { TestClient, becomes_true, wait }
+import ./account { joined, signed_in }
+import ./digs { approve_now, ready_to_approve }
+import ./main { play }
+import ./readings { from_78_to_82, record_all }
+import ./together { is_warned }
+
+with scenarios, test_tabs
+
+fn cleared_leak(supervisor: TestClient) -> Text {
+  id = ready_to_approve(supervisor)
+  approve_now(supervisor, id)
+  id
+}
+
+fn marks(tab: BrowserTab) -> List<Text> { tab.texts(css(".marks")) }
+
+fn shows_hold(tab: BrowserTab) -> Bool { tab.is_visible("On hold: don't dig") }
+
+fn stops_the_crew(tab: BrowserTab) -> Bool {
+  marks(tab).is_empty() and (is_warned(tab) or shows_hold(tab))
+}
+
+// Looks at the tab twice a second.
+fn expect_to_stop_the_crew(tab: BrowserTab, time: Duration) {
+  for _ in 0..time.ms() / 500 {
+    wait(500ms)
+    expect stops_the_crew(tab)
+  }
+}
+
+// The phone still thinks that it's online, so the page isn't told when the signal is back.
+fn lose_signal(tab: BrowserTab) {
+  tab.set_network(:lost_request(every_time), only: "/_calls/", optional: true)
+}
+
+// "This page couldn't be brought up to date" can only be dismissed if it comes while a dialog is
+// open.
+fn lose_signal_and_dismiss_the_notice(tab: BrowserTab) {
+  tab.click("Record a tap test")
+  lose_signal(tab)
+  wait(45s)
+  tab.click("Dismiss")
+  tab.click("Cancel")
+}
+
+test "a moment of signal doesn't bring back the marks during a hold" {
+  set_time_limit(2m)
+  play(() => {
+    (ann, sue) = (joined("ann"), signed_in("sue"))
+    id = cleared_leak(sue)
+    van = ann.open_tab("/leaks/{id}")
+    lose_signal_and_dismiss_the_notice(van)
+    record_all(sue, id, [from_78_to_82])
+    expect_to_stop_the_crew(van, 5s)
+
+    van.set_network(:ok)
+    expect_to_stop_the_crew(van, 1500ms)
+    lose_signal(van)
+    wait(10m)
+    expect stops_the_crew(van)
+
+    van.set_network(:ok)
+    expect becomes_true(10s, () => shows_hold(van) and not is_warned(van))
+  })
+}
+
+test "once the signal stays, a dig that still stands gets its marks back without a reload" {
+  set_time_limit(2m)
+  play(() => {
+    van = joined("ann").open_tab("/leaks/{cleared_leak(signed_in("sue"))}")
+    lose_signal_and_dismiss_the_notice(van)
+    expect_to_stop_the_crew(van, 5s)
+
+    van.set_network(:ok)
+    expect becomes_true(10s, () => not is_warned(van))
+    expect marks(van) == ["Cut between the marks: 41.00–44.00 m (3.00 m)"]
+  })
+}
