@@ -1,5 +1,5 @@
-import test_tabs { open_tab }
-import server/scenarios { TestClient, anonymous, checkpoint }
+import test_tabs { BrowserTab, open_tab }
+import server/scenarios { TestClient, anonymous, becomes_true, checkpoint }
 import ./account { mailed_code, signed_in }
 import ./main { play }
 import ./people
@@ -17,6 +17,12 @@ pub fn invited(name: Str, role: Role = :crew) -> (TestClient, Text) {
 pub fn id_of(staff: TestClient, name: Str) -> Text {
   everyone = staff.send(Server.people.list())
   copy (everyone.first_where(it => it.email == "{name}@example.com") else panic("not listed")).id
+}
+
+// Signs someone out from afar, and waits until their open tab asks them to sign in again.
+pub fn end_session(staff: TestClient, id: Str, tab: BrowserTab) {
+  for is_disabled in [true, false] { staff.send(Server.people.set_disabled(id, is_disabled)) }
+  expect becomes_true(40s, () => tab.is_visible("Your session has ended."))
 }
 
 test "a supervisor invites another, demotes them, and disables them" with scenarios, test_tabs {
