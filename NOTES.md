@@ -24,6 +24,7 @@ There are two kinds of people. **Crew** see every leak, record readings and tap 
 16. A leak with no sections or tap tests, saved or new, gets the ranges and verdicts that one speed gives: a reading's center is halfway between the listeners, moved toward the one that heard first by speed × delay ÷ 2.
 17. The marks take in the whole approved stretch, and neither is off the pipe.
 18. Nobody is told to cut while a dig is on hold, or after its approval has ended.
+19. A screen that has lost touch warns, and tells nobody to cut, until what it shows is up to date again.
 
 ## Other rules
 - Positions are in meters from the pipe's zero point, to the centimeter. Delays are in milliseconds, to the hundredth.
@@ -61,4 +62,4 @@ There are two kinds of people. **Crew** see every leak, record readings and tap 
 - A found leak that's reopened keeps its readings. While any current one was recorded before the latest find, there's a warning with that find's position, when the leak is ready and in the approval question.
 - Where several warnings apply, they're all shown. In the approval question, each stands out by itself.
 - A pipe is at most 10,000 m long, and a sound speed is from 50 to 6,000 m/s.
-- A screen that has lost touch with the server says not to start digging, and so does one whose save has had no answer for 4 seconds. Losing touch can take about 40 seconds to show. The warning can't be dismissed, and stays until the server answers. No marks show while it's up, since the dig may have been stopped. Back can show a screen as it was up to five minutes ago, until the server answers or the warning shows.
+- A screen that has lost touch with the server says not to start digging, and so does one whose save has had no answer for 4 seconds, or whose session ended while it was open. Losing touch can take about 40 seconds to show. The warning can't be dismissed, and stays until the server has confirmed all that the screen shows, whatever else was dismissed. No marks show while it's up, since the dig may have been stopped. Back can show a screen as it was up to five minutes ago, until the server answers or the warning shows.

@@ -139,3 +139,15 @@ test "a screen whose session ended doesn't say to cut until it has caught up" {
     expect becomes_true(10s, () => shows_hold(van) and not is_warned(van))
   })
 }
+
+test "the warning comes and goes on every other screen too" {
+  set_time_limit(2m)
+  play(() => {
+    tab = signed_in("sue").open_tab(each("/closed", "/people", "/account", "/new-leak"))
+    lose_signal(tab)
+    wait(45s)
+    expect is_warned(tab)
+    tab.set_network(:ok)
+    expect becomes_true(10s, () => not is_warned(tab))
+  })
+}

@@ -2,11 +2,14 @@
 import ../../src/account
 import ./fields { Field }
 import ./layout { Shell }
+import ./stale_warning { StayInTouch }
 
 view AccountScreen() at "/account" in Shell {
+  live me = await Server.account.me()
   var is_changed = false
 
   <title>"Your account"</title>
+  <StayInTouch shown={@me} ask={() => await Server.account.me()}/>
   <main class="flow single-form">
     <h1>"Your account"</h1>
     <form

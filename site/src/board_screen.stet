@@ -5,12 +5,14 @@ import ../../src/board { OpenLeak }
 import ./layout { Shell }
 import ./marks_line { MarksLine }
 import ./plot { Bar, Lane, Plot }
+import ./stale_warning { StayInTouch }
 import ./wording { caution, headline, only_waiting }
 
 view BoardScreen() at "/" in Shell {
   live today = await Server.board.open_leaks()
 
   <title>"Leak board"</title>
+  <StayInTouch shown={@today} ask={() => await Server.board.open_leaks()}/>
   <main class="flow">
     <header>
       <h1>"Leak board"</h1>

@@ -3,6 +3,7 @@ import locale
 import extra/data_table { DataTable }
 import ../../src/board { ClosedLeak }
 import ./layout { Shell }
+import ./stale_warning { StayInTouch }
 
 view ClosedScreen() at "/closed" in Shell {
   live leaks = await Server.board.closed_leaks()
@@ -18,6 +19,7 @@ view ClosedScreen() at "/closed" in Shell {
   live table = data_table.table(@leaks, it => it.id, @columns, default_sort: "-closed_at")
 
   <title>"Closed leaks"</title>
+  <StayInTouch shown={@leaks} ask={() => await Server.board.closed_leaks()}/>
   <main class="flow">
     <header>
       <hgroup>

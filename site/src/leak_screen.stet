@@ -9,6 +9,7 @@ import ./reading_form { ReadingForm }
 import ./readings_table { ReadingsTable }
 import ./reason_dialog { ReasonDialog }
 import ./setup_card { SetupCard }
+import ./stale_warning { StayInTouch }
 import ./tap_tests_card { TapTestsCard }
 import ./verdict_panel { VerdictPanel }
 import ./wording { ends_chance_to_record }
@@ -17,6 +18,7 @@ view LeakScreen(id: Text) at "/leaks/{id}" in Shell {
   live leak = await Server.details.of_leak(id)
 
   <title>{@leak.pipe.street}</title>
+  <StayInTouch shown={@leak} ask={() => await Server.details.of_leak(id)}/>
   <main class="flow leak stage-{@leak.stage.name}">
     <header>
       <hgroup>

@@ -1,14 +1,18 @@
 // Where a supervisor opens a leak.
 import editing { Draft }
 import router
+import ../../src/account
 import ../../src/leaks { NewLeak }
 import ./fields { PipeFields, SettingsFields }
 import ./layout { Shell }
+import ./stale_warning { StayInTouch }
 
 view NewLeakScreen() at "/new-leak" in Shell {
+  live me = await Server.account.me()
   var draft = Draft<NewLeak>.blank()
 
   <title>"Open a leak"</title>
+  <StayInTouch shown={@me} ask={() => await Server.account.me()}/>
   <main class="flow single-form">
     <hgroup>
       <h1>"Open a leak"</h1>

@@ -5,11 +5,13 @@ import ../../src/people { Person }
 import ../../src/roles { Role }
 import ./fields { Field }
 import ./layout { Shell }
+import ./stale_warning { StayInTouch }
 
 view PeopleScreen() at "/people" in Shell {
   live everyone = await Server.people.list()
 
   <title>"People"</title>
+  <StayInTouch shown={@everyone} ask={() => await Server.people.list()}/>
   <main class="flow">
     <header>
       <hgroup>

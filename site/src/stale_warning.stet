@@ -1,25 +1,30 @@
 // A van with no signal could go on showing "Cleared to dig" after a hold, so it's told not to
 // start.
+import calls { CallError }
 import icons { Icon }
 import notices { Notice, Notices }
-import ../../src/account
+import tab
+
+// These belong to the page, since Back can bring another screen that's just as old.
+var is_stale = false
+var has_been_stale = false
+
+live has_sign = Server.session_ended or notices.all.any(is_sign_of_lost_touch)
+
+// A sign only starts the warning, since Stet's notices can be dismissed. StayInTouch ends it.
+task heed_signs {
+  run while @has_sign
+
+  @is_stale = true
+  @has_been_stale = true
+}
+
+// A save that's waiting counts too. It holds up every query, so none of them fails.
+fn is_sign_of_lost_touch(notice: Notice) -> Bool {
+  notice.kind is :out_of_date | :saved_but_out_of_date | :waiting
+}
 
 pub view StaleWarning() {
-  live has_sign = notices.all.any(is_sign_of_lost_touch)
-  var is_stale = false
-
-  // Stet's notices can be dismissed while a dialog is open, so only the server ends the warning.
-  task watch {
-    restart on @has_sign
-
-    if @has_sign {
-      @is_stale = true
-    } else if @is_stale {
-      await hear_from_server()
-      @is_stale = false
-    }
-  }
-
   if @is_stale {
     <div class="stale">
       <p role="alert">
@@ -35,18 +40,19 @@ pub view StaleWarning() {
   }
 }
 
-// A save that's waiting counts too. It holds up every query, so none of them fails.
-fn is_sign_of_lost_touch(notice: Notice) -> Bool {
-  notice.kind is :out_of_date | :saved_but_out_of_date | :waiting
-}
+// Each screen draws this, with what it shows and a way to ask the server for the same thing. The
+// warning ends when the two agree. It goes on asking after that, since Stet may not bring back a
+// notice that was dismissed, even for another outage.
+pub view StayInTouch<T: Copy + Owned + Equal>(shown: T, ask: later fn() -> T fails CallError) {
+  task compare {
+    run while @has_been_stale and not @has_sign and tab.visible
+    restart on shown
 
-fn hear_from_server() {
-  loop {
-    _ = await Server.account.me() catch _ {
-      await sleep(2s)
-      continue
+    loop {
+      latest: T? = await ask() catch _ { none }
+      @is_stale = latest != shown
+      if @is_stale { Server.refresh() }
+      await sleep(if @is_stale { 2s } else { 10s })
     }
-
-    return
   }
 }
