@@ -11,7 +11,7 @@ import ./together { is_warned }
 
 with scenarios, test_tabs
 
-fn cleared_leak(supervisor: TestClient) -> Text {
+pub fn cleared_leak(supervisor: TestClient) -> Text {
   id = ready_to_approve(supervisor)
   approve_now(supervisor, id)
   id
@@ -19,9 +19,9 @@ fn cleared_leak(supervisor: TestClient) -> Text {
 
 fn marks(tab: BrowserTab) -> List<Text> { tab.texts(css(".marks")) }
 
-fn shows_hold(tab: BrowserTab) -> Bool { tab.is_visible("On hold: don't dig") }
+pub fn shows_hold(tab: BrowserTab) -> Bool { tab.is_visible("On hold: don't dig") }
 
-fn stops_the_crew(tab: BrowserTab) -> Bool {
+pub fn stops_the_crew(tab: BrowserTab) -> Bool {
   marks(tab).is_empty() and (is_warned(tab) or shows_hold(tab))
 }
 
