@@ -40,7 +40,7 @@ fn lose_signal(tab: BrowserTab) {
 
 // "This page couldn't be brought up to date" can only be dismissed if it comes while a dialog is
 // open.
-fn lose_signal_and_dismiss_the_notice(tab: BrowserTab) {
+pub fn lose_signal_and_dismiss_the_notice(tab: BrowserTab) {
   tab.click("Record a tap test")
   lose_signal(tab)
   wait(45s)

@@ -299,7 +299,7 @@ fn begin(tab: BrowserTab, doing: Doing) -> Text? {
   }
 }
 
-fn dismiss_all(tab: BrowserTab) {
+pub fn dismiss_all(tab: BrowserTab) {
   while tab.count("Dismiss") > 0 { tab.click(css("#notices > :first-child button")) }
 }
 
