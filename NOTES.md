@@ -63,3 +63,4 @@ There are two kinds of people. **Crew** see every leak, record readings and tap 
 - Where several warnings apply, they're all shown. In the approval question, each stands out by itself.
 - A pipe is at most 10,000 m long, and a sound speed is from 50 to 6,000 m/s.
 - A screen that has lost touch with the server says not to start digging, and so does one whose save has had no answer for 4 seconds, or whose session ended while it was open. Losing touch can take about 40 seconds to show. The warning can't be dismissed, and stays until the server has confirmed all that the screen shows, whatever else was dismissed. No marks show while it's up, since the dig may have been stopped. Back can show a screen as it was up to five minutes ago, until the server answers or the warning shows.
+- Once a new release has refused any of a page's calls as out of date, or sent an answer that it can't read, that page has lost touch until it's reloaded, even if the server goes back. Its warning says to reload.

@@ -67,7 +67,7 @@ Each change gives a leak a new *revision*, and a supervisor's decision has to na
 - Everything that the page shows. Tests read back its figures and lists, and measure the diagram in Chromium.
 - The speed that a tap test gives, which is compared with a slow model (share/tapping.tests), and what "Use this speed" fills in and warns of.
 - That the approval question gives the marks that approving then gives, and that a screen hides "Cut between the marks" while it warns that it has lost touch (src/marks.tests).
-- That the warning stays until the screen is up to date, however the signal comes and goes (src/lost_touch.tests). Until that warning shows, which can take about 40 seconds, a screen with no signal still says to cut. So can one that's reached by Back, even after a hold has been seen.
+- That the warning stays until the screen is up to date, however the signal comes and goes (src/lost_touch.tests), and until a reload if the page can't read a new release (src/releases.tests). Until that warning shows, which can take about 40 seconds, a screen with no signal still says to cut. So can one that's reached by Back, even after a hold has been seen.
 - That a decision names the revision that the supervisor saw, and what happens on a screen that stays open (src/dig_screens.tests).
 - The list of closed leaks, the board's order, a card's ranges and its stretch before approval, the history's wording, and the names beside readings and approvals.
 - Who may see what: visitors and people who have left see no leak, and the crew sees no email addresses. src/access.tests looks for any reply to them that depends on those.

@@ -8,8 +8,9 @@ import tab
 // These belong to the page, since Back can bring another screen that's just as old.
 var is_stale = false
 var has_been_stale = false
+var needs_reload = false
 
-live has_sign = Server.session_ended or notices.all.any(is_sign_of_lost_touch)
+live has_sign = @needs_reload or Server.session_ended or notices.all.any(is_sign_of_lost_touch)
 
 // A sign only starts the warning, since Stet's notices can be dismissed. StayInTouch ends it.
 task heed_signs {
@@ -17,6 +18,13 @@ task heed_signs {
 
   @is_stale = true
   @has_been_stale = true
+}
+
+// The server has become a release that this page can't read, and so it can't hear of a hold.
+task heed_new_release {
+  run while notices.all.any(notice => notice.is_page_out_of_date)
+
+  @needs_reload = true
 }
 
 // A save that's waiting counts too. It holds up every query, so none of them fails.
@@ -31,6 +39,7 @@ pub view StaleWarning() {
         <Icon name={icons.wifi_off}/>
         "This screen may be out of date. Don't start digging until it's back, or you've asked a supervisor."
       </p>
+      if @needs_reload { <p role="alert">"The app has changed, so reload this page."</p> }
       <Notices status>
         view show(notice) {
           if is_sign_of_lost_touch(notice) { <small>{notice.text}</small> }
