@@ -145,7 +145,7 @@ test "the crew is told to stop when a dig goes on hold, and when it's withdrawn"
 // The page can't tell what has been read, so someone else's change stops the next decision once,
 // even if it's on the screen by then.
 
-fn approve_on(office: BrowserTab) {
+pub fn approve_on(office: BrowserTab) {
   office.click("Approve dig")
   office.click("Approve")
 }
