@@ -4,11 +4,16 @@ import server/scenarios { TestClient, wait }
 import ../share/listening { heard }
 import ./account { joined, sign_in_by_form, signed_in }
 import ./dig_screens { approve_on }
-import ./digs { ready_to_approve }
+import ./digs { approve_now, ready_to_approve }
+import ./holds { hold_briefly }
+import ./leaks { open_mill_lane }
 import ./main { play }
 import ./people { end_session, invited }
-import ./readings { headline, look_at, record_all, type_reading }
-import ./tap_tests { off_by_8, testing }
+import ./readings {
+  from_40_to_44, from_41_to_45, from_78_to_82, headline, look_at, record_all, seen_by, type_reading,
+}
+import ./tap_screens { type_test }
+import ./tap_tests { fitting, off_by_8, testing }
 
 with scenarios, test_tabs
 
@@ -64,4 +69,190 @@ fn start_slow_reading(office: BrowserTab) {
   type_reading(office, "10", "90", "B", "16")
   office.set_network(:late_request(300ms))
   office.click("Record reading")
+}
+
+// ## Every decision
+
+table Decision    | button: Str             | confirms: Bool | needs_reason: Bool {
+  approve         | "Approve dig"           | true           | false
+  lift            | "Lift the hold"         | false          | false
+  withdraw        | "Withdraw approval"     | true           | true
+  set_aside       | "Set aside reading 3"   | true           | true
+  bring_back      | "Bring back reading 4"  | false          | false
+  set_test_aside  | "Set aside tap test 1"  | true           | true
+  bring_test_back | "Bring back tap test 2" | false          | false
+  close           | "Close without digging" | true           | true
+  reopen          | "Reopen"                | false          | false
+}
+
+// Returns a leak whose screen has this decision's button.
+fn leak_for(decision: Decision, sue: TestClient) -> Text {
+  id = ready_to_approve(sue)
+  record_all(sue, id, [from_40_to_44, from_40_to_44])
+  sue.send(Server.readings.set_aside(seen_by(sue, id), 4, "A pump"))
+  for _ in 0..2 { _ = sue.send(testing(id, fitting)) }
+  sue.send(Server.tap_tests.set_aside(seen_by(sue, id), 2, "A pump"))
+  if decision is :lift | :withdraw {
+    approve_now(sue, id)
+    hold_briefly(sue, id)
+  }
+
+  if decision is :reopen { sue.send(Server.leaks.close(seen_by(sue, id), "Quiet")) }
+  id
+}
+
+// A supervisor's open screen. `checker` is someone else, who reads what's saved.
+data Office { tab: BrowserTab, leak_id: Text, checker: TestClient }
+
+fn Office.revision(self) -> Int { look_at(@checker, @leak_id).version.revision }
+
+// Makes the decision, again and again until it's saved, and returns how often it was stopped.
+fn Office.stops(self, decision: Decision) -> Int {
+  wait(2s)
+  before = @revision()
+  for stops in 0..3 {
+    @tab.click(decision.button)
+    if decision.needs_reason { @tab.type("Reason", "Checked") }
+    if decision.confirms { @tab.click(css("dialog .primary")) }
+    if @revision() > before { return stops }
+    expect @tab.has_text(css("body"), "has changed since")
+    if decision.needs_reason { @tab.click("Cancel") }
+    wait(1s)
+  }
+
+  panic("it never goes through")
+}
+
+// What the supervisor does on their screen, during or after the change.
+type Meanwhile = decides_much_later | records | saves_no_change | signs_in_again
+
+test "someone else's change stops each decision once, whatever the supervisor does meanwhile" {
+  set_time_limit(10m)
+  play(() => {
+    (sue, (sam, sam_id)) = (signed_in("sue"), invited("sam", :supervisor))
+    meanwhile = each(Meanwhile.all)
+
+    // Nothing else can be done on a closed leak's screen.
+    decision = each(Decision.all.filter(it => it is not :reopen or meanwhile is :signs_in_again))
+    id = leak_for(decision, sue)
+    office = Office { tab: sam.open_tab("/leaks/{id}"), leak_id: id, checker: sue }
+    match meanwhile {
+      :decides_much_later => {}
+      :records => start_slow_reading(office.tab)
+      :saves_no_change => {
+        office.tab.click("Change settings")
+        office.tab.set_network(:late_request(300ms))
+        office.tab.click("Save")
+      }
+      :signs_in_again => end_session(sue, sam_id, office.tab)
+    }
+
+    if decision is :reopen {
+      sue.send(Server.leaks.reopen(seen_by(sue, id)))
+      sue.send(Server.leaks.close(seen_by(sue, id), "Still quiet"))
+    } else {
+      record_all(sue, id, [narrower])
+    }
+
+    if meanwhile is :signs_in_again { sign_in_by_form(office.tab, "sam", "a-password") }
+    if meanwhile is :decides_much_later {
+      wait(11m)
+      other: Decision = if decision is :set_aside | :bring_back {
+        :set_test_aside
+      } else {
+        :set_aside
+      }
+
+      expect office.stops(other) == 1
+    }
+
+    expect office.stops(decision) == 1
+  })
+}
+
+fn save(tab: BrowserTab, button: Str, loses_reply: Bool) {
+  if loses_reply { tab.set_network(:lost_reply(1)) }
+  tab.click(button)
+  wait(5s)
+}
+
+test "a supervisor's own changes on that screen stop nothing, even if a reply is lost" {
+  set_time_limit(5m)
+  play(() => {
+    sue = signed_in("sue")
+    id = leak_for(:approve, sue)
+    (tab, loses_replies) = (sue.open_tab("/leaks/{id}"), each(false, true))
+    office = Office { tab, leak_id: id, checker: sue }
+    type_reading(tab, "10", "90", "B", "16")
+    save(tab, "Record reading", loses_replies)
+    tab.click("Change settings")
+    tab.type("Length limit", "4")
+    save(tab, "Save", loses_replies)
+    tab.click("Edit pipe")
+    tab.type("Street", "Mill Road")
+    save(tab, "Save", loses_replies)
+    expect office.stops(:approve) == 0
+    tab.click("Record what you found")
+    tab.click("A dry hole")
+    save(tab, "Save", loses_replies)
+    tab.click("Record a tap test")
+    type_test(tab, "30", "110", "A", "80")
+    save(tab, "Record test", loses_replies)
+    for decision in Decision.all.filter(it => it is not :lift) {
+      expect office.stops(decision) == 0
+    }
+  })
+}
+
+test "the same supervisor's change on another device does stop a decision" {
+  set_time_limit(2m)
+  play(() => {
+    sue = signed_in("sue")
+    id = ready_to_approve(sue)
+    office = Office { tab: sue.open_tab("/leaks/{id}"), leak_id: id, checker: sue }
+    record_all(sue, id, [narrower])
+    expect office.stops(:approve) == 1
+  })
+}
+
+// ## A new button
+
+test "a change doesn't stop a button that it brought for the first time, but a later one does" {
+  set_time_limit(5m)
+  play(() => {
+    (sue, (sam, _)) = (signed_in("sue"), invited("sam", :supervisor))
+    decision = each<Decision>(:approve, :lift, :withdraw, :set_test_aside, :close)
+    id = if decision is :approve { open_mill_lane(sue) } else { ready_to_approve(sue) }
+    if decision is :lift | :close { approve_now(sue, id) }
+    office = Office { tab: sam.open_tab("/leaks/{id}"), leak_id: id, checker: sue }
+    record_all(sue, id, [from_40_to_44])
+    wait(2s)
+    match decision {
+      :approve => record_all(sue, id, [from_41_to_45])
+      :lift => hold_briefly(sue, id)
+      :withdraw => approve_now(sue, id)
+      :close => sue.send(Server.digs.withdraw(seen_by(sue, id), "Gas main"))
+      else => _ = sue.send(testing(id, fitting))
+    }
+
+    wait(2s)
+    has_later_change = each(false, true)
+    if has_later_change { record_all(sue, id, [narrower]) }
+    expect office.stops(decision) == if has_later_change { 1 } else { 0 }
+  })
+}
+
+test "a button that the supervisor's own change brings is stopped by someone else's before it" {
+  set_time_limit(2m)
+  play(() => {
+    (ann, sue) = (joined("ann"), signed_in("sue"))
+    id = ready_to_approve(sue)
+    approve_now(sue, id)
+    office = Office { tab: sue.open_tab("/leaks/{id}"), leak_id: id, checker: ann }
+    record_all(ann, id, [from_78_to_82])
+    expect office.stops(:set_aside) == 1 and office.stops(:lift) == 1
+
+    // Being told of it once is enough for the other decisions about the dig.
+    expect office.stops(:withdraw) == 0
+  })
 }

@@ -15,7 +15,7 @@ import ./tap_tests { fitting, off_by_8, testing }
 
 with scenarios, test_tabs
 
-fn type_test(tab: BrowserTab, a: Str, b: Str, later: Str, delay: Str) {
+pub fn type_test(tab: BrowserTab, a: Str, b: Str, later: Str, delay: Str) {
   for (label, text) in [("Listener A at", a), ("Listener B at", b), ("Later by", delay)] {
     tab.type(css("dialog [aria-label='{label}']"), text)
   }
