@@ -25,6 +25,7 @@ There are two kinds of people. **Crew** see every leak, record readings and tap 
 17. The marks take in the whole approved stretch, and neither is off the pipe.
 18. Nobody is told to cut while a dig is on hold, or after its approval has ended.
 19. A screen that has lost touch warns, and tells nobody to cut, until what it shows is up to date again.
+20. Someone else's change stops a supervisor's next decision once, whatever they've done on that screen since.
 
 ## Other rules
 - Positions are in meters from the pipe's zero point, to the centimeter. Delays are in milliseconds, to the hundredth.
@@ -49,7 +50,9 @@ There are two kinds of people. **Crew** see every leak, record readings and tap 
 - Ranges that only touch at a point share no stretch. A stretch that's exactly as long as the limit is within it.
 - Setting a reading or a tap test aside, withdrawing a dig and closing a leak by hand each need a reason.
 - A supervisor may approve a dig on readings that they took themselves.
-- A supervisor hasn't "looked" at a change until they've been told of it, even if their open screen shows it, since the page can't tell what they've read. So someone else's change stops their next decision once, even an hour later. Nothing is saved, the page says that the leak has changed, and deciding again goes through. Decisions about the dig, about readings, about tap tests and about closing are each stopped once, so one bad reading can stop both setting it aside and the approval or lifting after that. A change doesn't stop a button that it brought to that screen for the first time.
+- A supervisor hasn't "looked" at a change until they've been told of it, even if their open screen shows it, since the page can't tell what they've read. No wait, save, other decision or signing in again on that screen counts as being told. When a decision is stopped, nothing is saved, the page says that the leak has changed, and deciding again goes through. Decisions about the dig, about readings, about tap tests and about closing are each stopped once, so one bad reading can stop both setting it aside and the approval or lifting after that.
+- A supervisor's own changes on that screen stop nothing, unless the page never heard that one was saved. Those from another tab or device stop a decision as anyone else's do.
+- A button that someone else's change brought to that screen for the first time is only stopped by later changes. "Set aside" is one button for all the readings and one for all the tap tests, and so is "Bring back". A button that came with the supervisor's own change is stopped by any change that they haven't been told of.
 - Readings and settings can change after an approval. The dig goes on hold if they stop allowing a dig inside the approved stretch. So does a dig that an earlier release saved, if today's rules don't allow it. One that they allow stays cleared, even if it was on hold for a while under that release.
 - If the limit is lowered below a stretch that's already approved, the dig is on hold, even if the readings now share a stretch that's short enough. A supervisor can withdraw it, and approve that shorter one.
 - A hold can be lifted only while the readings and the limit allow the approved dig again, and every current tap test fits. The leak's screen and its card on the board then say that it's only waiting for that. Lifting keeps the approved stretch, and a later change can hold the dig again.

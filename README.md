@@ -40,7 +40,7 @@ These cover changes. On the leaks that are already saved, a new release tests on
 
 **For each of today's mutations** (src/readings.stet, src/tap_tests.stet, src/digs.stet and src/leaks.stet)
 
-Each change gives a leak a new *revision*, and a supervisor's decision has to name the latest. That the supervisor has really seen that revision isn't proved. An open screen follows other people's changes, and should then stop the next decision once, but REVIEWS.md has two cases where it doesn't.
+Each change gives a leak a new *revision*, and a supervisor's decision has to name the latest. That the supervisor has really seen that revision is only tested. An open screen follows other people's changes, but names an earlier revision until the supervisor has been told of them, so the next decision is stopped once.
 - A reading is accepted just when its leak is open and it has a range. It's saved as it was sent.
 - A tap test is accepted just when its leak is open, its listeners are in two places on the pipe and its delay isn't zero. It's saved as it was sent.
 - Setting a reading or a test aside, or bringing it back, changes the one that was named and no other.
@@ -55,6 +55,7 @@ Each change gives a leak a new *revision*, and a supervisor's decision has to na
 **For what the page is sent** (src/details.stet and src/board.stet)
 - A leak's screen is sent its saved stage, pipe, settings, approved stretch, marks, warnings and holes, whether a hold is only waiting to be lifted, any withdrawn dig that can still be recorded, and how it was closed.
 - It's also sent the leak's revision, with all of that revision's readings and tap tests. Those come with each reading's range, the count of placements, the verdict, how far off each test is, and the Sound speed check.
+- It's told just which changes in the history were the caller's. The page never counts any other as one of its own saves (site/src/unseen.stet).
 - The board is sent every open leak and no other, each with its stage, any marks, its pipe, its count of dry holes, any approved stretch with its warnings, and whether a hold is only waiting to be lifted.
 - Of the page's headlines, only a cleared leak's is "Cleared to dig" (site/src/wording.stet).
 
@@ -68,7 +69,7 @@ Each change gives a leak a new *revision*, and a supervisor's decision has to na
 - The speed that a tap test gives, which is compared with a slow model (share/tapping.tests), and what "Use this speed" fills in and warns of.
 - That the approval question gives the marks that approving then gives, and that a screen hides "Cut between the marks" while it warns that it has lost touch (src/marks.tests).
 - That the warning stays until the screen is up to date, however the signal comes and goes (src/lost_touch.tests), and until a reload if the page can't read a new release (src/releases.tests). Until that warning shows, which can take about 40 seconds, a screen with no signal still says to cut. So can one that's reached by Back, even after a hold has been seen.
-- That a decision names the revision that the supervisor saw, and what happens on a screen that stays open (src/dig_screens.tests).
+- That a decision names the revision that the supervisor saw, and that someone else's change stops each kind of decision once, whatever the supervisor does meanwhile (src/decisions.tests, src/dig_screens.tests and site/src/unseen.tests).
 - The list of closed leaks, the board's order, a card's ranges and its stretch before approval, the history's wording, and the names beside readings and approvals.
 - Who may see what: visitors and people who have left see no leak, and the crew sees no email addresses. src/access.tests looks for any reply to them that depends on those.
 - The wording of refusals, which reason is given when there's no dig, the hint about the odd reading out, the warning about a dry hole, and accounts.

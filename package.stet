@@ -13,6 +13,8 @@ limits src/main.stet
 // The sites that the page may load from or send to. It checks each address against this as it runs (stet doc NEEDS, Pages).
 limits site
   may connect to self
+  // A decision about a leak has to go by what the supervisor has been told of.
+  only site/src/deciding may use calls.Seen.of, calls.deciding_on
 
 ui site/
 shared share/  // Both the server and the page may import these files, so anyone can read them.

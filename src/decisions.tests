@@ -215,6 +215,19 @@ test "the same supervisor's change on another device does stop a decision" {
   })
 }
 
+test "opening the screen counts as looking, even by Back" {
+  set_time_limit(2m)
+  play(() => {
+    (ann, sue) = (joined("ann"), signed_in("sue"))
+    id = ready_to_approve(sue)
+    office = Office { tab: sue.open_tab("/leaks/{id}"), leak_id: id, checker: ann }
+    office.tab.click("Board")
+    record_all(ann, id, [narrower])
+    office.tab.back()
+    expect office.stops(:approve) == 0
+  })
+}
+
 // ## A new button
 
 test "a change doesn't stop a button that it brought for the first time, but a later one does" {

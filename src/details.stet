@@ -42,7 +42,7 @@ pub ShownTest is fields.Fields
 
 pub data ShownPermit { revision: Int, stretch: Stretch, approved: Byline }
 
-pub data HistoryLine { key number: Int, text: Text, byline: Byline }
+pub data HistoryLine { key number: Int, text: Text, byline: Byline, is_yours: Bool }
 
 // `marks` is none unless the leak is cleared, and `closed_by` is none while it's open.
 pub data Details {
@@ -107,6 +107,11 @@ export query of_leak(user: User, db: State, id: Text) -> Details {
       and are_tests_shown(result.tap_tests, stored)
   }
 
+  // The screen is told which changes were the caller's, since anyone else's stops their decision.
+  claim if succeeds {
+    db.saved(id) is some(stored) and are_told_apart(result.history, stored, user)
+  }
+
   saved = db.leak(user, id)
   (survey, stage) = (saved.survey(), saved.stage())
   Details {
@@ -130,7 +135,7 @@ export query of_leak(user: User, db: State, id: Text) -> Details {
     withdrawn_dig: saved.withdrawn_dig(),
     holes: saved.holes(),
     closed_by: saved.closed_by(),
-    history: history_lines(db, saved),
+    history: history_lines(user, db, saved),
     allowed: state.allowed(user),
   }
 }
@@ -194,15 +199,23 @@ spec fn are_tests_shown(shown: [ShownTest], saved: Leak) -> Bool {
     })
 }
 
-fn history_lines(db: State, saved: Leak) -> List<HistoryLine> {
+fn history_lines(user: User, db: State, saved: Leak) -> List<HistoryLine> {
+  claim are_told_apart(result, saved, user)
+
   List.filled_by(saved.history.size, index => {
     entry = saved.history[index]
     HistoryLine {
       number: index + 1,
       text: history.describe(entry.event),
       byline: byline(db, entry.stamp),
+      is_yours: entry.stamp.by == user.id,
     }
   })
+}
+
+spec fn are_told_apart(lines: [HistoryLine], saved: Leak, user: User) -> Bool {
+  lines.size == saved.history.size
+    and (every i, entry in saved.history { lines[i].is_yours == (entry.stamp.by == user.id) })
 }
 
 fn byline(db: State, stamp: Stamp) -> Byline {

@@ -1,6 +1,5 @@
 // What someone can do next about a dig: approve it, lift its hold, withdraw it or say what it
 // found.
-import calls
 import icons { Icon }
 import widgets/dialog
 import ../../share/marks { Marks }
@@ -9,6 +8,7 @@ import ../../src/details { Details }
 import ../../src/digs
 import ../../src/leak { Dig }
 import ../../src/warnings { Warning }
+import ./deciding { applies, decide }
 import ./finding_dialog { FindingDialog }
 import ./marks_line { MarksLine }
 import ./reason_dialog { ReasonDialog }
@@ -18,7 +18,6 @@ import ./wording { caution }
 data Question { stretch: Stretch, detail: Text, marks: Marks, warnings: List<Warning> }
 
 pub view DigButtons(leak: Details) {
-  live decision = calls.deciding_on(leak.version)
   live may_approve = leak.allowed.has(:approve)
   var is_withdrawing = false
   var asking: Question? = none
@@ -40,21 +39,26 @@ pub view DigButtons(leak: Details) {
   }
 
   <div class="row dig-buttons">
-    if @may_approve and leak.stage is :ready and leak.verdict is :ready(stretch) {
+    if @may_approve and applies(:approve, leak) and leak.verdict is :ready(stretch) {
       <button
         class="primary"
         on.click={
           // Taking this first ties the approval to the stretch that the question names.
-          seen = @decision.seen
-          if await confirm_approval(stretch) { await Server.digs.approve(seen) }
+          shown = leak.version
+          if await confirm_approval(stretch) {
+            await decide(:approve, shown, seen => await Server.digs.approve(seen))
+          }
         }
       >
         <Icon name={icons.stamp}/>
         "Approve dig"
       </button>
     }
-    if leak.awaits_lifting and leak.allowed.has(:lift_hold) {
-      <button class="primary" on.click={await Server.digs.lift_hold(@decision.seen)}>
+    if applies(:lift_hold, leak) and leak.allowed.has(:lift_hold) {
+      <button
+        class="primary"
+        on.click={await decide(:lift_hold, leak.version, seen => await Server.digs.lift_hold(seen))}
+      >
         "Lift the hold"
       </button>
     }
@@ -91,7 +95,9 @@ pub view DigButtons(leak: Details) {
       title="Withdraw this approval?"
       detail="Call the crew too. They may be digging, and not looking at the board."
       accept="Withdraw"
-      on.decide={await Server.digs.withdraw(@decision.seen, value)}
+      on.decide={
+        await decide(:withdraw, leak.version, seen => await Server.digs.withdraw(seen, value))
+      }
       on.close={@is_withdrawing = false}
     />
   }

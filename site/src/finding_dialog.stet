@@ -4,6 +4,7 @@ import widgets/dialog
 import ../../src/details { Details }
 import ../../src/digs { Finding }
 import ../../src/leak { Dig }
+import ./deciding { note_own_change }
 import ./fields { Field, NumberField }
 
 pub view FindingDialog(leak: Details, dig: Dig, on.close) {
@@ -15,6 +16,7 @@ pub view FindingDialog(leak: Details, dig: Dig, on.close) {
       key={dig.revision}
       on.submit={
         await Server.digs.report(leak.version.leak_id, dig.revision, form)
+        note_own_change(leak.version)
         await on.close()
       }
     >

@@ -1,7 +1,7 @@
 // One leak: where it is, what's been heard, and whether the crew may dig.
-import calls
 import ../../src/details { Details }
 import ../../src/leaks
+import ./deciding { TrackChanges, applies, decide }
 import ./diagram { Diagram }
 import ./history_card { HistoryCard }
 import ./layout { Shell }
@@ -19,6 +19,7 @@ view LeakScreen(id: Text) at "/leaks/{id}" in Shell {
 
   <title>{@leak.pipe.street}</title>
   <StayInTouch shown={@leak} ask={() => await Server.details.of_leak(id)}/>
+  <TrackChanges leak={@leak}/>
   <main class="flow leak stage-{@leak.stage.name}">
     <header>
       <hgroup>
@@ -48,12 +49,16 @@ view LeakScreen(id: Text) at "/leaks/{id}" in Shell {
 }
 
 view CloseButton(leak: Details) {
-  live decision = calls.deciding_on(leak.version)
   var is_closing = false
 
-  if leak.stage is :closed {
-    <button class="outlined" on.click={await Server.leaks.reopen(@decision.seen)}>"Reopen"</button>
-  } else if leak.permit is none {
+  if applies(:reopen, leak) {
+    <button
+      class="outlined"
+      on.click={await decide(:reopen, leak.version, seen => await Server.leaks.reopen(seen))}
+    >
+      "Reopen"
+    </button>
+  } else if applies(:close, leak) {
     <button class="outlined" on.click={@is_closing = true}>"Close without digging"</button>
   }
   if @is_closing {
@@ -62,7 +67,7 @@ view CloseButton(leak: Details) {
       detail="It leaves the board, and can be reopened later."
       accept="Close leak"
       warning={leak.withdrawn_dig.map(dig => ends_chance_to_record("closing the leak", dig))}
-      on.decide={await Server.leaks.close(@decision.seen, value)}
+      on.decide={await decide(:close, leak.version, seen => await Server.leaks.close(seen, value))}
       on.close={@is_closing = false}
     />
   }

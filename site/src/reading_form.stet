@@ -6,6 +6,7 @@ import ../../share/listening { Measurement }
 import ../../share/survey { is_too_short_to_dig }
 import ../../src/details { Details }
 import ../../src/readings { NewReading }
+import ./deciding { note_own_change }
 import ./fields { ReadingFields }
 import ./plot { Heard, Lane, Plot }
 import ./wording { too_short }
@@ -20,6 +21,7 @@ pub view ReadingForm(leak: Details) {
     key={@id}
     on.submit={
       number = await Server.readings.record(@id, form)
+      note_own_change(leak.version)
       form.reset()
       toasts.show("Reading {number} is recorded.", kind: :success)
     }

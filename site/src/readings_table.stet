@@ -1,10 +1,10 @@
 // A leak's readings, in the order that they were taken.
-import calls
 import extra/data_table
 import widgets/relative_time { RelativeTime }
 import ../../share/listening { Measurement }
 import ../../share/pipe { Stretch }
 import ../../src/details { Byline, Details, ShownReading }
+import ./deciding { decide }
 import ./figures { WithFigures }
 import ./reason_dialog { ReasonDialog }
 import ./wording { letter }
@@ -24,7 +24,6 @@ pub view ReadingsTable(leak: Details) {
   }
 
   live table = data_table.table(leak.readings, it => "{it.number}", @columns, is_paged: false)
-  live decision = calls.deciding_on(leak.version)
   var setting_aside: Int? = none
 
   <data_table.Table table={@table} label="Readings" class="readings">
@@ -37,7 +36,13 @@ pub view ReadingsTable(leak: Details) {
           name="reading {reading.number}"
           is_current={reading.set_aside is none}
           on.set_aside={@setting_aside = reading.number}
-          on.restore={await Server.readings.restore(@decision.seen, reading.number)}
+          on.restore={
+            await decide(
+              :restore,
+              leak.version,
+              seen => await Server.readings.restore(seen, reading.number),
+            )
+          }
         />
       }
     }
@@ -47,7 +52,13 @@ pub view ReadingsTable(leak: Details) {
       title="Set reading {number} aside?"
       detail="It stays on record, but no longer counts toward the stretch."
       accept="Set aside"
-      on.decide={await Server.readings.set_aside(@decision.seen, number, value)}
+      on.decide={
+        await decide(
+          :set_aside,
+          leak.version,
+          seen => await Server.readings.set_aside(seen, number, value),
+        )
+      }
       on.close={@setting_aside = none}
     />
   }

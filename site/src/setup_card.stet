@@ -6,6 +6,7 @@ import ../../share/pipe { Section, Settings }
 import ../../share/survey { Survey }
 import ../../src/details { Details, ShownTest }
 import ../../src/leaks
+import ./deciding { note_own_change }
 import ./fields { PipeFields, SettingsFields }
 import ./figures { WithFigures }
 import ./wording { ends_chance_to_record, misfit, test_shorter_first }
@@ -62,7 +63,9 @@ pub view SettingsDialog(leak: Details, tested: ShownTest? = none, on.close) {
       edits={edit @draft}
       key={leak.version.leak_id}
       on.submit={
+        is_change = @draft.value() != leak.settings
         await Server.leaks.change_settings(leak.version.leak_id, form)
+        if is_change { note_own_change(leak.version) }
         await on.close()
       }
     >
@@ -126,7 +129,9 @@ view PipeDialog(leak: Details, on.close) {
       edits={edit @draft}
       key={leak.version.leak_id}
       on.submit={
+        is_change = @draft.value() != leak.pipe
         await Server.leaks.change_pipe(leak.version.leak_id, form)
+        if is_change { note_own_change(leak.version) }
         await on.close()
       }
     >

@@ -39,7 +39,9 @@ pub view StaleWarning() {
         <Icon name={icons.wifi_off}/>
         "This screen may be out of date. Don't start digging until it's back, or you've asked a supervisor."
       </p>
-      if @needs_reload { <p role="alert">"The app has changed, so reload this page."</p> }
+      if @needs_reload {
+        <p role="alert">"The app has changed, so reload this page."</p>
+      }
       <Notices status>
         view show(notice) {
           if is_sign_of_lost_touch(notice) { <small>{notice.text}</small> }

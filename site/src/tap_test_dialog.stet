@@ -7,6 +7,7 @@ import ../../share/tapping
 import ../../src/details { Details }
 import ../../src/readings { NewReading }
 import ../../src/tap_tests
+import ./deciding { note_own_change }
 import ./fields { ReadingFields }
 import ./wording { part_tested }
 
@@ -19,6 +20,7 @@ pub view TapTestDialog(leak: Details, on.close) {
       key={leak.version.leak_id}
       on.submit={
         number = await Server.tap_tests.record(leak.version.leak_id, form)
+        note_own_change(leak.version)
         toasts.show("Tap test {number} is recorded.", kind: :success)
         await on.close()
       }

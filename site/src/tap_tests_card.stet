@@ -1,9 +1,9 @@
 // A leak's tap tests, with what each says of today's settings.
-import calls
 import extra/data_table
 import ../../share/pipe { Length }
 import ../../src/details { Details, ShownTest }
 import ../../src/tap_tests
+import ./deciding { decide }
 import ./figures { WithFigures }
 import ./readings_table { DecisionButton, HeardCell, Signature }
 import ./reason_dialog { ReasonDialog }
@@ -49,7 +49,6 @@ view TestsTable(leak: Details) {
   }
 
   live table = data_table.table(leak.tap_tests, it => "{it.number}", @columns, is_paged: false)
-  live decision = calls.deciding_on(leak.version)
   var setting_aside: Int? = none
 
   // This is a test's number, since its speed can change while the dialog is open.
@@ -73,7 +72,13 @@ view TestsTable(leak: Details) {
           name="tap test {tap.number}"
           is_current={tap.set_aside is none}
           on.set_aside={@setting_aside = tap.number}
-          on.restore={await Server.tap_tests.restore(@decision.seen, tap.number)}
+          on.restore={
+            await decide(
+              :restore_test,
+              leak.version,
+              seen => await Server.tap_tests.restore(seen, tap.number),
+            )
+          }
         />
       }
     }
@@ -86,7 +91,13 @@ view TestsTable(leak: Details) {
       title="Set tap test {number} aside?"
       detail="It stays on record, but no longer checks the sound speed."
       accept="Set aside"
-      on.decide={await Server.tap_tests.set_aside(@decision.seen, number, value)}
+      on.decide={
+        await decide(
+          :set_test_aside,
+          leak.version,
+          seen => await Server.tap_tests.set_aside(seen, number, value),
+        )
+      }
       on.close={@setting_aside = none}
     />
   }

@@ -1,0 +1,62 @@
+// A supervisor's decision names the last revision that they've seen, and the server refuses any but
+// the latest. This keeps track of that for the leak's screen that's open. Stet's `deciding_on`
+// won't do, since it lets old changes lapse, and takes any that come with a save for one's own.
+import calls { CallError, Seen }
+import ../../src/details { Details }
+import ../../src/leak { Version }
+import ./unseen { Decision, Unseen }
+
+var leak_id = ""
+var changes = Unseen([], [])
+
+pub view TrackChanges(leak: Details) {
+  live is_yours = leak.history.map(line => line.is_yours)
+  live buttons = Decision.all.filter(it => applies(it, leak))
+
+  task start {
+    @leak_id = leak.version.leak_id
+    @changes = Unseen(@is_yours, @buttons)
+  }
+
+  task follow {
+    restart on leak.version
+
+    @changes.show(@is_yours, @buttons)
+  }
+}
+
+// Whether a supervisor's screen has a button for it.
+pub fn applies(decision: Decision, leak: Details) -> Bool {
+  if leak.stage is :closed { return decision is :reopen }
+  match decision {
+    :approve => leak.stage is :ready
+    :lift_hold => leak.awaits_lifting
+    :withdraw => leak.permit is not none
+    :set_aside => leak.readings.any(it => it.set_aside is none)
+    :restore => leak.readings.any(it => it.set_aside is not none)
+    :set_test_aside => leak.tap_tests.any(it => it.set_aside is none)
+    :restore_test => leak.tap_tests.any(it => it.set_aside is not none)
+    :close => leak.permit is none
+    :reopen => false
+  }
+}
+
+// Call this once a save has changed the leak, with the version that showed when it was sent.
+pub fn note_own_change(shown: Version) {
+  if shown.leak_id == @leak_id { @changes.add_save(shown.revision) }
+}
+
+// Sends a decision that was pressed while the screen had `shown`.
+pub fn decide(decision: Decision, shown: Version, send: fn(Seen<Version>) fails CallError) {
+  seen = Version { ..shown, revision: @changes.last_seen(decision, shown.revision) }
+  await send(Seen.of(seen)) catch error {
+    if error.code == "changed_elsewhere" {
+      await next_draw()  // The refusal may have brought more changes.
+      if shown.leak_id == @leak_id { @changes.tell(decision) }
+    }
+
+    fail error
+  }
+
+  note_own_change(shown)
+}
