@@ -26,6 +26,7 @@ There are two kinds of people. **Crew** see every leak, record readings and tap 
 18. Nobody is told to cut while a dig is on hold, or after its approval has ended.
 19. A screen that has lost touch warns, and tells nobody to cut, until what it shows is up to date again.
 20. Someone else's change stops a supervisor's next decision once, whatever they've done on that screen since.
+21. An invitation whose sender is known works only while that sender is a supervisor and isn't disabled.
 
 ## Other rules
 - Positions are in meters from the pipe's zero point, to the centimeter. Delays are in milliseconds, to the hundredth.
@@ -67,3 +68,4 @@ There are two kinds of people. **Crew** see every leak, record readings and tap 
 - A pipe is at most 10,000 m long, and a sound speed is from 50 to 6,000 m/s.
 - A screen that has lost touch with the server says not to start digging, and so does one whose save has had no answer for 4 seconds, or whose session ended while it was open. Losing touch can take about 40 seconds to show. The warning can't be dismissed, and stays until the server has confirmed all that the screen shows, whatever else was dismissed. No marks show while it's up, since the dig may have been stopped. Back can show a screen as it was up to five minutes ago, until the server answers or the warning shows.
 - Once a new release has refused any of a page's calls as out of date, or sent an answer that it can't read, that page has lost touch until it's reloaded, even if the server goes back. Its warning says to reload.
+- An invitation belongs to whoever sent it last, even if someone else has changed its role since. Disabling or demoting them ends each one that hasn't been accepted, for either role, just as deleting it does, and People says so. Accepted accounts stay, and enabling or promoting the sender brings nothing back.

@@ -4,7 +4,7 @@ A leak board for water crews. A crew clamps two listeners on a pipe, and types i
 
     ADMIN_NAME=Sue ADMIN_EMAIL=sue@example.com ADMIN_PASSWORD=… stet run --watch
 
-Open http://127.0.0.1:8081, sign in as that first supervisor, and open a leak. Invite the crew from People; `stet run` prints the mail. The server starts with no settings too, but then nobody can sign in. Supervisors can demote or disable each other. Running it this way, or its tests, needs Node 22.15 or later, and the tests need Chromium.
+Open http://127.0.0.1:8081, sign in as that first supervisor, and open a leak. Invite the crew from People; `stet run` prints the mail. The server starts with no settings too, but then nobody can sign in. Supervisors can demote or disable each other, which ends any invitations of theirs that haven't been accepted. An invitation that was sent before the app began saving senders has no known sender, so it stays until someone deletes it or sends it again. Look in People for any of those when a supervisor leaves. Running it this way, or its tests, needs Node 22.15 or later, and the tests need Chromium.
 
 ## What's proved
 `stet prove` proves these for every input, unless the call panics. The proofs take Stet's store and sign-in on trust. Where they say "a supervisor", they mean an account that has that role, and who is given it is only tested.
@@ -50,7 +50,7 @@ Each change gives a leak a new *revision*, and a supervisor's decision has to na
 - A finding is accepted just when its leak is open, it isn't off the pipe, and it names an approval that can still take one. That's the approval that stands, or else a withdrawn one, until there's a finding, another approval, an edit of the pipe or a close. It's saved as it was sent, against that approval's stretch, and says whether it came after a withdrawal.
 - A supervisor can open any leak whose sections are on its pipe, and it has the pipe and settings that were sent. That a later edit of those is accepted, and saved as it was typed, is only tested.
 - None of these changes any other leak.
-- Every request to join is refused (src/account.stet). Invitations are only tested.
+- Every request to join is refused (src/account.stet). Invitations aren't proved.
 
 **For what the page is sent** (src/details.stet and src/board.stet)
 - A leak's screen is sent its saved stage, pipe, settings, approved stretch, marks, warnings and holes, whether a hold is only waiting to be lifted, any withdrawn dig that can still be recorded, and how it was closed.
@@ -60,7 +60,7 @@ Each change gives a leak a new *revision*, and a supervisor's decision has to na
 - Of the page's headlines, only a cleared leak's is "Cleared to dig" (site/src/wording.stet).
 
 ## What's only checked
-- On every write: only a supervisor sets someone else's name.
+- On every write: only a supervisor sets someone else's name, and each open invitation's sender, if known, is a supervisor who isn't disabled.
 - On every request and saved row: there are at most 10 sections, each ends after it starts, and none overlap (share/pipe.stet).
 - By the compiler: of our files, only src/people.stet may call Stet's library of members, which has the email addresses (package.stet).
 
@@ -73,6 +73,7 @@ Each change gives a leak a new *revision*, and a supervisor's decision has to na
 - The list of closed leaks, the board's order, a card's ranges and its stretch before approval, the history's wording, and the names beside readings and approvals.
 - Who may see what: visitors and people who have left see no leak, and the crew sees no email addresses. src/access.tests looks for any reply to them that depends on those.
 - The wording of refusals, which reason is given when there's no dig, the hint about the odd reading out, the warning about a dry hole, and accounts.
+- That an invitation's sender is saved, and that it ends with their right to send it. Generated steps are compared with a plain model (src/invitations.tests).
 - That no request panics, and that the exact sums don't overflow with 10 sections at the most awkward speeds.
 - People acting at once, the warning on a screen that has lost touch, lost replies, crashes and restarts (src/together.tests).
 

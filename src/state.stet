@@ -10,6 +10,7 @@ import server/store
 import ../share/pipe { Pipe, Settings }
 import ./leak { Event, Leak, Stamp, Version }
 import ./leak_rules
+import ./people
 import ./roles { Role }
 
 // A form shows the message that follows each `where`.
@@ -31,6 +32,10 @@ pub type State {
 
   // By id. This is private, so that exports have to go through access.stet.
   leaks: store.Table<Text, Leak, store.InMemory, LeakIndexes> = store.Table(),
+
+  // Who last sent each invitation that hasn't been accepted, by the invited user's id. One from
+  // before senders were saved has no row.
+  pub invited_by: store.Table<Text, Text> = store.Table(),
 }
 
 pub State is store.Tables
@@ -55,11 +60,16 @@ pub State is saved_state.Stored {
   // This runs after every change, whichever mutation, job or sign-up made it. If a rule is broken,
   // nothing is saved. state.tests breaks each one on purpose.
   fn rules(before: State, after: State, edit tx: saved_state.Tx) {
-    State { names, leaks } = after
+    State { names, leaks, invited_by } = after
     is_supervisor = tx.role >= Role.supervisor.rank()
 
     only_own_name = names.all_changes(before.names, (member_id, _, _) => member_id == tx.user_id)
     tx.guard_rule("only a supervisor can set someone else's name", only_own_name or is_supervisor)
+
+    tx.guard_rule(
+      "an invitation's sender is a supervisor, and isn't disabled",
+      invited_by.all().values().all(sender => people.may_invite(tx, sender)),
+    )
 
     caller = Stamp { by: tx.user_id, at: tx.now }
 

@@ -52,6 +52,10 @@ test "only a supervisor can set someone else's name" {
   expect rule_broken("bo", current => current.names.put("ann", "Ann")).contains("else's name")
 }
 
+test "an invitation's sender is a supervisor" {
+  expect rule_broken("sue", it => it.invited_by.put("al", "nobody")).contains("invitation's sender")
+}
+
 test "only a supervisor opens a leak" {
   Leak { pipe, settings, .. } = mill_lane()
   expect rule_broken("sue", it => it.leaks.put("2", Leak(pipe, settings, by("sue")))) == ""

@@ -17,6 +17,9 @@ view PeopleScreen() at "/people" in Shell {
       <hgroup>
         <h1>"People"</h1>
         <p>"The crew record readings and digs. Supervisors also approve digs and manage people."</p>
+        <p>
+          "Disabling or demoting a supervisor ends any invitations of theirs that haven't been accepted."
+        </p>
       </hgroup>
     </header>
     <div class="with-sidebar">
