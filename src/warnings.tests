@@ -106,3 +106,41 @@ test "every warning that applies is shown, and the find is the latest one" {
     expect headline(office) == "Cleared to dig" and cautions(office) == [beyond_end]
   })
 }
+
+// ## Dry holes
+
+fn dry_at(stretch: Str) -> Text { "Careful: the hole at {stretch} m was dry." }
+
+fn dig_a_dry_hole(supervisor: TestClient, leak_id: Str) {
+  approve_now(supervisor, leak_id)
+  supervisor.send(reporting(supervisor, leak_id, :dry))
+}
+
+fn expect_warnings(supervisor: TestClient, leak_id: Str, expected: [Text]) {
+  office = supervisor.open_tab("/leaks/{leak_id}")
+  expect cautions(office) == expected
+  office.click("Approve dig")
+  expect office.texts(css("dialog .alert.warning")) == expected
+  office.close()
+}
+
+test "every dry hole in the shared stretch is warned of, once, in the order they were dug" {
+  set_time_limit(2m)
+  play(() => {
+    sue = signed_in("sue")
+    id = ready_to_approve(sue)
+    dig_a_dry_hole(sue, id)
+    sue.send(Server.readings.set_aside(seen_by(sue, id), 1, "Dry"))
+    record_all(sue, id, [heard(10, 90, :b, 8.2)])
+    dig_a_dry_hole(sue, id)
+    sue.send(Server.readings.set_aside(seen_by(sue, id), 3, "Dry too"))
+    sue.send(Server.readings.restore(seen_by(sue, id), 1))
+    both = [dry_at("41.00–44.00"), dry_at("43.90–45.00")]
+    expect_warnings(sue, id, both)
+
+    dig_a_dry_hole(sue, id)
+    expect_warnings(sue, id, both)
+    record_all(sue, id, [heard(10, 90, :b, 18)])
+    expect_warnings(sue, id, [dry_at("41.00–44.00")])
+  })
+}
