@@ -27,6 +27,26 @@ pub fn about(leak: Leak) -> List<Warning> {
       })
   }
 
+  // A leak that's ready names just the stretches that were dry and overlap the one that's shared.
+  claim every stretch: Stretch {
+    result.has(:dry_hole(stretch))
+      == (leak.stage() is :ready
+        and leak.survey().verdict().stretch() is some(shared)
+        and max(stretch.from, shared.from) < min(stretch.to, shared.to)
+        and was_dry_before(leak, leak.history.size, stretch))
+  }
+
+  // Each is named once, in the order that they were first recorded.
+  claim every later in 0..result.size {
+    every earlier in 0..later {
+      if result[earlier] is :dry_hole(one) and result[later] is :dry_hole(other) {
+        any at in 0..=leak.history.size {
+          was_dry_before(leak, at, one) and not was_dry_before(leak, at, other)
+        }
+      }
+    }
+  }
+
   var all = List<Warning>()
   shared = leak.survey().verdict().stretch() else return all
   stage = leak.stage()
@@ -74,5 +94,13 @@ spec fn has_current_reading_before(leak: Leak, at: Int) -> Bool {
     leak.history.get(earlier)?.event is some(:recorded(number))
       and leak.readings.get(number - 1) is some(reading)
       and reading.set_aside is none
+  }
+}
+
+spec fn was_dry_before(leak: Leak, at: Int, stretch: Stretch) -> Bool {
+  any earlier in 0..at {
+    leak.history.get(earlier)?.event is some(:dug(hole))
+      and hole.outcome is :dry
+      and hole.stretch == stretch
   }
 }
