@@ -62,7 +62,7 @@ There are two kinds of people. **Crew** see every leak, record readings and tap 
 - What a dig found can be recorded while it's on hold, since the hole may already be open.
 - After a withdrawal, anyone can record a hole that was already open, against the stretch that was withdrawn. That chance ends for good when another dig is approved, the pipe is edited or the leak is closed, and the dialogs for editing and closing say so. The finding has its usual effects, and the history says that it came after the withdrawal. So does one whose form was opened before the withdrawal and saved after it. None of this is permission to dig.
 - A leak can be found outside the approved stretch, but not off the pipe. Finding it closes the leak.
-- A dry hole ends the approval, and leaves the readings as they were. The same stretch can be approved again, after a warning.
+- A dry hole ends the approval, and leaves the readings as they were. The same stretch can be approved again. While the leak is ready, its screen and the approval question warn of every dry hole that overlaps the shared stretch, in the order that they were recorded. A stretch that was dry more than once is named once, in its first place.
 - A found leak that's reopened keeps its readings. While any current one was recorded before the latest find, there's a warning with that find's position, when the leak is ready and in the approval question.
 - Where several warnings apply, they're all shown. In the approval question, each stands out by itself.
 - A pipe is at most 10,000 m long, and a sound speed is from 50 to 6,000 m/s.

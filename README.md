@@ -23,6 +23,7 @@ Nearly all are about what the server saves and sends. A screen can be behind tha
 - Suppose that there's one leak, it's on this pipe, and each current reading is good to within the margin at the speeds that are set. Then the leak is in any stretch that the readings allow. While the dig is cleared, it's in the approved stretch and between the marks. Being cleared doesn't show that those things are so.
 - A leak that's ready or approved has the warning about the pipe's end just when the shared stretch reaches an end. A leak on the next main sounds like one at this pipe's end. If that would explain every current reading, a leak that's ready or cleared always has the warning.
 - A leak has the warning about an earlier find just when it's ready and a current reading was recorded before its latest find, and the warning has that find's position.
+- A leak has a warning of a dry hole just when it's ready and that hole overlaps the shared stretch. Each such stretch is named once, in the order that they were first recorded.
 
 **For every mutation** (src/state.stet and src/leak_rules.stet), even one that's added later, and checked on every write as well
 - A dig is approved only on the stretch that the readings allow, and never on top of another.
@@ -72,7 +73,7 @@ Each change gives a leak a new *revision*, and a supervisor's decision has to na
 - That a decision names the revision that the supervisor saw, and that someone else's change stops each kind of decision once, whatever the supervisor does meanwhile (src/decisions.tests, src/dig_screens.tests and site/src/unseen.tests).
 - The list of closed leaks, the board's order, a card's ranges and its stretch before approval, the history's wording, and the names beside readings and approvals.
 - Who may see what: visitors and people who have left see no leak, and the crew sees no email addresses. src/access.tests looks for any reply to them that depends on those.
-- The wording of refusals, which reason is given when there's no dig, the hint about the odd reading out, the warning about a dry hole, and accounts.
+- The wording of refusals, which reason is given when there's no dig, the hint about the odd reading out, and accounts.
 - That an invitation's sender is saved, and that it ends with their right to send it. Generated steps are compared with a plain model (src/invitations.tests).
 - That no request panics, and that the exact sums don't overflow with 10 sections at the most awkward speeds.
 - People acting at once, the warning on a screen that has lost touch, lost replies, crashes and restarts (src/together.tests).

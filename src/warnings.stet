@@ -58,10 +58,15 @@ pub fn about(leak: Leak) -> List<Warning> {
   }
 
   // A dry hole doesn't change the readings, so they can go on pointing at it.
-  if stage is :ready
-      and leak.holes().last_where(it => it.outcome is :dry and it.stretch.overlaps(shared))
-        is some(hole) {
-    all.push(:dry_hole(hole.stretch))
+  if stage is :ready {
+    for entry in leak.history {
+      if entry.event is :dug(hole)
+          and hole.outcome is :dry
+          and hole.stretch.overlaps(shared)
+          and not all.has(:dry_hole(hole.stretch)) {
+        all.push(:dry_hole(hole.stretch))
+      }
+    }
   }
 
   all
