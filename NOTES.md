@@ -1,7 +1,7 @@
 # Notes
 
 ## Open questions
-- **May the marks be farther apart than the length limit?** Rounding outward adds up to 18 cm. With a limit of 3 m, the approved stretch 41.01–44.01 m would get the marks 41.00–44.10 m (3.10 m), and rule 2 says that nobody is cleared to dig that much. The ticket doesn't name the limit, so rule 2 is kept. In just that case the marks aren't rounded: they're the approved stretch's own ends, and the page says why. A wheel can't measure those. The owner could instead let marks pass the limit, or refuse such an approval.
+None.
 
 ## Rules that must always hold
 There are two kinds of people. **Crew** see every leak, record readings and tap tests, and record what a dig found. **Supervisors** do that too, and they alone open, edit, close and reopen leaks, set readings and tap tests aside, approve and withdraw digs, lift holds, and manage accounts. Nobody gets an account unless a supervisor invites them.
@@ -51,14 +51,14 @@ There are two kinds of people. **Crew** see every leak, record readings and tap 
 - Ranges that only touch at a point share no stretch. A stretch that's exactly as long as the limit is within it.
 - Setting a reading or a tap test aside, withdrawing a dig and closing a leak by hand each need a reason.
 - A supervisor may approve a dig on readings that they took themselves.
-- A supervisor hasn't "looked" at a change until they've been told of it, even if their open screen shows it, since the page can't tell what they've read. No wait, save, other decision or signing in again on that screen counts as being told. When a decision is stopped, nothing is saved, the page says that the leak has changed, and deciding again goes through. Decisions about the dig, about readings, about tap tests and about closing are each stopped once, so one bad reading can stop both setting it aside and the approval or lifting after that.
+- Opening a leak's screen counts as looking, even by Back. After that, a supervisor hasn't "looked" at a change until they've been told of it, even if their open screen shows it, since the page can't tell what they've read. No wait, save, other decision or signing in again on that screen counts as being told. When a decision is stopped, nothing is saved, the page says that the leak has changed, and deciding again goes through. Decisions about the dig, about readings, about tap tests and about closing are each stopped once, so one bad reading can stop both setting it aside and the approval or lifting after that.
 - A supervisor's own changes on that screen stop nothing, unless the page never heard that one was saved. Those from another tab or device stop a decision as anyone else's do.
 - A button that someone else's change brought to that screen for the first time is only stopped by later changes. "Set aside" is one button for all the readings and one for all the tap tests, and so is "Bring back". A button that came with the supervisor's own change is stopped by any change that they haven't been told of.
 - Readings and settings can change after an approval. The dig goes on hold if they stop allowing a dig inside the approved stretch. So does a dig that an earlier release saved, if today's rules don't allow it. One that they allow stays cleared, even if it was on hold for a while under that release.
 - If the limit is lowered below a stretch that's already approved, the dig is on hold, even if the readings now share a stretch that's short enough. A supervisor can withdraw it, and approve that shorter one.
 - A hold can be lifted only while the readings and the limit allow the approved dig again, and every current tap test fits. The leak's screen and its card on the board then say that it's only waiting for that. Lifting keeps the approved stretch, and a later change can hold the dig again.
-- A cleared leak shows its *marks* under the approved stretch, on its screen and its card, whenever it was approved. They're that stretch's start moved down to a whole 10 cm, and its end moved up to one, or to the pipe's end if that comes first. If they would then be farther apart than today's limit, neither is moved (see the open question).
-- The approval question gives the marks that approving would give, without telling anyone to cut. Otherwise a leak that isn't cleared shows none. The diagram, the history and findings go by the approved stretch, and not by the marks.
+- A cleared leak shows its *marks* under the approved stretch, on its screen and its card, whenever it was approved. They're that stretch's start moved down to a whole 10 cm, and its end moved up to one, or to the pipe's end if that comes first. The marks are never farther apart than today's limit. Where rounding would pass it, they stay exact, with the reason shown, and the approval goes through.
+- The approval question gives the marks that approving would give, without telling anyone to cut. So it may keep them under the warning that the screen has lost touch. Otherwise a leak that isn't cleared shows none. The diagram, the history and findings go by the approved stretch, and not by the marks.
 - What a dig found can be recorded while it's on hold, since the hole may already be open.
 - After a withdrawal, anyone can record a hole that was already open, against the stretch that was withdrawn. That chance ends for good when another dig is approved, the pipe is edited or the leak is closed, and the dialogs for editing and closing say so. The finding has its usual effects, and the history says that it came after the withdrawal. So does one whose form was opened before the withdrawal and saved after it. None of this is permission to dig.
 - A leak can be found outside the approved stretch, but not off the pipe. Finding it closes the leak.
@@ -66,6 +66,6 @@ There are two kinds of people. **Crew** see every leak, record readings and tap 
 - A found leak that's reopened keeps its readings. While any current one was recorded before the latest find, there's a warning with that find's position, when the leak is ready and in the approval question.
 - Where several warnings apply, they're all shown. In the approval question, each stands out by itself.
 - A pipe is at most 10,000 m long, and a sound speed is from 50 to 6,000 m/s.
-- A screen that has lost touch with the server says not to start digging, and so does one whose save has had no answer for 4 seconds, or whose session ended while it was open. Losing touch can take about 40 seconds to show. The warning can't be dismissed, and stays until the server has confirmed all that the screen shows, whatever else was dismissed. No marks show while it's up, since the dig may have been stopped. Back can show a screen as it was up to five minutes ago, until the server answers or the warning shows.
+- A screen that has lost touch with the server says not to start digging, and so does one whose save has had no answer for 4 seconds, or whose session ended while it was open. Losing touch can take about 40 seconds to show. The warning can't be dismissed, and stays until the server has confirmed all that the screen shows, whatever else was dismissed. A cleared leak's marks don't show while it's up, since the dig may have been stopped. Back can show a screen as it was up to five minutes ago, until the server answers or the warning shows.
 - Once a new release has refused any of a page's calls as out of date, or sent an answer that it can't read, that page has lost touch until it's reloaded, even if the server goes back. Its warning says to reload.
 - An invitation belongs to whoever sent it last, even if someone else has changed its role since. Disabling or demoting them ends each one that hasn't been accepted, for either role, just as deleting it does, and People says so. Accepted accounts stay, and enabling or promoting the sender brings nothing back.
