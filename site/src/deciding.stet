@@ -49,6 +49,8 @@ pub fn note_own_change(shown: Version) {
 // Sends a decision that was pressed while the screen had `shown`.
 pub fn decide(decision: Decision, shown: Version, send: fn(Seen<Version>) fails CallError) {
   seen = Version { ..shown, revision: @changes.last_seen(decision, shown.revision) }
+
+  // allow(unchecked-edit): this names what they've been told of, and not just what shows.
   await send(Seen.of(seen)) catch error {
     if error.code == "changed_elsewhere" {
       await next_draw()  // The refusal may have brought more changes.
