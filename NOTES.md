@@ -52,7 +52,7 @@ There are two kinds of people. **Crew** see every leak, record readings and tap 
 - Setting a reading or a tap test aside, withdrawing a dig and closing a leak by hand each need a reason.
 - A supervisor may approve a dig on readings that they took themselves.
 - Opening a leak's screen counts as looking, even by Back. After that, a supervisor hasn't "looked" at a change until they've been told of it, even if their open screen shows it, since the page can't tell what they've read. No wait, save, other decision or signing in again on that screen counts as being told. When a decision is stopped, nothing is saved, the page says that the leak has changed, and deciding again goes through. Decisions about the dig, about readings, about tap tests and about closing are each stopped once, so one bad reading can stop both setting it aside and the approval or lifting after that.
-- A supervisor's own changes on that screen stop nothing, unless the page never heard that one was saved. Those from another tab or device stop a decision as anyone else's do.
+- A supervisor's own changes on that screen stop nothing, once the page has heard that they were saved. Those from another tab or device stop a decision as anyone else's do.
 - A button that someone else's change brought to that screen for the first time is only stopped by later changes. "Set aside" is one button for all the readings and one for all the tap tests, and so is "Bring back". A button that came with the supervisor's own change is stopped by any change that they haven't been told of.
 - Readings and settings can change after an approval. The dig goes on hold if they stop allowing a dig inside the approved stretch. So does a dig that an earlier release saved, if today's rules don't allow it. One that they allow stays cleared, even if it was on hold for a while under that release.
 - If the limit is lowered below a stretch that's already approved, the dig is on hold, even if the readings now share a stretch that's short enough. A supervisor can withdraw it, and approve that shorter one.

@@ -56,20 +56,20 @@ Each change gives a leak a new *revision*, and a supervisor's decision has to na
 **For what the page is sent** (src/details.stet and src/board.stet)
 - A leak's screen is sent its saved stage, pipe, settings, approved stretch, marks, warnings and holes, whether a hold is only waiting to be lifted, any withdrawn dig that can still be recorded, and how it was closed.
 - It's also sent the leak's revision, with all of that revision's readings and tap tests. Those come with each reading's range, the count of placements, the verdict, how far off each test is, and the Sound speed check.
-- It's told just which changes in the history were the caller's. The page never counts any other as one of its own saves (site/src/unseen.stet).
+- It's told just which changes in the history were the caller's. Given that list, the page never counts any other as one of its own saves (site/src/unseen.stet). That the others then stop a decision is only tested.
 - The board is sent every open leak and no other, each with its stage, any marks, its pipe, its count of dry holes, any approved stretch with its warnings, and whether a hold is only waiting to be lifted.
 - Of the page's headlines, only a cleared leak's is "Cleared to dig" (site/src/wording.stet).
 
 ## What's only checked
 - On every write: only a supervisor sets someone else's name, and each open invitation's sender, if known, is a supervisor who isn't disabled.
 - On every request and saved row: there are at most 10 sections, each ends after it starts, and none overlap (share/pipe.stet).
-- By the compiler: of our files, only src/people.stet may call Stet's library of members, which has the email addresses (package.stet).
+- By the compiler: of our files, only src/people.stet may call Stet's library of members, which has the email addresses (package.stet). Of the page's, only site/src/deciding.stet may say which revision a supervisor has seen.
 
 ## What's only tested
 - Everything that the page shows. Tests read back its figures and lists, and measure the diagram in Chromium.
 - The speed that a tap test gives, which is compared with a slow model (share/tapping.tests), and what "Use this speed" fills in and warns of.
 - That the approval question gives the marks that approving then gives, and that a screen hides "Cut between the marks" while it warns that it has lost touch (src/marks.tests).
-- That the warning stays until the screen is up to date, however the signal comes and goes (src/lost_touch.tests), and until a reload if the page can't read a new release (src/releases.tests). Until that warning shows, which can take about 40 seconds, a screen with no signal still says to cut. So can one that's reached by Back, even after a hold has been seen.
+- That the warning stays until the screen is up to date, through outages and moments of signal (src/lost_touch.tests), and until a reload if the page can't read a new release (src/releases.tests). Until that warning shows, which can take about 40 seconds, a screen with no signal still says to cut. So can one that's reached by Back, even after a hold has been seen.
 - That a decision names the revision that the supervisor saw, and that someone else's change stops each kind of decision once, whatever the supervisor does meanwhile (src/decisions.tests, src/dig_screens.tests and site/src/unseen.tests).
 - The list of closed leaks, the board's order, a card's ranges and its stretch before approval, the history's wording, and the names beside readings and approvals.
 - Who may see what: visitors and people who have left see no leak, and the crew sees no email addresses. src/access.tests looks for any reply to them that depends on those.
@@ -88,7 +88,7 @@ Nothing here can tell whether an untested speed is right for the pipe, whether a
 - site/ is the page, which starts in site/src/app.stet.
 - `stet test` runs the .tests files, and `--scripts` also opens the built server in Chromium. After changing a saved type, run `stet accept`.
 
-The page uses Stet's look, data tables, dialogs, toasts, icons, avatars and relative times. It leaves out extra/zoomable, which would enlarge the diagram's labels along with its ranges, and needs gestures that are hard in gloves. A second, close-up plot does that job. It leaves out tabs too, so that both plots show at once. The approval question is its own markup in Stet's AlertDialog, since `dialog.confirm` can't make a warning stand out.
+The page uses Stet's look, data tables, dialogs, toasts, icons, avatars and relative times. It leaves out extra/zoomable, which would enlarge the diagram's labels along with its ranges, and needs gestures that are hard in gloves. A second, close-up plot does that job. It leaves out tabs too, so that both plots show at once. The approval question is its own markup in Stet's AlertDialog, since `dialog.confirm` can't make a warning stand out. Decisions leave out `calls.deciding_on`, which lets old changes lapse, and takes any that come with a save for one's own. A page that has once lost touch also asks for its screen's data every 10 seconds, since Stet may not bring back a notice that was dismissed.
 
 ## Putting it online
 Stet's pages are experimental, and `stet doc KNOWN.pages` lists their known bugs.
