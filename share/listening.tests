@@ -1,12 +1,5 @@
 import big
-import ./pipe { Section, most_sections }
-
-// At 1,000 m/s, each millisecond of delay moves the center by half a meter.
-pub const usual = Settings { speed: 1_000, margin: 2, limit: 3 }
-
-pub fn heard(a: Position, b: Position, later: Listener, delay: Delay) -> Measurement {
-  Measurement { a, b, later, delay }
-}
+import ./examples { heard, laid_out, most_awkward, plastic, repaired, usual }
 
 fn range_on_120_meters(measurement: Measurement) -> Stretch? { measurement.range(120, usual) }
 
@@ -52,13 +45,6 @@ test "listeners that are together, or off the pipe, give no range" {
 }
 
 // ## Sections
-
-pub fn plastic(from: Position, to: Position, speed: Speed = 400) -> Section {
-  Section { id: from.units, from, to, material: "plastic", speed }
-}
-
-pub const repair = plastic(60, 66)
-pub const repaired = Settings { ..usual, sections: [repair] }
 
 fn range_with_repair(measurement: Measurement) -> Text? {
   measurement.range(120, repaired)?.label()
@@ -126,19 +112,6 @@ pub fn divided(top: big.Integer, bottom: big.Integer) -> big.Integer {
   top.div_rem_floor(bottom)?.quotient else panic("it isn't zero")
 }
 
-// Lays short sections along the pipe, often touching, and lists them out of order.
-pub fn laid_out(speed: Speed, pieces: [(u8, Speed)]) -> Settings {
-  var sections = List<Section>(), at = 0
-  for (shape, own_speed) in pieces[..min(pieces.size, most_sections)] {
-    from = at + Int(shape) % 3
-    at = from + 1 + Int(shape) % 23
-    section = plastic(Meters.units(from), Meters.units(at), own_speed)
-    sections.insert(Int(shape) % (sections.size + 1), section)
-  }
-
-  Settings { ..usual, speed, sections }
-}
-
 test "the center is where a walk along the pipe finds it" (
   speed: Speed,
   pieces: [(u8, Speed)],
@@ -152,12 +125,6 @@ test "the center is where a walk along the pipe finds it" (
     measurement = heard(a, a + Meters.units(Int(gap) + 1), later, Milliseconds.units(delay))
     expect measurement.center(settings) == slow_center(measurement, settings)
   }
-}
-
-// As many sections as are allowed, at the highest speeds that have no factor in common.
-pub fn most_awkward() -> Settings {
-  primes: [Speed] = [5_981, 5_953, 5_939, 5_927, 5_923, 5_903, 5_897, 5_881, 5_879, 5_869]
-  laid_out(5_987, List.filled_by(most_sections, i => (u8(10 + i), primes[i])))
 }
 
 test "the sums are exact, and don't overflow, with the most sections and the most awkward speeds" {

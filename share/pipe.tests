@@ -1,5 +1,5 @@
 // The proofs hold for whatever these types allow, so only these would notice if a limit moved.
-import ./listening { plastic, repair }
+import ./examples { plastic, repair }
 
 test "a pipe is from a centimeter to 10,000 m long" {
   expect Length.of(each(0.01, 10_000)) is not none

@@ -1,13 +1,10 @@
-import ./listening { heard, usual }
+import ./examples { from_40_to_44, from_41_to_45, heard, usual }
 
 fn survey_of(measurements: [Measurement]) -> Survey {
   Survey { length: 120, settings: usual, measurements, taps: [] }
 }
 
 fn verdict_on(measurements: [Measurement]) -> Verdict { survey_of(measurements).verdict() }
-
-const from_40_to_44 = heard(10, 90, :b, 16)
-const from_41_to_45 = heard(20, 60, :a, 6)
 
 test "two placements allow a dig on the stretch that they share, in either order" {
   expect verdict_on([from_40_to_44, from_41_to_45]) == :ready(Stretch { from: 41, to: 44 })

@@ -1,7 +1,6 @@
 import big
-import ./listening {
-  Milliseconds, divided, heard, laid_out, most_awkward, plastic, repair, repaired, usual,
-}
+import ./examples { heard, laid_out, most_awkward, plastic, repair, repaired, usual }
+import ./listening { Milliseconds, divided }
 
 fn unmarked(speed: Speed) -> TestedSpeed { TestedSpeed { speed, section: none } }
 

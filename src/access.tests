@@ -2,16 +2,15 @@ import server/access_test { Customer }
 import server/request_search
 import server/scenarios { Reply, TestClient, anonymous, as_user, checkpoint }
 import server/two_worlds
-import ../share/listening { heard, plastic }
+import ../share/examples { from_40_to_44, heard, mill_lane, plastic, usual }
 import ./account { joined, mailed_code, signed_in }
 import ./details { Details }
 import ./digs { Finding, approve_now, lift_now, ready_to_approve, reporting }
 import ./holds { hold_briefly }
-import ./leak { mill_lane }
 import ./leaks { NewLeak }
 import ./main { play }
 import ./people { id_of, invited }
-import ./readings { from_40_to_44, look_at, record_all, seen_by }
+import ./readings { look_at, record_all, seen_by }
 import ./reset
 import ./sections { set_sections }
 import ./tap_tests { testing }
@@ -88,11 +87,10 @@ test "a visitor, or someone who has left, can't tell that a leak has been opened
   two_worlds.run(play, worlds => {
     (sue, (leaver, leaver_id)) = (signed_in("sue"), invited("sam", :supervisor))
     sue.send(Server.people.set_disabled(leaver_id, true))
-    Leak { pipe, settings, .. } = mill_lane()
     _ = worlds.secretly(
       owner: sue,
       outsiders: [leaver, anonymous()],
-      () => sue.post_call(Server.leaks.open(NewLeak { pipe, settings })),
+      () => sue.post_call(Server.leaks.open(NewLeak { pipe: mill_lane, settings: usual })),
     )
   })
 }

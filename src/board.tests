@@ -1,21 +1,23 @@
 import test_tabs { css }
 import server/scenarios { TestClient, becomes_true, wait }
-import ../share/listening { Measurement, heard }
+import ../share/examples { agreeing, from_40_to_44, from_78_to_82, heard, mill_lane, usual }
+import ../share/listening { Measurement }
 import ./account { joined, signed_in }
 import ./digs { approve_now, reporting }
-import ./leak { Outcome, mill_lane }
+import ./leak { Outcome }
 import ./leaks { NewLeak }
 import ./main { play }
-import ./readings { from_40_to_44, from_41_to_45, from_78_to_82, record_all, seen_by }
+import ./readings { record_all, seen_by }
 
 with scenarios, test_tabs
 
-const agreeing: List<Measurement> = [from_40_to_44, from_41_to_45]
-
 // Opens a leak that's like Mill Lane but for its street, and returns its id.
 fn leak_on(supervisor: TestClient, street: Str, measurements: [Measurement]) -> Text {
-  Leak { pipe, settings, .. } = mill_lane()
-  id = supervisor.send(Server.leaks.open(NewLeak { pipe: Pipe { ..pipe, street }, settings }))
+  id = supervisor.send(Server.leaks.open(NewLeak {
+    pipe: Pipe { ..mill_lane, street },
+    settings: usual,
+  }))
+
   record_all(supervisor, id, measurements)
   id
 }

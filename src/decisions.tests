@@ -1,7 +1,9 @@
 // Someone else's change stops a supervisor's next decision once, whatever they've done since.
 import test_tabs { BrowserTab, css }
 import server/scenarios { TestClient, wait }
-import ../share/listening { heard }
+import ../share/examples {
+  fitting, from_40_to_44, from_41_to_45, from_78_to_82, narrower, off_by_8,
+}
 import ./account { joined, sign_in_by_form, signed_in }
 import ./dig_screens { approve_on }
 import ./digs { approve_now, ready_to_approve }
@@ -9,16 +11,11 @@ import ./holds { hold_briefly }
 import ./leaks { open_mill_lane }
 import ./main { play }
 import ./people { end_session, invited }
-import ./readings {
-  from_40_to_44, from_41_to_45, from_78_to_82, headline, look_at, record_all, seen_by, type_reading,
-}
+import ./readings { headline, look_at, record_all, seen_by, type_reading }
 import ./tap_screens { type_test }
-import ./tap_tests { fitting, off_by_8, testing }
+import ./tap_tests { testing }
 
 with scenarios, test_tabs
-
-// With this, the readings share 41 to 43 m.
-const narrower = heard(10, 90, :b, 18)
 
 fn expect_approval_to_be_stopped_once(office: BrowserTab) {
   approve_on(office)

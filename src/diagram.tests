@@ -1,12 +1,12 @@
 // These measure the diagram in a real browser, and turn its pixels back into meters.
 import test_tabs { BrowserTab, css }
 import server/scenarios
-import ../share/listening { heard, plastic, repair }
+import ../share/examples { from_78_to_82, heard, plastic, repair }
 import ./account { joined, signed_in }
 import ./digs { approve_now, ready_to_approve, reporting }
 import ./leaks { open_mill_lane }
 import ./main { play }
-import ./readings { from_78_to_82, record_all, seen_by, type_reading }
+import ./readings { record_all, seen_by, type_reading }
 import ./sections { set_sections }
 
 with scenarios, test_tabs

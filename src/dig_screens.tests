@@ -1,11 +1,11 @@
 // Approving and digging, through the page.
 import test_tabs { BrowserTab, css }
 import server/scenarios { becomes_true, wait }
-import ../share/listening { heard }
+import ../share/examples { from_78_to_82, heard }
 import ./account { joined, signed_in }
 import ./digs { approve_now, ready_to_approve, reporting }
 import ./main { play }
-import ./readings { from_78_to_82, headline, look_at, record_all, seen_by }
+import ./readings { headline, look_at, record_all, seen_by }
 
 with scenarios, test_tabs
 

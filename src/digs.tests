@@ -1,13 +1,12 @@
 import calls { ExportCall, Seen }
 import server/scenarios { TestClient }
-import ../share/listening { Measurement, heard }
+import ../share/examples { from_40_to_44, from_41_to_45, from_78_to_82, heard }
+import ../share/listening { Measurement }
 import ../share/pipe { Stretch }
 import ./account { joined, signed_in }
 import ./leaks { open_mill_lane }
 import ./main { play }
-import ./readings {
-  from_40_to_44, from_41_to_45, from_78_to_82, look_at, record_all, recording, seen_by,
-}
+import ./readings { look_at, record_all, recording, seen_by }
 
 with scenarios
 

@@ -1,9 +1,9 @@
 import calls { Edit }
 import test_tabs { css }
 import server/scenarios { wait }
+import ../share/examples { mill_lane, usual }
 import ./account { joined, signed_in }
 import ./digs { Finding, approve_now, ready_to_approve, reporting }
-import ./leak { Leak, mill_lane }
 import ./leaks
 import ./main { play }
 import ./readings { look_at, seen_by }
@@ -12,12 +12,11 @@ test "the history says who did what, with the newest first" with scenarios, test
   play(() => {
     (ann, sue) = (joined("ann"), signed_in("sue"))
     id = ready_to_approve(sue)
-    Leak { pipe, settings, .. } = mill_lane()
     sue.send(Server.readings.set_aside(seen_by(sue, id), 2, "Traffic"))
     sue.send(Server.readings.restore(seen_by(sue, id), 2))
-    _ = sue.send(Server.leaks.change_pipe(id, Edit.of(pipe, Pipe { ..pipe, length: 95 })))
-    tighter = Settings { ..settings, margin: 1.5, limit: 2 }
-    _ = sue.send(Server.leaks.change_settings(id, Edit.of(settings, tighter)))
+    _ = sue.send(Server.leaks.change_pipe(id, Edit.of(mill_lane, Pipe { ..mill_lane, length: 95 })))
+    tighter = Settings { ..usual, margin: 1.5, limit: 2 }
+    _ = sue.send(Server.leaks.change_settings(id, Edit.of(usual, tighter)))
     approve_now(sue, id)
     sue.send(Server.digs.withdraw(seen_by(sue, id), "Market day"))
     approve_now(sue, id)

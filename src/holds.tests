@@ -1,15 +1,13 @@
 // A dig that has gone on hold stays there until a supervisor lifts it.
 import test_tabs { css }
 import server/scenarios { TestClient, becomes_true, kill, start, wait }
-import ../share/listening { heard }
+import ../share/examples { from_40_to_44, from_41_to_45, from_78_to_82, heard, mill_lane, usual }
 import ../share/pipe { Stretch }
 import ./account { joined, signed_in }
 import ./digs { approve_now, lift_now, ready_to_approve }
-import ./leak { Leak, Permit, Stamp, mill_lane }
+import ./leak { Leak, Permit, Stamp }
 import ./main { play }
-import ./readings {
-  from_40_to_44, from_41_to_45, from_78_to_82, headline, look_at, record_all, recording, seen_by,
-}
+import ./readings { headline, look_at, record_all, recording, seen_by }
 
 with scenarios, test_tabs
 
@@ -134,7 +132,7 @@ test "putting the settings back doesn't lift a hold, and the supervisor is told 
 
 test "a dig that was saved under the old rule about placements is on hold, and needs lifting" {
   stamp = Stamp { by: "sue", at: Moment.epoch() }
-  var saved = mill_lane()
+  var saved = Leak { pipe: mill_lane, settings: usual }
   for measurement in [from_40_to_44, heard(10.01, 90, :b, 18.01)] {
     _ = saved.record(measurement, "", stamp)
   }

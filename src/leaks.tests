@@ -1,19 +1,17 @@
 import test_tabs { css }
 import server/scenarios { TestClient, becomes_true }
-import ../share/listening { heard }
+import ../share/examples { from_40_to_44, heard, mill_lane, usual }
 import ./account { joined, signed_in }
 import ./digs { approve_now, ready_to_approve }
-import ./leak { Leak, mill_lane }
 import ./main { play }
 import ./people { invited }
-import ./readings { from_40_to_44, headline, look_at, record_all, seen_by }
+import ./readings { headline, look_at, record_all, seen_by }
 
 with scenarios
 
 // Opens the leak on Mill Lane, and returns its id.
 pub fn open_mill_lane(supervisor: TestClient) -> Text {
-  Leak { pipe, settings, .. } = mill_lane()
-  supervisor.send(Server.leaks.open(NewLeak { pipe, settings }))
+  supervisor.send(Server.leaks.open(NewLeak { pipe: mill_lane, settings: usual }))
 }
 
 test "a supervisor opens a leak, after mending a mistake, and the crew sees it" with test_tabs {
@@ -48,7 +46,7 @@ test "the crew can't open a leak" with test_tabs {
 // ## Settings
 
 fn changing_to(leak_id: Str, settings: Settings) -> calls.ExportCall<Settings> {
-  Server.leaks.change_settings(leak_id, Edit.of(mill_lane().settings, settings))
+  Server.leaks.change_settings(leak_id, Edit.of(usual, settings))
 }
 
 test "new settings move the ranges that are already there" with test_tabs {
@@ -89,7 +87,7 @@ test "a tighter limit holds a longer dig, even if later readings share a shorter
     id = ready_to_approve(sue)
     approve_now(sue, id)
     record_all(sue, id, [heard(10, 90, :b, 18)])  // The readings now share 41 to 43 m.
-    _ = sue.send(changing_to(id, Settings { ..mill_lane().settings, limit: 2 }))
+    _ = sue.send(changing_to(id, Settings { ..usual, limit: 2 }))
     shown = look_at(sue, id)
     expect shown.stage is :on_hold and shown.permit?.stretch.label() == "41.00–44.00 m"
   })
@@ -122,7 +120,7 @@ test "another supervisor's new settings stop an approval or an edit that didn't 
   play(() => {
     (sue, (sam, _)) = (signed_in("sue"), invited("sam", :supervisor))
     id = ready_to_approve(sue)
-    (seen, usual) = (seen_by(sue, id), mill_lane().settings)
+    seen = seen_by(sue, id)
     _ = sam.send(changing_to(id, usual))
     expect seen_by(sue, id).value == seen.value  // Saving the same settings changes nothing.
 
@@ -148,7 +146,7 @@ test "a pipe can be corrected, but not cut short of a listener or under an appro
     expect tab.is_visible("150 mm cast iron · 90.00 m long, measured from Valve V-12")
 
     approve_now(sue, id)
-    undoing = Edit.of(look_at(sue, id).pipe, mill_lane().pipe)
+    undoing = Edit.of(look_at(sue, id).pipe, mill_lane)
     expect sue.send(Server.leaks.change_pipe(id, undoing)) fails e
       and e.message == "Withdraw the approved dig before editing the pipe."
   })
@@ -159,11 +157,12 @@ test "the crew can't change the pipe or the settings" with test_tabs {
     (ann, id) = (joined("ann"), open_mill_lane(signed_in("sue")))
     tab = ann.open_tab("/leaks/{id}")
     expect not tab.is_visible("Change settings") and not tab.is_visible("Edit pipe")
-    Leak { pipe, settings, .. } = mill_lane()
-    expect ann.send(changing_to(id, Settings { ..settings, limit: 50 })) fails e
+    expect ann.send(changing_to(id, Settings { ..usual, limit: 50 })) fails e
       and e.kind is :forbidden
-    expect ann.send(Server.leaks.change_pipe(id, Edit.of(pipe, Pipe { ..pipe, length: 9 }))) fails e
-      and e.kind is :forbidden
+    expect ann.send(Server.leaks.change_pipe(id, Edit.of(mill_lane, Pipe {
+      ..mill_lane,
+      length: 9,
+    }))) fails e and e.kind is :forbidden
   })
 }
 
@@ -195,11 +194,10 @@ test "a closed leak takes no changes, and one with an approved dig isn't closed"
       and e.message == "This leak is already open."
 
     sue.send(Server.leaks.close(seen_by(sue, closed), "False alarm"))
-    Leak { pipe, settings, .. } = mill_lane()
-    expect sue.send(changing_to(closed, Settings { ..settings, limit: 9 })) fails e
+    expect sue.send(changing_to(closed, Settings { ..usual, limit: 9 })) fails e
       and e.message.contains("is closed")
-    expect sue.send(Server.leaks.change_pipe(closed, Edit.of(pipe, Pipe {
-      ..pipe,
+    expect sue.send(Server.leaks.change_pipe(closed, Edit.of(mill_lane, Pipe {
+      ..mill_lane,
       length: 9,
     }))) fails e and e.message.contains("is closed")
   })

@@ -2,11 +2,12 @@
 import test_server { every_time }
 import test_tabs { BrowserTab, css }
 import server/scenarios { TestClient, becomes_true, wait }
+import ../share/examples { from_78_to_82 }
 import ./account { joined, sign_in_by_form, signed_in }
 import ./digs { approve_now, ready_to_approve }
 import ./main { play }
 import ./people { end_session, invited }
-import ./readings { from_78_to_82, record_all }
+import ./readings { record_all }
 import ./together { is_warned }
 
 with scenarios, test_tabs

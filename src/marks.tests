@@ -2,7 +2,8 @@
 import calls { Edit }
 import test_tabs { BrowserTab, css }
 import server/scenarios { TestClient, becomes_true, kill, start, wait }
-import ../share/listening { Measurement, heard, usual }
+import ../share/examples { heard, uneven, usual }
+import ../share/listening { Measurement }
 import ../share/pipe { Length, Settings }
 import ./account { joined, signed_in }
 import ./digs { approve_now, lift_now, reporting }
@@ -14,8 +15,6 @@ import ./sections { set_length }
 
 with scenarios, test_tabs
 
-// These share 41.27 to 43.77 m.
-const uneven: List<Measurement> = [heard(10, 90, :b, 16.46), heard(20, 60, :a, 6.54)]
 const cut_here = "Cut between the marks: 41.20–43.80 m (2.60 m)"
 
 fn leak_with(supervisor: TestClient, measurements: [Measurement]) -> Text {

@@ -2,13 +2,13 @@
 import calls { Edit }
 import test_tabs { css }
 import server/scenarios { becomes_true }
-import ../share/listening { heard, usual }
+import ../share/examples { from_40_to_44, heard, usual }
 import ../share/pipe { Settings }
 import ./account { joined, signed_in }
 import ./digs { approve_now }
 import ./leaks { open_mill_lane }
 import ./main { play }
-import ./readings { figures, from_40_to_44, headline, met, record_all, type_reading }
+import ./readings { figures, headline, met, record_all, type_reading }
 import ./sections { set_length }
 
 with scenarios, test_tabs

@@ -1,7 +1,7 @@
 import calls { ExportCall, Seen }
 import test_tabs { BrowserTab, css }
 import server/scenarios { TestClient, anonymous }
-import ../share/listening { heard }
+import ../share/examples { from_40_to_44, from_41_to_45, from_78_to_82, heard }
 import ../share/pipe { Stretch }
 import ./account { joined, signed_in }
 import ./details { Details }
@@ -9,11 +9,6 @@ import ./leaks { open_mill_lane }
 import ./main { play }
 
 with scenarios
-
-// On Mill Lane, the first two of these share 41 to 44 m, and the third is nowhere near.
-pub const from_40_to_44 = heard(10, 90, :b, 16)
-pub const from_41_to_45 = heard(20, 60, :a, 6)
-pub const from_78_to_82 = heard(60, 100, :a, 0)
 
 pub fn recording(leak_id: Str, measurement: Measurement) -> ExportCall<Int> {
   Server.readings.record(leak_id, NewReading { measurement })

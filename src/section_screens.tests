@@ -1,7 +1,7 @@
 // Adding, changing and removing sections, through the page.
 import test_tabs { BrowserTab, css }
 import server/scenarios { kill, start, wait }
-import ../share/listening { heard, most_awkward, plastic, repair }
+import ../share/examples { heard, most_awkward, plastic, repair }
 import ../share/pipe { Meters, Section }
 import ./account { joined, signed_in }
 import ./digs { approve_now, ready_to_approve }

@@ -1,10 +1,9 @@
 // Parts of a pipe that have a sound speed of their own.
 import calls { Edit }
 import server/scenarios { TestClient }
-import ../share/listening { plastic, repair, repaired }
+import ../share/examples { mill_lane, plastic, repair, repaired }
 import ../share/pipe { Length, Pipe, Section, Sections, Settings }
 import ./account { joined, signed_in }
-import ./leak { mill_lane }
 import ./leaks { NewLeak, open_mill_lane }
 import ./main { play }
 import ./readings { look_at }
@@ -35,7 +34,7 @@ test "a section has to lie on the pipe, which can't be shortened past it" {
     expect set_length(sue, id, 65.99) fails e and e.message == too_short
     set_length(sue, id, 66)
 
-    new = NewLeak { pipe: Pipe { ..mill_lane().pipe, length: 65.99 }, settings: repaired }
+    new = NewLeak { pipe: Pipe { ..mill_lane, length: 65.99 }, settings: repaired }
     expect sue.send(Server.leaks.open(new)) fails e and e.message == too_short
     expect joined("ann").send(Server.leaks.open(new)) fails e and e.kind is :forbidden
   })

@@ -1,16 +1,16 @@
 // A tap test that doesn't fit stops a dig.
 import test_tabs { BrowserTab, css }
 import server/scenarios { becomes_true }
-import ../share/listening { heard, plastic }
+import ../share/examples {
+  fitting, from_40_to_44, from_41_to_45, from_78_to_82, heard, off_by_8, plastic,
+}
 import ./account { joined, signed_in }
 import ./digs { approve_now, lift_now, ready_to_approve }
 import ./leaks { open_mill_lane }
 import ./main { play }
-import ./readings {
-  figures, from_40_to_44, from_41_to_45, from_78_to_82, headline, look_at, met, record_all, seen_by,
-}
+import ./readings { figures, headline, look_at, met, record_all, seen_by }
 import ./sections { set_sections }
-import ./tap_tests { fitting, off_by_8, testing }
+import ./tap_tests { testing }
 
 with scenarios, test_tabs
 

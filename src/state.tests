@@ -1,9 +1,8 @@
 // These tests break each rule in `State.rules` on purpose. The mutations never do, so nothing else
 // would notice if a rule were weakened or removed.
-import ../share/listening { heard, plastic }
+import ../share/examples { from_40_to_44, from_41_to_45, heard, mill_lane, plastic, usual }
 import ../share/pipe { Pipe, Position, Settings, Stretch }
-import ./leak { Entry, Event, Hole, Outcome, Permit, Reading, mill_lane }
-import ./readings { from_40_to_44, from_41_to_45 }
+import ./leak { Entry, Event, Hole, Outcome, Permit, Reading }
 
 // Sue is a supervisor, and anyone else is in the crew.
 fn tx_for(user_id: Str) -> saved_state.Tx {
@@ -20,7 +19,7 @@ fn reading_by(user_id: Str) -> Reading {
 // Its two readings share 41 to 44 m.
 fn ready_leak() -> Leak {
   second = Reading { ..reading_by("bo"), measurement: from_41_to_45 }
-  Leak { ..mill_lane(), readings: [reading_by("ann"), second] }
+  Leak { pipe: mill_lane, settings: usual, readings: [reading_by("ann"), second] }
 }
 
 // Returns the name of the rule that this edit breaks, or "" if it's allowed.
@@ -57,15 +56,13 @@ test "an invitation's sender is a supervisor" {
 }
 
 test "only a supervisor opens a leak" {
-  Leak { pipe, settings, .. } = mill_lane()
-  expect rule_broken("sue", it => it.leaks.put("2", Leak(pipe, settings, by("sue")))) == ""
-  expect rule_broken("ann", it => it.leaks.put("2", Leak(pipe, settings, by("ann"))))
+  expect rule_broken("sue", it => it.leaks.put("2", Leak(mill_lane, usual, by("sue")))) == ""
+  expect rule_broken("ann", it => it.leaks.put("2", Leak(mill_lane, usual, by("ann"))))
     .contains("opens a leak")
 }
 
 test "a leak's history begins with its opening" {
-  Leak { pipe, settings, .. } = mill_lane()
-  var opened = Leak { pipe, settings }
+  var opened = Leak { pipe: mill_lane, settings: usual }
   if each(true, false) {
     opened.history.push(Entry { event: :reopened, stamp: by("sue") })
   }
@@ -73,10 +70,8 @@ test "a leak's history begins with its opening" {
   expect rule_broken("sue", it => it.leaks.put("2", opened)).contains("begins with")
 }
 
-const usual_pipe = mill_lane().pipe
-const usual_settings = mill_lane().settings
-const length_of_90: Event = :pipe_changed(usual_pipe, Pipe { ..usual_pipe, length: 90 })
-const limit_of_9: Event = :settings_changed(usual_settings, Settings { ..usual_settings, limit: 9 })
+const length_of_90: Event = :pipe_changed(mill_lane, Pipe { ..mill_lane, length: 90 })
+const limit_of_9: Event = :settings_changed(usual, Settings { ..usual, limit: 9 })
 
 test "only a supervisor changes a leak's pipe or settings" {
   expect leak_rule_broken("sue", says: limit_of_9, it => { it.settings.limit = 9 }) == ""
@@ -308,8 +303,8 @@ test "a leak with an approved dig is only closed by finding it" {
 }
 
 test "a pipe isn't edited while a dig is approved" {
-  moved = Pipe { ..usual_pipe, zero_point: "Valve V-13" }
-  expect leak_rule_broken("sue", says: :pipe_changed(usual_pipe, moved), it => { it.pipe = moved })
+  moved = Pipe { ..mill_lane, zero_point: "Valve V-13" }
+  expect leak_rule_broken("sue", says: :pipe_changed(mill_lane, moved), it => { it.pipe = moved })
     == ""
   expect leak_rule_broken("sue", approved_leak(), it => {
     it.pipe = moved
@@ -331,13 +326,13 @@ test "no listener is left off the pipe" {
 
 test "no section is left off the pipe" {
   (end, rule) = each((Position(90), ""), (90.01, "no section is left off the pipe"))
-  marked = Settings { ..usual_settings, sections: [plastic(80, end)] }
+  marked = Settings { ..usual, sections: [plastic(80, end)] }
   start = Leak { ..ready_leak(), settings: marked }
   expect leak_rule_broken("sue", start, says: length_of_90, it => { it.pipe.length = 90 }) == rule
 
   var short = ready_leak()
   short.pipe.length = 90
-  marking: Event = :settings_changed(usual_settings, marked)
+  marking: Event = :settings_changed(usual, marked)
   expect leak_rule_broken("sue", short, says: marking, it => { it.settings = marked }) == rule
 }
 
@@ -430,12 +425,12 @@ test "a change goes through with its own entry, and with no other change's" {
 }
 
 test "an entry can't get a detail of its change wrong" {
-  (longer, looser) = (Pipe { ..usual_pipe, length: 130 }, Settings { ..usual_settings, limit: 8 })
+  (longer, looser) = (Pipe { ..mill_lane, length: 130 }, Settings { ..usual, limit: 8 })
   wrong: [Event] = [
-    :pipe_changed(usual_pipe, longer),
-    :pipe_changed(longer, Pipe { ..usual_pipe, length: 90 }),
-    :settings_changed(usual_settings, looser),
-    :settings_changed(looser, Settings { ..usual_settings, limit: 9 }),
+    :pipe_changed(mill_lane, longer),
+    :pipe_changed(longer, Pipe { ..mill_lane, length: 90 }),
+    :settings_changed(usual, looser),
+    :settings_changed(looser, Settings { ..usual, limit: 9 }),
     :recorded(2),
     :recorded(4),
     :set_aside(1, "Another reason"),
@@ -460,20 +455,15 @@ test "an entry can't tell of a change that wasn't made, or leave out part of one
     expect more.rule_broken(made.says) != ""
   }
 
-  unchanged: Event =
-    each(:pipe_changed(usual_pipe, usual_pipe), :settings_changed(usual_settings, usual_settings))
+  unchanged: Event = each(:pipe_changed(mill_lane, mill_lane), :settings_changed(usual, usual))
   expect leak_rule_broken("sue", says: unchanged, _ => {}).contains("just what changed")
-  expect leak_rule_broken(
-    "sue",
-    Leak(usual_pipe, usual_settings, by("sue")),
-    says: :opened,
-    _ => {},
-  ).contains("just what changed")
+  expect leak_rule_broken("sue", Leak(mill_lane, usual, by("sue")), says: :opened, _ => {})
+    .contains("just what changed")
 }
 
 // `State.rules` stops any change that would break this invariant, so this tries it directly.
 test "a leak is closed just when the last entry in its history closed it" {
-  expect not leak_rules.ends_as_it_stands(mill_lane())
+  expect not leak_rules.ends_as_it_stands(Leak { pipe: mill_lane, settings: usual })
   endings: [(Event, Bool)] = [
     (:closed("Quiet"), true),
     (dug(:found(42)), true),
@@ -481,7 +471,7 @@ test "a leak is closed just when the last entry in its history closed it" {
     (:reopened, false),
   ]
   for (event, closes) in endings {
-    var ended = Leak(usual_pipe, usual_settings, by("sue"))
+    var ended = Leak(mill_lane, usual, by("sue"))
     ended.history.push(Entry { event, stamp: by("sue") })
     ended.is_closed = each(true, false)
     expect leak_rules.ends_as_it_stands(ended) == (ended.is_closed == closes)

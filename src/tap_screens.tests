@@ -1,7 +1,7 @@
 // Tap tests, through the page.
 import test_tabs { BrowserTab, css }
 import server/scenarios { TestClient, becomes_true, wait }
-import ../share/listening { heard, plastic, repair, usual }
+import ../share/examples { heard, off_by_8, plastic, repair, usual }
 import ../share/pipe { Settings }
 import ./account { joined, signed_in }
 import ./digs { ready_to_approve }
@@ -11,7 +11,7 @@ import ./people { invited }
 import ./readings { figures, headline, look_at, record_all, seen_by }
 import ./sections { set_sections }
 import ./speed_check { advice }
-import ./tap_tests { fitting, off_by_8, testing }
+import ./tap_tests { testing }
 
 with scenarios, test_tabs
 

@@ -1,17 +1,15 @@
 import calls { ExportCall }
 import server/scenarios { kill, start }
-import ../share/listening { Measurement, heard }
+import ../share/examples { fitting, from_40_to_44, from_41_to_45, heard }
+import ../share/listening { Measurement }
 import ./account { joined, signed_in }
 import ./digs { approve_now }
 import ./leaks { open_mill_lane }
 import ./main { play }
-import ./readings { from_40_to_44, from_41_to_45, look_at, record_all, seen_by }
+import ./readings { look_at, record_all, seen_by }
 import ./sections { set_length }
 
 with scenarios
-
-pub const fitting = heard(30, 110, :a, 80)
-pub const off_by_8 = heard(10, 90, :b, 64)
 
 pub fn testing(leak_id: Str, measurement: Measurement) -> ExportCall<Int> {
   Server.tap_tests.record(leak_id, NewReading { measurement })

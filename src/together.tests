@@ -3,17 +3,16 @@ import tasks
 import test_server { every_time }
 import test_tabs { BrowserTab, css }
 import server/scenarios { TestClient, becomes_true, kill, start, wait }
+import ../share/examples { from_40_to_44, from_78_to_82, off_by_8 }
 import ./account { joined, signed_in }
+import ./board
 import ./digs { Finding, approve_now, ready_to_approve, reporting }
 import ./holds { hold_briefly }
 import ./leaks { open_mill_lane }
 import ./main { play }
 import ./people { invited }
-import ./readings {
-  from_40_to_44, from_78_to_82, headline, look_at, record_all, recording, seen_by, type_reading,
-}
-import ./board
-import ./tap_tests { off_by_8, testing }
+import ./readings { headline, look_at, record_all, recording, seen_by, type_reading }
+import ./tap_tests { testing }
 import ./withdrawn { withdrawn_dig }
 
 with scenarios

@@ -1,12 +1,13 @@
 import test_tabs { BrowserTab, css }
 import server/scenarios { TestClient, becomes_true }
-import ../share/listening { Measurement, heard }
+import ../share/examples { from_40_to_44, from_41_to_45, heard }
+import ../share/listening { Measurement }
 import ../share/pipe { Position }
 import ./account { joined, signed_in }
 import ./digs { approve_now, ready_to_approve, reporting }
 import ./leaks { open_mill_lane }
 import ./main { play }
-import ./readings { figures, from_40_to_44, from_41_to_45, headline, record_all, seen_by }
+import ./readings { figures, headline, record_all, seen_by }
 
 with scenarios, test_tabs
 

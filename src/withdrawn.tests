@@ -2,14 +2,14 @@
 import calls { Edit }
 import test_tabs { css }
 import server/scenarios { TestClient, becomes_true }
+import ../share/examples { from_78_to_82, mill_lane, usual }
 import ../share/pipe { Pipe, Settings }
 import ./account { joined, signed_in }
-import ./digs { Finding, approve_now, ready_to_approve }
-import ./leak { mill_lane }
-import ./main { play }
-import ./readings { from_78_to_82, headline, look_at, record_all, seen_by }
 import ./board
+import ./digs { Finding, approve_now, ready_to_approve }
 import ./leaks
+import ./main { play }
+import ./readings { headline, look_at, record_all, seen_by }
 
 with scenarios, test_tabs
 
@@ -82,9 +82,9 @@ test "the chance ends for good with another approval, an edit of the pipe or a c
         sue.send(Server.digs.withdraw(seen_by(sue, id), "Market day"))
       }
       :edit_and_undo => {
-        (usual, moved) = (mill_lane().pipe, Pipe { ..mill_lane().pipe, zero_point: "Valve V-13" })
-        _ = sue.send(Server.leaks.change_pipe(id, Edit.of(usual, moved)))
-        _ = sue.send(Server.leaks.change_pipe(id, Edit.of(moved, usual)))
+        moved = Pipe { ..mill_lane, zero_point: "Valve V-13" }
+        _ = sue.send(Server.leaks.change_pipe(id, Edit.of(mill_lane, moved)))
+        _ = sue.send(Server.leaks.change_pipe(id, Edit.of(moved, mill_lane)))
       }
       :close_and_reopen => {
         sue.send(Server.leaks.close(seen_by(sue, id), "Gone quiet"))
@@ -109,7 +109,6 @@ test "new readings and settings don't end the chance" {
     id = withdrawn_dig(sue)
     record_all(ann, id, [from_78_to_82])
     sue.send(Server.readings.set_aside(seen_by(sue, id), 1, "Traffic"))
-    usual = mill_lane().settings
     _ = sue.send(Server.leaks.change_settings(id, Edit.of(usual, Settings { ..usual, limit: 1 })))
     ann.send(Server.digs.report(id, 3, Finding { outcome: :dry }))
     expect look_at(ann, id).holes.map(it => it.stretch.label()) == ["41.00–44.00 m"]
