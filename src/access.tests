@@ -5,15 +5,17 @@ import server/two_worlds
 import ../share/examples { from_40_to_44, heard, mill_lane, plastic, usual }
 import ./account { joined, mailed_code, signed_in }
 import ./details { Details }
-import ./digs { Finding, approve_now, lift_now, ready_to_approve, reporting }
-import ./holds { hold_briefly }
+import ./digs { Finding }
+import ./helpers/requests {
+  approve_now, hold_briefly, lift_now, look_at, ready_to_approve, record_all, reporting, seen_by,
+  set_settings, testing,
+}
 import ./leaks { NewLeak }
 import ./main { play }
 import ./people { id_of, invited }
-import ./readings { look_at, record_all, seen_by }
+import ./readings
 import ./reset
-import ./sections { set_sections }
-import ./tap_tests { testing }
+import ./tap_tests
 
 // This fails if a visitor can see anything, or the crew can use what's for supervisors. It finds
 // each export by itself. Everyone works on the same leaks, so the routes are all shared.
@@ -124,7 +126,7 @@ fn set_up_users(name: Str) -> Customer {
 
   // This takes a leak through each of its stages, so that every route has something to work on.
   id = ready_to_approve(sue)
-  set_sections(sue, id, [plastic(100, 110), plastic(110, 120)])
+  set_settings(sue, id, sections: [plastic(100, 110), plastic(110, 120)])
   Details { pipe, settings, .. } = look_at(sue, id)
   _ = sue.send(Server.leaks.open(NewLeak { pipe, settings }))
   sue.send(Server.readings.set_aside(seen_by(sue, id), 1, "{name} heard traffic"))

@@ -1,37 +1,27 @@
 import test_tabs { css }
-import server/scenarios { TestClient, becomes_true, wait }
-import ../share/examples { agreeing, from_40_to_44, from_78_to_82, heard, mill_lane, usual }
-import ../share/listening { Measurement }
+import server/scenarios { becomes_true, wait }
+import ../share/examples { agreeing, from_40_to_44, from_78_to_82, heard }
 import ./account { joined, signed_in }
-import ./digs { approve_now, reporting }
+import ./helpers/requests { approve_now, leak_with, record_all, reporting, seen_by }
 import ./leak { Outcome }
-import ./leaks { NewLeak }
+import ./leaks
 import ./main { play }
-import ./readings { record_all, seen_by }
+import ./readings
 
 with scenarios, test_tabs
-
-// Opens a leak that's like Mill Lane but for its street, and returns its id.
-fn leak_on(supervisor: TestClient, street: Str, measurements: [Measurement]) -> Text {
-  id = supervisor.send(Server.leaks.open(NewLeak {
-    pipe: Pipe { ..mill_lane, street },
-    settings: usual,
-  }))
-
-  record_all(supervisor, id, measurements)
-  id
-}
 
 test "the board has the open leaks, with the most pressing first" {
   play(() => {
     sue = signed_in("sue")
-    _ = leak_on(sue, "Quiet", [])
-    lone = leak_on(sue, "Lone", agreeing)
+    _ = leak_with(sue, [], street: "Quiet")
+    lone = leak_with(sue, agreeing, street: "Lone")
     sue.send(Server.readings.set_aside(seen_by(sue, lone), 1, "Traffic"))
-    _ = leak_on(sue, "Long", [from_40_to_44, heard(20, 60, :a, 5)])
-    _ = leak_on(sue, "Disputed", [from_40_to_44, from_78_to_82])
-    (dry, cleared) = (leak_on(sue, "Dry", agreeing), leak_on(sue, "Cleared", agreeing))
-    (held, found) = (leak_on(sue, "Held", agreeing), leak_on(sue, "Found", agreeing))
+    _ = leak_with(sue, [from_40_to_44, heard(20, 60, :a, 5)], street: "Long")
+    _ = leak_with(sue, [from_40_to_44, from_78_to_82], street: "Disputed")
+    (dry, cleared) =
+      (leak_with(sue, agreeing, street: "Dry"), leak_with(sue, agreeing, street: "Cleared"))
+    (held, found) =
+      (leak_with(sue, agreeing, street: "Held"), leak_with(sue, agreeing, street: "Found"))
     for id in [copy dry, copy cleared, copy held, copy found] { approve_now(sue, id) }
     sue.send(reporting(sue, dry, :dry))
     sue.send(reporting(sue, found, :found(42)))
@@ -74,8 +64,10 @@ test "the board has the open leaks, with the most pressing first" {
 test "closed leaks are listed with what was found, the latest first, and can be searched" {
   play(() => {
     sue = signed_in("sue")
-    (first, second) = (leak_on(sue, "Ash Road", agreeing), leak_on(sue, "Birch Way", agreeing))
-    (mistaken, _) = (leak_on(sue, "Cedar Close", agreeing), leak_on(sue, "Still open", []))
+    (first, second) =
+      (leak_with(sue, agreeing, street: "Ash Road"), leak_with(sue, agreeing, street: "Birch Way"))
+    (mistaken, _) =
+      (leak_with(sue, agreeing, street: "Cedar Close"), leak_with(sue, [], street: "Still open"))
     record_all(sue, second, [from_40_to_44])
     digs: [(Text, Outcome)] = [
       (first, :found(42)),

@@ -6,14 +6,17 @@ import ../share/examples {
 }
 import ./account { joined, sign_in_by_form, signed_in }
 import ./dig_screens { approve_on }
-import ./digs { approve_now, ready_to_approve }
-import ./holds { hold_briefly }
-import ./leaks { open_mill_lane }
+import ./digs
+import ./helpers/requests {
+  approve_now, hold_briefly, look_at, open_mill_lane, ready_to_approve, record_all, seen_by,
+  testing,
+}
+import ./leaks
 import ./main { play }
 import ./people { end_session, invited }
-import ./readings { headline, look_at, record_all, seen_by, type_reading }
+import ./readings { headline, type_reading }
 import ./tap_screens { type_test }
-import ./tap_tests { testing }
+import ./tap_tests
 
 with scenarios, test_tabs
 

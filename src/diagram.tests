@@ -3,11 +3,11 @@ import test_tabs { BrowserTab, css }
 import server/scenarios
 import ../share/examples { from_78_to_82, heard, plastic, repair }
 import ./account { joined, signed_in }
-import ./digs { approve_now, ready_to_approve, reporting }
-import ./leaks { open_mill_lane }
+import ./helpers/requests {
+  approve_now, open_mill_lane, ready_to_approve, record_all, reporting, seen_by, set_settings,
+}
 import ./main { play }
-import ./readings { record_all, seen_by, type_reading }
-import ./sections { set_sections }
+import ./readings { type_reading }
 
 with scenarios, test_tabs
 
@@ -78,7 +78,7 @@ test "the crew sees sections in both plots, on a phone too" {
   play(() => {
     (ann, sue) = (joined("ann"), signed_in("sue"))
     id = open_mill_lane(sue)
-    set_sections(sue, id, [repair, plastic(30, 38, 1_000)])
+    set_settings(sue, id, sections: [repair, plastic(30, 38, 1_000)])
     record_all(ann, id, [heard(10, 90, :b, 25), heard(20, 80, :b, 27)])
     tab = ann.open_tab("/leaks/{id}")
     tab.resize(each(1_280, 390), 800)

@@ -3,9 +3,9 @@ import test_tabs { BrowserTab, css }
 import server/scenarios { becomes_true, wait }
 import ../share/examples { from_78_to_82, heard }
 import ./account { joined, signed_in }
-import ./digs { approve_now, ready_to_approve, reporting }
+import ./helpers/requests { approve_now, look_at, ready_to_approve, record_all, reporting, seen_by }
 import ./main { play }
-import ./readings { headline, look_at, record_all, seen_by }
+import ./readings { headline }
 
 with scenarios, test_tabs
 

@@ -1,35 +1,18 @@
-import calls { ExportCall, Seen }
-import server/scenarios { TestClient }
+import calls { Seen }
+import server/scenarios
 import ../share/examples { from_40_to_44, from_41_to_45, from_78_to_82, heard }
 import ../share/listening { Measurement }
 import ../share/pipe { Stretch }
 import ./account { joined, signed_in }
-import ./leaks { open_mill_lane }
+import ./helpers/requests {
+  approve_now, lift_now, look_at, open_mill_lane, ready_to_approve, record_all, recording,
+  reporting, seen_by,
+}
+import ./leaks
 import ./main { play }
-import ./readings { look_at, record_all, recording, seen_by }
+import ./readings
 
 with scenarios
-
-// Opens Mill Lane with two readings that share 41 to 44 m, and returns its id.
-pub fn ready_to_approve(supervisor: TestClient) -> Text {
-  id = open_mill_lane(supervisor)
-  record_all(supervisor, id, [from_40_to_44, from_41_to_45])
-  id
-}
-
-pub fn approve_now(supervisor: TestClient, leak_id: Str) {
-  supervisor.send(Server.digs.approve(seen_by(supervisor, leak_id)))
-}
-
-pub fn lift_now(supervisor: TestClient, leak_id: Str) {
-  supervisor.send(Server.digs.lift_hold(seen_by(supervisor, leak_id)))
-}
-
-// The call that reports on the dig that's approved just now.
-pub fn reporting(crew: TestClient, leak_id: Str, outcome: Outcome) -> ExportCall<()> {
-  permit = look_at(crew, leak_id).permit else panic("there's no permit")
-  Server.digs.report(leak_id, permit.revision, Finding { outcome })
-}
 
 // ## Approving
 

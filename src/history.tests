@@ -1,12 +1,13 @@
-import calls { Edit }
 import test_tabs { css }
 import server/scenarios { wait }
-import ../share/examples { mill_lane, usual }
 import ./account { joined, signed_in }
-import ./digs { Finding, approve_now, ready_to_approve, reporting }
+import ./digs { Finding }
+import ./helpers/requests {
+  approve_now, look_at, ready_to_approve, reporting, seen_by, set_length, set_settings,
+}
 import ./leaks
 import ./main { play }
-import ./readings { look_at, seen_by }
+import ./readings
 
 test "the history says who did what, with the newest first" with scenarios, test_tabs {
   play(() => {
@@ -14,9 +15,8 @@ test "the history says who did what, with the newest first" with scenarios, test
     id = ready_to_approve(sue)
     sue.send(Server.readings.set_aside(seen_by(sue, id), 2, "Traffic"))
     sue.send(Server.readings.restore(seen_by(sue, id), 2))
-    _ = sue.send(Server.leaks.change_pipe(id, Edit.of(mill_lane, Pipe { ..mill_lane, length: 95 })))
-    tighter = Settings { ..usual, margin: 1.5, limit: 2 }
-    _ = sue.send(Server.leaks.change_settings(id, Edit.of(usual, tighter)))
+    set_length(sue, id, 95)
+    set_settings(sue, id, margin: 1.5, limit: 2)
     approve_now(sue, id)
     sue.send(Server.digs.withdraw(seen_by(sue, id), "Market day"))
     approve_now(sue, id)

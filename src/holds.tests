@@ -1,13 +1,16 @@
 // A dig that has gone on hold stays there until a supervisor lifts it.
 import test_tabs { css }
-import server/scenarios { TestClient, becomes_true, kill, start, wait }
-import ../share/examples { from_40_to_44, from_41_to_45, from_78_to_82, heard, mill_lane, usual }
+import server/scenarios { becomes_true, kill, start, wait }
+import ../share/examples { from_40_to_44, from_41_to_45, heard, mill_lane, usual }
 import ../share/pipe { Stretch }
 import ./account { joined, signed_in }
-import ./digs { approve_now, lift_now, ready_to_approve }
+import ./digs
+import ./helpers/requests {
+  approve_now, hold_briefly, lift_now, look_at, ready_to_approve, record_all, seen_by,
+}
 import ./leak { Leak, Permit, Stamp }
 import ./main { play }
-import ./readings { headline, look_at, record_all, recording, seen_by }
+import ./readings { headline }
 
 with scenarios, test_tabs
 
@@ -102,12 +105,6 @@ test "a hold that's been lifted can come again, and isn't passed on to the next 
     approve_now(sue, id)
     expect look_at(sue, id).stage is :cleared
   })
-}
-
-// Leaves an approved dig waiting for its hold to be lifted.
-pub fn hold_briefly(supervisor: TestClient, leak_id: Str) {
-  number = supervisor.send(recording(leak_id, from_78_to_82))
-  supervisor.send(Server.readings.set_aside(seen_by(supervisor, leak_id), number, "A pump"))
 }
 
 test "putting the settings back doesn't lift a hold, and the supervisor is told so first" {

@@ -1,18 +1,17 @@
 import test_tabs { css }
-import server/scenarios { TestClient, becomes_true }
+import server/scenarios { becomes_true }
 import ../share/examples { from_40_to_44, heard, mill_lane, usual }
 import ./account { joined, signed_in }
-import ./digs { approve_now, ready_to_approve }
+import ./digs
+import ./helpers/requests {
+  approve_now, look_at, open_mill_lane, ready_to_approve, record_all, seen_by, set_length,
+  set_settings,
+}
 import ./main { play }
 import ./people { invited }
-import ./readings { headline, look_at, record_all, seen_by }
+import ./readings { headline }
 
 with scenarios
-
-// Opens the leak on Mill Lane, and returns its id.
-pub fn open_mill_lane(supervisor: TestClient) -> Text {
-  supervisor.send(Server.leaks.open(NewLeak { pipe: mill_lane, settings: usual }))
-}
 
 test "a supervisor opens a leak, after mending a mistake, and the crew sees it" with test_tabs {
   play(() => {
@@ -44,10 +43,6 @@ test "the crew can't open a leak" with test_tabs {
 }
 
 // ## Settings
-
-fn changing_to(leak_id: Str, settings: Settings) -> calls.ExportCall<Settings> {
-  Server.leaks.change_settings(leak_id, Edit.of(usual, settings))
-}
 
 test "new settings move the ranges that are already there" with test_tabs {
   play(() => {
@@ -87,7 +82,7 @@ test "a tighter limit holds a longer dig, even if later readings share a shorter
     id = ready_to_approve(sue)
     approve_now(sue, id)
     record_all(sue, id, [heard(10, 90, :b, 18)])  // The readings now share 41 to 43 m.
-    _ = sue.send(changing_to(id, Settings { ..usual, limit: 2 }))
+    set_settings(sue, id, limit: 2)
     shown = look_at(sue, id)
     expect shown.stage is :on_hold and shown.permit?.stretch.label() == "41.00–44.00 m"
   })
@@ -97,7 +92,7 @@ test "correcting loose settings holds the long dig that they allowed" with test_
   play(() => {
     sue = signed_in("sue")
     id = ready_to_approve(sue)
-    _ = sue.send(changing_to(id, Settings { speed: 1_000, margin: 10, limit: 30 }))
+    set_settings(sue, id, margin: 10, limit: 30)
     approve_now(sue, id)
     tab = sue.open_tab("/leaks/{id}")
     tab.click("Change settings")
@@ -121,13 +116,13 @@ test "another supervisor's new settings stop an approval or an edit that didn't 
     (sue, (sam, _)) = (signed_in("sue"), invited("sam", :supervisor))
     id = ready_to_approve(sue)
     seen = seen_by(sue, id)
-    _ = sam.send(changing_to(id, usual))
+    set_settings(sam, id, speed: usual.speed)
     expect seen_by(sue, id).value == seen.value  // Saving the same settings changes nothing.
 
-    _ = sam.send(changing_to(id, Settings { ..usual, speed: 1_100 }))
+    late = Server.leaks.change_settings(id, Edit.of(usual, Settings { ..usual, limit: 5 }))
+    set_settings(sam, id, speed: 1_100)
     expect sue.send(Server.digs.approve(seen)) fails e and e.code == "changed_elsewhere"
-    expect sue.send(changing_to(id, Settings { ..usual, limit: 5 })) fails e
-      and e.code == "changed_elsewhere"
+    expect sue.send(late) fails e and e.code == "changed_elsewhere"
   })
 }
 
@@ -157,12 +152,8 @@ test "the crew can't change the pipe or the settings" with test_tabs {
     (ann, id) = (joined("ann"), open_mill_lane(signed_in("sue")))
     tab = ann.open_tab("/leaks/{id}")
     expect not tab.is_visible("Change settings") and not tab.is_visible("Edit pipe")
-    expect ann.send(changing_to(id, Settings { ..usual, limit: 50 })) fails e
-      and e.kind is :forbidden
-    expect ann.send(Server.leaks.change_pipe(id, Edit.of(mill_lane, Pipe {
-      ..mill_lane,
-      length: 9,
-    }))) fails e and e.kind is :forbidden
+    expect set_settings(ann, id, limit: 50) fails e and e.kind is :forbidden
+    expect set_length(ann, id, 9) fails e and e.kind is :forbidden
   })
 }
 
@@ -194,12 +185,8 @@ test "a closed leak takes no changes, and one with an approved dig isn't closed"
       and e.message == "This leak is already open."
 
     sue.send(Server.leaks.close(seen_by(sue, closed), "False alarm"))
-    expect sue.send(changing_to(closed, Settings { ..usual, limit: 9 })) fails e
-      and e.message.contains("is closed")
-    expect sue.send(Server.leaks.change_pipe(closed, Edit.of(mill_lane, Pipe {
-      ..mill_lane,
-      length: 9,
-    }))) fails e and e.message.contains("is closed")
+    expect set_settings(sue, closed, limit: 9) fails e and e.message.contains("is closed")
+    expect set_length(sue, closed, 9) fails e and e.message.contains("is closed")
   })
 }
 

@@ -1,22 +1,15 @@
 // What an open screen tells a crew when it can't follow the leak.
 import test_server { every_time }
 import test_tabs { BrowserTab, css }
-import server/scenarios { TestClient, becomes_true, wait }
+import server/scenarios { becomes_true, wait }
 import ../share/examples { from_78_to_82 }
 import ./account { joined, sign_in_by_form, signed_in }
-import ./digs { approve_now, ready_to_approve }
+import ./helpers/requests { cleared_leak, record_all }
 import ./main { play }
 import ./people { end_session, invited }
-import ./readings { record_all }
 import ./together { is_warned }
 
 with scenarios, test_tabs
-
-pub fn cleared_leak(supervisor: TestClient) -> Text {
-  id = ready_to_approve(supervisor)
-  approve_now(supervisor, id)
-  id
-}
 
 fn marks(tab: BrowserTab) -> List<Text> { tab.texts(css(".marks")) }
 

@@ -1,27 +1,20 @@
 // Where the crew is told to paint the road.
-import calls { Edit }
 import test_tabs { BrowserTab, css }
 import server/scenarios { TestClient, becomes_true, kill, start, wait }
-import ../share/examples { heard, uneven, usual }
-import ../share/listening { Measurement }
-import ../share/pipe { Length, Settings }
+import ../share/examples { heard, uneven }
 import ./account { joined, signed_in }
-import ./digs { approve_now, lift_now, reporting }
-import ./leaks { open_mill_lane }
+import ./digs
+import ./helpers/requests {
+  approve_now, leak_with, lift_now, open_mill_lane, record_all, reporting, seen_by, set_length,
+  set_settings,
+}
 import ./main { play }
 import ./people { invited }
-import ./readings { figures, headline, look_at, record_all, seen_by }
-import ./sections { set_length }
+import ./readings { figures, headline }
 
 with scenarios, test_tabs
 
 const cut_here = "Cut between the marks: 41.20–43.80 m (2.60 m)"
-
-fn leak_with(supervisor: TestClient, measurements: [Measurement]) -> Text {
-  id = open_mill_lane(supervisor)
-  record_all(supervisor, id, measurements)
-  id
-}
 
 // Its readings share 117.95 m to the pipe's end, at 119.95 m.
 fn leak_at_the_end(supervisor: TestClient) -> Text {
@@ -29,11 +22,6 @@ fn leak_at_the_end(supervisor: TestClient) -> Text {
   set_length(supervisor, id, 119.95)
   record_all(supervisor, id, [heard(10, 119.95, :a, 109.95), heard(20, 119.95, :a, 99.95)])
   id
-}
-
-fn set_limit(supervisor: TestClient, leak_id: Str, limit: Length) {
-  change = Edit.of(look_at(supervisor, leak_id).settings, Settings { ..usual, limit })
-  _ = supervisor.send(Server.leaks.change_settings(leak_id, change))
 }
 
 // One person's tabs on a leak's screen and on the board, which stay open.
@@ -221,14 +209,14 @@ test "nobody is told to cut more than the limit is now" {
     id = leak_with(sue, uneven)
     approve_now(sue, id)
     van = Van(joined("ann"), id)
-    set_limit(sue, id, 2.59)
+    set_settings(sue, id, limit: 2.59)
     van.expect_to_show("Cleared to dig", [
       "Cut between the marks: 41.27–43.77 m (2.50 m)",
       not_rounded,
     ])
-    set_limit(sue, id, 2.6)
+    set_settings(sue, id, limit: 2.6)
     van.expect_to_show("Cleared to dig", [cut_here])
-    set_limit(sue, id, 2.49)
+    set_settings(sue, id, limit: 2.49)
     van.expect_to_show("On hold: don't dig", [])
   })
 }

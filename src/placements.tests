@@ -1,15 +1,11 @@
 // What counts as a second placement, from the crew's readings to the supervisor's approval.
-import calls { Edit }
 import test_tabs { css }
 import server/scenarios { becomes_true }
-import ../share/examples { from_40_to_44, heard, usual }
-import ../share/pipe { Settings }
+import ../share/examples { from_40_to_44, heard }
 import ./account { joined, signed_in }
-import ./digs { approve_now }
-import ./leaks { open_mill_lane }
+import ./helpers/requests { approve_now, open_mill_lane, record_all, set_length, set_settings }
 import ./main { play }
-import ./readings { figures, headline, met, record_all, type_reading }
-import ./sections { set_length }
+import ./readings { figures, headline, met, type_reading }
 
 with scenarios, test_tabs
 
@@ -40,7 +36,7 @@ test "a reading whose range is the whole pipe is accepted, but isn't a placement
   play(() => {
     (ann, sue) = (joined("ann"), signed_in("sue"))
     id = open_mill_lane(sue)
-    _ = sue.send(Server.leaks.change_settings(id, Edit.of(usual, Settings { ..usual, limit: 4 })))
+    set_settings(sue, id, limit: 4)
     record_all(ann, id, [heard(100, 102, :a, 0)])
     van = ann.open_tab("/leaks/{id}")
     expect headline(van) == "Needs two placements"

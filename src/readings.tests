@@ -1,31 +1,12 @@
-import calls { ExportCall, Seen }
 import test_tabs { BrowserTab, css }
-import server/scenarios { TestClient, anonymous }
+import server/scenarios { anonymous }
 import ../share/examples { from_40_to_44, from_41_to_45, from_78_to_82, heard }
 import ../share/pipe { Stretch }
 import ./account { joined, signed_in }
-import ./details { Details }
-import ./leaks { open_mill_lane }
+import ./helpers/requests { look_at, open_mill_lane, record_all, recording, seen_by }
 import ./main { play }
 
 with scenarios
-
-pub fn recording(leak_id: Str, measurement: Measurement) -> ExportCall<Int> {
-  Server.readings.record(leak_id, NewReading { measurement })
-}
-
-pub fn record_all(crew: TestClient, leak_id: Str, measurements: [Measurement]) {
-  for measurement in measurements { _ = crew.send(recording(leak_id, measurement)) }
-}
-
-pub fn look_at(viewer: TestClient, leak_id: Str) -> Details {
-  viewer.send(Server.details.of_leak(leak_id))
-}
-
-// The leak as it is just now, to decide on.
-pub fn seen_by(viewer: TestClient, leak_id: Str) -> Seen<Version> {
-  Seen.of(look_at(viewer, leak_id).version)
-}
 
 test "readings from two people are numbered, named and combined" {
   play(() => {

@@ -11,10 +11,10 @@ import server/verbs { Verbs }
 import ../share/examples { from_78_to_82 }
 import ./account
 import ./account { joined, signed_in }
-import ./lost_touch { cleared_leak, lose_signal_and_dismiss_the_notice, shows_hold, stops_the_crew }
+import ./helpers/requests { cleared_leak, record_all }
+import ./lost_touch { lose_signal_and_dismiss_the_notice, shows_hold, stops_the_crew }
 import ./main { play_with }
 import ./readings
-import ./readings { record_all }
 import ./routes
 import ./state { database }
 import ./together { dismiss_all, is_warned }

@@ -4,12 +4,12 @@ import server/scenarios { kill, start, wait }
 import ../share/examples { heard, most_awkward, plastic, repair }
 import ../share/pipe { Meters, Section }
 import ./account { joined, signed_in }
-import ./digs { approve_now, ready_to_approve }
-import ./leaks { open_mill_lane }
+import ./helpers/requests {
+  approve_now, look_at, open_mill_lane, ready_to_approve, record_all, set_settings,
+}
 import ./main { play }
 import ./people { invited }
-import ./readings { figures, headline, look_at, record_all, type_reading }
-import ./sections { set_sections }
+import ./readings { figures, headline, type_reading }
 
 with scenarios, test_tabs
 
@@ -54,7 +54,7 @@ test "a section holds a dig if it moves the ranges off it, and the supervisor is
     sue = signed_in("sue")
     id = ready_to_approve(sue)
     approve_now(sue, id)
-    set_sections(sue, id, [plastic(100, 110)])
+    set_settings(sue, id, sections: [plastic(100, 110)])
     tab = sue.open_tab("/leaks/{id}")
     expect headline(tab) == "Cleared to dig"
     tab.click("Change settings")
@@ -79,7 +79,7 @@ test "a section that can't be right is refused, with the reason" {
   play(() => {
     sue = signed_in("sue")
     id = open_mill_lane(sue)
-    set_sections(sue, id, [repair])
+    set_settings(sue, id, sections: [repair])
     tab = sue.open_tab("/leaks/{id}")
     tab.click("Change settings")
     tab.click("Add a section")
@@ -107,14 +107,14 @@ test "a tenth section is offered, but not an eleventh, even if two supervisors a
     (sue, (sam, _)) = (signed_in("sue"), invited("sam", :supervisor))
     id = open_mill_lane(sue)
     ten = List.filled_by(10, i => plastic(Meters.units(i), Meters.units(i + 1)))
-    set_sections(sue, id, ten[..9])
+    set_settings(sue, id, sections: ten[..9])
     tab = sue.open_tab("/leaks/{id}")
     tab.click("Change settings")
     tab.click("Add a section")
     type_section(tab, 10, "60", "66")
     expect tab.is_disabled("Add a section")
 
-    set_sections(sam, id, ten)
+    set_settings(sam, id, sections: ten)
     wait(5s)
     for _ in 0..2 { tab.click("Save") }
     expect tab.has_text(css("dialog"), "A pipe can have up to 10 sections.")
@@ -140,7 +140,7 @@ test "the page's sums agree with the server's, with the most sections and the mo
   play(() => {
     sue = signed_in("sue")
     id = open_mill_lane(sue)
-    set_sections(sue, id, most_awkward().sections
+    set_settings(sue, id, sections: most_awkward().sections
       .map(it => Section { ..it, id: Int.max_value() - it.id }))
     tab = sue.open_tab("/leaks/{id}")
     type_reading(tab, "0", "90", "B", "16")

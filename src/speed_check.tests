@@ -5,12 +5,13 @@ import ../share/examples {
   fitting, from_40_to_44, from_41_to_45, from_78_to_82, heard, off_by_8, plastic,
 }
 import ./account { joined, signed_in }
-import ./digs { approve_now, lift_now, ready_to_approve }
-import ./leaks { open_mill_lane }
+import ./helpers/requests {
+  approve_now, lift_now, look_at, open_mill_lane, ready_to_approve, record_all, seen_by,
+  set_settings, testing,
+}
 import ./main { play }
-import ./readings { figures, headline, look_at, met, record_all, seen_by }
-import ./sections { set_sections }
-import ./tap_tests { testing }
+import ./readings { figures, headline, met }
+import ./tap_tests
 
 with scenarios, test_tabs
 
@@ -73,7 +74,7 @@ test "settings that a test doesn't fit hold a dig, and the supervisor is told fi
   play(() => {
     sue = signed_in("sue")
     id = ready_to_approve(sue)
-    set_sections(sue, id, [plastic(100, 110, 1_000)])
+    set_settings(sue, id, sections: [plastic(100, 110, 1_000)])
     _ = sue.send(testing(id, fitting))
     approve_now(sue, id)
     tab = sue.open_tab("/leaks/{id}")

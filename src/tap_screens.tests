@@ -4,14 +4,15 @@ import server/scenarios { TestClient, becomes_true, wait }
 import ../share/examples { heard, off_by_8, plastic, repair, usual }
 import ../share/pipe { Settings }
 import ./account { joined, signed_in }
-import ./digs { ready_to_approve }
-import ./leaks { open_mill_lane }
+import ./helpers/requests {
+  look_at, open_mill_lane, ready_to_approve, record_all, seen_by, set_settings, testing,
+}
+import ./leaks
 import ./main { play }
 import ./people { invited }
-import ./readings { figures, headline, look_at, record_all, seen_by }
-import ./sections { set_sections }
+import ./readings { figures, headline }
 import ./speed_check { advice }
-import ./tap_tests { testing }
+import ./tap_tests
 
 with scenarios, test_tabs
 
@@ -30,7 +31,7 @@ test "a test's figures show while it's typed, and afterward under today's settin
   play(() => {
     (ann, sue) = (joined("ann"), signed_in("sue"))
     id = open_mill_lane(sue)
-    set_sections(sue, id, [repair])
+    set_settings(sue, id, sections: [repair])
     van = ann.open_tab("/leaks/{id}")
     van.click("Record a tap test")
     type_test(van, "10", "90", "B", "0")
@@ -56,7 +57,7 @@ test "a test's figures show while it's typed, and afterward under today's settin
       == ["Off by 0.00 m", "1,000 m/s", "Off by 1.00 m", "300 m/s", "Off by 37.00 m", "No speed"]
     expect van.count(css(".tap-tests td button")) == 0 and van.count(css(".range")) == 0
 
-    set_sections(sue, id, [])
+    set_settings(sue, id, sections: [])
     expect becomes_true(5s, () => results(van)[..2] == ["Off by 4.50 m", "899 m/s"])
   })
 }
@@ -199,7 +200,7 @@ test "a test within a section fills in that speed and no other, and only a curre
   play(() => {
     sue = signed_in("sue")
     id = open_mill_lane(sue)
-    set_sections(sue, id, [plastic(100, 110), repair])
+    set_settings(sue, id, sections: [plastic(100, 110), repair])
     for tap in [heard(60, 66, :a, 20), heard(10, 90, :b, 15), off_by_8] {
       _ = sue.send(testing(id, tap))
     }
@@ -228,7 +229,7 @@ test "a section that's added while a test's speed is filled in is kept, and the 
     office = sue.open_tab("/leaks/{id}")
     office.click("Use this speed, from tap test 1")
     expect office.value("Sound speed") == "1231"
-    set_sections(sam, id, [repair])
+    set_settings(sam, id, sections: [repair])
     expect becomes_true(5s, () => office.value("Sound speed") == "1480")
     office.click("Save")
     expect look_at(sue, id).settings == Settings { ..usual, speed: 1_480, sections: [repair] }

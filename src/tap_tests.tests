@@ -1,19 +1,14 @@
-import calls { ExportCall }
 import server/scenarios { kill, start }
 import ../share/examples { fitting, from_40_to_44, from_41_to_45, heard }
-import ../share/listening { Measurement }
 import ./account { joined, signed_in }
-import ./digs { approve_now }
-import ./leaks { open_mill_lane }
+import ./digs
+import ./helpers/requests {
+  approve_now, look_at, open_mill_lane, record_all, seen_by, set_length, testing,
+}
+import ./leaks
 import ./main { play }
-import ./readings { look_at, record_all, seen_by }
-import ./sections { set_length }
 
 with scenarios
-
-pub fn testing(leak_id: Str, measurement: Measurement) -> ExportCall<Int> {
-  Server.tap_tests.record(leak_id, NewReading { measurement })
-}
 
 test "a test is no reading or placement, but it is a change, and it needs its pipe" {
   play(() => {

@@ -6,14 +6,14 @@ import server/scenarios { TestClient, becomes_true, kill, start, wait }
 import ../share/examples { from_40_to_44, from_78_to_82, off_by_8 }
 import ./account { joined, signed_in }
 import ./board
-import ./digs { Finding, approve_now, ready_to_approve, reporting }
-import ./holds { hold_briefly }
-import ./leaks { open_mill_lane }
+import ./digs { Finding }
+import ./helpers/requests {
+  approve_now, hold_briefly, look_at, open_mill_lane, ready_to_approve, record_all, recording,
+  reporting, seen_by, testing, withdrawn_dig,
+}
 import ./main { play }
 import ./people { invited }
-import ./readings { headline, look_at, record_all, recording, seen_by, type_reading }
-import ./tap_tests { testing }
-import ./withdrawn { withdrawn_dig }
+import ./readings { headline, type_reading }
 
 with scenarios
 

@@ -4,10 +4,12 @@ import ../share/examples { from_40_to_44, from_41_to_45, heard }
 import ../share/listening { Measurement }
 import ../share/pipe { Position }
 import ./account { joined, signed_in }
-import ./digs { approve_now, ready_to_approve, reporting }
-import ./leaks { open_mill_lane }
+import ./helpers/requests {
+  approve_now, open_mill_lane, ready_to_approve, record_all, reporting, seen_by,
+}
+import ./leaks
 import ./main { play }
-import ./readings { figures, headline, record_all, seen_by }
+import ./readings { figures, headline }
 
 with scenarios, test_tabs
 

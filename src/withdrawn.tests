@@ -1,27 +1,20 @@
 // Recording a hole that was already open when its approval was withdrawn.
 import calls { Edit }
 import test_tabs { css }
-import server/scenarios { TestClient, becomes_true }
-import ../share/examples { from_78_to_82, mill_lane, usual }
-import ../share/pipe { Pipe, Settings }
+import server/scenarios { becomes_true }
+import ../share/examples { from_78_to_82, mill_lane }
+import ../share/pipe { Pipe }
 import ./account { joined, signed_in }
 import ./board
-import ./digs { Finding, approve_now, ready_to_approve }
+import ./digs { Finding }
+import ./helpers/requests { approve_now, look_at, record_all, seen_by, set_settings, withdrawn_dig }
 import ./leaks
 import ./main { play }
-import ./readings { headline, look_at, record_all, seen_by }
+import ./readings { headline }
 
 with scenarios, test_tabs
 
 const record_open_hole = "Record a hole that was already open"
-
-// Opens Mill Lane, approves 41 to 44 m on revision 3 and withdraws that. Returns the leak's id.
-pub fn withdrawn_dig(supervisor: TestClient) -> Text {
-  id = ready_to_approve(supervisor)
-  approve_now(supervisor, id)
-  supervisor.send(Server.digs.withdraw(seen_by(supervisor, id), "Gas main"))
-  id
-}
 
 test "a leak that's found in a hole that was already open is closed, and listed as found" {
   set_time_limit(2m)
@@ -109,7 +102,7 @@ test "new readings and settings don't end the chance" {
     id = withdrawn_dig(sue)
     record_all(ann, id, [from_78_to_82])
     sue.send(Server.readings.set_aside(seen_by(sue, id), 1, "Traffic"))
-    _ = sue.send(Server.leaks.change_settings(id, Edit.of(usual, Settings { ..usual, limit: 1 })))
+    set_settings(sue, id, limit: 1)
     ann.send(Server.digs.report(id, 3, Finding { outcome: :dry }))
     expect look_at(ann, id).holes.map(it => it.stretch.label()) == ["41.00–44.00 m"]
   })
