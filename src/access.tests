@@ -7,8 +7,8 @@ import ./account { joined, mailed_code, signed_in }
 import ./details { Details }
 import ./digs { Finding }
 import ./helpers/requests {
-  approve_now, hold_briefly, lift_now, look_at, ready_to_approve, record_all, reporting, seen_by,
-  set_settings, testing,
+  approve_now, cleared_leak, hold_briefly, lift_now, look_at, ready_to_approve, record_all,
+  reporting, seen_by, set_settings, testing,
 }
 import ./leaks { NewLeak }
 import ./main { play }
@@ -37,8 +37,7 @@ test "only a supervisor can tell what someone's email address is" with scenarios
       () => sue.post_call(Server.people.invite("Ann", "amy@example.com", :crew)),
     )
 
-    id = ready_to_approve(sue)
-    approve_now(sue, id)
+    id = cleared_leak(sue)
     bo.send(reporting(bo, id, :dry))
   })
 }

@@ -8,8 +8,8 @@ import ./account { joined, sign_in_by_form, signed_in }
 import ./dig_screens { approve_on }
 import ./digs
 import ./helpers/requests {
-  approve_now, hold_briefly, look_at, open_mill_lane, ready_to_approve, record_all, seen_by,
-  testing,
+  approve_now, cleared_leak, hold_briefly, look_at, open_mill_lane, ready_to_approve, record_all,
+  seen_by, testing,
 }
 import ./leaks
 import ./main { play }
@@ -259,8 +259,7 @@ test "a button that the supervisor's own change brings is stopped by someone els
   set_time_limit(2m)
   play(() => {
     (ann, sue) = (joined("ann"), signed_in("sue"))
-    id = ready_to_approve(sue)
-    approve_now(sue, id)
+    id = cleared_leak(sue)
     office = Office { tab: sue.open_tab("/leaks/{id}"), leak_id: id, checker: ann }
     record_all(ann, id, [from_78_to_82])
     expect office.stops(:set_aside) == 1 and office.stops(:lift) == 1

@@ -4,7 +4,8 @@ import server/scenarios
 import ../share/examples { from_78_to_82, heard, plastic, repair }
 import ./account { joined, signed_in }
 import ./helpers/requests {
-  approve_now, open_mill_lane, ready_to_approve, record_all, reporting, seen_by, set_settings,
+  approve_now, cleared_leak, open_mill_lane, ready_to_approve, record_all, reporting, seen_by,
+  set_settings,
 }
 import ./main { play }
 import ./readings { type_reading }
@@ -52,8 +53,7 @@ test "listeners, ranges and the shared stretch are drawn where they are" {
 test "the diagram follows a dispute, a permit, a dry hole and a find" {
   play(() => {
     sue = signed_in("sue")
-    id = ready_to_approve(sue)
-    approve_now(sue, id)
+    id = cleared_leak(sue)
     record_all(sue, id, [from_78_to_82])
     tab = sue.open_tab("/leaks/{id}")
     expect tab.count(css(".diagram .band")) == 0

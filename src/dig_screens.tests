@@ -3,7 +3,9 @@ import test_tabs { BrowserTab, css }
 import server/scenarios { becomes_true, wait }
 import ../share/examples { from_78_to_82, heard }
 import ./account { joined, signed_in }
-import ./helpers/requests { approve_now, look_at, ready_to_approve, record_all, reporting, seen_by }
+import ./helpers/requests {
+  approve_now, cleared_leak, look_at, ready_to_approve, record_all, reporting, seen_by,
+}
 import ./main { play }
 import ./readings { headline }
 
@@ -71,8 +73,7 @@ test "after a dry hole, the supervisor is warned before approving the same stret
   set_time_limit(2m)
   play(() => {
     sue = signed_in("sue")
-    id = ready_to_approve(sue)
-    approve_now(sue, id)
+    id = cleared_leak(sue)
     tab = sue.open_tab("/leaks/{id}")
     tab.click("Record what you found")
     tab.click("A dry hole")
@@ -87,8 +88,7 @@ test "an approval leaves out what's set aside, and a dry hole that's somewhere e
   set_time_limit(2m)
   play(() => {
     sue = signed_in("sue")
-    id = ready_to_approve(sue)
-    approve_now(sue, id)
+    id = cleared_leak(sue)
     sue.send(reporting(sue, id, :dry))
     for number in 1..=2 {
       sue.send(Server.readings.set_aside(seen_by(sue, id), number, "Dry"))
@@ -117,8 +117,7 @@ test "the crew is told to stop when a dig goes on hold, and when it's withdrawn"
   set_time_limit(2m)
   play(() => {
     (ann, sue) = (joined("ann"), signed_in("sue"))
-    id = ready_to_approve(sue)
-    approve_now(sue, id)
+    id = cleared_leak(sue)
     van = ann.open_tab("/leaks/{id}")
     record_all(joined("bo"), id, [from_78_to_82])
     expect becomes_true(5s, () => headline(van) == "On hold: don't dig")
@@ -180,8 +179,7 @@ test "a dry hole doesn't stop an approval on a screen that hadn't offered one be
   set_time_limit(2m)
   play(() => {
     (ann, sue) = (joined("ann"), signed_in("sue"))
-    id = ready_to_approve(sue)
-    approve_now(sue, id)
+    id = cleared_leak(sue)
     office = sue.open_tab("/leaks/{id}")
     ann.send(reporting(ann, id, :dry))
     expect becomes_true(5s, () => headline(office) == "Ready for approval")

@@ -5,7 +5,7 @@ import ../share/listening { Measurement }
 import ../share/pipe { Stretch }
 import ./account { joined, signed_in }
 import ./helpers/requests {
-  approve_now, lift_now, look_at, open_mill_lane, ready_to_approve, record_all, recording,
+  approve_now, cleared_leak, leak_with, lift_now, look_at, ready_to_approve, record_all, recording,
   reporting, seen_by,
 }
 import ./leaks
@@ -49,8 +49,7 @@ test "an approval that the readings don't allow is refused, with the reason" {
       ),
     ]
     for (measurements, reason) in cases {
-      id = open_mill_lane(sue)
-      record_all(sue, id, measurements)
+      id = leak_with(sue, measurements)
       expect approve_now(sue, id) fails e and e.message == reason
     }
   })
@@ -92,8 +91,7 @@ test "an approval can't be sent ahead, for a revision that hasn't come" {
 test "a later reading that agrees leaves the dig as it was, and one that doesn't holds it" {
   play(() => {
     (ann, sue) = (joined("ann"), signed_in("sue"))
-    id = ready_to_approve(sue)
-    approve_now(sue, id)
+    id = cleared_leak(sue)
     record_all(ann, id, [heard(10, 90, :b, 18)])
     expect look_at(ann, id).stage is :cleared
     record_all(ann, id, [from_78_to_82])
@@ -109,8 +107,7 @@ test "a later reading that agrees leaves the dig as it was, and one that doesn't
 test "a dig is held if the readings would now allow one, but outside the approved stretch" {
   play(() => {
     sue = signed_in("sue")
-    id = ready_to_approve(sue)
-    approve_now(sue, id)
+    id = cleared_leak(sue)
     record_all(sue, id, [heard(20, 60, :a, 2)])
     sue.send(Server.readings.set_aside(seen_by(sue, id), 2, "Loose clamp"))
     expect look_at(sue, id).verdict == :ready(Stretch { from: 40, to: 43 })
@@ -122,8 +119,7 @@ test "a dig is held if the readings would now allow one, but outside the approve
 test "the crew's own reading doesn't lift a hold" {
   play(() => {
     (ann, sue) = (joined("ann"), signed_in("sue"))
-    id = ready_to_approve(sue)
-    approve_now(sue, id)
+    id = cleared_leak(sue)
     sue.send(Server.readings.set_aside(seen_by(sue, id), 2, "Loose clamp"))
     expect look_at(ann, id).stage is :on_hold
     record_all(ann, id, [from_41_to_45])
@@ -134,8 +130,7 @@ test "the crew's own reading doesn't lift a hold" {
 test "a leak that's reopened after it was found is ready to approve on its old readings" {
   play(() => {
     sue = signed_in("sue")
-    id = ready_to_approve(sue)
-    approve_now(sue, id)
+    id = cleared_leak(sue)
     sue.send(reporting(sue, id, :found(42)))
     sue.send(Server.leaks.reopen(seen_by(sue, id)))
     expect look_at(sue, id).stage is :ready
@@ -145,8 +140,7 @@ test "a leak that's reopened after it was found is ready to approve on its old r
 test "finding the leak closes it, even while the dig is on hold" {
   play(() => {
     (ann, sue) = (joined("ann"), signed_in("sue"))
-    id = ready_to_approve(sue)
-    approve_now(sue, id)
+    id = cleared_leak(sue)
     record_all(ann, id, [from_78_to_82])
     expect ann.send(reporting(ann, id, :found(120.01))) fails e
       and e.message == "That's not on the pipe, which ends at 120.00 m."
@@ -164,8 +158,7 @@ test "finding the leak closes it, even while the dig is on hold" {
 test "a report on one dig is never taken for the next" {
   play(() => {
     (ann, sue) = (joined("ann"), signed_in("sue"))
-    id = ready_to_approve(sue)
-    approve_now(sue, id)
+    id = cleared_leak(sue)
     late = reporting(ann, id, :found(42))
     if each(true, false) {
       ann.send(reporting(ann, id, :dry))
@@ -195,8 +188,7 @@ test "only a supervisor withdraws a dig, and only one that's approved" {
 test "a withdrawal that was meant for one approval is refused after the next" {
   play(() => {
     (ann, sue) = (joined("ann"), signed_in("sue"))
-    id = ready_to_approve(sue)
-    approve_now(sue, id)
+    id = cleared_leak(sue)
     late = Server.digs.withdraw(seen_by(sue, id), "Market day")
     ann.send(reporting(ann, id, :dry))
     approve_now(sue, id)
@@ -212,8 +204,7 @@ test "a withdrawal that was meant for one approval is refused after the next" {
 test "a crew is told if another has just recorded the find" {
   play(() => {
     (ann, sue) = (joined("ann"), signed_in("sue"))
-    id = ready_to_approve(sue)
-    approve_now(sue, id)
+    id = cleared_leak(sue)
     found = reporting(ann, id, :found(42))
     sue.send(found)
     expect ann.send(found) fails e and e.message.contains("someone has recorded it already")

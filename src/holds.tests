@@ -6,7 +6,7 @@ import ../share/pipe { Stretch }
 import ./account { joined, signed_in }
 import ./digs
 import ./helpers/requests {
-  approve_now, hold_briefly, lift_now, look_at, ready_to_approve, record_all, seen_by,
+  approve_now, cleared_leak, hold_briefly, lift_now, look_at, ready_to_approve, record_all, seen_by,
 }
 import ./leak { Leak, Permit, Stamp }
 import ./main { play }
@@ -20,8 +20,7 @@ test "a hold outlasts the crew's own reading and a restart, until a supervisor l
   set_time_limit(2m)
   play(() => {
     (ann, sue) = (joined("ann"), signed_in("sue"))
-    id = ready_to_approve(sue)
-    approve_now(sue, id)
+    id = cleared_leak(sue)
     sue.send(Server.readings.set_aside(seen_by(sue, id), 2, "Loose clamp"))
     office = sue.open_tab("/leaks/{id}")
     expect headline(office) == "On hold: don't dig" and not office.is_visible("Lift the hold")
@@ -51,8 +50,7 @@ test "a reading that comes while a hold waits to be lifted stops the lifting onc
   set_time_limit(2m)
   play(() => {
     (ann, sue) = (joined("ann"), signed_in("sue"))
-    id = ready_to_approve(sue)
-    approve_now(sue, id)
+    id = cleared_leak(sue)
     record_all(ann, id, [heard(10, 90, :a, 0)])
     sue.send(Server.readings.set_aside(seen_by(sue, id), 3, "A pump was running"))
     office = sue.open_tab("/leaks/{id}")
@@ -92,8 +90,7 @@ test "only a supervisor lifts a hold, on the leak as it is, and once the reading
 test "a hold that's been lifted can come again, and isn't passed on to the next approval" {
   play(() => {
     sue = signed_in("sue")
-    id = ready_to_approve(sue)
-    approve_now(sue, id)
+    id = cleared_leak(sue)
     hold_briefly(sue, id)
     lift_now(sue, id)
     record_all(sue, id, [from_40_to_44])
@@ -111,8 +108,7 @@ test "putting the settings back doesn't lift a hold, and the supervisor is told 
   set_time_limit(2m)
   play(() => {
     sue = signed_in("sue")
-    id = ready_to_approve(sue)
-    approve_now(sue, id)
+    id = cleared_leak(sue)
     tab = sue.open_tab("/leaks/{id}")
     tab.click("Change settings")
     tab.type("Length limit", "2.99")

@@ -4,8 +4,8 @@ import ../share/examples { from_40_to_44, heard, mill_lane, usual }
 import ./account { joined, signed_in }
 import ./digs
 import ./helpers/requests {
-  approve_now, look_at, open_mill_lane, ready_to_approve, record_all, seen_by, set_length,
-  set_settings,
+  approve_now, cleared_leak, look_at, open_mill_lane, ready_to_approve, record_all, seen_by,
+  set_length, set_settings,
 }
 import ./main { play }
 import ./people { invited }
@@ -65,8 +65,7 @@ test "new settings move the ranges that are already there" with test_tabs {
 test "a tighter limit holds an approved dig, and the supervisor is warned first" with test_tabs {
   play(() => {
     sue = signed_in("sue")
-    id = ready_to_approve(sue)
-    approve_now(sue, id)
+    id = cleared_leak(sue)
     tab = sue.open_tab("/leaks/{id}")
     tab.click("Change settings")
     tab.type("Length limit", "2.99")
@@ -79,8 +78,7 @@ test "a tighter limit holds an approved dig, and the supervisor is warned first"
 test "a tighter limit holds a longer dig, even if later readings share a shorter stretch" {
   play(() => {
     sue = signed_in("sue")
-    id = ready_to_approve(sue)
-    approve_now(sue, id)
+    id = cleared_leak(sue)
     record_all(sue, id, [heard(10, 90, :b, 18)])  // The readings now share 41 to 43 m.
     set_settings(sue, id, limit: 2)
     shown = look_at(sue, id)

@@ -5,8 +5,8 @@ import ../share/examples { heard, uneven }
 import ./account { joined, signed_in }
 import ./digs
 import ./helpers/requests {
-  approve_now, leak_with, lift_now, open_mill_lane, record_all, reporting, seen_by, set_length,
-  set_settings,
+  approve_now, cleared_leak, leak_with, lift_now, open_mill_lane, record_all, reporting, seen_by,
+  set_length, set_settings,
 }
 import ./main { play }
 import ./people { invited }
@@ -67,8 +67,7 @@ test "a finding goes by the approved stretch, and ends the marks" {
   set_time_limit(2m)
   play(() => {
     (ann, sue) = (joined("ann"), signed_in("sue"))
-    id = leak_with(sue, uneven)
-    approve_now(sue, id)
+    id = cleared_leak(sue, uneven)
     van = Van(ann, id)
     ann.send(reporting(ann, id, :dry))
     van.expect_to_show("Ready for approval", [])
@@ -85,8 +84,7 @@ test "the marks stay through a new reading, but not a hold or a withdrawal" {
   set_time_limit(2m)
   play(() => {
     (ann, sue) = (joined("ann"), signed_in("sue"))
-    id = leak_with(sue, uneven)
-    approve_now(sue, id)
+    id = cleared_leak(sue, uneven)
     record_all(ann, id, [heard(30, 70, :b, 18.3)])
     van = Van(ann, id)
     expect figures(van.screen)[1] == "41.27–42.85 m"
@@ -121,8 +119,7 @@ test "an end moves outward, unless it's already on a whole 10 cm" {
         "40.90–43.10 m (2.20 m)",
       ),
     )
-    id = leak_with(sue, [at_b, at_a])
-    approve_now(sue, id)
+    id = cleared_leak(sue, [at_b, at_a])
     van = Van(sue, id)
     van.expect_to_show("Cleared to dig", ["Cut between the marks: {marks}"])
     expect van.screen.texts(css(".figure")) == [approved]
@@ -147,8 +144,7 @@ test "a screen that has lost touch doesn't say to cut, until it hears that the d
   set_time_limit(2m)
   play(() => {
     (ann, sue) = (joined("ann"), signed_in("sue"))
-    id = leak_with(sue, uneven)
-    approve_now(sue, id)
+    id = cleared_leak(sue, uneven)
     van = Van(ann, id)
     van.expect_to_show("Cleared to dig", [cut_here])
     tabs = [copy van.screen, copy van.board]
@@ -206,8 +202,7 @@ test "nobody is told to cut more than the limit is now" {
   set_time_limit(2m)
   play(() => {
     sue = signed_in("sue")
-    id = leak_with(sue, uneven)
-    approve_now(sue, id)
+    id = cleared_leak(sue, uneven)
     van = Van(joined("ann"), id)
     set_settings(sue, id, limit: 2.59)
     van.expect_to_show("Cleared to dig", [

@@ -3,7 +3,7 @@ import server/scenarios { anonymous }
 import ../share/examples { from_40_to_44, from_41_to_45, from_78_to_82, heard }
 import ../share/pipe { Stretch }
 import ./account { joined, signed_in }
-import ./helpers/requests { look_at, open_mill_lane, record_all, recording, seen_by }
+import ./helpers/requests { leak_with, look_at, open_mill_lane, record_all, recording, seen_by }
 import ./main { play }
 
 with scenarios
@@ -44,8 +44,7 @@ test "a reading needs an account, and a leak that exists" {
 test "a reading that's set aside doesn't count as a placement" {
   play(() => {
     sue = signed_in("sue")
-    id = open_mill_lane(sue)
-    record_all(sue, id, [from_40_to_44, from_41_to_45, from_40_to_44])
+    id = leak_with(sue, [from_40_to_44, from_41_to_45, from_40_to_44])
     sue.send(Server.readings.set_aside(seen_by(sue, id), 2, "Loose clamp"))
     expect look_at(sue, id).verdict == :one_placement(Stretch { from: 40, to: 44 })
     expect look_at(sue, id).placements is :one
@@ -55,8 +54,7 @@ test "a reading that's set aside doesn't count as a placement" {
 test "a decision on a reading is refused if it's out of date, or changes nothing" {
   play(() => {
     sue = signed_in("sue")
-    id = open_mill_lane(sue)
-    record_all(sue, id, [from_40_to_44])
+    id = leak_with(sue, [from_40_to_44])
     earlier = seen_by(sue, id)
     expect sue.send(Server.readings.restore(earlier, 1)) fails e
       and e.message == "Reading 1 already counts."

@@ -4,9 +4,7 @@ import server/scenarios { kill, start, wait }
 import ../share/examples { heard, most_awkward, plastic, repair }
 import ../share/pipe { Meters, Section }
 import ./account { joined, signed_in }
-import ./helpers/requests {
-  approve_now, look_at, open_mill_lane, ready_to_approve, record_all, set_settings,
-}
+import ./helpers/requests { cleared_leak, look_at, open_mill_lane, record_all, set_settings }
 import ./main { play }
 import ./people { invited }
 import ./readings { figures, headline, type_reading }
@@ -52,8 +50,7 @@ test "a section holds a dig if it moves the ranges off it, and the supervisor is
   set_time_limit(2m)
   play(() => {
     sue = signed_in("sue")
-    id = ready_to_approve(sue)
-    approve_now(sue, id)
+    id = cleared_leak(sue)
     set_settings(sue, id, sections: [plastic(100, 110)])
     tab = sue.open_tab("/leaks/{id}")
     expect headline(tab) == "Cleared to dig"

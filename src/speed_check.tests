@@ -6,8 +6,8 @@ import ../share/examples {
 }
 import ./account { joined, signed_in }
 import ./helpers/requests {
-  approve_now, lift_now, look_at, open_mill_lane, ready_to_approve, record_all, seen_by,
-  set_settings, testing,
+  approve_now, cleared_leak, lift_now, look_at, open_mill_lane, ready_to_approve, record_all,
+  seen_by, set_settings, testing,
 }
 import ./main { play }
 import ./readings { figures, headline, met }
@@ -45,8 +45,7 @@ test "a test that doesn't fit holds a dig until it's set aside and the hold is l
   set_time_limit(2m)
   play(() => {
     (ann, sue) = (joined("ann"), signed_in("sue"))
-    id = ready_to_approve(sue)
-    approve_now(sue, id)
+    id = cleared_leak(sue)
     _ = ann.send(testing(id, heard(10, 90, :b, 76)))
     van = ann.open_tab("/leaks/{id}")
     expect headline(van) == "Cleared to dig" and met(van)[3] == "Fits"

@@ -5,7 +5,7 @@ import ../share/examples { heard, off_by_8, plastic, repair, usual }
 import ../share/pipe { Settings }
 import ./account { joined, signed_in }
 import ./helpers/requests {
-  look_at, open_mill_lane, ready_to_approve, record_all, seen_by, set_settings, testing,
+  leak_with, look_at, open_mill_lane, ready_to_approve, record_all, seen_by, set_settings, testing,
 }
 import ./leaks
 import ./main { play }
@@ -130,8 +130,7 @@ test "using a test's speed changes nothing until it's saved, and then moves the 
 
 // The readings and the test are what an unmarked repair would give. The test is off by 4.50 m.
 fn with_unmarked_repair(supervisor: TestClient) -> Text {
-  id = open_mill_lane(supervisor)
-  record_all(supervisor, id, [heard(10, 90, :b, 25), heard(20, 80, :b, 27)])
+  id = leak_with(supervisor, [heard(10, 90, :b, 25), heard(20, 80, :b, 27)])
   _ = supervisor.send(testing(id, heard(10, 90, :b, 89)))
   id
 }

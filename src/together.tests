@@ -8,8 +8,8 @@ import ./account { joined, signed_in }
 import ./board
 import ./digs { Finding }
 import ./helpers/requests {
-  approve_now, hold_briefly, look_at, open_mill_lane, ready_to_approve, record_all, recording,
-  reporting, seen_by, testing, withdrawn_dig,
+  approve_now, cleared_leak, hold_briefly, look_at, open_mill_lane, ready_to_approve, record_all,
+  recording, reporting, seen_by, testing, withdrawn_dig,
 }
 import ./main { play }
 import ./people { invited }
@@ -53,8 +53,7 @@ test "when an approval races a reading that disagrees, the crew is never left cl
 test "when lifting a hold races a reading that disagrees, the dig ends up on hold" {
   play(() => {
     (ann, sue) = (joined("ann"), signed_in("sue"))
-    id = ready_to_approve(sue)
-    approve_now(sue, id)
+    id = cleared_leak(sue)
     hold_briefly(sue, id)
     lifting = Server.digs.lift_hold(seen_by(sue, id))
     replies = simulate(only: [], () => {
@@ -181,8 +180,7 @@ test "with no signal, a crew is warned, and keeps the reading that they typed" w
   set_time_limit(2m)
   play(() => {
     (ann, sue) = (joined("ann"), signed_in("sue"))
-    id = ready_to_approve(sue)
-    approve_now(sue, id)
+    id = cleared_leak(sue)
     van = ann.open_tab("/leaks/{id}")
     van.set_network(:offline)
     record_all(sue, id, [from_78_to_82])
@@ -203,8 +201,7 @@ test "a crew whose signal dies in the middle of a save is warned too" with test_
   set_time_limit(2m)
   play(() => {
     (ann, sue) = (joined("ann"), signed_in("sue"))
-    id = ready_to_approve(sue)
-    approve_now(sue, id)
+    id = cleared_leak(sue)
     van = ann.open_tab("/leaks/{id}")
     type_reading(van, "60", "100", "B", "0")
     van.set_network(:lost_reply(1))
@@ -250,8 +247,7 @@ test "nobody is left cleared to dig by a screen that can't hear the server" with
   set_time_limit(5m)
   play(() => {
     sue = signed_in("sue")
-    id = ready_to_approve(sue)
-    approve_now(sue, id)
+    id = cleared_leak(sue)
     van = sue.open_tab("/leaks/{id}")
     save = begin(van, each(Doing.all))
     if each(true, false) {

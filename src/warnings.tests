@@ -5,7 +5,7 @@ import ../share/listening { Measurement }
 import ../share/pipe { Position }
 import ./account { joined, signed_in }
 import ./helpers/requests {
-  approve_now, open_mill_lane, ready_to_approve, record_all, reporting, seen_by,
+  approve_now, leak_with, open_mill_lane, ready_to_approve, record_all, reporting, seen_by,
 }
 import ./leaks
 import ./main { play }
@@ -90,8 +90,7 @@ test "every warning that applies is shown, and the find is the latest one" {
   set_time_limit(2m)
   play(() => {
     sue = signed_in("sue")
-    id = open_mill_lane(sue)
-    record_all(sue, id, at_the_start)
+    id = leak_with(sue, at_the_start)
     find_and_reopen(sue, id, 1.5)
     find_and_reopen(sue, id, 0.25)
     approve_now(sue, id)

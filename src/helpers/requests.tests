@@ -38,8 +38,7 @@ pub fn cleared_leak(supervisor: TestClient, readings: [Measurement] = agreeing) 
 
 // Its dig at 41 to 44 m was approved on revision 3, and then withdrawn.
 pub fn withdrawn_dig(supervisor: TestClient) -> Text {
-  id = ready_to_approve(supervisor)
-  approve_now(supervisor, id)
+  id = cleared_leak(supervisor)
   supervisor.send(Server.digs.withdraw(seen_by(supervisor, id), "Gas main"))
   id
 }
