@@ -5,17 +5,16 @@ import ../share/examples {
   fitting, from_40_to_44, from_41_to_45, from_78_to_82, narrower, off_by_8,
 }
 import ./account { joined, sign_in_by_form, signed_in }
-import ./dig_screens { approve_on }
 import ./digs
 import ./helpers/requests {
   approve_now, cleared_leak, hold_briefly, look_at, open_mill_lane, ready_to_approve, record_all,
   seen_by, testing,
 }
+import ./helpers/screens { approve_on, headline, type_reading, type_test }
 import ./leaks
 import ./main { play }
 import ./people { end_session, invited }
-import ./readings { headline, type_reading }
-import ./tap_screens { type_test }
+import ./readings
 import ./tap_tests
 
 with scenarios, test_tabs

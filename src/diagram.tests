@@ -7,8 +7,9 @@ import ./helpers/requests {
   approve_now, cleared_leak, open_mill_lane, ready_to_approve, record_all, reporting, seen_by,
   set_settings,
 }
+import ./helpers/screens { type_reading }
 import ./main { play }
-import ./readings { type_reading }
+import ./readings
 
 with scenarios, test_tabs
 

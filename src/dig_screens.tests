@@ -1,13 +1,14 @@
 // Approving and digging, through the page.
-import test_tabs { BrowserTab, css }
+import test_tabs { css }
 import server/scenarios { becomes_true, wait }
 import ../share/examples { from_78_to_82, heard }
 import ./account { joined, signed_in }
 import ./helpers/requests {
   approve_now, cleared_leak, look_at, ready_to_approve, record_all, reporting, seen_by,
 }
+import ./helpers/screens { approve_on, headline }
 import ./main { play }
-import ./readings { headline }
+import ./readings
 
 with scenarios, test_tabs
 
@@ -143,11 +144,6 @@ test "the crew is told to stop when a dig goes on hold, and when it's withdrawn"
 // ## A screen that stays open
 // The page can't tell what has been read, so someone else's change stops the next decision once,
 // even if it's on the screen by then.
-
-pub fn approve_on(office: BrowserTab) {
-  office.click("Approve dig")
-  office.click("Approve")
-}
 
 test "a dry hole that's recorded while the supervisor watches stops their next approval once" {
   set_time_limit(2m)

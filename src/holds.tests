@@ -8,9 +8,10 @@ import ./digs
 import ./helpers/requests {
   approve_now, cleared_leak, hold_briefly, lift_now, look_at, ready_to_approve, record_all, seen_by,
 }
+import ./helpers/screens { headline }
 import ./leak { Leak, Permit, Stamp }
 import ./main { play }
-import ./readings { headline }
+import ./readings
 
 with scenarios, test_tabs
 

@@ -7,9 +7,9 @@ import ./helpers/requests {
   approve_now, cleared_leak, look_at, open_mill_lane, ready_to_approve, record_all, seen_by,
   set_length, set_settings,
 }
+import ./helpers/screens { headline }
 import ./main { play }
 import ./people { invited }
-import ./readings { headline }
 
 with scenarios
 

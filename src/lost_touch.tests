@@ -1,23 +1,18 @@
 // What an open screen tells a crew when it can't follow the leak.
 import test_server { every_time }
-import test_tabs { BrowserTab, css }
+import test_tabs { BrowserTab }
 import server/scenarios { becomes_true, wait }
 import ../share/examples { from_78_to_82 }
 import ./account { joined, sign_in_by_form, signed_in }
 import ./helpers/requests { cleared_leak, record_all }
+import ./helpers/screens {
+  is_warned, lose_signal, lose_signal_and_dismiss_the_notice, marks_shown, shows_hold,
+  stops_the_crew,
+}
 import ./main { play }
 import ./people { end_session, invited }
-import ./together { is_warned }
 
 with scenarios, test_tabs
-
-fn marks(tab: BrowserTab) -> List<Text> { tab.texts(css(".marks")) }
-
-pub fn shows_hold(tab: BrowserTab) -> Bool { tab.is_visible("On hold: don't dig") }
-
-pub fn stops_the_crew(tab: BrowserTab) -> Bool {
-  marks(tab).is_empty() and (is_warned(tab) or shows_hold(tab))
-}
 
 // Looks at the tab twice a second.
 fn expect_to_stop_the_crew(tab: BrowserTab, time: Duration) {
@@ -25,21 +20,6 @@ fn expect_to_stop_the_crew(tab: BrowserTab, time: Duration) {
     wait(500ms)
     expect stops_the_crew(tab)
   }
-}
-
-// The phone still thinks that it's online, so the page isn't told when the signal is back.
-fn lose_signal(tab: BrowserTab) {
-  tab.set_network(:lost_request(every_time), only: "/_calls/", optional: true)
-}
-
-// "This page couldn't be brought up to date" can only be dismissed if it comes while a dialog is
-// open.
-pub fn lose_signal_and_dismiss_the_notice(tab: BrowserTab) {
-  tab.click("Record a tap test")
-  lose_signal(tab)
-  wait(45s)
-  tab.click("Dismiss")
-  tab.click("Cancel")
 }
 
 test "a moment of signal doesn't bring back the marks during a hold" {
@@ -72,7 +52,7 @@ test "once the signal stays, a dig that still stands gets its marks back without
 
     van.set_network(:ok)
     expect becomes_true(10s, () => not is_warned(van))
-    expect marks(van) == ["Cut between the marks: 41.00–44.00 m (3.00 m)"]
+    expect marks_shown(van) == ["Cut between the marks: 41.00–44.00 m (3.00 m)"]
   })
 }
 
@@ -102,13 +82,13 @@ test "however the signal comes and goes, a screen is right or it warns" {
 
     // It may have been right for a moment, but then it has to notice the next outage too.
     wait(45s)
-    expect is_warned(van) and marks(van).is_empty()
+    expect is_warned(van) and marks_shown(van).is_empty()
     if hold is :in_second_outage { record_all(sue, id, [from_78_to_82]) }
 
     van.set_network(:ok)
     if hold is not :never_held { expect_to_stop_the_crew(van, 5s) }
     expect becomes_true(10s, () => not is_warned(van))
-    expect if hold is :never_held { marks(van).size == 1 } else { shows_hold(van) }
+    expect if hold is :never_held { marks_shown(van).size == 1 } else { shows_hold(van) }
   })
 }
 

@@ -1,5 +1,5 @@
 // Where the crew is told to paint the road.
-import test_tabs { BrowserTab, css }
+import test_tabs { css }
 import server/scenarios { TestClient, becomes_true, kill, start, wait }
 import ../share/examples { heard, uneven }
 import ./account { joined, signed_in }
@@ -8,13 +8,12 @@ import ./helpers/requests {
   approve_now, cleared_leak, leak_with, lift_now, open_mill_lane, record_all, reporting, seen_by,
   set_length, set_settings,
 }
+import ./helpers/screens { Van, cut_here, figures, headline, not_rounded }
 import ./main { play }
 import ./people { invited }
-import ./readings { figures, headline }
+import ./readings
 
 with scenarios, test_tabs
-
-const cut_here = "Cut between the marks: 41.20–43.80 m (2.60 m)"
 
 // Its readings share 117.95 m to the pipe's end, at 119.95 m.
 fn leak_at_the_end(supervisor: TestClient) -> Text {
@@ -22,20 +21,6 @@ fn leak_at_the_end(supervisor: TestClient) -> Text {
   set_length(supervisor, id, 119.95)
   record_all(supervisor, id, [heard(10, 119.95, :a, 109.95), heard(20, 119.95, :a, 99.95)])
   id
-}
-
-// One person's tabs on a leak's screen and on the board, which stay open.
-data Van { screen: BrowserTab, board: BrowserTab }
-
-fn Van.new(crew: TestClient, leak_id: Str) -> Van {
-  Van { screen: crew.open_tab("/leaks/{leak_id}"), board: crew.open_tab("/") }
-}
-
-fn Van.expect_to_show(self, state: Str, marks: [Text]) {
-  expect becomes_true(5s, () => headline(@screen) == state and @board.is_visible(state))
-  for tab in [copy @screen, copy @board] {
-    expect becomes_true(5s, () => tab.texts(css(".marks > *")) == marks)
-  }
 }
 
 test "a cleared leak has marks on its screen and its card, on a phone too, and after a restart" {
@@ -194,9 +179,6 @@ test "the approval question's marks stop at the pipe's end" {
 }
 
 // ## The length limit
-
-const not_rounded =
-  "Rounding these out to 10 cm would pass the length limit, so measure them exactly."
 
 test "nobody is told to cut more than the limit is now" {
   set_time_limit(2m)

@@ -1,9 +1,10 @@
-import test_tabs { BrowserTab, css }
+import test_tabs { css }
 import server/scenarios { anonymous }
 import ../share/examples { from_40_to_44, from_41_to_45, from_78_to_82, heard }
 import ../share/pipe { Stretch }
 import ./account { joined, signed_in }
 import ./helpers/requests { leak_with, look_at, open_mill_lane, record_all, recording, seen_by }
+import ./helpers/screens { figures, headline, met, type_reading }
 import ./main { play }
 
 with scenarios
@@ -75,20 +76,6 @@ test "a decision on a reading is refused if it's out of date, or changes nothing
 }
 
 // ## Through the page
-
-// This is "10", "90", "B" and "16" for the first of the readings above.
-pub fn type_reading(tab: BrowserTab, a: Str, b: Str, later: Str, delay: Str) {
-  tab.type("Listener A at", a)
-  tab.type("Listener B at", b)
-  tab.click("Later at {later}")
-  tab.type("Later by", delay)
-}
-
-pub fn headline(tab: BrowserTab) -> Text { tab.texts(css(".verdict > hgroup h2")).join("") }
-
-pub fn figures(tab: BrowserTab) -> List<Text> { tab.texts(css(".checks strong")) }
-
-pub fn met(tab: BrowserTab) -> List<Text> { tab.texts(css(".checks .met strong")) }
 
 test "each reading narrows the stretch, until it's ready for approval" with test_tabs {
   play(() => {

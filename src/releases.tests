@@ -12,12 +12,13 @@ import ../share/examples { from_78_to_82 }
 import ./account
 import ./account { joined, signed_in }
 import ./helpers/requests { cleared_leak, record_all }
-import ./lost_touch { lose_signal_and_dismiss_the_notice, shows_hold, stops_the_crew }
+import ./helpers/screens {
+  dismiss_all, is_warned, lose_signal_and_dismiss_the_notice, shows_hold, stops_the_crew,
+}
 import ./main { play_with }
 import ./readings
 import ./routes
 import ./state { database }
-import ./together { dismiss_all, is_warned }
 
 with scenarios, test_tabs
 

@@ -5,9 +5,9 @@ import ../share/examples { heard, most_awkward, plastic, repair }
 import ../share/pipe { Meters, Section }
 import ./account { joined, signed_in }
 import ./helpers/requests { cleared_leak, look_at, open_mill_lane, record_all, set_settings }
+import ./helpers/screens { figures, headline, type_reading }
 import ./main { play }
 import ./people { invited }
-import ./readings { figures, headline, type_reading }
 
 with scenarios, test_tabs
 
@@ -17,7 +17,7 @@ fn type_section(tab: BrowserTab, number: Int, from: Str, to: Str, speed: Str = "
   }
 }
 
-pub fn listed_sections(tab: BrowserTab) -> List<Text> { tab.texts(css(".sections div > *")) }
+fn listed_sections(tab: BrowserTab) -> List<Text> { tab.texts(css(".sections div > *")) }
 
 test "marking a repair moves the ranges to the leak, and that outlasts a restart" {
   set_time_limit(2m)

@@ -9,14 +9,11 @@ import ./helpers/requests {
   approve_now, cleared_leak, lift_now, look_at, open_mill_lane, ready_to_approve, record_all,
   seen_by, set_settings, testing,
 }
+import ./helpers/screens { figures, headline, met, test_shorter_first }
 import ./main { play }
-import ./readings { figures, headline, met }
 import ./tap_tests
 
 with scenarios, test_tabs
-
-pub const advice =
-  "There may be an unmarked section. Test a shorter span before changing the speed."
 
 test "the worst current test puts a leak in doubt, whatever its readings say" {
   set_time_limit(2m)
@@ -37,7 +34,8 @@ test "the worst current test puts a leak in doubt, whatever its readings say" {
     expect tab.texts(css(".state strong")) == ["The sound speed doesn't fit"]
     tab.click("Mill Lane")
     expect headline(tab) == "The sound speed doesn't fit" and figures(tab)[3] == "Off by 8.00 m"
-    expect tab.texts(css(".verdict hgroup p")) == [advice] and not tab.is_visible("Approve dig")
+    expect tab.texts(css(".verdict hgroup p")) == [test_shorter_first]
+      and not tab.is_visible("Approve dig")
   })
 }
 
@@ -52,7 +50,9 @@ test "a test that doesn't fit holds a dig until it's set aside and the hold is l
 
     _ = ann.send(testing(id, heard(10, 90, :b, 84.02)))
     expect becomes_true(5s, () => headline(van) == "On hold: don't dig")
-    expect figures(van)[3] == "Off by 2.01 m" and met(van).size == 3 and van.is_visible(advice)
+    expect figures(van)[3] == "Off by 2.01 m"
+      and met(van).size == 3
+      and van.is_visible(test_shorter_first)
     expect van.texts(css(".verdict .danger"))
       == ["The sound speed doesn't fit: a tap test is off by 2.01 m. Wait for a supervisor."]
     expect lift_now(sue, id) fails e and e.message.contains("off by 2.01 m")

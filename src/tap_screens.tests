@@ -7,22 +7,13 @@ import ./account { joined, signed_in }
 import ./helpers/requests {
   leak_with, look_at, open_mill_lane, ready_to_approve, record_all, seen_by, set_settings, testing,
 }
+import ./helpers/screens { figures, headline, test_shorter_first, type_test }
 import ./leaks
 import ./main { play }
 import ./people { invited }
-import ./readings { figures, headline }
-import ./speed_check { advice }
 import ./tap_tests
 
 with scenarios, test_tabs
-
-pub fn type_test(tab: BrowserTab, a: Str, b: Str, later: Str, delay: Str) {
-  for (label, text) in [("Listener A at", a), ("Listener B at", b), ("Later by", delay)] {
-    tab.type(css("dialog [aria-label='{label}']"), text)
-  }
-
-  tab.click(css("dialog [aria-label='Later at {later}']"))
-}
 
 fn results(tab: BrowserTab) -> List<Text> { tab.texts(css(".result strong")) }
 
@@ -145,7 +136,7 @@ test "the speed of a test that doesn't fit comes with a warning, but can still b
     office = sue.open_tab("/leaks/{id}")
     expect results(office) == ["Off by 4.50 m", "899 m/s"]
     office.click("Use this speed, from tap test 1")
-    expect office.value("Sound speed") == "899" and dialog_warnings(office) == [advice]
+    expect office.value("Sound speed") == "899" and dialog_warnings(office) == [test_shorter_first]
     office.click("Save")
     expect look_at(sue, id).settings.speed == 899 and figures(office)[3] == "Fits"
 
@@ -168,7 +159,7 @@ test "that warning goes by the test that's used, and one that's just at the marg
     }
 
     office.click("Use this speed, from tap test 2")
-    expect dialog_warnings(office) == [advice]
+    expect dialog_warnings(office) == [test_shorter_first]
   })
 }
 

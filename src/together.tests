@@ -11,9 +11,9 @@ import ./helpers/requests {
   approve_now, cleared_leak, hold_briefly, look_at, open_mill_lane, ready_to_approve, record_all,
   recording, reporting, seen_by, testing, withdrawn_dig,
 }
+import ./helpers/screens { dismiss_all, headline, is_warned, type_reading }
 import ./main { play }
 import ./people { invited }
-import ./readings { headline, type_reading }
 
 with scenarios
 
@@ -292,12 +292,4 @@ fn begin(tab: BrowserTab, doing: Doing) -> Text? {
       if doing is :saving_a_dialog { "Save" } else { none }
     }
   }
-}
-
-pub fn dismiss_all(tab: BrowserTab) {
-  while tab.count("Dismiss") > 0 { tab.click(css("#notices > :first-child button")) }
-}
-
-pub fn is_warned(tab: BrowserTab) -> Bool {
-  tab.count(css(".stale"), showing: "Don't start digging") == 1
 }

@@ -7,9 +7,10 @@ import ./account { joined, signed_in }
 import ./helpers/requests {
   approve_now, leak_with, open_mill_lane, ready_to_approve, record_all, reporting, seen_by,
 }
+import ./helpers/screens { figures, headline }
 import ./leaks
 import ./main { play }
-import ./readings { figures, headline }
+import ./readings
 
 with scenarios, test_tabs
 

@@ -8,9 +8,10 @@ import ./account { joined, signed_in }
 import ./board
 import ./digs { Finding }
 import ./helpers/requests { approve_now, look_at, record_all, seen_by, set_settings, withdrawn_dig }
+import ./helpers/screens { headline }
 import ./leaks
 import ./main { play }
-import ./readings { headline }
+import ./readings
 
 with scenarios, test_tabs
 
