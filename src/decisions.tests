@@ -1,16 +1,17 @@
-// Someone else's change stops a supervisor's next decision once, whatever they've done since.
+// Someone else's change stops a supervisor's next decision once, whatever they've done since. The
+// page can't tell what has been read, so it does even if it's on the screen by then.
 import test_tabs { BrowserTab, css }
-import server/scenarios { TestClient, wait }
+import server/scenarios { TestClient, becomes_true, wait }
 import ../share/examples {
-  fitting, from_40_to_44, from_41_to_45, from_78_to_82, narrower, off_by_8,
+  fitting, from_40_to_44, from_41_to_45, from_78_to_82, heard, narrower, off_by_8,
 }
 import ./account { joined, sign_in_by_form, signed_in }
 import ./digs
 import ./helpers/requests {
   approve_now, cleared_leak, hold_briefly, look_at, open_mill_lane, ready_to_approve, record_all,
-  seen_by, testing,
+  reporting, seen_by, testing,
 }
-import ./helpers/screens { approve_on, headline, type_reading, type_test }
+import ./helpers/screens { approve_on, headline, only_waiting, type_reading, type_test }
 import ./leaks
 import ./main { play }
 import ./people { end_session, invited }
@@ -18,6 +19,141 @@ import ./readings
 import ./tap_tests
 
 with scenarios, test_tabs
+
+// ## A screen that stays open
+
+test "a reading that moves the stretch just before the press stops the approval once" {
+  set_time_limit(2m)
+  play(() => {
+    sue = signed_in("sue")
+    id = ready_to_approve(sue)
+    office = sue.open_tab("/leaks/{id}")
+    record_all(joined("ann"), id, [heard(10, 90, :b, 18)])
+    expect becomes_true(5s, () => office.is_visible("41.00–43.00 m"))
+    approve_on(office)
+    expect office.has_text(css("body"), "has changed since") and look_at(sue, id).permit is none
+    approve_on(office)
+    expect office.texts(css(".figure")) == ["41.00–43.00 m"]
+  })
+}
+
+test "a reading that comes while the supervisor is deciding stops the approval" {
+  set_time_limit(2m)
+  play(() => {
+    (ann, sue) = (joined("ann"), signed_in("sue"))
+    id = ready_to_approve(sue)
+    office = sue.open_tab("/leaks/{id}")
+    office.click("Approve dig")
+
+    // Either the page hears of the reading in time, or the reading overtakes the approval.
+    if each(true, false) {
+      record_all(ann, id, [heard(10, 90, :b, 18)])
+      wait(5s)
+      office.click("Approve")
+    } else {
+      office.set_network(:late_request(2s))
+      office.click("Approve")
+      record_all(ann, id, [heard(10, 90, :b, 18)])
+      office.set_network(:ok)
+      wait(5s)
+    }
+
+    expect office.has_text(css("body"), "has changed since") and look_at(sue, id).permit is none
+    office.click("Approve dig")
+    office.click("Approve")
+    expect office.texts(css(".figure")) == ["41.00–43.00 m"]
+  })
+}
+
+test "a dry hole that's recorded while the supervisor watches stops their next approval once" {
+  set_time_limit(2m)
+  play(() => {
+    (ann, sue) = (joined("ann"), signed_in("sue"))
+    id = ready_to_approve(sue)
+    office = sue.open_tab("/leaks/{id}")
+    approve_on(office)
+    ann.send(reporting(ann, id, :dry))
+    wait(each(5s, 1h))
+    expect headline(office) == "Ready for approval"
+
+    office.click("Approve dig")
+    expect office.has_text(css("dialog"), "Careful: the hole at 41.00–44.00 m was dry.")
+    office.click("Approve")
+    expect office.has_text(css("body"), "has changed since") and look_at(sue, id).permit is none
+
+    approve_on(office)
+    expect headline(office) == "Cleared to dig"
+    expect look_at(sue, id).history.map(line => line.text)[3..] == [
+      "Approved a dig at 41.00–44.00 m",
+      "Dug a dry hole at 41.00–44.00 m",
+      "Approved a dig at 41.00–44.00 m",
+    ]
+  })
+}
+
+test "a change that comes while a reason is being typed stops that decision once" {
+  set_time_limit(2m)
+  play(() => {
+    sue = signed_in("sue")
+    id = ready_to_approve(sue)
+    button = each("Withdraw approval", "Set aside reading 1", "Close without digging")
+    if button == "Withdraw approval" { approve_now(sue, id) }
+    office = sue.open_tab("/leaks/{id}")
+    office.click(button)
+    office.type("Reason", "Nothing to hear")
+    record_all(joined("ann"), id, [heard(10, 90, :b, 18)])
+    wait(5s)
+    before = look_at(sue, id)
+    office.click(css("dialog .primary"))
+    expect office.has_text(css("dialog"), "has changed since") and look_at(sue, id) == before
+
+    office.click(css("dialog .primary"))
+    expect look_at(sue, id).history.last()?.text.ends_with(": Nothing to hear") == true
+  })
+}
+
+test "one reading stops setting it aside once, and then the approval once more" {
+  set_time_limit(2m)
+  play(() => {
+    sue = signed_in("sue")
+    id = ready_to_approve(sue)
+    office = sue.open_tab("/leaks/{id}")
+    record_all(joined("ann"), id, [from_78_to_82])
+    wait(5s)
+    office.click("Set aside reading 3")
+    office.type("Reason", "A pump was running")
+    office.click(css("dialog .primary"))
+    expect office.has_text(css("dialog"), "has changed since")
+    office.click(css("dialog .primary"))
+
+    approve_on(office)
+    expect office.has_text(css("body"), "has changed since") and look_at(sue, id).stage is :ready
+    approve_on(office)
+    expect headline(office) == "Cleared to dig"
+  })
+}
+
+test "a reading that comes while a hold waits to be lifted stops the lifting once" {
+  set_time_limit(2m)
+  play(() => {
+    (ann, sue) = (joined("ann"), signed_in("sue"))
+    id = cleared_leak(sue)
+    record_all(ann, id, [heard(10, 90, :a, 0)])
+    sue.send(Server.readings.set_aside(seen_by(sue, id), 3, "A pump was running"))
+    office = sue.open_tab("/leaks/{id}")
+    expect headline(office) == "On hold: don't dig"
+    expect office.has_text(css(".verdict"), only_waiting)
+
+    record_all(ann, id, [from_40_to_44])
+    wait(5s)
+    office.click("Lift the hold")
+    expect office.has_text(css("body"), "has changed since") and look_at(sue, id).stage is :on_hold
+    office.click("Lift the hold")
+    expect headline(office) == "Cleared to dig"
+  })
+}
+
+// ## Whatever the supervisor does meanwhile
 
 fn expect_approval_to_be_stopped_once(office: BrowserTab) {
   approve_on(office)
@@ -228,6 +364,19 @@ test "opening the screen counts as looking, even by Back" {
 }
 
 // ## A new button
+
+test "a dry hole doesn't stop an approval on a screen that hadn't offered one before" {
+  set_time_limit(2m)
+  play(() => {
+    (ann, sue) = (joined("ann"), signed_in("sue"))
+    id = cleared_leak(sue)
+    office = sue.open_tab("/leaks/{id}")
+    ann.send(reporting(ann, id, :dry))
+    expect becomes_true(5s, () => headline(office) == "Ready for approval")
+    approve_on(office)
+    expect headline(office) == "Cleared to dig"
+  })
+}
 
 test "a change doesn't stop a button that it brought for the first time, but a later one does" {
   set_time_limit(5m)

@@ -1,12 +1,10 @@
 // Approving and digging, through the page.
 import test_tabs { css }
-import server/scenarios { becomes_true, wait }
+import server/scenarios { becomes_true }
 import ../share/examples { from_78_to_82, heard }
 import ./account { joined, signed_in }
-import ./helpers/requests {
-  approve_now, cleared_leak, look_at, ready_to_approve, record_all, reporting, seen_by,
-}
-import ./helpers/screens { approve_on, headline }
+import ./helpers/requests { cleared_leak, ready_to_approve, record_all, reporting, seen_by }
+import ./helpers/screens { headline }
 import ./main { play }
 import ./readings
 
@@ -39,34 +37,6 @@ test "a supervisor approves a dig, and the crew finds the leak" {
     expect van.texts(css(".figure")) == ["Found at {position} m"]
     expect van.is_visible("That's {side} the approved stretch, 41.00–44.00 m.")
     expect not van.is_visible("Record reading")
-  })
-}
-
-test "a reading that comes while the supervisor is deciding stops the approval" {
-  set_time_limit(2m)
-  play(() => {
-    (ann, sue) = (joined("ann"), signed_in("sue"))
-    id = ready_to_approve(sue)
-    office = sue.open_tab("/leaks/{id}")
-    office.click("Approve dig")
-
-    // Either the page hears of the reading in time, or the reading overtakes the approval.
-    if each(true, false) {
-      record_all(ann, id, [heard(10, 90, :b, 18)])
-      wait(5s)
-      office.click("Approve")
-    } else {
-      office.set_network(:late_request(2s))
-      office.click("Approve")
-      record_all(ann, id, [heard(10, 90, :b, 18)])
-      office.set_network(:ok)
-      wait(5s)
-    }
-
-    expect office.has_text(css("body"), "has changed since") and look_at(sue, id).permit is none
-    office.click("Approve dig")
-    office.click("Approve")
-    expect office.texts(css(".figure")) == ["41.00–43.00 m"]
   })
 }
 
@@ -138,105 +108,5 @@ test "the crew is told to stop when a dig goes on hold, and when it's withdrawn"
     van.click("Save")
     expect van.texts(css(".history p"))[0]
       == "Dug a dry hole at 41.00–44.00 m (recorded after the withdrawal)"
-  })
-}
-
-// ## A screen that stays open
-// The page can't tell what has been read, so someone else's change stops the next decision once,
-// even if it's on the screen by then.
-
-test "a dry hole that's recorded while the supervisor watches stops their next approval once" {
-  set_time_limit(2m)
-  play(() => {
-    (ann, sue) = (joined("ann"), signed_in("sue"))
-    id = ready_to_approve(sue)
-    office = sue.open_tab("/leaks/{id}")
-    approve_on(office)
-    ann.send(reporting(ann, id, :dry))
-    wait(each(5s, 1h))
-    expect headline(office) == "Ready for approval"
-
-    office.click("Approve dig")
-    expect office.has_text(css("dialog"), "Careful: the hole at 41.00–44.00 m was dry.")
-    office.click("Approve")
-    expect office.has_text(css("body"), "has changed since") and look_at(sue, id).permit is none
-
-    approve_on(office)
-    expect headline(office) == "Cleared to dig"
-    expect look_at(sue, id).history.map(line => line.text)[3..] == [
-      "Approved a dig at 41.00–44.00 m",
-      "Dug a dry hole at 41.00–44.00 m",
-      "Approved a dig at 41.00–44.00 m",
-    ]
-  })
-}
-
-test "a dry hole doesn't stop an approval on a screen that hadn't offered one before" {
-  set_time_limit(2m)
-  play(() => {
-    (ann, sue) = (joined("ann"), signed_in("sue"))
-    id = cleared_leak(sue)
-    office = sue.open_tab("/leaks/{id}")
-    ann.send(reporting(ann, id, :dry))
-    expect becomes_true(5s, () => headline(office) == "Ready for approval")
-    approve_on(office)
-    expect headline(office) == "Cleared to dig"
-  })
-}
-
-test "a reading that moves the stretch just before the press stops the approval once" {
-  set_time_limit(2m)
-  play(() => {
-    sue = signed_in("sue")
-    id = ready_to_approve(sue)
-    office = sue.open_tab("/leaks/{id}")
-    record_all(joined("ann"), id, [heard(10, 90, :b, 18)])
-    expect becomes_true(5s, () => office.is_visible("41.00–43.00 m"))
-    approve_on(office)
-    expect office.has_text(css("body"), "has changed since") and look_at(sue, id).permit is none
-    approve_on(office)
-    expect office.texts(css(".figure")) == ["41.00–43.00 m"]
-  })
-}
-
-test "a change that comes while a reason is being typed stops that decision once" {
-  set_time_limit(2m)
-  play(() => {
-    sue = signed_in("sue")
-    id = ready_to_approve(sue)
-    button = each("Withdraw approval", "Set aside reading 1", "Close without digging")
-    if button == "Withdraw approval" { approve_now(sue, id) }
-    office = sue.open_tab("/leaks/{id}")
-    office.click(button)
-    office.type("Reason", "Nothing to hear")
-    record_all(joined("ann"), id, [heard(10, 90, :b, 18)])
-    wait(5s)
-    before = look_at(sue, id)
-    office.click(css("dialog .primary"))
-    expect office.has_text(css("dialog"), "has changed since") and look_at(sue, id) == before
-
-    office.click(css("dialog .primary"))
-    expect look_at(sue, id).history.last()?.text.ends_with(": Nothing to hear") == true
-  })
-}
-
-test "one reading stops setting it aside once, and then the approval once more" {
-  set_time_limit(2m)
-  play(() => {
-    sue = signed_in("sue")
-    id = ready_to_approve(sue)
-    office = sue.open_tab("/leaks/{id}")
-    record_all(joined("ann"), id, [from_78_to_82])
-    wait(5s)
-    office.click("Set aside reading 3")
-    office.type("Reason", "A pump was running")
-    office.click(css("dialog .primary"))
-    expect office.has_text(css("dialog"), "has changed since")
-    office.click(css("dialog .primary"))
-
-    approve_on(office)
-    expect office.has_text(css("body"), "has changed since") and look_at(sue, id).stage is :ready
-    approve_on(office)
-    expect headline(office) == "Cleared to dig"
   })
 }

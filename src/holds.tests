@@ -1,6 +1,6 @@
 // A dig that has gone on hold stays there until a supervisor lifts it.
 import test_tabs { css }
-import server/scenarios { becomes_true, kill, start, wait }
+import server/scenarios { becomes_true, kill, start }
 import ../share/examples { from_40_to_44, from_41_to_45, heard, mill_lane, usual }
 import ../share/pipe { Stretch }
 import ./account { joined, signed_in }
@@ -8,14 +8,12 @@ import ./digs
 import ./helpers/requests {
   approve_now, cleared_leak, hold_briefly, lift_now, look_at, ready_to_approve, record_all, seen_by,
 }
-import ./helpers/screens { headline }
+import ./helpers/screens { headline, only_waiting }
 import ./leak { Leak, Permit, Stamp }
 import ./main { play }
 import ./readings
 
 with scenarios, test_tabs
-
-const only_waiting = "It's only waiting for a supervisor to lift the hold."
 
 test "a hold outlasts the crew's own reading and a restart, until a supervisor lifts it" {
   set_time_limit(2m)
@@ -44,26 +42,6 @@ test "a hold outlasts the crew's own reading and a restart, until a supervisor l
     expect not van.has_text(css(".verdict"), only_waiting)
     expect van.texts(css(".history p"))[0] == "Lifted the hold"
     expect van.texts(css(".history small"))[0].starts_with("sue, ")
-  })
-}
-
-test "a reading that comes while a hold waits to be lifted stops the lifting once" {
-  set_time_limit(2m)
-  play(() => {
-    (ann, sue) = (joined("ann"), signed_in("sue"))
-    id = cleared_leak(sue)
-    record_all(ann, id, [heard(10, 90, :a, 0)])
-    sue.send(Server.readings.set_aside(seen_by(sue, id), 3, "A pump was running"))
-    office = sue.open_tab("/leaks/{id}")
-    expect headline(office) == "On hold: don't dig"
-    expect office.has_text(css(".verdict"), only_waiting)
-
-    record_all(ann, id, [from_40_to_44])
-    wait(5s)
-    office.click("Lift the hold")
-    expect office.has_text(css("body"), "has changed since") and look_at(sue, id).stage is :on_hold
-    office.click("Lift the hold")
-    expect headline(office) == "Cleared to dig"
   })
 }
 

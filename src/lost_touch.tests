@@ -1,13 +1,14 @@
 // What an open screen tells a crew when it can't follow the leak.
 import test_server { every_time }
-import test_tabs { BrowserTab }
+import test_tabs { BrowserTab, css }
 import server/scenarios { becomes_true, wait }
-import ../share/examples { from_78_to_82 }
+import ../share/examples { from_78_to_82, uneven }
 import ./account { joined, sign_in_by_form, signed_in }
-import ./helpers/requests { cleared_leak, record_all }
+import ./digs
+import ./helpers/requests { cleared_leak, look_at, record_all, seen_by }
 import ./helpers/screens {
-  is_warned, lose_signal, lose_signal_and_dismiss_the_notice, marks_shown, shows_hold,
-  stops_the_crew,
+  Van, cut_here, dismiss_all, headline, is_warned, lose_signal, lose_signal_and_dismiss_the_notice,
+  marks_shown, shows_hold, stops_the_crew, type_reading,
 }
 import ./main { play }
 import ./people { end_session, invited }
@@ -20,6 +21,30 @@ fn expect_to_stop_the_crew(tab: BrowserTab, time: Duration) {
     wait(500ms)
     expect stops_the_crew(tab)
   }
+}
+
+test "a screen that has lost touch doesn't say to cut, until it hears that the dig still stands" {
+  set_time_limit(2m)
+  play(() => {
+    (ann, sue) = (joined("ann"), signed_in("sue"))
+    id = cleared_leak(sue, uneven)
+    van = Van(ann, id)
+    van.expect_to_show("Cleared to dig", [cut_here])
+    tabs = [copy van.screen, copy van.board]
+    for tab in tabs { tab.set_network(:offline) }
+    is_withdrawn = each(true, false)
+    if is_withdrawn { sue.send(Server.digs.withdraw(seen_by(sue, id), "Gas main")) }
+    wait(45s)
+    van.expect_to_show("Cleared to dig", [])
+
+    for tab in tabs { tab.set_network(:ok) }
+    expect becomes_true(1m, () => tabs.all(tab => tab.count(css(".stale")) == 0))
+    if is_withdrawn {
+      van.expect_to_show("Ready for approval", [])
+    } else {
+      van.expect_to_show("Cleared to dig", [cut_here])
+    }
+  })
 }
 
 test "a moment of signal doesn't bring back the marks during a hold" {
@@ -53,6 +78,45 @@ test "once the signal stays, a dig that still stands gets its marks back without
     van.set_network(:ok)
     expect becomes_true(10s, () => not is_warned(van))
     expect marks_shown(van) == ["Cut between the marks: 41.00–44.00 m (3.00 m)"]
+  })
+}
+
+// ## During a save
+
+test "with no signal, a crew is warned, and keeps the reading that they typed" {
+  set_time_limit(2m)
+  play(() => {
+    (ann, sue) = (joined("ann"), signed_in("sue"))
+    id = cleared_leak(sue)
+    van = ann.open_tab("/leaks/{id}")
+    van.set_network(:offline)
+    record_all(sue, id, [from_78_to_82])
+    type_reading(van, "10", "90", "B", "16")
+    van.click("Record reading")
+    wait(1m)
+    expect van.has_text(css("body"), "out of date. Don't start digging")
+    expect van.value("Later by") == "16"
+
+    van.set_network(:ok)
+    van.click("Record reading")
+    expect becomes_true(30s, () => headline(van) == "On hold: don't dig")
+    expect look_at(ann, id).readings.size == 4 and van.count(css(".stale")) == 0
+  })
+}
+
+test "a crew whose signal dies in the middle of a save is warned too" {
+  set_time_limit(2m)
+  play(() => {
+    (ann, sue) = (joined("ann"), signed_in("sue"))
+    id = cleared_leak(sue)
+    van = ann.open_tab("/leaks/{id}")
+    type_reading(van, "60", "100", "B", "0")
+    van.set_network(:lost_reply(1))
+    van.click("Record reading")
+    van.set_network(:offline)
+    wait(10m)
+    expect look_at(sue, id).stage is :on_hold and headline(van) == "Cleared to dig"
+    expect van.has_text(css("body"), "out of date. Don't start digging")
   })
 }
 
@@ -90,6 +154,59 @@ test "however the signal comes and goes, a screen is right or it warns" {
     expect becomes_true(10s, () => not is_warned(van))
     expect if hold is :never_held { marks_shown(van).size == 1 } else { shows_hold(van) }
   })
+}
+
+// Whatever they're doing, and however the line fails, a withdrawal can't go unseen without
+// warning.
+test "nobody is left cleared to dig by a screen that can't hear the server" {
+  set_time_limit(5m)
+  play(() => {
+    sue = signed_in("sue")
+    id = cleared_leak(sue)
+    van = sue.open_tab("/leaks/{id}")
+    save = begin(van, each(Doing.all))
+    if each(true, false) {
+      van.set_network(:offline)
+    } else {
+      van.set_network(each(:lost_request(every_time), :lost_reply(every_time)), only: "/_calls/")
+    }
+
+    if save is some(button) { van.click(button) }
+    sue.send(Server.digs.withdraw(seen_by(sue, id), "Gas main"))
+
+    // Someone in a hurry gets rid of every message and dialog that they can.
+    for pause in [5s, 40s] {
+      wait(pause)
+      dismiss_all(van)
+    }
+
+    van.press("escape")
+    for pause in [0s, 2m] {
+      wait(pause)
+      expect headline(van) == "Cleared to dig" and is_warned(van)
+    }
+
+    van.set_network(:ok)
+    expect becomes_true(1m, () => headline(van) == "Ready for approval" and not is_warned(van))
+  })
+}
+
+type Doing = nothing | saving_a_reading | filling_in_a_dialog | saving_a_dialog
+
+// Returns the button that they're about to press, if any.
+fn begin(tab: BrowserTab, doing: Doing) -> Text? {
+  match doing {
+    :nothing => none
+    :saving_a_reading => {
+      type_reading(tab, "10", "90", "B", "16")
+      "Record reading"
+    }
+    :filling_in_a_dialog | :saving_a_dialog => {
+      tab.click("Change settings")
+      tab.type("Length limit", "4")
+      if doing is :saving_a_dialog { "Save" } else { none }
+    }
+  }
 }
 
 test "a screen whose session ended doesn't say to cut until it has caught up" {

@@ -1,6 +1,6 @@
 // Where the crew is told to paint the road.
 import test_tabs { css }
-import server/scenarios { TestClient, becomes_true, kill, start, wait }
+import server/scenarios { TestClient, becomes_true, kill, start }
 import ../share/examples { heard, uneven }
 import ./account { joined, signed_in }
 import ./digs
@@ -122,30 +122,6 @@ test "a mark stops at the pipe's end, which is still warned of" {
     expect van.screen.texts(css(".figure")) == ["117.95–119.95 m"]
     beyond = "Careful: the leak may be beyond this end of the pipe."
     expect van.screen.is_visible(beyond) and van.board.is_visible(beyond)
-  })
-}
-
-test "a screen that has lost touch doesn't say to cut, until it hears that the dig still stands" {
-  set_time_limit(2m)
-  play(() => {
-    (ann, sue) = (joined("ann"), signed_in("sue"))
-    id = cleared_leak(sue, uneven)
-    van = Van(ann, id)
-    van.expect_to_show("Cleared to dig", [cut_here])
-    tabs = [copy van.screen, copy van.board]
-    for tab in tabs { tab.set_network(:offline) }
-    is_withdrawn = each(true, false)
-    if is_withdrawn { sue.send(Server.digs.withdraw(seen_by(sue, id), "Gas main")) }
-    wait(45s)
-    van.expect_to_show("Cleared to dig", [])
-
-    for tab in tabs { tab.set_network(:ok) }
-    expect becomes_true(1m, () => tabs.all(tab => tab.count(css(".stale")) == 0))
-    if is_withdrawn {
-      van.expect_to_show("Ready for approval", [])
-    } else {
-      van.expect_to_show("Cleared to dig", [cut_here])
-    }
   })
 }
 

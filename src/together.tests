@@ -1,7 +1,7 @@
-// What happens between people, and when the network or the server lets them down.
+// What happens between people, and when the network or the server lets them down. What a
+// screen shows meanwhile is in lost_touch.tests.
 import tasks
-import test_server { every_time }
-import test_tabs { BrowserTab, css }
+import test_tabs
 import server/scenarios { TestClient, becomes_true, kill, start, wait }
 import ../share/examples { from_40_to_44, from_78_to_82, off_by_8 }
 import ./account { joined, signed_in }
@@ -11,7 +11,7 @@ import ./helpers/requests {
   approve_now, cleared_leak, hold_briefly, look_at, open_mill_lane, ready_to_approve, record_all,
   recording, reporting, seen_by, testing, withdrawn_dig,
 }
-import ./helpers/screens { dismiss_all, headline, is_warned, type_reading }
+import ./helpers/screens { type_reading }
 import ./main { play }
 import ./people { invited }
 
@@ -176,43 +176,6 @@ test "a reading is saved once, whatever the network does" with test_tabs {
   })
 }
 
-test "with no signal, a crew is warned, and keeps the reading that they typed" with test_tabs {
-  set_time_limit(2m)
-  play(() => {
-    (ann, sue) = (joined("ann"), signed_in("sue"))
-    id = cleared_leak(sue)
-    van = ann.open_tab("/leaks/{id}")
-    van.set_network(:offline)
-    record_all(sue, id, [from_78_to_82])
-    type_reading(van, "10", "90", "B", "16")
-    van.click("Record reading")
-    wait(1m)
-    expect van.has_text(css("body"), "out of date. Don't start digging")
-    expect van.value("Later by") == "16"
-
-    van.set_network(:ok)
-    van.click("Record reading")
-    expect becomes_true(30s, () => headline(van) == "On hold: don't dig")
-    expect look_at(ann, id).readings.size == 4 and van.count(css(".stale")) == 0
-  })
-}
-
-test "a crew whose signal dies in the middle of a save is warned too" with test_tabs {
-  set_time_limit(2m)
-  play(() => {
-    (ann, sue) = (joined("ann"), signed_in("sue"))
-    id = cleared_leak(sue)
-    van = ann.open_tab("/leaks/{id}")
-    type_reading(van, "60", "100", "B", "0")
-    van.set_network(:lost_reply(1))
-    van.click("Record reading")
-    van.set_network(:offline)
-    wait(10m)
-    expect look_at(sue, id).stage is :on_hold and headline(van) == "Cleared to dig"
-    expect van.has_text(css("body"), "out of date. Don't start digging")
-  })
-}
-
 test "an approval is given once, even if the server crashes or its disk fails" {
   play(() => {
     sue = signed_in("sue")
@@ -237,59 +200,4 @@ test "a leak is just as it was after a restart, and an old approval is still ref
     expect look_at(sue, id) == before and sue.send(Server.board.open_leaks()).leaks.size == 1
     expect sue.send(Server.digs.approve(seen)) fails e and e.code == "changed_elsewhere"
   })
-}
-
-// ## A screen that has lost touch
-
-// Whatever they're doing, and however the line fails, a withdrawal can't go unseen without
-// warning.
-test "nobody is left cleared to dig by a screen that can't hear the server" with test_tabs {
-  set_time_limit(5m)
-  play(() => {
-    sue = signed_in("sue")
-    id = cleared_leak(sue)
-    van = sue.open_tab("/leaks/{id}")
-    save = begin(van, each(Doing.all))
-    if each(true, false) {
-      van.set_network(:offline)
-    } else {
-      van.set_network(each(:lost_request(every_time), :lost_reply(every_time)), only: "/_calls/")
-    }
-
-    if save is some(button) { van.click(button) }
-    sue.send(Server.digs.withdraw(seen_by(sue, id), "Gas main"))
-
-    // Someone in a hurry gets rid of every message and dialog that they can.
-    for pause in [5s, 40s] {
-      wait(pause)
-      dismiss_all(van)
-    }
-
-    van.press("escape")
-    for pause in [0s, 2m] {
-      wait(pause)
-      expect headline(van) == "Cleared to dig" and is_warned(van)
-    }
-
-    van.set_network(:ok)
-    expect becomes_true(1m, () => headline(van) == "Ready for approval" and not is_warned(van))
-  })
-}
-
-type Doing = nothing | saving_a_reading | filling_in_a_dialog | saving_a_dialog
-
-// Returns the button that they're about to press, if any.
-fn begin(tab: BrowserTab, doing: Doing) -> Text? {
-  match doing {
-    :nothing => none
-    :saving_a_reading => {
-      type_reading(tab, "10", "90", "B", "16")
-      "Record reading"
-    }
-    :filling_in_a_dialog | :saving_a_dialog => {
-      tab.click("Change settings")
-      tab.type("Length limit", "4")
-      if doing is :saving_a_dialog { "Save" } else { none }
-    }
-  }
 }

@@ -34,6 +34,8 @@ pub fn figures(tab: BrowserTab) -> List<Text> { tab.texts(css(".checks strong"))
 
 pub fn met(tab: BrowserTab) -> List<Text> { tab.texts(css(".checks .met strong")) }
 
+pub const only_waiting = "It's only waiting for a supervisor to lift the hold."
+
 pub const test_shorter_first =
   "There may be an unmarked section. Test a shorter span before changing the speed."
 
