@@ -31,6 +31,9 @@ pub const narrower = heard(10, 90, :b, 18)
 // These share 41.27 to 43.77 m.
 pub const uneven: List<Measurement> = [heard(10, 90, :b, 16.46), heard(20, 60, :a, 6.54)]
 
+// These share 41.01 to 44.01 m, which leaves no room to round the marks.
+pub const at_the_limit: List<Measurement> = [heard(10, 90, :b, 15.98), heard(20, 60, :a, 6.02)]
+
 // ## Tap tests on Mill Lane
 
 pub const fitting = heard(30, 110, :a, 80)

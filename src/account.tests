@@ -1,7 +1,8 @@
 // Scenes get their users from `joined`, `signed_in` and `join_by_form`, and from people.tests.
 import test_tabs { BrowserTab, open_tab }
 import server/scenarios {
-  Checkpoint, Reply, TestClient, anonymous, as_user, becomes_true, checkpoint, last_as_reply,
+  Checkpoint, Reply, TestClient, anonymous, as_user, becomes_true, checkpoint, consistently,
+  last_as_reply,
 }
 import ./main { play }
 import ./people { invited }
@@ -70,13 +71,18 @@ test "signing in takes the right password, which its owner can change" with scen
   })
 }
 
-test "nobody joins without the code that was mailed to their address" with scenarios {
+test "nobody can join by themselves, with a code or without" with scenarios, test_tabs {
   play(() => {
+    tab = open_tab("/")
+    expect tab.is_visible("Sign in") and not tab.is_visible("Create an account")
+
     since = checkpoint()
-    _ = post_join("ann", none)
-    code = if anyone_may_join { mailed_code("ann", since) } else { "" }
-    refusal = if anyone_may_join { "That code is wrong" } else { "You need an invitation" }
-    expect post_join("bo", code).contains(refusal)
+    for code in [none, some(""), some("k7qm-2x9d-ht4b")] {
+      refusal = post_join("bo", code)
+      expect refusal.status() == 403 and refusal.contains("You need an invitation to join.")
+    }
+
+    expect consistently(20s, () => since.outgoing_calls("MAIL").is_empty())
     expect anonymous().send(Server.account.sign_in("bo@example.com", "a-password")) fails _
   })
 }

@@ -350,6 +350,23 @@ test "the same supervisor's change on another device does stop a decision" {
   })
 }
 
+test "a save that changed nothing isn't taken for the supervisor's next change elsewhere" {
+  set_time_limit(2m)
+  play(() => {
+    sue = signed_in("sue")
+    id = ready_to_approve(sue)
+    office = sue.open_tab("/leaks/{id}")
+    before = look_at(sue, id).history
+    office.click(each("Edit pipe", "Change settings"))
+    office.click("Save")
+    expect office.count(css("dialog")) == 0 and look_at(sue, id).history == before
+
+    record_all(sue, id, [narrower])
+    wait(2s)
+    expect_approval_to_be_stopped_once(office)
+  })
+}
+
 test "opening the screen counts as looking, even by Back" {
   set_time_limit(2m)
   play(() => {

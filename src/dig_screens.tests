@@ -1,14 +1,64 @@
 // Approving and digging, through the page.
-import test_tabs { css }
+import test_tabs { css, open_tab }
 import server/scenarios { becomes_true }
 import ../share/examples { from_78_to_82, heard }
-import ./account { joined, signed_in }
+import ./account { joined, sign_in_by_form, signed_in }
 import ./helpers/requests { cleared_leak, ready_to_approve, record_all, reporting, seen_by }
-import ./helpers/screens { headline }
+import ./helpers/screens {
+  approve_on, cut_here, figures, headline, marks_shown, type_reading, type_test,
+}
 import ./main { play }
 import ./readings
 
 with scenarios, test_tabs
+
+// README.md takes a newcomer through these steps, so keep the two alike.
+test "on a new server, the first supervisor takes a leak from opening to a find" {
+  set_time_limit(2m)
+  play(() => {
+    tab = open_tab("/")
+    sign_in_by_form(tab, "sue", "a-password")
+    tab.click("Open a leak")
+    for (label, text) in [
+      ("Street", "Mill Lane"),
+      ("Pipe", "150 mm cast iron"),
+      ("Zero point", "Valve V-12"),
+      ("Pipe length", "120"),
+      ("Sound speed", "1000"),
+      ("Margin", "2"),
+      ("Length limit", "3"),
+    ] {
+      tab.type(label, text)
+    }
+
+    tab.click("Open leak")
+    type_reading(tab, "10", "90", "B", "16.46")
+    tab.click("Record reading")
+    expect tab.texts(css(".range")) == ["39.77–43.77 m"]
+    expect headline(tab) == "Needs a second placement"
+
+    type_reading(tab, "20", "60", "A", "6.54")
+    tab.click("Record reading")
+    expect headline(tab) == "Ready for approval" and figures(tab)[1] == "41.27–43.77 m"
+
+    tab.click("Record a tap test")
+    type_test(tab, "10", "90", "B", "80")
+    tab.click("Record test")
+    expect figures(tab)[3] == "Fits"
+
+    approve_on(tab)
+    expect marks_shown(tab) == [cut_here]
+
+    tab.click("Record what you found")
+    tab.click("The leak")
+    tab.type("Found at", "42.5")
+    tab.click("Save")
+    tab.click("Board")
+    expect tab.is_visible("No open leaks")
+    tab.click("Closed")
+    expect tab.texts(css("tbody td"))[..5] == ["Mill Lane", "150 mm cast iron", "42.50 m", "2", "0"]
+  })
+}
 
 test "a supervisor approves a dig, and the crew finds the leak" {
   set_time_limit(2m)

@@ -2,13 +2,13 @@
 import test_server { every_time }
 import test_tabs { BrowserTab, css }
 import server/scenarios { becomes_true, wait }
-import ../share/examples { from_78_to_82, uneven }
+import ../share/examples { at_the_limit, from_78_to_82, uneven }
 import ./account { joined, sign_in_by_form, signed_in }
 import ./digs
-import ./helpers/requests { cleared_leak, look_at, record_all, seen_by }
+import ./helpers/requests { cleared_leak, leak_with, look_at, record_all, seen_by }
 import ./helpers/screens {
   Van, cut_here, dismiss_all, headline, is_warned, lose_signal, lose_signal_and_dismiss_the_notice,
-  marks_shown, shows_hold, stops_the_crew, type_reading,
+  marks_shown, not_rounded, shows_hold, stops_the_crew, type_reading,
 }
 import ./main { play }
 import ./people { end_session, invited }
@@ -44,6 +44,39 @@ test "a screen that has lost touch doesn't say to cut, until it hears that the d
     } else {
       van.expect_to_show("Cleared to dig", [cut_here])
     }
+  })
+}
+
+test "the sentence about rounding goes with the marks, and comes back with them" {
+  set_time_limit(2m)
+  play(() => {
+    van = Van(joined("ann"), cleared_leak(signed_in("sue"), at_the_limit))
+    tabs = [copy van.screen, copy van.board]
+    for tab in tabs { lose_signal(tab) }
+    wait(45s)
+    expect tabs.all(is_warned)
+    van.expect_to_show("Cleared to dig", [])
+
+    for tab in tabs { tab.set_network(:ok) }
+    expect becomes_true(10s, () => not tabs.any(is_warned))
+    van.expect_to_show("Cleared to dig", [
+      "Cut between the marks: 41.01–44.01 m (3.00 m)",
+      not_rounded,
+    ])
+  })
+}
+
+test "the approval question keeps its marks under the warning, since it doesn't say to cut" {
+  set_time_limit(2m)
+  play(() => {
+    sue = signed_in("sue")
+    office = sue.open_tab("/leaks/{leak_with(sue, at_the_limit)}")
+    office.click("Approve dig")
+    lose_signal(office)
+    wait(45s)
+    expect is_warned(office)
+    expect office.texts(css(".marks > *"))
+      == ["Approving would give the marks: 41.01–44.01 m (3.00 m)", not_rounded]
   })
 }
 

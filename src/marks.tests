@@ -1,7 +1,7 @@
 // Where the crew is told to paint the road.
 import test_tabs { css }
 import server/scenarios { TestClient, becomes_true, kill, start }
-import ../share/examples { heard, uneven }
+import ../share/examples { at_the_limit, heard, uneven }
 import ./account { joined, signed_in }
 import ./digs
 import ./helpers/requests {
@@ -178,7 +178,7 @@ test "a stretch as long as the limit can still be approved, and the question say
   set_time_limit(2m)
   play(() => {
     sue = signed_in("sue")
-    id = leak_with(sue, [heard(10, 90, :b, 15.98), heard(20, 60, :a, 6.02)])
+    id = leak_with(sue, at_the_limit)
     office = sue.open_tab("/leaks/{id}")
     office.click("Approve dig")
     exact = "41.01–44.01 m (3.00 m)"
