@@ -1,8 +1,6 @@
-// Joining, signing in, and a user's own account.
+// Signing in, and a user's own account. People only get one by an invitation, in people.stet.
 import calls
 import server/backend { Password, Session, User }
-import ../share/joining { anyone_may_join }
-import ./account_mail
 import ./roles { Role }
 import ./state { database, State }
 
@@ -17,10 +15,8 @@ export query me(user: User, db: State) -> Me {
   Me { name: name_of(db, user.id), role, may_manage_people: role is :supervisor }
 }
 
-// The page calls this twice: the first call mails a code, and the second brings it. Without that, a
-// stranger could take someone's address, and be given their records by staff who go by it. The
-// function that's passed last runs in the transaction that adds the user. It can refuse them or
-// save rows.
+// The page never calls this. It's here so that anyone who asks to join is told why they can't.
+// allow(unread): a request has these fields, and is refused whatever they say.
 export mutation join(
   edit session: Session,
   name: UserName,
@@ -30,15 +26,10 @@ export mutation join(
 ) by anyone {
   safe to repeat
 
-  // Nobody gets an account unless a supervisor invites them. The tests follow `anyone_may_join`, so
-  // only this would notice if that were turned on.
+  // A reading can lead to a hole in the road, so nobody gets an account without an invitation.
   claim fails
 
-  if not anyone_may_join { fail calls.forbidden("You need an invitation to join.") }
-  account_mail.check_can_send()
-  backend.sign_up_with_code(edit session, email, password, code, database, (draft, user) => {
-    draft.state.names.insert(user.id, name)
-  })
+  fail calls.forbidden("You need an invitation to join.")
 }
 
 export mutation sign_in(edit session: Session, email: Text, password: Password) by anyone {
