@@ -3,16 +3,17 @@ import server/request_search
 import server/scenarios { Reply, TestClient, anonymous, as_user, checkpoint }
 import server/two_worlds
 import ../share/examples { from_40_to_44, heard, mill_lane, plastic, usual }
-import ./account { joined, mailed_code, signed_in }
+import ./account
 import ./details { Details }
 import ./digs { Finding }
+import ./helpers/accounts { id_of, invited, joined, mailed_code, signed_in }
 import ./helpers/requests {
   approve_now, cleared_leak, hold_briefly, lift_now, look_at, ready_to_approve, record_all,
   reporting, seen_by, set_settings, testing,
 }
 import ./leaks { NewLeak }
 import ./main { play }
-import ./people { id_of, invited }
+import ./people
 import ./readings
 import ./reset
 import ./tap_tests

@@ -1,7 +1,7 @@
 import test_tabs { css }
 import server/scenarios { becomes_true, wait }
 import ../share/examples { agreeing, from_40_to_44, from_78_to_82, heard }
-import ./account { joined, signed_in }
+import ./helpers/accounts { joined, signed_in }
 import ./helpers/requests { approve_now, leak_with, record_all, reporting, seen_by }
 import ./leak { Outcome }
 import ./leaks

@@ -5,8 +5,8 @@ import server/scenarios { TestClient, becomes_true, wait }
 import ../share/examples {
   fitting, from_40_to_44, from_41_to_45, from_78_to_82, heard, narrower, off_by_8,
 }
-import ./account { joined, sign_in_by_form, signed_in }
 import ./digs
+import ./helpers/accounts { end_session, invited, joined, sign_in_by_form, signed_in }
 import ./helpers/requests {
   approve_now, cleared_leak, hold_briefly, look_at, open_mill_lane, ready_to_approve, record_all,
   reporting, seen_by, testing,
@@ -14,7 +14,6 @@ import ./helpers/requests {
 import ./helpers/screens { approve_on, headline, only_waiting, type_reading, type_test }
 import ./leaks
 import ./main { play }
-import ./people { end_session, invited }
 import ./readings
 import ./tap_tests
 

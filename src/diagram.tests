@@ -2,7 +2,7 @@
 import test_tabs { BrowserTab, css }
 import server/scenarios
 import ../share/examples { from_78_to_82, heard, plastic, repair }
-import ./account { joined, signed_in }
+import ./helpers/accounts { joined, signed_in }
 import ./helpers/requests {
   approve_now, cleared_leak, open_mill_lane, ready_to_approve, record_all, reporting, seen_by,
   set_settings,

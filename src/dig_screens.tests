@@ -2,7 +2,7 @@
 import test_tabs { css, open_tab }
 import server/scenarios { becomes_true }
 import ../share/examples { from_78_to_82, heard }
-import ./account { joined, sign_in_by_form, signed_in }
+import ./helpers/accounts { joined, sign_in_by_form, signed_in }
 import ./helpers/requests { cleared_leak, ready_to_approve, record_all, reporting, seen_by }
 import ./helpers/screens {
   approve_on, cut_here, figures, headline, marks_shown, type_reading, type_test,

@@ -3,7 +3,7 @@ import server/scenarios
 import ../share/examples { from_40_to_44, from_41_to_45, from_78_to_82, heard }
 import ../share/listening { Measurement }
 import ../share/pipe { Stretch }
-import ./account { joined, signed_in }
+import ./helpers/accounts { joined, signed_in }
 import ./helpers/requests {
   approve_now, cleared_leak, leak_with, lift_now, look_at, ready_to_approve, record_all, recording,
   reporting, seen_by,

@@ -2,7 +2,7 @@
 import test_tabs { BrowserTab, css }
 import server/scenarios { TestClient }
 import ../share/examples { heard }
-import ./account { joined, signed_in }
+import ./helpers/accounts { joined, signed_in }
 import ./helpers/requests { ready_to_approve, seen_by, set_length, testing }
 import ./helpers/screens { figures, headline }
 import ./main { play }

@@ -1,7 +1,7 @@
 import test_tabs { css }
 import server/scenarios { wait }
-import ./account { joined, signed_in }
 import ./digs { Finding }
+import ./helpers/accounts { joined, signed_in }
 import ./helpers/requests {
   approve_now, look_at, ready_to_approve, reporting, seen_by, set_length, set_settings,
 }

@@ -3,8 +3,8 @@ import test_tabs { css }
 import server/scenarios { becomes_true, kill, start }
 import ../share/examples { from_40_to_44, from_41_to_45, heard, mill_lane, usual }
 import ../share/pipe { Stretch }
-import ./account { joined, signed_in }
 import ./digs
+import ./helpers/accounts { joined, signed_in }
 import ./helpers/requests {
   approve_now, cleared_leak, hold_briefly, lift_now, look_at, ready_to_approve, record_all, seen_by,
 }

@@ -1,15 +1,14 @@
 import test_tabs { css }
 import server/scenarios { becomes_true }
 import ../share/examples { from_40_to_44, heard, mill_lane, usual }
-import ./account { joined, signed_in }
 import ./digs
+import ./helpers/accounts { invited, joined, signed_in }
 import ./helpers/requests {
   approve_now, cleared_leak, look_at, open_mill_lane, ready_to_approve, record_all, seen_by,
   set_length, set_settings,
 }
 import ./helpers/screens { headline }
 import ./main { play }
-import ./people { invited }
 
 with scenarios
 

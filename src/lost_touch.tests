@@ -3,15 +3,14 @@ import test_server { every_time }
 import test_tabs { BrowserTab, css }
 import server/scenarios { becomes_true, wait }
 import ../share/examples { at_the_limit, from_78_to_82, uneven }
-import ./account { joined, sign_in_by_form, signed_in }
 import ./digs
+import ./helpers/accounts { end_session, invited, joined, sign_in_by_form, signed_in }
 import ./helpers/requests { cleared_leak, leak_with, look_at, record_all, seen_by }
 import ./helpers/screens {
   Van, cut_here, dismiss_all, headline, is_warned, lose_signal, lose_signal_and_dismiss_the_notice,
   marks_shown, not_rounded, shows_hold, stops_the_crew, type_reading,
 }
 import ./main { play }
-import ./people { end_session, invited }
 
 with scenarios, test_tabs
 

@@ -2,15 +2,14 @@
 import test_tabs { css }
 import server/scenarios { TestClient, becomes_true, kill, start }
 import ../share/examples { at_the_limit, heard, uneven }
-import ./account { joined, signed_in }
 import ./digs
+import ./helpers/accounts { invited, joined, signed_in }
 import ./helpers/requests {
   approve_now, cleared_leak, leak_with, lift_now, open_mill_lane, record_all, reporting, seen_by,
   set_length, set_settings,
 }
 import ./helpers/screens { Van, cut_here, figures, headline, not_rounded }
 import ./main { play }
-import ./people { invited }
 import ./readings
 
 with scenarios, test_tabs

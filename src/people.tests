@@ -1,29 +1,8 @@
-import test_tabs { BrowserTab }
-import server/scenarios { TestClient, anonymous, becomes_true, checkpoint }
-import ./account { mailed_code, signed_in }
+import test_tabs
+import server/scenarios { anonymous, checkpoint }
+import ./helpers/accounts { id_of, invited, mailed_code, signed_in }
 import ./main { play }
-import ./people
 import ./reset
-import ./roles { Role }
-
-// Returns someone whom the first supervisor has invited, and their account's id.
-pub fn invited(name: Str, role: Role = :crew) -> (TestClient, Text) {
-  (sue, since) = (signed_in("sue"), checkpoint())
-  sue.send(Server.people.invite(name, "{name}@example.com", role))
-  anonymous().send(Server.reset.set_password(mailed_code(name, since), "a-password"))
-  (signed_in(name), id_of(sue, name))
-}
-
-pub fn id_of(staff: TestClient, name: Str) -> Text {
-  everyone = staff.send(Server.people.list())
-  copy (everyone.first_where(it => it.email == "{name}@example.com") else panic("not listed")).id
-}
-
-// Signs someone out from afar, and waits until their open tab asks them to sign in again.
-pub fn end_session(staff: TestClient, id: Str, tab: BrowserTab) {
-  for is_disabled in [true, false] { staff.send(Server.people.set_disabled(id, is_disabled)) }
-  expect becomes_true(40s, () => tab.is_visible("Your session has ended."))
-}
 
 test "a supervisor invites another, demotes them, and disables them" with scenarios, test_tabs {
   play(() => {

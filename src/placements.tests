@@ -2,7 +2,7 @@
 import test_tabs { css }
 import server/scenarios { becomes_true }
 import ../share/examples { from_40_to_44, heard }
-import ./account { joined, signed_in }
+import ./helpers/accounts { joined, signed_in }
 import ./helpers/requests { approve_now, open_mill_lane, record_all, set_length, set_settings }
 import ./helpers/screens { figures, headline, met, type_reading }
 import ./main { play }

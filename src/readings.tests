@@ -2,7 +2,7 @@ import test_tabs { css }
 import server/scenarios { anonymous }
 import ../share/examples { from_40_to_44, from_41_to_45, from_78_to_82, heard }
 import ../share/pipe { Stretch }
-import ./account { joined, signed_in }
+import ./helpers/accounts { joined, signed_in }
 import ./helpers/requests { leak_with, look_at, open_mill_lane, record_all, recording, seen_by }
 import ./helpers/screens { figures, headline, met, type_reading }
 import ./main { play }

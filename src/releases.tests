@@ -10,7 +10,7 @@ import server/scenarios { kill, start_build, wait }
 import server/verbs { Verbs }
 import ../share/examples { from_78_to_82 }
 import ./account
-import ./account { joined, signed_in }
+import ./helpers/accounts { joined, signed_in }
 import ./helpers/requests { cleared_leak, record_all }
 import ./helpers/screens {
   dismiss_all, is_warned, lose_signal_and_dismiss_the_notice, shows_hold, stops_the_crew,

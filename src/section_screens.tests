@@ -3,11 +3,10 @@ import test_tabs { BrowserTab, css }
 import server/scenarios { kill, start, wait }
 import ../share/examples { heard, most_awkward, plastic, repair }
 import ../share/pipe { Meters, Section }
-import ./account { joined, signed_in }
+import ./helpers/accounts { invited, joined, signed_in }
 import ./helpers/requests { cleared_leak, look_at, open_mill_lane, record_all, set_settings }
 import ./helpers/screens { figures, headline, type_reading }
 import ./main { play }
-import ./people { invited }
 
 with scenarios, test_tabs
 

@@ -2,7 +2,7 @@
 import server/scenarios
 import ../share/examples { mill_lane, plastic, repair, repaired }
 import ../share/pipe { Pipe, Section, Sections }
-import ./account { joined, signed_in }
+import ./helpers/accounts { joined, signed_in }
 import ./helpers/requests { look_at, open_mill_lane, set_length, set_settings }
 import ./leaks { NewLeak }
 import ./main { play }

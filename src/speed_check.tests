@@ -4,7 +4,7 @@ import server/scenarios { becomes_true }
 import ../share/examples {
   fitting, from_40_to_44, from_41_to_45, from_78_to_82, heard, off_by_8, plastic,
 }
-import ./account { joined, signed_in }
+import ./helpers/accounts { joined, signed_in }
 import ./helpers/requests {
   approve_now, cleared_leak, lift_now, look_at, open_mill_lane, ready_to_approve, record_all,
   seen_by, set_settings, testing,

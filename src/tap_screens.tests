@@ -3,14 +3,13 @@ import test_tabs { BrowserTab, css }
 import server/scenarios { TestClient, becomes_true, wait }
 import ../share/examples { heard, off_by_8, plastic, repair, usual }
 import ../share/pipe { Settings }
-import ./account { joined, signed_in }
+import ./helpers/accounts { invited, joined, signed_in }
 import ./helpers/requests {
   leak_with, look_at, open_mill_lane, ready_to_approve, record_all, seen_by, set_settings, testing,
 }
 import ./helpers/screens { figures, headline, test_shorter_first, type_test }
 import ./leaks
 import ./main { play }
-import ./people { invited }
 import ./tap_tests
 
 with scenarios, test_tabs

@@ -1,7 +1,7 @@
 import server/scenarios { kill, start }
 import ../share/examples { fitting, from_40_to_44, from_41_to_45, heard }
-import ./account { joined, signed_in }
 import ./digs
+import ./helpers/accounts { joined, signed_in }
 import ./helpers/requests {
   approve_now, look_at, open_mill_lane, record_all, seen_by, set_length, testing,
 }

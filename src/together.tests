@@ -4,16 +4,16 @@ import tasks
 import test_tabs
 import server/scenarios { TestClient, becomes_true, kill, start, wait }
 import ../share/examples { from_40_to_44, from_78_to_82, off_by_8 }
-import ./account { joined, signed_in }
 import ./board
 import ./digs { Finding }
+import ./helpers/accounts { invited, joined, signed_in }
 import ./helpers/requests {
   approve_now, cleared_leak, hold_briefly, look_at, open_mill_lane, ready_to_approve, record_all,
   recording, reporting, seen_by, testing, withdrawn_dig,
 }
 import ./helpers/screens { type_reading }
 import ./main { play }
-import ./people { invited }
+import ./people
 
 with scenarios
 

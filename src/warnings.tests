@@ -3,7 +3,7 @@ import server/scenarios { TestClient, becomes_true }
 import ../share/examples { from_40_to_44, from_41_to_45, heard }
 import ../share/listening { Measurement }
 import ../share/pipe { Position }
-import ./account { joined, signed_in }
+import ./helpers/accounts { joined, signed_in }
 import ./helpers/requests {
   approve_now, leak_with, open_mill_lane, ready_to_approve, record_all, reporting, seen_by,
 }

@@ -4,9 +4,9 @@ import test_tabs { css }
 import server/scenarios { becomes_true }
 import ../share/examples { from_78_to_82, mill_lane }
 import ../share/pipe { Pipe }
-import ./account { joined, signed_in }
 import ./board
 import ./digs { Finding }
+import ./helpers/accounts { joined, signed_in }
 import ./helpers/requests { approve_now, look_at, record_all, seen_by, set_settings, withdrawn_dig }
 import ./helpers/screens { headline }
 import ./leaks
