@@ -25,7 +25,7 @@ pub fn Measurement.first_to_hear(self) -> Position {
 }
 
 // Whether the listeners are in two places on a pipe of this length.
-pub fn Measurement.fits(self, length: Length) -> Bool { @a != @b and max(@a, @b) <= length }
+pub fn Measurement.is_on_pipe(self, length: Length) -> Bool { @a != @b and max(@a, @b) <= length }
 
 // A speed times a delay's units is a distance in hundredths of a millimeter.
 pub const per_centimeter = 1_000
@@ -154,7 +154,7 @@ pub fn Measurement.range(self, length: Length, settings: Settings) -> Stretch? {
 
   // With no sections, both can be said by distances alone, but for half a centimeter of rounding.
   claim every leak: Position {
-    if settings.sections.is_empty() and @fits(length) and leak <= length {
+    if settings.sections.is_empty() and @is_on_pipe(length) and leak <= length {
       if result is some(found) and found.from <= leak <= found.to {
         mismatch(self, settings.speed, leak) <= 2_000 * settings.margin.units + 1_000
       } else {
@@ -163,7 +163,7 @@ pub fn Measurement.range(self, length: Length, settings: Settings) -> Stretch? {
     }
   }
 
-  if not @fits(length) { return none }
+  if not @is_on_pipe(length) { return none }
   (between, center) = (@placement(), @center(settings))
   prove every leak: Position {
     if @is_good_for(leak, length, settings) {
@@ -207,7 +207,7 @@ pub fn Measurement.problem(self, length: Length, settings: Settings) -> Text? {
 
 pub fn Measurement.listener_problem(self, length: Length) -> Text? {
   if @a == @b { return "The listeners have to be in two different places." }
-  if @fits(length) { return none }
+  if @is_on_pipe(length) { return none }
   "Both listeners have to be on the pipe, which ends at {length} m."
 }
 

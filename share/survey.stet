@@ -67,7 +67,7 @@ pub fn Survey.speed_check(self) -> SpeedCheck {
   }
 
   worst = @taps.map(tap => tapping.off_by(tap, @settings)).max() else return :not_tested
-  if worst > @settings.margin { return :off_by(worst) }
+  if not tapping.fits_if_off_by(worst, @settings) { return :off_by(worst) }
   longest = @taps.max_by(tap => tap.placement().length()) else panic("there's a test")
   :fits(longest.placement())
 }

@@ -28,8 +28,11 @@ pub fn fits(tap: Measurement, settings: Settings) -> Bool {
     tap.range(10_000, settings)?.has(first) == true
   }
 
-  off_by(tap, settings) <= settings.margin
+  fits_if_off_by(off_by(tap, settings), settings)
 }
+
+// The same, for a caller that has already worked out how far off a test is.
+pub fn fits_if_off_by(miss: Meters, settings: Settings) -> Bool { miss <= settings.margin }
 
 // The speed that a test gives. It's the unmarked pipe's if `section` is none.
 pub data TestedSpeed { speed: Speed, section: Section? }

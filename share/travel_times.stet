@@ -90,7 +90,7 @@ pub proof fn is_good_at_one_speed(
   length: Length,
   settings: Settings,
 ) {
-  require settings.sections.is_empty() and heard.fits(length) and leak <= length
+  require settings.sections.is_empty() and heard.is_on_pipe(length) and leak <= length
   claim heard.is_good_for(leak, length, settings)
     == (mismatch(heard, settings.speed, leak) <= 2_000 * settings.margin.units)
 

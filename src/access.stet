@@ -10,20 +10,23 @@ pub type Action =
   | set_aside
   | record_test
   | set_test_aside
-  | approve
+  | approve_or_withdraw
   | lift_hold
   | report_dig
 
+// The page is sent its old name, since a new one would put every open page out of date.
+pub Action is Json { approve_or_withdraw as "approve" }
+
 // Returns why someone in this role may not do `action`, or none if they may.
 table refusal(role: Role, action: Action) -> Str? {
-  :crew | :open_leak      => "Only a supervisor can open a leak."
-  :crew | :edit_leak      => "Only a supervisor can change a leak's pipe or settings."
-  :crew | :close_leak     => "Only a supervisor can close a leak or reopen one."
-  :crew | :set_aside      => "Only a supervisor can set a reading aside or bring it back."
-  :crew | :set_test_aside => "Only a supervisor can set a tap test aside or bring it back."
-  :crew | :approve        => "Only a supervisor can approve a dig or withdraw one."
-  :crew | :lift_hold      => "Only a supervisor can lift a hold."
-  _     | _               => none
+  :crew | :open_leak           => "Only a supervisor can open a leak."
+  :crew | :edit_leak           => "Only a supervisor can change a leak's pipe or settings."
+  :crew | :close_leak          => "Only a supervisor can close a leak or reopen one."
+  :crew | :set_aside           => "Only a supervisor can set a reading aside or bring it back."
+  :crew | :set_test_aside      => "Only a supervisor can set a tap test aside or bring it back."
+  :crew | :approve_or_withdraw => "Only a supervisor can approve a dig or withdraw one."
+  :crew | :lift_hold           => "Only a supervisor can lift a hold."
+  _     | _                    => none
 }
 
 // The page offers only these, so it doesn't test roles itself.
@@ -31,7 +34,7 @@ pub fn allowed(user: User) -> List<Action> {
   Action.all.filter(action => refusal(roles.with_rank(user.role), action) is none)
 }
 
-fn permit(tx: saved_state.Tx, action: Action) {
+fn check_allowed(tx: saved_state.Tx, action: Action) {
   if refusal(roles.with_rank(tx.role), action) is some(reason) { fail calls.forbidden(reason) }
 }
 
@@ -57,7 +60,7 @@ fn State.find_leak(self, id: Str) -> Leak {
 pub fn stamp(tx: saved_state.Tx) -> Stamp { Stamp { by: tx.user_id, at: tx.now } }
 
 pub fn State.add_leak(edit self, edit tx: saved_state.Tx, pipe: Pipe, settings: Settings) -> Text {
-  permit(tx, :open_leak)
+  check_allowed(tx, :open_leak)
   opened = Leak(pipe, settings, stamp(tx))
   id = tx.new_id()
   @leaks.insert(id, opened)
@@ -66,7 +69,7 @@ pub fn State.add_leak(edit self, edit tx: saved_state.Tx, pipe: Pipe, settings: 
 
 // Returns the leak if the caller may do `action` to it. Save it afterward with `put_leak`.
 pub fn State.leak_to_change(self, tx: saved_state.Tx, id: Str, action: Action) -> Leak {
-  permit(tx, action)
+  check_allowed(tx, action)
   @find_leak(id)
 }
 

@@ -22,7 +22,7 @@ export mutation approve(edit db: State, edit tx: Tx, seen: Seen<Version>) {
   claim if succeeds { db.saved(seen.value.leak_id)?.stage() is some(:cleared) }
   claim db.keeps_other_leaks(old db, seen.value.leak_id)
 
-  var changed = db.leak_as_seen(tx, seen, :approve)
+  var changed = db.leak_as_seen(tx, seen, :approve_or_withdraw)
   changed.approve(stamp(tx))
   db.put_leak(seen.value.leak_id, changed)
 }
@@ -52,7 +52,7 @@ export mutation withdraw(edit db: State, edit tx: Tx, seen: Seen<Version>, reaso
 
   claim if succeeds { db.only_adds(old db, seen.value.leak_id, :withdrawn(reason)) }
 
-  var changed = db.leak_as_seen(tx, seen, :approve)
+  var changed = db.leak_as_seen(tx, seen, :approve_or_withdraw)
   changed.withdraw(reason, stamp(tx))
   db.put_leak(seen.value.leak_id, changed)
 }

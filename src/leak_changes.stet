@@ -40,11 +40,11 @@ pub fn Leak.change_pipe(edit self, changed: Pipe, stamp: Stamp) {
     fail calls.invalid("Withdraw the approved dig before editing the pipe.")
   }
 
-  if @readings.find_where(it => not it.measurement.fits(changed.length)) is some(index) {
+  if @readings.find_where(it => not it.measurement.is_on_pipe(changed.length)) is some(index) {
     fail calls.invalid("That would leave a listener of reading {index + 1} off the pipe.")
   }
 
-  if @tap_tests.find_where(it => not it.measurement.fits(changed.length)) is some(index) {
+  if @tap_tests.find_where(it => not it.measurement.is_on_pipe(changed.length)) is some(index) {
     fail calls.invalid("That would leave a listener of tap test {index + 1} off the pipe.")
   }
 

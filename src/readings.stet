@@ -52,7 +52,9 @@ export mutation set_aside(
       and was.readings.get(number - 1) is some(reading)
       and reading.set_aside is none)
 
-  claim if succeeds { marks_only(old db, db, seen.value.leak_id, number, reason) }
+  claim if succeeds {
+    changes_only_reading(old db, db, seen.value.leak_id, number, reason)
+  }
 
   var changed = db.leak_as_seen(tx, seen, :set_aside)
   changed.set_aside(number, reason, stamp(tx))
@@ -67,7 +69,9 @@ export mutation restore(edit db: State, edit tx: Tx, seen: Seen<Version>, number
       and was.readings.get(number - 1) is some(reading)
       and reading.set_aside is not none)
 
-  claim if succeeds { marks_only(old db, db, seen.value.leak_id, number, none) }
+  claim if succeeds {
+    changes_only_reading(old db, db, seen.value.leak_id, number, none)
+  }
 
   var changed = db.leak_as_seen(tx, seen, :set_aside)
   changed.restore(number, stamp(tx))
@@ -75,7 +79,13 @@ export mutation restore(edit db: State, edit tx: Tx, seen: Seen<Version>, number
 }
 
 // The reading with this number now has this `set_aside`, and no other reading of any leak differs.
-spec fn marks_only(before: State, after: State, id: Str, number: Int, set_aside: Reason?) -> Bool {
+spec fn changes_only_reading(
+  before: State,
+  after: State,
+  id: Str,
+  number: Int,
+  set_aside: Reason?,
+) -> Bool {
   before.saved(id) is some(was)
     and after.saved(id) is some(now)
     and now.readings.size == was.readings.size

@@ -3,6 +3,7 @@
 part access
 
 import calls { Seen }
+import json { Json }
 import server/backend { User }
 import server/members
 import server/saved_state

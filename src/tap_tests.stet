@@ -50,7 +50,7 @@ export mutation set_aside(
 
   claim if succeeds {
     db.only_adds(old db, seen.value.leak_id, :test_set_aside(number, reason))
-      and marks_only(old db, db, seen.value.leak_id, number, reason)
+      and changes_only_test(old db, db, seen.value.leak_id, number, reason)
   }
 
   var changed = db.leak_as_seen(tx, seen, :set_test_aside)
@@ -68,7 +68,7 @@ export mutation restore(edit db: State, edit tx: Tx, seen: Seen<Version>, number
 
   claim if succeeds {
     db.only_adds(old db, seen.value.leak_id, :test_restored(number))
-      and marks_only(old db, db, seen.value.leak_id, number, none)
+      and changes_only_test(old db, db, seen.value.leak_id, number, none)
   }
 
   var changed = db.leak_as_seen(tx, seen, :set_test_aside)
@@ -77,7 +77,13 @@ export mutation restore(edit db: State, edit tx: Tx, seen: Seen<Version>, number
 }
 
 // The test with this number now has this `set_aside`, and the leak's other tests are as they were.
-spec fn marks_only(before: State, after: State, id: Str, number: Int, set_aside: Reason?) -> Bool {
+spec fn changes_only_test(
+  before: State,
+  after: State,
+  id: Str,
+  number: Int,
+  set_aside: Reason?,
+) -> Bool {
   before.saved(id) is some(was)
     and after.saved(id) is some(now)
     and now.tap_tests.size == was.tap_tests.size

@@ -18,7 +18,7 @@ import ./wording { caution }
 data Question { stretch: Stretch, detail: Text, marks: Marks, warnings: List<Warning> }
 
 pub view DigButtons(leak: Details) {
-  live may_approve = leak.allowed.has(:approve)
+  live may_approve = leak.allowed.has(:approve_or_withdraw)
   var is_withdrawing = false
   var asking: Question? = none
   var said_yes = false

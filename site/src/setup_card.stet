@@ -4,6 +4,7 @@ import icons { Icon }
 import widgets/dialog
 import ../../share/pipe { Section, Settings }
 import ../../share/survey { Survey }
+import ../../share/tapping
 import ../../src/details { Details, ShownTest }
 import ../../src/leaks
 import ./deciding { note_own_change }
@@ -76,7 +77,7 @@ pub view SettingsDialog(leak: Details, tested: ShownTest? = none, on.close) {
 
       // This goes by the saved settings, since the test's own speed makes it fit whatever the
       // cause.
-      if tested is some(tap) and tap.off_by > leak.settings.margin {
+      if tested is some(tap) and not tapping.fits_if_off_by(tap.off_by, leak.settings) {
         <p class="alert warning">
           <Icon name={icons.triangle_alert}/><strong>{test_shorter_first}</strong>
         </p>

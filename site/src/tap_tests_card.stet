@@ -1,6 +1,7 @@
 // A leak's tap tests, with what each says of today's settings.
 import extra/data_table
-import ../../share/pipe { Length }
+import ../../share/pipe { Settings }
+import ../../share/tapping
 import ../../src/details { Details, ShownTest }
 import ../../src/tap_tests
 import ./deciding { decide }
@@ -62,7 +63,7 @@ view TestsTable(leak: Details) {
           <Signature recorded={tap.recorded} note={tap.note} set_aside={tap.set_aside}/>
         </div>
         "heard" => <HeardCell heard={tap.measurement}/>
-        "fit" => <FitCell tap={tap} margin={leak.settings.margin}/>
+        "fit" => <FitCell tap={tap} settings={leak.settings}/>
         "speed" => <SpeedCell
           tap={tap}
           may_use={leak.allowed.has(:edit_leak) and leak.stage is not :closed}
@@ -103,10 +104,10 @@ view TestsTable(leak: Details) {
   }
 }
 
-view FitCell(tap: ShownTest, margin: Length) {
+view FitCell(tap: ShownTest, settings: Settings) {
   <div class="result" class.aside={tap.set_aside is not none}>
     <strong><WithFigures text="Off by {tap.off_by} m"/></strong>
-    if tap.off_by <= margin {
+    if tapping.fits_if_off_by(tap.off_by, settings) {
       <small>"Fits"</small>
     } else {
       <small class.warning={tap.set_aside is none}>"Doesn't fit"</small>
