@@ -1,44 +1,15 @@
 // All that the page shows of one leak. The saved types have accounts' ids, and these have names.
-import fields
 import server/backend { User }
-import ../share/listening { Measurement }
+import ../share/evidence { Byline, ShownReading, ShownTest }
 import ../share/marks { Marks }
-import ../share/pipe { Meters, Pipe, Settings, Stretch }
+import ../share/pipe { Pipe, Settings, Stretch }
 import ../share/survey { Placements, SpeedCheck, Verdict }
-import ../share/tapping { TestedSpeed }
+import ../share/tapping
 import ./account
 import ./history
 import ./leak { Dig, Event, Hole, Leak, Stage, Stamp, Version }
 import ./state { Action, State }
 import ./warnings { Warning }
-
-pub data Byline { name: Text, at: Moment }
-
-// `range` is none if today's settings make the reading impossible.
-pub data ShownReading {
-  key number: Int,
-  measurement: Measurement,
-  range: Stretch?,
-  note: Text,
-  recorded: Byline,
-  set_aside: Text?,
-  is_odd_one_out: Bool,
-}
-
-pub ShownReading is fields.Fields
-
-// `off_by` and `gives` go by today's settings.
-pub data ShownTest {
-  key number: Int,
-  measurement: Measurement,
-  off_by: Meters,
-  gives: TestedSpeed?,
-  note: Text,
-  recorded: Byline,
-  set_aside: Text?,
-}
-
-pub ShownTest is fields.Fields
 
 pub data ShownPermit { revision: Int, stretch: Stretch, approved: Byline }
 
@@ -153,7 +124,7 @@ fn shown_readings(db: State, saved: Leak) -> List<ShownReading> {
       note: reading.note,
       recorded: byline(db, reading.recorded),
       set_aside: reading.set_aside,
-      is_odd_one_out: reading.set_aside is none and odd_one_out == reading.measurement,
+      is_odd_one_out: reading.is_current() and odd_one_out == reading.measurement,
     })
   }
 

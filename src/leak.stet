@@ -17,13 +17,15 @@ pub type Reason = Text
 // Who did something, by their account's id, and when.
 pub data Stamp { by: Text, at: Moment }
 
-// A reading is *current* unless it's been set aside.
 pub data Reading {
   measurement: Measurement,
   note: Note,
   recorded: Stamp,
   set_aside: Reason? = none,
 }
+
+// Only current readings and tap tests count toward a dig.
+pub fn Reading.is_current(self) -> Bool { @set_aside is none }
 
 // A tap test is kept just as a reading is, but in a list of its own.
 pub type TapTest = Reading
@@ -99,9 +101,8 @@ pub fn Leak.survey(self) -> Survey {
       == (any tap in @tap_tests { tap.set_aside is none and tap.measurement == measurement })
   }
 
-  measurements =
-    @readings.filter(reading => reading.set_aside is none).map(reading => reading.measurement)
-  taps = @tap_tests.filter(tap => tap.set_aside is none).map(tap => tap.measurement)
+  measurements = @readings.filter(it => it.is_current()).map(it => it.measurement)
+  taps = @tap_tests.filter(it => it.is_current()).map(it => it.measurement)
   Survey { length: @pipe.length, settings: @settings, measurements, taps }
 }
 

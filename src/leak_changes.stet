@@ -86,7 +86,7 @@ pub fn Leak.record(edit self, measurement: Measurement, note: Note, stamp: Stamp
 pub fn Leak.set_aside(edit self, number: Int, reason: Reason, stamp: Stamp) {
   @check_open()
   index = @index_of(number)
-  if @readings[index].set_aside is not none {
+  if not @readings[index].is_current() {
     fail calls.invalid("Reading {number} has already been set aside.")
   }
 
@@ -98,7 +98,7 @@ pub fn Leak.set_aside(edit self, number: Int, reason: Reason, stamp: Stamp) {
 pub fn Leak.restore(edit self, number: Int, stamp: Stamp) {
   @check_open()
   index = @index_of(number)
-  if @readings[index].set_aside is none { fail calls.invalid("Reading {number} already counts.") }
+  if @readings[index].is_current() { fail calls.invalid("Reading {number} already counts.") }
   @keep_any_hold()
   @readings[index].set_aside = none
   @log(:restored(number), stamp)
@@ -125,7 +125,7 @@ pub fn Leak.record_test(edit self, measurement: Measurement, note: Note, stamp: 
 pub fn Leak.set_test_aside(edit self, number: Int, reason: Reason, stamp: Stamp) {
   @check_open()
   index = @index_of_test(number)
-  if @tap_tests[index].set_aside is not none {
+  if not @tap_tests[index].is_current() {
     fail calls.invalid("Tap test {number} has already been set aside.")
   }
 
@@ -137,7 +137,7 @@ pub fn Leak.set_test_aside(edit self, number: Int, reason: Reason, stamp: Stamp)
 pub fn Leak.restore_test(edit self, number: Int, stamp: Stamp) {
   @check_open()
   index = @index_of_test(number)
-  if @tap_tests[index].set_aside is none { fail calls.invalid("Tap test {number} already counts.") }
+  if @tap_tests[index].is_current() { fail calls.invalid("Tap test {number} already counts.") }
   @keep_any_hold()
   @tap_tests[index].set_aside = none
   @log(:test_restored(number), stamp)

@@ -78,7 +78,7 @@ fn find_after_readings(leak: Leak) -> Position? {
   at = try leak.history.find_last_where(it => it.event is :dug(Hole { outcome: :found(_), .. }))
   :dug(Hole { outcome: :found(position), .. }) = leak.history[at].event else panic("it's a find")
   has_old_reading = leak.history[..at].any(it => {
-    it.event is :recorded(number) and leak.readings[number - 1].set_aside is none
+    it.event is :recorded(number) and leak.readings[number - 1].is_current()
   })
 
   if has_old_reading { position } else { none }

@@ -32,10 +32,10 @@ pub fn applies(decision: Decision, leak: Details) -> Bool {
     :approve => leak.stage is :ready
     :lift_hold => leak.awaits_lifting
     :withdraw => leak.permit is not none
-    :set_aside => leak.readings.any(it => it.set_aside is none)
-    :restore => leak.readings.any(it => it.set_aside is not none)
-    :set_test_aside => leak.tap_tests.any(it => it.set_aside is none)
-    :restore_test => leak.tap_tests.any(it => it.set_aside is not none)
+    :set_aside => leak.readings.any(it => it.is_current())
+    :restore => leak.readings.any(it => not it.is_current())
+    :set_test_aside => leak.tap_tests.any(it => it.is_current())
+    :restore_test => leak.tap_tests.any(it => not it.is_current())
     :close => leak.permit is none
     :reopen => false
   }

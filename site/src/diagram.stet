@@ -27,7 +27,7 @@ fn close_up(leak: Details) -> Stretch? {
 
   // A range is two margins long, so this is room for each one that has the shared stretch.
   if leak.verdict.stretch() is some(shared) { return scale.close_up(shared, margin * 2, length) }
-  current = leak.readings.filter(reading => reading.set_aside is none)
+  current = leak.readings.filter(reading => reading.is_current())
   scale.close_up(try scale.span_of(current.filter_map(reading => reading.range)), margin, length)
 }
 
@@ -44,7 +44,7 @@ view LeakPlot(leak: Details, window: Stretch, ...Plot) {
     for reading in leak.readings {
       <Lane
         label="#{reading.number}"
-        class.aside={reading.set_aside is not none}
+        class.aside={not reading.is_current()}
         class.odd={reading.is_odd_one_out}
       >
         <Heard window={window} measurement={reading.measurement} range={reading.range}/>
@@ -98,7 +98,7 @@ view Legend(leak: Details) {
     if leak.readings.any(it => it.is_odd_one_out) {
       <li class="odd"><i class="bar"></i>"Odd one out"</li>
     }
-    if leak.readings.any(it => it.set_aside is not none) {
+    if leak.readings.any(it => not it.is_current()) {
       <li class="aside"><i class="bar"></i>"Set aside"</li>
     }
     if not leak.settings.sections.is_empty() { <li><i class="section"></i>"Section"</li> }

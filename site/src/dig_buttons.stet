@@ -133,7 +133,7 @@ view ApprovalDialog(question: Question, on.answer: Bool) {
 }
 
 fn approval_detail(leak: Details, stretch: Stretch) -> Text {
-  current = leak.readings.count(reading => reading.set_aside is none)
+  current = leak.readings.count(reading => reading.is_current())
   "That's {stretch.length()} m of {leak.pipe.street}, shared by {current} readings "
     + "from {leak.placements.label} placements."
 }

@@ -1,9 +1,10 @@
 // A leak's readings, in the order that they were taken.
 import extra/data_table
 import widgets/relative_time { RelativeTime }
+import ../../share/evidence { Byline, ShownReading }
 import ../../share/listening { Measurement }
 import ../../share/pipe { Stretch }
-import ../../src/details { Byline, Details, ShownReading }
+import ../../src/details { Details }
 import ./deciding { decide }
 import ./figures { WithFigures }
 import ./reason_dialog { ReasonDialog }
@@ -34,7 +35,7 @@ pub view ReadingsTable(leak: Details) {
         "range" => <RangeCell reading={reading} whole={leak.pipe.whole()}/>
         else => <DecisionButton
           name="reading {reading.number}"
-          is_current={reading.set_aside is none}
+          is_current={reading.is_current()}
           on.set_aside={@setting_aside = reading.number}
           on.restore={
             await decide(
@@ -104,7 +105,7 @@ pub view Signature(recorded: Byline, note: Str, set_aside: Text?) {
 }
 
 view RangeCell(reading: ShownReading, whole: Stretch) {
-  <div class="range" class.aside={reading.set_aside is not none}>
+  <div class="range" class.aside={not reading.is_current()}>
     if reading.range is some(range) {
       <strong>{range.label()}</strong>
       if range == whole {

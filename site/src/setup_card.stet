@@ -2,10 +2,11 @@
 import editing { Draft }
 import icons { Icon }
 import widgets/dialog
+import ../../share/evidence { ShownTest }
 import ../../share/pipe { Section, Settings }
 import ../../share/survey { Survey }
 import ../../share/tapping
-import ../../src/details { Details, ShownTest }
+import ../../src/details { Details }
 import ../../src/leaks
 import ./deciding { note_own_change }
 import ./fields { PipeFields, SettingsFields }
@@ -96,8 +97,8 @@ pub view SettingsDialog(leak: Details, tested: ShownTest? = none, on.close) {
 
 fn effect_of(settings: Settings, leak: Details) -> Text {
   if settings.problem(leak.pipe.length) is some(problem) { return problem }
-  measurements = leak.readings.filter(it => it.set_aside is none).map(it => it.measurement)
-  taps = leak.tap_tests.filter(it => it.set_aside is none).map(it => it.measurement)
+  measurements = leak.readings.filter(it => it.is_current()).map(it => it.measurement)
+  taps = leak.tap_tests.filter(it => it.is_current()).map(it => it.measurement)
   proposed = Survey { length: leak.pipe.length, settings, measurements, taps }
   effect_on_dig(proposed, leak) + match proposed.speed_check() {
     :not_tested => ""

@@ -1,8 +1,9 @@
 // A leak's tap tests, with what each says of today's settings.
 import extra/data_table
+import ../../share/evidence { ShownTest }
 import ../../share/pipe { Settings }
 import ../../share/tapping
-import ../../src/details { Details, ShownTest }
+import ../../src/details { Details }
 import ../../src/tap_tests
 import ./deciding { decide }
 import ./figures { WithFigures }
@@ -71,7 +72,7 @@ view TestsTable(leak: Details) {
         />
         else => <DecisionButton
           name="tap test {tap.number}"
-          is_current={tap.set_aside is none}
+          is_current={tap.is_current()}
           on.set_aside={@setting_aside = tap.number}
           on.restore={
             await decide(
@@ -105,22 +106,22 @@ view TestsTable(leak: Details) {
 }
 
 view FitCell(tap: ShownTest, settings: Settings) {
-  <div class="result" class.aside={tap.set_aside is not none}>
+  <div class="result" class.aside={not tap.is_current()}>
     <strong><WithFigures text="Off by {tap.off_by} m"/></strong>
     if tapping.fits_if_off_by(tap.off_by, settings) {
       <small>"Fits"</small>
     } else {
-      <small class.warning={tap.set_aside is none}>"Doesn't fit"</small>
+      <small class.warning={tap.is_current()}>"Doesn't fit"</small>
     }
   </div>
 }
 
 view SpeedCell(tap: ShownTest, may_use: Bool, on.use) {
-  <div class="result" class.aside={tap.set_aside is not none}>
+  <div class="result" class.aside={not tap.is_current()}>
     if tap.gives is some(given) {
       <strong class="quantity">"{given.speed.with_commas()} m/s"</strong>
       <small><WithFigures text="for {part_tested(given)}"/></small>
-      if may_use and tap.set_aside is none {
+      if may_use and tap.is_current() {
         <button
           class="small"
           aria-label="Use this speed, from tap test {tap.number}"

@@ -1,0 +1,38 @@
+// A leak's *evidence* is its readings and its tap tests. Each is *current* unless it's been set
+// aside. These are the two as the page is sent them, and src/leak.stet has them as they're saved.
+import fields
+import ./listening { Measurement }
+import ./pipe { Meters, Stretch }
+import ./tapping { TestedSpeed }
+
+pub data Byline { name: Text, at: Moment }
+
+// `range` is none if today's settings make the reading impossible.
+pub data ShownReading {
+  key number: Int,
+  measurement: Measurement,
+  range: Stretch?,
+  note: Text,
+  recorded: Byline,
+  set_aside: Text?,
+  is_odd_one_out: Bool,
+}
+
+pub ShownReading is fields.Fields
+
+pub fn ShownReading.is_current(self) -> Bool { @set_aside is none }
+
+// `off_by` and `gives` go by today's settings.
+pub data ShownTest {
+  key number: Int,
+  measurement: Measurement,
+  off_by: Meters,
+  gives: TestedSpeed?,
+  note: Text,
+  recorded: Byline,
+  set_aside: Text?,
+}
+
+pub ShownTest is fields.Fields
+
+pub fn ShownTest.is_current(self) -> Bool { @set_aside is none }
