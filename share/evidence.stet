@@ -5,6 +5,11 @@ import ./listening { Measurement }
 import ./pipe { Meters, Stretch }
 import ./tapping { TestedSpeed }
 
+pub table Kind | noun: Str  | title: Str {
+  reading      | "reading"  | "Reading"
+  tap_test     | "tap test" | "Tap test"
+}
+
 pub data Byline { name: Text, at: Moment }
 
 // `range` is none if today's settings make the reading impossible.

@@ -106,12 +106,12 @@ test "a dig that was saved under the old rule about placements is on hold, and n
   stamp = Stamp { by: "sue", at: Moment.epoch() }
   var saved = Leak { pipe: mill_lane, settings: usual }
   for measurement in [from_40_to_44, heard(10.01, 90, :b, 18.01)] {
-    _ = saved.record(measurement, "", stamp)
+    _ = saved.record(:reading, measurement, "", stamp)
   }
 
   saved.permit = Permit { revision: 2, stretch: Stretch { from: 40, to: 43 }, approved: stamp }
   expect saved.stage() is :on_hold and not saved.awaits_lifting()
-  _ = saved.record(from_41_to_45, "", stamp)
+  _ = saved.record(:reading, from_41_to_45, "", stamp)
   expect saved.stage() is :on_hold and saved.awaits_lifting()
   saved.lift_hold(stamp)
   expect saved.stage() is :cleared

@@ -3,6 +3,7 @@
 part leak_changes
 
 import calls
+import ../share/evidence { Kind }
 import ../share/listening { Measurement }
 import ../share/marks { Marks }
 import ../share/pipe { Pipe, Position, Settings, Stretch }

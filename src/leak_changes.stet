@@ -40,12 +40,11 @@ pub fn Leak.change_pipe(edit self, changed: Pipe, stamp: Stamp) {
     fail calls.invalid("Withdraw the approved dig before editing the pipe.")
   }
 
-  if @readings.find_where(it => not it.measurement.is_on_pipe(changed.length)) is some(index) {
-    fail calls.invalid("That would leave a listener of reading {index + 1} off the pipe.")
-  }
-
-  if @tap_tests.find_where(it => not it.measurement.is_on_pipe(changed.length)) is some(index) {
-    fail calls.invalid("That would leave a listener of tap test {index + 1} off the pipe.")
+  for kind in Kind.all {
+    all = @evidence(kind)
+    if all.find_where(it => not it.measurement.is_on_pipe(changed.length)) is some(index) {
+      fail calls.invalid("That would leave a listener of {kind.noun} {index + 1} off the pipe.")
+    }
   }
 
   check_sections(changed, @settings)
@@ -70,82 +69,70 @@ pub fn Leak.reopen(edit self, stamp: Stamp) {
   @log(:reopened, stamp)
 }
 
-// ## Readings
+// ## Readings and tap tests
 
-// Returns the new reading's number.
-pub fn Leak.record(edit self, measurement: Measurement, note: Note, stamp: Stamp) -> Int {
+// Returns the new one's number.
+pub fn Leak.record(
+  edit self,
+  kind: Kind,
+  measurement: Measurement,
+  note: Note,
+  stamp: Stamp,
+) -> Int {
   @check_open()
-  if measurement.problem(@pipe.length, @settings) is some(problem) { fail calls.invalid(problem) }
-  @keep_any_hold()
-  @readings.push(Reading { measurement, note, recorded: stamp })
-  number = @readings.size
-  @log(:recorded(number), stamp)
+  problem = match kind {
+    :reading => measurement.problem(@pipe.length, @settings)
+    :tap_test => tapping.problem(measurement, @pipe.length)
+  }
+
+  if problem is some(reason) { fail calls.invalid(reason) }
+  @evidence_to_change(kind).push(Reading { measurement, note, recorded: stamp })
+  number = @evidence(kind).size
+  @log(if kind is :reading { :recorded(number) } else { :test_recorded(number) }, stamp)
   number
 }
 
-pub fn Leak.set_aside(edit self, number: Int, reason: Reason, stamp: Stamp) {
+pub fn Leak.set_aside(edit self, kind: Kind, number: Int, reason: Reason, stamp: Stamp) {
   @check_open()
-  index = @index_of(number)
-  if not @readings[index].is_current() {
-    fail calls.invalid("Reading {number} has already been set aside.")
+  index = @index_of(kind, number)
+  if not @evidence(kind)[index].is_current() {
+    fail calls.invalid("{kind.title} {number} has already been set aside.")
   }
 
-  @keep_any_hold()
-  @readings[index].set_aside = reason
-  @log(:set_aside(number, reason), stamp)
+  @evidence_to_change(kind)[index].set_aside = reason
+  @log(
+    if kind is :reading { :set_aside(number, reason) } else { :test_set_aside(number, reason) },
+    stamp,
+  )
 }
 
-pub fn Leak.restore(edit self, number: Int, stamp: Stamp) {
+pub fn Leak.restore(edit self, kind: Kind, number: Int, stamp: Stamp) {
   @check_open()
-  index = @index_of(number)
-  if @readings[index].is_current() { fail calls.invalid("Reading {number} already counts.") }
-  @keep_any_hold()
-  @readings[index].set_aside = none
-  @log(:restored(number), stamp)
+  index = @index_of(kind, number)
+  if @evidence(kind)[index].is_current() {
+    fail calls.invalid("{kind.title} {number} already counts.")
+  }
+
+  @evidence_to_change(kind)[index].set_aside = none
+  @log(if kind is :reading { :restored(number) } else { :test_restored(number) }, stamp)
 }
 
-fn Leak.index_of(self, number: Int) -> Int {
-  if not (1 <= number <= @readings.size) { fail calls.not_found("There's no such reading.") }
+fn Leak.index_of(self, kind: Kind, number: Int) -> Int {
+  if not (1 <= number <= @evidence(kind).size) {
+    fail calls.not_found("There's no such {kind.noun}.")
+  }
+
   number - 1
 }
 
-// ## Tap tests
-
-// Returns the new test's number.
-pub fn Leak.record_test(edit self, measurement: Measurement, note: Note, stamp: Stamp) -> Int {
-  @check_open()
-  if tapping.problem(measurement, @pipe.length) is some(problem) { fail calls.invalid(problem) }
-  @keep_any_hold()
-  @tap_tests.push(TapTest { measurement, note, recorded: stamp })
-  number = @tap_tests.size
-  @log(:test_recorded(number), stamp)
-  number
+fn Leak.evidence(self, kind: Kind) -> [Reading] {
+  if kind is :reading { @readings } else { @tap_tests }
 }
 
-pub fn Leak.set_test_aside(edit self, number: Int, reason: Reason, stamp: Stamp) {
-  @check_open()
-  index = @index_of_test(number)
-  if not @tap_tests[index].is_current() {
-    fail calls.invalid("Tap test {number} has already been set aside.")
-  }
-
+// Every change to either list goes through this, so that none can clear a dig that's on hold.
+fn Leak.evidence_to_change(edit self, kind: Kind) -> edit List<Reading> {
   @keep_any_hold()
-  @tap_tests[index].set_aside = reason
-  @log(:test_set_aside(number, reason), stamp)
-}
-
-pub fn Leak.restore_test(edit self, number: Int, stamp: Stamp) {
-  @check_open()
-  index = @index_of_test(number)
-  if @tap_tests[index].is_current() { fail calls.invalid("Tap test {number} already counts.") }
-  @keep_any_hold()
-  @tap_tests[index].set_aside = none
-  @log(:test_restored(number), stamp)
-}
-
-fn Leak.index_of_test(self, number: Int) -> Int {
-  if not (1 <= number <= @tap_tests.size) { fail calls.not_found("There's no such tap test.") }
-  number - 1
+  if kind is :reading { @readings } else { @tap_tests }
 }
 
 // ## Digs

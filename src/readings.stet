@@ -33,7 +33,7 @@ export mutation record(edit db: State, edit tx: Tx, leak_id: Text, reading: NewR
   claim db.keeps_other_leaks(old db, leak_id)
 
   var changed = db.leak_to_change(tx, leak_id, :record_reading)
-  number = changed.record(reading.measurement, reading.note, stamp(tx))
+  number = changed.record(:reading, reading.measurement, reading.note, stamp(tx))
   db.put_leak(leak_id, changed)
   number
 }
@@ -57,7 +57,7 @@ export mutation set_aside(
   }
 
   var changed = db.leak_as_seen(tx, seen, :set_aside)
-  changed.set_aside(number, reason, stamp(tx))
+  changed.set_aside(:reading, number, reason, stamp(tx))
   db.put_leak(seen.value.leak_id, changed)
 }
 
@@ -74,7 +74,7 @@ export mutation restore(edit db: State, edit tx: Tx, seen: Seen<Version>, number
   }
 
   var changed = db.leak_as_seen(tx, seen, :set_aside)
-  changed.restore(number, stamp(tx))
+  changed.restore(:reading, number, stamp(tx))
   db.put_leak(seen.value.leak_id, changed)
 }
 

@@ -29,7 +29,7 @@ export mutation record(edit db: State, edit tx: Tx, leak_id: Text, tap: NewReadi
   }
 
   var changed = db.leak_to_change(tx, leak_id, :record_test)
-  number = changed.record_test(tap.measurement, tap.note, stamp(tx))
+  number = changed.record(:tap_test, tap.measurement, tap.note, stamp(tx))
   db.put_leak(leak_id, changed)
   number
 }
@@ -54,7 +54,7 @@ export mutation set_aside(
   }
 
   var changed = db.leak_as_seen(tx, seen, :set_test_aside)
-  changed.set_test_aside(number, reason, stamp(tx))
+  changed.set_aside(:tap_test, number, reason, stamp(tx))
   db.put_leak(seen.value.leak_id, changed)
 }
 
@@ -72,7 +72,7 @@ export mutation restore(edit db: State, edit tx: Tx, seen: Seen<Version>, number
   }
 
   var changed = db.leak_as_seen(tx, seen, :set_test_aside)
-  changed.restore_test(number, stamp(tx))
+  changed.restore(:tap_test, number, stamp(tx))
   db.put_leak(seen.value.leak_id, changed)
 }
 
