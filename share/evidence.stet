@@ -10,6 +10,12 @@ pub table Kind | noun: Str  | title: Str {
   tap_test     | "tap test" | "Tap test"
 }
 
+// All that a table needs of either kind, to offer to set it aside or bring it back.
+pub trait Evidence {
+  own_number(self) -> Int uses nothing
+  is_current(self) -> Bool uses nothing
+}
+
 pub data Byline { name: Text, at: Moment }
 
 // `range` is none if today's settings make the reading impossible.
@@ -25,7 +31,10 @@ pub data ShownReading {
 
 pub ShownReading is fields.Fields
 
-pub fn ShownReading.is_current(self) -> Bool { @set_aside is none }
+pub ShownReading is Evidence {
+  fn own_number(self) -> Int { @number }
+  fn is_current(self) -> Bool { @set_aside is none }
+}
 
 // `off_by` and `gives` go by today's settings.
 pub data ShownTest {
@@ -40,4 +49,7 @@ pub data ShownTest {
 
 pub ShownTest is fields.Fields
 
-pub fn ShownTest.is_current(self) -> Bool { @set_aside is none }
+pub ShownTest is Evidence {
+  fn own_number(self) -> Int { @number }
+  fn is_current(self) -> Bool { @set_aside is none }
+}

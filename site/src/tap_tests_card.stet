@@ -4,11 +4,8 @@ import ../../share/evidence { ShownTest }
 import ../../share/pipe { Settings }
 import ../../share/tapping
 import ../../src/details { Details }
-import ../../src/tap_tests
-import ./deciding { decide }
+import ./evidence_table { EvidenceTable, HeardCell, Signature }
 import ./figures { WithFigures }
-import ./readings_table { DecisionButton, HeardCell, Signature }
-import ./reason_dialog { ReasonDialog }
 import ./setup_card { SettingsDialog }
 import ./tap_test_dialog { TapTestDialog }
 import ./wording { part_tested }
@@ -44,19 +41,10 @@ const test_columns: List<data_table.Column> = [
 ]
 
 view TestsTable(leak: Details) {
-  live columns = if leak.allowed.has(:set_test_aside) and leak.stage is not :closed {
-    test_columns + [data_table.actions_column("Decision", width: 120)]
-  } else {
-    test_columns
-  }
-
-  live table = data_table.table(leak.tap_tests, it => "{it.number}", @columns, is_paged: false)
-  var setting_aside: Int? = none
-
   // This is a test's number, since its speed can change while the dialog is open.
   var using: Int? = none
 
-  <data_table.Table table={@table} label="Tap tests" class="readings">
+  <EvidenceTable leak={leak} kind={:tap_test} rows={leak.tap_tests} columns={test_columns}>
     view cell(tap, field) {
       match field {
         "title" => <div>
@@ -65,43 +53,16 @@ view TestsTable(leak: Details) {
         </div>
         "heard" => <HeardCell heard={tap.measurement}/>
         "fit" => <FitCell tap={tap} settings={leak.settings}/>
-        "speed" => <SpeedCell
+        else => <SpeedCell
           tap={tap}
           may_use={leak.allowed.has(:edit_leak) and leak.stage is not :closed}
           on.use={@using = tap.number}
         />
-        else => <DecisionButton
-          name="tap test {tap.number}"
-          is_current={tap.is_current()}
-          on.set_aside={@setting_aside = tap.number}
-          on.restore={
-            await decide(
-              :restore_test,
-              leak.version,
-              seen => await Server.tap_tests.restore(seen, tap.number),
-            )
-          }
-        />
       }
     }
-  </data_table.Table>
+  </EvidenceTable>
   if @using is some(number) {
     <SettingsDialog leak={leak} tested={leak.tap_tests[number - 1]} on.close={@using = none}/>
-  }
-  if @setting_aside is some(number) {
-    <ReasonDialog
-      title="Set tap test {number} aside?"
-      detail="It stays on record, but no longer checks the sound speed."
-      accept="Set aside"
-      on.decide={
-        await decide(
-          :set_test_aside,
-          leak.version,
-          seen => await Server.tap_tests.set_aside(seen, number, value),
-        )
-      }
-      on.close={@setting_aside = none}
-    />
   }
 }
 
