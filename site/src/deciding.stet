@@ -4,6 +4,7 @@
 import calls { CallError, Seen }
 import ../../src/details { Details }
 import ../../src/leak { Version }
+import ../../src/state { Action }
 import ./unseen { Decision, Unseen }
 
 var leak_id = ""
@@ -25,8 +26,22 @@ pub view TrackChanges(leak: Details) {
   }
 }
 
-// Whether a supervisor's screen has a button for it.
-pub fn applies(decision: Decision, leak: Details) -> Bool {
+// Every decision's button asks this, and has no condition of its own. TrackChanges has to know just
+// when each one came, or it would stop the wrong decisions.
+pub fn has_button(decision: Decision, leak: Details) -> Bool {
+  leak.allowed.has(action_for(decision)) and applies(decision, leak)
+}
+
+table action_for(decision: Decision) -> Action {
+  :approve or :withdraw            => :approve_or_withdraw
+  :lift_hold                       => :lift_hold
+  :set_aside or :restore           => :set_aside
+  :set_test_aside or :restore_test => :set_test_aside
+  :close or :reopen                => :close_leak
+}
+
+// This leaves out the viewer's role, since that can change without any change to the leak.
+fn applies(decision: Decision, leak: Details) -> Bool {
   if leak.stage is :closed { return decision is :reopen }
   match decision {
     :approve => leak.stage is :ready

@@ -8,7 +8,7 @@ import ../../src/details { Details }
 import ../../src/digs
 import ../../src/leak { Dig }
 import ../../src/warnings { Warning }
-import ./deciding { applies, decide }
+import ./deciding { decide, has_button }
 import ./finding_dialog { FindingDialog }
 import ./marks_line { MarksLine }
 import ./reason_dialog { ReasonDialog }
@@ -18,7 +18,6 @@ import ./wording { caution }
 data Question { stretch: Stretch, detail: Text, marks: Marks, warnings: List<Warning> }
 
 pub view DigButtons(leak: Details) {
-  live may_approve = leak.allowed.has(:approve_or_withdraw)
   var is_withdrawing = false
   var asking: Question? = none
   var said_yes = false
@@ -39,7 +38,7 @@ pub view DigButtons(leak: Details) {
   }
 
   <div class="row dig-buttons">
-    if @may_approve and applies(:approve, leak) and leak.verdict is :ready(stretch) {
+    if has_button(:approve, leak) and leak.verdict is :ready(stretch) {
       <button
         class="primary"
         on.click={
@@ -54,7 +53,7 @@ pub view DigButtons(leak: Details) {
         "Approve dig"
       </button>
     }
-    if applies(:lift_hold, leak) and leak.allowed.has(:lift_hold) {
+    if has_button(:lift_hold, leak) {
       <button
         class="primary"
         on.click={await decide(:lift_hold, leak.version, seen => await Server.digs.lift_hold(seen))}
@@ -70,9 +69,9 @@ pub view DigButtons(leak: Details) {
         <Icon name={icons.shovel}/>
         "Record what you found"
       </button>
-      if @may_approve {
-        <button on.click={@is_withdrawing = true}>"Withdraw approval"</button>
-      }
+    }
+    if has_button(:withdraw, leak) {
+      <button on.click={@is_withdrawing = true}>"Withdraw approval"</button>
     }
     if leak.withdrawn_dig is some(dig) {
       <button on.click={@reporting_on = dig}>"Record a hole that was already open"</button>

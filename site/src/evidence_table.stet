@@ -1,6 +1,6 @@
 // What the table of readings and the table of tap tests have in common.
-import extra/data_table
 import fields
+import extra/data_table
 import widgets/relative_time { RelativeTime }
 import ../../share/evidence { Byline, Kind, Evidence }
 import ../../share/listening { Measurement }
@@ -8,7 +8,7 @@ import ../../src/details { Details }
 import ../../src/leak { Reason }
 import ../../src/readings
 import ../../src/tap_tests
-import ./deciding { decide }
+import ./deciding { decide, has_button }
 import ./figures { WithFigures }
 import ./reason_dialog { ReasonDialog }
 import ./unseen { Decision }
@@ -22,8 +22,9 @@ pub view EvidenceTable<T: Evidence + fields.Fields + Owned + Copy>(
   columns: List<data_table.Column>,
   cell: view(T, Text),
 ) {
-  live may_decide = leak.allowed.has(if kind is :reading { :set_aside } else { :set_test_aside })
-  live all_columns = if @may_decide and leak.stage is not :closed {
+  live may_set_aside = has_button(setting_aside(kind), leak)
+  live may_restore = has_button(restoring(kind), leak)
+  live all_columns = if @may_set_aside or @may_restore {
     columns + [data_table.actions_column("Decision", width: 120)]
   } else {
     columns
@@ -37,11 +38,15 @@ pub view EvidenceTable<T: Evidence + fields.Fields + Owned + Copy>(
       number = row.own_number()
       if columns.any(it => it.field == field) {
         cell(row, field)
-      } else if row.is_current() {
-        <button class="small" aria-label="Set aside {kind.noun} {number}" on.click={@asking_about = number}>
+      } else if row.is_current() and @may_set_aside {
+        <button
+          class="small"
+          aria-label="Set aside {kind.noun} {number}"
+          on.click={@asking_about = number}
+        >
           "Set aside"
         </button>
-      } else {
+      } else if not row.is_current() and @may_restore {
         <button
           class="small"
           aria-label="Bring back {kind.noun} {number}"
@@ -66,17 +71,17 @@ pub view EvidenceTable<T: Evidence + fields.Fields + Owned + Copy>(
 // ## What differs by kind
 
 table purpose(kind: Kind) -> Str {
-  :reading => "counts toward the stretch"
+  :reading  => "counts toward the stretch"
   :tap_test => "checks the sound speed"
 }
 
 table setting_aside(kind: Kind) -> Decision {
-  :reading => :set_aside
+  :reading  => :set_aside
   :tap_test => :set_test_aside
 }
 
 table restoring(kind: Kind) -> Decision {
-  :reading => :restore
+  :reading  => :restore
   :tap_test => :restore_test
 }
 

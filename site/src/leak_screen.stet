@@ -1,7 +1,7 @@
 // One leak: where it is, what's been heard, and whether the crew may dig.
 import ../../src/details { Details }
 import ../../src/leaks
-import ./deciding { TrackChanges, applies, decide }
+import ./deciding { TrackChanges, decide, has_button }
 import ./diagram { Diagram }
 import ./history_card { HistoryCard }
 import ./layout { Shell }
@@ -51,14 +51,14 @@ view LeakScreen(id: Text) at "/leaks/{id}" in Shell {
 view CloseButton(leak: Details) {
   var is_closing = false
 
-  if applies(:reopen, leak) {
+  if has_button(:reopen, leak) {
     <button
       class="outlined"
       on.click={await decide(:reopen, leak.version, seen => await Server.leaks.reopen(seen))}
     >
       "Reopen"
     </button>
-  } else if applies(:close, leak) {
+  } else if has_button(:close, leak) {
     <button class="outlined" on.click={@is_closing = true}>"Close without digging"</button>
   }
   if @is_closing {
