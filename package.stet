@@ -15,6 +15,9 @@ limits site
   may connect to self
   // A decision about a leak has to go by what the supervisor has been told of.
   only site/src/deciding may use calls.Seen.of, calls.deciding_on
+  // A form's save has to be noted as that screen's own, or it would stop the next decision.
+  only site/src/saving may use src/readings.record, src/tap_tests.record, src/digs.report
+  only site/src/saving may use src/leaks.change_settings, src/leaks.change_pipe
 
 ui site/
 shared share/  // Both the server and the page may import these files, so anyone can read them.

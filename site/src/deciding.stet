@@ -56,7 +56,8 @@ fn applies(decision: Decision, leak: Details) -> Bool {
   }
 }
 
-// Call this once a save has changed the leak, with the version that showed when it was sent.
+// A save has changed the leak, and this version showed when it was sent. Forms get this done for
+// them by saving.stet.
 pub fn note_own_change(shown: Version) {
   if shown.leak_id == @leak_id { @changes.add_save(shown.revision) }
 }

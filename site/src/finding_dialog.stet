@@ -4,8 +4,8 @@ import widgets/dialog
 import ../../src/details { Details }
 import ../../src/digs { Finding }
 import ../../src/leak { Dig }
-import ./deciding { note_own_change }
 import ./fields { Field, NumberField }
+import ./saving
 
 pub view FindingDialog(leak: Details, dig: Dig, on.close) {
   var draft = Draft<Finding>.blank()
@@ -15,8 +15,7 @@ pub view FindingDialog(leak: Details, dig: Dig, on.close) {
       edits={edit @draft}
       key={dig.revision}
       on.submit={
-        await Server.digs.report(leak.version.leak_id, dig.revision, form)
-        note_own_change(leak.version)
+        await saving.report(leak, dig, form)
         await on.close()
       }
     >

@@ -6,22 +6,20 @@ import ../../share/listening { Measurement }
 import ../../share/survey { is_too_short_to_dig }
 import ../../src/details { Details }
 import ../../src/readings { NewReading }
-import ./deciding { note_own_change }
 import ./fields { ReadingFields }
 import ./plot { Heard, Lane, Plot }
+import ./saving
 import ./wording { too_short }
 
 pub view ReadingForm(leak: Details) {
   var draft = Draft<NewReading>.blank()
-  live id = leak.version.leak_id
 
   <form
     class="card reading-form"
     edits={edit @draft}
-    key={@id}
+    key={leak.version.leak_id}
     on.submit={
-      number = await Server.readings.record(@id, form)
-      note_own_change(leak.version)
+      number = await saving.record_reading(leak, form)
       form.reset()
       toasts.show("Reading {number} is recorded.", kind: :success)
     }

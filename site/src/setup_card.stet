@@ -7,10 +7,9 @@ import ../../share/pipe { Section, Settings }
 import ../../share/survey { Survey }
 import ../../share/tapping
 import ../../src/details { Details }
-import ../../src/leaks
-import ./deciding { note_own_change }
 import ./fields { PipeFields, SettingsFields }
 import ./figures { WithFigures }
+import ./saving
 import ./wording { ends_chance_to_record, misfit, test_shorter_first }
 
 pub view SetupCard(leak: Details) {
@@ -65,9 +64,7 @@ pub view SettingsDialog(leak: Details, tested: ShownTest? = none, on.close) {
       edits={edit @draft}
       key={leak.version.leak_id}
       on.submit={
-        is_change = @draft.value() != leak.settings
-        await Server.leaks.change_settings(leak.version.leak_id, form)
-        if is_change { note_own_change(leak.version) }
+        await saving.change_settings(leak, form)
         await on.close()
       }
     >
@@ -131,9 +128,7 @@ view PipeDialog(leak: Details, on.close) {
       edits={edit @draft}
       key={leak.version.leak_id}
       on.submit={
-        is_change = @draft.value() != leak.pipe
-        await Server.leaks.change_pipe(leak.version.leak_id, form)
-        if is_change { note_own_change(leak.version) }
+        await saving.change_pipe(leak, form)
         await on.close()
       }
     >

@@ -6,9 +6,8 @@ import ../../share/listening { Measurement }
 import ../../share/tapping
 import ../../src/details { Details }
 import ../../src/readings { NewReading }
-import ../../src/tap_tests
-import ./deciding { note_own_change }
 import ./fields { ReadingFields }
+import ./saving
 import ./wording { part_tested }
 
 pub view TapTestDialog(leak: Details, on.close) {
@@ -19,8 +18,7 @@ pub view TapTestDialog(leak: Details, on.close) {
       edits={edit @draft}
       key={leak.version.leak_id}
       on.submit={
-        number = await Server.tap_tests.record(leak.version.leak_id, form)
-        note_own_change(leak.version)
+        number = await saving.record_test(leak, form)
         toasts.show("Tap test {number} is recorded.", kind: :success)
         await on.close()
       }
