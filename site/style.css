@@ -43,9 +43,6 @@ main { overflow-wrap: break-word }
 .stale svg { margin-inline-end: .5rem }
 .stale ~ main .stage-cleared, .stale ~ main.stage-cleared .verdict { filter: grayscale(1) }
 
-/* Nor does it say to cut, since the dig may have been stopped. */
-.stale ~ main .verdict > hgroup .marks, .stale ~ main .leak-card .marks { display: none }
-
 /* Forms. The choices are large enough for a gloved thumb. */
 .pair { display: grid; grid-template-columns: repeat(2, minmax(0, 1fr)); gap: .75rem; align-items: start }
 .section-fields { padding: .75rem; border: 1px solid var(--border); border-radius: var(--radius) }

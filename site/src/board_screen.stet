@@ -3,7 +3,7 @@ import icons { Icon }
 import widgets/relative_time { RelativeTime }
 import ../../src/board { OpenLeak }
 import ./layout { Shell }
-import ./marks_line { MarksLine }
+import ./marks_line { WhereToCut }
 import ./plot { Bar, Lane, Plot }
 import ./stale_warning { StayInTouch }
 import ./wording { caution, headline, only_waiting }
@@ -66,7 +66,7 @@ view LeakCard(leak: OpenLeak) {
       <strong>{headline(leak.stage, leak.verdict)}</strong>
       if leak.stretch is some(stretch) { <span>{stretch.label()}</span> }
     </p>
-    if leak.marks is some(marks) { <MarksLine marks={marks}/> }
+    if leak.marks is some(marks) { <WhereToCut marks={marks}/> }
     if leak.awaits_lifting { <p class="danger">{only_waiting}</p> }
     for i, warning in leak.warnings key i { <p class="warning">{caution(warning)}</p> }
     <Strip leak={leak}/>

@@ -10,7 +10,7 @@ import ../../src/leak { Dig }
 import ../../src/warnings { Warning }
 import ./deciding { decide, has_button }
 import ./finding_dialog { FindingDialog }
-import ./marks_line { MarksLine }
+import ./marks_line { ProposedMarks }
 import ./reason_dialog { ReasonDialog }
 import ./wording { caution }
 
@@ -114,9 +114,7 @@ view ApprovalDialog(question: Question, on.answer: Bool) {
     <form on.submit={on.answer(true)}>
       <div id="approval-detail" class="stack">
         <hgroup><h2>{@title}</h2><p>{question.detail}</p></hgroup>
-
-        // This can stay open through someone else's approval and a hold, so it doesn't say to cut.
-        <MarksLine marks={question.marks} lead="Approving would give the marks"/>
+        <ProposedMarks marks={question.marks}/>
         for i, warning in question.warnings key i {
           <p class="alert warning">
             <Icon name={icons.triangle_alert}/><strong>{caution(warning)}</strong>

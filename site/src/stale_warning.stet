@@ -1,12 +1,12 @@
 // A van with no signal could go on showing "Cleared to dig" after a hold, so it's told not to
-// start.
+// start. For as long as `is_stale`, marks_line.stet leaves out "Cut between the marks" too.
 import calls { CallError }
 import icons { Icon }
 import notices { Notice, Notices }
 import tab
 
 // These belong to the page, since Back can bring another screen that's just as old.
-var is_stale = false
+pub var is_stale = false
 var has_been_stale = false
 var needs_reload = false
 

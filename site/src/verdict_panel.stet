@@ -7,7 +7,7 @@ import ../../src/details { Details, ShownPermit }
 import ../../src/leak { Hole }
 import ./dig_buttons { DigButtons }
 import ./figures { WithFigures }
-import ./marks_line { MarksLine }
+import ./marks_line { WhereToCut }
 import ./wording { caution, headline, misfit, only_waiting, test_shorter_first, too_short }
 
 pub view VerdictPanel(leak: Details) {
@@ -35,7 +35,7 @@ pub view VerdictPanel(leak: Details) {
 
 view PermitSummary(leak: Details, permit: ShownPermit) {
   <p class="figure">{permit.stretch.label()}</p>
-  if leak.marks is some(marks) { <MarksLine marks={marks}/> }
+  if leak.marks is some(marks) { <WhereToCut marks={marks}/> }
   <p>
     "From {leak.pipe.zero_point}. "
     "Approved by {permit.approved.name}, {locale.date_time(permit.approved.at)}."
