@@ -33,28 +33,28 @@ pub view EvidenceTable<T: Evidence + fields.Fields + Owned + Copy>(
   live table = data_table.table(rows, it => "{it.own_number()}", @all_columns, is_paged: false)
   var asking_about: Int? = none
 
+  // This spells out the rows, since `stet build` won't let Table's own `cell` call the caller's.
   <data_table.Table table={@table} label="{kind.title}s" class="readings">
-    view cell(row, field) {
-      number = row.own_number()
-      if columns.any(it => it.field == field) {
-        cell(row, field)
-      } else if row.is_current() and @may_set_aside {
-        <button
-          class="small"
-          aria-label="Set aside {kind.noun} {number}"
-          on.click={@asking_about = number}
-        >
-          "Set aside"
-        </button>
-      } else if not row.is_current() and @may_restore {
-        <button
-          class="small"
-          aria-label="Bring back {kind.noun} {number}"
-          on.click={await restore(leak, kind, number)}
-        >
-          "Bring back"
-        </button>
-      }
+    view body() {
+      <data_table.Rows table={@table}>
+        view row(index, row) {
+          <data_table.TableRow table={@table} index={index} row={row}>
+            view cell(shown, field) {
+              if columns.any(it => it.field == field) {
+                cell(shown, field)
+              } else {
+                <DecisionButton
+                  name="{kind.noun} {shown.own_number()}"
+                  may_set_aside={@may_set_aside and shown.is_current()}
+                  may_restore={@may_restore and not shown.is_current()}
+                  on.set_aside={@asking_about = shown.own_number()}
+                  on.restore={await restore(leak, kind, shown.own_number())}
+                />
+              }
+            }
+          </data_table.TableRow>
+        }
+      </data_table.Rows>
     }
   </data_table.Table>
   if @asking_about is some(number) {
@@ -65,6 +65,18 @@ pub view EvidenceTable<T: Evidence + fields.Fields + Owned + Copy>(
       on.decide={await set_aside(leak, kind, number, value)}
       on.close={@asking_about = none}
     />
+  }
+}
+
+view DecisionButton(name: Str, may_set_aside: Bool, may_restore: Bool, on.set_aside, on.restore) {
+  if may_set_aside {
+    <button class="small" aria-label="Set aside {name}" on.click={on.set_aside()}>
+      "Set aside"
+    </button>
+  } else if may_restore {
+    <button class="small" aria-label="Bring back {name}" on.click={await on.restore()}>
+      "Bring back"
+    </button>
   }
 }
 
