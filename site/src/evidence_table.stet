@@ -5,7 +5,7 @@ import widgets/relative_time { RelativeTime }
 import ../../share/evidence { Byline, Kind, Evidence }
 import ../../share/listening { Measurement }
 import ../../src/details { Details }
-import ../../src/leak { Reason }
+import ../../src/leak { Reason, Version }
 import ../../src/readings
 import ../../src/tap_tests
 import ./deciding { decide, has_button }
@@ -39,16 +39,16 @@ pub view EvidenceTable<T: Evidence + fields.Fields + Owned + Copy>(
       <data_table.Rows table={@table}>
         view row(index, row) {
           <data_table.TableRow table={@table} index={index} row={row}>
-            view cell(shown, field) {
+            view cell(item, field) {
               if columns.any(it => it.field == field) {
-                cell(shown, field)
+                cell(item, field)
               } else {
                 <DecisionButton
-                  name="{kind.noun} {shown.own_number()}"
-                  may_set_aside={@may_set_aside and shown.is_current()}
-                  may_restore={@may_restore and not shown.is_current()}
-                  on.set_aside={@asking_about = shown.own_number()}
-                  on.restore={await restore(leak, kind, shown.own_number())}
+                  name="{kind.noun} {item.own_number()}"
+                  may_set_aside={@may_set_aside and item.is_current()}
+                  may_restore={@may_restore and not item.is_current()}
+                  on.set_aside={@asking_about = item.own_number()}
+                  on.restore={await restore(leak.version, kind, item.own_number())}
                 />
               }
             }
@@ -62,7 +62,7 @@ pub view EvidenceTable<T: Evidence + fields.Fields + Owned + Copy>(
       title="Set {kind.noun} {number} aside?"
       detail="It stays on record, but no longer {purpose(kind)}."
       accept="Set aside"
-      on.decide={await set_aside(leak, kind, number, value)}
+      on.decide={await set_aside(leak.version, kind, number, value)}
       on.close={@asking_about = none}
     />
   }
@@ -97,15 +97,15 @@ table restoring(kind: Kind) -> Decision {
   :tap_test => :restore_test
 }
 
-fn set_aside(leak: Details, kind: Kind, number: Int, reason: Reason) {
-  await decide(setting_aside(kind), leak.version, seen => match kind {
+fn set_aside(shown: Version, kind: Kind, number: Int, reason: Reason) {
+  await decide(setting_aside(kind), shown, seen => match kind {
     :reading => await Server.readings.set_aside(seen, number, reason)
     :tap_test => await Server.tap_tests.set_aside(seen, number, reason)
   })
 }
 
-fn restore(leak: Details, kind: Kind, number: Int) {
-  await decide(restoring(kind), leak.version, seen => match kind {
+fn restore(shown: Version, kind: Kind, number: Int) {
+  await decide(restoring(kind), shown, seen => match kind {
     :reading => await Server.readings.restore(seen, number)
     :tap_test => await Server.tap_tests.restore(seen, number)
   })

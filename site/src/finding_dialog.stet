@@ -15,7 +15,7 @@ pub view FindingDialog(leak: Details, dig: Dig, on.close) {
       edits={edit @draft}
       key={dig.revision}
       on.submit={
-        await saving.report(leak, dig, form)
+        await saving.report(leak.version, dig, form)
         await on.close()
       }
     >

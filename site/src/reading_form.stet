@@ -19,7 +19,7 @@ pub view ReadingForm(leak: Details) {
     edits={edit @draft}
     key={leak.version.leak_id}
     on.submit={
-      number = await saving.record_reading(leak, form)
+      number = await saving.record_reading(leak.version, form)
       form.reset()
       toasts.show("Reading {number} is recorded.", kind: :success)
     }

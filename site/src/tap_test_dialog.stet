@@ -18,7 +18,7 @@ pub view TapTestDialog(leak: Details, on.close) {
       edits={edit @draft}
       key={leak.version.leak_id}
       on.submit={
-        number = await saving.record_test(leak, form)
+        number = await saving.record_test(leak.version, form)
         toasts.show("Tap test {number} is recorded.", kind: :success)
         await on.close()
       }
