@@ -41,10 +41,11 @@ view LeakPlot(leak: Details, window: Stretch, ...Plot) {
     shared={@shared}
     ...
   >
+    // A lane reads only fields. With `is_current`, every draw would compare each whole reading.
     for reading in leak.readings {
       <Lane
         label="#{reading.number}"
-        class.aside={not reading.is_current()}
+        class.aside={reading.set_aside is not none}
         class.odd={reading.is_odd_one_out}
       >
         <Heard window={window} measurement={reading.measurement} range={reading.range}/>

@@ -1,7 +1,6 @@
 // How the forms on a leak's screen send their changes. Each save is noted as this screen's own, or
 // else it would stop the supervisor's next decision. `shown` is the version that it was sent on.
 import calls { Edit }
-import form_state
 import ../../share/pipe { Pipe, Settings }
 import ../../src/digs { Finding }
 import ../../src/leak { Dig, Version }
@@ -32,13 +31,14 @@ pub fn report(shown: Version, dig: Dig, finding: Finding) {
 // ## Edits
 // One that changes nothing adds nothing to the history, so it isn't noted. If it were, the
 // supervisor's next change from another device would be taken for it, and would stop no decision.
+// The form passes what's `typed`, since reading that from the Edit by `form_state` slows each draw.
 
-pub fn change_settings(shown: Version, saved: Settings, change: Edit<Settings>) {
+pub fn change_settings(shown: Version, was: Settings, typed: Settings?, change: Edit<Settings>) {
   await Server.leaks.change_settings(shown.leak_id, change)
-  if form_state.typed(change) != saved { note_own_change(shown) }
+  if typed != was { note_own_change(shown) }
 }
 
-pub fn change_pipe(shown: Version, saved: Pipe, change: Edit<Pipe>) {
+pub fn change_pipe(shown: Version, was: Pipe, typed: Pipe?, change: Edit<Pipe>) {
   await Server.leaks.change_pipe(shown.leak_id, change)
-  if form_state.typed(change) != saved { note_own_change(shown) }
+  if typed != was { note_own_change(shown) }
 }

@@ -64,7 +64,7 @@ pub view SettingsDialog(leak: Details, tested: ShownTest? = none, on.close) {
       edits={edit @draft}
       key={leak.version.leak_id}
       on.submit={
-        await saving.change_settings(leak.version, leak.settings, form)
+        await saving.change_settings(leak.version, leak.settings, @draft.value(), form)
         await on.close()
       }
     >
@@ -128,7 +128,7 @@ view PipeDialog(leak: Details, on.close) {
       edits={edit @draft}
       key={leak.version.leak_id}
       on.submit={
-        await saving.change_pipe(leak.version, leak.pipe, form)
+        await saving.change_pipe(leak.version, leak.pipe, @draft.value(), form)
         await on.close()
       }
     >
