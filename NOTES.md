@@ -71,5 +71,6 @@ None.
 - A screen has lost touch if it can't reach the server, if its save has had no answer for 4 seconds, or if its session ended while it was open. Its warning says not to start digging. That can't be dismissed, and stays until the server has confirmed all that the screen shows, whatever else was dismissed.
 - Once a new release has refused any of a page's calls as out of date, or sent an answer that it can't read, that page has lost touch until it's reloaded, even if the server goes back. Its warning says to reload.
 
-### Invitations
+### Accounts
+- Supervisors can demote or disable each other, but not themselves.
 - An invitation belongs to whoever sent it last, even if someone else has changed its role since. Disabling or demoting them ends each one that hasn't been accepted, for either role, just as deleting it does, and People says so. Accepted accounts stay, and enabling or promoting the sender brings nothing back.

@@ -20,7 +20,7 @@ You can then invite a crew from People. Until mail is set up, each invitation is
 ## What's proved
 `stet prove` proves these of the server, for every call that doesn't panic. It takes Stet's store and sign-in on trust.
 - A reading's range has every place where a leak would give its delay, to within the margin, even if parts of the pipe have their own speeds.
-- An open leak with no dig can be approved just when two placements share a stretch that's within the limit, and every current tap test fits. The approval has to be a supervisor's, and name the leak's latest revision.
+- An open leak with no dig can be approved just when its current readings include two placements and all share a stretch that's within the limit, and every current tap test fits. The approval has to be a supervisor's, and name the leak's latest revision.
 - A crew is cleared only while the readings, the tests and the limit allow the approved stretch. After a hold, only a supervisor's decision clears them again.
 - Only a cleared leak is sent marks, which take in the approved stretch and are never farther apart than the limit. If each current reading is good to within the margin, the leak is between them.
 - A leak that's ready is sent a warning if its stretch reaches the pipe's end or overlaps a dry hole, or if a current reading is from before a find.
